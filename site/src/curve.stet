@@ -1,0 +1,33 @@
+// The smooth line that a stretch of path follows, which is a cubic Bézier curve.
+import shading { Vec2 }
+
+pub data Curve { start: Vec2, start_pull: Vec2, end_pull: Vec2, end: Vec2 }
+
+// A curve that leaves `start` in one direction and arrives at `end` in another.
+pub fn Curve.new(start: Vec2, leaving: Vec2, end: Vec2, arriving: Vec2) -> Curve {
+  pull = (end - start).length() * 0.36
+  Curve { start, start_pull: start + leaving * pull, end_pull: end - arriving * pull, end }
+}
+
+// `t` runs from 0.0 at the start to 1.0 at the end.
+pub fn Curve.at(self, t: F32) -> Vec2 {
+  rest = 1 - t
+  @start * (rest * rest * rest)
+    + @start_pull * (3 * rest * rest * t)
+    + @end_pull * (3 * rest * t * t)
+    + @end * (t * t * t)
+}
+
+pub fn Curve.direction(self, t: F32) -> Vec2 {
+  rest = 1 - t
+  velocity = (@start_pull - @start) * (rest * rest)
+    + (@end_pull - @start_pull) * (2 * rest * t)
+    + (@end - @end_pull) * (t * t)
+  velocity.normalize_or_zero()
+}
+
+pub fn Curve.length(self) -> F32 {
+  var length: F32 = 0
+  for k in 0..6 { length += (@at(F32(k + 1) / 6) - @at(F32(k) / 6)).length() }
+  length
+}

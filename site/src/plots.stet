@@ -1,0 +1,59 @@
+// How the wood is shared out. Posts stand in staggered, uneven rows, and each plot is the ground
+// that's nearer to its post than to any other. Distances are in cells of litter.
+import math { tau }
+import shading { Vec2, direction, random, vec2 }
+
+const spacing = vec2(40, 35)
+
+// A border of this much ground keeps the outermost plots inside the wood.
+const border: F32 = 24
+
+// `outward` points out of the plot, and is 1.0 long.
+data Fence { at: Vec2, outward: Vec2 }
+
+pub type Plot { pub readonly center: Vec2, fences: List<Fence> }
+
+pub fn wood_size(columns: Int, rows: Int) -> Vec2 {
+  vec2(F32(columns) + 0.5, F32(rows)) * spacing + vec2(2 * border, 2 * border)
+}
+
+fn post(column: Int, row: Int) -> Vec2 {
+  seed = (row * 1000 + column) * 2 + 5000
+  stray = vec2(random(seed) - 0.5, random(seed + 1) - 0.5) * 0.56
+  in_rows = vec2(F32(column) + F32(row.floor_mod(2)) / 2 + 0.5, F32(row) + 0.5)
+  (in_rows + stray) * spacing + vec2(border, border)
+}
+
+pub fn Plot.new(column: Int, row: Int) -> Plot {
+  own = post(column, row)
+  var fences = List<Fence>()
+  for down in -2..=2 {
+    for across in -2..=2 {
+      other = post(column + across, row + down)
+      if other != own and (other - own).length() < 2 * spacing.x {
+        fences.push(Fence { at: own.mix(other, 0.5), outward: (other - own).normalize_or_zero() })
+      }
+    }
+  }
+
+  // A post may stand well to one side of its plot, so the center is found from the edges.
+  around_post = Plot { center: own, fences }
+  var shift = Vec2.zero()
+  for k in 0..8 {
+    toward = direction(F32(k) * tau / 8)
+    shift += toward * (around_post.reach(toward) / 4)
+  }
+
+  Plot { ..around_post, center: own + shift }
+}
+
+// How far the plot goes from its center in this direction.
+pub fn Plot.reach(self, toward: Vec2) -> F32 {
+  var nearest = spacing.x
+  for fence in @fences {
+    approach = toward.dot(fence.outward)
+    if approach > 0 { nearest = min(nearest, (fence.at - @center).dot(fence.outward) / approach) }
+  }
+
+  nearest
+}

@@ -1,0 +1,148 @@
+// The lie of one shrew's land: its cover, its feeding spots, and every line along which it could
+// keep a path. None of this changes. Which of those lines are paths is up to the shrew.
+import math { tau }
+import random { Rng }
+import shading { Vec2, direction, sign }
+import ./chance
+import ./curve { Curve }
+import ./plots { Plot }
+import ./routes { Junction, Leg, Time, is_cover, junction_count }
+
+pub const den: Junction = 0
+pub const refuge: Junction = 1
+
+// The junctions that the loop passes through, in order.
+const on_loop: [Junction; 7] = [den, 2, 3, 4, 5, 6, 7]
+
+pub const steps_per_cell: F32 = 4
+
+// How near the middle of a shortcut may come to another line.
+const elbow_room: F32 = 3.6
+
+// Paths tend to pass through a spot along its `grain`, which is why they join so smoothly. `food`
+// is how fast its ants come back, from 0 to 10.
+pub data Spot { at: Vec2, grain: Vec2, food: Int }
+
+pub type Kind = circuit | branch | shortcut
+pub data Stretch { kind: Kind, from: Junction, to: Junction, curve: Curve, steps: Time }
+
+pub type Territory {
+  pub readonly center: Vec2,
+  pub readonly spots: List<Spot>,
+  pub readonly stretches: List<Stretch> = [],
+}
+
+pub fn Territory.new(plot: Plot, edit rng: Rng) -> Territory {
+  unplaced = Spot { at: plot.center, grain: Vec2.zero(), food: 0 }
+  var territory = Territory { center: plot.center, spots: List.filled(junction_count, unplaced) }
+  territory.lay_loop(plot, edit rng)
+
+  // The refuge is inside some loops, and at the end of a branch on others.
+  var off_loop: List<Junction> = [refuge, 8, 9, 10, 11]
+  rng.shuffle(edit off_loop)
+  territory.lay_branches(plot, off_loop[1..], edit rng)
+  territory.lay_shortcuts(off_loop[0], edit rng)
+  territory
+}
+
+// A stretch as a shrew remembers it when it's clear, from one of its ends to the other.
+pub fn Territory.leg(self, stretch: Size, from: Junction) -> Leg {
+  line = @stretches[stretch]
+  Leg { stretch, from, to: if from == line.from { line.to } else { line.from }, time: line.steps }
+}
+
+fn around_loop(k: Int) -> Junction { on_loop[k.floor_mod(on_loop.size)] }
+
+fn Territory.lay_loop(edit self, plot: Plot, edit rng: Rng) {
+  first_angle = chance.between(edit rng, 0, tau)
+  for k, junction in on_loop {
+    toward = direction(first_angle + (F32(k) + chance.between(edit rng, -0.2, 0.2)) * tau / 7)
+    room = min(plot.reach(toward), 24) - 3.5
+    @spots[junction].at = @center + toward * (room * chance.between(edit rng, 0.58, 1))
+    @spots[junction].food = if is_cover(junction) or rng.chance(0.45) { 0 } else { 3 }
+  }
+
+  for k, junction in on_loop {
+    past = @spots[around_loop(k + 1)].at - @spots[around_loop(k - 1)].at
+    @spots[junction].grain = past.normalize_or_zero()
+  }
+
+  for k, junction in on_loop {
+    @stretches.push(@join(:circuit, junction, around_loop(k + 1)))
+  }
+}
+
+// Branches go out into the corners of the plot. Each tip can be reached from the junctions on both
+// sides of it, if there's room.
+fn Territory.lay_branches(edit self, plot: Plot, tips: [Junction], edit rng: Rng) {
+  corners = List.filled_by(on_loop.size, k => @corner_after(k, plot))
+  for rank, corner in corners.sorted_by(corner => -corner.room)[..tips.size] {
+    tip = tips[rank]
+    @spots[tip] = Spot { at: corner.at, grain: corner.grain, food: rich_food(tip, edit rng) }
+    if corner.room < 4.5 { continue }
+    side = rng.below(2)
+    @stretches.push(@join(:branch, around_loop(corner.after + side), tip))
+    if corner.room > 6.5 {
+      @stretches.push(@join(:shortcut, around_loop(corner.after + 1 - side), tip))
+    }
+  }
+}
+
+// The farthest place that lies out beyond one stretch of the loop, and how far beyond it that is.
+data Corner { after: Int, at: Vec2, grain: Vec2, room: F32 }
+
+fn Territory.corner_after(self, k: Int, plot: Plot) -> Corner {
+  curve = @stretches[k].curve
+  middle = curve.at(0.5) - @center
+  toward = middle.normalize_or_zero()
+  distance = plot.reach(toward) - 3
+  at = @center + toward * distance
+  Corner { after: k, at, grain: curve.direction(0.5), room: distance - middle.length() }
+}
+
+// Shortcuts cross the loop, some of them by way of the spot in its middle.
+fn Territory.lay_shortcuts(edit self, middle: Junction, edit rng: Rng) {
+  @spots[middle] = Spot {
+    at: @center + chance.in_disc(edit rng, 4),
+    grain: direction(chance.between(edit rng, 0, tau)),
+    food: rich_food(middle, edit rng),
+  }
+
+  var pairs = List<(Junction, Junction)>()
+  for k, junction in on_loop {
+    pairs.extend([(junction, middle), (junction, around_loop(k + 3))])
+  }
+
+  rng.shuffle(edit pairs)
+
+  var taken = @spots.map(spot => spot.at) + @stretches.flat_map(line => waypoints(line.curve))
+  for (from, to) in pairs {
+    line = @join(:shortcut, from, to)
+    points = waypoints(line.curve)
+    is_crowded = points.any(point => taken.any(other => (other - point).length() < elbow_room))
+    if not is_crowded {
+      taken.extend(points)
+      @stretches.push(line)
+    }
+  }
+}
+
+fn rich_food(junction: Junction, edit rng: Rng) -> Int {
+  if is_cover(junction) { 0 } else { 4 + rng.below(7) }
+}
+
+// Places along a curve, leaving out the ends, where it's bound to meet others.
+fn waypoints(curve: Curve) -> List<Vec2> { List.filled_by(4, k => curve.at(0.32 + F32(k) * 0.12)) }
+
+fn Territory.join(self, kind: Kind, from: Junction, to: Junction) -> Stretch {
+  (start, end) = (@spots[from], @spots[to])
+  straight = (end.at - start.at).normalize_or_zero()
+  bend: F32 = if kind == :circuit { 1 } else { 0.5 }
+  leaving = with_grain(straight, start.grain, bend)
+  curve = Curve(start.at, leaving, end.at, with_grain(straight, end.grain, bend))
+  Stretch { kind, from, to, curve, steps: (curve.length() * steps_per_cell).to_int_clamped(1, 999) }
+}
+
+fn with_grain(straight: Vec2, grain: Vec2, bend: F32) -> Vec2 {
+  straight.mix(grain * sign(grain.dot(straight)), bend).normalize_or_zero()
+}

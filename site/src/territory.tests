@@ -1,0 +1,42 @@
+type Place = Int where 0 <= it < 60
+
+fn all_along(territory: Territory) -> List<Vec2> {
+  territory.stretches.flat_map(line => List.filled_by(11, k => line.curve.at(F32(k) / 10)))
+}
+
+test "every territory has a closed, smooth loop through its den" (
+  column: Place,
+  row: Place,
+  seed: u8,
+) {
+  var rng = random.new(seed)
+  circuit = Territory(Plot(column, row), edit rng).stretches.filter(line => line.kind == :circuit)
+  expect circuit.size == 7 and circuit[0].from == den
+  for k, line in circuit {
+    next = circuit[(k + 1) % 7]
+    expect line.to == next.from and line.curve.end == next.curve.start
+    expect line.curve.direction(1).dot(next.curve.direction(0)) > 0.999
+  }
+}
+
+test "neighbors' paths are private, and never touch" (column: Place, row: Place, seed: u8) {
+  var rng = random.new(seed)
+  own = all_along(Territory(Plot(column, row), edit rng))
+  for (across, down) in [(1, 0), (-1, 1), (0, 1), (1, 1)] {
+    theirs = all_along(Territory(Plot(column + across, row + down), edit rng))
+    expect own.all(point => theirs.all(other => (other - point).length() > 1))
+  }
+}
+
+test "paths stay inside even the smallest wood" (seed: u8) {
+  var rng = random.new(seed)
+  size = plots.wood_size(1, 1)
+  points = all_along(Territory(Plot(0, 0), edit rng))
+  expect points.all(at => 4 < at.x < size.x - 4 and 4 < at.y < size.y - 4)
+}
+
+test "nearly every shrew has a shortcut that it could open" {
+  var rng = random.new(1)
+  territories = List.filled_by(100, k => Territory(Plot(k % 10, k / 10), edit rng))
+  expect territories.count(land => land.stretches.any(line => line.kind == :shortcut)) >= 98
+}
