@@ -1,5 +1,5 @@
 // The smooth line that a stretch of path follows, which is a cubic Bézier curve.
-import shading { Vec2 }
+import shading { Vec2, mix, sign }
 
 pub data Curve { start: Vec2, start_pull: Vec2, end_pull: Vec2, end: Vec2 }
 
@@ -30,4 +30,18 @@ pub fn Curve.length(self) -> F32 {
   var length: F32 = 0
   for k in 0..6 { length += (@at(F32(k + 1) / 6) - @at(F32(k) / 6)).length() }
   length
+}
+
+// A part of a curve, taken in whole steps. It goes backward if `to` is less than `from`.
+pub data Span { curve: Curve, from: F32, to: F32, steps: Int }
+
+fn Span.t(self, step: Int) -> F32 { mix(@from, @to, F32(step) / F32(max(@steps, 1))) }
+
+pub fn Span.at(self, step: Int) -> Vec2 { @curve.at(@t(step)) }
+
+pub fn Span.heading(self, step: Int) -> Vec2 { @curve.direction(@t(step)) * sign(@to - @from) }
+
+// The part from one step to another, which may be an earlier one.
+pub fn Span.between(self, first: Int, last: Int) -> Span {
+  Span { curve: @curve, from: @t(first), to: @t(last), steps: (last - first).abs() }
 }

@@ -2,6 +2,7 @@
 // small heaps. Other modules can only move leaves by the methods here, so none of them can make or
 // destroy one.
 import random { Rng }
+import shading { Vec2, vec2 }
 
 // A leaf that lands on a heap this deep slides off again.
 pub const deepest = 6
@@ -50,6 +51,17 @@ pub fn Litter.cell(self, column: Int, row: Int) -> Cell {
 
   row.clamp(0, @height - 1) * @width + column.clamp(0, @width - 1)
 }
+
+// Places are measured in cells, from the wood's top left corner.
+pub fn Litter.cell_at(self, at: Vec2) -> Cell {
+  @cell(at.x.to_int_clamped(0, @width), at.y.to_int_clamped(0, @height))
+}
+
+pub fn Litter.center_of(self, cell: Cell) -> Vec2 {
+  vec2(F32(cell % @width) + 0.5, F32(cell / @width) + 0.5)
+}
+
+pub fn Litter.depth_at(self, at: Vec2) -> Depth { @depths[@cell_at(at)] }
 
 // Sends the top leaf of one heap on its way to another. Returns false if the ground there is bare.
 pub fn Litter.toss(edit self, from: Cell, to: Cell, cause: Cause) -> ignorable Bool {

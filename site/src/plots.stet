@@ -52,7 +52,9 @@ pub fn Plot.reach(self, toward: Vec2) -> F32 {
   var nearest = spacing.x
   for fence in @fences {
     approach = toward.dot(fence.outward)
-    if approach > 0 { nearest = min(nearest, (fence.at - @center).dot(fence.outward) / approach) }
+    if approach > 0 {
+      nearest = min(nearest, (fence.at - @center).dot(fence.outward) / approach)
+    }
   }
 
   nearest

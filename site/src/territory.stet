@@ -4,7 +4,7 @@ import math { tau }
 import random { Rng }
 import shading { Vec2, direction, sign }
 import ./chance
-import ./curve { Curve }
+import ./curve { Curve, Span }
 import ./plots { Plot }
 import ./routes { Junction, Leg, Time, is_cover, junction_count }
 
@@ -49,6 +49,12 @@ pub fn Territory.new(plot: Plot, edit rng: Rng) -> Territory {
 pub fn Territory.leg(self, stretch: Size, from: Junction) -> Leg {
   line = @stretches[stretch]
   Leg { stretch, from, to: if from == line.from { line.to } else { line.from }, time: line.steps }
+}
+
+pub fn Territory.span(self, leg: Leg) -> Span {
+  line = @stretches[leg.stretch]
+  from: F32 = if leg.from == line.from { 0 } else { 1 }
+  Span { curve: line.curve, from, to: 1 - from, steps: line.steps }
 }
 
 fn around_loop(k: Int) -> Junction { on_loop[k.floor_mod(on_loop.size)] }

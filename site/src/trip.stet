@@ -1,0 +1,87 @@
+// A shrew's walk along one stretch. It either sweeps as it goes, or clambers over what's there.
+import random { Rng }
+import shading { Vec2 }
+import ./chance
+import ./curve { Span }
+import ./litter { Cell, Litter }
+import ./routes { Leg }
+
+// A leaf is on the path if its heap is this near the middle.
+const half_width: F32 = 1.2
+
+// How many ticks it takes to flick one leaf aside, and to clamber over one heap.
+pub const flick_ticks = 5
+const clamber_ticks = 3
+
+// On a stretch that it already keeps, a shrew loses heart after this many leaves.
+const patience = 45
+
+pub type Chore = passing | tidying | opening
+
+pub type Trip {
+  pub readonly leg: Leg,
+  pub readonly span: Span,
+  pub readonly chore: Chore,
+  pub readonly step: Int = 0,
+  pub readonly swept: Int = 0,
+  // How many heaps it has seen, and left in its way.
+  pub readonly seen: Int = 0,
+  pause: Int = 0,
+}
+
+pub fn Trip.new(leg: Leg, span: Span, chore: Chore) -> Trip { Trip { leg, span, chore } }
+
+pub fn Trip.is_over(self) -> Bool { @step >= @span.steps and @pause == 0 }
+
+pub fn Trip.is_sweeping(self) -> Bool { @pause > 0 and @chore != :passing }
+
+// Spends one tick on a flick or a step.
+pub fn Trip.advance(edit self, edit litter: Litter, edit rng: Rng) {
+  claim litter.total == old litter.total and litter.on_trees == old litter.on_trees
+
+  if @pause > 0 {
+    @pause -= 1
+    return
+  }
+
+  if @chore == :tidying and @swept >= patience { @chore = :passing }
+  if @chore != :passing and leaf_in_way(@span, @step, litter) is some(cell) {
+    litter.toss(cell, bank_beside(@span, @step, cell, litter, edit rng), :swept)
+    @swept += 1
+    @pause = flick_ticks - 1
+    return
+  }
+
+  @step += 1
+  if @chore == :passing and meets_leaf(@span, @step, litter) {
+    @seen += 1
+    @pause = clamber_ticks
+  }
+}
+
+// Whether this step takes a shrew onto a heap that it wasn't on before.
+pub fn meets_leaf(span: Span, step: Int, litter: Litter) -> Bool {
+  cell = litter.cell_at(span.at(step))
+  litter.depths[cell] > 0 and cell != litter.cell_at(span.at(step - 1))
+}
+
+// A heap that's on the path at this step, straight ahead or to either side.
+pub fn leaf_in_way(span: Span, step: Int, litter: Litter) -> Cell? {
+  (at, sideways) = (span.at(step), span.heading(step).perpendicular())
+  for lane in 0..3 {
+    cell = litter.cell_at(at + sideways * (F32(lane - 1) * 0.85))
+    if litter.depths[cell] > 0 and (litter.center_of(cell) - at).dot(sideways).abs() < half_width {
+      return cell
+    }
+  }
+
+  none
+}
+
+// Where to send a leaf: to the nearer edge, unless that's bare and so may be another path.
+pub fn bank_beside(span: Span, step: Int, leaf: Cell, litter: Litter, edit rng: Rng) -> Cell {
+  (at, sideways) = (span.at(step), span.heading(step).perpendicular())
+  side: F32 = if (litter.center_of(leaf) - at).dot(sideways) < 0 { -1 } else { 1 }
+  throw = sideways * (side * chance.between(edit rng, 2.3, 3.6))
+  litter.cell_at(if litter.depth_at(at + throw) > 0 { at + throw } else { at - throw })
+}
