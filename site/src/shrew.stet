@@ -1,0 +1,123 @@
+// One elephant shrew. It does one thing in each tick, so the time that it spends on its paths is
+// time that it doesn't spend eating.
+import random { Rng }
+import shading { Vec2 }
+import ./larder { Larder }
+import ./litter { Litter }
+import ./network { Network }
+import ./routes { Junction, Leg, is_cover }
+import ./territory { Territory, den }
+import ./trip { Chore, Trip }
+
+// A shrew burns 1 in each tick, and 1 more if it's sweeping.
+pub const full_belly = 6000
+const mouthful = 7
+
+// A heap that has been seen makes a stretch seem this many steps longer.
+const time_per_heap = 12
+
+pub type Belly = Int where 0 <= it <= full_belly
+
+// How much a shrew minds its paths by nature, from 0 to 100.
+pub table Temper | care: Int {
+  easygoing      | 15
+  steady         | 45
+  fussy          | 80
+}
+
+pub type Activity = resting(until: Int) | eating | walking(Trip)
+
+// `junction` is the last one that it was at, and `visits` has the tick at which it last set out
+// along each stretch.
+pub type Shrew {
+  pub readonly territory: Territory,
+  pub readonly network: Network,
+  pub readonly temper: Temper,
+  pub readonly larder: Larder = Larder(),
+  pub readonly belly: Belly,
+  pub readonly activity: Activity,
+  pub readonly junction: Junction = den,
+  visits: List<Int>,
+}
+  // Wherever a shrew is, it remembers a way to cover.
+  claim @network.reaches_cover(@junction)
+
+// A shrew begins in its den, knowing its loop and some of its branches.
+pub fn Shrew.new(take territory: Territory, temper: Temper, edit rng: Rng) -> Shrew {
+  var network = Network()
+  for stretch, line in territory.stretches {
+    if line.kind == :circuit or (line.kind == :branch and rng.chance(0.6)) {
+      network = network.learning(territory.leg(stretch, line.from)) else network
+    }
+  }
+
+  visits = territory.stretches.map(_ => -rng.below(1000))
+  belly = full_belly / 3 + rng.below(full_belly / 2)
+  Shrew { territory, network, temper, belly, activity: :resting(rng.below(20)), visits }
+}
+
+// Where its forepaws are.
+pub fn Shrew.at(self) -> Vec2 {
+  match @activity {
+    :walking(trip) => trip.span.at(trip.step)
+    else => @territory.spots[@junction].at
+  }
+}
+
+pub fn Shrew.is_sweeping(self) -> Bool { @activity is :walking(trip) and trip.is_sweeping() }
+
+// Lives through one tick.
+pub fn Shrew.step(edit self, now: Int, edit litter: Litter, edit rng: Rng) {
+  // A shrew can't sweep and eat in the same moment: if it has gained anything, no leaf has moved.
+  claim if @belly > old @belly { identical(litter, old litter) }
+  claim if @is_sweeping() and old @belly > 0 { @belly < old @belly }
+
+  // Sweeping only moves leaves between the ground and the air.
+  claim litter.total == old litter.total and litter.on_trees == old litter.on_trees
+
+  @belly = max(@belly - (if @is_sweeping() { 2 } else { 1 }), 0)
+  match @activity {
+    :resting(until) => if now >= until { @set_out(now, edit rng) }
+    :eating => if not @eat(now) { @set_out(now, edit rng) }
+    :walking(_) => @walk(now, edit litter, edit rng)
+  }
+}
+
+// Returns false if it's full, or the ants have run out.
+fn Shrew.eat(edit self, now: Int) -> Bool {
+  if @belly > full_belly - mouthful { return false }
+  if not @larder.take_mouthful(@junction, @territory.spots[@junction].food, now) { return false }
+  @belly += mouthful
+  true
+}
+
+fn Shrew.walk(edit self, now: Int, edit litter: Litter, edit rng: Rng) {
+  if edit @activity is :walking(trip) { trip.advance(edit litter, edit rng) }
+  if @activity is :walking(trip) and trip.is_over() { @arrive(trip, now, edit rng) }
+}
+
+fn Shrew.arrive(edit self, trip: Trip, now: Int, edit rng: Rng) {
+  as_seen = Leg { ..trip.leg, time: trip.span.steps + trip.seen * time_per_heap }
+  if not @network.legs.has(as_seen) {
+    @network = @network.learning(as_seen) else panic("a trip starts from a known junction")
+  }
+
+  @junction = as_seen.to
+  @activity = if is_cover(@junction) { :resting(now + 5 + rng.below(40)) } else { :eating }
+}
+
+// A shrew takes the stretch that it has left alone for longest, and so gets round them all.
+fn Shrew.set_out(edit self, now: Int, edit rng: Rng) {
+  from_here = @network.legs.filter(leg => leg.from == @junction)
+  leg = from_here.min_by(leg => @visits[leg.stretch]) else return
+  @begin(leg, if rng.below(100) < @urge_to_sweep() { :tidying } else { :passing }, now)
+}
+
+fn Shrew.begin(edit self, leg: Leg, chore: Chore, now: Int) {
+  @visits[leg.stretch] = now
+  @activity = :walking(Trip(leg, @territory.span(leg), chore))
+}
+
+// The chance in 100 that it sweeps the next stretch. The hungrier it is, the less it can spare the
+// time.
+fn Shrew.urge_to_sweep(self) -> Int { (@temper.care + 10) * (50 + 100 * @belly / full_belly) / 100 }
