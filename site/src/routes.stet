@@ -7,6 +7,7 @@ pub const junction_count = 12
 pub const cover_count = 2
 
 pub type Junction = Int where 0 <= it < junction_count
+pub type Cover = Int where 0 <= it < cover_count
 pub type Time = Int where 1 <= it <= 1_000_000
 
 // One stretch of path, taken in one direction. `time` is how long the shrew believes that it takes,

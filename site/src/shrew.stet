@@ -2,9 +2,10 @@
 // time that it doesn't spend eating.
 import random { Rng }
 import shading { Vec2 }
+import ./escape { Escape }
 import ./larder { Larder }
 import ./litter { Litter }
-import ./network { Network }
+import ./network { Exit, Network, Route }
 import ./routes { Junction, Leg, is_cover }
 import ./territory { Territory, den }
 import ./trip { Chore, Trip }
@@ -12,6 +13,8 @@ import ./trip { Chore, Trip }
 // A shrew burns 1 in each tick, and 1 more if it's sweeping.
 pub const full_belly = 6000
 const mouthful = 7
+
+const hiding_ticks = 150
 
 // A heap that has been seen makes a stretch seem this many steps longer.
 const time_per_heap = 12
@@ -25,7 +28,10 @@ pub table Temper | care: Int {
   fussy          | 80
 }
 
-pub type Activity = resting(until: Int) | eating | walking(Trip)
+// A shrew that has reached cover lies low for a while, and for longer if it was tripped.
+pub data Hiding { escape: Escape, since: Int, until: Int }
+
+pub type Activity = resting(until: Int) | eating | walking(Trip) | fleeing(Escape) | hiding(Hiding)
 
 // `junction` is the last one that it was at, and `visits` has the tick at which it last set out
 // along each stretch.
@@ -60,6 +66,8 @@ pub fn Shrew.new(take territory: Territory, temper: Temper, edit rng: Rng) -> Sh
 pub fn Shrew.at(self) -> Vec2 {
   match @activity {
     :walking(trip) => trip.span.at(trip.step)
+    :fleeing(escape) if escape.place() is some((span, step)) => span.at(step)
+    :fleeing(escape) => @territory.spots[escape.cover()].at
     else => @territory.spots[@junction].at
   }
 }
@@ -75,11 +83,23 @@ pub fn Shrew.step(edit self, now: Int, edit litter: Litter, edit rng: Rng) {
   // Sweeping only moves leaves between the ground and the air.
   claim litter.total == old litter.total and litter.on_trees == old litter.on_trees
 
+  // Whatever lies in its way, a fleeing shrew keeps to its route until it's in the cover at the
+  // end.
+  claim if old @activity is :fleeing(before) {
+    match @activity {
+      :fleeing(escape) => escape.route == before.route
+      :hiding(_) => @junction == before.cover()
+      else => false
+    }
+  }
+
   @belly = max(@belly - (if @is_sweeping() { 2 } else { 1 }), 0)
   match @activity {
     :resting(until) => if now >= until { @set_out(now, edit rng) }
     :eating => if not @eat(now) { @set_out(now, edit rng) }
     :walking(_) => @walk(now, edit litter, edit rng)
+    :fleeing(_) => @flee(now, litter)
+    :hiding(hiding) => if now >= hiding.until { @set_out(now, edit rng) }
   }
 }
 
@@ -121,3 +141,47 @@ fn Shrew.begin(edit self, leg: Leg, chore: Chore, now: Int) {
 // The chance in 100 that it sweeps the next stretch. The hungrier it is, the less it can spare the
 // time.
 fn Shrew.urge_to_sweep(self) -> Int { (@temper.care + 10) * (50 + 100 * @belly / full_belly) / 100 }
+
+// ## Scares
+
+// A shrew in the open bolts, and one under cover stays there. Returns whether it bolted.
+pub fn Shrew.startle(edit self, now: Int) -> ignorable Bool {
+  claim result == (old @activity is :eating | :walking(_))
+  claim if result {
+    @activity is :fleeing(escape) and escape.route == (old self).quickest_route()
+  }
+
+  if @activity is :eating | :walking(_) {
+    @activity = :fleeing(@planned_escape())
+    return true
+  }
+
+  if edit @activity is :resting(until) { until = max(until, now + hiding_ticks / 2) }
+  if edit @activity is :hiding(hiding) { hiding.until = max(hiding.until, now + hiding_ticks / 2) }
+  false
+}
+
+// The escape that it would make from where it's walking or standing.
+pub fn Shrew.planned_escape(self) -> Escape {
+  route = @quickest_route()
+  :walking(trip) = @activity else return Escape(route, none, @territory)
+  to_exit = trip.span.between(trip.step, if route.turns_back { 0 } else { trip.span.steps })
+  Escape(route, to_exit, @territory)
+}
+
+fn Shrew.quickest_route(self) -> Route {
+  :walking(trip) =
+    @activity else return @network.escape(Exit { junction: @junction, time: 0 }, none)
+  behind = Exit { junction: @junction, time: trip.leg.time * trip.step / trip.span.steps }
+  ahead = Exit { junction: trip.leg.to, time: trip.leg.time - behind.time }
+  @network.escape(behind, if trip.chore == :opening { none } else { ahead })
+}
+
+fn Shrew.flee(edit self, now: Int, litter: Litter) {
+  if edit @activity is :fleeing(escape) { escape.advance(litter) }
+  if @activity is :fleeing(escape) and escape.is_over() {
+    until = now + hiding_ticks * (if escape.is_clean() { 1 } else { 2 })
+    @junction = escape.cover()
+    @activity = :hiding(Hiding { escape, since: now, until })
+  }
+}

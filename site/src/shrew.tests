@@ -1,4 +1,4 @@
-import ./helpers { even_litter }
+import ./helpers { drop_leaf, even_litter }
 import ./plots { Plot }
 
 // One shrew with its ground to itself.
@@ -71,4 +71,72 @@ test "a fussy shrew clears its loop sooner than an easygoing one" {
   fussy.run(3000)
   easygoing.run(3000)
   expect fussy.clutter() < easygoing.clutter()
+}
+
+// Runs until the shrew is walking, and at least this many steps from cover.
+fn Scene.stray(edit self, steps: Int) {
+  while not (@shrew.activity is :walking(_) and @steps_to_cover() >= steps) { @run(1) }
+}
+
+fn Scene.steps_to_cover(self) -> Int { @shrew.planned_escape().spans.sum(span => span.steps) }
+
+// Startles the shrew, and returns the places that it passes on its way to cover.
+fn Scene.scare(edit self) -> List<Vec2> {
+  var trail: List<Vec2> = [@shrew.at()]
+  @shrew.startle(@now)
+  while @shrew.activity is :fleeing(_) {
+    @run(1)
+    trail.push(@shrew.at())
+  }
+
+  trail
+}
+
+test "a shrew that's scared at any moment runs to cover without a jump" (seed: u8, delay: u8) {
+  var scene = Scene(seed, :steady, 0)
+  scene.run(Int(delay) * 5)
+  trail = scene.scare()
+  for k in 1..trail.size { expect (trail[k] - trail[k - 1]).length() < 0.8 }
+  expect scene.shrew.territory.spots[..2].any(cover => cover.at == scene.shrew.at())
+}
+
+test "an unseen leaf trips a fleeing shrew, and doesn't change its route" {
+  var clear = Scene(each(0..5), :fussy, 0)
+  clear.stray(40)
+  var blocked = copy clear
+  clear_trail = clear.scare()
+  leaf = clear_trail[clear_trail.size / 2]
+  drop_leaf(edit blocked.litter, leaf)
+  blocked_trail = blocked.scare()
+
+  :hiding(clean) = clear.shrew.activity else panic("it should be hiding")
+  :hiding(tripped) = blocked.shrew.activity else panic("it should be hiding")
+  expect tripped.escape.route == clean.escape.route
+  expect clean.escape.is_clean() and tripped.escape.stumbles.size == 1
+  expect (tripped.escape.stumbles[0] - leaf).length() < 1.5
+  expect blocked_trail.size >= clear_trail.size + 10
+}
+
+test "from anywhere on a clear loop, cover is at most half of the way round" {
+  var scene = Scene(each(0..5), :steady, 0)
+  circuit = scene.shrew.territory.stretches[..7].sum(line => line.steps)
+  for _ in 0..600 {
+    scene.run(1)
+    if scene.shrew.activity is :walking(trip) and trip.leg.stretch < 7 {
+      expect scene.steps_to_cover() <= circuit / 2
+    }
+  }
+}
+
+test "a shrew stays hidden while the scare lasts, and then comes out" {
+  var scene = Scene(1, :steady, 0)
+  scene.stray(20)
+  _ = scene.scare()
+  for _ in 0..20 {
+    scene.run(30)
+    expect not scene.shrew.startle(scene.now) and scene.shrew.activity is :hiding(_)
+  }
+
+  scene.run(76)
+  expect scene.shrew.activity is :walking(_)
 }

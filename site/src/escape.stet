@@ -1,0 +1,67 @@
+// A shrew's dash for cover. The route is fixed when it bolts, so a leaf can trip it but can't turn
+// it aside.
+import shading { Vec2 }
+import ./curve { Span }
+import ./litter { Litter }
+import ./network { Route }
+import ./routes { Cover }
+import ./territory { Territory }
+import ./trip
+
+const steps_per_tick = 2
+const stumble_ticks = 10
+
+// `spans` is the route as it lies on the ground, and `step` counts along them all.
+pub type Escape {
+  pub readonly route: Route,
+  pub readonly spans: List<Span>,
+  pub readonly step: Int = 0,
+  pub readonly stumbles: List<Vec2> = [],
+  pause: Int = 0,
+}
+
+// `to_exit` leads from where the shrew is to the junction at which the route's legs begin.
+pub fn Escape.new(take route: Route, to_exit: Span?, territory: Territory) -> Escape {
+  var spans = route.legs.map(leg => territory.span(leg))
+  if to_exit is some(span) and span.steps > 0 { spans.insert(0, span) }
+  Escape { route, spans }
+}
+
+pub fn Escape.cover(self) -> Cover { @route.legs.last()?.to else @route.exit.junction }
+
+pub fn Escape.is_over(self) -> Bool { @step >= @spans.sum(span => span.steps) }
+
+pub fn Escape.is_stumbling(self) -> Bool { @pause > 0 }
+
+pub fn Escape.is_clean(self) -> Bool { @stumbles.is_empty() }
+
+// The span that the shrew is on and how far along it, or none once it's under cover.
+pub fn Escape.place(self) -> (Span, Int)? {
+  var step = @step
+  for span in @spans {
+    if step < span.steps { return (span, step) }
+    step -= span.steps
+  }
+
+  none
+}
+
+// Runs for one tick.
+pub fn Escape.advance(edit self, litter: Litter) {
+  claim @route == old @route and identical(@spans, old @spans)
+
+  if @pause > 0 {
+    @pause -= 1
+    return
+  }
+
+  for _ in 0..steps_per_tick {
+    (span, step) = @place() else return
+    @step += 1
+    if trip.meets_leaf(span, step + 1, litter) {
+      @stumbles.push(span.at(step + 1))
+      @pause = stumble_ticks
+      return
+    }
+  }
+}
