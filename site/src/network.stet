@@ -9,7 +9,7 @@ pub type Network { pub readonly legs: List<Leg>, ways: List<Way?> }
 pub fn Network.new() -> Network { Network { legs: [], ways: routes.quickest_ways([]) } }
 
 // This is none if any of the legs would be cut off from cover.
-fn Network.of(take legs: List<Leg>) -> Network? {
+pub fn Network.of(take legs: List<Leg>) -> Network? {
   claim if result is some(network) { network.legs == legs }
 
   ways = routes.quickest_ways(legs)

@@ -7,14 +7,19 @@ import ./larder { Larder }
 import ./litter { Litter }
 import ./network { Exit, Network, Route }
 import ./routes { Junction, Leg, is_cover }
-import ./territory { Territory, den }
+import ./territory { Kind, Territory, den }
 import ./trip { Chore, Trip }
+import ./upkeep { Entry, Mood, Survey }
 
 // A shrew burns 1 in each tick, and 1 more if it's sweeping.
 pub const full_belly = 6000
 const mouthful = 7
 
 const hiding_ticks = 150
+
+// A scare leaves a shrew warier, by an amount that wears off by 1 in this many ticks.
+const ticks_per_fright = 90
+const most_fright = 90
 
 // A heap that has been seen makes a stretch seem this many steps longer.
 const time_per_heap = 12
@@ -33,8 +38,11 @@ pub data Hiding { escape: Escape, since: Int, until: Int }
 
 pub type Activity = resting(until: Int) | eating | walking(Trip) | fleeing(Escape) | hiding(Hiding)
 
-// `junction` is the last one that it was at, and `visits` has the tick at which it last set out
-// along each stretch.
+type Plan = carry_on | open(Leg) | give_up(Size)
+pub type Decision = opened(Kind) | gave_up(Kind)
+
+// `junction` is the last one that it was at, and `ledger` has an entry for each of the territory's
+// stretches.
 pub type Shrew {
   pub readonly territory: Territory,
   pub readonly network: Network,
@@ -43,7 +51,9 @@ pub type Shrew {
   pub readonly belly: Belly,
   pub readonly activity: Activity,
   pub readonly junction: Junction = den,
-  visits: List<Int>,
+  pub readonly ledger: List<Entry>,
+  pub readonly last_decision: Decision? = none,
+  calm_at: Int = 0,
 }
   // Wherever a shrew is, it remembers a way to cover.
   claim @network.reaches_cover(@junction)
@@ -57,9 +67,9 @@ pub fn Shrew.new(take territory: Territory, temper: Temper, edit rng: Rng) -> Sh
     }
   }
 
-  visits = territory.stretches.map(_ => -rng.below(1000))
+  ledger = territory.stretches.map(_ => Entry { visited_at: -rng.below(1000) })
   belly = full_belly / 3 + rng.below(full_belly / 2)
-  Shrew { territory, network, temper, belly, activity: :resting(rng.below(20)), visits }
+  Shrew { territory, network, temper, belly, activity: :resting(rng.below(20)), ledger }
 }
 
 // Where its forepaws are.
@@ -73,6 +83,11 @@ pub fn Shrew.at(self) -> Vec2 {
 }
 
 pub fn Shrew.is_sweeping(self) -> Bool { @activity is :walking(trip) and trip.is_sweeping() }
+
+pub fn Shrew.mood(self, now: Int) -> Mood {
+  fright = max(@calm_at - now, 0) / ticks_per_fright
+  Mood { hunger: 100 - 100 * @belly / full_belly, wariness: @temper.care + fright }
+}
 
 // Lives through one tick.
 pub fn Shrew.step(edit self, now: Int, edit litter: Litter, edit rng: Rng) {
@@ -95,11 +110,11 @@ pub fn Shrew.step(edit self, now: Int, edit litter: Litter, edit rng: Rng) {
 
   @belly = max(@belly - (if @is_sweeping() { 2 } else { 1 }), 0)
   match @activity {
-    :resting(until) => if now >= until { @set_out(now, edit rng) }
-    :eating => if not @eat(now) { @set_out(now, edit rng) }
+    :resting(until) => if now >= until { @set_out(now, litter, edit rng) }
+    :eating => if not @eat(now) { @set_out(now, litter, edit rng) }
     :walking(_) => @walk(now, edit litter, edit rng)
     :fleeing(_) => @flee(now, litter)
-    :hiding(hiding) => if now >= hiding.until { @set_out(now, edit rng) }
+    :hiding(hiding) => if now >= hiding.until { @set_out(now, litter, edit rng) }
   }
 }
 
@@ -118,29 +133,74 @@ fn Shrew.walk(edit self, now: Int, edit litter: Litter, edit rng: Rng) {
 
 fn Shrew.arrive(edit self, trip: Trip, now: Int, edit rng: Rng) {
   as_seen = Leg { ..trip.leg, time: trip.span.steps + trip.seen * time_per_heap }
-  if not @network.legs.has(as_seen) {
-    @network = @network.learning(as_seen) else panic("a trip starts from a known junction")
-  }
-
-  @junction = as_seen.to
+  if trip.chore != :opening { @ledger[as_seen.stretch].toil += trip.toil() }
+  if @network.legs.has(as_seen) { @junction = as_seen.to } else { @learn(as_seen, now) }
   @activity = if is_cover(@junction) { :resting(now + 5 + rng.below(40)) } else { :eating }
 }
 
-// A shrew takes the stretch that it has left alone for longest, and so gets round them all.
-fn Shrew.set_out(edit self, now: Int, edit rng: Rng) {
+// Ends a trip along a leg that was new, or that took more or less time than the shrew remembered.
+fn Shrew.learn(edit self, leg: Leg, now: Int) {
+  learned = @network.learning(leg) else panic("a trip starts from a known junction")
+  if not @network.has(leg.stretch) {
+    @ledger[leg.stretch] = Entry { visited_at: now, changed_at: now }
+    @last_decision = :opened(upkeep.role(@territory.stretches[leg.stretch].kind, learned, @network))
+  }
+
+  (@network, @junction) = (learned, leg.to)
+}
+
+// At each junction a shrew weighs up the stretches that meet there. Unless it opens a new one, it
+// takes the one that it has left alone for longest, and so gets round them all.
+fn Shrew.set_out(edit self, now: Int, litter: Litter, edit rng: Rng) {
+  match @weigh_up(now, litter) {
+    :open(leg) => return @begin(leg, :opening, now)
+    :give_up(stretch) => @give_up(stretch, now)
+    :carry_on => {}
+  }
+
   from_here = @network.legs.filter(leg => leg.from == @junction)
-  leg = from_here.min_by(leg => @visits[leg.stretch]) else return
-  @begin(leg, if rng.below(100) < @urge_to_sweep() { :tidying } else { :passing }, now)
+  leg = from_here.min_by(leg => @ledger[leg.stretch].visited_at) else return
+  @begin(leg, if rng.below(100) < @urge_to_sweep(now) { :tidying } else { :passing }, now)
+}
+
+fn Shrew.weigh_up(self, now: Int, litter: Litter) -> Plan {
+  survey = Survey(@territory, @network, @mood(now), now)
+  var plan = Plan.carry_on, best_profit = 0
+  for stretch, line in @territory.stretches {
+    if line.from != @junction and line.to != @junction { continue }
+    if @network.has(stretch) {
+      if survey.is_burden(stretch, @ledger[stretch]) { return :give_up(stretch) }
+    } else {
+      leg = @territory.leg(stretch, @junction)
+      profit = survey.profit(leg, @ledger[stretch], litter)
+      if profit > best_profit { (plan, best_profit) = (:open(leg), profit) }
+    }
+  }
+
+  plan
+}
+
+fn Shrew.give_up(edit self, stretch: Size, now: Int) {
+  smaller = @network.forgetting(stretch) else return
+
+  // A shrew at the tip of a branch still needs it to get home.
+  if not smaller.reaches_cover(@junction) { return }
+  @last_decision = :gave_up(upkeep.role(@territory.stretches[stretch].kind, @network, smaller))
+  @ledger[stretch].changed_at = now
+  @network = smaller
 }
 
 fn Shrew.begin(edit self, leg: Leg, chore: Chore, now: Int) {
-  @visits[leg.stretch] = now
+  @ledger[leg.stretch].visit(now)
   @activity = :walking(Trip(leg, @territory.span(leg), chore))
 }
 
 // The chance in 100 that it sweeps the next stretch. The hungrier it is, the less it can spare the
 // time.
-fn Shrew.urge_to_sweep(self) -> Int { (@temper.care + 10) * (50 + 100 * @belly / full_belly) / 100 }
+fn Shrew.urge_to_sweep(self, now: Int) -> Int {
+  mood = @mood(now)
+  (mood.wariness + 10) * (150 - mood.hunger) / 100
+}
 
 // ## Scares
 
@@ -181,6 +241,9 @@ fn Shrew.flee(edit self, now: Int, litter: Litter) {
   if edit @activity is :fleeing(escape) { escape.advance(litter) }
   if @activity is :fleeing(escape) and escape.is_over() {
     until = now + hiding_ticks * (if escape.is_clean() { 1 } else { 2 })
+    fright = if escape.is_clean() { 15 } else { 40 }
+    @calm_at =
+      min(max(@calm_at, now) + fright * ticks_per_fright, now + most_fright * ticks_per_fright)
     @junction = escape.cover()
     @activity = :hiding(Hiding { escape, since: now, until })
   }

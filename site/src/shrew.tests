@@ -39,7 +39,7 @@ test "a shrew gets round every stretch that it knows, and never jumps" {
     expect (scene.shrew.at() - before).length() < 0.4
   }
 
-  expect scene.shrew.network.legs.all(leg => scene.shrew.visits[leg.stretch] > 0)
+  expect scene.shrew.network.legs.all(leg => scene.shrew.ledger[leg.stretch].visited_at > 0)
 }
 
 test "a shrew both eats and sweeps, but never in the same tick" {
@@ -139,4 +139,65 @@ test "a shrew stays hidden while the scare lasts, and then comes out" {
 
   scene.run(76)
   expect scene.shrew.activity is :walking(_)
+}
+
+fn Scene.shortcuts(self) -> Int {
+  var count = 0
+  for stretch, line in @shrew.territory.stretches {
+    if not @shrew.network.has(stretch) { continue }
+    smaller = @shrew.network.forgetting(stretch) else continue
+    if upkeep.role(line.kind, @shrew.network, smaller) == :shortcut { count += 1 }
+  }
+
+  count
+}
+
+test "a shrew that's scared again and again opens more shortcuts than one that's left alone" {
+  var scared_total = 0, calm_total = 0
+  for seed in 0..8 {
+    var scared = Scene(seed, :easygoing, 1), calm = Scene(seed, :easygoing, 1)
+    for _ in 0..12 {
+      _ = scared.scare()
+      scared.run(900)
+      calm.run(900)
+    }
+
+    scared_total += scared.shortcuts()
+    calm_total += calm.shortcuts()
+  }
+
+  expect scared_total > calm_total + 4
+}
+
+test "a shrew gives up a branch that's always being buried, and keeps one that isn't" {
+  var spared = Scene(each(1, 2), :steady, 0)
+  spared.run(3000)
+  branch = spared.shrew.network.legs.first_where(leg => {
+    spared.shrew.territory.stretches[leg.stretch].kind == :branch
+  }) else panic("it should have a branch")
+
+  span = spared.shrew.territory.span(branch)
+
+  var buried = copy spared, has_given_up = false
+  for round in 0..600 {
+    drop_leaf(edit buried.litter, span.at(span.steps / 2 + round % (span.steps / 2)))
+    buried.run(10)
+    spared.run(10)
+    has_given_up = has_given_up or not buried.shrew.network.has(branch.stretch)
+    expect spared.shrew.network.has(branch.stretch)
+  }
+
+  expect has_given_up
+}
+
+test "a shrew that's scared while opening a path runs back the way it came" {
+  var scene = Scene(each(0..4), :fussy, 1)
+  while not (scene.shrew.activity is :walking(trip)
+      and trip.chore == :opening
+      and trip.step > trip.span.steps * 3 / 4) {
+    scene.run(1)
+  }
+
+  route = scene.shrew.planned_escape().route
+  expect route.turns_back and route.exit.junction == scene.shrew.junction
 }

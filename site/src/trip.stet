@@ -35,6 +35,10 @@ pub fn Trip.is_over(self) -> Bool { @step >= @span.steps and @pause == 0 }
 
 pub fn Trip.is_sweeping(self) -> Bool { @pause > 0 and @chore != :passing }
 
+// The ticks of sweeping that this stretch asked for, whether or not it got them. A shrew that's
+// only passing sees just the middle of the path, and of each heap just the top.
+pub fn Trip.toil(self) -> Int { (@swept + 2 * @seen) * flick_ticks }
+
 // Spends one tick on a flick or a step.
 pub fn Trip.advance(edit self, edit litter: Litter, edit rng: Rng) {
   claim litter.total == old litter.total and litter.on_trees == old litter.on_trees
