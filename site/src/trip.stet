@@ -7,7 +7,7 @@ import ./litter { Cell, Litter }
 import ./routes { Leg }
 
 // A leaf is on the path if its heap is this near the middle.
-const half_width: F32 = 1.2
+pub const half_width: F32 = 1.2
 
 // How many ticks it takes to flick one leaf aside, and to clamber over one heap.
 pub const flick_ticks = 5

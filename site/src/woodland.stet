@@ -1,0 +1,63 @@
+// The whole wood: its leaves, its trees and its shrews. Nothing here draws.
+import random { Rng }
+import shading { Vec2 }
+import ./chance
+import ./first_litter
+import ./litter { Litter }
+import ./plots { Plot }
+import ./shrew { Shrew, Temper }
+import ./territory { Territory }
+import ./weather { Tree }
+
+pub const ticks_per_second = 30
+
+// One plot in this many has a tall tree in place of a shrew.
+const plots_per_tree = 15
+const crown_leaves_per_plot = 200
+
+pub type Woodland {
+  pub readonly size: Vec2,
+  pub readonly litter: Litter,
+  pub readonly shrews: List<Shrew>,
+  pub readonly trees: List<Tree>,
+  pub readonly now: Int = 0,
+  full_crowns: Size,
+  rng: Rng,
+}
+
+pub fn Woodland.new(seed: Int, columns: Int = 60, rows: Int = 38) -> Woodland {
+  var rng = random.new(seed), shrews = List<Shrew>(), trees = List<Tree>()
+  for row in 0..rows {
+    for column in 0..columns {
+      plot = Plot(column, row)
+      if (column + row * 4 + 2) % plots_per_tree == 0 {
+        trees.push(Tree { at: plot.center, seed: chance.between(edit rng, 0, 1) })
+      } else {
+        temper = Temper.all[rng.below(Temper.all.size)]
+        shrews.push(Shrew(Territory(plot, edit rng), temper, edit rng))
+      }
+    }
+  }
+
+  size = plots.wood_size(columns, rows)
+  full_crowns = columns * rows * crown_leaves_per_plot
+  litter = first_litter.new(size, shrews, full_crowns, edit rng)
+  Woodland { size, litter, shrews, trees, full_crowns, rng }
+}
+
+// Moves everything on by one tick.
+pub fn Woodland.step(edit self) {
+  claim @litter.total == old @litter.total
+
+  @now += 1
+  weather.blow(edit @litter, @trees, @full_crowns, @now, edit @rng)
+  for edit shrew in @shrews { shrew.step(@now, edit @litter, edit @rng) }
+  @litter.settle(edit @rng)
+}
+
+// Shakes the branches over a place for one tick.
+pub fn Woodland.shake(edit self, at: Vec2) {
+  claim @litter.total == old @litter.total
+
+  weather.shake(edit @litter, at, edit @rng)
+}
