@@ -31,7 +31,7 @@ fn Ground.heap(edit self, at: Vec2) -> edit Depth {
 
 fn Ground.bank(edit self, span: Span) {
   for step in 0..span.steps by 3 {
-    aside = span.heading(step).perpendicular() * 2.4
+    aside = span.heading(step).perpendicular() * 2.6
     for bank in [span.at(step) + aside, span.at(step) - aside] {
       edit heap = @heap(bank)
       if 0 < heap < deepest { heap += 1 }

@@ -2,7 +2,7 @@
 // keep a path. None of this changes. Which of those lines are paths is up to the shrew.
 import math { tau }
 import random { Rng }
-import shading { Vec2, direction, sign }
+import shading { Vec2, cos, direction, sign }
 import ./chance
 import ./curve { Curve, Span }
 import ./plots { Plot }
@@ -61,10 +61,14 @@ fn around_loop(k: Int) -> Junction { on_loop[k.floor_mod(on_loop.size)] }
 
 fn Territory.lay_loop(edit self, plot: Plot, edit rng: Rng) {
   first_angle = chance.between(edit rng, 0, tau)
+
+  // A loop has a waist, which leaves room outside it for long branches.
+  (long_way, pinch) = (chance.between(edit rng, 0, tau), chance.between(edit rng, 0.1, 0.24))
   for k, junction in on_loop {
-    toward = direction(first_angle + (F32(k) + chance.between(edit rng, -0.2, 0.2)) * tau / 7)
-    room = min(plot.reach(toward), 24) - 3.5
-    @spots[junction].at = @center + toward * (room * chance.between(edit rng, 0.58, 1))
+    angle = first_angle + (F32(k) + chance.between(edit rng, -0.15, 0.15)) * tau / 7
+    room = min(plot.reach(direction(angle)), 25) - 3.5
+    share = chance.between(edit rng, 0.74, 1) - pinch * (1 - cos(2 * angle - long_way)) * 0.8
+    @spots[junction].at = @center + direction(angle) * (room * share)
     @spots[junction].food = if is_cover(junction) or rng.chance(0.45) { 0 } else { 3 }
   }
 
@@ -85,10 +89,10 @@ fn Territory.lay_branches(edit self, plot: Plot, tips: [Junction], edit rng: Rng
   for rank, corner in corners.sorted_by(corner => -corner.room)[..tips.size] {
     tip = tips[rank]
     @spots[tip] = Spot { at: corner.at, grain: corner.grain, food: rich_food(tip, edit rng) }
-    if corner.room < 4.5 { continue }
+    if corner.room < 5 { continue }
     side = rng.below(2)
     @stretches.push(@join(:branch, around_loop(corner.after + side), tip))
-    if corner.room > 6.5 {
+    if corner.room > 7.5 {
       @stretches.push(@join(:shortcut, around_loop(corner.after + 1 - side), tip))
     }
   }
@@ -109,7 +113,7 @@ fn Territory.corner_after(self, k: Int, plot: Plot) -> Corner {
 // Shortcuts cross the loop, some of them by way of the spot in its middle.
 fn Territory.lay_shortcuts(edit self, middle: Junction, edit rng: Rng) {
   @spots[middle] = Spot {
-    at: @center + chance.in_disc(edit rng, 4),
+    at: @center + chance.in_disc(edit rng, 2.5),
     grain: direction(chance.between(edit rng, 0, tau)),
     food: rich_food(middle, edit rng),
   }
@@ -143,7 +147,7 @@ fn waypoints(curve: Curve) -> List<Vec2> { List.filled_by(4, k => curve.at(0.32 
 fn Territory.join(self, kind: Kind, from: Junction, to: Junction) -> Stretch {
   (start, end) = (@spots[from], @spots[to])
   straight = (end.at - start.at).normalize_or_zero()
-  bend: F32 = if kind == :circuit { 1 } else { 0.5 }
+  bend: F32 = if kind == :circuit { 1 } else { 0.62 }
   leaving = with_grain(straight, start.grain, bend)
   curve = Curve(start.at, leaving, end.at, with_grain(straight, end.grain, bend))
   Stretch { kind, from, to, curve, steps: (curve.length() * steps_per_cell).to_int_clamped(1, 999) }

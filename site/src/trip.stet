@@ -7,7 +7,7 @@ import ./litter { Cell, Litter }
 import ./routes { Leg }
 
 // A leaf is on the path if its heap is this near the middle.
-pub const half_width: F32 = 1.2
+pub const half_width: F32 = 1.4
 
 // How many ticks it takes to flick one leaf aside, and to clamber over one heap.
 pub const flick_ticks = 5
@@ -73,7 +73,7 @@ pub fn meets_leaf(span: Span, step: Int, litter: Litter) -> Bool {
 pub fn leaf_in_way(span: Span, step: Int, litter: Litter) -> Cell? {
   (at, sideways) = (span.at(step), span.heading(step).perpendicular())
   for lane in 0..3 {
-    cell = litter.cell_at(at + sideways * (F32(lane - 1) * 0.85))
+    cell = litter.cell_at(at + sideways * F32(lane - 1))
     if litter.depths[cell] > 0 and (litter.center_of(cell) - at).dot(sideways).abs() < half_width {
       return cell
     }
@@ -86,6 +86,6 @@ pub fn leaf_in_way(span: Span, step: Int, litter: Litter) -> Cell? {
 pub fn bank_beside(span: Span, step: Int, leaf: Cell, litter: Litter, edit rng: Rng) -> Cell {
   (at, sideways) = (span.at(step), span.heading(step).perpendicular())
   side: F32 = if (litter.center_of(leaf) - at).dot(sideways) < 0 { -1 } else { 1 }
-  throw = sideways * (side * chance.between(edit rng, 2.3, 3.6))
+  throw = sideways * (side * chance.between(edit rng, 2.5, 3.8))
   litter.cell_at(if litter.depth_at(at + throw) > 0 { at + throw } else { at - throw })
 }

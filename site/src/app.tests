@@ -1,0 +1,69 @@
+// These tests open the page in a tab that has a GPU, and look at the picture. The wood is the same
+// every time, so a twin of it says where to look.
+import shading { Vec2 }
+import test_tabs { BrowserTab, TestColor, css, open_blank_tab, open_tab, wait }
+import ./shrew { Shrew }
+
+with test_tabs
+
+const width = 640
+const height = 420
+
+fn open_wood() -> BrowserTab {
+  tab = open_blank_tab()
+  tab.add_gpu()
+  tab.resize(width, height)
+  tab.set_gpu_drawing(false)
+  tab.visit("/")
+  tab
+}
+
+fn twin() -> World { World(Woodland(1), width, height) }
+
+// The software GPU is slow, so it only draws when there's something to look at.
+fn show(tab: BrowserTab) {
+  tab.set_gpu_drawing(true)
+  wait(35ms)
+}
+
+fn pixel_of(world: World, at: Vec2) -> (F64, F64) {
+  view = world.camera.view()
+  on_screen = (at - view.top_left) / view.size
+  (F64(on_screen.x) * width, F64(on_screen.y) * height)
+}
+
+fn color_of(tab: BrowserTab, world: World, at: Vec2) -> TestColor {
+  (x, y) = pixel_of(world, at)
+  tab.color_at(css("canvas"), x, y)
+}
+
+fn middle_shrew(world: World) -> Shrew {
+  world.wood.shrews.min_by(one => (one.territory.center - world.camera.center()).length())
+    else panic("the wood has shrews")
+}
+
+fn is_earth(color: TestColor) -> Bool { color.g > 135 and color.b > 95 and color.r > color.b + 15 }
+
+fn is_leaf(color: TestColor) -> Bool {
+  color.b < 95 and color.r > color.g + 15 and color.g > color.b
+}
+
+test "a loop is a pale curve in copper litter" {
+  set_time_limit(180s)
+  (tab, world) = (open_wood(), twin())
+  show(tab)
+  land = middle_shrew(world).territory
+  on_loop = land.stretches[..7].map(line => line.curve.at(0.5))
+  expect on_loop.count(at => is_earth(color_of(tab, world, at))) >= 6
+
+  beside = land.stretches[..7].map(
+    line => line.curve.at(0.5) + line.curve.direction(0.5).perpendicular() * 3
+  )
+  expect beside.count(at => is_leaf(color_of(tab, world, at))) >= 6
+}
+
+test "without a GPU, the page says what it needs" {
+  tab = open_tab("/")
+  wait(100ms)
+  expect tab.is_visible("This page needs a browser that has WebGPU.")
+}

@@ -1,0 +1,57 @@
+// The part of the wood that the window shows. The wood always fills the window.
+import shading { Camera2d, Vec2, vec2 }
+import extra/gestures { Motion }
+import extra/zoomable/zoom { Extent, Zoom }
+
+// How many of the window's pixels a cell of litter covers at first, and at most.
+const first_cell_pixels = 7.0
+const most_cell_pixels = 28.0
+
+pub type Camera { wood: Vec2, width: F64, height: F64, zoom: Zoom = Zoom() }
+
+pub fn Camera.new(wood: Vec2, width: F64, height: F64) -> Camera {
+  var camera = Camera { wood, width: max(width, 1.0), height: max(height, 1.0) }
+  camera.aim(wood / 2, first_cell_pixels)
+  camera
+}
+
+// How many pixels a cell covers when the camera is all the way out.
+fn Camera.least_cell_pixels(self) -> F64 { max(@width / F64(@wood.x), @height / F64(@wood.y)) }
+
+pub fn Camera.cell_pixels(self) -> F64 { @least_cell_pixels() * @zoom.scale }
+
+pub fn Camera.center(self) -> Vec2 { @place_at(@width / 2, @height / 2) }
+
+fn Camera.across(self) -> Extent { Extent(@width, F64(@wood.x) * @least_cell_pixels()) }
+
+fn Camera.down(self) -> Extent { Extent(@height, F64(@wood.y) * @least_cell_pixels()) }
+
+// The place in the wood that's under a pixel of the window.
+pub fn Camera.place_at(self, x: F64, y: F64) -> Vec2 {
+  across = zoom.point_at(x, @zoom.x, @zoom.scale, @across())
+  down = zoom.point_at(y, @zoom.y, @zoom.scale, @down())
+  vec2(F32(across), F32(down)) * @wood
+}
+
+pub fn Camera.view(self) -> Camera2d {
+  top_left = @place_at(0, 0)
+  Camera2d { top_left, size: @place_at(@width, @height) - top_left }
+}
+
+pub fn Camera.move(edit self, motion: Motion) {
+  @zoom.follow(motion, @across(), @down(), most_cell_pixels / @least_cell_pixels())
+}
+
+// Puts a place as near the middle of the window as the wood's edges allow.
+pub fn Camera.aim(edit self, at: Vec2, cell_pixels: F64) {
+  @zoom = Zoom(cell_pixels / @least_cell_pixels(), F64(at.x / @wood.x), F64(at.y / @wood.y))
+  @move(Motion { x: @width / 2, y: @height / 2 })
+}
+
+// Things stay the same size when the window changes.
+pub fn Camera.resize(edit self, width: F64, height: F64) {
+  if (width, height) == (@width, @height) or width < 1 or height < 1 { return }
+  (center, cell_pixels) = (@center(), @cell_pixels())
+  (@width, @height) = (width, height)
+  @aim(center, cell_pixels)
+}

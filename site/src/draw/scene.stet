@@ -1,0 +1,36 @@
+// Draws one frame, from the ground up.
+import browser
+import graphics { Frame }
+import shading { Camera2d, black, transparent }
+import ../woodland { Woodland, ticks_per_second }
+import ./ground { Heaps }
+import ./light
+import ./sight { Sight }
+
+pub fn draw(canvas: HTMLCanvasElement, wood: Woodland, camera: Camera2d, between: F32) {
+  var frame = Frame(canvas)
+  time = (F32(wood.now) + between) / ticks_per_second
+  sight = Sight { camera, pixel: camera.size.x / F32(frame.width), time, between }
+  heaps = Heaps(wood.litter, sight)
+
+  floor = frame.render_to_texture(frame.width, frame.height, transparent, (edit pass) => {
+    pass.camera = camera
+    ground.draw_earth(edit pass, sight)
+    ground.draw_litter(edit pass, heaps, sight)
+  })
+
+  // Light changes gently, so it needs fewer pixels.
+  (width, height) = (frame.width.ceil_div(3), frame.height.ceil_div(3))
+  lighting = frame.render_to_texture(width, height, transparent, (edit pass) => {
+    pass.camera = camera
+    pass.fill(pixel => light.daylight(pixel.position_2d(), sight))
+  })
+
+  frame.render_to_screen(black, (edit pass) => {
+    pass.camera = camera
+    pass.fill(pixel => {
+      lit = pixel.sample(floor, pixel.uv).rgb() * pixel.sample(lighting, pixel.uv).rgb()
+      light.develop(lit, pixel.uv)
+    })
+  })
+}
