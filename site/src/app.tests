@@ -1,13 +1,13 @@
 // These tests open the page in a tab that has a GPU, and look at the picture. The wood is the same
 // every time, so a twin of it says where to look.
-import shading { Vec2 }
+import shading { Vec2, vec2 }
 import test_tabs { BrowserTab, TestColor, css, open_blank_tab, open_tab, wait }
 import ./shrew { Shrew }
 
 with test_tabs
 
-const width = 640
-const height = 420
+const width = 800
+const height = 560
 
 fn open_wood() -> BrowserTab {
   tab = open_blank_tab()
@@ -66,4 +66,47 @@ test "without a GPU, the page says what it needs" {
   tab = open_tab("/")
   wait(100ms)
   expect tab.is_visible("This page needs a browser that has WebGPU.")
+}
+
+// A tussock in full sun is olive, with as much red as green.
+fn is_plant(color: TestColor) -> Bool { color.g > color.r - 10 }
+
+fn is_fur(color: TestColor) -> Bool { color.r < 120 and color.b >= color.r - 25 }
+
+fn is_in_view(world: World, at: Vec2) -> Bool {
+  (x, y) = pixel_of(world, at)
+  20 < x < width - 20 and 20 < y < height - 20
+}
+
+fn is_in_open(shrew: Shrew, at: Vec2) -> Bool {
+  shrew.territory.spots[..2].all(cover => (cover.at - at).length() > 6)
+}
+
+test "shrews, their cover and their ants' nests are drawn where they are" {
+  set_time_limit(180s)
+  (tab, world) = (open_wood(), twin())
+  show(tab)
+  var shrews = 0, plants = 0, nests = 0
+  for k, shrew in world.wood.shrews {
+    rump = world.poses[k].at - world.poses[k].facing * 1.5
+    if is_in_view(world, rump) and is_in_open(shrew, rump) {
+      expect is_fur(color_of(tab, world, rump))
+      shrews += 1
+    }
+
+    for cover in shrew.territory.spots[..2].filter(spot => is_in_view(world, spot.at)) {
+      expect is_plant(color_of(tab, world, cover.at + vec2(-0.5, -0.5)))
+      plants += 1
+    }
+
+    for spot in shrew.territory.spots[2..8].filter(spot => is_in_view(world, spot.at)) {
+      if (spot.at - rump).length() < 6 or not is_in_open(shrew, spot.at) { continue }
+      if spot.food > 0 {
+        expect color_of(tab, world, spot.at).r < 110
+        nests += 1
+      }
+    }
+  }
+
+  expect shrews >= 1 and plants >= 2 and nests >= 2
 }

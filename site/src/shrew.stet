@@ -58,11 +58,17 @@ pub type Shrew {
   // Wherever a shrew is, it remembers a way to cover.
   claim @network.reaches_cover(@junction)
 
-// A shrew begins in its den, knowing its loop and some of its branches.
+// A shrew begins in its den, knowing its loop and some of its other stretches.
 pub fn Shrew.new(take territory: Territory, temper: Temper, edit rng: Rng) -> Shrew {
   var network = Network()
   for stretch, line in territory.stretches {
-    if line.kind == :circuit or (line.kind == :branch and rng.chance(0.6)) {
+    odds = match line.kind {
+      :circuit => 100
+      :branch => 60
+      :shortcut => 10 + temper.care / 3
+    }
+
+    if rng.below(100) < odds {
       network = network.learning(territory.leg(stretch, line.from)) else network
     }
   }

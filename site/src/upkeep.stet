@@ -56,7 +56,7 @@ pub fn Survey.is_burden(self, stretch: Size, entry: Entry) -> Bool {
 // the length, any bad memories, and a share of the work of clearing what lies there now.
 pub fn Survey.profit(self, leg: Leg, entry: Entry, litter: Litter) -> Int {
   larger = @swept.learning(leg) else panic("a shrew only weighs a leg that starts where it stands")
-  cost = max(leg.time / 4, entry.cost(@now)) + clearing(leg, @territory, litter) / 14
+  cost = max(leg.time / 4, entry.cost(@now)) + clearing(leg, @territory, litter) / 24
   @habit(leg.stretch) + @gain(larger, @swept) - cost
 }
 

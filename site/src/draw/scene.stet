@@ -3,11 +3,19 @@ import browser
 import graphics { Frame }
 import shading { Camera2d, black, transparent }
 import ../woodland { Woodland, ticks_per_second }
+import ./figures { Pose }
 import ./ground { Heaps }
+import ./landmarks
 import ./light
 import ./sight { Sight }
 
-pub fn draw(canvas: HTMLCanvasElement, wood: Woodland, camera: Camera2d, between: F32) {
+pub fn draw(
+  canvas: HTMLCanvasElement,
+  wood: Woodland,
+  poses: [Pose],
+  camera: Camera2d,
+  between: F32,
+) {
   var frame = Frame(canvas)
   time = (F32(wood.now) + between) / ticks_per_second
   sight = Sight { camera, pixel: camera.size.x / F32(frame.width), time, between }
@@ -16,7 +24,10 @@ pub fn draw(canvas: HTMLCanvasElement, wood: Woodland, camera: Camera2d, between
   floor = frame.render_to_texture(frame.width, frame.height, transparent, (edit pass) => {
     pass.camera = camera
     ground.draw_earth(edit pass, sight)
+    landmarks.draw_nests(edit pass, wood.shrews, wood.now, sight)
     ground.draw_litter(edit pass, heaps, sight)
+    figures.draw(edit pass, wood.shrews, poses, sight)
+    landmarks.draw_cover(edit pass, wood.shrews, sight)
   })
 
   // Light changes gently, so it needs fewer pixels.

@@ -1,0 +1,137 @@
+// The shrews themselves: round bodies, big ears, ringed eyes and long, restless noses.
+import gpu
+import graphics { RenderPass }
+import math { tau }
+import shading { Quad, Rgba, Vec2, black, cos, noise, saturate, sin, smoothstep, srgb, vec2 }
+import ../shrew { Shrew, full_belly }
+import ./shapes { blend, limb, paint, seen_facing }
+import ./sight { Sight, shadow_slant }
+
+const back = srgb(0x35303a)
+const flank = srgb(0x8a7868)
+const face = srgb(0x9a6038)
+const skin = srgb(0xd99a8a)
+const cream = srgb(0xfff4de)
+
+// How a shrew is standing. It eases toward where the rules put it, so that it turns smoothly.
+// `stride` is the angle that its legs have reached in their cycle.
+pub data Pose { was_at: Vec2, at: Vec2, facing: Vec2, stride: F32 = 0 }
+
+pub fn Pose.new(shrew: Shrew) -> Pose {
+  Pose { was_at: shrew.at(), at: shrew.at(), facing: vec2(1, 0) }
+}
+
+// Call this after each tick.
+pub fn Pose.follow(edit self, shrew: Shrew) {
+  var goal = shrew.at(), heading = goal - @at
+  if shrew.activity is :hiding(hiding) and hiding.escape.spans.last() is some(last) {
+    // It turns round under its cover, and pokes its nose out.
+    heading = -last.heading(last.steps)
+    goal += heading * 2.1
+  }
+
+  @was_at = @at
+  @at = @at.mix(goal, 0.6)
+  @stride = shading.modulo(@stride + (@at - @was_at).length() * 2.4, tau)
+  if heading.length_squared() > 0.003 { @turn_toward(heading.normalize_or_zero()) }
+}
+
+fn Pose.turn_toward(edit self, heading: Vec2) {
+  is_behind = @facing.dot(heading) < 0
+  side: F32 = if @facing.cross(heading) < 0 { -1 } else { 1 }
+  @facing = @facing.mix(if is_behind { @facing.perpendicular() * side } else { heading }, 0.4)
+    .normalize_or_zero()
+}
+
+// `swish` swings the head and forepaws aside, and `probe` pushes the nose out.
+data Figure { at: Vec2, facing: Vec2, plump: F32, stride: F32, swish: F32, probe: F32, sniff: F32 }
+
+fn Figure.new(shrew: Shrew, pose: Pose, sight: Sight) -> Figure {
+  time = sight.time + shrew.territory.center.x
+  is_tumbling = shrew.activity is :fleeing(escape) and escape.is_stumbling()
+  Figure {
+    at: pose.was_at.mix(pose.at, sight.between),
+    facing: pose.facing.rotate(
+      shading.direction(if is_tumbling { sin(time * 19) * 0.9 } else { 0 })
+    ),
+    plump: F32(shrew.belly) / full_belly,
+    stride: pose.stride,
+    swish: if shrew.is_sweeping() { sin(time * 19) } else { 0 },
+    probe: if shrew.activity is :eating { sin(time * 24) } else { 0 },
+    sniff: sin(time * 8) * sin(time * 2.3),
+  }
+}
+
+pub fn draw(edit pass: RenderPass, shrews: [Shrew], poses: [Pose], sight: Sight) {
+  var figures = List<Figure>()
+  for k, pose in poses {
+    if sight.shows(pose.at, 8) { figures.push(Figure(shrews[k], pose, sight)) }
+  }
+
+  // From far away they're drawn larger than life, or they'd be lost.
+  size = max(1.28, sight.pixel * 1.5)
+  pass.draw_quads(
+    gpu.Buffer.of(figures),
+    :premultiplied,
+    one => Quad {
+      center: one.at - one.facing * (1.8 * size),
+      across: one.facing * (4.2 * size),
+      down: one.facing.perpendicular() * (2 * size),
+    },
+    (pixel, one) => {
+      one.color_at(seen_facing(pixel.position_2d() - one.at, one.facing) / size, sight.pixel / size)
+    },
+  )
+}
+
+// `at` is measured from the forepaws, with x toward the nose. `blur` is a pixel's width.
+fn Figure.color_at(self, at: Vec2, blur: F32) -> Rgba {
+  sun = seen_facing(shadow_slant, @facing)
+  outside = @body(at)
+  var color = black.with_alpha(smoothstep(0.35, -0.25, @body(at - sun * 0.4)) * 0.55)
+  color = paint(color, skin * 0.55, inside(@feet(at), blur))
+  color = paint(color, back.mix(skin, 0.18), inside(@tail(at), blur))
+
+  // The side that's toward the sun is the one that a small step that way leads out of.
+  sunny = saturate((@body(at - sun * 0.3) - outside) / 0.6 + 0.5)
+  grain = noise(at * vec2(3, 14)) * smoothstep(0.12, 0.04, blur)
+  coat = flank.mix(back, smoothstep(0, -0.5, outside)).mix(face, smoothstep(-0.7, 0.4, at.x))
+  fur = coat.mix(back, smoothstep(1.1, 1.7, at.x)) * (0.45 + sunny * 0.8 + grain * 0.3)
+  @with_face(paint(color, fur, inside(outside, blur)), at - @head(), blur)
+}
+
+fn inside(outside: F32, blur: F32) -> F32 { saturate(0.5 - outside / blur) }
+
+fn Figure.head(self) -> Vec2 { vec2(0.15 + @probe * 0.08, @swish * 0.3) }
+
+fn Figure.body(self, at: Vec2) -> F32 {
+  rump = vec2(-1.4 - sin(@stride) * 0.14, 0)
+  trunk = limb(at, rump, vec2(-0.6, 0), 0.66 + @plump * 0.26, 0.58 + @plump * 0.1)
+  muzzle = @head() + vec2(0.75, @swish * 0.15)
+  tip = muzzle + vec2(0.8 + @probe * 0.15, @sniff * 0.25 + @swish * 0.2)
+  head = min(limb(at, @head(), muzzle, 0.5, 0.16), limb(at, muzzle, tip, 0.15, 0.08))
+  blend(trunk, head, 0.3)
+}
+
+fn Figure.feet(self, at: Vec2) -> F32 {
+  mirrored = vec2(at.x, at.y.abs())
+  hind = limb(mirrored, vec2(-1.4, 0.6), vec2(-1.5 + cos(@stride) * 0.7, 1), 0.18, 0.09)
+  paw = limb(at, vec2(-0.2, 0), vec2(0.35, -@swish * 1.1), 0.16, 0.1)
+  min(hind, paw)
+}
+
+fn Figure.tail(self, at: Vec2) -> F32 {
+  along = -2 - at.x
+  wave = sin(along * 1.3 - @stride) * along * 0.1 + @swish * along * 0.12
+  max((at.y - wave).abs() - (0.15 - along * 0.03), max(-along, along - 3))
+}
+
+// Here `at` is measured from the middle of the head.
+fn Figure.with_face(self, under: Rgba, at: Vec2, blur: F32) -> Rgba {
+  mirrored = vec2(at.x, at.y.abs())
+  ear = (mirrored - vec2(-0.32, 0.56)).length()
+  eye = (mirrored - vec2(0.26, 0.27)).length()
+  var color = paint(under, back.mix(skin, smoothstep(0.3, 0.16, ear)), inside(ear - 0.34, blur))
+  color = paint(color, cream, inside(eye - 0.19, blur))
+  paint(color, black, inside(eye - 0.125, blur))
+}
