@@ -2,6 +2,8 @@
 import browser
 import gpu
 import graphics
+import ./controls
+import ./toolbar { Toolbar }
 import ./woodland { Woodland }
 import ./world { World }
 
@@ -38,20 +40,29 @@ task play {
 
     graphics.resize_to_display(canvas, most_pixels)
     world.resize(F64(canvas.client_width), F64(canvas.client_height))
+    for input in controls.take_input() { world.obey(input) }
     world.advance(seconds)
     world.draw(canvas)
   }
 }
 
 view Page() {
-  <main>
+  <main class="dark">
     <canvas
       role="img"
       aria-label="A woodland floor from above. Elephant shrews run along pale loops that they keep clear of copper leaves."
+      class={controls.tool.name}
       on.mount={@screen = element}
+      on.pointerdown={controls.press(event)}
+      on.pointermove={controls.move(event)}
+      on.pointerup={controls.lift(event)}
+      on.pointercancel={controls.cancel(event)}
+      on.wheel={controls.scroll(event)}
+      on.contextmenu.prevent={}
     ></canvas>
+    <Toolbar/>
     if @has_gpu == false {
-      <p role="alert">"This page needs a browser that has WebGPU."</p>
+      <p class="panel notice" role="alert">"This page needs a browser that has WebGPU."</p>
     }
   </main>
 }

@@ -2,6 +2,7 @@
 // every time, so a twin of it says where to look.
 import shading { Vec2, vec2 }
 import test_tabs { BrowserTab, TestColor, css, open_blank_tab, open_tab, wait }
+import extra/gestures { Motion }
 import ./shrew { Shrew }
 
 with test_tabs
@@ -109,4 +110,64 @@ test "shrews, their cover and their ants' nests are drawn where they are" {
   }
 
   expect shrews >= 1 and plants >= 2 and nests >= 2
+}
+
+// A leaf in the air catches more of the sun than one on the ground.
+fn is_bright(color: TestColor) -> Bool { color.r > 185 and color.b < 110 }
+
+fn point_to(tab: BrowserTab, world: World, at: Vec2) {
+  (x, y) = pixel_of(world, at)
+  tab.point_at(css("canvas"), x, y)
+}
+
+// Lets time pass in few frames, none of them drawn.
+fn skip(tab: BrowserTab, time: Duration) {
+  tab.set_gpu_drawing(false)
+  tab.set_frame_rate(10)
+  wait(time)
+  tab.set_frame_rate(60)
+  wait(100ms)
+}
+
+// How many of 49 places around a spot have a color of this kind.
+fn count_around(tab: BrowserTab, world: World, at: Vec2, is_kind: fn(TestColor) -> Bool) -> Int {
+  places = List.filled_by(49, k => at + vec2(F32(k % 7 - 3), F32(k / 7 - 3)) * 0.9)
+  places.count(place => is_kind(color_of(tab, world, place)))
+}
+
+test "shaken leaves are seen in the air, and then bury the path below" {
+  set_time_limit(180s)
+  (tab, world) = (open_wood(), twin())
+  spot = middle_shrew(world).territory.stretches[3].curve.at(0.5)
+  show(tab)
+  expect count_around(tab, world, spot, is_earth) >= 8
+  bright = count_around(tab, world, spot, is_bright)
+
+  // No leaf lands in less than two seconds.
+  point_to(tab, world, spot)
+  tab.pointer_down()
+  skip(tab, 1700ms)
+  show(tab)
+  expect count_around(tab, world, spot, is_bright) > bright + 12
+
+  skip(tab, 1s)
+  tab.pointer_up()
+  skip(tab, 3s)
+  show(tab)
+  expect count_around(tab, world, spot, is_earth) <= 1
+}
+
+test "a drag with the look tool carries the wood along" {
+  set_time_limit(180s)
+  tab = open_wood()
+  var world = twin()
+  tab.click("Look")
+  tab.point_at(css("canvas"), 300, 200)
+  tab.pointer_down()
+  tab.point_at(css("canvas"), 390, 250)
+  tab.pointer_up()
+  show(tab)
+  world.obey(:move(Motion { x: 390, y: 250, dx: 90, dy: 50 }))
+  on_loop = middle_shrew(world).territory.stretches[..7].map(line => line.curve.at(0.5))
+  expect on_loop.count(at => is_earth(color_of(tab, world, at))) >= 6
 }

@@ -1,4 +1,5 @@
 // What stirs the leaves, apart from the shrews: the trees, the breeze and the viewer.
+import math { pi }
 import random { Rng }
 import shading { Vec2, sin, smoothstep, vec2 }
 import ./chance
@@ -15,8 +16,9 @@ const cells_per_puff = 14_000
 const lost_leaves_per_rot = 300
 
 pub const crown_radius: F32 = 44
-pub const shake_radius: F32 = 13
-const leaves_per_shake = 14
+
+// In each tick, a shake lets go of a leaf for this many cells that it covers.
+const cells_per_shaken_leaf: F32 = 110
 
 // A tall tree, which sheds in spells. `seed` sets it apart from the others.
 pub data Tree { at: Vec2, seed: F32 }
@@ -48,11 +50,11 @@ pub fn blow(edit litter: Litter, trees: [Tree], full_crowns: Int, now: Int, edit
 }
 
 // Shakes the branches over a place for one tick.
-pub fn shake(edit litter: Litter, at: Vec2, edit rng: Rng) {
+pub fn shake(edit litter: Litter, at: Vec2, radius: F32, edit rng: Rng) {
   claim litter.total == old litter.total
 
-  for _ in 0..leaves_per_shake {
-    spread = shake_radius * chance.between(edit rng, 0.5, 1)
+  for _ in 0..(pi * radius * radius / cells_per_shaken_leaf).to_int_clamped(1, 200) {
+    spread = radius * chance.between(edit rng, 0.5, 1)
     drop(edit litter, at + chance.in_disc(edit rng, spread), edit rng)
   }
 }

@@ -56,8 +56,8 @@ pub fn Woodland.step(edit self) {
 }
 
 // Shakes the branches over a place for one tick.
-pub fn Woodland.shake(edit self, at: Vec2) {
+pub fn Woodland.shake(edit self, at: Vec2, radius: F32) {
   claim @litter.total == old @litter.total
 
-  weather.shake(edit @litter, at, edit @rng)
+  weather.shake(edit @litter, at, radius, edit @rng)
 }

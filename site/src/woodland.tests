@@ -36,10 +36,10 @@ test "the paths begin clear" {
 test "shaking brings leaves down there, and not across the wood" {
   var shaken = Woodland(1, 4, 2), still = Woodland(1, 4, 2)
   (here, far) = (vec2(60, 50), vec2(160, 70))
-  for _ in 0..30 { shaken.shake(here) }
+  for _ in 0..100 { shaken.shake(here, 13) }
   shaken.run(3)
   still.run(3)
-  expect shaken.leaves_around(here) > still.leaves_around(here) + 380
+  expect shaken.leaves_around(here) > still.leaves_around(here) + 360
   expect (shaken.leaves_around(far) - still.leaves_around(far)).abs() < 30
 }
 
@@ -47,7 +47,7 @@ test "trees that are shaken bare grow their leaves back, and no leaf is lost" {
   var wood = Woodland(1, 3, 2)
   leaves = wood.count_leaves()
   at = each(vec2(80, 50), vec2(-50, 5000))
-  for _ in 0..100 { wood.shake(at) }
+  for _ in 0..100 { wood.shake(at, 22) }
   expect wood.litter.on_trees == 0
   wood.run(120)
   expect wood.litter.on_trees > wood.full_crowns / 2

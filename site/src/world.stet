@@ -1,8 +1,9 @@
-// The wood as it's being watched: its clock, and the camera that's on it.
+// The wood as it's being watched: its clock, the camera that's on it, and the viewer's hand.
 import browser
 import ./camera { Camera }
 import ./draw/figures { Pose }
 import ./draw/scene
+import ./input { Input, Tool }
 import ./woodland { Woodland, ticks_per_second }
 
 // The wood runs for this many ticks before it's shown, so that the shrews are already out.
@@ -11,11 +12,20 @@ const head_start = 70
 // A hidden tab gets no frames, and a slow one shouldn't fall further and further behind.
 const longest_frame = 0.1
 
+// A press waits this many ticks, in case it's the start of a pinch. It then lasts for a moment even
+// if it was only a tap.
+const press_delay = 3
+const shortest_press = 12
+
+// A press of a tool, at a pixel of the window. `age` is in ticks.
+data Hand { tool: Tool, x: F64, y: F64, age: Int = 0, is_lifted: Bool = false }
+
 // `unspent` is the part of a tick that has passed since the last one.
 pub type World {
   pub readonly wood: Woodland,
   pub readonly camera: Camera,
   pub readonly poses: List<Pose>,
+  hand: Hand? = none,
   unspent: F64 = 0,
 }
 
@@ -29,6 +39,16 @@ pub fn World.new(take wood: Woodland, width: F64, height: F64) -> World {
 
 pub fn World.resize(edit self, width: F64, height: F64) { @camera.resize(width, height) }
 
+pub fn World.obey(edit self, input: Input) {
+  match input {
+    :press(tool, x, y) => @hand = Hand { tool, x, y }
+    :drag(x, y) => if edit @hand is some(hand) { (hand.x, hand.y) = (x, y) }
+    :lift => if edit @hand is some(hand) { hand.is_lifted = true }
+    :cancel => @hand = none
+    :move(motion) => @camera.move(motion)
+  }
+}
+
 pub fn World.advance(edit self, seconds: F64) {
   @unspent += min(seconds, longest_frame) * ticks_per_second
   while @unspent >= 1 {
@@ -38,9 +58,22 @@ pub fn World.advance(edit self, seconds: F64) {
 }
 
 fn World.tick(edit self) {
+  @use_tool()
   @wood.step()
   for k, shrew in @wood.shrews { @poses[k].follow(shrew) }
 }
+
+fn World.use_tool(edit self) {
+  hand = @hand else return
+  at = @camera.place_at(hand.x, hand.y)
+  if hand.tool == :shake and hand.age >= press_delay { @wood.shake(at, 17 * @reach()) }
+
+  is_over = hand.is_lifted and hand.age >= shortest_press
+  @hand = if is_over { none } else { Hand { ..hand, age: hand.age + 1 } }
+}
+
+// The tools cover more ground when the camera is far away, so that they can still be seen to work.
+fn World.reach(self) -> F32 { F32(6 / @camera.cell_pixels()).clamp(1, 3.5) }
 
 pub fn World.draw(self, canvas: HTMLCanvasElement) {
   scene.draw(canvas, @wood, @poses, @camera.view(), F32(@unspent))

@@ -3,6 +3,7 @@ import browser
 import graphics { Frame }
 import shading { Camera2d, black, transparent }
 import ../woodland { Woodland, ticks_per_second }
+import ./airborne
 import ./figures { Pose }
 import ./ground { Heaps }
 import ./landmarks
@@ -28,6 +29,7 @@ pub fn draw(
     ground.draw_litter(edit pass, heaps, sight)
     figures.draw(edit pass, wood.shrews, poses, sight)
     landmarks.draw_cover(edit pass, wood.shrews, sight)
+    airborne.draw(edit pass, wood.litter, sight)
   })
 
   // Light changes gently, so it needs fewer pixels.

@@ -1,0 +1,15 @@
+// What the viewer can do. Positions are in pixels from the window's top left corner.
+import extra/gestures { Motion }
+
+pub table Tool | label: Str     | hint: Str {
+  shake        | "Shake leaves" | "Hold or drag to shake leaves down."
+  look         | "Look"         | "Drag to look around."
+}
+
+pub type Input =
+  | press(tool: Tool, x: F64, y: F64)
+  | drag(x: F64, y: F64)
+  | lift
+  // The press turned out to be the start of a pinch.
+  | cancel
+  | move(Motion)
