@@ -3,6 +3,7 @@
 import shading { Vec2, vec2 }
 import test_tabs { BrowserTab, TestColor, css, open_blank_tab, open_tab, wait }
 import extra/gestures { Motion }
+import ./curve { Curve }
 import ./shrew { Shrew }
 
 with test_tabs
@@ -38,9 +39,17 @@ fn color_of(tab: BrowserTab, world: World, at: Vec2) -> TestColor {
   tab.color_at(css("canvas"), x, y)
 }
 
-fn middle_shrew(world: World) -> Shrew {
-  world.wood.shrews.min_by(one => (one.territory.center - world.camera.center()).length())
-    else panic("the wood has shrews")
+// The stretches of loops whose middles are well inside the window.
+fn loops_in_view(world: World) -> List<Curve> {
+  lines =
+    world.wood.shrews.flat_map(shrew => shrew.territory.stretches[..7].map(line => line.curve))
+  lines.filter(curve => is_in_view(world, curve.at(0.5)))
+}
+
+// A few places will have a shrew or a stray leaf on them.
+fn mostly(tab: BrowserTab, world: World, places: [Vec2], is_kind: fn(TestColor) -> Bool) -> Bool {
+  places.size >= 12
+    and places.count(at => is_kind(color_of(tab, world, at))) * 10 >= places.size * 8
 }
 
 fn is_earth(color: TestColor) -> Bool { color.g > 135 and color.b > 95 and color.r > color.b + 15 }
@@ -53,14 +62,10 @@ test "a loop is a pale curve in copper litter" {
   set_time_limit(180s)
   (tab, world) = (open_wood(), twin())
   show(tab)
-  land = middle_shrew(world).territory
-  on_loop = land.stretches[..7].map(line => line.curve.at(0.5))
-  expect on_loop.count(at => is_earth(color_of(tab, world, at))) >= 6
-
-  beside = land.stretches[..7].map(
-    line => line.curve.at(0.5) + line.curve.direction(0.5).perpendicular() * 3
-  )
-  expect beside.count(at => is_leaf(color_of(tab, world, at))) >= 6
+  loops = loops_in_view(world)
+  expect mostly(tab, world, loops.map(curve => curve.at(0.5)), is_earth)
+  beside = loops.map(curve => curve.at(0.5) + curve.direction(0.5).perpendicular() * 3)
+  expect mostly(tab, world, beside, is_leaf)
 }
 
 test "without a GPU, the page says what it needs" {
@@ -76,7 +81,7 @@ fn is_fur(color: TestColor) -> Bool { color.r < 120 and color.b >= color.r - 25 
 
 fn is_in_view(world: World, at: Vec2) -> Bool {
   (x, y) = pixel_of(world, at)
-  20 < x < width - 20 and 20 < y < height - 20
+  30 < x < width - 30 and 30 < y < height - 30
 }
 
 fn is_in_open(shrew: Shrew, at: Vec2) -> Bool {
@@ -115,6 +120,11 @@ test "shrews, their cover and their ants' nests are drawn where they are" {
 // A leaf in the air catches more of the sun than one on the ground.
 fn is_bright(color: TestColor) -> Bool { color.r > 185 and color.b < 110 }
 
+fn middle_of_a_path(world: World) -> Vec2 {
+  middles = loops_in_view(world).map(curve => curve.at(0.5))
+  middles.min_by(at => (at - world.camera.center()).length()) else panic("there are loops in view")
+}
+
 fn point_to(tab: BrowserTab, world: World, at: Vec2) {
   (x, y) = pixel_of(world, at)
   tab.point_at(css("canvas"), x, y)
@@ -138,7 +148,7 @@ fn count_around(tab: BrowserTab, world: World, at: Vec2, is_kind: fn(TestColor) 
 test "shaken leaves are seen in the air, and then bury the path below" {
   set_time_limit(180s)
   (tab, world) = (open_wood(), twin())
-  spot = middle_shrew(world).territory.stretches[3].curve.at(0.5)
+  spot = middle_of_a_path(world)
   show(tab)
   expect count_around(tab, world, spot, is_earth) >= 8
   bright = count_around(tab, world, spot, is_bright)
@@ -168,6 +178,5 @@ test "a drag with the look tool carries the wood along" {
   tab.pointer_up()
   show(tab)
   world.obey(:move(Motion { x: 390, y: 250, dx: 90, dy: 50 }))
-  on_loop = middle_shrew(world).territory.stretches[..7].map(line => line.curve.at(0.5))
-  expect on_loop.count(at => is_earth(color_of(tab, world, at))) >= 6
+  expect mostly(tab, world, loops_in_view(world).map(curve => curve.at(0.5)), is_earth)
 }

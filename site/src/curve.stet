@@ -32,6 +32,15 @@ pub fn Curve.length(self) -> F32 {
   length
 }
 
+// This is rough, since it only looks at a few places along the curve.
+pub fn Curve.comes_within(self, distance: F32, point: Vec2) -> Bool {
+  for k in 1..6 {
+    if (@at(F32(k) / 6) - point).length() < distance { return true }
+  }
+
+  false
+}
+
 // A part of a curve, taken in whole steps. It goes backward if `to` is less than `from`.
 pub data Span { curve: Curve, from: F32, to: F32, steps: Int }
 

@@ -1,6 +1,6 @@
 // The paths that one shrew remembers. They change as it opens some and gives up others, but every
 // one of them always leads to cover.
-import ./routes { Junction, Leg, Way, are_quickest, leads_to_cover }
+import ./routes { Junction, Leg, Way, are_quickest, junction_count, leads_to_cover }
 
 pub type Network { pub readonly legs: List<Leg>, ways: List<Way?> }
   claim are_quickest(@legs, @ways)
@@ -23,6 +23,17 @@ pub fn Network.has(self, stretch: Size) -> Bool { @legs.any(leg => leg.stretch =
 pub fn Network.time_to_cover(self, junction: Junction) -> Int? { @ways[junction]?.time }
 
 pub fn Network.reaches_cover(self, junction: Junction) -> Bool { @ways[junction] is not none }
+
+// Whether a shrew at this junction has a leg to set out on, and could walk to all of the others.
+pub fn Network.is_whole_from(self, start: Junction) -> Bool {
+  var reached = List.filled(junction_count, false)
+  reached[start] = true
+  while @legs.first_where(leg => reached[leg.from] and not reached[leg.to]) is some(leg) {
+    reached[leg.to] = true
+  }
+
+  not @legs.is_empty() and @legs.all(leg => reached[leg.from])
+}
 
 // The network once this leg has been learned in both directions, in place of any older memory of
 // its stretch. It's none if the leg joins on to nothing.

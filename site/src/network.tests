@@ -44,3 +44,10 @@ test "a stretch can be given up unless another depends on it" {
 test "a stretch that joins on to nothing can't be learned" {
   expect loop_with_branch().learning(Leg { stretch: 9, from: 7, to: 8, time: 1 }) is none
 }
+
+test "paths that lead to different covers and don't meet aren't one whole" {
+  expect loop_with_branch().is_whole_from(5) and not loop_with_branch().is_whole_from(1)
+  split =
+    loop_with_branch().learning(Leg { stretch: 9, from: 1, to: 8, time: 5 }) else panic("it joins")
+  expect not split.is_whole_from(0) and not split.is_whole_from(8)
+}

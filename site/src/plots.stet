@@ -3,10 +3,10 @@
 import math { tau }
 import shading { Vec2, direction, random, vec2 }
 
-const spacing = vec2(40, 35)
+const spacing = vec2(45, 39)
 
 // A border of this much ground keeps the outermost plots inside the wood.
-const border: F32 = 24
+const border: F32 = 26
 
 // `outward` points out of the plot, and is 1.0 long.
 data Fence { at: Vec2, outward: Vec2 }

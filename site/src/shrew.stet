@@ -189,8 +189,8 @@ fn Shrew.weigh_up(self, now: Int, litter: Litter) -> Plan {
 fn Shrew.give_up(edit self, stretch: Size, now: Int) {
   smaller = @network.forgetting(stretch) else return
 
-  // A shrew at the tip of a branch still needs it to get home.
-  if not smaller.reaches_cover(@junction) { return }
+  // It mustn't cut itself off from cover, or from the rest of its paths.
+  if not smaller.reaches_cover(@junction) or not smaller.is_whole_from(@junction) { return }
   @last_decision = :gave_up(upkeep.role(@territory.stretches[stretch].kind, @network, smaller))
   @ledger[stretch].changed_at = now
   @network = smaller

@@ -201,3 +201,16 @@ test "a shrew that's scared while opening a path runs back the way it came" {
   route = scene.shrew.planned_escape().route
   expect route.turns_back and route.exit.junction == scene.shrew.junction
 }
+
+test "however deep the leaves, a shrew doesn't shut itself in its cover" {
+  var scene = Scene(each(0..6), each(Temper.easygoing, Temper.fussy), 5)
+  var has_given_up = false
+  for _ in 0..100 {
+    scene.run(300)
+    scene.litter = even_litter(5)
+    has_given_up = has_given_up or scene.shrew.last_decision is some(:gave_up(_))
+    expect scene.shrew.network.legs.any(leg => leg.from == scene.shrew.junction)
+  }
+
+  expect has_given_up
+}

@@ -63,11 +63,11 @@ fn Territory.lay_loop(edit self, plot: Plot, edit rng: Rng) {
   first_angle = chance.between(edit rng, 0, tau)
 
   // A loop has a waist, which leaves room outside it for long branches.
-  (long_way, pinch) = (chance.between(edit rng, 0, tau), chance.between(edit rng, 0.1, 0.24))
+  (long_way, pinch) = (chance.between(edit rng, 0, tau), chance.between(edit rng, 0.1, 0.26))
   for k, junction in on_loop {
     angle = first_angle + (F32(k) + chance.between(edit rng, -0.15, 0.15)) * tau / 7
-    room = min(plot.reach(direction(angle)), 25) - 3.5
-    share = chance.between(edit rng, 0.74, 1) - pinch * (1 - cos(2 * angle - long_way)) * 0.8
+    room = min(plot.reach(direction(angle)), 28) - 3.5
+    share = chance.between(edit rng, 0.8, 1) - pinch * (1 - cos(2 * angle - long_way)) * 0.8
     @spots[junction].at = @center + direction(angle) * (room * share)
     @spots[junction].food = if is_cover(junction) or rng.chance(0.45) { 0 } else { 3 }
   }
@@ -89,10 +89,10 @@ fn Territory.lay_branches(edit self, plot: Plot, tips: [Junction], edit rng: Rng
   for rank, corner in corners.sorted_by(corner => -corner.room)[..tips.size] {
     tip = tips[rank]
     @spots[tip] = Spot { at: corner.at, grain: corner.grain, food: rich_food(tip, edit rng) }
-    if corner.room < 5 { continue }
+    if corner.room < 5.5 { continue }
     side = rng.below(2)
     @stretches.push(@join(:branch, around_loop(corner.after + side), tip))
-    if corner.room > 7.5 {
+    if corner.room > 10 {
       @stretches.push(@join(:shortcut, around_loop(corner.after + 1 - side), tip))
     }
   }
@@ -125,29 +125,34 @@ fn Territory.lay_shortcuts(edit self, middle: Junction, edit rng: Rng) {
 
   rng.shuffle(edit pairs)
 
-  var taken = @spots.map(spot => spot.at) + @stretches.flat_map(line => waypoints(line.curve))
+  // The lines that touch cover would save the most time, so they get the first claim on the room.
+  pairs.sort_by(((from, to)) => not is_cover(from) and not is_cover(to))
+
   for (from, to) in pairs {
     line = @join(:shortcut, from, to)
-    points = waypoints(line.curve)
-    is_crowded = points.any(point => taken.any(other => (other - point).length() < elbow_room))
-    if not is_crowded {
-      taken.extend(points)
-      @stretches.push(line)
-    }
+    if @has_room_for(line, middle) { @stretches.push(line) }
   }
+}
+
+// A line is bound to meet others at its ends, so only its middle has to keep clear of them.
+fn Territory.has_room_for(self, line: Stretch, middle: Junction) -> Bool {
+  for k in 0..3 {
+    point = line.curve.at(0.38 + F32(k) * 0.12)
+    if line.to != middle and (@spots[middle].at - point).length() < elbow_room { return false }
+    if @stretches.any(other => other.curve.comes_within(elbow_room, point)) { return false }
+  }
+
+  true
 }
 
 fn rich_food(junction: Junction, edit rng: Rng) -> Int {
   if is_cover(junction) { 0 } else { 4 + rng.below(7) }
 }
 
-// Places along a curve, leaving out the ends, where it's bound to meet others.
-fn waypoints(curve: Curve) -> List<Vec2> { List.filled_by(4, k => curve.at(0.32 + F32(k) * 0.12)) }
-
 fn Territory.join(self, kind: Kind, from: Junction, to: Junction) -> Stretch {
   (start, end) = (@spots[from], @spots[to])
   straight = (end.at - start.at).normalize_or_zero()
-  bend: F32 = if kind == :circuit { 1 } else { 0.62 }
+  bend: F32 = if kind == :circuit { 1 } else { 0.52 }
   leaving = with_grain(straight, start.grain, bend)
   curve = Curve(start.at, leaving, end.at, with_grain(straight, end.grain, bend))
   Stretch { kind, from, to, curve, steps: (curve.length() * steps_per_cell).to_int_clamped(1, 999) }

@@ -76,7 +76,8 @@ fn Survey.gain(self, larger: Network, smaller: Network) -> Int {
     }
   }
 
-  food * (30 + @mood.hunger) / 10 + time_saved * @mood.wariness / 80
+  // A calm shrew hardly cares how far it is from cover, and a frightened one cares for little else.
+  food * (30 + @mood.hunger) / 10 + time_saved * @mood.wariness * @mood.wariness / 3200
 }
 
 // Roughly how many ticks it would take to clear a leg, from a look at five places along it.

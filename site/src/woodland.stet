@@ -25,7 +25,7 @@ pub type Woodland {
   rng: Rng,
 }
 
-pub fn Woodland.new(seed: Int, columns: Int = 60, rows: Int = 38) -> Woodland {
+pub fn Woodland.new(seed: Int, columns: Int = 58, rows: Int = 38) -> Woodland {
   var rng = random.new(seed), shrews = List<Shrew>(), trees = List<Tree>()
   for row in 0..rows {
     for column in 0..columns {
