@@ -160,7 +160,8 @@ test "shaken leaves are seen in the air, and then bury the path below" {
   show(tab)
   expect count_around(tab, world, spot, is_bright) > bright + 12
 
-  skip(tab, 1s)
+  // Leaves land at random, so it takes about three to a cell to leave no gaps.
+  skip(tab, 5s)
   tab.pointer_up()
   skip(tab, 3s)
   show(tab)

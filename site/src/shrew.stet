@@ -13,7 +13,7 @@ import ./upkeep { Entry, Mood, Survey }
 
 // A shrew burns 1 in each tick, and 1 more if it's sweeping.
 pub const full_belly = 6000
-const mouthful = 7
+const mouthful = 6
 
 const hiding_ticks = 150
 
@@ -22,15 +22,15 @@ const ticks_per_fright = 90
 const most_fright = 90
 
 // A heap that has been seen makes a stretch seem this many steps longer.
-const time_per_heap = 12
+const time_per_heap = 20
 
 pub type Belly = Int where 0 <= it <= full_belly
 
 // How much a shrew minds its paths by nature, from 0 to 100.
 pub table Temper | care: Int {
-  easygoing      | 15
+  easygoing      | 10
   steady         | 45
-  fussy          | 80
+  fussy          | 85
 }
 
 // A shrew that has reached cover lies low for a while, and for longer if it was tripped.
@@ -65,7 +65,7 @@ pub fn Shrew.new(take territory: Territory, temper: Temper, edit rng: Rng) -> Sh
     odds = match line.kind {
       :circuit => 100
       :branch => 60
-      :shortcut => 10 + temper.care / 3
+      :shortcut => 5 + temper.care / 2
     }
 
     if rng.below(100) < odds {
@@ -205,7 +205,7 @@ fn Shrew.begin(edit self, leg: Leg, chore: Chore, now: Int) {
 // time.
 fn Shrew.urge_to_sweep(self, now: Int) -> Int {
   mood = @mood(now)
-  (mood.wariness + 10) * (150 - mood.hunger) / 100
+  (mood.wariness + 8) * (160 - mood.hunger) / 100
 }
 
 // ## Scares

@@ -69,7 +69,7 @@ fn Territory.lay_loop(edit self, plot: Plot, edit rng: Rng) {
     room = min(plot.reach(direction(angle)), 28) - 3.5
     share = chance.between(edit rng, 0.8, 1) - pinch * (1 - cos(2 * angle - long_way)) * 0.8
     @spots[junction].at = @center + direction(angle) * (room * share)
-    @spots[junction].food = if is_cover(junction) or rng.chance(0.45) { 0 } else { 3 }
+    @spots[junction].food = if is_cover(junction) or rng.chance(0.4) { 0 } else { 4 }
   }
 
   for k, junction in on_loop {

@@ -9,8 +9,8 @@ import ./litter { Litter }
 pub const wind = vec2(2.4, 1)
 
 // In each tick there's one try at each of these for this many cells of ground.
-const cells_per_fall = 90_000
-const cells_per_puff = 14_000
+const cells_per_fall = 130_000
+const cells_per_puff = 26_000
 
 // Rot goes faster the more leaves the trees have lost.
 const lost_leaves_per_rot = 300
@@ -37,7 +37,7 @@ pub fn blow(edit litter: Litter, trees: [Tree], full_crowns: Int, now: Int, edit
   }
 
   for tree in trees {
-    if rng.chance(0.04 + F64(tree.shedding(now))) {
+    if rng.chance(0.03 + 0.7 * F64(tree.shedding(now))) {
       drop(edit litter, tree.at + chance.in_disc(edit rng, crown_radius), edit rng)
     }
   }

@@ -1,11 +1,13 @@
-// The whole wood: its leaves, its trees and its shrews. Nothing here draws.
+// The whole wood: its leaves, its trees, its shrews and any hawks. Nothing here draws.
 import random { Rng }
 import shading { Vec2 }
 import ./chance
 import ./first_litter
+import ./hawk { Hawk }
 import ./litter { Litter }
 import ./plots { Plot }
 import ./shrew { Shrew, Temper }
+import ./tally { Tally }
 import ./territory { Territory }
 import ./weather { Tree }
 
@@ -15,11 +17,14 @@ pub const ticks_per_second = 30
 const plots_per_tree = 15
 const crown_leaves_per_plot = 200
 
+// `tally` is for the latest scare, which lasts until the sky is empty and every shrew is in cover.
 pub type Woodland {
   pub readonly size: Vec2,
   pub readonly litter: Litter,
   pub readonly shrews: List<Shrew>,
   pub readonly trees: List<Tree>,
+  pub readonly hawks: List<Hawk> = [],
+  pub readonly tally: Tally = Tally(),
   pub readonly now: Int = 0,
   full_crowns: Size,
   rng: Rng,
@@ -51,7 +56,17 @@ pub fn Woodland.step(edit self) {
 
   @now += 1
   weather.blow(edit @litter, @trees, @full_crowns, @now, edit @rng)
-  for edit shrew in @shrews { shrew.step(@now, edit @litter, edit @rng) }
+  for edit hawk in @hawks { hawk.step() }
+  @hawks.retain(hawk => not hawk.is_gone())
+
+  for edit shrew in @shrews {
+    if @hawks.any(hawk => hawk.alarms(shrew.at())) { shrew.startle(@now) }
+    shrew.step(@now, edit @litter, edit @rng)
+    if shrew.activity is :hiding(hiding) and hiding.since == @now {
+      @tally.add(shrew.temper, hiding.escape.is_clean())
+    }
+  }
+
   @litter.settle(edit @rng)
 }
 
@@ -60,4 +75,18 @@ pub fn Woodland.shake(edit self, at: Vec2, radius: F32) {
   claim @litter.total == old @litter.total
 
   weather.shake(edit @litter, at, radius, edit @rng)
+}
+
+pub fn Woodland.release(edit self, take hawk: Hawk) {
+  if not @is_scare_on() { @tally = Tally() }
+  @hawks.push(hawk)
+}
+
+// Steers the latest hawk.
+pub fn Woodland.steer_hawk(edit self, goal: Vec2) {
+  if not @hawks.is_empty() { @hawks[@hawks.size - 1].steer(goal) }
+}
+
+pub fn Woodland.is_scare_on(self) -> Bool {
+  not @hawks.is_empty() or @shrews.any(shrew => shrew.activity is :fleeing(_))
 }

@@ -53,3 +53,58 @@ test "trees that are shaken bare grow their leaves back, and no leaf is lost" {
   expect wood.litter.on_trees > wood.full_crowns / 2
   expect wood.count_leaves() == leaves
 }
+
+// Passes a hawk over the whole of a small wood, and waits for the scare to end.
+fn Woodland.scare(edit self) {
+  @release(Hawk(vec2(0, @size.y / 2), vec2(1, 0), 10, @size.x + 300))
+  while @is_scare_on() { @step() }
+}
+
+test "a hawk scares the shrews under its path, and each run is counted once" {
+  var wood = Woodland(1, 6, 5)
+  wood.run(5)
+  wood.release(Hawk(vec2(0, 45), vec2(1, 0), 1, 350))
+  var runs = 0
+  while wood.is_scare_on() {
+    was_out = wood.shrews.map(shrew => shrew.activity is not :hiding(_))
+    wood.step()
+    for k, shrew in wood.shrews {
+      if was_out[k] and shrew.activity is :hiding(_) { runs += 1 }
+      if shrew.territory.center.y > 110 { expect shrew.activity is not :fleeing(_) | :hiding(_) }
+    }
+  }
+
+  expect runs >= 5 and wood.tally.total().runs() == runs
+}
+
+test "housekeeping pays off: fussy shrews trip less, and easygoing ones are plumper" {
+  set_time_limit(120s)
+  var wood = Woodland(each(1, 2), 14, 12)
+  wood.run(150)
+  (lean, plump) = (wood.mean_belly(:fussy), wood.mean_belly(:easygoing))
+  wood.scare()
+  (fussy, easygoing) = (wood.tally.of(:fussy), wood.tally.of(:easygoing))
+  expect 100 * fussy.clean / fussy.runs() > 100 * easygoing.clean / easygoing.runs() + 15
+  expect plump > lean
+}
+
+fn Woodland.mean_belly(self, temper: Temper) -> Int {
+  bellies = @shrews.filter(shrew => shrew.temper == temper).map(shrew => Int(shrew.belly))
+  bellies.sum() / bellies.size
+}
+
+test "a scare just after a shake trips most of them, and starts a new tally" {
+  var wood = Woodland(1, 4, 4)
+  wood.run(3)
+  wood.scare()
+  before = wood.tally.total()
+  for _ in 0..90 {
+    for _ in 0..5 { wood.shake(wood.size / 2, 130) }
+    wood.run(1)
+  }
+
+  wood.scare()
+  after = wood.tally.total()
+  expect before.clean > before.tripped and after.tripped > after.clean
+  expect after.runs() <= wood.shrews.size
+}

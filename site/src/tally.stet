@@ -1,0 +1,21 @@
+// How the shrews of each temper got on in a scare.
+import ./shrew { Temper }
+
+pub data Score { clean: Int = 0, tripped: Int = 0 }
+
+pub fn Score.runs(self) -> Int { @clean + @tripped }
+
+pub type Tally { scores: List<Score> }
+
+pub fn Tally.new() -> Tally { Tally { scores: List.filled(Temper.all.size, Score {}) } }
+
+pub fn Tally.of(self, temper: Temper) -> Score { @scores[Int(temper)] }
+
+pub fn Tally.total(self) -> Score {
+  Score { clean: @scores.sum(score => score.clean), tripped: @scores.sum(score => score.tripped) }
+}
+
+pub fn Tally.add(edit self, temper: Temper, is_clean: Bool) {
+  edit score = @scores[Int(temper)]
+  if is_clean { score.clean += 1 } else { score.tripped += 1 }
+}
