@@ -22,3 +22,22 @@ canvas.look { cursor: grab; }
 .toolbar { position: fixed; inset: auto 0 1rem; display: grid; justify-items: center; gap: 0.4rem; pointer-events: none; }
 .toolbar .panel { padding: 0.4rem; flex-wrap: nowrap; --gap: 0.25rem; pointer-events: auto; }
 .hint { margin: 0; padding: 0.15rem 0.8rem; border-radius: 1rem; font-size: 0.85rem; color: #f6e9d6; background: rgb(32 17 10 / 72%); }
+
+/* Panels only tell, so a press on one goes through to the wood. */
+.summary { position: fixed; top: 1rem; left: 1rem; width: 21.5rem; pointer-events: none; }
+.panel h1 { margin: 0; font-size: 1.25rem; font-weight: 500; line-height: 1.3; }
+.panel h2 { margin: 0; font: 600 0.9rem/1.5 var(--font-sans); }
+.panel p { margin: 0; }
+.census { font-size: 0.8rem; color: #d8bf9e; font-variant-numeric: tabular-nums; }
+
+/* These match the trails in draw/marks.stet. */
+.clean { color: #55d0ff; }
+.tripped { color: #ff6482; }
+
+.scare { margin-top: 0.6rem; padding-top: 0.55rem; border-top: 1px solid rgb(246 233 214 / 16%); }
+.scare ul { margin: 0.2rem 0 0; padding: 0; font-size: 0.8rem; }
+.scare li { display: grid; grid-template-columns: 4.6rem 1fr 4.2rem; align-items: center; margin: 0; }
+.temper { text-transform: capitalize; }
+.figure { text-align: right; color: #d8bf9e; font-variant-numeric: tabular-nums; }
+.bar { display: flex; height: 0.45rem; overflow: hidden; border-radius: 1rem; background: rgb(246 233 214 / 14%); }
+.bar > span { background: currentColor; transition: flex-grow 0.3s; }

@@ -3,6 +3,8 @@ import browser
 import gpu
 import graphics
 import ./controls
+import ./panels { Summary }
+import ./report { Report }
 import ./toolbar { Toolbar }
 import ./woodland { Woodland }
 import ./world { World }
@@ -10,8 +12,12 @@ import ./world { World }
 // A larger canvas would cost a laptop's GPU more than it would show.
 const most_pixels = 3_000_000
 
+// Figures that changed at every frame couldn't be read. This is in milliseconds.
+const between_reports = 300.0
+
 var screen: HTMLCanvasElement? = none
 var has_gpu: Bool? = none
+var report: Report? = none
 
 // A browser may take its GPU away, as after a long sleep, and then have none for a while.
 task find_gpu {
@@ -31,6 +37,7 @@ task play {
   run while @screen is some(canvas)
 
   var last_frame = await Window.next_frame()
+  var report_due = last_frame
   var world = World(Woodland(1), F64(canvas.client_width), F64(canvas.client_height))
   loop {
     now = await Window.next_frame()
@@ -43,6 +50,9 @@ task play {
     for input in controls.take_input() { world.obey(input) }
     world.advance(seconds)
     world.draw(canvas)
+    if now >= report_due {
+      (@report, report_due) = (Report(world.wood), now + between_reports)
+    }
   }
 }
 
@@ -60,6 +70,7 @@ view Page() {
       on.wheel={controls.scroll(event)}
       on.contextmenu.prevent={}
     ></canvas>
+    if @report is some(report) { <Summary report={report}/> }
     <Toolbar/>
     if @has_gpu == false {
       <p class="panel notice" role="alert">"This page needs a browser that has WebGPU."</p>

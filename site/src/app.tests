@@ -1,10 +1,11 @@
 // These tests open the page in a tab that has a GPU, and look at the picture. The wood is the same
 // every time, so a twin of it says where to look.
-import shading { Vec2, vec2 }
+import shading { Vec2, direction, vec2 }
 import test_tabs { BrowserTab, TestColor, css, open_blank_tab, open_tab, wait }
 import extra/gestures { Motion }
 import ./curve { Curve }
-import ./shrew { Shrew }
+import ./escape { Escape }
+import ./shrew { Shrew, Temper }
 
 with test_tabs
 
@@ -180,4 +181,100 @@ test "a drag with the look tool carries the wood along" {
   show(tab)
   world.obey(:move(Motion { x: 390, y: 250, dx: 90, dy: 50 }))
   expect mostly(tab, world, loops_in_view(world).map(curve => curve.at(0.5)), is_earth)
+}
+
+fn run(edit world: World, time: Duration) {
+  for _ in 0..time.ms() / 50 { world.advance(0.05) }
+}
+
+// Taps with the hawk before the first tick, so that the page and its twin stay alike.
+fn send_hawk(tab: BrowserTab, edit world: World) {
+  tab.click("Fly the hawk")
+  tab.point_at(css("canvas"), 200, 330)
+  tab.pointer_down()
+  tab.pointer_up()
+  world.obey(:press(:hawk, 200, 330))
+  world.obey(:lift)
+}
+
+fn brightness_around(tab: BrowserTab, world: World, at: Vec2) -> Int {
+  List.filled_by(9, k => color_of(tab, world, at + vec2(F32(k % 3 - 1), F32(k / 3 - 1))).r).sum()
+}
+
+test "a hawk's wings darken the ground that they pass over" {
+  set_time_limit(180s)
+  tab = open_wood()
+  var world = twin()
+  send_hawk(tab, edit world)
+  run(edit world, 2s)
+  hawk = world.wood.hawks[0]
+  (wing, ahead) = (hawk.heading.perpendicular() * 9, hawk.heading * 16)
+  places = [hawk.at + wing, hawk.at - wing, hawk.at + wing + ahead]
+  show(tab)
+  before = places.map(at => brightness_around(tab, world, at))
+
+  skip(tab, 1800ms)
+  show(tab)
+  after = places.map(at => brightness_around(tab, world, at))
+  expect after[0] * 10 < before[0] * 6 and after[1] * 10 < before[1] * 6
+  expect after[2] * 10 > before[2] * 8
+}
+
+fn is_blue(color: TestColor) -> Bool { color.b > color.r + 40 }
+
+fn is_red(color: TestColor) -> Bool { color.r > color.g * 2 and color.b > color.g }
+
+// The runs that ended in view a little while ago, and so should be marked in full.
+fn fresh_runs(world: World) -> List<(Vec2, Escape)> {
+  world.wood.shrews.filter_map(shrew => {
+    :hiding(hiding) = shrew.activity else return none
+    is_fresh = 12 < world.wood.now - hiding.since < 100
+    if is_fresh and is_in_view(world, shrew.at()) { (shrew.at(), hiding.escape) } else { none }
+  })
+}
+
+// A plant hides whatever is near its middle, and a burst hides the trail under it.
+fn expect_marks(tab: BrowserTab, world: World, cover: Vec2, escape: Escape) {
+  ring = List.filled_by(8, k => cover + direction(F32(k) * 0.785) * 6)
+  trail = escape.spans.map(span => span.at(span.steps / 2))
+  for at in ring + trail + escape.stumbles {
+    if not is_in_view(world, at) or (at - cover).length() < 5.5 { continue }
+    color = color_of(tab, world, at)
+    if escape.stumbles.has(at) {
+      expect color.b > 150 and color.r > 200
+    } else if escape.stumbles.all(burst => (burst - at).length() > 2) {
+      expect if escape.is_clean() { is_blue(color) } else { is_red(color) }
+    }
+  }
+}
+
+fn has_both_outcomes(runs: [(Vec2, Escape)]) -> Bool {
+  runs.any(run => run.1.is_clean()) and runs.any(run => not run.1.is_clean())
+}
+
+test "a wild hawk comes by itself, each run is marked clean or tripped, and the panel counts them" {
+  set_time_limit(240s)
+  tab = open_wood()
+  var world = twin(), elapsed = 0s
+  while not has_both_outcomes(fresh_runs(world)) {
+    run(edit world, 500ms)
+    elapsed += 500ms
+    expect elapsed < 25s
+  }
+
+  skip(tab, 1s)
+  expect not tab.has_text(css(".summary"), "Last scare")
+  skip(tab, elapsed - 1200ms)
+  show(tab)
+  for (cover, escape) in fresh_runs(world) { expect_marks(tab, world, cover, escape) }
+
+  run(edit world, 8s)
+  skip(tab, 8s)
+  (tally, total) = (world.wood.tally, world.wood.tally.total())
+  expect tab.texts(css(".scare h2"))
+    == ["Last scare: {total.clean} ran clean, {total.tripped} tripped"]
+  scores = [Temper.fussy, :steady, :easygoing].map(temper => tally.of(temper))
+  expect tab.texts(css(".scare .temper")) == ["fussy", "steady", "easygoing"]
+  expect tab.texts(css(".scare .figure"))
+    == scores.map(score => "{score.clean} of {score.clean + score.tripped}")
 }

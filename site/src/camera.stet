@@ -4,7 +4,7 @@ import extra/gestures { Motion }
 import extra/zoomable/zoom { Extent, Zoom }
 
 // How many of the window's pixels a cell of litter covers at first, and at most.
-const first_cell_pixels = 8.0
+const first_cell_pixels = 6.25
 const most_cell_pixels = 28.0
 
 pub type Camera { wood: Vec2, width: F64, height: F64, zoom: Zoom = Zoom() }

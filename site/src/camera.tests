@@ -1,8 +1,8 @@
 fn is_near(a: Vec2, b: Vec2) -> Bool { (a - b).length() < 0.01 }
 
-test "the camera begins on the middle of the wood, at eight pixels to a cell" {
-  view = Camera(vec2(2000, 1000), 800, 400).view()
-  expect is_near(view.top_left, vec2(950, 475)) and is_near(view.size, vec2(100, 50))
+test "the camera begins on the middle of the wood, close enough to see leaves" {
+  view = Camera(vec2(2000, 1000), 625, 250).view()
+  expect is_near(view.top_left, vec2(950, 480)) and is_near(view.size, vec2(100, 40))
 }
 
 test "all the way out, the wood still fills the window" {
@@ -13,13 +13,13 @@ test "all the way out, the wood still fills the window" {
 }
 
 test "aiming at a corner stops at the wood's edges" {
-  var camera = Camera(vec2(2000, 1000), 800, 400)
-  camera.aim(vec2(0, 1000), 8)
-  expect is_near(camera.view().top_left, vec2(0, 950))
+  var camera = Camera(vec2(2000, 1000), 625, 250)
+  camera.aim(vec2(0, 1000), 6.25)
+  expect is_near(camera.view().top_left, vec2(0, 960))
 }
 
 test "a wider window shows more around the same middle" {
-  var camera = Camera(vec2(2000, 1000), 800, 400)
-  camera.resize(1600, 400)
-  expect is_near(camera.view().top_left, vec2(900, 475))
+  var camera = Camera(vec2(2000, 1000), 625, 250)
+  camera.resize(1250, 250)
+  expect is_near(camera.view().top_left, vec2(900, 480))
 }

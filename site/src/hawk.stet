@@ -3,8 +3,8 @@ import shading { Vec2, clamp, direction, mix, smoothstep }
 
 // These are for a hawk whose size is 1.0, and are in cells.
 const speed: F32 = 1.05
-const alarm_radius: F32 = 30
-const run_up: F32 = 42
+const alarm_radius: F32 = 46
+const run_up: F32 = 45
 
 // The most that it can turn in a tick, in radians.
 const sharpest_turn: F32 = 0.06

@@ -4,8 +4,8 @@ test "left alone, a hawk passes straight over its place and then goes" {
   var hawk = Hawk(vec2(100, 100), vec2(1, 0), 1, 60), has_alarmed = false
   while not hawk.is_gone() {
     hawk.step()
-    has_alarmed = has_alarmed or hawk.alarms(vec2(100, 125))
-    expect not hawk.alarms(vec2(100, 135))
+    has_alarmed = has_alarmed or hawk.alarms(vec2(100, 140))
+    expect not hawk.alarms(vec2(100, 150))
   }
 
   expect has_alarmed and (hawk.at - vec2(160, 100)).length() < 2

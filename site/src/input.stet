@@ -3,6 +3,7 @@ import extra/gestures { Motion }
 
 pub table Tool | label: Str     | hint: Str {
   shake        | "Shake leaves" | "Hold or drag to shake leaves down."
+  hawk         | "Fly the hawk" | "Tap to send a hawk over, or hold to steer it."
   look         | "Look"         | "Drag to look around."
 }
 

@@ -6,6 +6,7 @@ import ./input { Tool }
 fn icon_of(tool: Tool) -> icons.Drawing {
   match tool {
     :shake => icons.leaf
+    :hawk => icons.bird
     :look => icons.search
   }
 }

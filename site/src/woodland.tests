@@ -70,7 +70,7 @@ test "a hawk scares the shrews under its path, and each run is counted once" {
     wood.step()
     for k, shrew in wood.shrews {
       if was_out[k] and shrew.activity is :hiding(_) { runs += 1 }
-      if shrew.territory.center.y > 110 { expect shrew.activity is not :fleeing(_) | :hiding(_) }
+      if shrew.territory.center.y > 125 { expect shrew.activity is not :fleeing(_) | :hiding(_) }
     }
   }
 

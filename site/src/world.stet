@@ -1,8 +1,10 @@
 // The wood as it's being watched: its clock, the camera that's on it, and the viewer's hand.
 import browser
+import shading { Vec2, direction }
 import ./camera { Camera }
 import ./draw/figures { Pose }
 import ./draw/scene
+import ./hawk { Hawk }
 import ./input { Input, Tool }
 import ./woodland { Woodland, ticks_per_second }
 
@@ -17,6 +19,10 @@ const longest_frame = 0.1
 const press_delay = 3
 const shortest_press = 12
 
+// If the viewer sends no hawk, a wild one crosses the window now and then.
+const first_wild_hawk = 14 * ticks_per_second
+const between_wild_hawks = 55 * ticks_per_second
+
 // A press of a tool, at a pixel of the window. `age` is in ticks.
 data Hand { tool: Tool, x: F64, y: F64, age: Int = 0, is_lifted: Bool = false }
 
@@ -26,6 +32,7 @@ pub type World {
   pub readonly camera: Camera,
   pub readonly poses: List<Pose>,
   hand: Hand? = none,
+  wild_hawk_due: Int = first_wild_hawk,
   unspent: F64 = 0,
 }
 
@@ -59,6 +66,8 @@ pub fn World.advance(edit self, seconds: F64) {
 
 fn World.tick(edit self) {
   @use_tool()
+  if not @wood.hawks.is_empty() { @wild_hawk_due = @wood.now + between_wild_hawks }
+  if @wood.now >= @wild_hawk_due { @send_wild_hawk() }
   @wood.step()
   for k, shrew in @wood.shrews { @poses[k].follow(shrew) }
 }
@@ -66,10 +75,29 @@ fn World.tick(edit self) {
 fn World.use_tool(edit self) {
   hand = @hand else return
   at = @camera.place_at(hand.x, hand.y)
-  if hand.tool == :shake and hand.age >= press_delay { @wood.shake(at, 17 * @reach()) }
+  match hand.tool {
+    :shake if hand.age >= press_delay => @wood.shake(at, 17 * @reach())
+    :hawk if hand.age == press_delay => @send_hawk(at)
+    :hawk if hand.age > press_delay and not hand.is_lifted => @wood.steer_hawk(at)
+    else => {}
+  }
 
   is_over = hand.is_lifted and hand.age >= shortest_press
   @hand = if is_over { none } else { Hand { ..hand, age: hand.age + 1 } }
+}
+
+// It comes from the nearer edge of the window, so that most of its flight can be seen.
+fn World.send_hawk(edit self, over: Vec2) {
+  inward = @camera.center() - over
+  heading = if inward.length() > 10 { inward.normalize_or_zero() } else { direction(-0.4) }
+  @wood.release(Hawk(over, heading, @reach(), @camera.view().size.x * 0.7))
+}
+
+fn World.send_wild_hawk(edit self) {
+  heading = direction(F32(@wood.now) * 0.8)
+  half_way = (heading * @camera.view().size).length() / 2
+  over = @camera.center() - heading * (half_way * 0.8)
+  @wood.release(Hawk(over, heading, @reach(), half_way * 2.3))
 }
 
 // The tools cover more ground when the camera is far away, so that they can still be seen to work.

@@ -87,7 +87,7 @@ fn Nest.color_at(self, at: Vec2, sight: Sight) -> Rgba {
   out = at.length() / @radius + (noise((at + @at) * 2) - 0.5) * 0.2
   sunny = -at.normalize_or_zero().dot(shadow_slant) * smoothstep(0.25, 0.55, out)
   shadow = smoothstep(1.25, 0.8, (at - shadow_slant * 0.3).length() / @radius)
-  crater = clay * ((0.85 + sunny * 0.35) * smoothstep(0.08, 0.34, out))
+  crater = clay * ((0.85 + sunny * 0.35) * smoothstep(0.14, 0.42, out))
   var color = paint(black.with_alpha(shadow * 0.3), crater, sight.coverage((out - 1) * @radius))
   for k in 0..12 {
     n = F32(k)

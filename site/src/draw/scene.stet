@@ -6,8 +6,10 @@ import ../woodland { Woodland, ticks_per_second }
 import ./airborne
 import ./figures { Pose }
 import ./ground { Heaps }
+import ./hawk_shadow
 import ./landmarks
 import ./light
+import ./marks { Marks }
 import ./sight { Sight }
 
 pub fn draw(
@@ -21,12 +23,14 @@ pub fn draw(
   time = (F32(wood.now) + between) / ticks_per_second
   sight = Sight { camera, pixel: camera.size.x / F32(frame.width), time, between }
   heaps = Heaps(wood.litter, sight)
+  marks = Marks(wood.shrews, wood.now, sight)
 
   floor = frame.render_to_texture(frame.width, frame.height, transparent, (edit pass) => {
     pass.camera = camera
     ground.draw_earth(edit pass, sight)
     landmarks.draw_nests(edit pass, wood.shrews, wood.now, sight)
     ground.draw_litter(edit pass, heaps, sight)
+    marks.draw(edit pass, sight)
     figures.draw(edit pass, wood.shrews, poses, sight)
     landmarks.draw_cover(edit pass, wood.shrews, sight)
     airborne.draw(edit pass, wood.litter, sight)
@@ -37,6 +41,7 @@ pub fn draw(
   lighting = frame.render_to_texture(width, height, transparent, (edit pass) => {
     pass.camera = camera
     pass.fill(pixel => light.daylight(pixel.position_2d(), sight))
+    hawk_shadow.draw(edit pass, wood.hawks, sight)
   })
 
   frame.render_to_screen(black, (edit pass) => {

@@ -1,0 +1,86 @@
+// What a scare leaves on the picture. A clean run is traced in blue and a tripped one in red, with
+// a ring around the cover that it reached and a burst at each leaf that got in the way.
+import gpu
+import graphics { RenderPass }
+import shading { Quad, Rgb, Rgba, Vec2, cos, smoothstep, srgb, white }
+import ../escape { Escape }
+import ../shrew { Shrew }
+import ./ribbons { Ribbon }
+import ./sight { Sight }
+
+// These are brighter than white, so that they still show in the shade.
+const clean = srgb(0x10b0ff) * 1.6
+const tripped = srgb(0xff1848) * 1.6
+
+// A run is shown for this many ticks after it ends, which is less than a shrew hides for.
+const lasting_ticks: F32 = 145
+
+// A ring has no `spikes`, and a burst is filled in.
+data Badge { at: Vec2, radius: F32, spikes: F32, color: Rgba }
+
+pub type Marks { trails: List<Ribbon> = [], badges: List<Badge> = [] }
+
+pub fn Marks.new(shrews: [Shrew], now: Int, sight: Sight) -> Marks {
+  var marks = Marks {}
+  for shrew in shrews {
+    if not sight.shows(shrew.territory.center, 40) { continue }
+    if shrew.activity is :fleeing(escape) { marks.add_run(escape, 1, sight) }
+    if shrew.activity is :hiding(hiding) {
+      age = F32(now - hiding.since) + sight.between
+      opacity = smoothstep(lasting_ticks, lasting_ticks - 45, age)
+      marks.add_run(hiding.escape, opacity, sight)
+      marks.badges.push(Badge {
+        at: shrew.at(),
+        radius: max(6, sight.pixel * 5) * smoothstep(-8, 8, age),
+        spikes: 0,
+        color: color_of(hiding.escape).with_alpha(opacity),
+      })
+    }
+  }
+
+  marks
+}
+
+fn color_of(escape: Escape) -> Rgb {
+  if escape.is_clean() { clean } else { tripped }
+}
+
+// The part that's still to run is drawn thin, which shows a shrew heading for a leaf before it
+// knows that.
+fn Marks.add_run(edit self, escape: Escape, opacity: F32, sight: Sight) {
+  (half_width, color) = (max(0.62, sight.pixel * 1.5), color_of(escape).with_alpha(opacity))
+  var steps_left = escape.step
+  for span in escape.spans {
+    done = steps_left.clamp(0, span.steps)
+    @trails.push(Ribbon.along(span.between(0, done), half_width, 0.5, color))
+    @trails.push(Ribbon.along(span.between(done, span.steps), half_width * 0.45, 0.6, color))
+    steps_left -= span.steps
+  }
+
+  for at in escape.stumbles {
+    @badges.push(Badge { at, radius: 1.8, spikes: 7, color: tripped.with_alpha(opacity) })
+  }
+}
+
+pub fn Marks.draw(self, edit pass: RenderPass, sight: Sight) {
+  ribbons.draw(edit pass, @trails, sight)
+  pass.draw_quads(
+    gpu.Buffer.of(@badges),
+    :alpha,
+    badge => Quad.square(badge.at, badge.radius * 1.4),
+    (pixel, badge) => badge.color_at(pixel.position_2d() - badge.at, sight),
+  )
+}
+
+fn Badge.color_at(self, at: Vec2, sight: Sight) -> Rgba {
+  outside = at.length() - @radius
+  if @spikes == 0 {
+    ring = sight.coverage(outside.abs() - max(0.3, sight.pixel * 0.9))
+    glow = smoothstep(@radius * 0.3, 0, outside.abs()) * 0.3
+    return @color.rgb().with_alpha(max(ring, glow) * @color.a)
+  }
+
+  notch = (cos(at.y.atan2(at.x + 0.0001) * @spikes / 2).abs()) * @radius * 0.5
+  heart = @color.rgb().mix(white, smoothstep(0.6, 0.3, at.length()))
+  heart.with_alpha(sight.coverage(outside + notch) * @color.a)
+}
