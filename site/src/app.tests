@@ -278,3 +278,41 @@ test "a wild hawk comes by itself, each run is marked clean or tripped, and the 
   expect tab.texts(css(".scare .figure"))
     == scores.map(score => "{score.clean} of {score.clean + score.tripped}")
 }
+
+// The bare middles of the stretches in view that were given up long enough ago to have dulled.
+fn disused_places(world: World) -> List<Vec2> {
+  var places = List<Vec2>()
+  for shrew in world.wood.shrews {
+    for stretch, line in shrew.territory.stretches {
+      (at, changed_at) = (line.curve.at(0.5), shrew.ledger[stretch].changed_at)
+      is_disused = not shrew.network.has(stretch) and 0 < changed_at < world.wood.now - 450
+      if is_disused and is_in_view(world, at) and is_bare_around(world, at) { places.push(at) }
+    }
+  }
+
+  places
+}
+
+fn is_bare_around(world: World, at: Vec2) -> Bool {
+  List
+    .filled_by(8, k => at + direction(F32(k) * 0.785) * 0.8)
+    .all(near => world.wood.litter.depth_at(near) == 0)
+}
+
+test "a path that has been given up goes dull, while the loop stays bright" {
+  set_time_limit(240s)
+  tab = open_wood()
+  var world = twin(), elapsed = 0s
+  while disused_places(world).is_empty() {
+    run(edit world, 5s)
+    elapsed += 5s
+    expect elapsed < 2m
+  }
+
+  skip(tab, elapsed - 100ms)
+  show(tab)
+  dull = color_of(tab, world, disused_places(world)[0])
+  expect dull.r > dull.g > dull.b and 50 < dull.b < 110
+  kept = loops_in_view(world).map(curve => curve.at(0.5)).filter(at => is_bare_around(world, at))
+  expect mostly(tab, world, kept, color => color.b > 110)
+}

@@ -8,8 +8,8 @@ import ./shapes { blend, limb, paint, seen_facing }
 import ./sight { Sight, shadow_slant }
 
 const back = srgb(0x35303a)
-const flank = srgb(0x8a7868)
-const face = srgb(0x9a6038)
+const flank = srgb(0x5e5048)
+const face = srgb(0x7a4a30)
 const skin = srgb(0xd99a8a)
 const cream = srgb(0xfff4de)
 
@@ -27,7 +27,7 @@ pub fn Pose.follow(edit self, shrew: Shrew) {
   if shrew.activity is :hiding(hiding) and hiding.escape.spans.last() is some(last) {
     // It turns round under its cover, and pokes its nose out.
     heading = -last.heading(last.steps)
-    goal += heading * 2.1
+    goal += heading * 2.9
   }
 
   @was_at = @at
@@ -89,14 +89,14 @@ fn Figure.color_at(self, at: Vec2, blur: F32) -> Rgba {
   sun = seen_facing(shadow_slant, @facing)
   outside = @body(at)
   var color = black.with_alpha(smoothstep(0.35, -0.25, @body(at - sun * 0.4)) * 0.55)
-  color = paint(color, skin * 0.55, inside(@feet(at), blur))
-  color = paint(color, back.mix(skin, 0.18), inside(@tail(at), blur))
+  color = paint(color, skin * 0.3, inside(@feet(at), blur))
+  color = paint(color, back.mix(skin, 0.07), inside(@tail(at), blur))
 
   // The side that's toward the sun is the one that a small step that way leads out of.
   sunny = saturate((@body(at - sun * 0.3) - outside) / 0.6 + 0.5)
   grain = noise(at * vec2(3, 14)) * smoothstep(0.12, 0.04, blur)
   coat = flank.mix(back, smoothstep(0, -0.5, outside)).mix(face, smoothstep(-0.7, 0.4, at.x))
-  fur = coat.mix(back, smoothstep(1.1, 1.7, at.x)) * (0.45 + sunny * 0.8 + grain * 0.3)
+  fur = coat.mix(back, smoothstep(0.7, 1.3, at.x)) * (0.45 + sunny * 0.8 + grain * 0.3)
   @with_face(paint(color, fur, inside(outside, blur)), at - @head(), blur)
 }
 
@@ -106,9 +106,9 @@ fn Figure.head(self) -> Vec2 { vec2(0.15 + @probe * 0.08, @swish * 0.3) }
 
 fn Figure.body(self, at: Vec2) -> F32 {
   rump = vec2(-1.4 - sin(@stride) * 0.14, 0)
-  trunk = limb(at, rump, vec2(-0.6, 0), 0.66 + @plump * 0.26, 0.58 + @plump * 0.1)
+  trunk = limb(at, rump, vec2(-0.6, 0), 0.7 + @plump * 0.28, 0.62 + @plump * 0.12)
   muzzle = @head() + vec2(0.75, @swish * 0.15)
-  tip = muzzle + vec2(0.8 + @probe * 0.15, @sniff * 0.25 + @swish * 0.2)
+  tip = muzzle + vec2(0.95 + @probe * 0.15, @sniff * 0.25 + @swish * 0.2)
   head = min(limb(at, @head(), muzzle, 0.5, 0.16), limb(at, muzzle, tip, 0.15, 0.08))
   blend(trunk, head, 0.3)
 }
@@ -130,8 +130,8 @@ fn Figure.tail(self, at: Vec2) -> F32 {
 fn Figure.with_face(self, under: Rgba, at: Vec2, blur: F32) -> Rgba {
   mirrored = vec2(at.x, at.y.abs())
   ear = (mirrored - vec2(-0.32, 0.56)).length()
-  eye = (mirrored - vec2(0.26, 0.27)).length()
-  var color = paint(under, back.mix(skin, smoothstep(0.3, 0.16, ear)), inside(ear - 0.34, blur))
-  color = paint(color, cream, inside(eye - 0.19, blur))
-  paint(color, black, inside(eye - 0.125, blur))
+  eye = (mirrored - vec2(0.24, 0.28)).length()
+  var color = paint(under, back.mix(skin * 0.6, smoothstep(0.3, 0.08, ear)), inside(ear - 0.34, blur))
+  color = paint(color, cream, inside(eye - 0.165, blur))
+  paint(color, black, inside(eye - 0.12, blur))
 }

@@ -2,58 +2,89 @@
 // so a path is only clear if it has really been swept.
 import gpu
 import graphics { RenderPass }
-import shading { Rgb, Vec2, direction, floor, mix, noise, smoothstep, srgb, vec2 }
+import shading { Rgb, Vec2, direction, floor, mix, noise, smoothstep, srgb, vec2, white }
 import ../litter { Depth, Litter }
 import ./leaf { Leaf }
+import ./runways
 import ./shapes { seen_facing }
 import ./sight { Sight, shadow_slant }
 
-const sand = srgb(0xf0cf98)
+const soil = srgb(0xb88c64)
 const humus = srgb(0x40200f)
 
 // Any leaves under these are hidden.
 const layers_drawn = 3
 
-// The rows of the litter that are in the picture, on the GPU.
-pub type Heaps { depths: gpu.Buffer<Depth>, width: u16, first_row: u16, rows: u16 }
+// From far away, only every second or third cell is sent to the GPU, to keep under this many.
+const most_cells_sent: F32 = 1_100_000
+
+// The part of the litter that's in the picture, on the GPU. `stride` is how many cells each of its
+// depths stands for, both across and down.
+pub type Heaps { depths: gpu.Buffer<Depth>, top_left: Vec2, stride: F32, columns: u16, rows: u16 }
 
 pub fn Heaps.new(litter: Litter, sight: Sight) -> Heaps {
-  top = sight.camera.top_left.y
-  first_row = (top - 2).to_int_clamped(0, litter.height - 1)
-  end_row = (top + sight.camera.size.y + 3).to_int_clamped(first_row + 1, litter.height)
+  (corner, size) = (sight.camera.top_left, sight.camera.size)
+  stride = (size.x * size.y / most_cells_sent).sqrt().ceil().to_int_clamped(1, 8)
+  (left, columns) = cover(corner.x, size.x, litter.width, stride)
+  (top, rows) = cover(corner.y, size.y, litter.height, stride)
+  var depths = List<Depth>.filled(columns * rows, 0)
+  for row in 0..rows {
+    first = litter.cell(left, top + row * stride)
+    for column in 0..columns {
+      depths[row * columns + column] = litter.depths[first + column * stride]
+    }
+  }
+
   Heaps {
-    depths: gpu.Buffer.of(litter.depths[first_row * litter.width..end_row * litter.width]),
-    width: u16(litter.width),
-    first_row: u16(first_row),
-    rows: u16(end_row - first_row),
+    depths: gpu.Buffer.of(depths),
+    top_left: vec2(F32(left), F32(top)),
+    stride: F32(stride),
+    columns: u16(columns),
+    rows: u16(rows),
   }
 }
 
-fn Heaps.depth(self, at: Vec2) -> F32 {
-  column = min(at.x, F32(@width) - 1).to_int_clamped(0, 4096)
-  row = min(at.y - F32(@first_row), F32(@rows) - 1).to_int_clamped(0, 4096)
-  F32(@depths.items().get(row * @width + column) else 0)
+// The first cell and the number of strides that cover one side of the picture, with a margin. The
+// first is a multiple of the stride, or the picture would shimmer as the camera moved.
+fn cover(start: F32, length: F32, cells: Int, stride: Int) -> (Int, Int) {
+  first = (start - 2).to_int_clamped(0, cells - 1) / stride * stride
+  end = (start + length + 3).to_int_clamped(first + 1, cells)
+  (first, (end - first).ceil_div(stride))
 }
+
+// `at` is in strides from the top left corner.
+fn Heaps.entry(self, at: Vec2) -> F32 {
+  column = min(at.x, F32(@columns) - 1).to_int_clamped(0, 4096)
+  row = min(at.y, F32(@rows) - 1).to_int_clamped(0, 4096)
+  F32(@depths.items().get(row * @columns + column) else 0)
+}
+
+fn Heaps.depth(self, at: Vec2) -> F32 { @entry((at - @top_left) / @stride) }
 
 // How much of the ground near a place is covered, and how deeply.
 fn Heaps.around(self, at: Vec2) -> Vec2 {
-  corner = (at - vec2(0.5, 0.5)).map(floor)
-  share = at - vec2(0.5, 0.5) - corner
+  in_strides = (at - @top_left - vec2(0.5, 0.5)) / @stride
+  corner = in_strides.map(floor)
+  share = in_strides - corner
   above = @reading(corner).mix(@reading(corner + vec2(1, 0)), share.x)
   below = @reading(corner + vec2(0, 1)).mix(@reading(corner + vec2(1, 1)), share.x)
   above.mix(below, share.y)
 }
 
 fn Heaps.reading(self, at: Vec2) -> Vec2 {
-  depth = @depth(at)
+  depth = @entry(at)
   vec2(min(depth, 1), depth)
 }
 
-pub fn draw_earth(edit pass: RenderPass, sight: Sight) {
-  pass.fill(pixel => {
-    at = pixel.position_2d()
-    grit = (noise(at * 5) + noise(at * 1.3) - 1) * sight.detail()
-    sand * (0.9 + grit * 0.13)
+// From too far away to draw each runway, all bare earth is given their color.
+pub fn earth_color(sight: Sight) -> Rgb { runways.polished.mix(soil, sight.paths()) }
+
+// Roughens whatever has been drawn so far.
+pub fn draw_grit(edit pass: RenderPass, sight: Sight) {
+  pass.fill_with_alpha(:multiply, pixel => {
+    at = pixel.position_2d().rotate(vec2(0.8, 0.6))
+    grains = smoothstep(0.6, 0.95, noise(at * 7)) * smoothstep(0.15, 0.05, sight.pixel)
+    white.mix(soil, noise(at * 0.45) * 0.22 + noise(at * 2.2) * 0.12 + grains * 0.3).opaque()
   })
 }
 
@@ -69,8 +100,8 @@ fn draw_mat(edit pass: RenderPass, heaps: Heaps, sight: Sight) {
     near = heaps.around(at)
     mottle = (noise(at * 0.8) - 0.5) * smoothstep(1.6, 0.4, sight.pixel)
     from_afar = leaf.tint(at, mottle * 0.5) * (0.5 + near.y * 0.1)
-    cover = mix(smoothstep(0.1, 0.6, near.x), smoothstep(0.4, 1.5, near.y), sight.detail())
-    from_afar.mix(humus, sight.detail() * sight.detail()).with_alpha(cover)
+    covered = mix(smoothstep(0.1, 0.6, near.x), smoothstep(0.4, 1.5, near.y), sight.detail())
+    from_afar.mix(humus, sight.detail() * sight.detail()).with_alpha(covered)
   })
 }
 

@@ -7,7 +7,7 @@ import shading { smoothstep, srgb }
 import ../routes { cover_count, junction_count }
 import ../shrew { Shrew }
 import ../territory { den }
-import ./shapes { paint }
+import ./shapes { limb, paint }
 import ./sight { Sight, shadow_slant }
 
 const aloe = srgb(0x5f9c8c)
@@ -93,7 +93,9 @@ fn Nest.color_at(self, at: Vec2, sight: Sight) -> Rgba {
     n = F32(k)
     angle = n * 2.4 + sight.time * (fract(n * 0.37) - 0.5) * 2.4
     place = direction(angle) * (@radius * (0.68 + sin(sight.time * 0.9 + n * 5 + @at.x) * 0.24))
-    color = paint(color, ant, sight.coverage((at - place).length() - 0.1) * saturate(@ants - n))
+    half = direction(angle).perpendicular() * 0.1
+    outside = limb(at, place - half, place + half, 0.075, 0.045)
+    color = paint(color, ant, sight.coverage(outside) * saturate(@ants - n))
   }
 
   color

@@ -10,6 +10,7 @@ import ./hawk_shadow
 import ./landmarks
 import ./light
 import ./marks { Marks }
+import ./runways
 import ./sight { Sight }
 
 pub fn draw(
@@ -25,9 +26,11 @@ pub fn draw(
   heaps = Heaps(wood.litter, sight)
   marks = Marks(wood.shrews, wood.now, sight)
 
-  floor = frame.render_to_texture(frame.width, frame.height, transparent, (edit pass) => {
+  earth = ground.earth_color(sight).opaque()
+  floor = frame.render_to_texture(frame.width, frame.height, earth, (edit pass) => {
     pass.camera = camera
-    ground.draw_earth(edit pass, sight)
+    runways.draw(edit pass, wood.shrews, wood.now, sight)
+    ground.draw_grit(edit pass, sight)
     landmarks.draw_nests(edit pass, wood.shrews, wood.now, sight)
     ground.draw_litter(edit pass, heaps, sight)
     marks.draw(edit pass, sight)
