@@ -24,7 +24,7 @@ const cells_per_shaken_leaf: F32 = 110
 pub data Tree { at: Vec2, seed: F32 }
 
 // How hard it's shedding, from 0.0 to 1.0. A spell comes round every three minutes or so.
-fn Tree.shedding(self, now: Int) -> F32 {
+pub fn Tree.shedding(self, now: Int) -> F32 {
   smoothstep(0.3, 1, sin(F32(now) / (750 + 250 * @seed) + @seed * 90))
 }
 

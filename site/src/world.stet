@@ -4,6 +4,7 @@ import shading { Vec2, direction }
 import ./camera { Camera }
 import ./draw/figures { Pose }
 import ./draw/scene
+import ./draw/sight { Tremor }
 import ./hawk { Hawk }
 import ./input { Input, Tool }
 import ./woodland { Woodland, ticks_per_second }
@@ -32,6 +33,7 @@ pub type World {
   pub readonly camera: Camera,
   pub readonly poses: List<Pose>,
   hand: Hand? = none,
+  tremor: Tremor = Tremor {},
   wild_hawk_due: Int = first_wild_hawk,
   unspent: F64 = 0,
 }
@@ -65,6 +67,7 @@ pub fn World.advance(edit self, seconds: F64) {
 }
 
 fn World.tick(edit self) {
+  @tremor.strength *= 0.92
   @use_tool()
   if not @wood.hawks.is_empty() { @wild_hawk_due = @wood.now + between_wild_hawks }
   if @wood.now >= @wild_hawk_due { @send_wild_hawk() }
@@ -76,7 +79,7 @@ fn World.use_tool(edit self) {
   hand = @hand else return
   at = @camera.place_at(hand.x, hand.y)
   match hand.tool {
-    :shake if hand.age >= press_delay => @wood.shake(at, 17 * @reach())
+    :shake if hand.age >= press_delay => @shake(at)
     :hawk if hand.age == press_delay => @send_hawk(at)
     :hawk if hand.age > press_delay and not hand.is_lifted => @wood.steer_hawk(at)
     else => {}
@@ -84,6 +87,11 @@ fn World.use_tool(edit self) {
 
   is_over = hand.is_lifted and hand.age >= shortest_press
   @hand = if is_over { none } else { Hand { ..hand, age: hand.age + 1 } }
+}
+
+fn World.shake(edit self, at: Vec2) {
+  @wood.shake(at, 17 * @reach())
+  @tremor = Tremor { at, strength: min(@tremor.strength + 0.2, 1) }
 }
 
 // It comes from the nearer edge of the window, so that most of its flight can be seen.
@@ -104,5 +112,5 @@ fn World.send_wild_hawk(edit self) {
 fn World.reach(self) -> F32 { F32(6 / @camera.cell_pixels()).clamp(1, 3.5) }
 
 pub fn World.draw(self, canvas: HTMLCanvasElement) {
-  scene.draw(canvas, @wood, @poses, @camera.view(), F32(@unspent))
+  scene.draw(canvas, @wood, @poses, @camera.view(), F32(@unspent), @tremor)
 }

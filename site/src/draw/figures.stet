@@ -131,7 +131,8 @@ fn Figure.with_face(self, under: Rgba, at: Vec2, blur: F32) -> Rgba {
   mirrored = vec2(at.x, at.y.abs())
   ear = (mirrored - vec2(-0.32, 0.56)).length()
   eye = (mirrored - vec2(0.24, 0.28)).length()
-  var color = paint(under, back.mix(skin * 0.6, smoothstep(0.3, 0.08, ear)), inside(ear - 0.34, blur))
+  var color =
+    paint(under, back.mix(skin * 0.6, smoothstep(0.3, 0.08, ear)), inside(ear - 0.34, blur))
   color = paint(color, cream, inside(eye - 0.165, blur))
   paint(color, black, inside(eye - 0.12, blur))
 }

@@ -11,7 +11,8 @@ import ./landmarks
 import ./light
 import ./marks { Marks }
 import ./runways
-import ./sight { Sight }
+import ./sight { Sight, Tremor }
+import ./trees
 
 pub fn draw(
   canvas: HTMLCanvasElement,
@@ -19,10 +20,11 @@ pub fn draw(
   poses: [Pose],
   camera: Camera2d,
   between: F32,
+  tremor: Tremor,
 ) {
   var frame = Frame(canvas)
   time = (F32(wood.now) + between) / ticks_per_second
-  sight = Sight { camera, pixel: camera.size.x / F32(frame.width), time, between }
+  sight = Sight { camera, pixel: camera.size.x / F32(frame.width), time, between, tremor }
   heaps = Heaps(wood.litter, sight)
   marks = Marks(wood.shrews, wood.now, sight)
 
@@ -37,6 +39,7 @@ pub fn draw(
     figures.draw(edit pass, wood.shrews, poses, sight)
     landmarks.draw_cover(edit pass, wood.shrews, sight)
     airborne.draw(edit pass, wood.litter, sight)
+    trees.draw(edit pass, wood.trees, wood.now, sight)
   })
 
   // Light changes gently, so it needs fewer pixels.

@@ -4,9 +4,14 @@ import shading { Camera2d, Vec2, saturate, smoothstep, vec2 }
 // Shadows fall this way, for each cell of height.
 pub const shadow_slant = vec2(0.6, 0.8)
 
+// Where the branches are being shaken, and how hard, from 0.0 to 1.0.
+pub data Tremor { at: Vec2 = Vec2.zero(), strength: F32 = 0 }
+
+pub fn Tremor.near(self, at: Vec2) -> F32 { @strength * smoothstep(55, 10, (at - @at).length()) }
+
 // `pixel` is the width of one pixel, in cells, and `time` is in seconds. `between` is how far the
 // frame is from the last tick but one to the last, from 0.0 to 1.0.
-pub data Sight { camera: Camera2d, pixel: F32, time: F32, between: F32 }
+pub data Sight { camera: Camera2d, pixel: F32, time: F32, between: F32, tremor: Tremor }
 
 pub fn Sight.center(self) -> Vec2 { @camera.top_left + @camera.size / 2 }
 
