@@ -41,3 +41,12 @@ canvas.look { cursor: grab; }
 .figure { text-align: right; color: #d8bf9e; font-variant-numeric: tabular-nums; }
 .bar { display: flex; height: 0.45rem; overflow: hidden; border-radius: 1rem; background: rgb(246 233 214 / 14%); }
 .bar > span { background: currentColor; transition: flex-grow 0.3s; }
+
+.watched { position: fixed; top: 1rem; right: 1rem; width: 17.5rem; font-size: 0.8rem; }
+.watched header { display: flex; justify-content: space-between; align-items: center; margin: -0.2rem -0.5rem 0 0; }
+.watched h2 { font: 500 1.1rem/1.3 var(--font-heading); }
+.watched .doing { margin-bottom: 0.3rem; font-size: 0.9rem; color: #ffc878; }
+.watched .paths { margin-top: 0.4rem; }
+.watched .key { color: #d8bf9e; }
+.gauge { display: grid; grid-template-columns: 4.6rem 1fr; align-items: center; }
+.gauge .bar { color: #ffc878; }

@@ -3,7 +3,7 @@ import browser
 import gpu
 import graphics
 import ./controls
-import ./panels { Summary }
+import ./panels { Card, Summary }
 import ./report { Report }
 import ./toolbar { Toolbar }
 import ./woodland { Woodland }
@@ -51,7 +51,7 @@ task play {
     world.advance(seconds)
     world.draw(canvas)
     if now >= report_due {
-      (@report, report_due) = (Report(world.wood), now + between_reports)
+      (@report, report_due) = (Report(world), now + between_reports)
     }
   }
 }
@@ -70,7 +70,12 @@ view Page() {
       on.wheel={controls.scroll(event)}
       on.contextmenu.prevent={}
     ></canvas>
-    if @report is some(report) { <Summary report={report}/> }
+    if @report is some(report) {
+      <Summary report={report}/>
+      if report.watched is some(portrait) {
+        <Card portrait={portrait} on.close={controls.send(:stop_watching)}/>
+      }
+    }
     <Toolbar/>
     if @has_gpu == false {
       <p class="panel notice" role="alert">"This page needs a browser that has WebGPU."</p>

@@ -173,7 +173,7 @@ test "a drag with the look tool carries the wood along" {
   set_time_limit(180s)
   tab = open_wood()
   var world = twin()
-  tab.click("Look")
+  tab.click("Watch one")
   tab.point_at(css("canvas"), 300, 200)
   tab.pointer_down()
   tab.point_at(css("canvas"), 390, 250)
@@ -327,4 +327,51 @@ test "a tall tree has a golden crown" {
   colors = under.filter(at => is_in_view(world, at)).map(at => color_of(tab, world, at))
   expect colors.size >= 10
   expect colors.count(color => is_bright(color) and color.g > 140) * 4 > colors.size
+}
+
+// Near its cover, a shrew's way out is hidden by the plant and by the shrew itself.
+fn is_opening_far_out(shrew: Shrew) -> Bool {
+  shrew.activity is :walking(trip)
+    and trip.chore == :opening
+    and shrew.planned_escape().spans.sum(span => span.steps) > 40
+}
+
+test "a tap on a shrew closes in on it, rings it, shows its way out and tells of it" {
+  set_time_limit(180s)
+  tab = open_wood()
+  var world = twin()
+  in_view = world.wood.shrews.filter(
+    one => is_in_view(world, one.at()) and pixel_of(world, one.at()).1 > 120
+  )
+  tapped = in_view.first_where(one => is_opening_far_out(one)) else panic("one is busy")
+  (x, y) = pixel_of(world, tapped.at())
+  tab.click("Watch one")
+  point_to(tab, world, tapped.at())
+  tab.pointer_down()
+  tab.pointer_up()
+  world.obey(:watch(x, y))
+  skip(tab, 1800ms)
+  show(tab)
+  run(edit world, 2s)
+
+  number = world.watched else panic("a shrew is being watched")
+  (shrew, pose) = (world.wood.shrews[number], world.poses[number])
+  expect shrew.territory.center == tapped.territory.center
+  ring = List.filled_by(12, k => pose.at - pose.facing * 0.8 + direction(F32(k) * 0.52) * 4.4)
+  expect ring.count(at => color_of(tab, world, at).b > 150) >= 6
+  way_out = shrew.planned_escape().spans
+    .flat_map(span => List.filled_by(4, k => span.at(span.steps * k / 4)))
+  expect way_out.any(at => is_blue(color_of(tab, world, at)))
+
+  expect tab.has_text(css(".watched h2"), ", the {shrew.temper.name} one")
+  expect tab.texts(css(".doing")) == ["Opening a new path"]
+  expect tab.has_text(css(".paths"), "It keeps {shrew.network.legs.size / 2} stretches.")
+  belly = (tab.attribute(css("[aria-label=Belly]"), "aria-valuenow") else "").to_int() else -9
+  expect (belly - shrew.belly / 60).abs() <= 1
+  expect tab.attribute(css("[aria-label=Wariness]"), "aria-valuenow") == "{shrew.temper.care}"
+
+  tab.set_gpu_drawing(false)
+  tab.click("Stop watching")
+  wait(400ms)
+  expect tab.count(css(".watched")) == 0
 }

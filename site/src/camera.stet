@@ -7,7 +7,13 @@ import extra/zoomable/zoom { Extent, Zoom }
 const first_cell_pixels = 6.25
 const most_cell_pixels = 28.0
 
-pub type Camera { wood: Vec2, width: F64, height: F64, zoom: Zoom = Zoom() }
+// One territory is about this many cells across, with some room around it.
+const close_up_cells = 64.0
+
+// Where the camera is gliding to.
+data Goal { at: Vec2, cell_pixels: F64, seconds_left: F64 = 1.2 }
+
+pub type Camera { wood: Vec2, width: F64, height: F64, zoom: Zoom = Zoom(), goal: Goal? = none }
 
 pub fn Camera.new(wood: Vec2, width: F64, height: F64) -> Camera {
   var camera = Camera { wood, width: max(width, 1.0), height: max(height, 1.0) }
@@ -39,13 +45,32 @@ pub fn Camera.view(self) -> Camera2d {
 }
 
 pub fn Camera.move(edit self, motion: Motion) {
+  @goal = none
+  @follow(motion)
+}
+
+fn Camera.follow(edit self, motion: Motion) {
   @zoom.follow(motion, @across(), @down(), most_cell_pixels / @least_cell_pixels())
 }
 
 // Puts a place as near the middle of the window as the wood's edges allow.
 pub fn Camera.aim(edit self, at: Vec2, cell_pixels: F64) {
   @zoom = Zoom(cell_pixels / @least_cell_pixels(), F64(at.x / @wood.x), F64(at.y / @wood.y))
-  @move(Motion { x: @width / 2, y: @height / 2 })
+  @follow(Motion { x: @width / 2, y: @height / 2 })
+}
+
+pub fn Camera.close_in_on(edit self, at: Vec2) {
+  @goal = Goal { at, cell_pixels: min(@width, @height) / close_up_cells }
+}
+
+// Closes some of the gap to the goal, if there is one.
+pub fn Camera.glide(edit self, seconds: F64) {
+  goal = @goal else return
+  share = 1 - (seconds * -7).exp()
+  cell_pixels = @cell_pixels() * (goal.cell_pixels / @cell_pixels()).pow(share)
+  @aim(@center().mix(goal.at, F32(share)), cell_pixels)
+  seconds_left = goal.seconds_left - seconds
+  @goal = if seconds_left > 0 { Goal { ..goal, seconds_left } } else { none }
 }
 
 // Things stay the same size when the window changes.

@@ -23,3 +23,18 @@ test "a wider window shows more around the same middle" {
   camera.resize(1250, 250)
   expect is_near(camera.view().top_left, vec2(900, 480))
 }
+
+test "the camera glides in on a place, unless the viewer takes hold of it" {
+  var free = Camera(vec2(2000, 1000), 1280, 640)
+  free.close_in_on(vec2(1100, 400))
+  free.glide(0.1)
+  var held = copy free
+  held.move(Motion { x: 0, y: 0 })
+  for _ in 0..20 {
+    free.glide(0.1)
+    held.glide(0.1)
+  }
+
+  expect (free.center() - vec2(1100, 400)).length() < 0.1 and (free.cell_pixels() - 10).abs() < 0.01
+  expect (held.center() - vec2(1100, 400)).length() > 50
+}

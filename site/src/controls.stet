@@ -31,8 +31,8 @@ pub fn move(event: PointerEvent) {
 }
 
 pub fn lift(event: PointerEvent) {
-  @pointers.lift(event)
-  send(:lift)
+  is_tap = @pointers.lift(event)
+  send(if is_tap and not @is_using_tool { :watch(event.x, event.y) } else { :lift })
 }
 
 pub fn cancel(event: PointerEvent) {

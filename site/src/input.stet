@@ -4,7 +4,7 @@ import extra/gestures { Motion }
 pub table Tool | label: Str     | hint: Str {
   shake        | "Shake leaves" | "Hold or drag to shake leaves down."
   hawk         | "Fly the hawk" | "Tap to send a hawk over, or hold to steer it."
-  look         | "Look"         | "Drag to look around."
+  look         | "Watch one"         | "Tap a shrew to watch it, or drag to look around."
 }
 
 pub type Input =
@@ -14,3 +14,5 @@ pub type Input =
   // The press turned out to be the start of a pinch.
   | cancel
   | move(Motion)
+  | watch(x: F64, y: F64)
+  | stop_watching

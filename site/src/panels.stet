@@ -1,4 +1,7 @@
-// The words around the picture: what the wood is doing, and how the last scare went.
+// The words around the picture: what the wood is doing, how the last scare went, and the life of
+// the shrew that's being watched.
+import icons { Icon }
+import ./portrait { Portrait }
 import ./report { Report }
 import ./shrew { Temper }
 import ./tally { Score, Tally }
@@ -36,4 +39,27 @@ view ScoreBar(temper: Temper, score: Score) {
     </span>
     <span class="figure">"{score.clean} of {score.runs()}"</span>
   </li>
+}
+
+pub view Card(portrait: Portrait, on.close) {
+  <section class="panel watched" aria-label="The watched shrew">
+    <header>
+      <h2>"{portrait.name}, the {portrait.temper.name} one"</h2>
+      <button class="ghost icon small" aria-label="Stop watching" on.click={on.close()}><Icon name={icons.x}/></button>
+    </header>
+    <p class="doing">{portrait.doing}</p>
+    <Gauge label="Belly" percent={portrait.fullness}/>
+    <Gauge label="Wariness" percent={portrait.wariness}/>
+    <p class="paths">"It keeps {portrait.stretches.with_noun("stretch", "stretches")}. {portrait.news}"</p>
+    <p class="key"><span class="clean">"The blue line"</span>" is the way that it would run now."</p>
+  </section>
+}
+
+view Gauge(label: Str, percent: Int) {
+  <div class="gauge">
+    <span>{label}</span>
+    <span class="bar" role="meter" aria-label={label} aria-valuenow={percent}>
+      <span style.flex-grow="{F64(percent) / 100}"></span>
+    </span>
+  </div>
 }

@@ -1,14 +1,17 @@
 // The figures that the page shows. The page gets a copy, so that its views never read the wood.
+import ./portrait { Portrait }
 import ./tally { Tally }
-import ./woodland { Woodland }
+import ./world { World }
 
-pub data Report { shrews: Int, sweeping: Int, eating: Int, tally: Tally }
+pub data Report { shrews: Int, sweeping: Int, eating: Int, tally: Tally, watched: Portrait? }
 
-pub fn Report.new(wood: Woodland) -> Report {
+pub fn Report.new(world: World) -> Report {
+  wood = world.wood
   Report {
     shrews: wood.shrews.size,
     sweeping: wood.shrews.count(shrew => shrew.is_sweeping()),
     eating: wood.shrews.count(shrew => shrew.activity is :eating),
     tally: wood.tally,
+    watched: world.watched.map(k => Portrait(wood.shrews[k], k, wood.now)),
   }
 }

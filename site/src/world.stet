@@ -3,7 +3,7 @@ import browser
 import shading { Vec2, direction }
 import ./camera { Camera }
 import ./draw/figures { Pose }
-import ./draw/scene
+import ./draw/scene { Shot }
 import ./draw/sight { Tremor }
 import ./hawk { Hawk }
 import ./input { Input, Tool }
@@ -27,11 +27,13 @@ const between_wild_hawks = 55 * ticks_per_second
 // A press of a tool, at a pixel of the window. `age` is in ticks.
 data Hand { tool: Tool, x: F64, y: F64, age: Int = 0, is_lifted: Bool = false }
 
-// `unspent` is the part of a tick that has passed since the last one.
+// `unspent` is the part of a tick that has passed since the last one, and `watched` is a
+// position in the wood's list of shrews.
 pub type World {
   pub readonly wood: Woodland,
   pub readonly camera: Camera,
   pub readonly poses: List<Pose>,
+  pub readonly watched: Size? = none,
   hand: Hand? = none,
   tremor: Tremor = Tremor {},
   wild_hawk_due: Int = first_wild_hawk,
@@ -55,10 +57,24 @@ pub fn World.obey(edit self, input: Input) {
     :lift => if edit @hand is some(hand) { hand.is_lifted = true }
     :cancel => @hand = none
     :move(motion) => @camera.move(motion)
+    :watch(x, y) => @watch(@camera.place_at(x, y))
+    :stop_watching => @watched = none
   }
 }
 
+// A tap chooses the shrew that it's on, or else the one whose territory it's in.
+fn World.watch(edit self, at: Vec2) {
+  distances = @wood.shrews.map(shrew => {
+    min((shrew.at() - at).length() * 4, (shrew.territory.center - at).length())
+  })
+
+  nearest = distances.find(distances.min() else return) else return
+  @watched = nearest
+  @camera.close_in_on(@wood.shrews[nearest].territory.center)
+}
+
 pub fn World.advance(edit self, seconds: F64) {
+  @camera.glide(seconds)
   @unspent += min(seconds, longest_frame) * ticks_per_second
   while @unspent >= 1 {
     @tick()
@@ -112,5 +128,6 @@ fn World.send_wild_hawk(edit self) {
 fn World.reach(self) -> F32 { F32(6 / @camera.cell_pixels()).clamp(1, 3.5) }
 
 pub fn World.draw(self, canvas: HTMLCanvasElement) {
-  scene.draw(canvas, @wood, @poses, @camera.view(), F32(@unspent), @tremor)
+  shot = Shot { camera: @camera.view(), between: F32(@unspent), tremor: @tremor, watched: @watched }
+  scene.draw(canvas, @wood, @poses, shot)
 }

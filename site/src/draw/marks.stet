@@ -5,6 +5,7 @@ import graphics { RenderPass }
 import shading { Quad, Rgb, Rgba, Vec2, cos, smoothstep, srgb, white }
 import ../escape { Escape }
 import ../shrew { Shrew }
+import ./figures { Pose }
 import ./ribbons { Ribbon }
 import ./sight { Sight }
 
@@ -41,6 +42,13 @@ pub fn Marks.new(shrews: [Shrew], now: Int, sight: Sight) -> Marks {
   marks
 }
 
+// Rings the shrew that's being watched, and traces the way that it would run if it were scared now.
+pub fn Marks.single_out(edit self, shrew: Shrew, pose: Pose, sight: Sight) {
+  at = pose.was_at.mix(pose.at, sight.between) - pose.facing * 0.8
+  @badges.push(Badge { at, radius: max(4.4, sight.pixel * 6), spikes: 0, color: (white * 1.6).with_alpha(0.8) })
+  if shrew.activity is :walking(_) | :eating { @add_run(shrew.planned_escape(), 1, sight) }
+}
+
 fn color_of(escape: Escape) -> Rgb {
   if escape.is_clean() { clean } else { tripped }
 }
@@ -53,7 +61,7 @@ fn Marks.add_run(edit self, escape: Escape, opacity: F32, sight: Sight) {
   for span in escape.spans {
     done = steps_left.clamp(0, span.steps)
     @trails.push(Ribbon.along(span.between(0, done), half_width, 0.5, color))
-    @trails.push(Ribbon.along(span.between(done, span.steps), half_width * 0.45, 0.6, color))
+    @trails.push(Ribbon.along(span.between(done, span.steps), half_width * 0.55, 0.4, color))
     steps_left -= span.steps
   }
 

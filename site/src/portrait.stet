@@ -1,0 +1,61 @@
+// One shrew, put into words for the card that's shown while it's being watched.
+import ./shrew { Decision, Shrew, Temper }
+import ./territory { Kind }
+
+const names: List<Text> = [
+  "Sefu", "Tatu", "Zuri", "Pili", "Kito", "Asha", "Juma", "Neema", "Baraka", "Imani", "Moyo", "Siti", "Tumaini",
+]
+
+// `fullness` and `wariness` run from 0 to 100.
+pub data Portrait {
+  name: Text,
+  temper: Temper,
+  doing: Text,
+  fullness: Int,
+  wariness: Int,
+  stretches: Int,
+  news: Text,
+}
+
+pub fn Portrait.new(shrew: Shrew, number: Size, now: Int) -> Portrait {
+  mood = shrew.mood(now)
+  Portrait {
+    name: names[number % names.size],
+    temper: shrew.temper,
+    doing: doing(shrew),
+    fullness: 100 - mood.hunger,
+    wariness: min(mood.wariness, 100),
+    stretches: shrew.network.legs.size / 2,
+    news: shrew.last_decision.map(news) else "",
+  }
+}
+
+fn doing(shrew: Shrew) -> Text {
+  match shrew.activity {
+    :resting(_) => "Resting under cover"
+    :eating => "Looking for ants"
+    :walking(trip) if trip.chore == :opening => "Opening a new path"
+    :walking(trip) if trip.chore == :tidying => "Sweeping as it goes"
+    :walking(_) => "Hurrying on without sweeping"
+    :fleeing(escape) if escape.is_stumbling() => "Tripped by a leaf!"
+    :fleeing(_) => "Running for cover!"
+    :hiding(hiding) if hiding.escape.is_clean() => "Hiding after a clean run"
+    :hiding(hiding) => "Hiding after {hiding.escape.stumbles.size.with_noun("stumble", "stumbles")}"
+  }
+}
+
+fn news(decision: Decision) -> Text {
+  match decision {
+    :opened(kind) => "It last opened {noun(kind)}."
+    :gave_up(kind) => "It gave up {noun(kind)} that cost too much to sweep."
+  }
+}
+
+table noun(kind: Kind) -> Str {
+  :circuit => "a part of its loop"
+  :branch => "a branch"
+  :shortcut => "a shortcut"
+}
+
+expect news(:opened(:shortcut)) == "It last opened a shortcut."
+expect news(:gave_up(:branch)) == "It gave up a branch that cost too much to sweep."
