@@ -50,3 +50,21 @@ canvas.look { cursor: grab; }
 .watched .key { color: #d8bf9e; }
 .gauge { display: grid; grid-template-columns: 4.6rem 1fr; align-items: center; }
 .gauge .bar { color: #ffc878; }
+
+.toolbar .ghost[aria-pressed="true"] { color: #2a1408; background: #ffc878; }
+.zoom { position: fixed; right: 0.5rem; bottom: 0.5rem; }
+
+.help { width: min(34rem, 92vw); font-size: 0.9rem; }
+.help h2 { font-weight: 500; }
+
+@media (max-width: 760px) {
+  .summary { inset: 0.5rem 0.5rem auto; width: auto; max-width: 21.5rem; padding: 0.5rem 0.75rem; }
+  .summary h1 { font-size: 1.05rem; }
+  .census { font-size: 0.75rem; }
+  .watched { inset: auto auto 7rem 0.5rem; padding-block: 0.5rem; }
+  .watched .key, .zoom { display: none; }
+  .hint { font-size: 0.75rem; }
+
+  /* The tools' names stay for screen readers, and the hint says what the chosen one does. */
+  .segmented span { position: absolute; width: 1px; height: 1px; overflow: hidden; clip-path: inset(50%); }
+}

@@ -2,7 +2,11 @@
 import browser
 import gpu
 import graphics
+import extra/zoomable/buttons
+import widgets/tooltips
+import ./commands
 import ./controls
+import ./help { Help }
 import ./panels { Card, Summary }
 import ./report { Report }
 import ./toolbar { Toolbar }
@@ -48,7 +52,7 @@ task play {
     graphics.resize_to_display(canvas, most_pixels)
     world.resize(F64(canvas.client_width), F64(canvas.client_height))
     for input in controls.take_input() { world.obey(input) }
-    world.advance(seconds)
+    world.advance(seconds, pace: commands.pace)
     world.draw(canvas)
     if now >= report_due {
       (@report, report_due) = (Report(world), now + between_reports)
@@ -57,7 +61,7 @@ task play {
 }
 
 view Page() {
-  <main class="dark">
+  <main class="dark" on.keydown={commands.press(event)}>
     <canvas
       role="img"
       aria-label="A woodland floor from above. Elephant shrews run along pale loops that they keep clear of copper leaves."
@@ -72,11 +76,20 @@ view Page() {
     ></canvas>
     if @report is some(report) {
       <Summary report={report}/>
+      <div class="zoom">
+        <buttons.Buttons
+          can_zoom_in={report.can_zoom_in}
+          can_zoom_out={report.can_zoom_out}
+          on.zoom={controls.send(:zoom(value))}
+        />
+      </div>
       if report.watched is some(portrait) {
         <Card portrait={portrait} on.close={controls.send(:stop_watching)}/>
       }
     }
     <Toolbar/>
+    <tooltips.Tooltips/>
+    if commands.shows_help { <Help on.close={commands.run(:help)}/> }
     if @has_gpu == false {
       <p class="panel notice" role="alert">"This page needs a browser that has WebGPU."</p>
     }

@@ -1,7 +1,7 @@
 // These tests open the page in a tab that has a GPU, and look at the picture. The wood is the same
 // every time, so a twin of it says where to look.
 import shading { Vec2, direction, vec2 }
-import test_tabs { BrowserTab, TestColor, css, open_blank_tab, open_tab, wait }
+import test_tabs { BrowserTab, TestColor, css, open_blank_tab, open_tab, role, wait }
 import extra/gestures { Motion }
 import ./curve { Curve }
 import ./escape { Escape }
@@ -374,4 +374,86 @@ test "a tap on a shrew closes in on it, rings it, shows its way out and tells of
   tab.click("Stop watching")
   wait(400ms)
   expect tab.count(css(".watched")) == 0
+}
+
+fn census(tab: BrowserTab) -> Text { tab.texts(css(".census")).join("") }
+
+test "the census counts the shrews, and stands still only while the wood is paused" {
+  set_time_limit(180s)
+  (tab, shrews) = (open_wood(), twin().wood.shrews)
+  tab.press("p")
+  skip(tab, 2s)
+  (sweeping, eating) =
+    (shrews.count(one => one.is_sweeping()), shrews.count(one => one.activity is :eating))
+  at_first = "2,057 elephant shrews · {sweeping} sweeping · {eating} eating"
+  expect census(tab) == at_first and tab.attribute("Pause", "aria-pressed") == "true"
+  tab.click("Pause")
+  skip(tab, 1s)
+  expect census(tab) != at_first
+}
+
+test "hurrying brings the first wild hawk four times as soon" {
+  set_time_limit(180s)
+  tab = open_wood()
+  tab.click("Hurry")
+  skip(tab, 2500ms)
+  expect tab.count(css(".scare")) == 0
+  skip(tab, 2s)
+  expect tab.count(css(".scare")) == 1
+}
+
+test "the keys work the tools, and the help lists them" {
+  set_time_limit(180s)
+  tab = open_wood()
+  tab.press("2")
+  expect tab.is_visible("Tap to send a hawk over, or hold to steer it.")
+  tab.press("h")
+  tab.press("w")
+  skip(tab, 4s)
+  expect tab.count(css(".scare")) == 1 and tab.count(css(".watched")) == 1
+  tab.click("Help")
+  expect tab.has_text(role(:dialog), "Send a hawk over the middle")
+  tab.click("Back to the wood")
+  expect tab.count(role(:dialog)) == 0
+}
+
+test "from far away, the paths are still where they belong" {
+  set_time_limit(180s)
+  tab = open_wood()
+  var world = twin()
+  tab.press("p")
+  skip(tab, 100ms)
+  for _ in 0..2 {
+    tab.click("Zoom out")
+    world.obey(:zoom(0.5))
+  }
+
+  skip(tab, 2s)
+  for _ in 0..20 { world.advance(0.1, pace: 0) }
+  show(tab)
+  loops = loops_in_view(world)
+  sample = List.filled_by(25, k => loops[k * loops.size / 25].at(0.5))
+  expect loops.size > 500 and mostly(tab, world, sample, is_earth)
+}
+
+test "the wood carries on after the GPU has been lost" {
+  set_time_limit(180s)
+  (tab, world) = (open_wood(), twin())
+  skip(tab, 100ms)
+  tab.lose_gpu(missing_for: 1s)
+  skip(tab, 5s)
+  show(tab)
+  expect mostly(tab, world, loops_in_view(world).map(curve => curve.at(0.5)), is_earth)
+}
+
+test "on a phone, the panels and tools fit and don't overlap" {
+  set_time_limit(180s)
+  tab = open_wood()
+  tab.resize(360, 700)
+  tab.press("h")
+  tab.press("w")
+  skip(tab, 4s)
+  boxes = tab.bounding_boxes(css(".panel, .hint"))
+  expect boxes.size == 4 and boxes.all(box => box.x >= 0 and box.x + box.width <= 360)
+  for k, box in boxes { expect not boxes[..k].any(other => other.overlaps(box)) }
 }

@@ -63,6 +63,16 @@ pub fn Camera.close_in_on(edit self, at: Vec2) {
   @goal = Goal { at, cell_pixels: min(@width, @height) / close_up_cells }
 }
 
+// A factor of 0 goes all the way out.
+pub fn Camera.zoom_by(edit self, factor: F64) {
+  cell_pixels = (@goal?.cell_pixels else @cell_pixels()) * factor
+  @goal = Goal { at: @center(), cell_pixels: min(max(cell_pixels, @least_cell_pixels()), most_cell_pixels) }
+}
+
+pub fn Camera.can_zoom_in(self) -> Bool { @cell_pixels() < most_cell_pixels * 0.99 }
+
+pub fn Camera.can_zoom_out(self) -> Bool { @zoom.scale > 1.01 }
+
 // Closes some of the gap to the goal, if there is one.
 pub fn Camera.glide(edit self, seconds: F64) {
   goal = @goal else return

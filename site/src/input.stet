@@ -14,5 +14,6 @@ pub type Input =
   // The press turned out to be the start of a pinch.
   | cancel
   | move(Motion)
+  | zoom(factor: F64)
   | watch(x: F64, y: F64)
   | stop_watching

@@ -3,7 +3,7 @@ import ./portrait { Portrait }
 import ./tally { Tally }
 import ./world { World }
 
-pub data Report { shrews: Int, sweeping: Int, eating: Int, tally: Tally, watched: Portrait? }
+pub data Report { shrews: Int, sweeping: Int, eating: Int, tally: Tally, watched: Portrait?, can_zoom_in: Bool, can_zoom_out: Bool }
 
 pub fn Report.new(world: World) -> Report {
   wood = world.wood
@@ -13,5 +13,7 @@ pub fn Report.new(world: World) -> Report {
     eating: wood.shrews.count(shrew => shrew.activity is :eating),
     tally: wood.tally,
     watched: world.watched.map(k => Portrait(wood.shrews[k], k, wood.now)),
+    can_zoom_in: world.camera.can_zoom_in(),
+    can_zoom_out: world.camera.can_zoom_out(),
   }
 }

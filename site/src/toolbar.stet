@@ -1,5 +1,6 @@
 // The tools along the bottom of the window.
 import icons { Icon }
+import ./commands
 import ./controls
 import ./input { Tool }
 
@@ -18,10 +19,21 @@ pub view Toolbar() {
       <div class="segmented" role="group" aria-label="Tool">
         for tool in Tool.all {
           <button aria-pressed={controls.tool == tool} on.click={controls.choose(tool)}>
-            <Icon name={icon_of(tool)}/>{tool.label}
+            <Icon name={icon_of(tool)}/><span>{tool.label}</span>
           </button>
         }
       </div>
+      <Toggle label="Pause" icon={icons.pause} is_on={commands.is_paused} on.flip={commands.run(:pause)}/>
+      <Toggle label="Hurry" icon={icons.fast_forward} is_on={commands.is_hurried} on.flip={commands.run(:hurry)}/>
+      <button class="ghost icon" aria-label="Help" data-tip="Help" on.click={commands.run(:help)}>
+        <Icon name={icons.circle_question_mark}/>
+      </button>
     </div>
   </footer>
+}
+
+view Toggle(label: Str, icon: icons.Drawing, is_on: Bool, on.flip) {
+  <button class="ghost icon" aria-label={label} data-tip={label} aria-pressed={is_on} on.click={on.flip()}>
+    <Icon name={icon}/>
+  </button>
 }

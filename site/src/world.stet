@@ -57,6 +57,7 @@ pub fn World.obey(edit self, input: Input) {
     :lift => if edit @hand is some(hand) { hand.is_lifted = true }
     :cancel => @hand = none
     :move(motion) => @camera.move(motion)
+    :zoom(factor) => @camera.zoom_by(factor)
     :watch(x, y) => @watch(@camera.place_at(x, y))
     :stop_watching => @watched = none
   }
@@ -73,9 +74,10 @@ fn World.watch(edit self, at: Vec2) {
   @camera.close_in_on(@wood.shrews[nearest].territory.center)
 }
 
-pub fn World.advance(edit self, seconds: F64) {
+// `pace` is how many seconds pass in the wood for each real one.
+pub fn World.advance(edit self, seconds: F64, pace: F64 = 1) {
   @camera.glide(seconds)
-  @unspent += min(seconds, longest_frame) * ticks_per_second
+  @unspent += min(seconds, longest_frame) * pace * ticks_per_second
   while @unspent >= 1 {
     @tick()
     @unspent -= 1

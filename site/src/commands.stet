@@ -1,0 +1,54 @@
+// What the keys do. The toolbar's buttons run the same commands.
+import extra/gestures
+import widgets/shortcuts { Command }
+import ./controls
+import ./input { Tool }
+
+pub type Action = choose(Tool) | use_in_middle(Tool) | pause | hurry | help
+
+pub const all: List<Command<Action>> = [
+  Command { id: Action.choose(:shake), label: "Choose leaves", keys: "1" },
+  Command { id: Action.choose(:hawk), label: "Choose the hawk", keys: "2" },
+  Command { id: Action.choose(:look), label: "Choose watching", keys: "3" },
+  Command { id: Action.use_in_middle(:shake), label: "Shake leaves in the middle", keys: "s" },
+  Command { id: Action.use_in_middle(:hawk), label: "Send a hawk over the middle", keys: "h" },
+  Command { id: Action.use_in_middle(:look), label: "Watch the shrew in the middle", keys: "w" },
+  Command { id: Action.pause, label: "Pause", keys: "p" },
+  Command { id: Action.hurry, label: "Run four times as fast", keys: "f" },
+  Command { id: Action.help, label: "Help", keys: "?" },
+]
+
+pub var is_paused = false
+pub var is_hurried = false
+pub var shows_help = false
+
+// How many seconds pass in the wood for each real one.
+pub live pace: F64 = if @is_paused { 0 } else if @is_hurried { 4 } else { 1 }
+
+var listener = shortcuts.Listener()
+
+pub fn press(event: KeyEvent) {
+  (width, height) = Window.size()
+  if @listener.press(event, all) is some(action) {
+    run(action)
+  } else if gestures.key(event, F64(width), F64(height)) is some(motion) {
+    controls.send(:move(motion))
+  }
+}
+
+pub fn run(action: Action) {
+  match action {
+    :choose(tool) => controls.choose(tool)
+    :use_in_middle(tool) => use_in_middle(tool)
+    :pause => @is_paused = not @is_paused
+    :hurry => @is_hurried = not @is_hurried
+    :help => @shows_help = not @shows_help
+  }
+}
+
+fn use_in_middle(tool: Tool) {
+  (width, height) = Window.size()
+  (x, y) = (F64(width) / 2, F64(height) / 2)
+  controls.send(if tool == :look { :watch(x, y) } else { :press(tool, x, y) })
+  controls.send(:lift)
+}
