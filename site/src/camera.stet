@@ -66,7 +66,10 @@ pub fn Camera.close_in_on(edit self, at: Vec2) {
 // A factor of 0 goes all the way out.
 pub fn Camera.zoom_by(edit self, factor: F64) {
   cell_pixels = (@goal?.cell_pixels else @cell_pixels()) * factor
-  @goal = Goal { at: @center(), cell_pixels: min(max(cell_pixels, @least_cell_pixels()), most_cell_pixels) }
+  @goal = Goal {
+    at: @center(),
+    cell_pixels: min(max(cell_pixels, @least_cell_pixels()), most_cell_pixels),
+  }
 }
 
 pub fn Camera.can_zoom_in(self) -> Bool { @cell_pixels() < most_cell_pixels * 0.99 }

@@ -11,7 +11,10 @@ pub view Help(on.close) {
     </p>
     <p>
       "When a shadow comes, it takes the quickest route that it remembers, whatever has fallen there since. "
-      <span class="clean">"Blue"</span>" is a clean run, and "<span class="tripped">"red"</span>" is one that met a leaf."
+      <span class="clean">"Blue"</span>
+      " is a clean run, and "
+      <span class="tripped">"red"</span>
+      " is one that met a leaf."
     </p>
     <p>"Scroll or pinch to zoom. To move, use the arrow keys, the right button or two fingers."</p>
     <shortcuts.Sheet commands={commands.all}/>

@@ -4,7 +4,7 @@ import extra/gestures { Motion }
 pub table Tool | label: Str     | hint: Str {
   shake        | "Shake leaves" | "Hold or drag to shake leaves down."
   hawk         | "Fly the hawk" | "Tap to send a hawk over, or hold to steer it."
-  look         | "Watch one"         | "Tap a shrew to watch it, or drag to look around."
+  look         | "Watch one"    | "Tap a shrew to watch it, or drag to look around."
 }
 
 pub type Input =

@@ -45,13 +45,19 @@ pub view Card(portrait: Portrait, on.close) {
   <section class="panel watched" aria-label="The watched shrew">
     <header>
       <h2>"{portrait.name}, the {portrait.temper.name} one"</h2>
-      <button class="ghost icon small" aria-label="Stop watching" on.click={on.close()}><Icon name={icons.x}/></button>
+      <button class="ghost icon small" aria-label="Stop watching" on.click={on.close()}>
+        <Icon name={icons.x}/>
+      </button>
     </header>
     <p class="doing">{portrait.doing}</p>
     <Gauge label="Belly" percent={portrait.fullness}/>
     <Gauge label="Wariness" percent={portrait.wariness}/>
-    <p class="paths">"It keeps {portrait.stretches.with_noun("stretch", "stretches")}. {portrait.news}"</p>
-    <p class="key"><span class="clean">"The blue line"</span>" is the way that it would run now."</p>
+    <p class="paths">
+      "It keeps {portrait.stretches.with_noun("stretch", "stretches")}. {portrait.news}"
+    </p>
+    <p class="key">
+      <span class="clean">"The blue line"</span>" is the way that it would run now."
+    </p>
   </section>
 }
 

@@ -3,7 +3,8 @@ import ./shrew { Decision, Shrew, Temper }
 import ./territory { Kind }
 
 const names: List<Text> = [
-  "Sefu", "Tatu", "Zuri", "Pili", "Kito", "Asha", "Juma", "Neema", "Baraka", "Imani", "Moyo", "Siti", "Tumaini",
+  "Sefu", "Tatu", "Zuri", "Pili", "Kito", "Asha", "Juma", "Neema", "Baraka", "Imani", "Moyo",
+  "Siti", "Tumaini",
 ]
 
 // `fullness` and `wariness` run from 0 to 100.
@@ -52,8 +53,8 @@ fn news(decision: Decision) -> Text {
 }
 
 table noun(kind: Kind) -> Str {
-  :circuit => "a part of its loop"
-  :branch => "a branch"
+  :circuit  => "a part of its loop"
+  :branch   => "a branch"
   :shortcut => "a shortcut"
 }
 

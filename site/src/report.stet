@@ -3,7 +3,15 @@ import ./portrait { Portrait }
 import ./tally { Tally }
 import ./world { World }
 
-pub data Report { shrews: Int, sweeping: Int, eating: Int, tally: Tally, watched: Portrait?, can_zoom_in: Bool, can_zoom_out: Bool }
+pub data Report {
+  shrews: Int,
+  sweeping: Int,
+  eating: Int,
+  tally: Tally,
+  watched: Portrait?,
+  can_zoom_in: Bool,
+  can_zoom_out: Bool,
+}
 
 pub fn Report.new(world: World) -> Report {
   wood = world.wood

@@ -23,8 +23,18 @@ pub view Toolbar() {
           </button>
         }
       </div>
-      <Toggle label="Pause" icon={icons.pause} is_on={commands.is_paused} on.flip={commands.run(:pause)}/>
-      <Toggle label="Hurry" icon={icons.fast_forward} is_on={commands.is_hurried} on.flip={commands.run(:hurry)}/>
+      <Toggle
+        label="Pause"
+        icon={icons.pause}
+        is_on={commands.is_paused}
+        on.flip={commands.run(:pause)}
+      />
+      <Toggle
+        label="Hurry"
+        icon={icons.fast_forward}
+        is_on={commands.is_hurried}
+        on.flip={commands.run(:hurry)}
+      />
       <button class="ghost icon" aria-label="Help" data-tip="Help" on.click={commands.run(:help)}>
         <Icon name={icons.circle_question_mark}/>
       </button>
@@ -33,7 +43,13 @@ pub view Toolbar() {
 }
 
 view Toggle(label: Str, icon: icons.Drawing, is_on: Bool, on.flip) {
-  <button class="ghost icon" aria-label={label} data-tip={label} aria-pressed={is_on} on.click={on.flip()}>
+  <button
+    class="ghost icon"
+    aria-label={label}
+    data-tip={label}
+    aria-pressed={is_on}
+    on.click={on.flip()}
+  >
     <Icon name={icon}/>
   </button>
 }

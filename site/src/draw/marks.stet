@@ -45,7 +45,13 @@ pub fn Marks.new(shrews: [Shrew], now: Int, sight: Sight) -> Marks {
 // Rings the shrew that's being watched, and traces the way that it would run if it were scared now.
 pub fn Marks.single_out(edit self, shrew: Shrew, pose: Pose, sight: Sight) {
   at = pose.was_at.mix(pose.at, sight.between) - pose.facing * 0.8
-  @badges.push(Badge { at, radius: max(4.4, sight.pixel * 6), spikes: 0, color: (white * 1.6).with_alpha(0.8) })
+  @badges.push(Badge {
+    at,
+    radius: max(4.4, sight.pixel * 6),
+    spikes: 0,
+    color: (white * 1.6).with_alpha(0.8),
+  })
+
   if shrew.activity is :walking(_) | :eating { @add_run(shrew.planned_escape(), 1, sight) }
 }
 
