@@ -55,7 +55,8 @@ canvas.look { cursor: grab; }
 .zoom { position: fixed; right: 0.5rem; bottom: 0.5rem; }
 
 .help { width: min(34rem, 92vw); font-size: 0.9rem; }
-.help h2 { font-weight: 500; }
+.help h2 { font: 500 1.25rem var(--font-heading); }
+.help p { color: inherit; }
 
 @media (max-width: 760px) {
   .summary { inset: 0.5rem 0.5rem auto; width: auto; max-width: 21.5rem; padding: 0.5rem 0.75rem; }

@@ -131,6 +131,26 @@ fn point_to(tab: BrowserTab, world: World, at: Vec2) {
   tab.point_at(css("canvas"), x, y)
 }
 
+// Brings a place near the middle with the arrow keys, each of which moves by a tenth of the window.
+fn pan_to(tab: BrowserTab, edit world: World, at: Vec2) {
+  (x, y) = pixel_of(world, at)
+  (across, down) = ((x * 10 / width - 5).to_int_clamped(), (y * 10 / height - 5).to_int_clamped())
+  for _ in 0..across.abs() {
+    tab.press(if across < 0 { "left" } else { "right" })
+  }
+
+  for _ in 0..down.abs() {
+    tab.press(if down < 0 { "up" } else { "down" })
+  }
+
+  world.obey(:move(Motion {
+    x: 0,
+    y: 0,
+    dx: F64(-across * width) / 10,
+    dy: F64(-down * height) / 10,
+  }))
+}
+
 // Lets time pass in few frames, none of them drawn.
 fn skip(tab: BrowserTab, time: Duration) {
   tab.set_gpu_drawing(false)
@@ -233,16 +253,17 @@ fn fresh_runs(world: World) -> List<(Vec2, Escape)> {
   })
 }
 
-// A plant hides whatever is near its middle, and a burst hides the trail under it.
+// A plant hides whatever is near its middle, and a burst hides whatever is under it.
 fn expect_marks(tab: BrowserTab, world: World, cover: Vec2, escape: Escape) {
   ring = List.filled_by(8, k => cover + direction(F32(k) * 0.785) * 6)
   trail = escape.spans.map(span => span.at(span.steps / 2))
   for at in ring + trail + escape.stumbles {
     if not is_in_view(world, at) or (at - cover).length() < 5.5 { continue }
     color = color_of(tab, world, at)
+    if escape.stumbles.any(burst => burst != at and (burst - at).length() < 2) { continue }
     if escape.stumbles.has(at) {
       expect color.b > 150 and color.r > 200
-    } else if escape.stumbles.all(burst => (burst - at).length() > 2) {
+    } else {
       expect if escape.is_clean() { is_blue(color) } else { is_red(color) }
     }
   }
@@ -279,14 +300,14 @@ test "a wild hawk comes by itself, each run is marked clean or tripped, and the 
     == scores.map(score => "{score.clean} of {score.clean + score.tripped}")
 }
 
-// The bare middles of the stretches in view that were given up long enough ago to have dulled.
+// The bare middles of the stretches that were given up long enough ago to have dulled.
 fn disused_places(world: World) -> List<Vec2> {
   var places = List<Vec2>()
   for shrew in world.wood.shrews {
     for stretch, line in shrew.territory.stretches {
       (at, changed_at) = (line.curve.at(0.5), shrew.ledger[stretch].changed_at)
       is_disused = not shrew.network.has(stretch) and 0 < changed_at < world.wood.now - 450
-      if is_disused and is_in_view(world, at) and is_bare_around(world, at) { places.push(at) }
+      if is_disused and is_bare_around(world, at) { places.push(at) }
     }
   }
 
@@ -302,16 +323,14 @@ fn is_bare_around(world: World, at: Vec2) -> Bool {
 test "a path that has been given up goes dull, while the loop stays bright" {
   set_time_limit(240s)
   tab = open_wood()
-  var world = twin(), elapsed = 0s
-  while disused_places(world).is_empty() {
-    run(edit world, 5s)
-    elapsed += 5s
-    expect elapsed < 2m
-  }
-
-  skip(tab, elapsed - 100ms)
+  var world = twin()
+  run(edit world, 50s)
+  skip(tab, 49900ms)
+  disused = disused_places(world).min_by(at => (at - world.camera.center()).length())
+    else panic("some are given up")
+  pan_to(tab, edit world, disused)
   show(tab)
-  dull = color_of(tab, world, disused_places(world)[0])
+  dull = color_of(tab, world, disused)
   expect dull.r > dull.g > dull.b and 50 < dull.b < 110
   kept = loops_in_view(world).map(curve => curve.at(0.5)).filter(at => is_bare_around(world, at))
   expect mostly(tab, world, kept, color => color.b > 110)
@@ -340,10 +359,9 @@ test "a tap on a shrew closes in on it, rings it, shows its way out and tells of
   set_time_limit(180s)
   tab = open_wood()
   var world = twin()
-  in_view = world.wood.shrews.filter(
-    one => is_in_view(world, one.at()) and pixel_of(world, one.at()).1 > 120
-  )
-  tapped = in_view.first_where(one => is_opening_far_out(one)) else panic("one is busy")
+  busy = world.wood.shrews.filter(is_opening_far_out)
+  tapped = busy.min_by(one => (one.at() - world.camera.center()).length()) else panic("one is busy")
+  pan_to(tab, edit world, tapped.at())
   (x, y) = pixel_of(world, tapped.at())
   tab.click("Watch one")
   point_to(tab, world, tapped.at())

@@ -41,6 +41,14 @@ pub fn Curve.comes_within(self, distance: F32, point: Vec2) -> Bool {
   false
 }
 
+// Whether the straight lines between the two curves' ends cross. Sharing an end doesn't count.
+pub fn Curve.ends_cross(self, other: Curve) -> Bool { @parts(other) and other.parts(self) }
+
+fn Curve.parts(self, other: Curve) -> Bool {
+  along = @end - @start
+  along.cross(other.start - @start) * along.cross(other.end - @start) < 0
+}
+
 // A part of a curve, taken in whole steps. It goes backward if `to` is less than `from`.
 pub data Span { curve: Curve, from: F32, to: F32, steps: Int }
 

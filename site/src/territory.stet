@@ -16,8 +16,9 @@ const on_loop: [Junction; 7] = [den, 2, 3, 4, 5, 6, 7]
 
 pub const steps_per_cell: F32 = 4
 
-// How near the middle of a shortcut may come to another line.
+// How near the middle of a shortcut may come to another line, and any of it to the middle spot.
 const elbow_room: F32 = 3.6
+const plant_room: F32 = 6
 
 // Paths tend to pass through a spot along its `grain`, which is why they join so smoothly. `food`
 // is how fast its ants come back, from 0 to 10.
@@ -37,9 +38,13 @@ pub fn Territory.new(plot: Plot, edit rng: Rng) -> Territory {
   var territory = Territory { center: plot.center, spots: List.filled(junction_count, unplaced) }
   territory.lay_loop(plot, edit rng)
 
-  // The refuge is inside some loops, and at the end of a branch on others.
-  var off_loop: List<Junction> = [refuge, 8, 9, 10, 11]
-  rng.shuffle(edit off_loop)
+  // The refuge is inside some loops, and at the end of the longest branch on others.
+  off_loop: [Junction; 5] = if rng.chance(0.3) {
+    [refuge, 8, 9, 10, 11]
+  } else {
+    [8, refuge, 9, 10, 11]
+  }
+
   territory.lay_branches(plot, off_loop[1..], edit rng)
   territory.lay_shortcuts(off_loop[0], edit rng)
   territory
@@ -134,11 +139,15 @@ fn Territory.lay_shortcuts(edit self, middle: Junction, edit rng: Rng) {
   }
 }
 
-// A line is bound to meet others at its ends, so only its middle has to keep clear of them.
+// A shrew only turns or stops at a junction, so a line mustn't cross another, or pass by the spot
+// in the middle, which may be a plant.
 fn Territory.has_room_for(self, line: Stretch, middle: Junction) -> Bool {
+  if line.to != middle and line.curve.comes_within(plant_room, @spots[middle].at) { return false }
+  if @stretches.any(other => other.curve.ends_cross(line.curve)) { return false }
+
+  // It's bound to meet others at its ends, so only its middle has to keep clear of them.
   for k in 0..3 {
     point = line.curve.at(0.38 + F32(k) * 0.12)
-    if line.to != middle and (@spots[middle].at - point).length() < elbow_room { return false }
     if @stretches.any(other => other.curve.comes_within(elbow_room, point)) { return false }
   }
 

@@ -40,3 +40,14 @@ test "nearly every shrew has a shortcut that it could open" {
   territories = List.filled_by(100, k => Territory(Plot(k % 10, k / 10), edit rng))
   expect territories.count(land => land.stretches.any(line => line.kind == :shortcut)) >= 98
 }
+
+test "no shortcut runs under a refuge without leading to it" {
+  var rng = random.new(1)
+  for k in 0..400 {
+    land = Territory(Plot(k % 20, k / 20), edit rng)
+    for line in land.stretches.filter(line => line.kind == :shortcut and line.to != refuge) {
+      points = List.filled_by(11, step => line.curve.at(0.25 + F32(step) / 20))
+      expect points.all(point => (point - land.spots[refuge].at).length() > 4)
+    }
+  }
+}

@@ -43,7 +43,7 @@ pub fn draw(edit pass: RenderPass, hawks: [Hawk], sight: Sight) {
 
 // The distance to the right half of the bird, in wing lengths, with x toward its beak.
 fn outline(at: Vec2) -> F32 {
-  head = limb(at, vec2(0.2, 0), vec2(0.3, 0), 0.085, 0.045)
+  head = limb(at, vec2(0.25, 0), vec2(0.36, 0), 0.08, 0.035)
   body = min(head, limb(at, vec2(0.1, 0), vec2(-0.25, 0), 0.11, 0.07))
   wrist = vec2(0.1, 0.5)
   var feathers = limb(at, vec2(-0.02, 0.12), wrist - vec2(0.06, 0), 0.17, 0.17)
