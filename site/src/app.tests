@@ -1,63 +1,16 @@
-// These tests open the page in a tab that has a GPU, and look at the picture. The wood is the same
-// every time, so a twin of it says where to look.
+// These tests open the page in a tab that has a GPU, and look at the picture.
 import shading { Vec2, direction, vec2 }
-import test_tabs { BrowserTab, TestColor, css, open_blank_tab, open_tab, role, wait }
+import test_tabs { BrowserTab, css, open_tab, role, wait }
 import extra/gestures { Motion }
-import ./curve { Curve }
 import ./escape { Escape }
+import ./looking {
+  brightness_around, color_of, count_around, is_blue, is_bright, is_earth, is_fur, is_in_view,
+  is_leaf, is_plant, is_red, loops_in_view, mostly, open_wood, pan_to, pixel_of, point_to, run,
+  show, skip, twin,
+}
 import ./shrew { Shrew, Temper }
 
 with test_tabs
-
-const width = 800
-const height = 560
-
-fn open_wood() -> BrowserTab {
-  tab = open_blank_tab()
-  tab.add_gpu()
-  tab.resize(width, height)
-  tab.set_gpu_drawing(false)
-  tab.visit("/")
-  tab
-}
-
-fn twin() -> World { World(Woodland(1), width, height) }
-
-// The software GPU is slow, so it only draws when there's something to look at.
-fn show(tab: BrowserTab) {
-  tab.set_gpu_drawing(true)
-  wait(35ms)
-}
-
-fn pixel_of(world: World, at: Vec2) -> (F64, F64) {
-  view = world.camera.view()
-  on_screen = (at - view.top_left) / view.size
-  (F64(on_screen.x) * width, F64(on_screen.y) * height)
-}
-
-fn color_of(tab: BrowserTab, world: World, at: Vec2) -> TestColor {
-  (x, y) = pixel_of(world, at)
-  tab.color_at(css("canvas"), x, y)
-}
-
-// The stretches of loops whose middles are well inside the window.
-fn loops_in_view(world: World) -> List<Curve> {
-  lines =
-    world.wood.shrews.flat_map(shrew => shrew.territory.stretches[..7].map(line => line.curve))
-  lines.filter(curve => is_in_view(world, curve.at(0.5)))
-}
-
-// A few places will have a shrew or a stray leaf on them.
-fn mostly(tab: BrowserTab, world: World, places: [Vec2], is_kind: fn(TestColor) -> Bool) -> Bool {
-  places.size >= 12
-    and places.count(at => is_kind(color_of(tab, world, at))) * 10 >= places.size * 8
-}
-
-fn is_earth(color: TestColor) -> Bool { color.g > 135 and color.b > 95 and color.r > color.b + 15 }
-
-fn is_leaf(color: TestColor) -> Bool {
-  color.b < 95 and color.r > color.g + 15 and color.g > color.b
-}
 
 test "a loop is a pale curve in copper litter" {
   set_time_limit(180s)
@@ -73,16 +26,6 @@ test "without a GPU, the page says what it needs" {
   tab = open_tab("/")
   wait(100ms)
   expect tab.is_visible("This page needs a browser that has WebGPU.")
-}
-
-// A tussock in full sun is olive, with as much red as green.
-fn is_plant(color: TestColor) -> Bool { color.g > color.r - 10 }
-
-fn is_fur(color: TestColor) -> Bool { color.r < 120 and color.b >= color.r - 25 }
-
-fn is_in_view(world: World, at: Vec2) -> Bool {
-  (x, y) = pixel_of(world, at)
-  30 < x < width - 30 and 30 < y < height - 30
 }
 
 fn is_in_open(shrew: Shrew, at: Vec2) -> Bool {
@@ -118,52 +61,9 @@ test "shrews, their cover and their ants' nests are drawn where they are" {
   expect shrews >= 1 and plants >= 2 and nests >= 2
 }
 
-// A leaf in the air catches more of the sun than one on the ground.
-fn is_bright(color: TestColor) -> Bool { color.r > 185 and color.b < 110 }
-
 fn middle_of_a_path(world: World) -> Vec2 {
   middles = loops_in_view(world).map(curve => curve.at(0.5))
   middles.min_by(at => (at - world.camera.center()).length()) else panic("there are loops in view")
-}
-
-fn point_to(tab: BrowserTab, world: World, at: Vec2) {
-  (x, y) = pixel_of(world, at)
-  tab.point_at(css("canvas"), x, y)
-}
-
-// Brings a place near the middle with the arrow keys, each of which moves by a tenth of the window.
-fn pan_to(tab: BrowserTab, edit world: World, at: Vec2) {
-  (x, y) = pixel_of(world, at)
-  (across, down) = ((x * 10 / width - 5).to_int_clamped(), (y * 10 / height - 5).to_int_clamped())
-  for _ in 0..across.abs() {
-    tab.press(if across < 0 { "left" } else { "right" })
-  }
-
-  for _ in 0..down.abs() {
-    tab.press(if down < 0 { "up" } else { "down" })
-  }
-
-  world.obey(:move(Motion {
-    x: 0,
-    y: 0,
-    dx: F64(-across * width) / 10,
-    dy: F64(-down * height) / 10,
-  }))
-}
-
-// Lets time pass in few frames, none of them drawn.
-fn skip(tab: BrowserTab, time: Duration) {
-  tab.set_gpu_drawing(false)
-  tab.set_frame_rate(10)
-  wait(time)
-  tab.set_frame_rate(60)
-  wait(100ms)
-}
-
-// How many of 49 places around a spot have a color of this kind.
-fn count_around(tab: BrowserTab, world: World, at: Vec2, is_kind: fn(TestColor) -> Bool) -> Int {
-  places = List.filled_by(49, k => at + vec2(F32(k % 7 - 3), F32(k / 7 - 3)) * 0.9)
-  places.count(place => is_kind(color_of(tab, world, place)))
 }
 
 test "shaken leaves are seen in the air, and then bury the path below" {
@@ -203,10 +103,6 @@ test "a drag with the look tool carries the wood along" {
   expect mostly(tab, world, loops_in_view(world).map(curve => curve.at(0.5)), is_earth)
 }
 
-fn run(edit world: World, time: Duration) {
-  for _ in 0..time.ms() / 50 { world.advance(0.05) }
-}
-
 // Taps with the hawk before the first tick, so that the page and its twin stay alike.
 fn send_hawk(tab: BrowserTab, edit world: World) {
   tab.click("Fly the hawk")
@@ -215,10 +111,6 @@ fn send_hawk(tab: BrowserTab, edit world: World) {
   tab.pointer_up()
   world.obey(:press(:hawk, 200, 330))
   world.obey(:lift)
-}
-
-fn brightness_around(tab: BrowserTab, world: World, at: Vec2) -> Int {
-  List.filled_by(9, k => color_of(tab, world, at + vec2(F32(k % 3 - 1), F32(k / 3 - 1))).r).sum()
 }
 
 test "a hawk's wings darken the ground that they pass over" {
@@ -239,10 +131,6 @@ test "a hawk's wings darken the ground that they pass over" {
   expect after[0] * 10 < before[0] * 6 and after[1] * 10 < before[1] * 6
   expect after[2] * 10 > before[2] * 8
 }
-
-fn is_blue(color: TestColor) -> Bool { color.b > color.r + 40 }
-
-fn is_red(color: TestColor) -> Bool { color.r > color.g * 2 and color.b > color.g }
 
 // The runs that ended in view a little while ago, and so should be marked in full.
 fn fresh_runs(world: World) -> List<(Vec2, Escape)> {

@@ -1,0 +1,140 @@
+// Helpers for the page tests. The wood is the same every time, so a twin of it says where to look.
+import shading { Vec2, vec2 }
+import test_tabs { BrowserTab, TestColor, css, open_blank_tab, wait }
+import extra/gestures { Motion }
+import ./curve { Curve }
+import ./woodland { Woodland }
+import ./world { World }
+
+const width = 800
+const height = 560
+
+// ## The tab and its twin
+
+pub fn open_wood() -> BrowserTab {
+  tab = open_blank_tab()
+  tab.add_gpu()
+  tab.resize(width, height)
+  tab.set_gpu_drawing(false)
+  tab.visit("/")
+  tab
+}
+
+pub fn twin() -> World { World(Woodland(1), width, height) }
+
+pub fn run(edit world: World, time: Duration) {
+  for _ in 0..time.ms() / 50 { world.advance(0.05) }
+}
+
+// Lets time pass in few frames, none of them drawn.
+pub fn skip(tab: BrowserTab, time: Duration) {
+  tab.set_gpu_drawing(false)
+  tab.set_frame_rate(10)
+  wait(time)
+  tab.set_frame_rate(60)
+  wait(100ms)
+}
+
+// The software GPU is slow, so it only draws when there's something to look at.
+pub fn show(tab: BrowserTab) {
+  tab.set_gpu_drawing(true)
+  wait(35ms)
+}
+
+// ## Places
+
+pub fn pixel_of(world: World, at: Vec2) -> (F64, F64) {
+  view = world.camera.view()
+  on_screen = (at - view.top_left) / view.size
+  (F64(on_screen.x) * width, F64(on_screen.y) * height)
+}
+
+pub fn is_in_view(world: World, at: Vec2) -> Bool {
+  (x, y) = pixel_of(world, at)
+  30 < x < width - 30 and 30 < y < height - 30
+}
+
+pub fn point_to(tab: BrowserTab, world: World, at: Vec2) {
+  (x, y) = pixel_of(world, at)
+  tab.point_at(css("canvas"), x, y)
+}
+
+// Brings a place near the middle with the arrow keys, each of which moves by a tenth of the window.
+pub fn pan_to(tab: BrowserTab, edit world: World, at: Vec2) {
+  (x, y) = pixel_of(world, at)
+  (across, down) = ((x * 10 / width - 5).to_int_clamped(), (y * 10 / height - 5).to_int_clamped())
+  for _ in 0..across.abs() {
+    tab.press(if across < 0 { "left" } else { "right" })
+  }
+
+  for _ in 0..down.abs() {
+    tab.press(if down < 0 { "up" } else { "down" })
+  }
+
+  world.obey(:move(Motion {
+    x: 0,
+    y: 0,
+    dx: F64(-across * width) / 10,
+    dy: F64(-down * height) / 10,
+  }))
+}
+
+// The stretches of loops whose middles are well inside the window.
+pub fn loops_in_view(world: World) -> List<Curve> {
+  lines =
+    world.wood.shrews.flat_map(shrew => shrew.territory.stretches[..7].map(line => line.curve))
+  lines.filter(curve => is_in_view(world, curve.at(0.5)))
+}
+
+// ## Colors
+
+pub fn color_of(tab: BrowserTab, world: World, at: Vec2) -> TestColor {
+  (x, y) = pixel_of(world, at)
+  tab.color_at(css("canvas"), x, y)
+}
+
+// A few places will have a shrew or a stray leaf on them.
+pub fn mostly(
+  tab: BrowserTab,
+  world: World,
+  places: [Vec2],
+  is_kind: fn(TestColor) -> Bool,
+) -> Bool {
+  places.size >= 12
+    and places.count(at => is_kind(color_of(tab, world, at))) * 10 >= places.size * 8
+}
+
+// How many of 49 places around a spot have a color of this kind.
+pub fn count_around(
+  tab: BrowserTab,
+  world: World,
+  at: Vec2,
+  is_kind: fn(TestColor) -> Bool,
+) -> Int {
+  places = List.filled_by(49, k => at + vec2(F32(k % 7 - 3), F32(k / 7 - 3)) * 0.9)
+  places.count(place => is_kind(color_of(tab, world, place)))
+}
+
+pub fn brightness_around(tab: BrowserTab, world: World, at: Vec2) -> Int {
+  List.filled_by(9, k => color_of(tab, world, at + vec2(F32(k % 3 - 1), F32(k / 3 - 1))).r).sum()
+}
+
+pub fn is_earth(color: TestColor) -> Bool {
+  color.g > 135 and color.b > 95 and color.r > color.b + 15
+}
+
+pub fn is_leaf(color: TestColor) -> Bool {
+  color.b < 95 and color.r > color.g + 15 and color.g > color.b
+}
+
+// A leaf in the air catches more of the sun than one on the ground.
+pub fn is_bright(color: TestColor) -> Bool { color.r > 185 and color.b < 110 }
+
+// A tussock in full sun is olive, with as much red as green.
+pub fn is_plant(color: TestColor) -> Bool { color.g > color.r - 10 }
+
+pub fn is_fur(color: TestColor) -> Bool { color.r < 120 and color.b >= color.r - 25 }
+
+pub fn is_blue(color: TestColor) -> Bool { color.b > color.r + 40 }
+
+pub fn is_red(color: TestColor) -> Bool { color.r > color.g * 2 and color.b > color.g }
