@@ -363,3 +363,17 @@ test "on a phone, the panels and tools fit and don't overlap" {
   expect boxes.size == 4 and boxes.all(box => box.x >= 0 and box.x + box.width <= 360)
   for k, box in boxes { expect not boxes[..k].any(other => other.overlaps(box)) }
 }
+
+test "the wheel zooms in, and a pinch zooms out again" {
+  set_time_limit(180s)
+  tab = open_wood()
+  for _ in 0..10 { tab.scroll_by(css("canvas"), 0, -600) }
+  skip(tab, 400ms)
+  expect tab.is_disabled("Zoom in")
+
+  tab.finger_down(css("canvas"), 300, 300)
+  tab.finger_down(css("canvas"), 600, 300, finger: 2)
+  tab.finger_move(css("canvas"), 400, 300, finger: 2)
+  skip(tab, 400ms)
+  expect not tab.is_disabled("Zoom in")
+}

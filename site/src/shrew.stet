@@ -217,6 +217,12 @@ pub fn Shrew.startle(edit self, now: Int) -> ignorable Bool {
     @activity is :fleeing(escape) and escape.route == (old self).quickest_route()
   }
 
+  claim if result and @activity is :fleeing(escape) {
+    routes.leads_to_cover(@network.legs, escape.route.exit.junction, escape.route.legs)
+  }
+
+  claim if old @activity is :fleeing(_) { identical(self, old self) }
+
   if @activity is :eating | :walking(_) {
     @activity = :fleeing(@planned_escape())
     return true

@@ -71,3 +71,18 @@ test "whatever the viewer does, no leaf is lost and every shrew stays in the woo
   expect litter.depths.sum(depth => Int(depth)) + litter.flights.size + litter.on_trees == leaves
   expect world.poses.all(pose => 0 < pose.at.x < size.x and 0 < pose.at.y < size.y)
 }
+
+test "a shrew is drawn facing the way that it's going" {
+  var world = small_world(), checked = 0
+  for _ in 0..100 {
+    world.wait(1)
+    for k, shrew in world.wood.shrews {
+      if shrew.activity is :walking(trip) and trip.step > 12 {
+        expect world.poses[k].facing.dot(trip.span.heading(trip.step)) > 0.7
+        checked += 1
+      }
+    }
+  }
+
+  expect checked > 100
+}
