@@ -74,6 +74,7 @@ pub fn Network.escape(self, behind: Exit, ahead: Exit?) -> Route {
   claim is_unbeaten(time_of(result.exit, result.legs), @legs, behind)
   claim if ahead is some(exit) { is_unbeaten(time_of(result.exit, result.legs), @legs, exit) }
 
+  // No route through either exit beats the way that's stored for it, so only those two compete.
   proof @ways_are_unbeaten(behind.junction)
   back = @route_through(behind, true)
   exit = ahead else return back
