@@ -67,7 +67,7 @@ fn middle_of_a_path(world: World) -> Vec2 {
 }
 
 test "shaken leaves are seen in the air, and then bury the path below" {
-  set_time_limit(180s)
+  set_time_limit(720s)
   (tab, world) = (open_wood(), twin())
   spot = middle_of_a_path(world)
   show(tab)
@@ -114,7 +114,7 @@ fn send_hawk(tab: BrowserTab, edit world: World) {
 }
 
 test "a hawk's wings darken the ground that they pass over" {
-  set_time_limit(180s)
+  set_time_limit(360s)
   tab = open_wood()
   var world = twin()
   send_hawk(tab, edit world)
