@@ -47,7 +47,9 @@ been measured. Nothing is proved to end, or never to panic.
 
 - The hawk is only a shadow, and no shrew dies. One that trips hides for twice as long, and is warier
   afterward. One whose belly is empty sweeps less, and values food more.
-- A shrew remembers the leaves that it has clambered over, and counts that stretch as slower.
+- A shrew remembers the leaves that it has clambered over, and counts that stretch as slower. If it's
+  scared partway along, it goes by what it has just seen of the part behind it, and by memory for
+  the rest.
 - The bottom leaf of a deep heap may rot, and a tree then grows a new one. Otherwise the trees would
   soon be bare. Rot never clears a path.
 - The lines on which a shrew could keep a path are fixed when the wood is made. It's the same wood at

@@ -21,9 +21,6 @@ const hiding_ticks = 150
 const ticks_per_fright = 90
 const most_fright = 90
 
-// A heap that has been seen makes a stretch seem this many steps longer.
-const time_per_heap = 20
-
 pub type Belly = Int where 0 <= it <= full_belly
 
 // How much a shrew minds its paths by nature, from 0 to 100.
@@ -57,6 +54,7 @@ pub type Shrew {
 }
   // Wherever a shrew is, it remembers a way to cover.
   claim @network.reaches_cover(@junction)
+  claim if @activity is :walking(trip) { trip.leg.from == @junction }
 
 // A shrew begins in its den, knowing its loop and some of its other stretches.
 pub fn Shrew.new(take territory: Territory, temper: Temper, edit rng: Rng) -> Shrew {
@@ -138,14 +136,16 @@ fn Shrew.walk(edit self, now: Int, edit litter: Litter, edit rng: Rng) {
 }
 
 fn Shrew.arrive(edit self, trip: Trip, now: Int, edit rng: Rng) {
-  as_seen = Leg { ..trip.leg, time: trip.span.steps + trip.seen * time_per_heap }
+  as_seen = trip.as_seen()
   if trip.chore != :opening { @ledger[as_seen.stretch].toil += trip.toil() }
+  @activity = if is_cover(as_seen.to) { :resting(now + 5 + rng.below(40)) } else { :eating }
   if @network.legs.has(as_seen) { @junction = as_seen.to } else { @learn(as_seen, now) }
-  @activity = if is_cover(@junction) { :resting(now + 5 + rng.below(40)) } else { :eating }
 }
 
 // Ends a trip along a leg that was new, or that took more or less time than the shrew remembered.
 fn Shrew.learn(edit self, leg: Leg, now: Int) {
+  proved require @activity is not :walking(_)
+
   learned = @network.learning(leg) else panic("a trip starts from a known junction")
   if not @network.has(leg.stretch) {
     @ledger[leg.stretch] = Entry { visited_at: now, changed_at: now }
@@ -197,6 +197,8 @@ fn Shrew.give_up(edit self, stretch: Size, now: Int) {
 }
 
 fn Shrew.begin(edit self, leg: Leg, chore: Chore, now: Int) {
+  proved require leg.from == @junction
+
   @ledger[leg.stretch].visit(now)
   @activity = :walking(Trip(leg, @territory.span(leg), chore))
 }
@@ -214,7 +216,7 @@ fn Shrew.urge_to_sweep(self, now: Int) -> Int {
 pub fn Shrew.startle(edit self, now: Int) -> ignorable Bool {
   claim result == (old @activity is :eating | :walking(_))
   claim if result {
-    @activity is :fleeing(escape) and escape.route == (old self).quickest_route()
+    @activity is :fleeing(escape) and escape.route == (old self).quickest_route(@network)
   }
 
   claim if result and @activity is :fleeing(escape) {
@@ -224,7 +226,8 @@ pub fn Shrew.startle(edit self, now: Int) -> ignorable Bool {
   claim if old @activity is :fleeing(_) { identical(self, old self) }
 
   if @activity is :eating | :walking(_) {
-    @activity = :fleeing(@planned_escape())
+    known = @recall()
+    (@activity, @network) = (:fleeing(@escape_by(known)), known)
     return true
   }
 
@@ -234,19 +237,31 @@ pub fn Shrew.startle(edit self, now: Int) -> ignorable Bool {
 }
 
 // The escape that it would make from where it's walking or standing.
-pub fn Shrew.planned_escape(self) -> Escape {
-  route = @quickest_route()
+pub fn Shrew.planned_escape(self) -> Escape { @escape_by(@recall()) }
+
+// Its paths as it knows them now, with what it has seen so far of the one that it's on.
+fn Shrew.recall(self) -> Network {
+  :walking(trip) = @activity else return @network
+  if trip.chore == :opening or @network.legs.has(trip.as_seen()) { return @network }
+  @network.learning(trip.as_seen()) else panic("a trip starts from a known junction")
+}
+
+fn Shrew.escape_by(self, known: Network) -> Escape {
+  proved require known.reaches_cover(@junction)
+
+  route = @quickest_route(known)
   :walking(trip) = @activity else return Escape(route, none, @territory)
   to_exit = trip.span.between(trip.step, if route.turns_back { 0 } else { trip.span.steps })
   Escape(route, to_exit, @territory)
 }
 
-fn Shrew.quickest_route(self) -> Route {
-  :walking(trip) =
-    @activity else return @network.escape(Exit { junction: @junction, time: 0 }, none)
-  behind = Exit { junction: @junction, time: trip.leg.time * trip.step / trip.span.steps }
-  ahead = Exit { junction: trip.leg.to, time: trip.leg.time - behind.time }
-  @network.escape(behind, if trip.chore == :opening { none } else { ahead })
+fn Shrew.quickest_route(self, known: Network) -> Route {
+  proved require known.reaches_cover(@junction)
+
+  :walking(trip) = @activity else return known.escape(Exit { junction: @junction, time: 0 }, none)
+  behind = Exit { junction: @junction, time: trip.time_behind() }
+  ahead = Exit { junction: trip.leg.to, time: trip.time_ahead() }
+  known.escape(behind, if trip.chore == :opening { none } else { ahead })
 }
 
 fn Shrew.flee(edit self, now: Int, litter: Litter) {

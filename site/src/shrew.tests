@@ -1,5 +1,6 @@
 import ./helpers { drop_leaf, even_litter }
 import ./plots { Plot }
+import ./routes { Time }
 
 // One shrew with its ground to itself.
 data Scene { shrew: Shrew, litter: Litter, rng: Rng, now: Int = 0 }
@@ -115,6 +116,50 @@ test "an unseen leaf trips a fleeing shrew, and doesn't change its route" {
   expect clean.escape.is_clean() and tripped.escape.stumbles.size == 1
   expect (tripped.escape.stumbles[0] - leaf).length() < 1.5
   expect blocked_trail.size >= clear_trail.size + 10
+}
+
+fn Scene.trip(self) -> Trip {
+  :walking(trip) = @shrew.activity else panic("it should be walking")
+  trip
+}
+
+// How long the shrew believes that a stretch takes, in each direction.
+fn Scene.remembered(self, stretch: Size) -> List<Time> {
+  @shrew.network.legs.filter(leg => leg.stretch == stretch).map(leg => leg.time)
+}
+
+// Runs until the shrew sets out, without sweeping, on a stretch that has a way to cover from each
+// end. Returns the step at which the two ways are equally long.
+fn Scene.start_toward_watershed(edit self) -> Int {
+  loop {
+    @run(1)
+    :walking(trip) = @shrew.activity else continue
+    behind = @shrew.network.time_to_cover(trip.leg.from) else continue
+    ahead = @shrew.network.time_to_cover(trip.leg.to) else continue
+    watershed = (trip.span.steps + ahead - behind) / 2
+    if trip.step == 0 and trip.chore == :passing and 14 < watershed < trip.span.steps - 4 {
+      return watershed
+    }
+  }
+}
+
+fn Scene.walk_to(edit self, step: Int) {
+  while @trip().step < step { @run(1) }
+}
+
+test "a shrew that's scared partway along a stretch counts the heap that it has just crossed" {
+  var clear = Scene(each(0..5), :easygoing, 0)
+  watershed = clear.start_toward_watershed()
+  trip = clear.trip()
+  var littered = copy clear
+  drop_leaf(edit littered.litter, trip.span.at(6))
+  clear.walk_to(watershed - 3)
+  littered.walk_to(watershed - 3)
+  expect clear.shrew.planned_escape().route.turns_back
+  expect not littered.shrew.planned_escape().route.turns_back
+
+  _ = littered.scare()
+  expect littered.remembered(trip.leg.stretch) == [trip.span.steps + 20, trip.span.steps + 20]
 }
 
 test "from anywhere on a clear loop, cover is at most half of the way round" {

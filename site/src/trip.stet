@@ -16,6 +16,9 @@ const clamber_ticks = 3
 // On a stretch that it already keeps, a shrew loses heart after this many leaves.
 const patience = 45
 
+// A heap that has been seen makes a stretch seem this many steps longer.
+pub const time_per_heap = 20
+
 pub type Chore = passing | tidying | opening
 
 pub type Trip {
@@ -38,6 +41,14 @@ pub fn Trip.is_sweeping(self) -> Bool { @pause > 0 and @chore != :passing }
 // The ticks of sweeping that this stretch asked for, whether or not it got them. A shrew that's
 // only passing sees just the middle of the path, and of each heap just the top.
 pub fn Trip.toil(self) -> Int { (@swept + 2 * @seen) * flick_ticks }
+
+// How long the shrew believes that it would take to run to each end of the stretch. It has just
+// seen the part behind it, and goes by memory for the rest.
+pub fn Trip.time_behind(self) -> Int { @step + @seen * time_per_heap }
+
+pub fn Trip.time_ahead(self) -> Int { @leg.time - @leg.time * @step / @span.steps }
+
+pub fn Trip.as_seen(self) -> Leg { Leg { ..@leg, time: @time_behind() + @time_ahead() } }
 
 // Spends one tick on a flick or a step.
 pub fn Trip.advance(edit self, edit litter: Litter, edit rng: Rng) {
