@@ -6,6 +6,7 @@ import ./escape { Escape }
 import ./larder { Larder }
 import ./litter { Litter }
 import ./network { Exit, Network, Route }
+import ./promises
 import ./routes { Junction, Leg, is_cover }
 import ./territory { Kind, Territory, den }
 import ./trip { Chore, Trip }
@@ -107,7 +108,7 @@ pub fn Shrew.step(edit self, now: Int, edit litter: Litter, edit rng: Rng) {
   claim if old @activity is :fleeing(before) {
     match @activity {
       :fleeing(escape) => escape.route == before.route
-      :hiding(_) => @junction == before.cover()
+      :hiding(_) => @junction == promises.end_of(before.route)
       else => false
     }
   }
@@ -215,12 +216,17 @@ fn Shrew.urge_to_sweep(self, now: Int) -> Int {
 // A shrew in the open bolts, and one under cover stays there. Returns whether it bolted.
 pub fn Shrew.startle(edit self, now: Int) -> ignorable Bool {
   claim result == (old @activity is :eating | :walking(_))
+
+  // It takes the quickest route that it remembers. It isn't shown the litter, so a leaf that it
+  // hasn't seen can't change that.
   claim if result {
-    @activity is :fleeing(escape) and escape.route == (old self).quickest_route(@network)
+    @activity is :fleeing(escape)
+      and promises.is_quickest(escape.route, old @activity, old @junction, @network.legs)
   }
 
-  claim if result and @activity is :fleeing(escape) {
-    routes.leads_to_cover(@network.legs, escape.route.exit.junction, escape.route.legs)
+  // That's the route that's traced for a shrew that's being watched.
+  claim if result {
+    @activity is :fleeing(escape) and identical(escape, (old self).planned_escape())
   }
 
   claim if old @activity is :fleeing(_) { identical(self, old self) }
@@ -257,6 +263,7 @@ fn Shrew.escape_by(self, known: Network) -> Escape {
 
 fn Shrew.quickest_route(self, known: Network) -> Route {
   proved require known.reaches_cover(@junction)
+  claim promises.is_quickest(result, @activity, @junction, known.legs)
 
   :walking(trip) = @activity else return known.escape(Exit { junction: @junction, time: 0 }, none)
   behind = Exit { junction: @junction, time: trip.time_behind() }

@@ -1,6 +1,7 @@
 import ./helpers { drop_leaf, even_litter }
 import ./plots { Plot }
 import ./routes { Time }
+import ./territory { refuge }
 
 // One shrew with its ground to itself.
 data Scene { shrew: Shrew, litter: Litter, rng: Rng, now: Int = 0 }
@@ -160,6 +161,44 @@ test "a shrew that's scared partway along a stretch counts the heap that it has 
 
   _ = littered.scare()
   expect littered.remembered(trip.leg.stretch) == [trip.span.steps + 20, trip.span.steps + 20]
+}
+
+// Tries every way from a junction to the den or the refuge, by the stretches that the shrew keeps.
+fn Scene.fewest_steps(self, from: Junction, visited: [Junction]) -> Int? {
+  if from == den or from == refuge { return 0 }
+  var totals = List<Int>()
+  for stretch, line in @shrew.territory.stretches {
+    if not @shrew.network.has(stretch) or (line.from != from and line.to != from) { continue }
+    next = if line.from == from { line.to } else { line.from }
+    if visited.has(next) { continue }
+    if @fewest_steps(next, visited + [from]) is some(rest) { totals.push(line.steps + rest) }
+  }
+
+  totals.min()
+}
+
+fn Scene.fewest_steps_from_here(self) -> Int? {
+  :walking(trip) = @shrew.activity else return @fewest_steps(@shrew.junction, [])
+  back = trip.step + try @fewest_steps(trip.leg.from, [])
+  if trip.chore == :opening { return back }
+  min(back, trip.span.steps - trip.step + try @fewest_steps(trip.leg.to, []))
+}
+
+test "on clear ground, a scared shrew is in cover as soon as it could be by any of its paths" {
+  var scene = Scene(each(0..6), each(Temper.easygoing, Temper.fussy), 0), back = 0, onward = 0
+  for _ in 0..400 {
+    scene.run(7)
+    if scene.shrew.activity is :resting(_) { continue }
+    steps = scene.fewest_steps_from_here() else panic("it knows a way")
+    expect scene.steps_to_cover() == steps
+
+    // It runs two steps in a tick, and the trail begins with the place where it was scared.
+    var scared = copy scene
+    expect scared.scare().size == 1 + max(steps.ceil_div(2), 1)
+    if scene.shrew.planned_escape().route.turns_back { back += 1 } else { onward += 1 }
+  }
+
+  expect back > 10 and onward > 10
 }
 
 test "from anywhere on a clear loop, cover is at most half of the way round" {
