@@ -1,11 +1,56 @@
 // The words in which the claims about a shrew are written. They come from the brief, and none of
 // them runs. They don't call the code that they judge, so that one slip can't change both.
+import ./curve { Span }
+import ./litter { Litter }
 import ./network { Route }
 import ./routes { Junction, Leg, leads_to_cover }
 import ./shrew { Activity }
+import ./territory { Territory }
 import ./trip { Trip, time_per_heap }
 
 // ## What a shrew remembers
+
+// Whether a leg joins the two ends of one of the territory's lines, and is thought to take at least
+// as long as that would if it were clear.
+pub spec fn lies_in(territory: Territory, leg: Leg) -> Bool {
+  line = territory.stretches.get(leg.stretch) else return false
+  ((leg.from, leg.to) == (line.from, line.to) or (leg.from, leg.to) == (line.to, line.from))
+    and leg.time >= line.steps
+}
+
+// Whether each of these legs is really there, and is known in both directions with a single time.
+pub spec fn are_sound(known: [Leg], territory: Territory) -> Bool {
+  every leg in known {
+    lies_in(territory, leg)
+      and known.has(Leg { ..leg, from: leg.to, to: leg.from })
+      and every other in known { other.stretch != leg.stretch or other.time == leg.time }
+  }
+}
+
+// Whether the stretch is remembered, and as taking this long.
+pub spec fn takes(known: [Leg], stretch: Size, time: Int) -> Bool {
+  (any leg in known { leg.stretch == stretch })
+    and every leg in known { leg.stretch != stretch or leg.time == time }
+}
+
+pub spec fn differ_only_in(stretch: Size, before: [Leg], after: [Leg]) -> Bool {
+  (every leg in before { leg.stretch == stretch or after.has(leg) })
+    and every leg in after { leg.stretch == stretch or before.has(leg) }
+}
+
+// Whether this step of a span is on a heap, and in another cell than the step before.
+pub spec fn is_onto_heap(span: Span, step: Int, litter: Litter) -> Bool {
+  (was_in, is_in) = (litter.cell_at(span.at(step - 1)), litter.cell_at(span.at(step)))
+  is_in != was_in and litter.depths.get(is_in) is some(depth) and depth > 0
+}
+
+// In a tick, a walking shrew takes at most one step, and notices a heap just if it clambers onto
+// it.
+pub spec fn counts_heaps(before: Trip, after: Trip, litter: Litter) -> Bool {
+  if after.step == before.step { return after.seen == before.seen }
+  clambers = after.chore == :passing and is_onto_heap(before.span, after.step, litter)
+  after.step == before.step + 1 and after.seen == before.seen + (if clambers { 1 } else { 0 })
+}
 
 // The part of a stretch that a shrew has just walked takes as long as it saw that it would.
 pub spec fn time_back(trip: Trip) -> Int { trip.step + trip.seen * time_per_heap }

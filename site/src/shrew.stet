@@ -9,7 +9,7 @@ import ./network { Exit, Network, Route }
 import ./promises
 import ./routes { Junction, Leg, is_cover }
 import ./territory { Kind, Territory, den }
-import ./trip { Chore, Trip }
+import ./trip { Chore, Trip, time_per_heap }
 import ./upkeep { Entry, Mood, Survey }
 
 // A shrew burns 1 in each tick, and 1 more if it's sweeping.
@@ -55,12 +55,26 @@ pub type Shrew {
 }
   // Wherever a shrew is, it remembers a way to cover.
   claim @network.reaches_cover(@junction)
-  claim if @activity is :walking(trip) { trip.leg.from == @junction }
+  // What it remembers is really there.
+  claim promises.are_sound(@network.legs, @territory)
+  // It only walks along a stretch that it remembers, or one that it's opening.
+  claim if @activity is :walking(trip) {
+    trip.leg.from == @junction
+      and promises.lies_in(@territory, trip.leg)
+      and trip.span.steps == @territory.stretches[trip.leg.stretch].steps
+      and if trip.chore == :opening {
+        not @network.has(trip.leg.stretch)
+      } else {
+        @network.legs.has(trip.leg)
+      }
+  }
 
 // A shrew begins in its den, knowing its loop and some of its other stretches.
 pub fn Shrew.new(take territory: Territory, temper: Temper, edit rng: Rng) -> Shrew {
   var network = Network()
   for stretch, line in territory.stretches {
+    invariant promises.are_sound(network.legs, territory)
+
     odds = match line.kind {
       :circuit => 100
       :branch => 60
@@ -103,6 +117,32 @@ pub fn Shrew.step(edit self, now: Int, edit litter: Litter, edit rng: Rng) {
   // Sweeping only moves leaves between the ground and the air.
   claim litter.total == old litter.total and litter.on_trees == old litter.on_trees
 
+  // It notices each heap that it clambers over, and starts each walk with none.
+  claim if @activity is :walking(after) {
+    if old @activity is :walking(before) {
+      after.leg == before.leg and promises.counts_heaps(before, after, old litter)
+    } else {
+      after.step == 0 and after.seen == 0
+    }
+  }
+
+  // At the end of a walk, it counts that stretch as slower for each heap that it clambered over.
+  // If it met none, or swept them away, the stretch is as quick as a clear one.
+  claim if old @activity is :walking(before) and @activity is not :walking(_) {
+    @junction == before.leg.to
+      and promises.takes(
+        @network.legs,
+        before.leg.stretch,
+        before.span.steps + before.seen * time_per_heap,
+      )
+      and promises.differ_only_in(before.leg.stretch, old @network.legs, @network.legs)
+  }
+
+  // At any other time, its memory can only change by giving a stretch up.
+  claim if old @activity is not :walking(_) or @activity is :walking(_) {
+    every leg in @network.legs { (old @network).legs.has(leg) }
+  }
+
   // Whatever lies in its way, a fleeing shrew keeps to its route until it's in the cover at the
   // end.
   claim if old @activity is :fleeing(before) {
@@ -137,7 +177,12 @@ fn Shrew.walk(edit self, now: Int, edit litter: Litter, edit rng: Rng) {
 }
 
 fn Shrew.arrive(edit self, trip: Trip, now: Int, edit rng: Rng) {
+  proved require identical(@activity, :walking(trip)) and trip.is_over()
+  claim promises.takes(@network.legs, trip.leg.stretch, trip.span.steps + trip.seen * time_per_heap)
+  claim promises.differ_only_in(trip.leg.stretch, old @network.legs, @network.legs)
+
   as_seen = trip.as_seen()
+  prove trip.time_ahead() == 0
   if trip.chore != :opening { @ledger[as_seen.stretch].toil += trip.toil() }
   @activity = if is_cover(as_seen.to) { :resting(now + 5 + rng.below(40)) } else { :eating }
   if @network.legs.has(as_seen) { @junction = as_seen.to } else { @learn(as_seen, now) }
@@ -145,7 +190,7 @@ fn Shrew.arrive(edit self, trip: Trip, now: Int, edit rng: Rng) {
 
 // Ends a trip along a leg that was new, or that took more or less time than the shrew remembered.
 fn Shrew.learn(edit self, leg: Leg, now: Int) {
-  proved require @activity is not :walking(_)
+  proved require @activity is not :walking(_) and promises.lies_in(@territory, leg)
 
   learned = @network.learning(leg) else panic("a trip starts from a known junction")
   if not @network.has(leg.stretch) {
@@ -159,6 +204,8 @@ fn Shrew.learn(edit self, leg: Leg, now: Int) {
 // At each junction a shrew weighs up the stretches that meet there. Unless it opens a new one, it
 // takes the one that it has left alone for longest, and so gets round them all.
 fn Shrew.set_out(edit self, now: Int, litter: Litter, edit rng: Rng) {
+  proved require @activity is not :walking(_)
+
   match @weigh_up(now, litter) {
     :open(leg) => return @begin(leg, :opening, now)
     :give_up(stretch) => @give_up(stretch, now)
@@ -188,6 +235,8 @@ fn Shrew.weigh_up(self, now: Int, litter: Litter) -> Plan {
 }
 
 fn Shrew.give_up(edit self, stretch: Size, now: Int) {
+  proved require @activity is not :walking(_)
+
   smaller = @network.forgetting(stretch) else return
 
   // It mustn't cut itself off from cover, or from the rest of its paths.
@@ -198,7 +247,12 @@ fn Shrew.give_up(edit self, stretch: Size, now: Int) {
 }
 
 fn Shrew.begin(edit self, leg: Leg, chore: Chore, now: Int) {
-  proved require leg.from == @junction
+  proved require leg.from == @junction and promises.lies_in(@territory, leg)
+  proved require if chore == :opening {
+    not @network.has(leg.stretch)
+  } else {
+    @network.legs.has(leg)
+  }
 
   @ledger[leg.stretch].visit(now)
   @activity = :walking(Trip(leg, @territory.span(leg), chore))
@@ -224,7 +278,18 @@ pub fn Shrew.startle(edit self, now: Int) -> ignorable Bool {
       and promises.is_quickest(escape.route, old @activity, old @junction, @network.legs)
   }
 
-  // That's the route that's traced for a shrew that's being watched.
+  // A scare doesn't make it forget the heaps that it has just clambered over, or anything else.
+  claim if old @activity is :walking(trip) and trip.chore != :opening {
+    promises.takes(
+      @network.legs,
+      trip.leg.stretch,
+      promises.time_back(trip) + promises.time_onward(trip),
+    ) and promises.differ_only_in(trip.leg.stretch, old @network.legs, @network.legs)
+  } else {
+    identical(@network, old @network)
+  }
+
+  // A shrew that's being watched runs the way that was traced for it.
   claim if result {
     @activity is :fleeing(escape) and identical(escape, (old self).planned_escape())
   }
@@ -247,7 +312,11 @@ pub fn Shrew.planned_escape(self) -> Escape { @escape_by(@recall()) }
 
 // Its paths as it knows them now, with what it has seen so far of the one that it's on.
 fn Shrew.recall(self) -> Network {
+  claim promises.are_sound(result.legs, @territory)
+
   :walking(trip) = @activity else return @network
+  prove trip.time_ahead() >= trip.span.steps - trip.step
+  prove promises.lies_in(@territory, trip.as_seen())
   if trip.chore == :opening or @network.legs.has(trip.as_seen()) { return @network }
   @network.learning(trip.as_seen()) else panic("a trip starts from a known junction")
 }

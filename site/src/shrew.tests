@@ -148,6 +148,30 @@ fn Scene.walk_to(edit self, step: Int) {
   while @trip().step < step { @run(1) }
 }
 
+// Runs until the shrew has next walked the whole of a stretch, and returns how it did that.
+fn Scene.finish_walk(edit self, stretch: Size) -> Chore {
+  while not (@shrew.activity is :walking(trip) and trip.leg.stretch == stretch) { @run(1) }
+  chore = @trip().chore
+  while @shrew.activity is :walking(_) { @run(1) }
+  chore
+}
+
+test "a stretch is slower for each heap that was crossed, and quick again once it's been swept" {
+  var scene = Scene(each(0..5), :steady, 0)
+  _ = scene.start_toward_watershed()
+  (stretch, span) = (scene.trip().leg.stretch, scene.trip().span)
+  heaps = each(1, 2)
+  for k in 1..=heaps { drop_leaf(edit scene.litter, span.at(span.steps * k / 3)) }
+  expect scene.remembered(stretch) == [span.steps, span.steps]
+
+  // Crossing the same heaps again doesn't make it any slower.
+  while scene.finish_walk(stretch) == :passing {
+    expect scene.remembered(stretch) == [span.steps + 20 * heaps, span.steps + 20 * heaps]
+  }
+
+  expect scene.remembered(stretch) == [span.steps, span.steps]
+}
+
 test "a shrew that's scared partway along a stretch counts the heap that it has just crossed" {
   var clear = Scene(each(0..5), :easygoing, 0)
   watershed = clear.start_toward_watershed()

@@ -4,6 +4,7 @@ import shading { Vec2 }
 import ./chance
 import ./curve { Span }
 import ./litter { Cell, Litter }
+import ./promises
 import ./routes { Leg }
 
 // A leaf is on the path if its heap is this near the middle.
@@ -31,8 +32,13 @@ pub type Trip {
   pub readonly seen: Int = 0,
   pause: Int = 0,
 }
+  claim 0 <= @step <= @span.steps and @seen >= 0 and @pause >= 0
 
-pub fn Trip.new(leg: Leg, span: Span, chore: Chore) -> Trip { Trip { leg, span, chore } }
+pub fn Trip.new(leg: Leg, span: Span, chore: Chore) -> Trip {
+  proved require span.steps > 0
+
+  Trip { leg, span, chore }
+}
 
 pub fn Trip.is_over(self) -> Bool { @step >= @span.steps and @pause == 0 }
 
@@ -53,12 +59,15 @@ pub fn Trip.as_seen(self) -> Leg { Leg { ..@leg, time: @time_behind() + @time_ah
 // Spends one tick on a flick or a step.
 pub fn Trip.advance(edit self, edit litter: Litter, edit rng: Rng) {
   claim litter.total == old litter.total and litter.on_trees == old litter.on_trees
+  claim @leg == old @leg and identical(@span, old @span)
+  claim promises.counts_heaps(old self, self, old litter)
 
   if @pause > 0 {
     @pause -= 1
     return
   }
 
+  if @is_over() { return }
   if @chore == :tidying and @swept >= patience { @chore = :passing }
   if @chore != :passing and leaf_in_way(@span, @step, litter) is some(cell) {
     litter.toss(cell, bank_beside(@span, @step, cell, litter, edit rng), :swept)
