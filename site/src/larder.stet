@@ -6,6 +6,9 @@ import ./routes { Junction, junction_count }
 const ticks_per_mouthful = 120
 const ticks_to_fill = 1000
 
+// How fast a spot's ants come back.
+pub type Food = Int where 0 <= it <= 10
+
 // For each spot, the tick since which its ants have been gathering.
 pub type Larder { since: List<Int> }
 
@@ -14,12 +17,14 @@ pub fn Larder.new() -> Larder {
   Larder { since: List.filled(junction_count, -ticks_to_fill) }
 }
 
-pub fn Larder.mouthfuls(self, spot: Junction, food: Int, now: Int) -> Int {
+pub fn Larder.mouthfuls(self, spot: Junction, food: Food, now: Int) -> Int {
   min(now - @since[spot], ticks_to_fill) * food / ticks_per_mouthful
 }
 
 // Returns false if there's nothing to eat.
-pub fn Larder.take_mouthful(edit self, spot: Junction, food: Int, now: Int) -> Bool {
+pub fn Larder.take_mouthful(edit self, spot: Junction, food: Food, now: Int) -> Bool {
+  claim result == not identical(self, old self)
+
   if @mouthfuls(spot, food, now) <= 0 { return false }
   @since[spot] = max(@since[spot], now - ticks_to_fill) + ticks_per_mouthful / food
   true

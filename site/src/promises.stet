@@ -8,6 +8,14 @@ import ./shrew { Activity }
 import ./territory { Territory }
 import ./trip { Trip, time_per_heap }
 
+// ## Sweeping
+
+// Whether one more leaf is in the air, because it was swept, and no other has left it.
+pub spec fn is_one_flick(before: Litter, after: Litter) -> Bool {
+  flick = after.flights.last() else return false
+  flick.cause == :swept and after.flights == before.flights + [flick]
+}
+
 // ## What a shrew remembers
 
 // Whether a leg joins the two ends of one of the territory's lines, and is thought to take at least

@@ -110,12 +110,22 @@ pub fn Shrew.mood(self, now: Int) -> Mood {
 
 // Lives through one tick.
 pub fn Shrew.step(edit self, now: Int, edit litter: Litter, edit rng: Rng) {
-  // A shrew can't sweep and eat in the same moment: if it has gained anything, no leaf has moved.
+  // A shrew can't sweep and eat in the same moment: if it has taken any ants, no leaf has moved.
+  claim identical(@larder, old @larder) or identical(litter, old litter)
+
+  // It only takes ants while it stands at a spot, and only moves a leaf while it's seen to sweep.
+  claim identical(@larder, old @larder) or (old @activity is :eating and @activity is :eating)
+  claim identical(litter, old litter) or (old @activity is :walking(_) and @is_sweeping())
+
+  // Its belly fills just when it takes ants, and empties twice as fast while it's sweeping.
+  spec after_work = max(old @belly - (if (old self).is_sweeping() { 2 } else { 1 }), 0)
+  claim @belly == after_work + (if identical(@larder, old @larder) { 0 } else { mouthful })
   claim if @belly > old @belly { identical(litter, old litter) }
   claim if @is_sweeping() and old @belly > 0 { @belly < old @belly }
 
-  // Sweeping only moves leaves between the ground and the air.
+  // Sweeping only moves leaves, one at a time, from the ground into the air.
   claim litter.total == old litter.total and litter.on_trees == old litter.on_trees
+  claim identical(litter, old litter) or promises.is_one_flick(old litter, litter)
 
   // It notices each heap that it clambers over, and starts each walk with none.
   claim if @activity is :walking(after) {
@@ -205,6 +215,13 @@ fn Shrew.learn(edit self, leg: Leg, now: Int) {
 // takes the one that it has left alone for longest, and so gets round them all.
 fn Shrew.set_out(edit self, now: Int, litter: Litter, edit rng: Rng) {
   proved require @activity is not :walking(_)
+  claim @belly == old @belly and identical(@larder, old @larder)
+  claim every leg in @network.legs { (old @network).legs.has(leg) }
+  claim identical(@activity, old @activity)
+    or (@activity is :walking(trip)
+      and trip.step == 0
+      and trip.seen == 0
+      and not trip.is_sweeping())
 
   match @weigh_up(now, litter) {
     :open(leg) => return @begin(leg, :opening, now)

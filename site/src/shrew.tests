@@ -47,9 +47,10 @@ test "a shrew gets round every stretch that it knows, and never jumps" {
 test "a shrew both eats and sweeps, but never in the same tick" {
   var scene = Scene(each(0..3), :fussy, 1), meals = 0, flicks = 0
   for _ in 0..3000 {
-    belly = scene.shrew.belly
+    (belly, larder) = (scene.shrew.belly, copy scene.shrew.larder)
     scene.run(1)
     has_eaten = scene.shrew.belly > belly
+    expect has_eaten == (scene.shrew.larder != larder)
     has_swept = scene.litter.flights.any(flight => flight.cause == :swept and flight.age == 1)
     expect not (has_eaten and has_swept)
     if has_eaten { meals += 1 }
@@ -57,6 +58,28 @@ test "a shrew both eats and sweeps, but never in the same tick" {
   }
 
   expect meals > 100 and flicks > 100
+}
+
+test "a shrew eats the ants of the spot where it stands, until they're gone or it's full" {
+  var scene = Scene(each(0..3), :steady, 0), bare_spots = 0
+  scene.shrew.belly = each(0, full_belly)
+  for _ in 0..2000 {
+    before = copy scene.shrew
+    scene.run(1)
+    if before.activity is not :eating { continue }
+    (spot, now) = (before.junction, scene.now)
+    food = before.territory.spots[spot].food
+    ants = before.larder.mouthfuls(spot, food, now)
+    has_room = before.belly - 1 + mouthful <= full_belly
+    expect (scene.shrew.activity is :eating) == (ants > 0 and has_room)
+    if ants == 0 and food > 0 { bare_spots += 1 }
+    for other in 0..routes.junction_count {
+      if other == spot { continue }
+      expect scene.shrew.larder.mouthfuls(other, 10, now) == before.larder.mouthfuls(other, 10, now)
+    }
+  }
+
+  expect bare_spots > 0
 }
 
 test "sweeping costs feeding time" {

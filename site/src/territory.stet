@@ -5,6 +5,7 @@ import random { Rng }
 import shading { Vec2, cos, direction, sign }
 import ./chance
 import ./curve { Curve, Span }
+import ./larder { Food }
 import ./plots { Plot }
 import ./routes { Junction, Leg, Time, is_cover, junction_count }
 
@@ -20,9 +21,8 @@ pub const steps_per_cell: F32 = 4
 const elbow_room: F32 = 3.6
 const plant_room: F32 = 6
 
-// Paths tend to pass through a spot along its `grain`, which is why they join so smoothly. `food`
-// is how fast its ants come back, from 0 to 10.
-pub data Spot { at: Vec2, grain: Vec2, food: Int }
+// Paths tend to pass through a spot along its `grain`, which is why they join so smoothly.
+pub data Spot { at: Vec2, grain: Vec2, food: Food }
 
 pub type Kind = circuit | branch | shortcut
 pub data Stretch { kind: Kind, from: Junction, to: Junction, curve: Curve, steps: Time }
@@ -154,7 +154,7 @@ fn Territory.has_room_for(self, line: Stretch, middle: Junction) -> Bool {
   true
 }
 
-fn rich_food(junction: Junction, edit rng: Rng) -> Int {
+fn rich_food(junction: Junction, edit rng: Rng) -> Food {
   if is_cover(junction) { 0 } else { 4 + rng.below(7) }
 }
 

@@ -59,6 +59,8 @@ pub fn Trip.as_seen(self) -> Leg { Leg { ..@leg, time: @time_behind() + @time_ah
 // Spends one tick on a flick or a step.
 pub fn Trip.advance(edit self, edit litter: Litter, edit rng: Rng) {
   claim litter.total == old litter.total and litter.on_trees == old litter.on_trees
+  claim identical(litter, old litter)
+    or (@is_sweeping() and promises.is_one_flick(old litter, litter))
   claim @leg == old @leg and identical(@span, old @span)
   claim promises.counts_heaps(old self, self, old litter)
 
