@@ -4,21 +4,24 @@ import shading { Vec2 }
 import ./curve { Span }
 import ./litter { Litter }
 import ./network { Route }
+import ./promises
 import ./routes { Cover }
 import ./territory { Territory }
 import ./trip
 
-const steps_per_tick = 2
-const stumble_ticks = 10
+pub const steps_per_tick = 2
+pub const stumble_ticks = 10
 
-// `spans` is the route as it lies on the ground, and `step` counts along them all.
+// `spans` is the route as it lies on the ground, and `step` counts along them all. After a stumble,
+// the shrew is held up for `pause` more ticks.
 pub type Escape {
   pub readonly route: Route,
   pub readonly spans: List<Span>,
   pub readonly step: Int = 0,
   pub readonly stumbles: List<Vec2> = [],
-  pause: Int = 0,
+  pub readonly pause: Int = 0,
 }
+  claim @step >= 0 and @pause >= 0
 
 // `to_exit` leads from where the shrew is to the junction at which the route's legs begin.
 pub fn Escape.new(take route: Route, to_exit: Span?, territory: Territory) -> Escape {
@@ -37,8 +40,17 @@ pub fn Escape.is_clean(self) -> Bool { @stumbles.is_empty() }
 
 // The span that the shrew is on and how far along it, or none once it's under cover.
 pub fn Escape.place(self) -> (Span, Int)? {
+  claim identical(result, promises.place_along(@spans, @step))
+  claim if result is some((span, step)) { 0 <= step < span.steps } else { promises.is_at_end(self) }
+
   var step = @step
-  for span in @spans {
+  for k, span in @spans {
+    invariant identical(
+      promises.place_along(@spans[k..], step),
+      promises.place_along(@spans, @step),
+    )
+    invariant step >= 0 and step == @step - @spans[..k].sum(passed => passed.steps)
+
     if step < span.steps { return (span, step) }
     step -= span.steps
   }
@@ -48,14 +60,17 @@ pub fn Escape.place(self) -> (Span, Int)? {
 
 // Runs for one tick.
 pub fn Escape.advance(edit self, litter: Litter) {
-  claim @route == old @route and identical(@spans, old @spans)
+  claim promises.runs_for_a_tick(old self, self, litter)
 
   if @pause > 0 {
     @pause -= 1
     return
   }
 
-  for _ in 0..steps_per_tick {
+  for k in 0..steps_per_tick {
+    invariant identical(self, Escape { ..old self, step: old @step + k })
+    invariant every step in old @step..@step { not promises.is_heap_next(@spans, step, litter) }
+
     (span, step) = @place() else return
     @step += 1
     if trip.meets_leaf(span, step + 1, litter) {

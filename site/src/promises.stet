@@ -1,6 +1,7 @@
 // The words in which the claims about a shrew are written. They come from the brief, and none of
 // them runs. They don't call the code that they judge, so that one slip can't change both.
 import ./curve { Span }
+import ./escape { Escape, steps_per_tick, stumble_ticks }
 import ./litter { Litter }
 import ./network { Route }
 import ./routes { Junction, Leg, leads_to_cover }
@@ -48,6 +49,7 @@ pub spec fn differ_only_in(stretch: Size, before: [Leg], after: [Leg]) -> Bool {
 
 // Whether this step of a span is on a heap, and in another cell than the step before.
 pub spec fn is_onto_heap(span: Span, step: Int, litter: Litter) -> Bool {
+  if step < 1 or step > span.steps { return false }
   (was_in, is_in) = (litter.cell_at(span.at(step - 1)), litter.cell_at(span.at(step)))
   is_in != was_in and litter.depths.get(is_in) is some(depth) and depth > 0
 }
@@ -107,3 +109,35 @@ pub spec fn is_quickest(
 pub spec fn end_of(route: Route) -> Junction {
   if route.legs.is_empty() { route.exit.junction } else { route.legs[route.legs.size - 1].to }
 }
+
+// ## The run
+
+// The span that's reached after this many steps along them all, and how far along it that is.
+pub spec fn place_along(spans: [Span], steps: Int) -> (Span, Int)? {
+  first = spans.first() else return none
+  if steps < first.steps { (first, steps) } else { place_along(spans[1..], steps - first.steps) }
+}
+
+pub spec fn is_heap_next(spans: [Span], steps: Int, litter: Litter) -> Bool {
+  place_along(spans, steps) is some((span, step)) and is_onto_heap(span, step + 1, litter)
+}
+
+// The route never changes. A shrew that has stumbled picks itself up, and any other runs on until
+// its tick or its route is over, or it steps onto a heap. Every heap trips it, however many have
+// before, and nothing else does.
+pub spec fn runs_for_a_tick(before: Escape, after: Escape, litter: Litter) -> Bool {
+  if after.route != before.route or not identical(after.spans, before.spans) { return false }
+  (steps, trips) = (after.step - before.step, after.stumbles.size - before.stumbles.size)
+  if before.pause > 0 { return steps == 0 and trips == 0 and after.pause == before.pause - 1 }
+
+  has_met_heap = steps > 0 and is_heap_next(before.spans, after.step - 1, litter)
+  0 <= steps <= steps_per_tick
+    and (every step in before.step..after.step - 1 { not is_heap_next(before.spans, step, litter) })
+    and if has_met_heap {
+      trips == 1 and after.pause == stumble_ticks
+    } else {
+      trips == 0 and after.pause == 0 and (steps == steps_per_tick or is_at_end(after))
+    }
+}
+
+pub spec fn is_at_end(escape: Escape) -> Bool { escape.step >= escape.spans.sum(span => span.steps) }

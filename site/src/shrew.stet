@@ -154,11 +154,14 @@ pub fn Shrew.step(edit self, now: Int, edit litter: Litter, edit rng: Rng) {
   }
 
   // Whatever lies in its way, a fleeing shrew keeps to its route until it's in the cover at the
-  // end.
+  // end. It runs in every tick, is tripped by each heap that it meets, and hides only at the end.
   claim if old @activity is :fleeing(before) {
     match @activity {
-      :fleeing(escape) => escape.route == before.route
-      :hiding(_) => @junction == promises.end_of(before.route)
+      :fleeing(escape) =>
+        promises.runs_for_a_tick(before, escape, litter) and not promises.is_at_end(escape)
+      :hiding(hiding) => promises.runs_for_a_tick(before, hiding.escape, litter)
+        and promises.is_at_end(hiding.escape)
+        and @junction == promises.end_of(before.route)
       else => false
     }
   }
@@ -292,6 +295,9 @@ pub fn Shrew.startle(edit self, now: Int) -> ignorable Bool {
   // hasn't seen can't change that.
   claim if result {
     @activity is :fleeing(escape)
+      and escape.step == 0
+      and escape.pause == 0
+      and escape.stumbles.is_empty()
       and promises.is_quickest(escape.route, old @activity, old @junction, @network.legs)
   }
 
