@@ -21,6 +21,10 @@ const hiding_ticks = 150
 // A scare leaves a shrew warier, by an amount that wears off by 1 in this many ticks.
 const ticks_per_fright = 90
 const most_fright = 90
+const clean_fright = 15
+const tripped_fright = 40
+
+claim 0 < clean_fright < tripped_fright < most_fright
 
 pub type Belly = Int where 0 <= it <= full_belly
 
@@ -166,6 +170,22 @@ pub fn Shrew.step(edit self, now: Int, edit litter: Litter, edit rng: Rng) {
     }
   }
 
+  // One that tripped then hides for twice as long, and gets a worse fright, up to a limit.
+  claim if old @activity is :fleeing(_) and @activity is :hiding(hiding) {
+    has_tripped = hiding.escape.stumbles.size > 0
+    fright = if has_tripped { tripped_fright } else { clean_fright }
+    hiding.since == now
+      and hiding.until == now + (if has_tripped { 2 * hiding_ticks } else { hiding_ticks })
+      and @mood(now).wariness
+        == min((old self).mood(now).wariness + fright, @temper.care + most_fright)
+  } else {
+    @calm_at == old @calm_at
+  }
+
+  claim if old @activity is :hiding(hiding) and now < hiding.until {
+    identical(@activity, old @activity)
+  }
+
   @belly = max(@belly - (if @is_sweeping() { 2 } else { 1 }), 0)
   match @activity {
     :resting(until) => if now >= until { @set_out(now, litter, edit rng) }
@@ -218,7 +238,7 @@ fn Shrew.learn(edit self, leg: Leg, now: Int) {
 // takes the one that it has left alone for longest, and so gets round them all.
 fn Shrew.set_out(edit self, now: Int, litter: Litter, edit rng: Rng) {
   proved require @activity is not :walking(_)
-  claim @belly == old @belly and identical(@larder, old @larder)
+  claim @belly == old @belly and identical(@larder, old @larder) and @calm_at == old @calm_at
   claim every leg in @network.legs { (old @network).legs.has(leg) }
   claim identical(@activity, old @activity)
     or (@activity is :walking(trip)
@@ -317,7 +337,13 @@ pub fn Shrew.startle(edit self, now: Int) -> ignorable Bool {
     @activity is :fleeing(escape) and identical(escape, (old self).planned_escape())
   }
 
+  // A second scare can't change a route, or cut short a shrew's time in hiding.
   claim if old @activity is :fleeing(_) { identical(self, old self) }
+  claim if old @activity is :hiding(before) {
+    @activity is :hiding(after) and after.until >= before.until and after.until > now
+  }
+
+  claim if old @activity is :resting(_) { @activity is :resting(until) and until > now }
 
   if @activity is :eating | :walking(_) {
     known = @recall()
@@ -367,7 +393,7 @@ fn Shrew.flee(edit self, now: Int, litter: Litter) {
   if edit @activity is :fleeing(escape) { escape.advance(litter) }
   if @activity is :fleeing(escape) and escape.is_over() {
     until = now + hiding_ticks * (if escape.is_clean() { 1 } else { 2 })
-    fright = if escape.is_clean() { 15 } else { 40 }
+    fright = if escape.is_clean() { clean_fright } else { tripped_fright }
     @calm_at =
       min(max(@calm_at, now) + fright * ticks_per_fright, now + most_fright * ticks_per_fright)
     @junction = escape.cover()

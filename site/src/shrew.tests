@@ -259,6 +259,60 @@ test "from anywhere on a clear loop, cover is at most half of the way round" {
   }
 }
 
+// Two copies of a shrew that have just reached cover: one after a clean run, and one that tripped.
+fn clean_and_tripped(seed: Int) -> (Scene, Scene) {
+  var clean = Scene(seed, :steady, 0)
+  clean.stray(40)
+  var tripped = copy clean
+  trail = clean.scare()
+  drop_leaf(edit tripped.litter, trail[trail.size / 2])
+  _ = tripped.scare()
+  (clean, tripped)
+}
+
+fn Scene.wait_to_come_out(edit self) -> Int {
+  since = @now
+  while @shrew.activity is :hiding(_) { @run(1) }
+  @now - since
+}
+
+fn Scene.wariness(self) -> Int { @shrew.mood(@now).wariness }
+
+test "a shrew hides for five seconds after a clean run, and for ten if it tripped" {
+  var (clean, tripped) = clean_and_tripped(each(0..3))
+  expect clean.wait_to_come_out() == 150 and tripped.wait_to_come_out() == 300
+}
+
+test "a shrew that tripped is warier than one that ran clean, and both calm down in the end" {
+  var (clean, tripped) = clean_and_tripped(each(0..3))
+  expect clean.wariness() == 45 + 15 and tripped.wariness() == 45 + 40
+  clean.run(1800)
+  tripped.run(1800)
+  expect clean.wariness() == 45 and tripped.wariness() == 45 + 20
+  tripped.run(1800)
+  expect tripped.wariness() == 45
+}
+
+test "frights add up, to a limit" {
+  var scene = Scene(1, :steady, 0), peaks = List<Int>()
+  for _ in 0..12 {
+    scene.stray(1)
+    _ = scene.scare()
+    peaks.push(scene.wariness())
+  }
+
+  expect peaks[0] < peaks[1] < peaks[2] and peaks[11] == 45 + 90 and peaks.max() == 45 + 90
+}
+
+test "a shrew that's resting under cover when a shadow comes stays there for a while" {
+  var scene = Scene(each(0..3), :steady, 0)
+  expect not scene.shrew.startle(scene.now)
+  scene.run(74)
+  expect scene.shrew.activity is :resting(_)
+  scene.run(1)
+  expect scene.shrew.activity is :walking(_)
+}
+
 test "a shrew stays hidden while the scare lasts, and then comes out" {
   var scene = Scene(1, :steady, 0)
   scene.stray(20)
