@@ -20,3 +20,19 @@ test "a hawk that's steered goes there, and circles for as long as it's held" {
     if tick > 200 { expect (hawk.at - goal).length() < 45 and not hawk.is_gone() }
   }
 }
+
+test "a hawk alarms nobody while its shadow is faint, and a larger one alarms from farther off" {
+  size: F32 = each(1.0, 3.0)
+  var hawk = Hawk(vec2(100, 100), vec2(1, 0), size, 60), alarms = List<Bool>()
+  while not hawk.is_gone() {
+    hawk.step()
+    alarms.push(hawk.alarms(hawk.at))
+    expect hawk.alarms(hawk.at + vec2(0, 45 * size)) == hawk.alarms(hawk.at)
+    expect not hawk.alarms(hawk.at + vec2(0, 47 * size))
+  }
+
+  last = alarms.size - 8
+  expect not alarms[..7].has(true)
+    and not alarms[7..last].has(false)
+    and not alarms[last..].has(true)
+}

@@ -2,10 +2,11 @@
 // them runs. They don't call the code that they judge, so that one slip can't change both.
 import ./curve { Span }
 import ./escape { Escape, steps_per_tick, stumble_ticks }
+import ./hawk { Hawk }
 import ./litter { Litter }
 import ./network { Route }
 import ./routes { Junction, Leg, leads_to_cover }
-import ./shrew { Activity }
+import ./shrew { Activity, Shrew }
 import ./territory { Territory }
 import ./trip { Trip, time_per_heap }
 
@@ -141,3 +142,27 @@ pub spec fn runs_for_a_tick(before: Escape, after: Escape, litter: Litter) -> Bo
 }
 
 pub spec fn is_at_end(escape: Escape) -> Bool { escape.step >= escape.spans.sum(span => span.steps) }
+
+// ## Who is scared
+
+// A shrew in the open bolts if any hawk is over it, whatever it was doing, and one under cover stays
+// there. None bolts without a hawk.
+pub spec fn heeds_hawks(before: Shrew, after: Shrew, hawks: [Hawk]) -> Bool {
+  is_alarmed = any hawk in hawks { hawk.alarms(before.at()) }
+  match before.activity {
+    :eating | :walking(_) if is_alarmed => route_of(after.activity) is some(route) and is_quickest(route, before.activity, before.junction, after.network.legs)
+    :eating | :walking(_) => route_of(after.activity) is none
+    :fleeing(escape) => route_of(after.activity) == escape.route
+    :resting(_) => after.activity is :resting(_) or (not is_alarmed and after.activity is :walking(_))
+    :hiding(_) => after.activity is :hiding(_) or (not is_alarmed and after.activity is :walking(_))
+  }
+}
+
+// The route that a shrew is running, or has just run.
+spec fn route_of(activity: Activity) -> Route? {
+  match activity {
+    :fleeing(escape) => escape.route
+    :hiding(hiding) => hiding.escape.route
+    else => none
+  }
+}

@@ -170,6 +170,8 @@ pub fn Shrew.step(edit self, now: Int, edit litter: Litter, edit rng: Rng) {
     }
   }
 
+  claim if old @activity is :fleeing(_) { identical(@network, old @network) }
+
   // One that tripped then hides for twice as long, and gets a worse fright, up to a limit.
   claim if old @activity is :fleeing(_) and @activity is :hiding(hiding) {
     has_tripped = hiding.escape.stumbles.size > 0
@@ -182,8 +184,11 @@ pub fn Shrew.step(edit self, now: Int, edit litter: Litter, edit rng: Rng) {
     @calm_at == old @calm_at
   }
 
-  claim if old @activity is :hiding(hiding) and now < hiding.until {
-    identical(@activity, old @activity)
+  // Under cover, it stays until its time is up, and then walks out. It never bolts by itself.
+  claim match old @activity {
+    :resting(until) | :hiding(Hiding { until, .. }) => identical(@activity, old @activity) or (now >= until and @activity is :walking(_))
+    :eating | :walking(_) => @activity is not :fleeing(_) | :hiding(_)
+    :fleeing(_) => true
   }
 
   @belly = max(@belly - (if @is_sweeping() { 2 } else { 1 }), 0)

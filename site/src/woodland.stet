@@ -6,6 +6,7 @@ import ./first_litter
 import ./hawk { Hawk }
 import ./litter { Litter }
 import ./plots { Plot }
+import ./promises
 import ./shrew { Shrew, Temper }
 import ./tally { Tally }
 import ./territory { Territory }
@@ -54,12 +55,20 @@ pub fn Woodland.new(seed: Int, columns: Int = 58, rows: Int = 38) -> Woodland {
 pub fn Woodland.step(edit self) {
   claim @litter.total == old @litter.total
 
+  // No shrew dies, and each one heeds every hawk.
+  claim @shrews.size == old @shrews.size
+  claim every k, before in old @shrews { promises.heeds_hawks(before, @shrews[k], @hawks) }
+
   @now += 1
   weather.blow(edit @litter, @trees, @full_crowns, @now, edit @rng)
   for edit hawk in @hawks { hawk.step() }
   @hawks.retain(hawk => not hawk.is_gone())
 
-  for edit shrew in @shrews {
+  for k, edit shrew in @shrews {
+    invariant every done in 0..k {
+      promises.heeds_hawks((old @shrews)[done], @shrews[done], @hawks)
+    }
+
     if @hawks.any(hawk => hawk.alarms(shrew.at())) { shrew.startle(@now) }
     shrew.step(@now, edit @litter, edit @rng)
     if shrew.activity is :hiding(hiding) and hiding.since == @now {

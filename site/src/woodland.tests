@@ -77,6 +77,80 @@ test "a hawk scares the shrews under its path, and each run is counted once" {
   expect runs >= 5 and wood.tally.total().runs() == runs
 }
 
+fn is_out(shrew: Shrew) -> Bool { shrew.activity is :eating | :walking(_) }
+
+test "each of several hawks scares every shrew under it, whether that's walking or eating" {
+  var wood = Woodland(each(1, 2), 8, 9), walkers = 0, eaters = 0
+  wood.run(5)
+  rows: List<F32> = [50, 200, 350]
+  for row in rows { wood.release(Hawk(vec2(0, row), vec2(1, 0), 1, 450)) }
+  var scared_rows = List<F32>()
+  while wood.is_scare_on() {
+    before = wood.shrews.map(shrew => (is_out(shrew), shrew.activity is :eating, shrew.at()))
+    wood.step()
+    for k, (was_out, was_eating, at) in before {
+      if not was_out { continue }
+      hawk = wood.hawks.first_where(hawk => (hawk.at - at).length() < 46 and hawk.presence() > 0.5)
+      expect (wood.shrews[k].activity is :fleeing(_) | :hiding(_)) == (hawk is not none)
+      if hawk is some(over) {
+        scared_rows.push(over.at.y)
+        if was_eating { eaters += 1 } else { walkers += 1 }
+      }
+    }
+  }
+
+  expect walkers > 0 and eaters > 0 and rows.all(row => scared_rows.has(row))
+}
+
+test "the tally has each run under its temper and outcome, and goes on when a hawk joins in" {
+  var wood = Woodland(1, 6, 6), runs = List<(Temper, Bool)>()
+  for _ in 0..60 { wood.shake(wood.size / 2, 130) }
+  wood.run(3)
+  wood.release(Hawk(vec2(0, 80), vec2(1, 0), 1.5, 400))
+  var has_joined = false
+  while wood.is_scare_on() {
+    was_hidden = wood.shrews.map(shrew => shrew.activity is :hiding(_))
+    wood.step()
+    for k, shrew in wood.shrews {
+      if not was_hidden[k] and shrew.activity is :hiding(hiding) {
+        runs.push((shrew.temper, hiding.escape.stumbles.is_empty()))
+      }
+    }
+
+    if runs.size > 5 and not has_joined {
+      wood.release(Hawk(vec2(0, 210), vec2(1, 0), 1.5, 400))
+      has_joined = true
+    }
+  }
+
+  for temper in Temper.all {
+    score = wood.tally.of(temper)
+    expect score.clean == runs.count(run => run == (temper, true)) and score.clean > 0
+    expect score.tripped == runs.count(run => run == (temper, false)) and score.tripped > 0
+  }
+}
+
+test "a scare isn't over until the last shrew is in cover, even if the hawk has gone" {
+  var wood = Woodland(1, 4, 4), ticks_with_no_hawk = 0
+  wood.run(5)
+  wood.release(Hawk(wood.size / 2, vec2(1, 0), 4, -100))
+  while wood.is_scare_on() {
+    wood.step()
+    if wood.hawks.is_empty() { ticks_with_no_hawk += 1 }
+  }
+
+  expect ticks_with_no_hawk > 1 and wood.shrews.all(shrew => shrew.activity is not :fleeing(_))
+}
+
+test "only the latest hawk is steered" {
+  var wood = Woodland(1, 1, 1)
+  wood.steer_hawk(vec2(0, 0))
+  for _ in 0..2 { wood.release(Hawk(vec2(50, 50), vec2(1, 0), 1, 100)) }
+  wood.steer_hawk(vec2(50, 500))
+  wood.step()
+  expect wood.hawks[0].heading.y == 0 and wood.hawks[1].heading.y > 0
+}
+
 test "housekeeping pays off: fussy shrews trip less, and easygoing ones are plumper" {
   set_time_limit(120s)
   var wood = Woodland(each(1, 2), 14, 12)
