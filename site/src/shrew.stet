@@ -108,6 +108,10 @@ pub fn Shrew.at(self) -> Vec2 {
 pub fn Shrew.is_sweeping(self) -> Bool { @activity is :walking(trip) and trip.is_sweeping() }
 
 pub fn Shrew.mood(self, now: Int) -> Mood {
+  claim 0 <= result.hunger <= 100 and result.wariness >= @temper.care
+  claim if @belly == 0 { result.hunger == 100 }
+  claim if @belly == full_belly { result.hunger == 0 }
+
   fright = max(@calm_at - now, 0) / ticks_per_fright
   Mood { hunger: 100 - 100 * @belly / full_belly, wariness: @temper.care + fright }
 }
@@ -186,7 +190,8 @@ pub fn Shrew.step(edit self, now: Int, edit litter: Litter, edit rng: Rng) {
 
   // Under cover, it stays until its time is up, and then walks out. It never bolts by itself.
   claim match old @activity {
-    :resting(until) | :hiding(Hiding { until, .. }) => identical(@activity, old @activity) or (now >= until and @activity is :walking(_))
+    :resting(until) | :hiding(Hiding { until, .. }) =>
+      identical(@activity, old @activity) or (now >= until and @activity is :walking(_))
     :eating | :walking(_) => @activity is not :fleeing(_) | :hiding(_)
     :fleeing(_) => true
   }
@@ -259,7 +264,7 @@ fn Shrew.set_out(edit self, now: Int, litter: Litter, edit rng: Rng) {
 
   from_here = @network.legs.filter(leg => leg.from == @junction)
   leg = from_here.min_by(leg => @ledger[leg.stretch].visited_at) else return
-  @begin(leg, if rng.below(100) < @urge_to_sweep(now) { :tidying } else { :passing }, now)
+  @begin(leg, if rng.below(100) < @mood(now).urge_to_sweep() { :tidying } else { :passing }, now)
 }
 
 fn Shrew.weigh_up(self, now: Int, litter: Litter) -> Plan {
@@ -301,13 +306,6 @@ fn Shrew.begin(edit self, leg: Leg, chore: Chore, now: Int) {
 
   @ledger[leg.stretch].visit(now)
   @activity = :walking(Trip(leg, @territory.span(leg), chore))
-}
-
-// The chance in 100 that it sweeps the next stretch. The hungrier it is, the less it can spare the
-// time.
-fn Shrew.urge_to_sweep(self, now: Int) -> Int {
-  mood = @mood(now)
-  (mood.wariness + 8) * (160 - mood.hunger) / 100
 }
 
 // ## Scares

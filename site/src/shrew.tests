@@ -1,3 +1,5 @@
+import shading { vec2 }
+import ./first_litter
 import ./helpers { drop_leaf, even_litter }
 import ./plots { Plot }
 import ./routes { Time }
@@ -96,6 +98,54 @@ test "a fussy shrew clears its loop sooner than an easygoing one" {
   fussy.run(3000)
   easygoing.run(3000)
   expect fussy.clutter() < easygoing.clutter()
+}
+
+// How many walks in 100 it sets out to sweep, while its belly and its fright are held steady.
+fn percent_swept(seed: Int, temper: Temper, belly: Belly, fright: Int) -> Int {
+  var scene = Scene(seed, temper, 0), walks = 0, sweeps = 0
+  while walks < 300 {
+    (scene.shrew.belly, scene.shrew.calm_at) = (belly, scene.now + fright * ticks_per_fright)
+    scene.run(1)
+    if scene.shrew.activity is :walking(trip) and trip.step == 0 and trip.chore != :opening {
+      walks += 1
+      if trip.chore == :tidying { sweeps += 1 }
+    }
+  }
+
+  100 * sweeps / walks
+}
+
+test "a hungry shrew sweeps less than half as often as a full one" {
+  seed = each(0..3)
+  expect 2 * percent_swept(seed, :steady, 0, 0) < percent_swept(seed, :steady, full_belly, 0)
+}
+
+test "a frightened shrew sweeps far more often than a calm one" {
+  seed = each(0..3)
+  expect percent_swept(seed, :easygoing, 3000, 40) > 2 * percent_swept(seed, :easygoing, 3000, 0)
+}
+
+// The richness of all the spots that it keeps a path to, after a while with its belly held steady.
+fn food_in_reach(seed: Int, belly: Belly) -> Int {
+  var scene = Scene(seed, :easygoing, 0)
+  scene.litter = first_litter.new(vec2(112, 88), [scene.shrew], 0, edit scene.rng)
+  for _ in 0..3000 {
+    scene.shrew.belly = belly
+    scene.run(1)
+  }
+
+  var food = 0
+  for junction, spot in scene.shrew.territory.spots {
+    if scene.shrew.network.reaches_cover(junction) { food += spot.food }
+  }
+
+  food
+}
+
+test "hungry shrews open paths to more food than full ones do" {
+  seeds = List.filled_by(10, seed => seed)
+  expect seeds.sum(seed => food_in_reach(seed, 0))
+    > seeds.sum(seed => food_in_reach(seed, full_belly)) + 20
 }
 
 // Runs until the shrew is walking, and at least this many steps from cover.

@@ -19,6 +19,20 @@ const trial_ticks = 900
 // `hunger` and `wariness` are 0 in a shrew that's full and fearless, and about 100 at worst.
 pub data Mood { hunger: Int, wariness: Int }
 
+// The chance in 100 that a shrew sweeps the next stretch. The hungrier it is, the less it can spare
+// the time.
+pub fn Mood.urge_to_sweep(self) -> Int { (@wariness + 8) * (160 - @hunger) / 100 }
+
+// Hunger never adds to the urge to sweep, and fright never takes from it. An empty belly more than
+// halves it, but even then a shrew doesn't give up sweeping altogether.
+pub proof fn hunger_and_fright_sway_sweeping(keen: Mood, slack: Mood) {
+  require 0 <= keen.hunger <= slack.hunger <= 100 and keen.wariness >= slack.wariness >= 0
+  claim keen.urge_to_sweep() >= slack.urge_to_sweep() > 0
+  claim if keen.hunger == 0 and slack.hunger == 100 {
+    keen.urge_to_sweep() > 2 * slack.urge_to_sweep()
+  }
+}
+
 // What a shrew recalls of a stretch: when it last set out along it, when it last opened it or gave
 // it up, and how many ticks its leaves had cost lately.
 pub data Entry { visited_at: Int, changed_at: Int = -trial_ticks * 10, toil: Int = 0 }
