@@ -37,6 +37,7 @@ pub type Litter {
   claim @depths.size == @width * @height
   // No leaf is ever made or destroyed.
   claim @depths.sum(depth => Int(depth)) + @flights.size + @on_trees == @total
+  claim every method { @total == old @total }
 
 pub fn Litter.new(width: Side, height: Side, take depths: List<Depth>, on_trees: Size) -> Litter {
   require depths.size == width * height
@@ -62,6 +63,11 @@ pub fn Litter.center_of(self, cell: Cell) -> Vec2 {
 }
 
 pub fn Litter.depth_at(self, at: Vec2) -> Depth { @depths[@cell_at(at)] }
+
+// Whether all the ground that had leaves on it still has some.
+pub spec fn has_no_new_gap(before: [Depth], after: [Depth]) -> Bool {
+  after.size == before.size and every cell, depth in before { depth == 0 or after[cell] > 0 }
+}
 
 // Sends the top leaf of one heap on its way to another. Returns false if the ground there is bare.
 pub fn Litter.toss(edit self, from: Cell, to: Cell, cause: Cause) -> ignorable Bool {
@@ -107,6 +113,7 @@ pub fn Litter.rot(edit self, cell: Cell) {
 // Moves the leaves in the air on by one tick, and lands those whose time is up.
 pub fn Litter.settle(edit self, edit rng: Rng) {
   claim @total == old @total and @on_trees == old @on_trees
+  claim has_no_new_gap(old @depths, @depths)
 
   for k in reverse 0..@flights.size {
     @flights[k].age += 1

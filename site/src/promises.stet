@@ -10,12 +10,18 @@ import ./shrew { Activity, Shrew }
 import ./territory { Territory }
 import ./trip { Trip, time_per_heap }
 
-// ## Sweeping
+// ## Sweeping and eating
 
 // Whether one more leaf is in the air, because it was swept, and no other has left it.
 pub spec fn is_one_flick(before: Litter, after: Litter) -> Bool {
   flick = after.flights.last() else return false
   flick.cause == :swept and after.flights == before.flights + [flick]
+}
+
+// Whether a shrew that took any ants was standing at a spot from the start of the tick to its end.
+pub spec fn eats_only_at_a_spot(before: Shrew, after: Shrew) -> Bool {
+  identical(after.larder, before.larder)
+    or (before.activity is :eating and after.activity is :eating)
 }
 
 // ## What a shrew remembers
@@ -129,7 +135,9 @@ pub spec fn is_heap_next(spans: [Span], steps: Int, litter: Litter) -> Bool {
 pub spec fn runs_for_a_tick(before: Escape, after: Escape, litter: Litter) -> Bool {
   if after.route != before.route or not identical(after.spans, before.spans) { return false }
   (steps, trips) = (after.step - before.step, after.stumbles.size - before.stumbles.size)
-  if before.pause > 0 { return steps == 0 and trips == 0 and after.pause == before.pause - 1 }
+  if before.pause > 0 {
+    return steps == 0 and trips == 0 and after.pause == before.pause - 1
+  }
 
   has_met_heap = steps > 0 and is_heap_next(before.spans, after.step - 1, litter)
   0 <= steps <= steps_per_tick
@@ -141,19 +149,23 @@ pub spec fn runs_for_a_tick(before: Escape, after: Escape, litter: Litter) -> Bo
     }
 }
 
-pub spec fn is_at_end(escape: Escape) -> Bool { escape.step >= escape.spans.sum(span => span.steps) }
+pub spec fn is_at_end(escape: Escape) -> Bool {
+  escape.step >= escape.spans.sum(span => span.steps)
+}
 
 // ## Who is scared
 
-// A shrew in the open bolts if any hawk is over it, whatever it was doing, and one under cover stays
-// there. None bolts without a hawk.
+// A shrew in the open bolts if any hawk is over it, whatever it was doing, and one under cover
+// stays there. None bolts without a hawk.
 pub spec fn heeds_hawks(before: Shrew, after: Shrew, hawks: [Hawk]) -> Bool {
   is_alarmed = any hawk in hawks { hawk.alarms(before.at()) }
   match before.activity {
-    :eating | :walking(_) if is_alarmed => route_of(after.activity) is some(route) and is_quickest(route, before.activity, before.junction, after.network.legs)
+    :eating | :walking(_) if is_alarmed => route_of(after.activity) is some(route)
+      and is_quickest(route, before.activity, before.junction, after.network.legs)
     :eating | :walking(_) => route_of(after.activity) is none
     :fleeing(escape) => route_of(after.activity) == escape.route
-    :resting(_) => after.activity is :resting(_) or (not is_alarmed and after.activity is :walking(_))
+    :resting(_) =>
+      after.activity is :resting(_) or (not is_alarmed and after.activity is :walking(_))
     :hiding(_) => after.activity is :hiding(_) or (not is_alarmed and after.activity is :walking(_))
   }
 }

@@ -57,6 +57,8 @@ pub type Shrew {
   pub readonly last_decision: Decision? = none,
   calm_at: Int = 0,
 }
+  // The lines on which it could keep a path never change.
+  claim every method { identical(@territory, old @territory) }
   // Wherever a shrew is, it remembers a way to cover.
   claim @network.reaches_cover(@junction)
   // What it remembers is really there.
@@ -122,7 +124,7 @@ pub fn Shrew.step(edit self, now: Int, edit litter: Litter, edit rng: Rng) {
   claim identical(@larder, old @larder) or identical(litter, old litter)
 
   // It only takes ants while it stands at a spot, and only moves a leaf while it's seen to sweep.
-  claim identical(@larder, old @larder) or (old @activity is :eating and @activity is :eating)
+  claim promises.eats_only_at_a_spot(old self, self)
   claim identical(litter, old litter) or (old @activity is :walking(_) and @is_sweeping())
 
   // Its belly fills just when it takes ants, and empties twice as fast while it's sweeping.
@@ -339,6 +341,8 @@ pub fn Shrew.startle(edit self, now: Int) -> ignorable Bool {
   claim if result {
     @activity is :fleeing(escape) and identical(escape, (old self).planned_escape())
   }
+
+  claim @belly == old @belly and identical(@larder, old @larder)
 
   // A second scare can't change a route, or cut short a shrew's time in hiding.
   claim if old @activity is :fleeing(_) { identical(self, old self) }

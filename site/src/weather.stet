@@ -3,7 +3,7 @@ import math { pi }
 import random { Rng }
 import shading { Vec2, sin, smoothstep, vec2 }
 import ./chance
-import ./litter { Litter }
+import ./litter { Litter, has_no_new_gap }
 
 // Leaves drift this far, in cells, as they fall or are blown.
 pub const wind = vec2(2.4, 1)
@@ -32,6 +32,9 @@ pub fn Tree.shedding(self, now: Int) -> F32 {
 pub fn blow(edit litter: Litter, trees: [Tree], full_crowns: Int, now: Int, edit rng: Rng) {
   claim litter.total == old litter.total
 
+  // Neither the breeze nor rot ever clears a path.
+  claim has_no_new_gap(old litter.depths, litter.depths)
+
   for _ in 0..share(litter.depths.size, cells_per_fall, edit rng) {
     drop(edit litter, litter.center_of(any_cell(litter, edit rng)), edit rng)
   }
@@ -51,7 +54,7 @@ pub fn blow(edit litter: Litter, trees: [Tree], full_crowns: Int, now: Int, edit
 
 // Shakes the branches over a place for one tick.
 pub fn shake(edit litter: Litter, at: Vec2, radius: F32, edit rng: Rng) {
-  claim litter.total == old litter.total
+  claim litter.total == old litter.total and litter.depths == old litter.depths
 
   for _ in 0..(pi * radius * radius / cells_per_shaken_leaf).to_int_clamped(1, 200) {
     spread = radius * chance.between(edit rng, 0.5, 1)

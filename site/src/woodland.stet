@@ -30,6 +30,10 @@ pub type Woodland {
   full_crowns: Size,
   rng: Rng,
 }
+  // Nothing that's done to the wood makes or destroys a leaf, or a shrew.
+  claim every method {
+    @litter.total == old @litter.total and @shrews.size == old @shrews.size
+  }
 
 pub fn Woodland.new(seed: Int, columns: Int = 58, rows: Int = 38) -> Woodland {
   var rng = random.new(seed), shrews = List<Shrew>(), trees = List<Tree>()
@@ -53,11 +57,9 @@ pub fn Woodland.new(seed: Int, columns: Int = 58, rows: Int = 38) -> Woodland {
 
 // Moves everything on by one tick.
 pub fn Woodland.step(edit self) {
-  claim @litter.total == old @litter.total
-
-  // No shrew dies, and each one heeds every hawk.
-  claim @shrews.size == old @shrews.size
+  // Each shrew heeds every hawk, and only eats if it spends the whole tick on that.
   claim every k, before in old @shrews { promises.heeds_hawks(before, @shrews[k], @hawks) }
+  claim every k, before in old @shrews { promises.eats_only_at_a_spot(before, @shrews[k]) }
 
   @now += 1
   weather.blow(edit @litter, @trees, @full_crowns, @now, edit @rng)
@@ -67,10 +69,17 @@ pub fn Woodland.step(edit self) {
   for k, edit shrew in @shrews {
     invariant every done in 0..k {
       promises.heeds_hawks((old @shrews)[done], @shrews[done], @hawks)
+        and promises.eats_only_at_a_spot((old @shrews)[done], @shrews[done])
     }
 
+    spec before = shrew
     if @hawks.any(hawk => hawk.alarms(shrew.at())) { shrew.startle(@now) }
     shrew.step(@now, edit @litter, edit @rng)
+
+    // These keep the proof quick, by settling this shrew apart from the list that it's in.
+    prove promises.heeds_hawks(before, shrew, @hawks)
+      and promises.eats_only_at_a_spot(before, shrew)
+
     if shrew.activity is :hiding(hiding) and hiding.since == @now {
       @tally.add(shrew.temper, hiding.escape.is_clean())
     }
@@ -81,8 +90,6 @@ pub fn Woodland.step(edit self) {
 
 // Shakes the branches over a place for one tick.
 pub fn Woodland.shake(edit self, at: Vec2, radius: F32) {
-  claim @litter.total == old @litter.total
-
   weather.shake(edit @litter, at, radius, edit @rng)
 }
 

@@ -39,6 +39,10 @@ pub type World {
   wild_hawk_due: Int = first_wild_hawk,
   unspent: F64 = 0,
 }
+  // Nothing that the viewer does makes or destroys a leaf, or a shrew.
+  claim every method {
+    @wood.litter.total == old @wood.litter.total and @wood.shrews.size == old @wood.shrews.size
+  }
 
 pub fn World.new(take wood: Woodland, width: F64, height: F64) -> World {
   camera = Camera(wood.size, width, height)
