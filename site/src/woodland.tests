@@ -1,4 +1,5 @@
 import shading { vec2 }
+import ./trip
 
 fn Woodland.run(edit self, seconds: Int) {
   for _ in 0..seconds * ticks_per_second { @step() }
@@ -21,6 +22,36 @@ fn Woodland.leaves_around(self, at: Vec2) -> Int {
 test "the wood has thousands of shrews" {
   set_time_limit(120s)
   expect Woodland(1).shrews.size > 2000
+}
+
+fn outline(territory: Territory) -> List<Vec2> {
+  territory.stretches.flat_map(line => List.filled_by(13, k => line.curve.at(F32(k) / 12)))
+}
+
+// The distance from the first outline to the second, at its least.
+fn gap_between(own: [Vec2], theirs: [Vec2]) -> F32 {
+  var least: F32 = 1000
+  for point in own {
+    for other in theirs { least = min(least, (other - point).length()) }
+  }
+
+  least
+}
+
+test "in the page's wood, neighbors' paths are more than a path's width apart" {
+  set_time_limit(120s)
+  lands = Woodland(1).shrews.map(shrew => shrew.territory)
+  outlines = lands.map(outline)
+  var pairs = 0
+  for k, land in lands {
+    for earlier in 0..k {
+      if (lands[earlier].center - land.center).length() > 80 { continue }
+      pairs += 1
+      expect gap_between(outlines[k], outlines[earlier]) > 2 * trip.half_width
+    }
+  }
+
+  expect pairs > 3 * lands.size
 }
 
 test "the paths begin clear" {
@@ -159,6 +190,7 @@ test "housekeeping pays off: fussy shrews trip less, and easygoing ones are plum
   wood.scare()
   (fussy, easygoing) = (wood.tally.of(:fussy), wood.tally.of(:easygoing))
   expect 100 * fussy.clean / fussy.runs() > 100 * easygoing.clean / easygoing.runs() + 15
+  expect fussy.clean > fussy.tripped and easygoing.tripped > easygoing.clean
   expect plump > lean
 }
 

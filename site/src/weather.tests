@@ -1,0 +1,41 @@
+import random
+import ./helpers { even_litter, land_all }
+
+fn leaves_on_ground(litter: Litter) -> Int { litter.depths.sum(depth => Int(depth)) }
+
+// Blows for a minute, with crowns that hold 1000 leaves.
+fn after_a_minute(take litter: Litter, trees: [Tree]) -> Litter {
+  var rng = random.new(1)
+  for now in 0..1800 {
+    blow(edit litter, trees, 1000, now, edit rng)
+    litter.settle(edit rng)
+  }
+
+  land_all(edit litter)
+  litter
+}
+
+test "leaves fall here and there, and far more of them under a tall tree" {
+  tree = Tree { at: vec2(56, 44), seed: 0 }
+  (open, shaded) = (after_a_minute(even_litter(0), []), after_a_minute(even_litter(0), [tree]))
+  expect 100 < leaves_on_ground(open) < 180
+  expect leaves_on_ground(shaded) > 3 * leaves_on_ground(open)
+}
+
+test "the breeze moves the tops of tall heaps, and leaves low ones alone" {
+  for depth in 1..=3 {
+    blown = after_a_minute(even_litter(u8(depth)), [])
+    expect blown.depths.any(heap => heap < depth) == (depth == 3)
+    expect blown.depths.all(heap => heap >= min(depth, 2))
+  }
+}
+
+test "shaken leaves land within the shake's reach" {
+  var litter = even_litter(0), rng = random.new(1)
+  for _ in 0..20 { shake(edit litter, vec2(56, 44), 17, edit rng) }
+  land_all(edit litter)
+  expect leaves_on_ground(litter) == 20 * 8
+  for cell, depth in litter.depths {
+    if depth > 0 { expect (litter.center_of(cell) - vec2(56, 44)).length() < 18 }
+  }
+}
