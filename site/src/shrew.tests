@@ -449,3 +449,72 @@ test "however deep the leaves, a shrew doesn't shut itself in its cover" {
 
   expect has_given_up
 }
+
+test "hunger grows steadily as the belly empties" {
+  var scene = Scene(1, :steady, 0)
+  percent = each(0, 25, 50, 99, 100)
+  scene.shrew.belly = full_belly * percent / 100
+  expect scene.shrew.mood(0).hunger == 100 - percent
+}
+
+test "of the stretches that it could open from a junction, a shrew picks the most profitable" {
+  var choices = 0
+  for seed in 0..30 {
+    var scene = Scene(seed, :easygoing, 0)
+    scene.shrew.calm_at = most_fright * ticks_per_fright
+    shrew = scene.shrew
+    survey = Survey(shrew.territory, shrew.network, shrew.mood(0), 0)
+    var profits = Map<Size, Int>()
+    for stretch, line in shrew.territory.stretches {
+      if shrew.network.has(stretch) or (line.from != den and line.to != den) { continue }
+      profit = survey.profit(shrew.territory.leg(stretch, den), shrew.ledger[stretch], scene.litter)
+      if profit > 0 { profits[stretch] = profit }
+    }
+
+    match shrew.weigh_up(0, scene.litter) {
+      :open(leg) => expect profits.get(leg.stretch) == profits.values().max()
+      else => expect profits.is_empty()
+    }
+
+    if profits.size > 1 { choices += 1 }
+  }
+
+  expect choices >= 3
+}
+
+// Whether the larger network has a junction that the smaller doesn't.
+fn reaches_more(larger: Network, smaller: Network) -> Bool {
+  larger.legs.any(leg => leg.to > refuge and not smaller.legs.any(other => other.to == leg.to))
+}
+
+test "a shrew notes each stretch that it opens or gives up, and starts a new one with no grudge" {
+  var decisions = List<Decision>()
+  for seed in 0..8 {
+    var scene = Scene(seed, :fussy, 2)
+    for _ in 0..4000 {
+      before = copy scene.shrew.network
+      scene.run(1)
+      (shrew, after) = (scene.shrew, scene.shrew.network)
+      for stretch, line in shrew.territory.stretches {
+        if before.has(stretch) == after.has(stretch) { continue }
+        is_branch = reaches_more(before, after) or reaches_more(after, before)
+        kind: Kind = if line.kind == :circuit {
+          :circuit
+        } else if is_branch {
+          :branch
+        } else {
+          :shortcut
+        }
+
+        decision: Decision = if after.has(stretch) { :opened(kind) } else { :gave_up(kind) }
+        expect shrew.last_decision == decision and shrew.ledger[stretch].changed_at == scene.now
+        if after.has(stretch) { expect shrew.ledger[stretch].toil == 0 }
+        decisions.push(decision)
+      }
+    }
+  }
+
+  expect [Kind.branch, :shortcut].all(
+    kind => decisions.has(:opened(kind)) and decisions.has(:gave_up(kind))
+  )
+}

@@ -46,3 +46,43 @@ test "a shrew loses heart on a buried stretch, and remembers what it left" {
   (trip, _) = walk(:tidying, edit litter)
   expect trip.swept == patience and trip.seen > 5
 }
+
+test "a shrew is seen to sweep for four ticks after each flick, and never while it clambers" {
+  chore = each(Chore.passing, Chore.tidying, Chore.opening)
+  var litter = even_litter(0), rng = random.new(1), ticks = 0
+  for column in [12, 15, 18] { drop_leaf(edit litter, vec2(F32(column), 20)) }
+  var trip = Trip(Leg { stretch: 0, from: 0, to: 2, time: 40 }, straight_span(), chore)
+  while not trip.is_over() {
+    trip.advance(edit litter, edit rng)
+    if trip.is_sweeping() { ticks += 1 }
+  }
+
+  expect ticks == if chore == :passing { 0 } else { 3 * 4 }
+}
+
+test "a swept leaf lands on the nearer bank" {
+  (row, first, last) = each((19, 16, 18), (21, 23, 24))
+  var litter = even_litter(1)
+  _ = walk(:opening, edit litter)
+  before = leaves_in_rows(litter, first, last)
+  for column in 11..20 { drop_leaf(edit litter, vec2(F32(column), F32(row))) }
+  _ = walk(:tidying, edit litter)
+  expect leaves_in_rows(litter, first, last) == before + 9
+}
+
+test "a leaf goes to the far bank if the nearer is bare, since that may be another path" {
+  var litter =
+    Litter(112, 88, List.filled_by(112 * 88, cell => if cell / 112 > 21 { 1 } else { 0 }), 9)
+  for column in 11..20 { drop_leaf(edit litter, vec2(F32(column), 19)) }
+  _ = walk(:tidying, edit litter)
+  expect leaves_in_rows(litter, 0, 21) == 0 and leaves_in_rows(litter, 23, 24) == 2 * 112 + 9
+}
+
+test "partway along, a shrew knows the way back as it saw it, and the way on from memory" {
+  var litter = even_litter(0), rng = random.new(1)
+  var trip = Trip(Leg { stretch: 0, from: 0, to: 2, time: 80 }, straight_span(), :passing)
+  drop_leaf(edit litter, vec2(12, 20))
+  expect (trip.time_behind(), trip.time_ahead()) == (0, 80)
+  while trip.step < 30 { trip.advance(edit litter, edit rng) }
+  expect (trip.time_behind(), trip.time_ahead(), trip.as_seen().time) == (30 + 20, 20, 70)
+}

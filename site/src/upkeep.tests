@@ -82,6 +82,25 @@ test "deep litter and bad memories each put a shrew off opening a stretch" {
   expect land.profit(branch, hungry, toil: 1000) < 0 < land.profit(branch, hungry)
 }
 
+test "a stretch that's barely worth opening isn't given up at the first extra leaf" {
+  land = Land(each(0..4))
+  branch = land.branch()
+  break_even = List
+    .filled_by(500, k => k * 10)
+    .first_where(toil => land.profit(branch, hungry, toil: toil) <= 0)
+  expect break_even is some(toil)
+    and land.breaking_point(branch, hungry) is some(limit)
+    and limit * 10 > toil * 14
+}
+
+test "leaves on the loop don't make a new way round them look any better" {
+  clear = Land(each(0..4))
+  var littered = copy clear
+  slow = Leg { ..clear.territory.leg(0, den), time: 900 }
+  littered.circuit = clear.circuit.learning(slow) else panic("it starts at the den")
+  expect clear.unopened.all(leg => littered.profit(leg, wary) == clear.profit(leg, wary))
+}
+
 test "a new path isn't given up until it has had its trial" {
   land = Land(each(0..4))
   expect land.breaking_point(land.branch(), calm, age: trial_ticks - 1) is none

@@ -85,6 +85,19 @@ test "trees that are shaken bare grow their leaves back, and no leaf is lost" {
   expect wood.count_leaves() == leaves
 }
 
+test "the wood's tall trees shed their leaves" {
+  var wood = Woodland(1, 14, 1)
+  tree = wood.trees[0]
+  var falling = 0
+  for _ in 0..5400 {
+    wood.step()
+    fresh = wood.litter.flights.filter(flight => flight.cause == :falling and flight.age == 1)
+    falling += fresh.count(flight => (wood.litter.center_of(flight.to) - tree.at).length() < 45)
+  }
+
+  expect falling > 800
+}
+
 // Passes a hawk over the whole of a small wood, and waits for the scare to end.
 fn Woodland.scare(edit self) {
   @release(Hawk(vec2(0, @size.y / 2), vec2(1, 0), 10, @size.x + 300))

@@ -48,6 +48,25 @@ test "a held hawk stays by the pointer, and leaves once it's let go" {
   expect world.wood.hawks.is_empty()
 }
 
+fn World.watch_at(edit self, at: Vec2) -> Size? {
+  view = @camera.view()
+  share = (at - view.top_left) / view.size
+  @obey(:watch(F64(share.x) * 800, F64(share.y) * 600))
+  @watched
+}
+
+test "a tap chooses the shrew that it's on, or else the one whose territory it's in" {
+  var world = small_world()
+  for _ in 0..10 {
+    world.wait(10)
+    for k, shrew in copy world.wood.shrews {
+      expect world.watch_at(shrew.at()) == k
+      near_den = shrew.territory.center.mix(shrew.territory.spots[0].at, 0.6)
+      expect world.watch_at(near_den) == k
+    }
+  }
+}
+
 // The seconds at which a hawk appeared in an empty sky.
 fn World.hawk_arrivals(edit self, seconds: Int) -> List<Int> {
   var arrivals = List<Int>()

@@ -1,0 +1,55 @@
+import random
+import ./helpers { drop_leaf, even_litter }
+import ./plots { Plot }
+import ./territory { Territory }
+
+// Scares a shrew that has leaves at these steps of its way to cover. Returns what its card says
+// from then until it comes out, and its wariness at that time.
+fn story_of_a_scare(leaves: [Int]) -> (List<Text>, Int) {
+  var rng = random.new(1), litter = even_litter(0), now = 0
+  var shrew = Shrew(Territory(Plot(0, 0), edit rng), :steady, edit rng)
+  while (shrew.planned_escape().spans.first()?.steps else 0) < 20 {
+    now += 1
+    shrew.step(now, edit litter, edit rng)
+  }
+
+  for step in leaves {
+    drop_leaf(edit litter, shrew.planned_escape().spans[0].at(step))
+  }
+
+  var story = List<Text>()
+  shrew.startle(now)
+  while shrew.activity is :fleeing(_) | :hiding(_) {
+    words = Portrait(shrew, 0, now).doing
+    if not story.has(words) { story.push(words) }
+    now += 1
+    shrew.step(now, edit litter, edit rng)
+  }
+
+  (story, Portrait(shrew, 0, now).wariness)
+}
+
+// A steady shrew's wariness is 45, and a fright wears off by 1 in every 90 ticks of hiding.
+test "the card tells of a clean run" {
+  expect story_of_a_scare([]) == (["Running for cover!", "Hiding after a clean run"], 45 + 15 - 2)
+}
+
+test "the card tells of a run through leaves, and of the worse fright" {
+  expect story_of_a_scare([7, 16])
+    == (["Running for cover!", "Tripped by a leaf!", "Hiding after 2 stumbles"], 45 + 40 - 4)
+}
+
+test "the card says that a shrew sweeps or looks for ants whenever it does" {
+  var rng = random.new(1), litter = even_litter(1), sweeping = Set<Text>(), eating = Set<Text>()
+  var shrew = Shrew(Territory(Plot(0, 0), edit rng), :steady, edit rng)
+  for now in 1..6000 {
+    (belly, flights) = (shrew.belly, litter.flights.size)
+    shrew.step(now, edit litter, edit rng)
+    words = Portrait(shrew, 0, now).doing
+    if litter.flights.size > flights { sweeping.add(words) }
+    if shrew.belly > belly { eating.add(words) }
+  }
+
+  expect sweeping == Set.of(["Sweeping as it goes", "Opening a new path"])
+  expect eating == Set.of(["Looking for ants"])
+}
