@@ -175,6 +175,41 @@ test "a shrew that's scared at any moment runs to cover without a jump" (seed: u
   expect scene.shrew.territory.spots[..2].any(cover => cover.at == scene.shrew.at())
 }
 
+// Every step of the stretches that the shrew knows, and of any that it's opening.
+fn Scene.points_on_paths(self) -> List<Vec2> {
+  var points = List<Vec2>()
+  for stretch, line in @shrew.territory.stretches {
+    is_on_it = @shrew.activity is :walking(trip) and trip.leg.stretch == stretch
+    if not is_on_it and not @shrew.network.has(stretch) { continue }
+    for step in 0..=line.steps { points.push(line.curve.at(F32(step) / F32(line.steps))) }
+  }
+
+  points
+}
+
+type Delays = List<u8> where it.size <= 12
+
+test "in any litter, a shrew that's scared again and again gets to cover along its own paths" (
+  seed: u8,
+  temper: Temper,
+  depth: litter.Depth,
+  delays: Delays,
+) {
+  var scene = Scene(seed, temper, depth)
+  for delay in delays {
+    while scene.shrew.activity is :hiding(_) { scene.run(1) }
+    scene.run(Int(delay) * 2)
+    paths = scene.points_on_paths()
+    trail = scene.scare()
+    for k in 1..trail.size {
+      expect (trail[k] - trail[k - 1]).length() < 0.8
+      expect paths.any(point => (point - trail[k]).length() < 0.01)
+    }
+
+    expect scene.shrew.territory.spots[..2].any(cover => cover.at == scene.shrew.at())
+  }
+}
+
 test "an unseen leaf trips a fleeing shrew, and doesn't change its route" {
   var clear = Scene(each(0..5), :fussy, 0)
   clear.stray(40)
