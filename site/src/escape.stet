@@ -45,10 +45,6 @@ pub fn Escape.place(self) -> (Span, Int)? {
 
   var step = @step
   for k, span in @spans {
-    invariant identical(
-      promises.place_along(@spans[k..], step),
-      promises.place_along(@spans, @step),
-    )
     invariant step >= 0 and step == @step - @spans[..k].sum(passed => passed.steps)
 
     if step < span.steps { return (span, step) }

@@ -1,5 +1,6 @@
-// The words in which the claims about a shrew are written. They come from the brief, and none of
-// them runs. They don't call the code that they judge, so that one slip can't change both.
+// The words in which the claims about a shrew are written. None of them runs. They don't call the
+// code that they judge, so that one slip can't change both, but they do share its geometry: where a
+// step is, which cell that's in, and how far a hawk's alarm carries.
 import ./curve { Span }
 import ./escape { Escape, steps_per_tick, stumble_ticks }
 import ./hawk { Hawk }
@@ -98,6 +99,8 @@ pub spec fn is_quickest(
   junction: Junction,
   known: [Leg],
 ) -> Bool {
+  opaque
+
   (lead, start) = way_out(activity, junction, route.turns_back) else return false
   time = lead + route.legs.sum(leg => leg.time)
   route.exit.junction == start
@@ -158,6 +161,8 @@ pub spec fn is_at_end(escape: Escape) -> Bool {
 // A shrew in the open bolts if any hawk is over it, whatever it was doing, and one under cover
 // stays there. None bolts without a hawk.
 pub spec fn heeds_hawks(before: Shrew, after: Shrew, hawks: [Hawk]) -> Bool {
+  opaque
+
   is_alarmed = any hawk in hawks { hawk.alarms(before.at()) }
   match before.activity {
     :eating | :walking(_) if is_alarmed => route_of(after.activity) is some(route)

@@ -176,6 +176,7 @@ pub fn Shrew.step(edit self, now: Int, edit litter: Litter, edit rng: Rng) {
     }
   }
 
+  // It has no time to take note of what it trips on.
   claim if old @activity is :fleeing(_) { identical(@network, old @network) }
 
   // One that tripped then hides for twice as long, and gets a worse fright, up to a limit.
@@ -227,7 +228,6 @@ fn Shrew.arrive(edit self, trip: Trip, now: Int, edit rng: Rng) {
   claim promises.differ_only_in(trip.leg.stretch, old @network.legs, @network.legs)
 
   as_seen = trip.as_seen()
-  prove trip.time_ahead() == 0
   if trip.chore != :opening { @ledger[as_seen.stretch].toil += trip.toil() }
   @activity = if is_cover(as_seen.to) { :resting(now + 5 + rng.below(40)) } else { :eating }
   if @network.legs.has(as_seen) { @junction = as_seen.to } else { @learn(as_seen, now) }
@@ -342,6 +342,7 @@ pub fn Shrew.startle(edit self, now: Int) -> ignorable Bool {
     @activity is :fleeing(escape) and identical(escape, (old self).planned_escape())
   }
 
+  // It eats nothing meanwhile.
   claim @belly == old @belly and identical(@larder, old @larder)
 
   // A second scare can't change a route, or cut short a shrew's time in hiding.

@@ -20,6 +20,8 @@ const patience = 45
 // A heap that has been seen makes a stretch seem this many steps longer.
 pub const time_per_heap = 20
 
+claim time_per_heap > 0
+
 pub type Chore = passing | tidying | opening
 
 pub type Trip {

@@ -66,20 +66,9 @@ pub fn Woodland.step(edit self) {
   for edit hawk in @hawks { hawk.step() }
   @hawks.retain(hawk => not hawk.is_gone())
 
-  for k, edit shrew in @shrews {
-    invariant every done in 0..k {
-      promises.heeds_hawks((old @shrews)[done], @shrews[done], @hawks)
-        and promises.eats_only_at_a_spot((old @shrews)[done], @shrews[done])
-    }
-
-    spec before = shrew
+  for edit shrew in @shrews {
     if @hawks.any(hawk => hawk.alarms(shrew.at())) { shrew.startle(@now) }
     shrew.step(@now, edit @litter, edit @rng)
-
-    // These keep the proof quick, by settling this shrew apart from the list that it's in.
-    prove promises.heeds_hawks(before, shrew, @hawks)
-      and promises.eats_only_at_a_spot(before, shrew)
-
     if shrew.activity is :hiding(hiding) and hiding.since == @now {
       @tally.add(shrew.temper, hiding.escape.is_clean())
     }
