@@ -19,29 +19,51 @@ It needs a browser that has WebGPU.
 
 ## The rules
 
-**No leaf is made or destroyed.** It's proved that the leaves on the ground, in the air and on the
-trees always add up to the same number, and that a shrew never changes how many are on the trees. So
-sweeping can only move them. Where they land is only tested.
-
-**A shrew can't sweep and eat in the same moment.** It's proved that in a tick in which a shrew's
-belly fills, it moves no leaf. That shrews do eat and sweep, and that sweeping leaves them hungrier,
-is only tested.
-
 **A fleeing shrew takes the quickest route that it remembers, even into a leaf.** It's proved that
 the route is made of remembered stretches, that it ends in cover, and that no other such route is
-quicker, given the time to each end of the stretch that the shrew is on. It's also proved that the
-shrew keeps that route, whatever lies on it, until it's in that cover. Working out those two times,
-laying the route on the ground and tripping are only tested.
+quicker, whether it turns back or runs on. That's the route that's worked out for a shrew that's being
+watched. It's also proved that the shrew keeps to it, whatever lies on it, and hides only at its end.
+Laying the route on the ground as curves is only tested.
+
+**It remembers the leaves that it has crossed.** It's proved that after a walk, a stretch counts as
+slower for each heap that the shrew clambered over, and as quick again if it met none. A scare partway
+along doesn't make it forget them. Whatever it remembers is a real line of its territory. That a shrew
+which sweeps leaves no heap behind is only tested.
+
+**No leaf is made or destroyed.** It's proved that the leaves on the ground, in the air and on the
+trees always add up to the same number, whatever the viewer does. A shrew can only put them in the
+air, one at a time, and neither the breeze nor rot ever bares any ground. Which leaf is swept, and
+where it lands, is only tested.
+
+**A shrew can't sweep and eat in the same moment.** It's proved that in a tick in which a shrew takes
+any ants, it moves no leaf and isn't on a walk. Its belly fills only by the ants that it takes, and
+empties twice as fast while it sweeps. That shrews do eat and sweep, how long a flick lasts, and how
+many ants there are, is only tested.
+
+**Every hawk scares every shrew under it.** It's proved that a shrew that's walking or eating bolts
+in the tick in which any hawk alarms it, and at no other time, and that one under cover stays there.
+How far a hawk's alarm carries, and when hawks come, is only tested.
+
+**Every heap in the way trips a fleeing shrew.** It's proved that it stumbles on each heap that it
+steps onto, and on nothing else. One that tripped is then set to hide for twice as long as one that
+ran clean, and gets a worse fright, up to a limit. Which cell of litter a step falls in is only
+tested, and so are the tally of runs and how a fright wears off.
+
+**A hungry shrew sweeps less, and a frightened one more.** It's proved that the urge to sweep never
+rises with hunger or falls with fright, and that an empty belly more than halves it. That shrews act
+on the urge is only tested. One whose urge is high enough sweeps on every walk.
 
 **No shrew is cut off from cover.** It's proved that every stretch that a shrew remembers leads to
 cover, and so does the last junction that it was at. For that, each change to its paths is checked
-when it's made: it keeps a stretch that another depends on, and a new one that joined on to nothing
-would be a panic.
+when it's made: it keeps a stretch that another depends on, and one that joined on to nothing would be
+a panic.
+
+It's also proved that no shrew dies, and that a territory's lines never change.
 
 Everything else is only tested: which stretches are opened and given up, that housekeeping pays off,
-that neighbors' paths don't touch, the hawk, the camera and the picture. The page tests look in the
-picture for each kind of thing in it. They draw in software, so the frame rate on a real GPU hasn't
-been measured. Nothing is proved to end, or never to panic.
+that neighbors' paths don't touch, the hawk's flight, the camera, the card and the picture. The page
+tests look in the picture for each kind of thing in it. They draw in software, so the frame rate on a
+real GPU hasn't been measured. Nothing is proved to end, or never to panic.
 
 ## Where the brief was silent
 
@@ -49,7 +71,7 @@ been measured. Nothing is proved to end, or never to panic.
   afterward. One whose belly is empty sweeps less, and values food more.
 - A shrew remembers the leaves that it has clambered over, and counts that stretch as slower. If it's
   scared partway along, it goes by what it has just seen of the part behind it, and by memory for
-  the rest.
+  the rest. It doesn't remember the leaves that it trips on as it flees.
 - The bottom leaf of a deep heap may rot, and a tree then grows a new one. Otherwise the trees would
   soon be bare. Rot never clears a path.
 - The lines on which a shrew could keep a path are fixed when the wood is made. It's the same wood at
@@ -64,6 +86,7 @@ It's in site/src. The rules run on the CPU, at 30 ticks a second, and nothing in
 | The leaves | litter.stet, then weather.stet |
 | The way to cover | routes.stet, network.stet and escape.stet |
 | A shrew's day | shrew.stet, then trip.stet, larder.stet and upkeep.stet |
+| What the claims about a shrew mean | promises.stet |
 | The whole wood | woodland.stet, then plots.stet and territory.stet |
 | The picture | draw/scene.stet. There are no images, since each shape is cut out by its shader |
 | The page | app.stet, which passes input to world.stet |
