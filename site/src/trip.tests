@@ -2,8 +2,9 @@ import shading { vec2 }
 import ./helpers { drop_leaf, even_litter, land_all, straight_span }
 
 // Returns the finished trip, and how many ticks it took.
-fn walk(chore: Chore, edit litter: Litter) -> (Trip, Int) {
-  var trip = Trip(Leg { stretch: 0, from: 0, to: 2, time: 40 }, straight_span(), chore)
+fn walk(chore: Chore, edit litter: Litter, steps: Int = 40) -> (Trip, Int) {
+  leg = Leg { stretch: 0, from: 0, to: 2, time: steps }
+  var trip = Trip(leg, straight_span().between(0, steps), chore)
   var rng = random.new(1), ticks = 0
   while not trip.is_over() {
     trip.advance(edit litter, edit rng)
@@ -85,4 +86,12 @@ test "partway along, a shrew knows the way back as it saw it, and the way on fro
   expect (trip.time_behind(), trip.time_ahead()) == (0, 80)
   while trip.step < 30 { trip.advance(edit litter, edit rng) }
   expect (trip.time_behind(), trip.time_ahead(), trip.as_seen().time) == (30 + 20, 20, 70)
+}
+
+test "a shrew that sweeps clears the last cell of a stretch, even if it's only one step into that" {
+  var litter = even_litter(0)
+  drop_leaf(edit litter, vec2(15, 20))
+  (trip, _) = walk(each(Chore.tidying, Chore.opening), edit litter, steps: each(17..=21))
+  is_reached = trip.span.at(trip.span.steps).x >= 15
+  expect litter.depth_at(vec2(15, 20)) == if is_reached { 0 } else { 1 }
 }
