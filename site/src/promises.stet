@@ -63,10 +63,11 @@ pub spec fn is_onto_heap(span: Span, step: Int, litter: Litter) -> Bool {
 }
 
 // In a tick, a walking shrew takes at most one step, and notices a heap just if it clambers onto
-// it.
+// it. One that's sweeping never does, since it clears the way first.
 pub spec fn counts_heaps(before: Trip, after: Trip, litter: Litter) -> Bool {
   if after.step == before.step { return after.seen == before.seen }
-  clambers = after.chore == :passing and is_onto_heap(before.span, after.step, litter)
+  clambers = is_onto_heap(before.span, after.step, litter)
+  if clambers and after.chore != :passing { return false }
   after.step == before.step + 1 and after.seen == before.seen + (if clambers { 1 } else { 0 })
 }
 
