@@ -73,18 +73,25 @@ pub fn Trip.advance(edit self, edit litter: Litter, edit rng: Rng) {
 
   if @is_over() { return }
   if @chore == :tidying and @swept >= patience { @chore = :passing }
-  if @chore != :passing and leaf_in_way(@span, @step, litter) is some(cell) {
-    litter.toss(cell, bank_beside(@span, @step, cell, litter, edit rng), :swept)
+  if @chore != :passing and @next_to_sweep(litter) is some((step, cell)) {
+    litter.toss(cell, bank_beside(@span, step, cell, litter, edit rng), :swept)
     @swept += 1
     @pause = flick_ticks - 1
     return
   }
 
   @step += 1
-  if @chore == :passing and meets_leaf(@span, @step, litter) {
+  if meets_leaf(@span, @step, litter) {
     @seen += 1
     @pause = clamber_ticks
   }
+}
+
+// A heap, and the step that it's at. A shrew clears the place where it stands, and then the one
+// that it's about to step onto.
+fn Trip.next_to_sweep(self, litter: Litter) -> (Int, Cell)? {
+  if leaf_in_way(@span, @step, litter) is some(cell) { return (@step, cell) }
+  (@step + 1, try leaf_in_way(@span, @step + 1, litter))
 }
 
 // Whether this step takes a shrew onto a heap that it wasn't on before.
@@ -93,11 +100,12 @@ pub fn meets_leaf(span: Span, step: Int, litter: Litter) -> Bool {
   litter.depths[cell] > 0 and cell != litter.cell_at(span.at(step - 1))
 }
 
-// A heap that's on the path at this step, straight ahead or to either side.
+// A heap that's on the path at this step, in the middle or to either side.
 pub fn leaf_in_way(span: Span, step: Int, litter: Litter) -> Cell? {
   (at, sideways) = (span.at(step), span.heading(step).perpendicular())
-  for lane in 0..3 {
-    cell = litter.cell_at(at + sideways * F32(lane - 1))
+  if litter.depth_at(at) > 0 { return litter.cell_at(at) }
+  for beside in [at - sideways, at + sideways] {
+    cell = litter.cell_at(beside)
     if litter.depths[cell] > 0 and (litter.center_of(cell) - at).dot(sideways).abs() < half_width {
       return cell
     }
