@@ -472,6 +472,23 @@ test "a shrew that's scared while opening a path runs back the way it came" {
   expect route.turns_back and route.exit.junction == scene.shrew.junction
 }
 
+test "a shrew that's opening a path under a rain of leaves loses heart, and gets back to its food" {
+  var scene = Scene(each(0..4), :fussy, 1), has_eaten = false
+  while not (scene.shrew.activity is :walking(trip) and trip.chore == :opening and trip.step > 8) {
+    scene.run(1)
+  }
+
+  under_rain = scene.shrew.at()
+  for _ in 0..2 * 1800 / 5 {
+    drop_leaf(edit scene.litter, under_rain)
+    belly = scene.shrew.belly
+    scene.run(5)
+    has_eaten = has_eaten or scene.shrew.belly > belly
+  }
+
+  expect has_eaten
+}
+
 test "however deep the leaves, a shrew doesn't shut itself in its cover" {
   var scene = Scene(each(0..6), each(Temper.easygoing, Temper.fussy), 5)
   var has_given_up = false
