@@ -25,6 +25,16 @@ pub spec fn eats_only_at_a_spot(before: Shrew, after: Shrew) -> Bool {
     or (before.activity is :eating and after.activity is :eating)
 }
 
+// The most ticks that are left of a walk, whatever falls on it. A shrew spares 5 ticks each for 45
+// leaves and for 2 more to a step, and no step takes more than 4.
+pub spec fn most_ticks_left(trip: Trip) -> Int {
+  5 * (45 + 2 * trip.span.steps - trip.swept) + 4 * (trip.span.steps - trip.step) + trip.pause
+}
+
+pub spec fn draws_to_an_end(before: Trip, after: Trip) -> Bool {
+  0 <= most_ticks_left(after) < most_ticks_left(before)
+}
+
 // ## What a shrew remembers
 
 // Whether a leg joins the two ends of one of the territory's lines, and is thought to take at least

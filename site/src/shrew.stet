@@ -146,6 +146,11 @@ pub fn Shrew.step(edit self, now: Int, edit litter: Litter, edit rng: Rng) {
     }
   }
 
+  // However the leaves fall, no walk keeps it from its food for ever.
+  claim if old @activity is :walking(before) and @activity is :walking(after) {
+    promises.draws_to_an_end(before, after)
+  }
+
   // At the end of a walk, it counts that stretch as slower for each heap that it clambered over.
   // If it met none, or swept them away, the stretch is as quick as a clear one.
   claim if old @activity is :walking(before) and @activity is not :walking(_) {

@@ -32,9 +32,10 @@ pub type Trip {
   pub readonly swept: Int = 0,
   // How many heaps it has seen, and left in its way.
   pub readonly seen: Int = 0,
-  pause: Int = 0,
+  pub readonly pause: Int = 0,
 }
   claim 0 <= @step <= @span.steps and @seen >= 0 and @pause >= 0
+  claim 0 <= @swept <= patience + 2 * @span.steps
 
 pub fn Trip.new(leg: Leg, span: Span, chore: Chore) -> Trip {
   proved require span.steps > 0
@@ -65,6 +66,7 @@ pub fn Trip.advance(edit self, edit litter: Litter, edit rng: Rng) {
     or (@is_sweeping() and promises.is_one_flick(old litter, litter))
   claim @leg == old @leg and identical(@span, old @span)
   claim promises.counts_heaps(old self, self, old litter)
+  claim @is_over() or promises.draws_to_an_end(old self, self)
 
   if @pause > 0 {
     @pause -= 1
