@@ -1,6 +1,7 @@
 // One shrew, put into words for the card that's shown while it's being watched.
 import ./shrew { Decision, Shrew, Temper }
 import ./territory { Kind }
+import ./trip { Chore }
 
 const names: List<Text> = [
   "Sefu", "Tatu", "Zuri", "Pili", "Kito", "Asha", "Juma", "Neema", "Baraka", "Imani", "Moyo",
@@ -35,14 +36,19 @@ fn doing(shrew: Shrew) -> Text {
   match shrew.activity {
     :resting(_) => "Resting under cover"
     :eating => "Looking for ants"
-    :walking(trip) if trip.chore == :opening => "Opening a new path"
-    :walking(trip) if trip.chore == :tidying => "Sweeping as it goes"
-    :walking(_) => "Hurrying on without sweeping"
+    :walking(trip) => manner(trip.chore)
     :fleeing(escape) if escape.is_stumbling() => "Tripped by a leaf!"
     :fleeing(_) => "Running for cover!"
     :hiding(hiding) if hiding.escape.is_clean() => "Hiding after a clean run"
     :hiding(hiding) => "Hiding after {hiding.escape.stumbles.size.with_noun("stumble", "stumbles")}"
   }
+}
+
+table manner(chore: Chore) -> Str {
+  :passing    => "Hurrying on without sweeping"
+  :tidying    => "Sweeping as it goes"
+  :opening    => "Opening a new path"
+  :scrambling => "Scrambling over leaves too deep to clear"
 }
 
 fn news(decision: Decision) -> Text {

@@ -77,7 +77,7 @@ pub spec fn is_onto_heap(span: Span, step: Int, litter: Litter) -> Bool {
 pub spec fn counts_heaps(before: Trip, after: Trip, litter: Litter) -> Bool {
   if after.step == before.step { return after.seen == before.seen }
   clambers = is_onto_heap(before.span, after.step, litter)
-  if clambers and after.chore != :passing { return false }
+  if clambers and after.chore is :tidying | :opening { return false }
   after.step == before.step + 1 and after.seen == before.seen + (if clambers { 1 } else { 0 })
 }
 
@@ -96,7 +96,7 @@ pub spec fn time_onward(trip: Trip) -> Int {
 pub spec fn way_out(activity: Activity, junction: Junction, turns_back: Bool) -> (Int, Junction)? {
   match activity {
     :walking(trip) if turns_back => (time_back(trip), trip.leg.from)
-    :walking(trip) if trip.chore == :opening => none
+    :walking(trip) if trip.chore.is_new => none
     :walking(trip) => (time_onward(trip), trip.leg.to)
     else => (0, junction)
   }

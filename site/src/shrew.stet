@@ -68,7 +68,7 @@ pub type Shrew {
     trip.leg.from == @junction
       and promises.lies_in(@territory, trip.leg)
       and trip.span.steps == @territory.stretches[trip.leg.stretch].steps
-      and if trip.chore == :opening {
+      and if trip.chore.is_new {
         not @network.has(trip.leg.stretch)
       } else {
         @network.legs.has(trip.leg)
@@ -233,7 +233,7 @@ fn Shrew.arrive(edit self, trip: Trip, now: Int, edit rng: Rng) {
   claim promises.differ_only_in(trip.leg.stretch, old @network.legs, @network.legs)
 
   as_seen = trip.as_seen()
-  if trip.chore != :opening { @ledger[as_seen.stretch].toil += trip.toil() }
+  if not trip.chore.is_new { @ledger[as_seen.stretch].toil += trip.toil() }
   @activity = if is_cover(as_seen.to) { :resting(now + 5 + rng.below(40)) } else { :eating }
   if @network.legs.has(as_seen) { @junction = as_seen.to } else { @learn(as_seen, now) }
 }
@@ -305,11 +305,7 @@ fn Shrew.give_up(edit self, stretch: Size, now: Int) {
 
 fn Shrew.begin(edit self, leg: Leg, chore: Chore, now: Int) {
   proved require leg.from == @junction and promises.lies_in(@territory, leg)
-  proved require if chore == :opening {
-    not @network.has(leg.stretch)
-  } else {
-    @network.legs.has(leg)
-  }
+  proved require if chore.is_new { not @network.has(leg.stretch) } else { @network.legs.has(leg) }
 
   @ledger[leg.stretch].visit(now)
   @activity = :walking(Trip(leg, @territory.span(leg), chore))
@@ -332,7 +328,7 @@ pub fn Shrew.startle(edit self, now: Int) -> ignorable Bool {
   }
 
   // A scare doesn't make it forget the heaps that it has just clambered over, or anything else.
-  claim if old @activity is :walking(trip) and trip.chore != :opening {
+  claim if old @activity is :walking(trip) and not trip.chore.is_new {
     promises.takes(
       @network.legs,
       trip.leg.stretch,
@@ -379,7 +375,7 @@ fn Shrew.recall(self) -> Network {
   :walking(trip) = @activity else return @network
   prove trip.time_ahead() >= trip.span.steps - trip.step
   prove promises.lies_in(@territory, trip.as_seen())
-  if trip.chore == :opening or @network.legs.has(trip.as_seen()) { return @network }
+  if trip.chore.is_new or @network.legs.has(trip.as_seen()) { return @network }
   @network.learning(trip.as_seen()) else panic("a trip starts from a known junction")
 }
 
@@ -399,7 +395,7 @@ fn Shrew.quickest_route(self, known: Network) -> Route {
   :walking(trip) = @activity else return known.escape(Exit { junction: @junction, time: 0 }, none)
   behind = Exit { junction: @junction, time: trip.time_behind() }
   ahead = Exit { junction: trip.leg.to, time: trip.time_ahead() }
-  known.escape(behind, if trip.chore == :opening { none } else { ahead })
+  known.escape(behind, if trip.chore.is_new { none } else { ahead })
 }
 
 fn Shrew.flee(edit self, now: Int, litter: Litter) {

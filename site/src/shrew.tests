@@ -312,7 +312,7 @@ fn Scene.fewest_steps(self, from: Junction, visited: [Junction]) -> Int? {
 fn Scene.fewest_steps_from_here(self) -> Int? {
   :walking(trip) = @shrew.activity else return @fewest_steps(@shrew.junction, [])
   back = trip.step + try @fewest_steps(trip.leg.from, [])
-  if trip.chore == :opening { return back }
+  if trip.chore.is_new { return back }
   min(back, trip.span.steps - trip.step + try @fewest_steps(trip.leg.to, []))
 }
 

@@ -14,15 +14,24 @@ pub const half_width: F32 = 1.4
 pub const flick_ticks = 5
 const clamber_ticks = 3
 
-// On a stretch that it already keeps, a shrew loses heart after this many leaves.
+// A shrew loses heart after this many leaves. For a new path it allows more, by the step, which is
+// enough to clear any ordinary litter.
 const patience = 45
+const extra_per_new_step = 2
 
 // A heap that has been seen makes a stretch seem this many steps longer.
 pub const time_per_heap = 20
 
 claim time_per_heap > 0
 
-pub type Chore = passing | tidying | opening
+// A stretch `is_new` if the shrew doesn't keep it yet. One that loses heart while opening a path
+// scrambles over the rest.
+pub table Chore | sweeps: Bool | is_new: Bool {
+  passing       | false        | false
+  tidying       | true         | false
+  opening       | true         | true
+  scrambling    | false        | true
+}
 
 pub type Trip {
   pub readonly leg: Leg,
@@ -35,7 +44,7 @@ pub type Trip {
   pub readonly pause: Int = 0,
 }
   claim 0 <= @step <= @span.steps and @seen >= 0 and @pause >= 0
-  claim 0 <= @swept <= patience + 2 * @span.steps
+  claim 0 <= @swept <= patience + extra_per_new_step * @span.steps
 
 pub fn Trip.new(leg: Leg, span: Span, chore: Chore) -> Trip {
   proved require span.steps > 0
@@ -45,7 +54,7 @@ pub fn Trip.new(leg: Leg, span: Span, chore: Chore) -> Trip {
 
 pub fn Trip.is_over(self) -> Bool { @step >= @span.steps and @pause == 0 }
 
-pub fn Trip.is_sweeping(self) -> Bool { @pause > 0 and @chore != :passing }
+pub fn Trip.is_sweeping(self) -> Bool { @pause > 0 and @chore.sweeps }
 
 // The ticks of sweeping that this stretch asked for, whether or not it got them. A shrew that's
 // only passing sees just the middle of the path, and of each heap just the top.
@@ -64,7 +73,7 @@ pub fn Trip.advance(edit self, edit litter: Litter, edit rng: Rng) {
   claim litter.total == old litter.total and litter.on_trees == old litter.on_trees
   claim identical(litter, old litter)
     or (@is_sweeping() and promises.is_one_flick(old litter, litter))
-  claim @leg == old @leg and identical(@span, old @span)
+  claim @leg == old @leg and identical(@span, old @span) and @chore.is_new == (old @chore).is_new
   claim promises.counts_heaps(old self, self, old litter)
   claim @is_over() or promises.draws_to_an_end(old self, self)
 
@@ -75,7 +84,11 @@ pub fn Trip.advance(edit self, edit litter: Litter, edit rng: Rng) {
 
   if @is_over() { return }
   if @chore == :tidying and @swept >= patience { @chore = :passing }
-  if @chore != :passing and @next_to_sweep(litter) is some((step, cell)) {
+  if @chore == :opening and @swept >= patience + extra_per_new_step * @span.steps {
+    @chore = :scrambling
+  }
+
+  if @chore.sweeps and @next_to_sweep(litter) is some((step, cell)) {
     litter.toss(cell, bank_beside(@span, step, cell, litter, edit rng), :swept)
     @swept += 1
     @pause = flick_ticks - 1

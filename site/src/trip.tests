@@ -48,6 +48,14 @@ test "a shrew loses heart on a buried stretch, and remembers what it left" {
   expect trip.swept == patience and trip.seen > 5
 }
 
+test "a shrew clears a new path through three layers, but scrambles over the rest of five" {
+  var thick = even_litter(3), buried = even_litter(5)
+  (cleared, _) = walk(:opening, edit thick)
+  expect cleared.chore == :opening and cleared.seen == 0
+  (crossed, _) = walk(:opening, edit buried)
+  expect crossed.chore == :scrambling and crossed.swept == 45 + 2 * 40 and crossed.seen > 0
+}
+
 test "a shrew is seen to sweep for four ticks after each flick, and never while it clambers" {
   chore = each(Chore.passing, Chore.tidying, Chore.opening)
   var litter = even_litter(0), rng = random.new(1), ticks = 0
