@@ -1,5 +1,6 @@
 import random
 import ./helpers { even_litter, land_all }
+import ./litter { Depth }
 
 fn leaves_on_ground(litter: Litter) -> Int { litter.depths.sum(depth => Int(depth)) }
 
@@ -38,4 +39,19 @@ test "shaken leaves land within the shake's reach" {
   for cell, depth in litter.depths {
     if depth > 0 { expect (litter.center_of(cell) - vec2(56, 44)).length() < 18 }
   }
+}
+
+// Ground that's evenly covered, under trees that can't be shaken bare.
+fn under_full_crowns(depth: Depth) -> Litter {
+  Litter(112, 88, even_litter(depth).depths, 1_000_000)
+}
+
+test "the air clears soon after a shake, even one that was held for a minute" {
+  var litter = under_full_crowns(2), rng = random.new(1)
+  for tick in 0..75 * 30 {
+    if tick < 60 * 30 { shake(edit litter, vec2(56, 44), 17, edit rng) }
+    litter.settle(edit rng)
+  }
+
+  expect litter.flights.size < 20
 }
