@@ -55,3 +55,24 @@ test "the air clears soon after a shake, even one that was held for a minute" {
 
   expect litter.flights.size < 20
 }
+
+type Place = Int where -20 <= it <= 130
+type Radius = Int where 6 <= it <= 17
+type Seconds = Int where 0 <= it <= 20
+type Shakes = List<(Place, Place, Radius, Seconds)> where it.size <= 3
+
+// The widest of these shakes lets go of 8 leaves in a tick, and each takes 66 ticks to fall.
+test "however the trees are shaken, the air holds little more than the leaves that are falling" (
+  depth: Depth,
+  shakes: Shakes,
+) {
+  set_time_limit(120s)
+  var litter = under_full_crowns(depth), rng = random.new(1)
+  for (x, y, radius, seconds) in shakes {
+    for _ in 0..seconds * 30 {
+      shake(edit litter, vec2(F32(x), F32(y)), F32(radius), edit rng)
+      litter.settle(edit rng)
+      expect litter.flights.size <= 2 * 8 * 66
+    }
+  }
+}
