@@ -3,7 +3,7 @@ import math { pi }
 import random { Rng }
 import shading { Vec2, sin, smoothstep, vec2 }
 import ./chance
-import ./litter { Litter, has_no_new_gap }
+import ./litter { Litter, deepest, has_no_new_gap }
 
 // Leaves drift this far, in cells, as they fall or are blown.
 pub const wind = vec2(2.4, 1)
@@ -62,7 +62,9 @@ pub fn shake(edit litter: Litter, at: Vec2, radius: F32, edit rng: Rng) {
   }
 }
 
+// No leaf is let go over a full heap, or a long shake would bring down more than could ever land.
 fn drop(edit litter: Litter, onto: Vec2, edit rng: Rng) {
+  if litter.depth_at(onto) == deepest { return }
   from = onto - wind + chance.in_disc(edit rng, 3)
   litter.shed(litter.cell_at(from), litter.cell_at(onto))
 }
