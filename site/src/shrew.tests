@@ -295,6 +295,37 @@ test "a shrew that's scared partway along a stretch counts the heap that it has 
   expect littered.remembered(trip.leg.stretch) == [trip.span.steps + 20, trip.span.steps + 20]
 }
 
+// Sets the shrew out along a stretch, with a heap in the middle that it remembers from last time.
+fn Scene.start_toward_known_heap(edit self, chore: Chore) {
+  _ = @start_toward_watershed()
+  span = @trip().span
+  leg = Leg { ..@trip().leg, time: span.steps + 20 }
+  drop_leaf(edit @litter, span.at(span.steps / 2))
+  @shrew.activity = :eating
+  @shrew.learn(leg.reversed(), @now)
+  @shrew.begin(leg, chore, @now)
+}
+
+test "after a scare, a heap that a shrew knew of counts just once, unless it has been swept away" {
+  var scene = Scene(each(0..5), :steady, 0)
+  (chore, is_past) = (each(Chore.passing, Chore.tidying), each(false, true))
+  scene.start_toward_known_heap(chore)
+  (stretch, steps) = (scene.trip().leg.stretch, scene.trip().span.steps)
+  scene.walk_to(steps / 2 + (if is_past { 8 } else { -8 }))
+  _ = scene.scare()
+  time = if is_past and chore == :tidying { steps } else { steps + 20 }
+  expect scene.remembered(stretch) == [time, time]
+}
+
+test "after a scare, a shrew still holds the sweeping that it did against that stretch" {
+  var scene = Scene(each(0..5), :steady, 0)
+  scene.start_toward_known_heap(:tidying)
+  (stretch, steps) = (scene.trip().leg.stretch, scene.trip().span.steps)
+  scene.walk_to(steps / 2 + 8)
+  _ = scene.scare()
+  expect scene.shrew.ledger[stretch].toil == 5
+}
+
 // Tries every way from a junction to the den or the refuge, by the stretches that the shrew keeps.
 fn Scene.fewest_steps(self, from: Junction, visited: [Junction]) -> Int? {
   if from == den or from == refuge { return 0 }
