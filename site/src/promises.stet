@@ -89,6 +89,24 @@ pub spec fn time_onward(trip: Trip) -> Int {
   trip.leg.time - trip.leg.time * trip.step / trip.span.steps
 }
 
+// Whether a stretch that a shrew left partway could really take this long. Only sweeping takes a
+// heap off a path, and the ones that it has just seen may be the ones that it knew of.
+pub spec fn counts_known_heaps_once(trip: Trip, time: Int) -> Bool {
+  as_seen = trip.span.steps + trip.seen * time_per_heap
+  if trip.step == trip.span.steps { return time == as_seen }
+  max(trip.leg.time - trip.swept * time_per_heap, as_seen) <= time <= max(trip.leg.time, as_seen)
+}
+
+// However a walk along a kept stretch ends, each leaf that was swept is booked at 5 ticks, and each
+// heap that was left at 10.
+pub spec fn counts_toil(before: Shrew, after: Shrew) -> Bool {
+  :walking(trip) = before.activity else return true
+  if trip.chore.is_new or after.activity is :walking(_) { return true }
+  stretch = trip.leg.stretch
+  after.ledger.get(stretch)?.toil
+    == (before.ledger.get(stretch)?.toil else 0) + 5 * trip.swept + 10 * trip.seen
+}
+
 // ## The way to cover
 
 // How long it takes a shrew that was last at `junction` to get to one end of what it's on, and

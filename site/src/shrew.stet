@@ -163,6 +163,9 @@ pub fn Shrew.step(edit self, now: Int, edit litter: Litter, edit rng: Rng) {
       and promises.differ_only_in(before.leg.stretch, old @network.legs, @network.legs)
   }
 
+  // What the walk cost it counts against that stretch.
+  claim promises.counts_toil(old self, self)
+
   // At any other time, its memory can only change by giving a stretch up.
   claim if old @activity is not :walking(_) or @activity is :walking(_) {
     every leg in @network.legs { (old @network).legs.has(leg) }
@@ -337,6 +340,16 @@ pub fn Shrew.startle(edit self, now: Int) -> ignorable Bool {
   } else {
     identical(@network, old @network)
   }
+
+  // Each heap that it knew of still counts, and only once, unless it may have swept that away.
+  claim if old @activity is :walking(trip) and not trip.chore.is_new {
+    every leg in @network.legs {
+      leg.stretch != trip.leg.stretch or promises.counts_known_heaps_once(trip, leg.time)
+    }
+  }
+
+  // What the walk had cost it so far counts against that stretch.
+  claim promises.counts_toil(old self, self)
 
   // A shrew that's being watched runs the way that was traced for it.
   claim if result {
