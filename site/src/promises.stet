@@ -84,9 +84,11 @@ pub spec fn counts_heaps(before: Trip, after: Trip, litter: Litter) -> Bool {
 // The part of a stretch that a shrew has just walked takes as long as it saw that it would.
 pub spec fn time_back(trip: Trip) -> Int { trip.step + trip.seen * time_per_heap }
 
-// The rest takes its share of the remembered time, rounded up.
+// The rest takes what's left of the remembered time, and at least as long as it would if it were
+// clear.
 pub spec fn time_onward(trip: Trip) -> Int {
-  trip.leg.time - trip.leg.time * trip.step / trip.span.steps
+  if trip.step == trip.span.steps { return 0 }
+  max(trip.leg.time - trip.cleared * time_per_heap - time_back(trip), trip.span.steps - trip.step)
 }
 
 // Whether a stretch that a shrew left partway could really take this long. Only sweeping takes a

@@ -236,9 +236,14 @@ fn Shrew.arrive(edit self, trip: Trip, now: Int, edit rng: Rng) {
   claim promises.differ_only_in(trip.leg.stretch, old @network.legs, @network.legs)
 
   as_seen = trip.as_seen()
-  if not trip.chore.is_new { @ledger[as_seen.stretch].toil += trip.toil() }
+  @book_toil(trip)
   @activity = if is_cover(as_seen.to) { :resting(now + 5 + rng.below(40)) } else { :eating }
   if @network.legs.has(as_seen) { @junction = as_seen.to } else { @learn(as_seen, now) }
+}
+
+// Clearing a new path is done only once, so it isn't held against it.
+fn Shrew.book_toil(edit self, trip: Trip) {
+  if not trip.chore.is_new { @ledger[trip.leg.stretch].toil += trip.toil() }
 }
 
 // Ends a trip along a leg that was new, or that took more or less time than the shrew remembered.
@@ -369,7 +374,9 @@ pub fn Shrew.startle(edit self, now: Int) -> ignorable Bool {
 
   if @activity is :eating | :walking(_) {
     known = @recall()
-    (@activity, @network) = (:fleeing(@escape_by(known)), known)
+    escape = @escape_by(known)
+    if @activity is :walking(trip) { @book_toil(trip) }
+    (@activity, @network) = (:fleeing(escape), known)
     return true
   }
 
@@ -386,10 +393,10 @@ fn Shrew.recall(self) -> Network {
   claim promises.are_sound(result.legs, @territory)
 
   :walking(trip) = @activity else return @network
-  prove trip.time_ahead() >= trip.span.steps - trip.step
-  prove promises.lies_in(@territory, trip.as_seen())
-  if trip.chore.is_new or @network.legs.has(trip.as_seen()) { return @network }
-  @network.learning(trip.as_seen()) else panic("a trip starts from a known junction")
+  as_seen = trip.as_seen()
+  prove promises.lies_in(@territory, as_seen)
+  if trip.chore.is_new or @network.legs.has(as_seen) { return @network }
+  @network.learning(as_seen) else panic("a trip starts from a known junction")
 }
 
 fn Shrew.escape_by(self, known: Network) -> Escape {

@@ -39,12 +39,13 @@ pub type Trip {
   pub readonly chore: Chore,
   pub readonly step: Int = 0,
   pub readonly swept: Int = 0,
-  // How many heaps it has seen, and left in its way.
+  // How many heaps it has left in the middle of the path, and how many it has cleared from there.
   pub readonly seen: Int = 0,
+  pub readonly cleared: Int = 0,
   pub readonly pause: Int = 0,
 }
   claim 0 <= @step <= @span.steps and @seen >= 0 and @pause >= 0
-  claim 0 <= @swept <= patience + extra_per_new_step * @span.steps
+  claim 0 <= @cleared <= @swept <= patience + extra_per_new_step * @span.steps
 
 pub fn Trip.new(leg: Leg, span: Span, chore: Chore) -> Trip {
   proved require span.steps > 0
@@ -61,10 +62,14 @@ pub fn Trip.is_sweeping(self) -> Bool { @pause > 0 and @chore.sweeps }
 pub fn Trip.toil(self) -> Int { (@swept + 2 * @seen) * flick_ticks }
 
 // How long the shrew believes that it would take to run to each end of the stretch. It has just
-// seen the part behind it, and goes by memory for the rest.
+// seen the part behind it, so any heaps that it remembers and hasn't yet met are ahead.
 pub fn Trip.time_behind(self) -> Int { @step + @seen * time_per_heap }
 
-pub fn Trip.time_ahead(self) -> Int { @leg.time - @leg.time * @step / @span.steps }
+pub fn Trip.time_ahead(self) -> Int {
+  if @step == @span.steps { return 0 }
+  for_heaps = @leg.time - @span.steps - (@seen + @cleared) * time_per_heap
+  @span.steps - @step + max(for_heaps, 0)
+}
 
 pub fn Trip.as_seen(self) -> Leg { Leg { ..@leg, time: @time_behind() + @time_ahead() } }
 
@@ -91,6 +96,7 @@ pub fn Trip.advance(edit self, edit litter: Litter, edit rng: Rng) {
   if @chore.sweeps and @next_to_sweep(litter) is some((step, cell)) {
     litter.toss(cell, bank_beside(@span, step, cell, litter, edit rng), :swept)
     @swept += 1
+    if cell == litter.cell_at(@span.at(step)) and litter.depths[cell] == 0 { @cleared += 1 }
     @pause = flick_ticks - 1
     return
   }

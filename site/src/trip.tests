@@ -93,7 +93,7 @@ test "partway along, a shrew knows the way back as it saw it, and the way on fro
   drop_leaf(edit litter, vec2(12, 20))
   expect (trip.time_behind(), trip.time_ahead()) == (0, 80)
   while trip.step < 30 { trip.advance(edit litter, edit rng) }
-  expect (trip.time_behind(), trip.time_ahead(), trip.as_seen().time) == (30 + 20, 20, 70)
+  expect (trip.time_behind(), trip.time_ahead(), trip.as_seen().time) == (30 + 20, 10 + 20, 80)
 }
 
 test "a shrew that sweeps clears the last cell of a stretch, even if it's only one step into that" {
