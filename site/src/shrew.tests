@@ -565,6 +565,26 @@ test "of the stretches that it could open from a junction, a shrew picks the mos
   expect choices >= 3
 }
 
+test "a shrew that can't give up a costly branch, since it's at the tip, still opens a better way" {
+  var tried = 0
+  for seed in 0..40 {
+    var scene = Scene(seed, :steady, 0)
+    scene.shrew.calm_at = most_fright * ticks_per_fright
+    for tip in 8..routes.junction_count {
+      [branch] = scene.shrew.network.legs.filter(leg => leg.from == tip) else continue
+      scene.shrew.junction = tip
+      :open(better) = scene.shrew.weigh_up(0, scene.litter) else continue
+      var burdened = copy scene
+      burdened.shrew.ledger[branch.stretch].toil = 100_000
+      burdened.shrew.set_out(0, burdened.litter, edit burdened.rng)
+      expect burdened.trip().chore == :opening and burdened.trip().leg == better
+      tried += 1
+    }
+  }
+
+  expect tried >= 3
+}
+
 // Whether the larger network has a junction that the smaller doesn't.
 fn reaches_more(larger: Network, smaller: Network) -> Bool {
   larger.legs.any(leg => leg.to > refuge and not smaller.legs.any(other => other.to == leg.to))
