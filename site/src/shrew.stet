@@ -301,6 +301,8 @@ fn Shrew.weigh_up(self, now: Int, litter: Litter) -> Plan {
 
 fn Shrew.give_up(edit self, stretch: Size, now: Int) {
   proved require @activity is not :walking(_)
+  // A shrew makes one decision at a junction, so it mustn't spend that on what it can't do.
+  claim not @network.has(stretch)
 
   smaller = @network.forgetting(stretch) else return
 
