@@ -288,7 +288,8 @@ fn Shrew.weigh_up(self, now: Int, litter: Litter) -> Plan {
   for stretch, line in @territory.stretches {
     if line.from != @junction and line.to != @junction { continue }
     if @network.has(stretch) {
-      if survey.is_burden(stretch, @ledger[stretch]) { return :give_up(stretch) }
+      is_burden = survey.is_burden(stretch, @ledger[stretch])
+      if is_burden and @can_spare(stretch) { return :give_up(stretch) }
     } else {
       leg = @territory.leg(stretch, @junction)
       profit = survey.profit(leg, @ledger[stretch], litter)
@@ -299,15 +300,19 @@ fn Shrew.weigh_up(self, now: Int, litter: Litter) -> Plan {
   plan
 }
 
+// It mustn't cut itself off from cover, or from the rest of its paths.
+fn Shrew.can_spare(self, stretch: Size) -> Bool {
+  smaller = @network.forgetting(stretch) else return false
+  smaller.reaches_cover(@junction) and smaller.is_whole_from(@junction)
+}
+
 fn Shrew.give_up(edit self, stretch: Size, now: Int) {
-  proved require @activity is not :walking(_)
+  proved require @activity is not :walking(_) and @can_spare(stretch)
+
   // A shrew makes one decision at a junction, so it mustn't spend that on what it can't do.
   claim not @network.has(stretch)
 
-  smaller = @network.forgetting(stretch) else return
-
-  // It mustn't cut itself off from cover, or from the rest of its paths.
-  if not smaller.reaches_cover(@junction) or not smaller.is_whole_from(@junction) { return }
+  smaller = @network.forgetting(stretch) else panic("it can be spared")
   @last_decision = :gave_up(upkeep.role(@territory.stretches[stretch].kind, @network, smaller))
   @ledger[stretch].changed_at = now
   @network = smaller
