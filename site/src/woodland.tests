@@ -1,4 +1,5 @@
 import shading { vec2 }
+import ./helpers { passes_under_cover }
 import ./trip
 
 fn Woodland.run(edit self, seconds: Int) {
@@ -52,6 +53,17 @@ test "in the page's wood, neighbors' paths are more than a path's width apart" {
   }
 
   expect pairs > 3 * lands.size
+}
+
+test "in the page's wood, a line leads to every refuge" {
+  set_time_limit(120s)
+  lands = Woodland(1).shrews.map(shrew => shrew.territory)
+  expect lands.count(land => not land.stretches.any(line => line.to == territory.refuge)) == 0
+}
+
+test "in the page's wood, no line runs under a plant without leading to it" {
+  set_time_limit(120s)
+  expect Woodland(1).shrews.count(shrew => passes_under_cover(shrew.territory)) == 0
 }
 
 test "the paths begin clear" {
