@@ -1,3 +1,5 @@
+import ./helpers { passes_under_cover }
+
 type Place = Int where 0 <= it < 60
 
 fn all_along(territory: Territory) -> List<Vec2> {
@@ -49,5 +51,20 @@ test "no shortcut runs under a refuge without leading to it" {
       points = List.filled_by(11, step => line.curve.at(0.25 + F32(step) / 20))
       expect points.all(point => (point - land.spots[refuge].at).length() > 4)
     }
+  }
+}
+
+test "every plant has a line that leads to it, and none that only passes under it" (
+  row: Place,
+  seed: u8,
+) {
+  var rng = random.new(seed)
+  for column in 0..20 {
+    land = Territory(Plot(column, row), edit rng)
+    for cover in [den, refuge] {
+      expect land.stretches.any(line => line.from == cover or line.to == cover)
+    }
+
+    expect not passes_under_cover(land)
   }
 }
