@@ -226,13 +226,15 @@ test "a path that has been given up goes dull, while the loop stays bright" {
 
 test "a tall tree has a golden crown" {
   set_time_limit(180s)
-  (tab, world) = (open_wood(), twin())
-  show(tab)
+  tab = open_wood()
+  var world = twin()
   tree = world.wood.trees.min_by(one => (one.at - world.camera.center()).length())
     else panic("there are trees")
+  pan_to(tab, edit world, tree.at)
+  show(tab)
   under = List.filled_by(60, k => tree.at + direction(F32(k) * 2.4) * (F32(k) / 4) - vec2(0, 6))
   colors = under.filter(at => is_in_view(world, at)).map(at => color_of(tab, world, at))
-  expect colors.size >= 10
+  expect colors.size == 60
   expect colors.count(color => is_bright(color) and color.g > 140) * 4 > colors.size
 }
 

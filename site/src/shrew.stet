@@ -286,7 +286,7 @@ fn Shrew.weigh_up(self, now: Int, litter: Litter) -> Plan {
   survey = Survey(@territory, @network, @mood(now), now)
   var plan = Plan.carry_on, best_profit = 0
   for stretch, line in @territory.stretches {
-    if line.from != @junction and line.to != @junction { continue }
+    if not line.ends_at(@junction) { continue }
     if @network.has(stretch) {
       is_burden = survey.is_burden(stretch, @ledger[stretch])
       if is_burden and @can_spare(stretch) { return :give_up(stretch) }

@@ -7,7 +7,7 @@ import ./chance
 import ./curve { Curve, Span }
 import ./larder { Food }
 import ./plots { Plot }
-import ./routes { Junction, Leg, Time, is_cover, junction_count }
+import ./routes { Cover, Junction, Leg, Time, is_cover, junction_count }
 
 pub const den: Junction = 0
 pub const refuge: Junction = 1
@@ -21,11 +21,16 @@ pub const steps_per_cell: F32 = 4
 const elbow_room: F32 = 3.6
 const plant_room: F32 = 6
 
+// No plant's leaves spread farther than this.
+const plant_reach: F32 = 5
+
 // Paths tend to pass through a spot along its `grain`, which is why they join so smoothly.
 pub data Spot { at: Vec2, grain: Vec2, food: Food }
 
 pub type Kind = circuit | branch | shortcut
 pub data Stretch { kind: Kind, from: Junction, to: Junction, curve: Curve, steps: Time }
+
+pub fn Stretch.ends_at(self, junction: Junction) -> Bool { @from == junction or @to == junction }
 
 pub type Territory {
   pub readonly center: Vec2,
@@ -33,7 +38,22 @@ pub type Territory {
   pub readonly stretches: List<Stretch> = [],
 }
 
+// A layout now and then has a plant that its shrew couldn't use, and then it's drawn again.
 pub fn Territory.new(plot: Plot, edit rng: Rng) -> Territory {
+  loop {
+    territory = lay_out(plot, edit rng)
+    if territory.is_usable(den) and territory.is_usable(refuge) { return territory }
+  }
+}
+
+// Whether a line leads to this cover, and no other runs by under its leaves.
+fn Territory.is_usable(self, cover: Cover) -> Bool {
+  at = @spots[cover].at
+  @stretches.any(line => line.ends_at(cover))
+    and @stretches.all(line => line.ends_at(cover) or not line.curve.comes_within(plant_reach, at))
+}
+
+fn lay_out(plot: Plot, edit rng: Rng) -> Territory {
   unplaced = Spot { at: plot.center, grain: Vec2.zero(), food: 0 }
   var territory = Territory { center: plot.center, spots: List.filled(junction_count, unplaced) }
   territory.lay_loop(plot, edit rng)
