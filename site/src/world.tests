@@ -37,6 +37,27 @@ test "a tap shakes a handful of leaves down, but the start of a pinch doesn't" {
   expect pinched.falling() == untouched.falling()
 }
 
+test "the start of a pinch sends no hawk, even when the wood is hurried" {
+  var world = small_world()
+  world.obey(:press(:hawk, 400, 300))
+  for _ in 0..4 { world.advance(1.0 / 60, pace: 4) }
+  world.obey(:cancel)
+  world.wait(5)
+  expect world.wood.hawks.is_empty()
+}
+
+test "a tap that's made while the wood is paused isn't lost to the next one" {
+  var world = small_world()
+  for tool in [Tool.hawk, :shake] {
+    world.obey(:press(tool, 400, 300))
+    world.obey(:lift)
+    world.advance(0.5, pace: 0)
+  }
+
+  world.wait(10)
+  expect world.wood.hawks.size == 1 and world.falling() >= 60
+}
+
 test "a held hawk stays by the pointer, and leaves once it's let go" {
   var world = small_world()
   world.obey(:press(:hawk, 400, 300))
