@@ -58,6 +58,51 @@ test "a tap that's made while the wood is paused isn't lost to the next one" {
   expect world.wood.hawks.size == 1 and world.falling() >= 60
 }
 
+type Pace = paused | ordinary | hurried
+type Touch = tap(Tool, Pixel, Pixel) | pinch(Tool, Pixel)
+type Frames = Int where 0 <= it <= 5
+type Touches = List<(Touch, Frames)> where it.size <= 5
+
+fn World.show_frames(edit self, frames: Int, pace: Pace) {
+  for _ in 0..frames {
+    @advance(1.0 / 60, pace: match pace {
+      :paused => 0
+      :ordinary => 1
+      :hurried => 4
+    })
+  }
+}
+
+test "at any pace, each tap works its tool once where it was made, and no pinch does" (
+  pace: Pace,
+  touches: Touches,
+) {
+  var world = World(Woodland(1, 2, 1), 800, 600), targets = List<Vec2>(), has_shaken = false
+  for (touch, frames) in touches {
+    match touch {
+      :tap(tool, x, y) => {
+        if tool == :hawk { targets.push(world.camera.place_at(F64(x), F64(y))) }
+        has_shaken = has_shaken or (tool == :shake and 0 <= x <= 800 and 0 <= y <= 600)
+        world.obey(:press(tool, F64(x), F64(y)))
+        world.show_frames(frames, pace)
+        world.obey(:lift)
+      }
+      :pinch(tool, dx) => {
+        world.obey(:press(tool, 400, 300))
+        world.show_frames(frames, pace)
+        world.obey(:cancel)
+        world.obey(:move(Motion { x: 400, y: 300, dx: F64(dx) }))
+      }
+    }
+  }
+
+  world.wait(4)
+  expect world.wood.hawks.size == targets.size
+  for k, hawk in world.wood.hawks { expect hawk.heading.cross(targets[k] - hawk.at).abs() < 0.5 }
+  if has_shaken { expect world.falling() >= 40 }
+  if not touches.any(((touch, _)) => touch is :tap(:shake, _, _)) { expect world.falling() < 30 }
+}
+
 test "a held hawk stays by the pointer, and leaves once it's let go" {
   var world = small_world()
   world.obey(:press(:hawk, 400, 300))
