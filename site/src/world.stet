@@ -15,17 +15,21 @@ const head_start = 70
 // A hidden tab gets no frames, and a slow one shouldn't fall further and further behind.
 const longest_frame = 0.1
 
-// A press waits this many ticks, in case it's the start of a pinch. It then lasts for a moment even
-// if it was only a tap.
-const press_delay = 3
-const shortest_press = 12
+// A held press waits this many of the viewer's seconds, in case it's the start of a pinch.
+const press_delay = 0.1
+
+// A tool works for this many ticks, even if it was only tapped.
+const shortest_press = 10
 
 // If the viewer sends no hawk, a wild one crosses the window now and then.
 const first_wild_hawk = 14 * ticks_per_second
 const between_wild_hawks = 55 * ticks_per_second
 
-// A press of a tool, at a pixel of the window. `age` is in ticks.
-data Hand { tool: Tool, x: F64, y: F64, age: Int = 0, is_lifted: Bool = false }
+// A press that's still held, at a pixel of the window. `age` is how many ticks it has worked for.
+data Hand { tool: Tool, x: F64, y: F64, wait: F64 = press_delay, age: Int = 0 }
+
+// A press that was let go before it had done its work. It stays on its place in the wood.
+data Tap { tool: Tool, at: Vec2, age: Int }
 
 // `unspent` is the part of a tick that has passed since the last one, and `watched` is a
 // position in the wood's list of shrews.
@@ -35,6 +39,7 @@ pub type World {
   pub readonly poses: List<Pose>,
   pub readonly watched: Size? = none,
   hand: Hand? = none,
+  taps: List<Tap> = [],
   tremor: Tremor = Tremor {},
   wild_hawk_due: Int = first_wild_hawk,
   unspent: F64 = 0,
@@ -56,15 +61,23 @@ pub fn World.resize(edit self, width: F64, height: F64) { @camera.resize(width, 
 
 pub fn World.obey(edit self, input: Input) {
   match input {
-    :press(tool, x, y) => @hand = Hand { tool, x, y }
+    :press(tool, x, y) => {
+      @lift()
+      @hand = Hand { tool, x, y }
+    }
     :drag(x, y) => if edit @hand is some(hand) { (hand.x, hand.y) = (x, y) }
-    :lift => if edit @hand is some(hand) { hand.is_lifted = true }
+    :lift => @lift()
     :cancel => @hand = none
     :move(motion) => @camera.move(motion)
     :zoom(factor) => @camera.zoom_by(factor)
     :watch(x, y) => @watch(@camera.place_at(x, y))
     :stop_watching => @watched = none
   }
+}
+
+fn World.lift(edit self) {
+  Hand { tool, x, y, age, .. } = @hand.take() else return
+  if age < shortest_press { @taps.push(Tap { tool, at: @camera.place_at(x, y), age }) }
 }
 
 // A tap chooses the shrew that it's on, or else the one whose territory it's in.
@@ -86,29 +99,42 @@ pub fn World.advance(edit self, seconds: F64, pace: F64 = 1) {
     @tick()
     @unspent -= 1
   }
+
+  if edit @hand is some(hand) { hand.wait -= seconds }
 }
 
 fn World.tick(edit self) {
   @tremor.strength *= 0.92
-  @use_tool()
+  @finish_taps()
+  @use_hand()
   if not @wood.hawks.is_empty() { @wild_hawk_due = @wood.now + between_wild_hawks }
   if @wood.now >= @wild_hawk_due { @send_wild_hawk() }
   @wood.step()
   for k, shrew in @wood.shrews { @poses[k].follow(shrew) }
 }
 
-fn World.use_tool(edit self) {
-  hand = @hand else return
-  at = @camera.place_at(hand.x, hand.y)
-  match hand.tool {
-    :shake if hand.age >= press_delay => @shake(at)
-    :hawk if hand.age == press_delay => @send_hawk(at)
-    :hawk if hand.age > press_delay and not hand.is_lifted => @wood.steer_hawk(at)
-    else => {}
+fn World.finish_taps(edit self) {
+  for tap in replace(edit @taps, []) {
+    @use_tool(tap.tool, tap.at, tap.age)
+    if tap.age + 1 < shortest_press { @taps.push(Tap { ..tap, age: tap.age + 1 }) }
   }
+}
 
-  is_over = hand.is_lifted and hand.age >= shortest_press
-  @hand = if is_over { none } else { Hand { ..hand, age: hand.age + 1 } }
+fn World.use_hand(edit self) {
+  hand = @hand else return
+  if hand.wait > 0 { return }
+  at = @camera.place_at(hand.x, hand.y)
+  @use_tool(hand.tool, at, hand.age)
+  if hand.tool == :hawk and hand.age > 0 { @wood.steer_hawk(at) }
+  @hand = Hand { ..hand, age: hand.age + 1 }
+}
+
+fn World.use_tool(edit self, tool: Tool, at: Vec2, age: Int) {
+  match tool {
+    :shake => @shake(at)
+    :hawk => if age == 0 { @send_hawk(at) }
+    :look => {}
+  }
 }
 
 fn World.shake(edit self, at: Vec2) {
