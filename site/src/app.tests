@@ -325,6 +325,30 @@ test "the keys work the tools, and the help lists them" {
   expect tab.count(role(:dialog)) == 0
 }
 
+test "the wood stays paused while the key for that is held down" {
+  set_time_limit(180s)
+  tab = open_wood()
+  tab.key_down("p")
+  tab.key_repeat("p")
+  tab.key_up("p")
+  expect tab.attribute("Pause", "aria-pressed") == "true"
+}
+
+fn is_watched_shrew_hiding(tab: BrowserTab) -> Bool { tab.has_text(css(".doing"), "Hiding") }
+
+test "holding the hawk's key keeps the hawk overhead, until the key is let go" {
+  set_time_limit(180s)
+  tab = open_wood()
+  tab.press("w")
+  skip(tab, 2s)
+  tab.key_down("h")
+  skip(tab, 20s)
+  expect is_watched_shrew_hiding(tab)
+  tab.key_up("h")
+  skip(tab, 8s)
+  expect not is_watched_shrew_hiding(tab)
+}
+
 test "from far away, the paths are still where they belong" {
   set_time_limit(180s)
   tab = open_wood()
