@@ -334,6 +334,29 @@ test "the wood stays paused while the key for that is held down" {
   expect tab.attribute("Pause", "aria-pressed") == "true"
 }
 
+// What the page says after a key has been held for two seconds, with or without its repeats.
+fn screen_after_holding(key: Str, repeats: Bool) -> Text {
+  tab = open_wood()
+  tab.set_frame_rate(10)
+  tab.key_down(key)
+  for _ in 0..5 {
+    wait(400ms)
+    if repeats { tab.key_repeat(key) }
+  }
+
+  tab.key_up(key)
+  wait(3s)
+  words = tab.screen()
+  tab.close()
+  words
+}
+
+test "a key's repeats add nothing to any command" {
+  set_time_limit(360s)
+  key = each(commands.all.map(command => command.keys))
+  expect screen_after_holding(key, true) == screen_after_holding(key, false)
+}
+
 fn is_watched_shrew_hiding(tab: BrowserTab) -> Bool { tab.has_text(css(".doing"), "Hiding") }
 
 test "holding the hawk's key keeps the hawk overhead, until the key is let go" {
