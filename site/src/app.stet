@@ -61,7 +61,7 @@ task play {
 }
 
 view Page() {
-  <main class="dark" on.keydown={commands.press(event)}>
+  <main class="dark" on.keydown={commands.press(event)} on.keyup={commands.release(event)}>
     <canvas
       role="img"
       aria-label="A woodland floor from above. Elephant shrews run along pale loops that they keep clear of copper leaves."

@@ -367,6 +367,9 @@ test "holding the hawk's key keeps the hawk overhead, until the key is let go" {
   tab.key_down("h")
   skip(tab, 20s)
   expect is_watched_shrew_hiding(tab)
+
+  // The help takes the focus, but mustn't keep the key's release to itself.
+  if each(false, true) { tab.click("Help") }
   tab.key_up("h")
   skip(tab, 8s)
   expect not is_watched_shrew_hiding(tab)

@@ -27,13 +27,34 @@ pub live pace: F64 = if @is_paused { 0 } else if @is_hurried { 4 } else { 1 }
 
 var listener = shortcuts.Listener()
 
+// The code of the key that's holding a tool down, as a finger would.
+var held_key: Text? = none
+
+// A key that's let go in another window is never reported.
+task let_go_on_leaving {
+  loop {
+    await Window.wait_for(["blur"])
+    let_go()
+  }
+}
+
 pub fn press(event: KeyEvent) {
   (width, height) = Window.size()
   if @listener.press(event, all) is some(action) {
+    if event.repeat { return }
     run(action)
+    if action is :use_in_middle(:shake | :hawk) { @held_key = event.code }
   } else if gestures.key(event, F64(width), F64(height)) is some(motion) {
     controls.send(:move(motion))
   }
+}
+
+pub fn release(event: KeyEvent) {
+  if @held_key == event.code { let_go() }
+}
+
+fn let_go() {
+  if @held_key.take() is not none { controls.send(:lift) }
 }
 
 pub fn run(action: Action) {
@@ -50,5 +71,4 @@ fn use_in_middle(tool: Tool) {
   (width, height) = Window.size()
   (x, y) = (F64(width) / 2, F64(height) / 2)
   controls.send(if tool == :look { :watch(x, y) } else { :press(tool, x, y) })
-  controls.send(:lift)
 }

@@ -16,7 +16,9 @@ pub view Help(on.close) {
       <span class="tripped">"red"</span>
       " is one that met a leaf."
     </p>
-    <p>"Scroll or pinch to zoom. To move, use the arrow keys, the right button or two fingers."</p>
+    <p>
+      "Scroll or pinch to zoom. To move, use the arrow keys, the right button or two fingers. Hold S or H to keep the leaves or the hawk over the middle as you go."
+    </p>
     <shortcuts.Sheet commands={commands.all}/>
     <button class="primary" on.click={on.close()}>"Back to the wood"</button>
   </dialog.Dialog>
