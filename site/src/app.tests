@@ -375,6 +375,19 @@ test "holding the hawk's key keeps the hawk overhead, until the key is let go" {
   expect not is_watched_shrew_hiding(tab)
 }
 
+test "the arrow keys still move the camera after a button has been clicked" {
+  set_time_limit(180s)
+  tab = open_wood()
+  tab.click("Pause")
+  tab.press("w")
+  skip(tab, 2s)
+  first = tab.texts(css(".watched h2"))
+  for _ in 0..6 { tab.press("right") }
+  tab.press("w")
+  skip(tab, 400ms)
+  expect first.size == 1 and tab.texts(css(".watched h2")) != first
+}
+
 test "from far away, the paths are still where they belong" {
   set_time_limit(180s)
   tab = open_wood()
