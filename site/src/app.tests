@@ -388,6 +388,23 @@ test "the arrow keys still move the camera after a button has been clicked" {
   expect first.size == 1 and tab.texts(css(".watched h2")) != first
 }
 
+test "the camera's keys work wherever the focus is" {
+  set_time_limit(180s)
+  tab = open_wood()
+  tab.press("p")
+  tab.press("w")
+  skip(tab, 2s)
+  for _ in 0..=tab.count(css("button")) {
+    tab.press("0")
+    skip(tab, 400ms)
+    expect tab.is_disabled("Zoom out")
+    tab.press("+")
+    skip(tab, 400ms)
+    expect not tab.is_disabled("Zoom out")
+    tab.press("tab")
+  }
+}
+
 test "from far away, the paths are still where they belong" {
   set_time_limit(180s)
   tab = open_wood()
