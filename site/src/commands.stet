@@ -1,5 +1,5 @@
 // What the keys do. The toolbar's buttons run the same commands.
-import extra/gestures
+import extra/gestures { Motion }
 import widgets/shortcuts { Command }
 import ./controls
 import ./input { Tool }
@@ -39,14 +39,19 @@ task let_go_on_leaving {
 }
 
 pub fn press(event: KeyEvent) {
-  (width, height) = Window.size()
   if @listener.press(event, all) is some(action) {
     if event.repeat { return }
     run(action)
     if action is :use_in_middle(:shake | :hawk) { @held_key = event.code }
-  } else if gestures.key(event, F64(width), F64(height)) is some(motion) {
+  } else if camera_motion(event) is some(motion) {
     controls.send(:move(motion))
   }
+}
+
+// No button has any use for the camera's keys, so they count as the page's wherever the focus is.
+fn camera_motion(event: KeyEvent) -> Motion? {
+  (width, height) = Window.size()
+  gestures.key(KeyEvent { ..event, target_is_self: true }, F64(width), F64(height))
 }
 
 pub fn release(event: KeyEvent) {
