@@ -437,12 +437,13 @@ test "the wood carries on after the GPU has been lost" {
 test "on a phone, the panels and tools fit and don't overlap" {
   set_time_limit(180s)
   tab = open_wood()
-  tab.resize(360, 700)
+  (width, height) = each((360, 700), (667, 340))
+  tab.resize(width, height)
   tab.press("h")
   tab.press("w")
   skip(tab, 4s)
   boxes = tab.bounding_boxes(css(".panel, .hint"))
-  expect boxes.size == 4 and boxes.all(box => box.x >= 0 and box.x + box.width <= 360)
+  expect boxes.size == 4 and boxes.all(box => box.x >= 0 and box.x + box.width <= F64(width))
   for k, box in boxes { expect not boxes[..k].any(other => other.overlaps(box)) }
 }
 
