@@ -434,17 +434,23 @@ test "the wood carries on after the GPU has been lost" {
   expect mostly(tab, world, loops_in_view(world).map(curve => curve.at(0.5)), is_earth)
 }
 
-test "on a phone, the panels and tools fit and don't overlap" {
+test "from a small phone up, either way round, the panels and tools fit and don't overlap" {
   set_time_limit(180s)
   tab = open_wood()
-  (width, height) = each((360, 700), (667, 340))
-  tab.resize(width, height)
   tab.press("h")
   tab.press("w")
   skip(tab, 4s)
-  boxes = tab.bounding_boxes(css(".panel, .hint"))
-  expect boxes.size == 4 and boxes.all(box => box.x >= 0 and box.x + box.width <= F64(width))
-  for k, box in boxes { expect not boxes[..k].any(other => other.overlaps(box)) }
+  tab.press("p")
+  for width in [320, 360, 480, 568, 667, 760, 761, 1024] {
+    for height in [320, 340, 400, 480, 481, 568, 700] {
+      if max(width, height) < 480 { continue }
+      tab.resize(width, height)
+      boxes = tab.bounding_boxes(css(".panel, .hint"))
+      expect boxes.size == 4 and boxes.all(box => box.x >= 0 and box.x + box.width <= F64(width))
+      expect boxes.all(box => box.y >= 0 and box.y + box.height <= F64(height))
+      for k, box in boxes { expect not boxes[..k].any(other => other.overlaps(box)) }
+    }
+  }
 }
 
 test "the wheel zooms in, and a pinch zooms out again" {
