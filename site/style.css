@@ -69,3 +69,9 @@ canvas.look { cursor: grab; }
   /* The tools' names stay for screen readers, and the hint says what the chosen one does. */
   .segmented span { position: absolute; width: 1px; height: 1px; overflow: hidden; clip-path: inset(50%); }
 }
+
+/* A phone on its side has no room for the card under the summary, so it goes beside it. */
+@media (max-width: 760px) and (max-height: 460px) {
+  .summary { right: calc(48% + 0.25rem); }
+  .watched { inset: 0.5rem 0.5rem auto auto; max-width: calc(48% - 0.75rem); }
+}
