@@ -153,6 +153,37 @@ pub spec fn end_of(route: Route) -> Junction {
 
 // ## The run
 
+// Whether an escape's spans are its route: the part of the stretch that the shrew was on, if it has
+// any way to go there, and then the whole line of each leg.
+pub spec fn is_laid_on_route(escape: Escape, activity: Activity, territory: Territory) -> Bool {
+  opaque
+
+  (route, spans) = (escape.route, escape.spans)
+  to_exit = match activity {
+    :walking(trip) if route.turns_back => trip.step
+    :walking(trip) => trip.span.steps - trip.step
+    else => 0
+  }
+
+  lead = if to_exit > 0 { 1 } else { 0 }
+  spans.size == lead + route.legs.size
+    and (every k, leg in route.legs { runs_along(spans[lead + k], leg, territory) })
+    and if to_exit > 0 and activity is :walking(trip) {
+      spans[0].steps == to_exit and identical(spans[0].curve, trip.span.curve)
+    }
+}
+
+spec fn runs_along(span: Span, leg: Leg, territory: Territory) -> Bool {
+  line = territory.stretches.get(leg.stretch) else return false
+  identical(span.curve, line.curve)
+    and span.steps == line.steps
+    and if leg.from == line.from {
+      span.from == 0 and span.to == 1
+    } else {
+      span.from == 1 and span.to == 0
+    }
+}
+
 // The span that's reached after this many steps along them all, and how far along it that is.
 pub spec fn place_along(spans: [Span], steps: Int) -> (Span, Int)? {
   first = spans.first() else return none

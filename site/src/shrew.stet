@@ -340,6 +340,7 @@ pub fn Shrew.startle(edit self, now: Int) -> ignorable Bool {
       and escape.pause == 0
       and escape.stumbles.is_empty()
       and promises.is_quickest(escape.route, old @activity, old @junction, @network.legs)
+      and promises.is_laid_on_route(escape, old @activity, @territory)
   }
 
   // A scare doesn't make it forget the heaps that it has just clambered over, or anything else.
@@ -408,6 +409,7 @@ fn Shrew.recall(self) -> Network {
 
 fn Shrew.escape_by(self, known: Network) -> Escape {
   proved require known.reaches_cover(@junction)
+  claim promises.is_laid_on_route(result, @activity, @territory)
 
   route = @quickest_route(known)
   :walking(trip) = @activity else return Escape(route, none, @territory)
