@@ -61,18 +61,20 @@ type Radius = Int where 6 <= it <= 17
 type Seconds = Int where 0 <= it <= 20
 type Shakes = List<(Place, Place, Radius, Seconds)> where it.size <= 3
 
-// The widest of these shakes lets go of 8 leaves in a tick, and each takes 66 ticks to fall.
+// The widest of these shakes lets go of 8 leaves in a tick, and each takes 66 ticks to fall. So at
+// each place, up to that many are already on their way when the ground fills, and have to slide
+// off.
 test "however the trees are shaken, the air holds little more than the leaves that are falling" (
   depth: Depth,
   shakes: Shakes,
 ) {
   set_time_limit(120s)
   var litter = under_full_crowns(depth), rng = random.new(1)
-  for (x, y, radius, seconds) in shakes {
+  for earlier, (x, y, radius, seconds) in shakes {
     for _ in 0..seconds * 30 {
       shake(edit litter, vec2(F32(x), F32(y)), F32(radius), edit rng)
       litter.settle(edit rng)
-      expect litter.flights.size <= 2 * 8 * 66
+      expect litter.flights.size <= (2 + earlier) * 8 * 66
     }
   }
 }
