@@ -54,10 +54,7 @@ test "no shortcut runs under a refuge without leading to it" {
   }
 }
 
-test "every plant has a line that leads to it, and none that only passes under it" (
-  row: Place,
-  seed: u8,
-) {
+fn expect_usable_plants(row: Place, seed: u8) {
   var rng = random.new(seed)
   for column in 0..20 {
     land = Territory(Plot(column, row), edit rng)
@@ -68,3 +65,12 @@ test "every plant has a line that leads to it, and none that only passes under i
     expect not passes_under_cover(land)
   }
 }
+
+test "every plant has a line that leads to it, and none that only passes under it" (
+  row: Place,
+  seed: u8,
+) {
+  expect_usable_plants(row, seed)
+}
+
+test "a line that only just grazes a plant is noticed too" { expect_usable_plants(27, 112) }
