@@ -50,7 +50,15 @@ pub fn Territory.new(plot: Plot, edit rng: Rng) -> Territory {
 fn Territory.is_usable(self, cover: Cover) -> Bool {
   at = @spots[cover].at
   @stretches.any(line => line.ends_at(cover))
-    and @stretches.all(line => line.ends_at(cover) or not line.curve.comes_within(plant_reach, at))
+    and @stretches.all(line => line.ends_at(cover) or not line.runs_under(at))
+}
+
+fn Stretch.runs_under(self, plant: Vec2) -> Bool {
+  for k in 0..=16 {
+    if (@curve.at(F32(k) / 16) - plant).length() < plant_reach { return true }
+  }
+
+  false
 }
 
 fn lay_out(plot: Plot, edit rng: Rng) -> Territory {
