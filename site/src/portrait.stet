@@ -48,7 +48,7 @@ table manner(chore: Chore) -> Str {
   :passing    => "Hurrying on without sweeping"
   :tidying    => "Sweeping as it goes"
   :opening    => "Opening a new path"
-  :scrambling => "Scrambling over leaves too deep to clear"
+  :scrambling => "Scrambling through deep leaves"
 }
 
 fn news(decision: Decision) -> Text {
