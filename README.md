@@ -10,6 +10,7 @@ up those that aren't. Fussy shrews are lean and mostly run clean. Easygoing ones
   send no hawk, a wild one comes by about once a minute.
 - **Watch one** shrew, with the route that it would take now and the last thing that it decided.
 - Scroll or pinch to zoom, from single leaves out to the whole wood. Press `?` for the keys.
+  A tool's key can be held, as a finger can, and the arrow keys then carry it along.
 
 It needs a browser that has WebGPU.
 
@@ -17,23 +18,39 @@ It needs a browser that has WebGPU.
     stet prove    # proves the claims
     stet test     # runs the tests, some of them in Chromium
 
+## Questions for the owner
+
+- **Should a shrew remember the leaves that it trips on as it flees?** It doesn't, so at the next scare
+  it may run into the same heap as if it had never seen it. With a scare each minute, about 1 run in
+  150 does. The alternative is to count them as it does on a walk, so that it might go another way.
+- **Should a shrew that's scared on its own doorstep count as a clean run?** One that's only just
+  setting out from cover does, though it runs no steps. That's about 1 run in 400. The alternative is
+  to treat it as still under cover, with no fright and no place in the tally.
+
 ## The rules
 
 **A fleeing shrew takes the quickest route that it remembers, even into a leaf.** It's proved that
 the route is made of remembered stretches, that it ends in cover, and that no other such route is
 quicker, whether it turns back or runs on. That's the route that's worked out for a shrew that's being
-watched. It's also proved that the shrew keeps to it, whatever lies on it, and hides only at its end.
-Laying the route on the ground as curves is only tested.
+watched. It's also proved that the route is laid along those stretches' own curves, that the shrew
+keeps to it, whatever lies on it, and that it hides only at its end. Where a step falls on a curve,
+and which way round it runs the part of the stretch that it was on, is only tested.
 
 **It remembers the leaves that it has crossed.** It's proved that after a walk, a stretch counts as
-slower for each heap that the shrew clambered over, and as quick again if it met none. A scare partway
-along doesn't make it forget them. Whatever it remembers is a real line of its territory. That a shrew
-which sweeps leaves no heap behind is only tested.
+slower for each heap that the shrew clambered over, and as quick again if it met none. After a scare
+partway along, each heap that it knew of there still counts, and only once, except that it may drop
+one for each leaf that it swept. That it drops just the ones that it cleared is only tested. Whatever
+it remembers is a real line of its territory.
+
+**Sweeping clears the way, and has its limit.** It's proved that a sweeping shrew never steps onto a
+heap, and that every walk ends, whatever falls on it. The sweeping and clambering on a stretch that it
+keeps are booked against that stretch, even if a scare cuts the walk short. That it clears the sides of
+the path too, and doesn't lose heart too soon, is only tested.
 
 **No leaf is made or destroyed.** It's proved that the leaves on the ground, in the air and on the
 trees always add up to the same number, whatever the viewer does. A shrew can only put them in the
-air, one at a time, and neither the breeze nor rot ever bares any ground. Which leaf is swept, and
-where it lands, is only tested.
+air, one at a time, and neither the breeze nor rot ever bares any ground. Which leaf is swept, where
+it lands, and that a long shake doesn't fill the air, is only tested.
 
 **A shrew can't sweep and eat in the same moment.** It's proved that in a tick in which a shrew takes
 any ants, it moves no leaf and isn't on a walk. Its belly fills only by the ants that it takes, and
@@ -61,17 +78,22 @@ a panic.
 It's also proved that no shrew dies, and that a territory's lines never change.
 
 Everything else is only tested: which stretches are opened and given up, that housekeeping pays off,
-that neighbors' paths don't touch, the hawk's flight, the camera, the card and the picture. The page
-tests look in the picture for each kind of thing in it. They draw in software, so the frame rate on a
-real GPU hasn't been measured. Nothing is proved to end, or never to panic.
+that neighbors' paths don't touch, that a line leads to every plant, the hawk's flight, taps and keys,
+the camera, the card and the picture. The page tests look in the picture for each kind of thing in it.
+They draw in software, so the frame rate on a real GPU hasn't been measured. No function is proved to
+return, or never to panic.
 
 ## Where the brief was silent
 
 - The hawk is only a shadow, and no shrew dies. One that trips hides for twice as long, and is warier
   afterward. One whose belly is empty sweeps less, and values food more.
-- A shrew remembers the leaves that it has clambered over, and counts that stretch as slower. If it's
-  scared partway along, it goes by what it has just seen of the part behind it, and by memory for
-  the rest. It doesn't remember the leaves that it trips on as it flees.
+- A shrew remembers how many heaps it clambered over on a stretch, but not where, and counts that
+  stretch as slower. If it's scared partway along, it goes by what it has just seen of the part behind
+  it, and takes any that it hasn't yet met to be ahead.
+- A shrew loses heart after sweeping 45 leaves on one walk, and clambers over the rest. On a path that
+  it's opening it allows 2 more for each step, and it then knows that path, leaves and all.
+- No leaf falls onto a heap that's six deep, so a long shake in one place thins out.
+- Taps that are made while the wood is paused all take effect when it runs again.
 - The bottom leaf of a deep heap may rot, and a tree then grows a new one. Otherwise the trees would
   soon be bare. Rot never clears a path.
 - The lines on which a shrew could keep a path are fixed when the wood is made. It's the same wood at
