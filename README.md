@@ -10,7 +10,7 @@ up those that aren't. Fussy shrews are lean and mostly run clean. Easygoing ones
   send no hawk, a wild one comes by about once a minute.
 - **Watch one** shrew, with the route that it would take now and the last thing that it decided.
 - Scroll or pinch to zoom, from single leaves out to the whole wood. Press `?` for the keys.
-  A tool's key can be held, as a finger can, and the arrow keys then carry it along.
+  Hold `S` to shake or `H` to fly the hawk, and the arrow keys carry it along.
 
 It needs a browser that has WebGPU.
 
@@ -34,7 +34,7 @@ the route is made of remembered stretches, that it ends in cover, and that no ot
 quicker, whether it turns back or runs on. That's the route that's worked out for a shrew that's being
 watched. It's also proved that the route is laid along those stretches' own curves, that the shrew
 keeps to it, whatever lies on it, and that it hides only at its end. Where a step falls on a curve,
-and which way round it runs the part of the stretch that it was on, is only tested.
+and which part of its curve is run on the stretch where the shrew was scared, is only tested.
 
 **It remembers the leaves that it has crossed.** It's proved that after a walk, a stretch counts as
 slower for each heap that the shrew clambered over, and as quick again if it met none. After a scare
@@ -92,7 +92,7 @@ return, or never to panic.
   it, and takes any that it hasn't yet met to be ahead.
 - A shrew loses heart after sweeping 45 leaves on one walk, and clambers over the rest. On a path that
   it's opening it allows 2 more for each step, and it then knows that path, leaves and all.
-- No leaf falls onto a heap that's six deep, so a long shake in one place thins out.
+- No leaf is let go over a heap that's six deep, so a long shake in one place thins out.
 - Taps that are made while the wood is paused all take effect when it runs again.
 - The bottom leaf of a deep heap may rot, and a tree then grows a new one. Otherwise the trees would
   soon be bare. Rot never clears a path.
