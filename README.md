@@ -18,15 +18,6 @@ It needs a browser that has WebGPU.
     stet prove    # proves the claims
     stet test     # runs the tests, some of them in Chromium
 
-## Questions for the owner
-
-- **Should a shrew remember the leaves that it trips on as it flees?** It doesn't, so at the next scare
-  it may run into the same heap as if it had never seen it. With a scare each minute, about 1 run in
-  150 does. The alternative is to count them as it does on a walk, so that it might go another way.
-- **Should a shrew that's scared on its own doorstep count as a clean run?** One that's only just
-  setting out from cover does, though it runs no steps. That's about 1 run in 400. The alternative is
-  to treat it as still under cover, with no fright and no place in the tally.
-
 ## The rules
 
 **A fleeing shrew takes the quickest route that it remembers, even into a leaf.** It's proved that
@@ -41,6 +32,16 @@ slower for each heap that the shrew clambered over, and as quick again if it met
 partway along, each heap that it knew of there still counts, and only once, except that it may drop
 one for each leaf that it swept. That it drops just the ones that it cleared is only tested. Whatever
 it remembers is a real line of its territory.
+
+**It remembers the leaves that it trips on.** It learns them when it reaches cover, so its route
+never changes during a run. On a stretch that it ran from end to end, it then counts just the heaps
+that tripped it there. On one that it ran only part of, it counts the number that it did when it was
+scared, or the number that tripped it there if that's more. It learns nothing of a path that it was
+still opening, and stumbles aren't booked as upkeep.
+
+**A run of no steps isn't a run.** A shrew that's scared on its doorstep hides, and is frightened, as
+after a clean run. But it isn't in the tally, it gets no ring, and its card says "Ducked back under
+cover".
 
 **Sweeping clears the way, and has its limit.** It's proved that a sweeping shrew never steps onto a
 heap, and that every walk ends, whatever falls on it. The sweeping and clambering on a stretch that it
