@@ -3,7 +3,7 @@ import ./first_litter
 import ./helpers { drop_leaf, even_litter }
 import ./plots { Plot }
 import ./routes { Time }
-import ./territory { refuge }
+import ./territory { refuge, sketch }
 
 // One shrew with its ground to itself.
 data Scene { shrew: Shrew, litter: Litter, rng: Rng, now: Int = 0 }
@@ -620,4 +620,101 @@ test "a shrew notes each stretch that it opens or gives up, and starts a new one
   expect [Kind.branch, :shortcut].all(
     kind => decisions.has(:opened(kind)) and decisions.has(:gave_up(kind))
   )
+}
+
+// ## Starving
+
+// A shrew that's eating at a junction on clear ground, and keeps the first few of the lines.
+fn Scene.sketched(take territory: Territory, kept: Size, junction: Junction) -> Scene {
+  legs = List.filled_by(kept, stretch => territory.leg(stretch, territory.stretches[stretch].from))
+  network = Network.of(legs + legs.map(leg => leg.reversed())) else panic("they lead to cover")
+  ledger = territory.stretches.map(_ => Entry { visited_at: 0 })
+  shrew = Shrew {
+    territory,
+    network,
+    temper: :steady,
+    belly: full_belly / 2,
+    activity: :eating,
+    junction,
+    ledger,
+  }
+
+  Scene { shrew, litter: even_litter(0), rng: random.new(1) }
+}
+
+// A shrew at the far end of a path that goes round three sides of a square from its den, by way of
+// junctions 2 and 3. Stretch 3 would be the fourth side, and stretch 4 a branch to junction 5.
+fn Scene.on_square(kept: Size, food_on_branch: larder.Food) -> Scene {
+  territory = sketch(
+    [(20, 20, 0), (90, 70, 0), (40, 20, 4), (40, 40, 4), (20, 40, 0), (20, 50, food_on_branch)],
+    [(den, 2), (2, 3), (3, 4), (den, 4), (4, 5)],
+  )
+
+  Scene.sketched(territory, kept, 4)
+}
+
+fn Scene.terrify(edit self) { @shrew.calm_at = @now + most_fright * ticks_per_fright }
+
+// Has it make its decision with this much in its belly. Returns any stretch that it begins to open.
+fn Scene.decide(edit self, belly: Belly) -> Size? {
+  @shrew.belly = belly
+  @shrew.set_out(@now, @litter, edit @rng)
+  if @trip().chore.is_new { @trip().leg.stretch } else { none }
+}
+
+fn belly_around_a_quarter() -> Belly { each(0, full_belly / 5, 1499, 1500, full_belly) }
+
+test "under a quarter full, a frightened shrew begins no shortcut to a place that it reaches" {
+  var scene = Scene.on_square(3, 0)
+  scene.terrify()
+  belly = belly_around_a_quarter()
+  expect scene.decide(belly) == if belly < 1500 { none } else { some(3) }
+}
+
+test "a starving shrew still begins a branch to a nest, though a shortcut would be worth more" {
+  var scene = Scene.on_square(3, 4)
+  scene.terrify()
+  belly = belly_around_a_quarter()
+  expect scene.decide(belly) == if belly < 1500 { 4 } else { 3 }
+}
+
+test "a starving shrew may begin a path to a refuge that none of its paths reaches" {
+  territory = sketch([(20, 20, 0), (70, 20, 0), (60, 20, 4)], [(den, 2), (2, refuge)])
+  var scene = Scene.sketched(territory, 1, 2)
+  scene.terrify()
+  expect scene.decide(full_belly / 5) == 1
+}
+
+test "a shrew that begins to starve while it's opening a shortcut finishes that" {
+  var scene = Scene.on_square(3, 0)
+  scene.terrify()
+  expect scene.decide(full_belly / 4) == 3
+  expect scene.finish_walk(3) == :opening
+  expect scene.shrew.belly < full_belly / 4 and scene.shrew.network.has(3)
+}
+
+test "under a quarter full, a shrew keeps its only way to a nest, whatever that costs" {
+  (belly, food) = (belly_around_a_quarter(), each(0, 4))
+  var scene = Scene.on_square(5, food)
+  scene.shrew.ledger[4].toil = 100_000
+  _ = scene.decide(belly)
+  expect scene.shrew.network.has(4) == (belly < 1500 and food > 0)
+}
+
+test "a starving shrew still gives up a costly shortcut, if that leaves every nest in reach" {
+  var scene = Scene.on_square(5, 4)
+  for stretch in [3, 4] { scene.shrew.ledger[stretch].toil = 100_000 }
+  _ = scene.decide(full_belly / 5)
+  expect not scene.shrew.network.has(3) and scene.shrew.network.has(4)
+}
+
+test "a starving shrew that has to keep a costly branch still opens a way to another nest" {
+  territory = sketch(
+    [(20, 20, 0), (90, 70, 0), (40, 20, 0), (40, 30, 4), (50, 20, 4)],
+    [(den, 2), (2, 3), (2, 4)],
+  )
+
+  var scene = Scene.sketched(territory, 2, 2)
+  scene.shrew.ledger[1].toil = 100_000
+  expect scene.decide(full_belly / 5) == 2 and scene.shrew.network.has(1)
 }

@@ -1,6 +1,25 @@
+import shading { vec2 }
 import ./helpers { passes_under_cover }
 
 type Place = Int where 0 <= it < 60
+
+// A territory that's drawn by hand. Each place is a junction's column, row and food, and each line
+// runs straight from one junction to another.
+pub fn sketch(places: [(F32, F32, Food)], lines: [(Junction, Junction)]) -> Territory {
+  spots = List.filled_by(junction_count, junction => {
+    (x, y, food) = places.get(junction) else (0, 0, 0)
+    Spot { at: vec2(x, y), grain: Vec2.zero(), food }
+  })
+
+  stretches = lines.map(((from, to)) => {
+    (start, end) = (spots[from].at, spots[to].at)
+    along = (end - start).normalize_or_zero()
+    steps = ((end - start).length() * steps_per_cell).to_int_clamped(1, 999)
+    Stretch { kind: :branch, from, to, curve: Curve(start, along, end, along), steps }
+  })
+
+  Territory { center: spots[den].at, spots, stretches }
+}
 
 fn all_along(territory: Territory) -> List<Vec2> {
   territory.stretches.flat_map(line => List.filled_by(11, k => line.curve.at(F32(k) / 10)))
