@@ -109,6 +109,39 @@ pub spec fn counts_toil(before: Shrew, after: Shrew) -> Bool {
     == (before.ledger.get(stretch)?.toil else 0) + 5 * trip.swept + 10 * trip.seen
 }
 
+// ## Starving
+
+// Whether a shrew could walk from one junction to another. It can't if there's a group of junctions
+// that has the first and not the second, and that no leg leads out of.
+pub spec fn can_walk(known: [Leg], from: Junction, to: Junction) -> Bool {
+  every group: List<Junction> {
+    is_closed = every leg in known { not group.has(leg.from) or group.has(leg.to) }
+    if is_closed and group.has(from) { group.has(to) }
+  }
+}
+
+// Whether a shrew that has given a stretch up can still walk to each nest that it had a path to.
+pub spec fn keeps_its_nests(before: Shrew, after: Shrew) -> Bool {
+  (had, has) = (before.network.legs, after.network.legs)
+  if every leg in had {
+    any kept in has { kept.stretch == leg.stretch }
+  } {
+    return true
+  }
+
+  every leg in had {
+    before.territory.spots.get(leg.to)?.food == 0 or can_walk(has, after.junction, leg.to)
+  }
+}
+
+// Whether a shrew has just begun a new path to a junction that one of its paths already leads to.
+pub spec fn begins_a_shortcut(before: Shrew, after: Shrew) -> Bool {
+  before.activity is not :walking(_)
+    and after.activity is :walking(trip)
+    and trip.chore.is_new
+    and any leg in before.network.legs { leg.to == trip.leg.to }
+}
+
 // ## The way to cover
 
 // How long it takes a shrew that was last at `junction` to get to one end of what it's on, and

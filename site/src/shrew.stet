@@ -171,6 +171,10 @@ pub fn Shrew.step(edit self, now: Int, edit litter: Litter, edit rng: Rng) {
     every leg in @network.legs { (old @network).legs.has(leg) }
   }
 
+  // Under a quarter full, it doesn't work against its own food.
+  claim if 4 * @belly < full_belly { promises.keeps_its_nests(old self, self) }
+  claim if 4 * @belly < full_belly { not promises.begins_a_shortcut(old self, self) }
+
   // Whatever lies in its way, a fleeing shrew keeps to its route until it's in the cover at the
   // end. It runs in every tick, is tripped by each heap that it meets, and hides only at the end.
   claim if old @activity is :fleeing(before) {
