@@ -71,6 +71,11 @@ tested, and so are the tally of runs and how a fright wears off.
 rises with hunger or falls with fright, and that an empty belly more than halves it. That shrews act
 on the urge is only tested. One whose urge is high enough sweeps on every walk.
 
+**A starving shrew doesn't work against its own food.** It's proved that while its belly is under a
+quarter full, a shrew begins no new path to a junction that its paths already reach, and that if it
+gives a stretch up, it can still walk to every nest that it had a path to. It may finish a path that
+it has begun. That, and that it still opens branches and gives up what it can spare, is only tested.
+
 **No shrew is cut off from cover.** It's proved that every stretch that a shrew remembers leads to
 cover, and so does the last junction that it was at. For that, each change to its paths is checked
 when it's made: it keeps a stretch that another depends on, and one that joined on to nothing would be

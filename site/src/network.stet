@@ -1,5 +1,6 @@
 // The paths that one shrew remembers. They change as it opens some and gives up others, but every
 // one of them always leads to cover.
+import ./promises
 import ./routes { Junction, Leg, Way, are_quickest, junction_count, leads_to_cover }
 
 pub type Network { pub readonly legs: List<Leg>, ways: List<Way?> }
@@ -19,6 +20,9 @@ pub fn Network.of(take legs: List<Leg>) -> Network? {
 
 pub fn Network.has(self, stretch: Size) -> Bool { @legs.any(leg => leg.stretch == stretch) }
 
+// Whether a path leads there. Cover that has no path to it doesn't count.
+pub fn Network.leads_to(self, junction: Junction) -> Bool { @legs.any(leg => leg.to == junction) }
+
 // How long the shrew believes that it takes to get to cover, or none if no path leads from there.
 pub fn Network.time_to_cover(self, junction: Junction) -> Int? { @ways[junction]?.time }
 
@@ -26,9 +30,17 @@ pub fn Network.reaches_cover(self, junction: Junction) -> Bool { @ways[junction]
 
 // Whether a shrew at this junction has a leg to set out on, and could walk to all of the others.
 pub fn Network.is_whole_from(self, start: Junction) -> Bool {
+  claim if result {
+    every leg in @legs { promises.can_walk(@legs, start, leg.to) }
+  }
+
   var reached = List.filled(junction_count, false)
   reached[start] = true
   while @legs.first_where(leg => reached[leg.from] and not reached[leg.to]) is some(leg) {
+    invariant every junction in 0..junction_count {
+      not reached[junction] or promises.can_walk(@legs, start, junction)
+    }
+
     reached[leg.to] = true
   }
 

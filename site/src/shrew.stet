@@ -15,6 +15,7 @@ import ./upkeep { Entry, Mood, Survey }
 // A shrew burns 1 in each tick, and 1 more if it's sweeping.
 pub const full_belly = 6000
 const mouthful = 6
+const starving_below = full_belly / 4
 
 const hiding_ticks = 150
 
@@ -108,6 +109,8 @@ pub fn Shrew.at(self) -> Vec2 {
 }
 
 pub fn Shrew.is_sweeping(self) -> Bool { @activity is :walking(trip) and trip.is_sweeping() }
+
+fn Shrew.is_starving(self) -> Bool { @belly < starving_below }
 
 pub fn Shrew.mood(self, now: Int) -> Mood {
   claim 0 <= result.hunger <= 100 and result.wariness >= @temper.care
@@ -274,6 +277,9 @@ fn Shrew.set_out(edit self, now: Int, litter: Litter, edit rng: Rng) {
       and trip.step == 0
       and trip.seen == 0
       and not trip.is_sweeping())
+  claim if @is_starving() {
+    promises.keeps_its_nests(old self, self) and not promises.begins_a_shortcut(old self, self)
+  }
 
   match @weigh_up(now, litter) {
     :open(leg) => return @begin(leg, :opening, now)
@@ -296,6 +302,7 @@ fn Shrew.weigh_up(self, now: Int, litter: Litter) -> Plan {
       if is_burden and @can_spare(stretch) { return :give_up(stretch) }
     } else {
       leg = @territory.leg(stretch, @junction)
+      if @is_starving() and @network.leads_to(leg.to) { continue }
       profit = survey.profit(leg, @ledger[stretch], litter)
       if profit > best_profit { (plan, best_profit) = (:open(leg), profit) }
     }
@@ -304,10 +311,15 @@ fn Shrew.weigh_up(self, now: Int, litter: Litter) -> Plan {
   plan
 }
 
-// It mustn't cut itself off from cover, or from the rest of its paths.
+// It mustn't cut itself off from cover or from the rest of its paths, or lose a nest when starving.
 fn Shrew.can_spare(self, stretch: Size) -> Bool {
   smaller = @network.forgetting(stretch) else return false
+  if @is_starving() and @loses_a_nest(smaller) { return false }
   smaller.reaches_cover(@junction) and smaller.is_whole_from(@junction)
+}
+
+fn Shrew.loses_a_nest(self, smaller: Network) -> Bool {
+  @network.legs.any(leg => @territory.spots[leg.to].food > 0 and not smaller.leads_to(leg.to))
 }
 
 fn Shrew.give_up(edit self, stretch: Size, now: Int) {
