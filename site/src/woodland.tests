@@ -1,5 +1,6 @@
 import shading { vec2 }
 import ./helpers { passes_under_cover }
+import ./shrew { full_belly }
 import ./trip
 
 fn Woodland.run(edit self, seconds: Int) {
@@ -64,6 +65,32 @@ test "in the page's wood, a line leads to every refuge" {
 test "in the page's wood, no line runs under a plant without leading to it" {
   set_time_limit(120s)
   expect Woodland(1).shrews.count(shrew => passes_under_cover(shrew.territory)) == 0
+}
+
+test "in the page's wood and in others, a line leads to every nest" {
+  set_time_limit(120s)
+  var stranded = 0
+  for shrew in Woodland(each(1, 2, 3)).shrews {
+    for junction, spot in shrew.territory.spots {
+      has_line = shrew.territory.stretches.any(line => line.from == junction or line.to == junction)
+      if spot.food > 0 and not has_line { stranded += 1 }
+    }
+  }
+
+  expect stranded == 0
+}
+
+test "in the page's wood, left alone, at most 20 shrews starve from minute 20 to minute 30" {
+  set_time_limit(360s)
+  var wood = Woodland(1)
+  wood.run(20 * 60)
+  var starving = List.filled_by(wood.shrews.size, k => k)
+  for _ in 0..10 * 60 {
+    starving.retain(k => wood.shrews[k].belly < full_belly / 10)
+    wood.run(1)
+  }
+
+  expect starving.size <= 20
 }
 
 test "the paths begin clear" {
