@@ -37,6 +37,10 @@ pub type Territory {
   pub readonly spots: List<Spot>,
   pub readonly stretches: List<Stretch> = [],
 }
+  // Every ants' nest has a line that leads to it.
+  claim every junction, spot in @spots {
+    spot.food == 0 or any line in @stretches { line.from == junction or line.to == junction }
+  }
 
 // A layout now and then has a plant that its shrew couldn't use, and then it's drawn again.
 pub fn Territory.new(plot: Plot, edit rng: Rng) -> Territory {

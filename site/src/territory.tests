@@ -93,3 +93,30 @@ test "every plant has a line that leads to it, and none that only passes under i
 }
 
 test "a line that only just grazes a plant is noticed too" { expect_usable_plants(27, 112) }
+
+// The junctions that a shrew could get to from its den, if it opened every line.
+fn within_reach(land: Territory) -> Set<Junction> {
+  var reached = Set.of([den])
+  for _ in land.stretches {
+    for line in land.stretches {
+      if reached.has(line.from) { reached.add(line.to) }
+      if reached.has(line.to) { reached.add(line.from) }
+    }
+  }
+
+  reached
+}
+
+// A shrew burns 1 in each tick, and a nest gives back a twentieth of its food.
+test "a shrew could walk to every nest, and find a third more ants than it needs at rest" (
+  row: Place,
+  seed: u8,
+) {
+  var rng = random.new(seed)
+  for column in 0..20 {
+    land = Territory(Plot(column, row), edit rng)
+    reached = within_reach(land)
+    for junction, spot in land.spots { expect spot.food == 0 or reached.has(junction) }
+    expect 3 * land.spots.sum(spot => Int(spot.food)) >= 4 * 20
+  }
+}
