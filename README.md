@@ -76,6 +76,11 @@ quarter full, a shrew begins no new path to a junction that its paths already re
 gives a stretch up, it can still walk to every nest that it had a path to. It may finish a path that
 it has begun. That, and that it still opens branches and gives up what it can spare, is only tested.
 
+**Every ants' nest has a line that leads to it.** It's proved that one of the territory's lines ends
+at each nest. That the line joins the loop is only tested, and so is that there's enough food: in the
+page's wood, with no hawk and no shake, at most 20 shrews stay under a tenth full from minute 20 to
+minute 30.
+
 **No shrew is cut off from cover.** It's proved that every stretch that a shrew remembers leads to
 cover, and so does the last junction that it was at. For that, each change to its paths is checked
 when it's made: it keeps a stretch that another depends on, and one that joined on to nothing would be
@@ -103,7 +108,7 @@ return, or never to panic.
 - The bottom leaf of a deep heap may rot, and a tree then grows a new one. Otherwise the trees would
   soon be bare. Rot never clears a path.
 - The lines on which a shrew could keep a path are fixed when the wood is made. It's the same wood at
-  each visit.
+  each visit. Every territory's nests yield at least 1.4 times what a shrew needs if it never sweeps.
 
 ## The code
 

@@ -3,6 +3,7 @@ import shading { Vec2, direction, vec2 }
 import test_tabs { BrowserTab, css, open_tab, role, wait }
 import extra/gestures { Motion }
 import ./escape { Escape }
+import ./litter { Flight, Litter }
 import ./looking {
   brightness_around, color_of, count_around, is_blue, is_bright, is_earth, is_fur, is_in_view,
   is_leaf, is_plant, is_red, loops_in_view, mostly, open_wood, pan_to, pixel_of, point_to, run,
@@ -141,12 +142,35 @@ fn fresh_runs(world: World) -> List<(Vec2, Escape)> {
   })
 }
 
-// A plant hides whatever is near its middle, and a burst hides whatever is under it.
+// A plant hides whatever is near its middle, and so may a falling leaf, which sways as it comes.
+fn is_in_sight(world: World, at: Vec2) -> Bool {
+  litter = world.wood.litter
+  is_in_view(world, at)
+    and world.wood.shrews.all(shrew => {
+      shrew.territory.spots[..2].all(plant => (plant.at - at).length() >= 5.5)
+    })
+    and litter.flights.all(flight => {
+      flight.cause != :falling or (place_of(flight, litter) - at).length() > 4
+    })
+}
+
+// The middle of a leaf's flight path, as far along as the leaf has come.
+fn place_of(flight: Flight, litter: Litter) -> Vec2 {
+  progress = F32(flight.age) / F32(flight.cause.ticks)
+  litter.center_of(flight.from).mix(litter.center_of(flight.to), progress)
+}
+
+fn ring_around(cover: Vec2) -> List<Vec2> {
+  List.filled_by(8, k => cover + direction(F32(k) * 0.785) * 6)
+}
+
+// A burst hides whatever is under it.
 fn expect_marks(tab: BrowserTab, world: World, cover: Vec2, escape: Escape) {
-  ring = List.filled_by(8, k => cover + direction(F32(k) * 0.785) * 6)
+  ring = ring_around(cover)
+  expect ring.any(at => is_in_sight(world, at))
   trail = escape.spans.map(span => span.at(span.steps / 2))
   for at in ring + trail + escape.stumbles {
-    if not is_in_view(world, at) or (at - cover).length() < 5.5 { continue }
+    if not is_in_sight(world, at) { continue }
     color = color_of(tab, world, at)
     if escape.stumbles.any(burst => burst != at and (burst - at).length() < 2) { continue }
     if escape.stumbles.has(at) {

@@ -272,6 +272,9 @@ test "a stretch is slower for each heap that was crossed, and quick again once i
   for k in 1..=heaps { drop_leaf(edit scene.litter, span.at(span.steps * k / 3)) }
   expect scene.remembered(stretch) == [span.steps, span.steps]
 
+  // It stays on trial, or the shrew might give it up and never cross it again.
+  scene.shrew.ledger[stretch].changed_at = 1_000_000
+
   // Crossing the same heaps again doesn't make it any slower.
   while scene.finish_walk(stretch) == :passing {
     expect scene.remembered(stretch) == [span.steps + 20 * heaps, span.steps + 20 * heaps]

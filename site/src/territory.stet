@@ -24,6 +24,9 @@ const plant_room: F32 = 6
 // No plant's leaves spread farther than this.
 const plant_reach: F32 = 5
 
+// A shrew that never swept could just live on nests whose food adds up to 20.
+const least_food = 28
+
 // Paths tend to pass through a spot along its `grain`, which is why they join so smoothly.
 pub data Spot { at: Vec2, grain: Vec2, food: Food }
 
@@ -42,10 +45,11 @@ pub type Territory {
     spot.food == 0 or any line in @stretches { line.from == junction or line.to == junction }
   }
 
-// A layout now and then has a plant that its shrew couldn't use, and then it's drawn again.
+// A layout is drawn again if it has too little food, or a plant that its shrew couldn't use.
 pub fn Territory.new(plot: Plot, edit rng: Rng) -> Territory {
   loop {
     territory = lay_out(plot, edit rng)
+    if territory.spots.sum(spot => Int(spot.food)) < least_food { continue }
     if territory.is_usable(den) and territory.is_usable(refuge) { return territory }
   }
 }
@@ -53,8 +57,11 @@ pub fn Territory.new(plot: Plot, edit rng: Rng) -> Territory {
 // Whether a line leads to this cover, and no other runs by under its leaves.
 fn Territory.is_usable(self, cover: Cover) -> Bool {
   at = @spots[cover].at
-  @stretches.any(line => line.ends_at(cover))
-    and @stretches.all(line => line.ends_at(cover) or not line.runs_under(at))
+  @has_line_to(cover) and @stretches.all(line => line.ends_at(cover) or not line.runs_under(at))
+}
+
+fn Territory.has_line_to(self, junction: Junction) -> Bool {
+  @stretches.any(line => line.ends_at(junction))
 }
 
 fn Stretch.runs_under(self, plant: Vec2) -> Bool {
@@ -79,6 +86,7 @@ fn lay_out(plot: Plot, edit rng: Rng) -> Territory {
 
   territory.lay_branches(plot, off_loop[1..], edit rng)
   territory.lay_shortcuts(off_loop[0], edit rng)
+  territory.place_nests(edit rng)
   territory
 }
 
@@ -106,7 +114,6 @@ fn Territory.lay_loop(edit self, plot: Plot, edit rng: Rng) {
     room = min(plot.reach(direction(angle)), 28) - 3.5
     share = chance.between(edit rng, 0.8, 1) - pinch * (1 - cos(2 * angle - long_way)) * 0.8
     @spots[junction].at = @center + direction(angle) * (room * share)
-    @spots[junction].food = if is_cover(junction) or rng.chance(0.4) { 0 } else { 4 }
   }
 
   for k, junction in on_loop {
@@ -125,7 +132,7 @@ fn Territory.lay_branches(edit self, plot: Plot, tips: [Junction], edit rng: Rng
   corners = List.filled_by(on_loop.size, k => @corner_after(k, plot))
   for rank, corner in corners.sorted_by(corner => -corner.room)[..tips.size] {
     tip = tips[rank]
-    @spots[tip] = Spot { at: corner.at, grain: corner.grain, food: rich_food(tip, edit rng) }
+    @spots[tip] = Spot { at: corner.at, grain: corner.grain, food: 0 }
     if corner.room < 5.5 { continue }
     side = rng.below(2)
     @stretches.push(@join(:branch, around_loop(corner.after + side), tip))
@@ -152,7 +159,7 @@ fn Territory.lay_shortcuts(edit self, middle: Junction, edit rng: Rng) {
   @spots[middle] = Spot {
     at: @center + chance.in_disc(edit rng, 2.5),
     grain: direction(chance.between(edit rng, 0, tau)),
-    food: rich_food(middle, edit rng),
+    food: 0,
   }
 
   var pairs = List<(Junction, Junction)>()
@@ -186,8 +193,17 @@ fn Territory.has_room_for(self, line: Stretch, middle: Junction) -> Bool {
   true
 }
 
-fn rich_food(junction: Junction, edit rng: Rng) -> Food {
-  if is_cover(junction) { 0 } else { 4 + rng.below(7) }
+// Nests come last, since there may have been no room for a line to a spot. The richest ones are off
+// the loop.
+fn Territory.place_nests(edit self, edit rng: Rng) {
+  for junction in 0..junction_count {
+    if is_cover(junction) or not @has_line_to(junction) { continue }
+    if not on_loop.has(junction) {
+      @spots[junction].food = 4 + rng.below(7)
+    } else if rng.chance(0.6) {
+      @spots[junction].food = 4
+    }
+  }
 }
 
 fn Territory.join(self, kind: Kind, from: Junction, to: Junction) -> Stretch {
