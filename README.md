@@ -37,7 +37,8 @@ it remembers is a real line of its territory.
 never changes during a run. On a stretch that it ran from end to end, it then counts just the heaps
 that tripped it there. On one that it ran only part of, it counts the number that it did when it was
 scared, or the number that tripped it there if that's more. It learns nothing of a path that it was
-still opening, and stumbles aren't booked as upkeep.
+still opening, and stumbles aren't booked as upkeep. All of that is proved, and so is that once it's
+under cover, it counts every heap that it has just tripped on along a stretch that it keeps.
 
 **A run of no steps isn't a run.** A shrew that's scared on its doorstep hides, and is frightened, as
 after a clean run. But it isn't in the tally, it gets no ring, and its card says "Ducked back under

@@ -169,11 +169,12 @@ fn expect_marks(tab: BrowserTab, world: World, cover: Vec2, escape: Escape) {
   ring = ring_around(cover)
   expect ring.any(at => is_in_sight(world, at))
   trail = escape.spans.map(span => span.at(span.steps / 2))
-  for at in ring + trail + escape.stumbles {
+  bursts = escape.stumbles.map(stumble => stumble.at)
+  for at in ring + trail + bursts {
     if not is_in_sight(world, at) { continue }
     color = color_of(tab, world, at)
-    if escape.stumbles.any(burst => burst != at and (burst - at).length() < 2) { continue }
-    if escape.stumbles.has(at) {
+    if bursts.any(burst => burst != at and (burst - at).length() < 2) { continue }
+    if bursts.has(at) {
       expect color.b > 150 and color.r > 200
     } else {
       expect if escape.is_clean() { is_blue(color) } else { is_red(color) }

@@ -49,8 +49,8 @@ fn Curve.parts(self, other: Curve) -> Bool {
   along.cross(other.start - @start) * along.cross(other.end - @start) < 0
 }
 
-// A part of a curve, taken in whole steps. It goes backward if `to` is less than `from`.
-pub data Span { curve: Curve, from: F32, to: F32, steps: Int }
+// A part of a stretch's curve, taken in whole steps. It goes backward if `to` is less than `from`.
+pub data Span { stretch: Size, curve: Curve, from: F32, to: F32, steps: Int }
 
 fn Span.t(self, step: Int) -> F32 { mix(@from, @to, F32(step) / F32(max(@steps, 1))) }
 
@@ -60,5 +60,5 @@ pub fn Span.heading(self, step: Int) -> Vec2 { @curve.direction(@t(step)) * sign
 
 // The part from one step to another, which may be an earlier one.
 pub fn Span.between(self, first: Int, last: Int) -> Span {
-  Span { curve: @curve, from: @t(first), to: @t(last), steps: (last - first).abs() }
+  Span { ..self, from: @t(first), to: @t(last), steps: (last - first).abs() }
 }

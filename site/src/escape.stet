@@ -5,12 +5,15 @@ import ./curve { Span }
 import ./litter { Litter }
 import ./network { Route }
 import ./promises
-import ./routes { Cover }
+import ./routes { Cover, Leg }
 import ./territory { Territory }
-import ./trip
+import ./trip { time_per_heap }
 
 pub const steps_per_tick = 2
 pub const stumble_ticks = 10
+
+// A heap that tripped a shrew, and the stretch that it was running along.
+pub data Stumble { at: Vec2, stretch: Size }
 
 // `spans` is the route as it lies on the ground, and `step` counts along them all. After a stumble,
 // the shrew is held up for `pause` more ticks.
@@ -18,10 +21,13 @@ pub type Escape {
   pub readonly route: Route,
   pub readonly spans: List<Span>,
   pub readonly step: Int = 0,
-  pub readonly stumbles: List<Vec2> = [],
+  pub readonly stumbles: List<Stumble> = [],
   pub readonly pause: Int = 0,
 }
   claim @step >= 0 and @pause >= 0
+  claim every stumble in @stumbles {
+    any span in @spans { span.stretch == stumble.stretch }
+  }
 
 // `to_exit` leads from where the shrew is to the junction at which the route's legs begin.
 pub fn Escape.new(take route: Route, to_exit: Span?, territory: Territory) -> Escape {
@@ -37,6 +43,15 @@ pub fn Escape.is_over(self) -> Bool { @step >= @spans.sum(span => span.steps) }
 pub fn Escape.is_stumbling(self) -> Bool { @pause > 0 }
 
 pub fn Escape.is_clean(self) -> Bool { @stumbles.is_empty() }
+
+// A leg as the shrew remembers it after this run. Unless it ran the whole stretch, the heaps that
+// it knew of may still be there.
+pub fn Escape.as_seen(self, leg: Leg, territory: Territory) -> Leg {
+  steps = territory.stretches[leg.stretch].steps
+  time = steps + @stumbles.count(stumble => stumble.stretch == leg.stretch) * time_per_heap
+  has_run_it_all = @spans.any(span => span.stretch == leg.stretch and span.steps == steps)
+  Leg { ..leg, time: if has_run_it_all { time } else { max(time, leg.time) } }
+}
 
 // The span that the shrew is on and how far along it, or none once it's under cover.
 pub fn Escape.place(self) -> (Span, Int)? {
@@ -70,7 +85,7 @@ pub fn Escape.advance(edit self, litter: Litter) {
     (span, step) = @place() else return
     @step += 1
     if trip.meets_leaf(span, step + 1, litter) {
-      @stumbles.push(span.at(step + 1))
+      @stumbles.push(Stumble { at: span.at(step + 1), stretch: span.stretch })
       @pause = stumble_ticks
       return
     }

@@ -18,7 +18,7 @@ fn run_over(leaves: [(F32, F32)]) -> (List<Int>, Int) {
   }
 
   expect escape.is_clean() == escape.stumbles.is_empty()
-  (escape.stumbles.map(at => at.x.to_int_clamped()), ticks)
+  (escape.stumbles.map(stumble => stumble.at.x.to_int_clamped()), ticks)
 }
 
 test "a clear run takes two steps in each tick" { expect run_over([]) == ([], 20) }
@@ -45,5 +45,5 @@ test "a leaf that lands during the run trips the shrew if it's ahead, and not if
   drop_leaf(edit litter, vec2(12, 20))
   drop_leaf(edit litter, vec2(18, 20))
   while not escape.is_over() { escape.advance(litter) }
-  expect escape.stumbles.map(at => at.x.to_int_clamped()) == [18]
+  expect escape.stumbles.map(stumble => stumble.at.x.to_int_clamped()) == [18]
 }

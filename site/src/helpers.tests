@@ -11,7 +11,7 @@ pub fn even_litter(depth: Depth) -> Litter { Litter(112, 88, List.filled(112 * 8
 // A straight span along the middle of row 20, from column 10 to column 20.
 pub fn straight_span() -> Span {
   curve = Curve(vec2(10.5, 20.5), vec2(1, 0), vec2(20.5, 20.5), vec2(1, 0))
-  Span { curve, from: 0, to: 1, steps: 40 }
+  Span { stretch: 0, curve, from: 0, to: 1, steps: 40 }
 }
 
 pub fn land_all(edit litter: Litter) {

@@ -91,12 +91,47 @@ pub spec fn time_onward(trip: Trip) -> Int {
   max(trip.leg.time - trip.cleared * time_per_heap - time_back(trip), trip.span.steps - trip.step)
 }
 
+// Whether these are the legs that a shrew would go by if it were scared now. They're the ones that
+// it remembers, with what it has seen so far of any kept stretch that it's on.
+pub spec fn recalls(shrew: Shrew, known: [Leg]) -> Bool {
+  if shrew.activity is :walking(trip) and not trip.chore.is_new {
+    are_sound(known, shrew.territory)
+      and takes(known, trip.leg.stretch, time_back(trip) + time_onward(trip))
+      and differ_only_in(trip.leg.stretch, shrew.network.legs, known)
+  } else {
+    known == shrew.network.legs
+  }
+}
+
 // Whether a stretch that a shrew left partway could really take this long. Only sweeping takes a
 // heap off a path, and the ones that it has just seen may be the ones that it knew of.
 pub spec fn counts_known_heaps_once(trip: Trip, time: Int) -> Bool {
   as_seen = trip.span.steps + trip.seen * time_per_heap
   if trip.step == trip.span.steps { return time == as_seen }
   max(trip.leg.time - trip.swept * time_per_heap, as_seen) <= time <= max(trip.leg.time, as_seen)
+}
+
+// How long a leg would take if its only heaps were those that tripped a shrew there on this run.
+pub spec fn time_as_run(leg: Leg, escape: Escape, territory: Territory) -> Int {
+  heaps = escape.stumbles.count(stumble => stumble.stretch == leg.stretch)
+  (territory.stretches.get(leg.stretch)?.steps else 0) + heaps * time_per_heap
+}
+
+// After a run, a shrew has the same legs as before. One that it ran from end to end has just the
+// heaps that tripped it, one that it ran part of has no fewer than it had, and the rest are unchanged.
+pub spec fn learns_from(escape: Escape, before: [Leg], after: [Leg], territory: Territory) -> Bool {
+  after.size == before.size
+    and every k, leg in before {
+      steps = territory.stretches.get(leg.stretch)?.steps
+      (after[k].stretch, after[k].from, after[k].to) == (leg.stretch, leg.from, leg.to)
+        and if every span in escape.spans { span.stretch != leg.stretch } {
+          after[k].time == leg.time
+        } else if any span in escape.spans { span.stretch == leg.stretch and span.steps == steps } {
+          after[k].time == time_as_run(leg, escape, territory)
+        } else {
+          after[k].time == max(leg.time, time_as_run(leg, escape, territory))
+        }
+    }
 }
 
 // However a walk along a kept stretch ends, each leaf that was swept is booked at 5 ticks, and each
@@ -202,13 +237,16 @@ pub spec fn is_laid_on_route(escape: Escape, activity: Activity, territory: Terr
   spans.size == lead + route.legs.size
     and (every k, leg in route.legs { runs_along(spans[lead + k], leg, territory) })
     and if to_exit > 0 and activity is :walking(trip) {
-      spans[0].steps == to_exit and identical(spans[0].curve, trip.span.curve)
+      spans[0].stretch == trip.leg.stretch
+        and spans[0].steps == to_exit
+        and identical(spans[0].curve, trip.span.curve)
     }
 }
 
 spec fn runs_along(span: Span, leg: Leg, territory: Territory) -> Bool {
   line = territory.stretches.get(leg.stretch) else return false
-  identical(span.curve, line.curve)
+  span.stretch == leg.stretch
+    and identical(span.curve, line.curve)
     and span.steps == line.steps
     and if leg.from == line.from {
       span.from == 0 and span.to == 1
@@ -229,10 +267,14 @@ pub spec fn is_heap_next(spans: [Span], steps: Int, litter: Litter) -> Bool {
 
 // The route never changes. A shrew that has stumbled picks itself up, and any other runs on until
 // its tick or its route is over, or it steps onto a heap. Every heap trips it, however many have
-// before, and nothing else does.
+// before, and nothing else does. Each stumble is put down to the stretch that it was on.
 pub spec fn runs_for_a_tick(before: Escape, after: Escape, litter: Litter) -> Bool {
   if after.route != before.route or not identical(after.spans, before.spans) { return false }
   (steps, trips) = (after.step - before.step, after.stumbles.size - before.stumbles.size)
+  if trips < 0 or not identical(after.stumbles[..before.stumbles.size], before.stumbles[..]) {
+    return false
+  }
+
   if before.pause > 0 {
     return steps == 0 and trips == 0 and after.pause == before.pause - 1
   }
@@ -241,7 +283,10 @@ pub spec fn runs_for_a_tick(before: Escape, after: Escape, litter: Litter) -> Bo
   0 <= steps <= steps_per_tick
     and (every step in before.step..after.step - 1 { not is_heap_next(before.spans, step, litter) })
     and if has_met_heap {
-      trips == 1 and after.pause == stumble_ticks
+      trips == 1
+        and after.pause == stumble_ticks
+        and place_along(before.spans, after.step - 1) is some((span, _))
+        and after.stumbles.last()?.stretch == span.stretch
     } else {
       trips == 0 and after.pause == 0 and (steps == steps_per_tick or is_at_end(after))
     }
@@ -260,8 +305,16 @@ pub spec fn heeds_hawks(before: Shrew, after: Shrew, hawks: [Hawk]) -> Bool {
 
   is_alarmed = any hawk in hawks { hawk.alarms(before.at()) }
   match before.activity {
-    :eating | :walking(_) if is_alarmed => route_of(after.activity) is some(route)
-      and is_quickest(route, before.activity, before.junction, after.network.legs)
+    :eating | :walking(_) if is_alarmed => match after.activity {
+      :fleeing(escape) =>
+        is_quickest(escape.route, before.activity, before.junction, after.network.legs)
+      // It was so near to cover that it's already there, and may have learned from the run.
+      :hiding(hiding) => any known: List<Leg> {
+        recalls(before, known)
+          and is_quickest(hiding.escape.route, before.activity, before.junction, known)
+      }
+      else => false
+    }
     :eating | :walking(_) => route_of(after.activity) is none
     :fleeing(escape) => route_of(after.activity) == escape.route
     :resting(_) =>

@@ -68,6 +68,7 @@ pub type Shrew {
   claim if @activity is :walking(trip) {
     trip.leg.from == @junction
       and promises.lies_in(@territory, trip.leg)
+      and trip.span.stretch == trip.leg.stretch
       and trip.span.steps == @territory.stretches[trip.leg.stretch].steps
       and if trip.chore.is_new {
         not @network.has(trip.leg.stretch)
@@ -169,8 +170,8 @@ pub fn Shrew.step(edit self, now: Int, edit litter: Litter, edit rng: Rng) {
   // What the walk cost it counts against that stretch.
   claim promises.counts_toil(old self, self)
 
-  // At any other time, its memory can only change by giving a stretch up.
-  claim if old @activity is not :walking(_) or @activity is :walking(_) {
+  // Except at the end of a walk or a run, its memory can only change by giving a stretch up.
+  claim if old @activity is not :walking(_) | :fleeing(_) or @activity is :walking(_) {
     every leg in @network.legs { (old @network).legs.has(leg) }
   }
 
@@ -191,8 +192,21 @@ pub fn Shrew.step(edit self, now: Int, edit litter: Litter, edit rng: Rng) {
     }
   }
 
-  // It has no time to take note of what it trips on.
-  claim if old @activity is :fleeing(_) { identical(@network, old @network) }
+  // It only takes note of what it has tripped on once it's under cover, and books none as upkeep.
+  claim if old @activity is :fleeing(_) {
+    identical(@ledger, old @ledger) and match @activity {
+      :hiding(hiding) =>
+        promises.learns_from(hiding.escape, old @network.legs, @network.legs, @territory)
+      else => identical(@network, old @network)
+    }
+  }
+
+  // It then overlooks no heap that it has just tripped on, along any stretch that it keeps.
+  claim if old @activity is :fleeing(_) and @activity is :hiding(hiding) {
+    every leg in @network.legs {
+      leg.time >= promises.time_as_run(leg, hiding.escape, @territory)
+    }
+  }
 
   // One that tripped then hides for twice as long, and gets a worse fright, up to a limit.
   claim if old @activity is :fleeing(_) and @activity is :hiding(hiding) {
@@ -360,15 +374,9 @@ pub fn Shrew.startle(edit self, now: Int) -> ignorable Bool {
   }
 
   // A scare doesn't make it forget the heaps that it has just clambered over, or anything else.
-  claim if old @activity is :walking(trip) and not trip.chore.is_new {
-    promises.takes(
-      @network.legs,
-      trip.leg.stretch,
-      promises.time_back(trip) + promises.time_onward(trip),
-    ) and promises.differ_only_in(trip.leg.stretch, old @network.legs, @network.legs)
-  } else {
-    identical(@network, old @network)
-  }
+  claim promises.recalls(old self, @network.legs)
+  claim (old @activity is :walking(trip) and not trip.chore.is_new)
+    or identical(@network, old @network)
 
   // Each heap that it knew of still counts, and only once, unless it may have swept that away.
   claim if old @activity is :walking(trip) and not trip.chore.is_new {
@@ -451,6 +459,13 @@ fn Shrew.flee(edit self, now: Int, litter: Litter) {
     @calm_at =
       min(max(@calm_at, now) + fright * ticks_per_fright, now + most_fright * ticks_per_fright)
     @junction = escape.cover()
+    @network = @network_after(escape)
     @activity = :hiding(Hiding { escape, since: now, until })
   }
+}
+
+// Its paths as it knows them once it has had time to take note of what tripped it.
+fn Shrew.network_after(self, escape: Escape) -> Network {
+  legs = @network.legs.map(leg => escape.as_seen(leg, @territory))
+  Network.of(legs) else panic("the same stretches lead to the same places")
 }

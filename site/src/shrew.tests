@@ -223,7 +223,7 @@ test "an unseen leaf trips a fleeing shrew, and doesn't change its route" {
   :hiding(tripped) = blocked.shrew.activity else panic("it should be hiding")
   expect tripped.escape.route == clean.escape.route
   expect clean.escape.is_clean() and tripped.escape.stumbles.size == 1
-  expect (tripped.escape.stumbles[0] - leaf).length() < 1.5
+  expect (tripped.escape.stumbles[0].at - leaf).length() < 1.5
   expect blocked_trail.size >= clear_trail.size + 10
 }
 
@@ -720,4 +720,130 @@ test "a starving shrew that has to keep a costly branch still opens a way to ano
   var scene = Scene.sketched(territory, 2, 2)
   scene.shrew.ledger[1].toil = 100_000
   expect scene.decide(full_belly / 5) == 2 and scene.shrew.network.has(1)
+}
+
+// ## What it trips on
+
+// A shrew at junction 2 of a straight path along row 20. Stretch 0 goes from there to its den in 50
+// steps, stretch 1 to its refuge in 60, and stretch 2 down to junction 3 in 80.
+fn Scene.at_fork(kept: Size = 3) -> Scene {
+  territory = sketch(
+    [(20.25, 20.5, 0), (47.75, 20.5, 0), (32.75, 20.5, 4), (32.75, 40.5, 4)],
+    [(2, den), (2, refuge), (2, 3)],
+  )
+
+  Scene.sketched(territory, kept, 2)
+}
+
+fn Scene.remember_heaps(edit self, stretch: Size, heaps: Int) {
+  clear = @shrew.territory.leg(stretch, 2)
+  @shrew.learn(Leg { ..clear, time: clear.time + 20 * heaps }.reversed(), @now)
+}
+
+// Drops leaves on a stretch, at these steps from junction 2.
+fn Scene.strew(edit self, stretch: Size, steps: [Int]) {
+  span = @shrew.territory.span(@shrew.territory.leg(stretch, 2))
+  for step in steps { drop_leaf(edit @litter, span.at(step)) }
+}
+
+// Has it walk some steps from a junction along a stretch, without sweeping unless that's new.
+fn Scene.walk_from(edit self, junction: Junction, stretch: Size, steps: Int) {
+  @shrew.junction = junction
+  match @shrew.network.legs.first_where(leg => leg.stretch == stretch and leg.from == junction) {
+    some(leg) => @shrew.begin(leg, :passing, @now)
+    none => @shrew.begin(@shrew.territory.leg(stretch, junction), :opening, @now)
+  }
+
+  @walk_to(steps)
+}
+
+// The stretch on which it tripped, for each stumble of the run that it's hiding after.
+fn Scene.stumbles(self) -> List<Size> {
+  :hiding(hiding) = @shrew.activity else panic("it should be hiding")
+  hiding.escape.stumbles.map(stumble => stumble.stretch)
+}
+
+test "a shrew learns of a heap that tripped it once it's under cover, and next time goes another way" {
+  var scene = Scene.at_fork()
+  scene.strew(0, [20])
+  ledger = copy scene.shrew.ledger
+  scene.shrew.startle(scene.now)
+  while scene.shrew.activity is :fleeing(_) {
+    expect scene.remembered(0) == [50, 50]
+    scene.run(1)
+  }
+
+  expect scene.shrew.junction == den and scene.stumbles() == [0]
+  expect scene.remembered(0) == [70, 70] and scene.remembered(1) == [60, 60]
+  expect scene.shrew.ledger == ledger
+
+  (scene.shrew.junction, scene.shrew.activity) = (2, :eating)
+  _ = scene.scare()
+  expect scene.shrew.junction == refuge and scene.stumbles() == []
+  expect scene.remembered(0) == [70, 70]
+}
+
+test "on a stretch that it ran part of, a shrew counts the heaps that it knew of or tripped on" {
+  (tripped, counted) = each((0, 2), (1, 2), (3, 3))
+  var scene = Scene.at_fork()
+  scene.remember_heaps(2, 2)
+  scene.remember_heaps(0, 1)
+  scene.remember_heaps(1, 1)
+  scene.walk_from(3, 2, 20)
+  scene.strew(2, [10, 20, 30][..tripped])
+  _ = scene.scare()
+  expect scene.stumbles() == List<Size>.filled(tripped, 2)
+  expect scene.remembered(2) == [80 + 20 * counted, 80 + 20 * counted]
+
+  // It ran the next stretch from end to end without tripping, and never went along the other.
+  expect scene.remembered(0) == [50, 50] and scene.remembered(1) == [80, 80]
+}
+
+test "a shrew that's scared as it sets out, and runs on, has run that stretch from end to end" {
+  (walked, counted) = each((0, 1), (1, 2))
+  var scene = Scene.at_fork()
+  scene.remember_heaps(2, 2)
+  scene.strew(2, [30])
+  scene.walk_from(3, 2, walked)
+  _ = scene.scare()
+  expect scene.remembered(2) == [80 + 20 * counted, 80 + 20 * counted]
+}
+
+test "a heap on a junction counts against the stretch by which the shrew came to it" {
+  var scene = Scene.at_fork()
+  scene.walk_from(3, 2, 20)
+  scene.strew(0, [0, 50])
+  _ = scene.scare()
+  expect scene.stumbles() == [2, 0]
+  expect scene.remembered(2) == [100, 100] and scene.remembered(0) == [70, 70]
+}
+
+test "a shrew learns nothing of a path that it was still opening, but does of the rest of its run" {
+  var scene = Scene.at_fork(kept: 2)
+  scene.walk_from(2, 2, 40)
+  scene.strew(2, [10, 20])
+  scene.strew(0, [20])
+  _ = scene.scare()
+  expect scene.stumbles() == [2, 2, 0]
+  expect scene.remembered(2) == [] and scene.remembered(0) == [70, 70]
+}
+
+test "in any litter, a shrew counts each heap that it has tripped on along a stretch that it keeps" (
+  seed: u8,
+  temper: Temper,
+  depth: litter.Depth,
+  delays: Delays,
+) {
+  var scene = Scene(seed, temper, 0)
+  for delay in delays {
+    scene.run(Int(delay) * 2)
+    scene.stray(1)
+    scene.litter = even_litter(depth)
+    _ = scene.scare()
+    scene.litter = even_litter(0)
+    for leg in scene.shrew.network.legs {
+      heaps = (leg.time - scene.shrew.territory.stretches[leg.stretch].steps) / 20
+      expect heaps >= scene.stumbles().count(stretch => stretch == leg.stretch)
+    }
+  }
 }

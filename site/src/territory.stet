@@ -99,7 +99,7 @@ pub fn Territory.leg(self, stretch: Size, from: Junction) -> Leg {
 pub fn Territory.span(self, leg: Leg) -> Span {
   line = @stretches[leg.stretch]
   from: F32 = if leg.from == line.from { 0 } else { 1 }
-  Span { curve: line.curve, from, to: 1 - from, steps: line.steps }
+  Span { stretch: leg.stretch, curve: line.curve, from, to: 1 - from, steps: line.steps }
 }
 
 fn around_loop(k: Int) -> Junction { on_loop[k.floor_mod(on_loop.size)] }

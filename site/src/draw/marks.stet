@@ -71,8 +71,8 @@ fn Marks.add_run(edit self, escape: Escape, opacity: F32, sight: Sight) {
     steps_left -= span.steps
   }
 
-  for at in escape.stumbles {
-    @badges.push(Badge { at, radius: 1.8, spikes: 7, color: tripped.with_alpha(opacity) })
+  for stumble in escape.stumbles {
+    @badges.push(Badge { at: stumble.at, radius: 1.8, spikes: 7, color: tripped.with_alpha(opacity) })
   }
 }
 
