@@ -42,7 +42,7 @@ under cover, it counts every heap that it has just tripped on along a stretch th
 
 **A run of no steps isn't a run.** A shrew that's scared on its doorstep hides, and is frightened, as
 after a clean run. But it isn't in the tally, it gets no ring, and its card says "Ducked back under
-cover".
+cover". The tally, the ring and the card are only tested.
 
 **Sweeping clears the way, and has its limit.** It's proved that a sweeping shrew never steps onto a
 heap, and that every walk ends, whatever falls on it. The sweeping and clambering on a stretch that it

@@ -10,6 +10,7 @@ import ./looking {
   show, skip, twin,
 }
 import ./shrew { Shrew, Temper }
+import ./routes
 
 with test_tabs
 
@@ -104,13 +105,13 @@ test "a drag with the look tool carries the wood along" {
   expect mostly(tab, world, loops_in_view(world).map(curve => curve.at(0.5)), is_earth)
 }
 
-// Taps with the hawk before the first tick, so that the page and its twin stay alike.
-fn send_hawk(tab: BrowserTab, edit world: World) {
+// The page and its twin only stay alike if this comes in the same tick for both.
+fn send_hawk(tab: BrowserTab, edit world: World, x: F64, y: F64) {
   tab.click("Fly the hawk")
-  tab.point_at(css("canvas"), 200, 330)
+  tab.point_at(css("canvas"), x, y)
   tab.pointer_down()
   tab.pointer_up()
-  world.obey(:press(:hawk, 200, 330))
+  world.obey(:press(:hawk, x, y))
   world.obey(:lift)
 }
 
@@ -118,7 +119,7 @@ test "a hawk's wings darken the ground that they pass over" {
   set_time_limit(360s)
   tab = open_wood()
   var world = twin()
-  send_hawk(tab, edit world)
+  send_hawk(tab, edit world, 200, 330)
   run(edit world, 2s)
   hawk = world.wood.hawks[0]
   (wing, ahead) = (hawk.heading.perpendicular() * 9, hawk.heading * 16)
@@ -211,6 +212,43 @@ test "a wild hawk comes by itself, each run is marked clean or tripped, and the 
   expect tab.texts(css(".scare .temper")) == ["fussy", "steady", "easygoing"]
   expect tab.texts(css(".scare .figure"))
     == scores.map(score => "{score.clean} of {score.clean + score.tripped}")
+}
+
+fn is_on_doorstep(shrew: Shrew) -> Bool {
+  shrew.activity is :walking(trip) and trip.step == 0 and routes.is_cover(trip.leg.from)
+}
+
+test "a shrew that's scared on its doorstep gets no ring, and its card says that it ducked back" {
+  set_time_limit(240s)
+  tab = open_wood()
+  var world = twin(), ahead = twin().wood
+
+  // A hawk first alarms the shrews below it in its eighth tick, and each frame here is three ticks.
+  for _ in 0..7 { ahead.step() }
+  tab.set_frame_rate(10)
+  while not ahead.shrews.any(is_on_doorstep) {
+    for _ in 0..3 { ahead.step() }
+    world.advance(0.1)
+    wait(100ms)
+  }
+
+  cover = ahead.shrews.first_where(is_on_doorstep)?.at() else panic("one is")
+  pan_to(tab, edit world, cover)
+  (x, y) = pixel_of(world, cover)
+  send_hawk(tab, edit world, x, y)
+  skip(tab, 1800ms)
+  show(tab)
+  run(edit world, 2s)
+  ring = ring_around(cover).filter(at => is_in_sight(world, at))
+  colors = ring.map(at => color_of(tab, world, at))
+  expect colors.size >= 4 and not colors.any(color => is_blue(color) or is_red(color))
+
+  tab.click("Watch one")
+  point_to(tab, world, cover)
+  tab.pointer_down()
+  tab.pointer_up()
+  skip(tab, 400ms)
+  expect tab.texts(css(".doing")) == ["Ducked back under cover"]
 }
 
 // The bare middles of the stretches that were given up long enough ago to have dulled.

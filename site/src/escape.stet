@@ -40,6 +40,9 @@ pub fn Escape.cover(self) -> Cover { @route.legs.last()?.to else @route.exit.jun
 
 pub fn Escape.is_over(self) -> Bool { @step >= @spans.sum(span => span.steps) }
 
+// A shrew that's scared on its doorstep has no steps to run, and only ducks back under cover.
+pub fn Escape.is_run(self) -> Bool { not @spans.is_empty() }
+
 pub fn Escape.is_stumbling(self) -> Bool { @pause > 0 }
 
 pub fn Escape.is_clean(self) -> Bool { @stumbles.is_empty() }

@@ -39,6 +39,7 @@ fn doing(shrew: Shrew) -> Text {
     :walking(trip) => manner(trip.chore)
     :fleeing(escape) if escape.is_stumbling() => "Tripped by a leaf!"
     :fleeing(_) => "Running for cover!"
+    :hiding(hiding) if not hiding.escape.is_run() => "Ducked back under cover"
     :hiding(hiding) if hiding.escape.is_clean() => "Hiding after a clean run"
     :hiding(hiding) => "Hiding after {hiding.escape.stumbles.size.with_noun("stumble", "stumbles")}"
   }

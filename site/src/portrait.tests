@@ -39,6 +39,27 @@ test "the card tells of a run through leaves, and of the worse fright" {
     == (["Running for cover!", "Tripped by a leaf!", "Hiding after 2 stumbles"], 45 + 40 - 4)
 }
 
+test "a shrew that's scared before its first step ducks back, but one step out makes a clean run" {
+  (steps, words) = each((0, "Ducked back under cover"), (1, "Hiding after a clean run"))
+  var rng = random.new(1), litter = even_litter(0), now = 0, ticks_hidden = 0
+  var shrew = Shrew(Territory(Plot(0, 0), edit rng), :steady, edit rng)
+  while not (shrew.activity is :walking(trip) and trip.step == steps) {
+    now += 1
+    shrew.step(now, edit litter, edit rng)
+  }
+
+  shrew.startle(now)
+  shrew.step(now, edit litter, edit rng)
+  expect Portrait(shrew, 0, now).wariness == 45 + 15
+  while Portrait(shrew, 0, now).doing == words {
+    ticks_hidden += 1
+    now += 1
+    shrew.step(now, edit litter, edit rng)
+  }
+
+  expect ticks_hidden == 5 * 30 and shrew.activity is :walking(_)
+}
+
 test "the card says that a shrew sweeps or looks for ants whenever it does" {
   var rng = random.new(1), litter = even_litter(1), sweeping = Set<Text>(), eating = Set<Text>()
   var shrew = Shrew(Territory(Plot(0, 0), edit rng), :steady, edit rng)

@@ -118,20 +118,20 @@ pub spec fn time_as_run(leg: Leg, escape: Escape, territory: Territory) -> Int {
 }
 
 // After a run, a shrew has the same legs as before. One that it ran from end to end has just the
-// heaps that tripped it, one that it ran part of has no fewer than it had, and the rest are unchanged.
+// heaps that tripped it, one that it ran part of has no fewer than it had, and the rest are
+// unchanged.
 pub spec fn learns_from(escape: Escape, before: [Leg], after: [Leg], territory: Territory) -> Bool {
-  after.size == before.size
-    and every k, leg in before {
-      steps = territory.stretches.get(leg.stretch)?.steps
-      (after[k].stretch, after[k].from, after[k].to) == (leg.stretch, leg.from, leg.to)
-        and if every span in escape.spans { span.stretch != leg.stretch } {
-          after[k].time == leg.time
-        } else if any span in escape.spans { span.stretch == leg.stretch and span.steps == steps } {
-          after[k].time == time_as_run(leg, escape, territory)
-        } else {
-          after[k].time == max(leg.time, time_as_run(leg, escape, territory))
-        }
-    }
+  after.size == before.size and every k, leg in before {
+    steps = territory.stretches.get(leg.stretch)?.steps
+    (after[k].stretch, after[k].from, after[k].to) == (leg.stretch, leg.from, leg.to)
+      and if every span in escape.spans { span.stretch != leg.stretch } {
+        after[k].time == leg.time
+      } else if any span in escape.spans { span.stretch == leg.stretch and span.steps == steps } {
+        after[k].time == time_as_run(leg, escape, territory)
+      } else {
+        after[k].time == max(leg.time, time_as_run(leg, escape, territory))
+      }
+  }
 }
 
 // However a walk along a kept stretch ends, each leaf that was swept is booked at 5 ticks, and each

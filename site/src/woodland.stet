@@ -69,7 +69,7 @@ pub fn Woodland.step(edit self) {
   for edit shrew in @shrews {
     if @hawks.any(hawk => hawk.alarms(shrew.at())) { shrew.startle(@now) }
     shrew.step(@now, edit @litter, edit @rng)
-    if shrew.activity is :hiding(hiding) and hiding.since == @now {
+    if shrew.activity is :hiding(hiding) and hiding.since == @now and hiding.escape.is_run() {
       @tally.add(shrew.temper, hiding.escape.is_clean())
     }
   }

@@ -1,6 +1,7 @@
 import shading { vec2 }
 import ./helpers { passes_under_cover }
 import ./shrew { full_belly }
+import ./tally { Score }
 import ./trip
 
 fn Woodland.run(edit self, seconds: Int) {
@@ -152,12 +153,27 @@ test "a hawk scares the shrews under its path, and each run is counted once" {
     was_out = wood.shrews.map(shrew => shrew.activity is not :hiding(_))
     wood.step()
     for k, shrew in wood.shrews {
-      if was_out[k] and shrew.activity is :hiding(_) { runs += 1 }
+      if was_out[k] and shrew.activity is :hiding(hiding) and hiding.escape.step > 0 { runs += 1 }
       if shrew.territory.center.y > 125 { expect shrew.activity is not :fleeing(_) | :hiding(_) }
     }
   }
 
   expect runs >= 5 and wood.tally.total().runs() == runs
+}
+
+test "a shrew that's scared before its first step isn't in the tally, but one step out is a clean run" {
+  steps = each(0, 1)
+  var wood = Woodland(1, 1, 1)
+  while not (wood.shrews[0].activity is :walking(trip) and trip.step == steps) { wood.step() }
+
+  // This hawk has already come down, so it alarms the shrew in the next tick.
+  var hawk = Hawk(wood.size / 2, vec2(1, 0), 4, 100)
+  for _ in 0..40 { hawk.step() }
+  wood.release(hawk)
+  wood.step()
+  expect wood.shrews[0].activity is :hiding(hiding) and hiding.escape.step == steps
+  while wood.is_scare_on() { wood.step() }
+  expect wood.tally.total() == Score { clean: steps }
 }
 
 fn is_out(shrew: Shrew) -> Bool { shrew.activity is :eating | :walking(_) }
@@ -195,7 +211,7 @@ test "the tally has each run under its temper and outcome, and goes on when a ha
     was_hidden = wood.shrews.map(shrew => shrew.activity is :hiding(_))
     wood.step()
     for k, shrew in wood.shrews {
-      if not was_hidden[k] and shrew.activity is :hiding(hiding) {
+      if not was_hidden[k] and shrew.activity is :hiding(hiding) and hiding.escape.step > 0 {
         runs.push((shrew.temper, hiding.escape.stumbles.is_empty()))
       }
     }

@@ -26,7 +26,7 @@ pub fn Marks.new(shrews: [Shrew], now: Int, sight: Sight) -> Marks {
   for shrew in shrews {
     if not sight.shows(shrew.territory.center, 40) { continue }
     if shrew.activity is :fleeing(escape) { marks.add_run(escape, 1, sight) }
-    if shrew.activity is :hiding(hiding) {
+    if shrew.activity is :hiding(hiding) and hiding.escape.is_run() {
       age = F32(now - hiding.since) + sight.between
       opacity = smoothstep(lasting_ticks, lasting_ticks - 45, age)
       marks.add_run(hiding.escape, opacity, sight)
@@ -72,7 +72,12 @@ fn Marks.add_run(edit self, escape: Escape, opacity: F32, sight: Sight) {
   }
 
   for stumble in escape.stumbles {
-    @badges.push(Badge { at: stumble.at, radius: 1.8, spikes: 7, color: tripped.with_alpha(opacity) })
+    @badges.push(Badge {
+      at: stumble.at,
+      radius: 1.8,
+      spikes: 7,
+      color: tripped.with_alpha(opacity),
+    })
   }
 }
 
