@@ -22,6 +22,15 @@ fn Scene.run(edit self, ticks: Int) {
   }
 }
 
+// For the tests of the picture: a shrew at the first moment of its day that's of this kind.
+pub fn first_seen(is_wanted: fn(Shrew) -> Bool) -> Shrew {
+  var scene = Scene(1, :steady, 1)
+  while not is_wanted(scene.shrew) { scene.run(1) }
+  scene.shrew
+}
+
+pub fn with_belly(shrew: Shrew, belly: Belly) -> Shrew { Shrew { ..shrew, belly } }
+
 // How many steps of its loop have a heap in the way.
 fn Scene.clutter(self) -> Int {
   var heaps = 0

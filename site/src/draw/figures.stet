@@ -47,6 +47,10 @@ fn Pose.turn_toward(edit self, heading: Vec2) {
 data Figure { at: Vec2, facing: Vec2, plump: F32, stride: F32, swish: F32, probe: F32, sniff: F32 }
 
 fn Figure.new(shrew: Shrew, pose: Pose, sight: Sight) -> Figure {
+  // A shrew is never seen to sweep while it eats, or to eat while it sweeps.
+  claim if shrew.activity is :eating { result.swish == 0 }
+  claim if shrew.is_sweeping() { result.probe == 0 }
+
   time = sight.time + shrew.territory.center.x
   is_tumbling = shrew.activity is :fleeing(escape) and escape.is_stumbling()
   Figure {
