@@ -2,8 +2,9 @@
 import shading { Vec2, direction, vec2 }
 import test_tabs { BrowserTab, css, open_tab, role, wait }
 import extra/gestures { Motion }
+import ./draw/leaf { Leaf }
 import ./escape { Escape }
-import ./litter { Flight, Litter }
+import ./litter { Cause, Flight, Litter }
 import ./looking {
   brightness_around, color_of, count_around, is_blue, is_bright, is_earth, is_fur, is_in_view,
   is_leaf, is_plant, is_red, loops_in_view, mostly, open_wood, pan_to, pixel_of, point_to, run,
@@ -89,6 +90,46 @@ test "shaken leaves are seen in the air, and then bury the path below" {
   skip(tab, 3s)
   show(tab)
   expect count_around(tab, world, spot, is_earth) <= 1
+}
+
+// Where a leaf that has left the ground should be, between its old place and its new one.
+fn place_in_air(flight: Flight, litter: Litter) -> Vec2 {
+  from = Leaf.lying(litter.center_of(flight.from), F32(flight.layer)).at
+  to = Leaf.lying(litter.center_of(flight.to), F32(litter.depths[flight.to])).at
+  from.mix(to, F32(flight.age) / F32(flight.cause.ticks))
+}
+
+// The leaves that are about a third of the way through a flight, from the nearest to the farthest.
+fn leaves_in_air(world: World, cause: Cause) -> List<Vec2> {
+  litter = world.wood.litter
+  litter.flights
+    .filter(flight => flight.cause == cause and flight.age == cause.ticks / 3)
+    .map(flight => place_in_air(flight, litter))
+    .sorted_by(at => (at - world.camera.center()).length())
+}
+
+test "a leaf that's been flicked off a path, or blown, is seen partway through its flight" {
+  set_time_limit(720s)
+  tab = open_wood()
+  var world = twin()
+  tab.press("p")
+  skip(tab, 100ms)
+  for _ in 0..2 {
+    tab.click("Zoom in")
+    world.obey(:zoom(2))
+  }
+
+  skip(tab, 2s)
+  for _ in 0..20 { world.advance(0.1, pace: 0) }
+  for cause in [Cause.swept, :blown] {
+    for at in leaves_in_air(world, cause)[..2] {
+      pan_to(tab, edit world, at)
+      show(tab)
+      color = color_of(tab, world, at)
+      expect is_bright(color) and color.g > 140
+      tab.set_gpu_drawing(false)
+    }
+  }
 }
 
 test "a drag with the look tool carries the wood along" {
