@@ -87,13 +87,15 @@ cover, and so does the last junction that it was at. For that, each change to it
 when it's made: it keeps a stretch that another depends on, and one that joined on to nothing would be
 a panic.
 
-It's also proved that no shrew dies, and that a territory's lines never change.
+It's also proved that no shrew dies, that a territory's lines never change, and that the figure
+that's drawn for an eating shrew is given no sweeping swing.
 
 Everything else is only tested: which stretches are opened and given up, that housekeeping pays off,
 that neighbors' paths don't touch, that a line leads to every plant, the hawk's flight, taps and keys,
-the camera, the card and the picture. The page tests look in the picture for each kind of thing in it.
-They draw in software, so the frame rate on a real GPU hasn't been measured. No function is proved to
-return, or never to panic.
+the camera, the card and the picture. The page tests look in the picture for each kind of thing in it,
+including leaves that are falling, blown or swept. They draw in software, so the frame rate on a real
+GPU hasn't been measured. A shrew's swing and plumpness are measured by running its shader on the CPU.
+No function is proved to return, or never to panic.
 
 ## Where the brief was silent
 
@@ -109,7 +111,8 @@ return, or never to panic.
 - The bottom leaf of a deep heap may rot, and a tree then grows a new one. Otherwise the trees would
   soon be bare. Rot never clears a path.
 - The lines on which a shrew could keep a path are fixed when the wood is made. It's the same wood at
-  each visit. Every territory's nests yield at least 1.4 times what a shrew needs if it never sweeps.
+  each visit. Each territory has at least a third more ants than a shrew needs if it never sweeps.
+- A refuge that has no path to it isn't yet reached, so a starving shrew may open one.
 
 ## The code
 
