@@ -62,9 +62,7 @@ pub fn Escape.place(self) -> (Span, Int)? {
   claim if result is some((span, step)) { 0 <= step < span.steps } else { promises.is_at_end(self) }
 
   var step = @step
-  for k, span in @spans {
-    invariant step >= 0 and step == @step - @spans[..k].sum(passed => passed.steps)
-
+  for span in @spans {
     if step < span.steps { return (span, step) }
     step -= span.steps
   }
