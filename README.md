@@ -18,6 +18,14 @@ It needs a browser that has WebGPU.
     stet prove    # proves the claims
     stet test     # runs the tests, some of them in Chromium
 
+## A question for the owner
+
+**Should a starving shrew open a path to its refuge?** It may, if none of its paths leads there yet.
+That can keep it hungry. In a window of 1280 by 800, press `W`, wait five seconds and hold `S` for
+ten. From the third minute to the sixth, Tatu has a path to every nest but is never a tenth full. It
+spends 28% of that time opening a way to its refuge, and is scared off each one before it's done. The
+alternative is that a starving shrew only begins a path to a nest that it doesn't yet reach.
+
 ## The rules
 
 **A fleeing shrew takes the quickest route that it remembers, even into a leaf.** It's proved that
@@ -112,7 +120,6 @@ No function is proved to return, or never to panic.
   soon be bare. Rot never clears a path.
 - The lines on which a shrew could keep a path are fixed when the wood is made. It's the same wood at
   each visit. Each territory has at least a third more ants than a shrew needs if it never sweeps.
-- A refuge that has no path to it isn't yet reached, so a starving shrew may open one.
 
 ## The code
 
