@@ -18,14 +18,6 @@ It needs a browser that has WebGPU.
     stet prove    # proves the claims
     stet test     # runs the tests, some of them in Chromium
 
-## A question for the owner
-
-**Should a starving shrew open a path to its refuge?** It may, if none of its paths leads there yet.
-That can keep it hungry. In a window of 1280 by 800, press `W`, wait five seconds and hold `S` for
-ten. From the third minute to the sixth, Tatu has a path to every nest but is never a tenth full. It
-spends 28% of that time opening a way to its refuge, and is scared off each one before it's done. The
-alternative is that a starving shrew only begins a path to a nest that it doesn't yet reach.
-
 ## The rules
 
 **A fleeing shrew takes the quickest route that it remembers, even into a leaf.** It's proved that
@@ -81,9 +73,26 @@ rises with hunger or falls with fright, and that an empty belly more than halves
 on the urge is only tested. One whose urge is high enough sweeps on every walk.
 
 **A starving shrew doesn't work against its own food.** It's proved that while its belly is under a
-quarter full, a shrew begins no new path to a junction that its paths already reach, and that if it
-gives a stretch up, it can still walk to every nest that it had a path to. It may finish a path that
-it has begun. That, and that it still opens branches and gives up what it can spare, is only tested.
+quarter full, a shrew begins no new path to its refuge, or to a junction that its paths already reach,
+and that if it gives a stretch up, it can still walk to every nest that it had a path to. It may finish
+a path that it has begun. That, and that it still opens branches and gives up what it can spare, is
+only tested.
+
+**The books balance.** From the wood's first tick, a shrew puts each tick under Eating, Sweeping,
+Walking, Resting or Scared. That goes by what it was doing as the tick began, except that a tick in
+which it moves a leaf is Sweeping, and one in which it bolts is Scared. The five add up to the wood's
+age. It also counts its clean and tripped runs, and "All scares" counts each of them exactly once.
+
+**A shrew only gives up a stretch that's "Too costly".** Each stretch that it keeps has the first of
+these verdicts that fits. It's "On trial" if it was opened under 30 seconds ago, "Needed" if the shrew
+couldn't give it up from either end whatever it cost, "Too costly" if the shrew would now give it up
+from one end or the other, and otherwise "Worth it".
+
+**The wood opens lived-in.** From the first frame on, in a wood that's left alone, the share of fussy
+shrews that would run clean is at least 20 points above that of easygoing ones.
+
+**Showing something never changes what a shrew does.** That goes for the summary, the card, the marks
+on the ground and the map of records.
 
 **Every ants' nest has a line that leads to it.** It's proved that one of the territory's lines ends
 at each nest. That the line joins the loop is only tested, and so is that there's enough food: in the
