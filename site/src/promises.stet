@@ -8,7 +8,7 @@ import ./litter { Litter }
 import ./network { Route }
 import ./routes { Junction, Leg, leads_to_cover }
 import ./shrew { Activity, Shrew }
-import ./territory { Territory }
+import ./territory { Territory, refuge }
 import ./trip { Trip, time_per_heap }
 
 // ## Sweeping and eating
@@ -169,12 +169,13 @@ pub spec fn keeps_its_nests(before: Shrew, after: Shrew) -> Bool {
   }
 }
 
-// Whether a shrew has just begun a new path to a junction that one of its paths already leads to.
+// Whether a shrew has just begun a new path to its refuge, or to a junction that one of its paths
+// already leads to.
 pub spec fn begins_a_shortcut(before: Shrew, after: Shrew) -> Bool {
   before.activity is not :walking(_)
     and after.activity is :walking(trip)
     and trip.chore.is_new
-    and any leg in before.network.legs { leg.to == trip.leg.to }
+    and (trip.leg.to == refuge or any leg in before.network.legs { leg.to == trip.leg.to })
 }
 
 // ## The way to cover

@@ -8,7 +8,7 @@ import ./litter { Litter }
 import ./network { Exit, Network, Route }
 import ./promises
 import ./routes { Junction, Leg, is_cover }
-import ./territory { Kind, Territory, den }
+import ./territory { Kind, Territory, den, refuge }
 import ./trip { Chore, Trip, time_per_heap }
 import ./upkeep { Entry, Mood, Survey }
 
@@ -316,7 +316,7 @@ fn Shrew.weigh_up(self, now: Int, litter: Litter) -> Plan {
       if is_burden and @can_spare(stretch) { return :give_up(stretch) }
     } else {
       leg = @territory.leg(stretch, @junction)
-      if @is_starving() and @network.leads_to(leg.to) { continue }
+      if @is_starving() and (leg.to == refuge or @network.leads_to(leg.to)) { continue }
       profit = survey.profit(leg, @ledger[stretch], litter)
       if profit > best_profit { (plan, best_profit) = (:open(leg), profit) }
     }

@@ -3,7 +3,7 @@ import ./first_litter
 import ./helpers { drop_leaf, even_litter }
 import ./plots { Plot }
 import ./routes { Time }
-import ./territory { refuge, sketch }
+import ./territory { sketch }
 
 // One shrew with its ground to itself.
 data Scene { shrew: Shrew, litter: Litter, rng: Rng, now: Int = 0 }
@@ -690,11 +690,25 @@ test "a starving shrew still begins a branch to a nest, though a shortcut would 
   expect scene.decide(belly) == if belly < 1500 { 4 } else { 3 }
 }
 
-test "a starving shrew may begin a path to a refuge that none of its paths reaches" {
+// A terrified shrew that's far from its den. Stretch 1 would be a short way to its refuge.
+fn Scene.near_refuge() -> Scene {
   territory = sketch([(20, 20, 0), (70, 20, 0), (60, 20, 4)], [(den, 2), (2, refuge)])
   var scene = Scene.sketched(territory, 1, 2)
   scene.terrify()
-  expect scene.decide(full_belly / 5) == 1
+  scene
+}
+
+test "under a quarter full, a shrew begins no path to its refuge, though none leads there yet" {
+  var scene = Scene.near_refuge()
+  belly = belly_around_a_quarter()
+  expect scene.decide(belly) == if belly < 1500 { none } else { some(1) }
+}
+
+test "a shrew that begins to starve while it's opening a path to its refuge finishes that" {
+  var scene = Scene.near_refuge()
+  expect scene.decide(full_belly / 4) == 1
+  expect scene.finish_walk(1) == :opening
+  expect scene.shrew.belly < full_belly / 4 and scene.shrew.junction == refuge
 }
 
 test "a shrew that begins to starve while it's opening a shortcut finishes that" {
