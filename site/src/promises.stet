@@ -1,6 +1,7 @@
 // The words in which the claims about a shrew are written. None of them runs. They don't call the
 // code that they judge, so that one slip can't change both, but they do share its geometry: where a
 // step is, which cell that's in, and how far a hawk's alarm carries.
+import ./books { Books, Heading }
 import ./curve { Span }
 import ./escape { Escape, steps_per_tick, stumble_ticks }
 import ./hawk { Hawk }
@@ -142,6 +143,49 @@ pub spec fn counts_toil(before: Shrew, after: Shrew) -> Bool {
   stretch = trip.leg.stretch
   after.ledger.get(stretch)?.toil
     == (before.ledger.get(stretch)?.toil else 0) + 5 * trip.swept + 10 * trip.seen
+}
+
+// ## The books
+
+// The heading for a tick that began with this activity, unless the shrew bolted in it.
+pub spec fn heading_of(activity: Activity, has_moved_leaf: Bool) -> Heading {
+  if has_moved_leaf { return :sweeping }
+  match activity {
+    :eating => :eating
+    :resting(_) => :resting
+    :walking(trip) if trip.pause > 0 and trip.chore is :tidying | :opening => :sweeping
+    :walking(_) => :walking
+    :fleeing(_) | :hiding(_) => :scared
+  }
+}
+
+// Whether there's one more tick under this heading, and none under any other.
+pub spec fn books_tick(before: Books, after: Books, chosen: Heading) -> Bool {
+  every heading: Heading {
+    after.under(heading) == before.under(heading) + (if heading == chosen { 1 } else { 0 })
+  }
+}
+
+// A run is counted in the tick in which a shrew that was running gets to cover, and in no other.
+// It's clean if nothing tripped it, and isn't counted if there was no way to run.
+pub spec fn books_run(before: Shrew, after: Shrew, was_running: Bool) -> Bool {
+  (had, has) = (before.books.score, after.books.score)
+  (has.clean - had.clean, has.tripped - had.tripped) == match after.activity {
+    :hiding(hiding) if was_running and hiding.escape.spans.size > 0 =>
+      if hiding.escape.stumbles.size == 0 { (1, 0) } else { (0, 1) }
+    else => (0, 0)
+  }
+}
+
+// In a tick of the wood, a shrew's run is counted if it ends. The tick is Scared if the shrew
+// bolts in it, and Eating if it takes any ants.
+pub spec fn keeps_books(before: Shrew, after: Shrew) -> Bool {
+  opaque
+
+  has_bolted = before.activity is :eating | :walking(_) and route_of(after.activity) is not none
+  books_run(before, after, has_bolted or before.activity is :fleeing(_))
+    and (not has_bolted or books_tick(before.books, after.books, :scared))
+    and (identical(after.larder, before.larder) or books_tick(before.books, after.books, :eating))
 }
 
 // ## Starving

@@ -2,6 +2,7 @@
 // time that it doesn't spend eating.
 import random { Rng }
 import shading { Vec2 }
+import ./books { Books, Heading }
 import ./escape { Escape }
 import ./larder { Larder }
 import ./litter { Litter }
@@ -56,6 +57,7 @@ pub type Shrew {
   pub readonly junction: Junction = den,
   pub readonly ledger: List<Entry>,
   pub readonly last_decision: Decision? = none,
+  pub readonly books: Books = Books(),
   calm_at: Int = 0,
 }
   // The lines on which it could keep a path never change.
@@ -79,6 +81,8 @@ pub type Shrew {
 
 // A shrew begins in its den, knowing its loop and some of its other stretches.
 pub fn Shrew.new(take territory: Territory, temper: Temper, edit rng: Rng) -> Shrew {
+  claim result.books == Books()
+
   var network = Network()
   for stretch, line in territory.stretches {
     invariant promises.are_sound(network.legs, territory)
@@ -228,6 +232,15 @@ pub fn Shrew.step(edit self, now: Int, edit litter: Litter, edit rng: Rng) {
     :fleeing(_) => true
   }
 
+  // The tick goes in its books once, under the right heading, and so does any run that it ends.
+  claim promises.books_tick(
+    old @books,
+    @books,
+    promises.heading_of(old @activity, litter.flights.size > old litter.flights.size),
+  )
+  claim promises.books_run(old self, self, old @activity is :fleeing(_))
+
+  heading = @heading()
   @belly = max(@belly - (if @is_sweeping() { 2 } else { 1 }), 0)
   match @activity {
     :resting(until) => if now >= until { @set_out(now, litter, edit rng) }
@@ -235,6 +248,18 @@ pub fn Shrew.step(edit self, now: Int, edit litter: Litter, edit rng: Rng) {
     :walking(_) => @walk(now, edit litter, edit rng)
     :fleeing(_) => @flee(now, litter)
     :hiding(hiding) => if now >= hiding.until { @set_out(now, litter, edit rng) }
+  }
+
+  // A flick begins with the tick in which the leaf is moved.
+  @books.add_tick(if @is_sweeping() { :sweeping } else { heading })
+}
+
+fn Shrew.heading(self) -> Heading {
+  match @activity {
+    :resting(_) => :resting
+    :eating => :eating
+    :walking(trip) => if trip.is_sweeping() { :sweeping } else { :walking }
+    :fleeing(_) | :hiding(_) => :scared
   }
 }
 
@@ -285,6 +310,7 @@ fn Shrew.learn(edit self, leg: Leg, now: Int) {
 fn Shrew.set_out(edit self, now: Int, litter: Litter, edit rng: Rng) {
   proved require @activity is not :walking(_)
   claim @belly == old @belly and identical(@larder, old @larder) and @calm_at == old @calm_at
+  claim @books == old @books
   claim every leg in @network.legs { (old @network).legs.has(leg) }
   claim identical(@activity, old @activity)
     or (@activity is :walking(trip)
@@ -393,8 +419,8 @@ pub fn Shrew.startle(edit self, now: Int) -> ignorable Bool {
     @activity is :fleeing(escape) and identical(escape, (old self).planned_escape())
   }
 
-  // It eats nothing meanwhile.
-  claim @belly == old @belly and identical(@larder, old @larder)
+  // It eats nothing meanwhile, and a scare takes no time of its own.
+  claim @belly == old @belly and identical(@larder, old @larder) and @books == old @books
 
   // A second scare can't change a route, or cut short a shrew's time in hiding.
   claim if old @activity is :fleeing(_) { identical(self, old self) }
@@ -458,6 +484,7 @@ fn Shrew.flee(edit self, now: Int, litter: Litter) {
     fright = if escape.is_clean() { clean_fright } else { tripped_fright }
     @calm_at =
       min(max(@calm_at, now) + fright * ticks_per_fright, now + most_fright * ticks_per_fright)
+    if escape.is_run() { @books.add_run(escape.is_clean()) }
     @junction = escape.cover()
     @network = @network_after(escape)
     @activity = :hiding(Hiding { escape, since: now, until })

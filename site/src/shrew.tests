@@ -3,6 +3,7 @@ import ./first_litter
 import ./helpers { drop_leaf, even_litter }
 import ./plots { Plot }
 import ./routes { Time }
+import ./tally { Score }
 import ./territory { sketch }
 
 // One shrew with its ground to itself.
@@ -869,4 +870,56 @@ test "in any litter, a shrew counts each heap that it has tripped on along a str
       expect heaps >= scene.stumbles().count(stretch => stretch == leg.stretch)
     }
   }
+}
+
+// ## The books
+
+// Its ticks of Eating, Sweeping, Walking, Resting and Scared.
+fn Scene.ticks(self) -> List<Int> { Heading.all.map(heading => @shrew.books.under(heading)) }
+
+// A shrew that's setting out along a stretch of 50 steps, which has three heaps of one leaf each.
+fn Scene.before_three_leaves(chore: Chore) -> Scene {
+  var scene = Scene.at_fork()
+  scene.strew(0, [10, 25, 40])
+  scene.shrew.begin(scene.shrew.territory.leg(0, 2), chore, 0)
+  scene
+}
+
+test "a flick is five ticks of Sweeping, and a clamber three more of Walking" {
+  (chore, sweeping, walking) = each((Chore.tidying, 15, 50), (Chore.passing, 0, 59))
+  var scene = Scene.before_three_leaves(chore)
+  while scene.shrew.activity is :walking(_) {
+    // The leaves stay in the air, so that none comes down on the path again.
+    scene.shrew.step(0, edit scene.litter, edit scene.rng)
+  }
+
+  expect scene.ticks() == [0, sweeping, walking, 0, 0]
+}
+
+test "a flick that's cut short is one tick of Sweeping, and the rest is Scared until it comes out" {
+  var scene = Scene.before_three_leaves(:tidying)
+  while scene.litter.flights.is_empty() { scene.run(1) }
+  (walked, alarmed_at) = (scene.trip().step, scene.now)
+  _ = scene.scare()
+  _ = scene.wait_to_come_out()
+  expect scene.ticks() == [0, 1, walked, 0, scene.now - alarmed_at]
+  scene.run(1)
+  expect scene.shrew.books.under(:scared) == scene.now - alarmed_at - 1
+}
+
+test "the tick in which a shrew sets out goes under what it was doing until then" {
+  var scene = Scene.at_fork()
+  is_resting = each(false, true)
+  if is_resting {
+    (scene.shrew.junction, scene.shrew.activity) = (den, :resting(7))
+  }
+
+  while scene.shrew.activity is not :walking(_) { scene.run(1) }
+  expect scene.ticks() == if is_resting { [0, 0, 0, 7, 0] } else { [scene.now, 0, 0, 0, 0] }
+}
+
+test "a shrew counts a clean run, and one that tripped" {
+  (clean, tripped) = clean_and_tripped(each(0..3))
+  expect clean.shrew.books.score == Score { clean: 1 }
+  expect tripped.shrew.books.score == Score { tripped: 1 }
 }

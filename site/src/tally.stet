@@ -5,6 +5,10 @@ pub data Score { clean: Int = 0, tripped: Int = 0 }
 
 pub fn Score.runs(self) -> Int { @clean + @tripped }
 
+pub fn Score.add(edit self, is_clean: Bool) {
+  if is_clean { @clean += 1 } else { @tripped += 1 }
+}
+
 pub type Tally { scores: List<Score> }
 
 pub fn Tally.new() -> Tally { Tally { scores: List.filled(Temper.all.size, Score {}) } }
@@ -16,6 +20,5 @@ pub fn Tally.total(self) -> Score {
 }
 
 pub fn Tally.add(edit self, temper: Temper, is_clean: Bool) {
-  edit score = @scores[Int(temper)]
-  if is_clean { score.clean += 1 } else { score.tripped += 1 }
+  @scores[Int(temper)].add(is_clean)
 }

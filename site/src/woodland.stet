@@ -34,6 +34,8 @@ pub type Woodland {
   claim every method {
     @litter.total == old @litter.total and @shrews.size == old @shrews.size
   }
+  // The books balance: each shrew's five headings add up to the wood's age.
+  claim every shrew in @shrews { shrew.books.total() == @now }
 
 pub fn Woodland.new(seed: Int, columns: Int = 58, rows: Int = 38) -> Woodland {
   var rng = random.new(seed), shrews = List<Shrew>(), trees = List<Tree>()
@@ -60,6 +62,7 @@ pub fn Woodland.step(edit self) {
   // Each shrew heeds every hawk, and only eats if it spends the whole tick on that.
   claim every k, before in old @shrews { promises.heeds_hawks(before, @shrews[k], @hawks) }
   claim every k, before in old @shrews { promises.eats_only_at_a_spot(before, @shrews[k]) }
+  claim every k, before in old @shrews { promises.keeps_books(before, @shrews[k]) }
 
   @now += 1
   weather.blow(edit @litter, @trees, @full_crowns, @now, edit @rng)

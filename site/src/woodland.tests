@@ -1,4 +1,5 @@
 import shading { vec2 }
+import ./books { Heading }
 import ./helpers { passes_under_cover }
 import ./shrew { full_belly }
 import ./tally { Score }
@@ -173,7 +174,9 @@ test "a shrew that's scared before its first step isn't in the tally, but one st
   wood.step()
   expect wood.shrews[0].activity is :hiding(hiding) and hiding.escape.step == steps
   while wood.is_scare_on() { wood.step() }
-  expect wood.tally.total() == Score { clean: steps }
+  books = wood.shrews[0].books
+  expect wood.tally.total() == Score { clean: steps } and books.score == Score { clean: steps }
+  expect books.under(:scared) > 0
 }
 
 fn is_out(shrew: Shrew) -> Bool { shrew.activity is :eating | :walking(_) }
@@ -281,4 +284,29 @@ test "a scare just after a shake trips most of them, and starts a new tally" {
   after = wood.tally.total()
   expect before.clean > before.tripped and after.tripped > after.clean
   expect after.runs() <= wood.shrews.size
+}
+
+test "after five minutes of shakes and hawks, the books balance, and have every meal and run" {
+  set_time_limit(120s)
+  var wood = Woodland(each(1, 2), 4, 3), meals = 0, tallied = Score {}
+  for tick in 0..9000 {
+    if tick % 1000 < 60 { wood.shake(wood.size / 2, 60) }
+    if tick % 600 == 100 { wood.release(Hawk(vec2(0, F32(tick) / 50), vec2(1, 0), 2, 250)) }
+    before = wood.shrews.map(shrew => (shrew.belly, shrew.books.under(:eating)))
+    was = wood.tally.total()
+    wood.step()
+    tallied.clean += wood.tally.total().clean - was.clean
+    tallied.tripped += wood.tally.total().tripped - was.tripped
+    for k, (belly, eating) in before {
+      if wood.shrews[k].belly <= belly { continue }
+      expect wood.shrews[k].books.under(:eating) == eating + 1
+      meals += 1
+    }
+  }
+
+  books = wood.shrews.map(shrew => shrew.books)
+  expect books.all(one => Heading.all.sum(heading => one.under(heading)) == 9000)
+  expect meals > 1000 and tallied.clean > 10 and tallied.tripped > 10
+  expect books.sum(one => one.score.clean) == tallied.clean
+  expect books.sum(one => one.score.tripped) == tallied.tripped
 }
