@@ -171,8 +171,12 @@ pub spec fn books_tick(before: Books, after: Books, chosen: Heading) -> Bool {
 pub spec fn books_run(before: Shrew, after: Shrew, was_running: Bool) -> Bool {
   (had, has) = (before.books.score, after.books.score)
   (has.clean - had.clean, has.tripped - had.tripped) == match after.activity {
-    :hiding(hiding) if was_running and hiding.escape.spans.size > 0 =>
-      if hiding.escape.stumbles.size == 0 { (1, 0) } else { (0, 1) }
+    :hiding(hiding)
+      if was_running and hiding.escape.spans.size > 0 => if hiding.escape.stumbles.size == 0 {
+        (1, 0)
+      } else {
+        (0, 1)
+      }
     else => (0, 0)
   }
 }
@@ -186,6 +190,21 @@ pub spec fn keeps_books(before: Shrew, after: Shrew) -> Bool {
   books_run(before, after, has_bolted or before.activity is :fleeing(_))
     and (not has_bolted or books_tick(before.books, after.books, :scared))
     and (identical(after.larder, before.larder) or books_tick(before.books, after.books, :eating))
+}
+
+// ## Giving up
+
+pub spec fn is_too_costly(shrew: Shrew, stretch: Size, now: Int) -> Bool {
+  opaque
+
+  if shrew.verdict(stretch, now) returns verdict { verdict == :too_costly }
+}
+
+// Whether each stretch that a shrew kept is still among the `known` legs, unless it was too costly.
+pub spec fn drops_only_too_costly(shrew: Shrew, known: [Leg], now: Int) -> Bool {
+  every leg in shrew.network.legs {
+    (any kept in known { kept.stretch == leg.stretch }) or is_too_costly(shrew, leg.stretch, now)
+  }
 }
 
 // ## Starving

@@ -11,7 +11,7 @@ import ./promises
 import ./routes { Junction, Leg, is_cover }
 import ./territory { Kind, Territory, den, refuge }
 import ./trip { Chore, Trip, time_per_heap }
-import ./upkeep { Entry, Mood, Survey }
+import ./upkeep { Entry, Mood, Survey, Verdict }
 
 // A shrew burns 1 in each tick, and 1 more if it's sweeping.
 pub const full_belly = 6000
@@ -179,6 +179,9 @@ pub fn Shrew.step(edit self, now: Int, edit litter: Litter, edit rng: Rng) {
     every leg in @network.legs { (old @network).legs.has(leg) }
   }
 
+  // It only gives up a stretch that's too costly, going by its belly after this tick's hunger.
+  claim promises.drops_only_too_costly(Shrew { ..old self, belly: @belly }, @network.legs, now)
+
   // Under a quarter full, it doesn't work against its own food.
   claim if 4 * @belly < full_belly { promises.keeps_its_nests(old self, self) }
   claim if 4 * @belly < full_belly { not promises.begins_a_shortcut(old self, self) }
@@ -311,6 +314,7 @@ fn Shrew.set_out(edit self, now: Int, litter: Litter, edit rng: Rng) {
   proved require @activity is not :walking(_)
   claim @belly == old @belly and identical(@larder, old @larder) and @calm_at == old @calm_at
   claim @books == old @books
+  claim promises.drops_only_too_costly(old self, @network.legs, now)
   claim every leg in @network.legs { (old @network).legs.has(leg) }
   claim identical(@activity, old @activity)
     or (@activity is :walking(trip)
@@ -333,13 +337,15 @@ fn Shrew.set_out(edit self, now: Int, litter: Litter, edit rng: Rng) {
 }
 
 fn Shrew.weigh_up(self, now: Int, litter: Litter) -> Plan {
+  claim if result is :give_up(stretch) { promises.is_too_costly(self, stretch, now) }
+
   survey = Survey(@territory, @network, @mood(now), now)
   var plan = Plan.carry_on, best_profit = 0
   for stretch, line in @territory.stretches {
     if not line.ends_at(@junction) { continue }
     if @network.has(stretch) {
       is_burden = survey.is_burden(stretch, @ledger[stretch])
-      if is_burden and @can_spare(stretch) { return :give_up(stretch) }
+      if is_burden and @can_spare(stretch, @junction) { return :give_up(stretch) }
     } else {
       leg = @territory.leg(stretch, @junction)
       if @is_starving() and (leg.to == refuge or @network.leads_to(leg.to)) { continue }
@@ -351,11 +357,29 @@ fn Shrew.weigh_up(self, now: Int, litter: Litter) -> Plan {
   plan
 }
 
-// It mustn't cut itself off from cover or from the rest of its paths, or lose a nest when starving.
-fn Shrew.can_spare(self, stretch: Size) -> Bool {
+// What it makes of a stretch that it keeps, wherever it happens to be.
+pub fn Shrew.verdict(self, stretch: Size, now: Int) -> Verdict {
+  claim (result == :on_trial) == (now - @ledger[stretch].changed_at < 30 * 30)
+
+  (line, entry) = (@territory.stretches[stretch], @ledger[stretch])
+  if entry.is_on_trial(now) { return :on_trial }
+  if not @can_spare(stretch, line.from) and not @can_spare(stretch, line.to) { return :needed }
+  survey = Survey(@territory, @network, @mood(now), now)
+  if survey.is_burden(stretch, entry) { :too_costly } else { :worth_it }
+}
+
+// Each stretch that it keeps, with its verdict.
+pub fn Shrew.verdicts(self, now: Int) -> List<(Size, Verdict)> {
+  kept = List.filled_by(@territory.stretches.size, k => k).filter(k => @network.has(k))
+  kept.map(stretch => (stretch, @verdict(stretch, now)))
+}
+
+// Standing at `end`, it mustn't cut itself off from cover or from the rest of its paths, or lose a
+// nest when starving.
+fn Shrew.can_spare(self, stretch: Size, end: Junction) -> Bool {
   smaller = @network.forgetting(stretch) else return false
   if @is_starving() and @loses_a_nest(smaller) { return false }
-  smaller.reaches_cover(@junction) and smaller.is_whole_from(@junction)
+  smaller.reaches_cover(end) and smaller.is_whole_from(end)
 }
 
 fn Shrew.loses_a_nest(self, smaller: Network) -> Bool {
@@ -363,7 +387,8 @@ fn Shrew.loses_a_nest(self, smaller: Network) -> Bool {
 }
 
 fn Shrew.give_up(edit self, stretch: Size, now: Int) {
-  proved require @activity is not :walking(_) and @can_spare(stretch)
+  proved require @activity is not :walking(_) and @can_spare(stretch, @junction)
+  proved require promises.is_too_costly(self, stretch, now)
 
   // A shrew makes one decision at a junction, so it mustn't spend that on what it can't do.
   claim not @network.has(stretch)
@@ -421,6 +446,9 @@ pub fn Shrew.startle(edit self, now: Int) -> ignorable Bool {
 
   // It eats nothing meanwhile, and a scare takes no time of its own.
   claim @belly == old @belly and identical(@larder, old @larder) and @books == old @books
+
+  // It gives up no stretch.
+  claim every leg in (old @network).legs { @network.has(leg.stretch) }
 
   // A second scare can't change a route, or cut short a shrew's time in hiding.
   claim if old @activity is :fleeing(_) { identical(self, old self) }

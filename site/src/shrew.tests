@@ -923,3 +923,82 @@ test "a shrew counts a clean run, and one that tripped" {
   expect clean.shrew.books.score == Score { clean: 1 }
   expect tripped.shrew.books.score == Score { tripped: 1 }
 }
+
+// ## Verdicts
+
+// A shrew whose only way to one nest is stretch 4, a dead end that it opened at tick 0.
+fn Scene.with_branch(belly: Belly, toil: Int) -> Scene {
+  var scene = Scene.on_square(5, 4)
+  scene.shrew.belly = belly
+  scene.shrew.ledger[4] = Entry { visited_at: 0, changed_at: 0, toil }
+  scene
+}
+
+test "a costly branch is on trial for 30 seconds, and then too costly unless the shrew is starving" {
+  (belly, verdict) = each((full_belly / 4, Verdict.too_costly), (full_belly / 5, Verdict.needed))
+  var scene = Scene.with_branch(belly, 100_000)
+
+  // It may be at the branch's foot, at its tip, or far from both.
+  scene.shrew.junction = each(4, 5, 2)
+  expect scene.shrew.verdict(4, 899) == :on_trial and scene.shrew.verdict(4, 900) == verdict
+}
+
+test "a branch that costs nothing is worth it, or needed if the shrew is starving" {
+  expect Scene.with_branch(full_belly / 2, 0).shrew.verdict(4, 900) == :worth_it
+  expect Scene.with_branch(full_belly / 5, 0).shrew.verdict(4, 900) == :needed
+}
+
+test "the only way to another stretch is needed at any cost, even if there's cover beyond it" {
+  territory = sketch(
+    [(20, 20, 0), (80, 20, 0), (40, 20, 4), (60, 20, 4), (60, 40, 4)],
+    [(den, 2), (2, 3), (3, each(refuge, 4))],
+  )
+
+  var scene = Scene.sketched(territory, 3, 2)
+  scene.shrew.ledger[1] = Entry { visited_at: 0, changed_at: 0, toil: each(0, 100_000) }
+  expect scene.shrew.verdict(1, 899) == :on_trial and scene.shrew.verdict(1, 900) == :needed
+}
+
+// Whether the shrew would give a stretch up, if it stood at either end and that had this much toil.
+fn Scene.would_give_up(self, stretch: Size, toil: Int) -> Bool {
+  line = @shrew.territory.stretches[stretch]
+  [line.from, line.to].any(end => {
+    var shrew = Shrew { ..@shrew, junction: end, activity: :eating }, rng = random.new(1)
+    for k, _ in @shrew.ledger {
+      shrew.ledger[k].toil = if k == stretch { toil } else { 0 }
+    }
+
+    shrew.set_out(@now, @litter, edit rng)
+    not shrew.network.has(stretch)
+  })
+}
+
+test "each verdict agrees with what the shrew would really do at the stretch's ends" {
+  var seen = Set<Verdict>()
+  for seed in 0..6 {
+    var scene = Scene(seed, Temper.all[seed % 3], 2)
+    for round in 0..12 {
+      scene.run(400)
+      scene.shrew.belly = [full_belly / 5, full_belly / 2][round % 2]
+      verdicts = scene.shrew.verdicts(scene.now)
+      expect verdicts.size == scene.shrew.network.legs.size / 2
+      for (stretch, verdict) in verdicts {
+        entry = scene.shrew.ledger[stretch]
+        expected: Verdict = if scene.now - entry.changed_at < 900 {
+          :on_trial
+        } else if not scene.would_give_up(stretch, 1_000_000) {
+          :needed
+        } else if scene.would_give_up(stretch, entry.toil) {
+          :too_costly
+        } else {
+          :worth_it
+        }
+
+        expect verdict == expected
+        seen.add(verdict)
+      }
+    }
+  }
+
+  expect seen.size == 4
+}

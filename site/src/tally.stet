@@ -19,6 +19,4 @@ pub fn Tally.total(self) -> Score {
   Score { clean: @scores.sum(score => score.clean), tripped: @scores.sum(score => score.tripped) }
 }
 
-pub fn Tally.add(edit self, temper: Temper, is_clean: Bool) {
-  @scores[Int(temper)].add(is_clean)
-}
+pub fn Tally.add(edit self, temper: Temper, is_clean: Bool) { @scores[Int(temper)].add(is_clean) }

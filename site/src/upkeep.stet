@@ -40,12 +40,22 @@ pub data Entry { visited_at: Int, changed_at: Int = -trial_ticks * 10, toil: Int
 // What a stretch costs each minute, going by its recent toil.
 pub fn Entry.cost(self, now: Int) -> Int { @toil_left(now) / minutes_remembered }
 
+pub fn Entry.is_on_trial(self, now: Int) -> Bool { now - @changed_at < trial_ticks }
+
 fn Entry.toil_left(self, now: Int) -> Int {
   memory = minutes_remembered * ticks_per_minute
   @toil * memory / (memory + max(now - @visited_at, 0))
 }
 
 pub fn Entry.visit(edit self, now: Int) { (@toil, @visited_at) = (@toil_left(now), now) }
+
+// A stretch that's kept has the first of these that fits.
+pub table Verdict | label: Str {
+  on_trial        | "On trial"
+  needed          | "Needed"
+  too_costly      | "Too costly"
+  worth_it        | "Worth it"
+}
 
 // A shrew's look at its paths. It judges them as they would be if they were swept, or it would
 // open new ones just to get round the leaves on the old.
@@ -61,7 +71,7 @@ pub fn Survey.new(territory: Territory, network: Network, mood: Mood, now: Int) 
 // a shrew from changing its mind at every visit.
 pub fn Survey.is_burden(self, stretch: Size, entry: Entry) -> Bool {
   excess = entry.cost(@now) - @habit(stretch)
-  if @now - entry.changed_at < trial_ticks or excess <= 0 { return false }
+  if entry.is_on_trial(@now) or excess <= 0 { return false }
   smaller = @swept.forgetting(stretch) else return false
   excess > @gain(@swept, smaller) * 3 / 2
 }

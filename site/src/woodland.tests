@@ -291,7 +291,10 @@ test "after five minutes of shakes and hawks, the books balance, and have every 
   var wood = Woodland(each(1, 2), 4, 3), meals = 0, tallied = Score {}
   for tick in 0..9000 {
     if tick % 1000 < 60 { wood.shake(wood.size / 2, 60) }
-    if tick % 600 == 100 { wood.release(Hawk(vec2(0, F32(tick) / 50), vec2(1, 0), 2, 250)) }
+    if tick % 600 == 100 {
+      wood.release(Hawk(vec2(0, F32(tick) / 50), vec2(1, 0), 2, 250))
+    }
+
     before = wood.shrews.map(shrew => (shrew.belly, shrew.books.under(:eating)))
     was = wood.tally.total()
     wood.step()
