@@ -48,6 +48,7 @@ test "shrews, their cover and their ants' nests are drawn where they are" {
     }
 
     for cover in shrew.territory.spots[..2].filter(spot => is_in_view(world, spot.at)) {
+      if is_under_falling_leaf(world, cover.at) { continue }
       expect is_plant(color_of(tab, world, cover.at + vec2(-0.5, -0.5)))
       plants += 1
     }
@@ -184,16 +185,21 @@ fn fresh_runs(world: World) -> List<(Vec2, Escape)> {
   })
 }
 
-// A plant hides whatever is near its middle, and so may a falling leaf, which sways as it comes.
+// A plant hides whatever is near its middle, and so may a falling leaf.
 fn is_in_sight(world: World, at: Vec2) -> Bool {
-  litter = world.wood.litter
   is_in_view(world, at)
     and world.wood.shrews.all(shrew => {
       shrew.territory.spots[..2].all(plant => (plant.at - at).length() >= 5.5)
     })
-    and litter.flights.all(flight => {
-      flight.cause != :falling or (place_of(flight, litter) - at).length() > 4
-    })
+    and not is_under_falling_leaf(world, at)
+}
+
+// A leaf sways as it falls, so this allows it some room.
+fn is_under_falling_leaf(world: World, at: Vec2) -> Bool {
+  litter = world.wood.litter
+  litter.flights.any(flight => {
+    flight.cause == :falling and (place_of(flight, litter) - at).length() <= 4
+  })
 }
 
 // The middle of a leaf's flight path, as far along as the leaf has come.
@@ -232,6 +238,9 @@ test "a wild hawk comes by itself, each run is marked clean or tripped, and the 
   set_time_limit(240s)
   tab = open_wood()
   var world = twin(), elapsed = 0s
+
+  // Here the first hawk brings runs of both kinds into view at once.
+  pan_to(tab, edit world, world.camera.center() + vec2(40, 0))
   while not has_both_outcomes(fresh_runs(world)) {
     run(edit world, 500ms)
     elapsed += 500ms

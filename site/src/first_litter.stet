@@ -1,10 +1,14 @@
-// The litter as it lies when the page opens, with the paths that the shrews know already swept.
+// The litter as it lies when the page opens. The paths that the shrews know have been swept, but
+// the less a shrew minds them, the more stray leaves it has left lying.
 import random { Rng }
 import shading { Vec2, vec2 }
 import ./curve { Span }
 import ./litter { Depth, Litter, Side, deepest }
 import ./shrew { Shrew }
 import ./trip { half_width }
+
+// A shrew that didn't mind at all would have a stray leaf for about this many steps of path.
+const steps_per_stray = 65
 
 type Ground { width: Side, depths: List<Depth> }
 
@@ -20,6 +24,7 @@ pub fn new(size: Vec2, shrews: [Shrew], on_trees: Size, edit rng: Rng) -> Litter
     spans = one_way.map(leg => shrew.territory.span(leg))
     for span in spans { ground.bank(span) }
     for span in spans { ground.bare(span) }
+    for span in spans { ground.strew(span, 100 - shrew.temper.care, edit rng) }
   }
 
   Litter(width, height, take ground.depths, on_trees)
@@ -47,5 +52,12 @@ fn Ground.bare(edit self, span: Span) {
       cell = middle + vec2(F32(k % 3 - 1), F32(k / 3 - 1))
       if (cell - at).length() < half_width + 0.05 { @heap(cell) = 0 }
     }
+  }
+}
+
+// `neglect` runs from 0 to 100.
+fn Ground.strew(edit self, span: Span, neglect: Int, edit rng: Rng) {
+  for step in 1..span.steps {
+    if rng.below(100 * steps_per_stray) < neglect { @heap(span.at(step)) = 1 }
   }
 }

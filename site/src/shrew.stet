@@ -20,6 +20,9 @@ const starving_below = full_belly / 4
 
 const hiding_ticks = 150
 
+// When the wood is made, a shrew has already opened this share of the stretches that it wants.
+const share_settled = 0.7
+
 // A scare leaves a shrew warier, by an amount that wears off by 1 in this many ticks.
 const ticks_per_fright = 90
 const most_fright = 90
@@ -101,6 +104,25 @@ pub fn Shrew.new(take territory: Territory, temper: Temper, edit rng: Rng) -> Sh
   ledger = territory.stretches.map(_ => Entry { visited_at: -rng.below(1000) })
   belly = full_belly / 3 + rng.below(full_belly / 2)
   Shrew { territory, network, temper, belly, activity: :resting(rng.below(20)), ledger }
+}
+
+// As if it had lived here for a while, it comes to know most of the stretches that it would find
+// worth opening through this litter. The rest are left for it to be seen opening.
+pub fn Shrew.settle_in(edit self, litter: Litter, edit rng: Rng) {
+  claim @books == old @books
+
+  if @activity is not :resting(_) { return }
+  var survey = Survey(@territory, @network, @mood(0), 0), network = copy @network
+  for stretch, line in @territory.stretches {
+    if network.has(stretch) or not rng.chance(share_settled) { continue }
+    leg = @territory.leg(stretch, line.from)
+    if survey.profit(leg, @ledger[stretch], litter) > 0 {
+      network = network.learning(leg) else panic("every line starts on the loop")
+      survey = Survey(@territory, network, @mood(0), 0)
+    }
+  }
+
+  @network = network
 }
 
 // Where its forepaws are.

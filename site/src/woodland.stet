@@ -51,6 +51,10 @@ pub fn Woodland.new(seed: Int, columns: Int = 58, rows: Int = 38) -> Woodland {
     }
   }
 
+  // Ground that has never been swept is much alike, so one cell can stand for all of it.
+  unswept = Litter(1, 1, [2], 0)
+  for edit shrew in shrews { shrew.settle_in(unswept, edit rng) }
+
   size = plots.wood_size(columns, rows)
   full_crowns = columns * rows * crown_leaves_per_plot
   litter = first_litter.new(size, shrews, full_crowns, edit rng)

@@ -4,6 +4,7 @@ import ./helpers { passes_under_cover }
 import ./shrew { full_belly }
 import ./tally { Score }
 import ./trip
+import ./world { World }
 
 fn Woodland.run(edit self, seconds: Int) {
   for _ in 0..seconds * ticks_per_second { @step() }
@@ -82,6 +83,48 @@ test "in the page's wood and in others, a line leads to every nest" {
   expect stranded == 0
 }
 
+// Of the shrews of this temper that are in the open, how many in 100 would run clean if scared now.
+fn Woodland.percent_clean(self, temper: Temper) -> Int {
+  var score = Score {}
+  for shrew in @shrews {
+    if shrew.temper != temper or not is_out(shrew) { continue }
+    var escape = shrew.planned_escape()
+    while not escape.is_over() { escape.advance(@litter) }
+    if escape.is_run() { score.add(escape.is_clean()) }
+  }
+
+  100 * score.clean / score.runs()
+}
+
+fn Woodland.fussy_lead(self) -> Int { @percent_clean(:fussy) - @percent_clean(:easygoing) }
+
+test "in the page's wood, left alone, fussy shrews are always 20 points ahead, and end up leaner" {
+  set_time_limit(360s)
+  var wood = World(Woodland(1), 1280, 800).wood
+
+  // The shares are rounded down, so a lead of 21 is one of at least 20.
+  for second in 0..600 {
+    if second <= 180 or second % 20 == 0 { expect wood.fussy_lead() >= 21 }
+    wood.run(1)
+  }
+
+  expect wood.mean_belly(:fussy) < wood.mean_belly(:easygoing)
+}
+
+test "in the first minute, several of the shrews in the opening view finish new paths" {
+  set_time_limit(120s)
+  world = World(Woodland(1), 1280, 800)
+  var wood = world.wood
+  wood.run(60)
+  (middle, half) = (world.camera.center(), world.camera.view().size / 2)
+  openers = wood.shrews.count(shrew => {
+    off = shrew.territory.center - middle
+    off.x.abs() < half.x and off.y.abs() < half.y and shrew.last_decision is some(:opened(_))
+  })
+
+  expect openers >= 3
+}
+
 test "in the page's wood, left alone, at most 20 shrews starve from minute 20 to minute 30" {
   set_time_limit(360s)
   var wood = Woodland(1)
@@ -95,14 +138,28 @@ test "in the page's wood, left alone, at most 20 shrews starve from minute 20 to
   expect starving.size <= 20
 }
 
-test "the paths begin clear" {
-  wood = Woodland(each(1, 2, 3), 3, 3)
-  for shrew in wood.shrews {
+// How many of 1,000 steps are clear, along the paths of the shrews of this temper.
+fn Woodland.clear_steps(self, temper: Temper) -> Int {
+  var steps = 0, clear = 0
+  for shrew in @shrews {
+    if shrew.temper != temper { continue }
     for leg in shrew.network.legs {
       span = shrew.territory.span(leg)
-      for step in 0..=span.steps { expect wood.litter.depth_at(span.at(step)) == 0 }
+      for step in 0..=span.steps {
+        depth = @litter.depth_at(span.at(step))
+        expect depth <= 1
+        steps += 1
+        if depth == 0 { clear += 1 }
+      }
     }
   }
+
+  1000 * clear / steps
+}
+
+test "the paths begin clear but for stray leaves, of which a fussy shrew has left the fewest" {
+  wood = Woodland(each(1, 2, 3), 10, 10)
+  expect 940 < wood.clear_steps(:easygoing) < wood.clear_steps(:steady) < wood.clear_steps(:fussy)
 }
 
 test "shaking brings leaves down there, and not across the wood" {
