@@ -23,7 +23,7 @@ canvas.look { cursor: grab; }
 .toolbar .panel { padding: 0.4rem; flex-wrap: nowrap; --gap: 0.25rem; pointer-events: auto; }
 .hint { margin: 0; padding: 0.15rem 0.8rem; border-radius: 1rem; font-size: 0.85rem; color: #f6e9d6; background: rgb(32 17 10 / 72%); }
 
-/* Panels only tell, so a press on one goes through to the wood. */
+/* Apart from its buttons the summary only tells, so a press on it goes through to the wood. */
 .summary { position: fixed; top: 1rem; left: 1rem; width: 21.5rem; pointer-events: none; }
 .panel h1 { margin: 0; font-size: 1.25rem; font-weight: 500; line-height: 1.3; }
 .panel h2 { margin: 0; font: 600 0.9rem/1.5 var(--font-sans); }
@@ -34,9 +34,21 @@ canvas.look { cursor: grab; }
 .clean { color: #55d0ff; }
 .tripped { color: #ff6482; }
 
-.scare { margin-top: 0.6rem; padding-top: 0.55rem; border-top: 1px solid rgb(246 233 214 / 16%); }
+.switch { margin: 0.5rem 0 0.3rem; pointer-events: auto; }
+.switch button { min-height: 1.75rem; padding: 0 0.6rem; font-size: 0.8rem; }
+.no-runs { font-size: 0.8rem; color: #d8bf9e; }
+
+.standings { overflow: visible; border: 0; border-radius: 0; background: none; box-shadow: none; }
+.standings table { width: 100%; min-width: 0; margin: 0; font-size: 0.8rem; color: inherit; background: none; }
+.standings :is(tr, th, td) { height: auto; border: 0; background: none; box-shadow: none; }
+.standings :is(th, td) { padding: 0 0 0 0.6rem; white-space: nowrap; }
+.standings :is(th, td):first-child { padding-left: 0; }
+.standings :is(th, td):nth-child(2) { width: 100%; }
+.standings th { font-size: 0.75rem; font-weight: 400; color: #d8bf9e; }
+
 .scare ul { margin: 0.2rem 0 0; padding: 0; font-size: 0.8rem; }
-.scare li { display: grid; grid-template-columns: 4.6rem 1fr 4.2rem; align-items: center; margin: 0; }
+.scare li { display: grid; grid-template-columns: 4.6rem 1fr; align-items: center; margin: 0; }
+.runs { display: grid; grid-template-columns: 1fr minmax(4.2rem, auto); gap: 0.3rem; align-items: center; }
 .temper { text-transform: capitalize; }
 .figure { text-align: right; color: #d8bf9e; font-variant-numeric: tabular-nums; }
 .bar { display: flex; height: 0.45rem; overflow: hidden; border-radius: 1rem; background: rgb(246 233 214 / 14%); }

@@ -8,7 +8,7 @@ import ./litter { Cause, Flight, Litter }
 import ./looking {
   brightness_around, color_of, count_around, is_blue, is_bright, is_earth, is_fur, is_in_view,
   is_leaf, is_plant, is_red, loops_in_view, mostly, open_wood, pan_to, pixel_of, point_to, run,
-  show, skip, twin,
+  run_together, show, skip, twin,
 }
 import ./shrew { Shrew, Temper }
 import ./routes
@@ -248,7 +248,7 @@ test "a wild hawk comes by itself, each run is marked clean or tripped, and the 
   }
 
   skip(tab, 1s)
-  expect not tab.has_text(css(".summary"), "Last scare")
+  expect tab.count(css(".scare")) == 0 and tab.is_visible("No runs to count yet.")
   skip(tab, elapsed - 1200ms)
   show(tab)
   for (cover, escape) in fresh_runs(world) { expect_marks(tab, world, cover, escape) }
@@ -262,6 +262,44 @@ test "a wild hawk comes by itself, each run is marked clean or tripped, and the 
   expect tab.texts(css(".scare .temper")) == ["fussy", "steady", "easygoing"]
   expect tab.texts(css(".scare .figure"))
     == scores.map(score => "{score.clean} of {score.clean + score.tripped}")
+}
+
+// The cells of "All scares", worked out from the shrews themselves.
+fn standings_of(world: World) -> List<Text> {
+  [Temper.fussy, :steady, :easygoing].flat_map(temper => {
+    shrews = world.wood.shrews.filter(shrew => shrew.temper == temper)
+    clean = shrews.sum(shrew => shrew.books.score.clean)
+    tripped = shrews.sum(shrew => shrew.books.score.tripped)
+    sweeping = F64(shrews.sum(shrew => shrew.books.under(:sweeping))) / F64(world.wood.now)
+    bellies = F64(shrews.sum(shrew => Int(shrew.belly))) / 6000
+    shares = [sweeping, bellies].map(total => "{(total * 100 / F64(shrews.size)).to_fixed(0)}%")
+    ["{temper.name}", "{clean} of {clean + tripped}"] + shares
+  })
+}
+
+test "the summary switches to all scares, even while paused and before any run, and adds them up" {
+  set_time_limit(240s)
+  tab = open_wood()
+  var world = twin()
+  tab.press("p")
+  skip(tab, 400ms)
+  tab.press_in("All scares", "enter")
+  expect tab.attribute("All scares", "aria-pressed") == "true"
+  expect tab.texts(css(".standings th")) == ["Temper", "Ran clean", "Sweeping", "Belly"]
+  expect tab.texts(css(".standings td")) == standings_of(world)
+
+  for x in [200.0, 600.0] {
+    send_hawk(tab, edit world, x, 330)
+    run_together(tab, edit world, 12s)
+  }
+
+  expect tab.texts(css(".standings td")) == standings_of(world)
+  last = world.wood.tally.total()
+  expect 0 < last.runs() < world.wood.shrews.sum(shrew => shrew.books.score.runs())
+  tab.click("Last scare")
+  expect tab.count(css(".standings")) == 0
+  expect tab.texts(css(".scare h2"))
+    == ["Last scare: {last.clean} ran clean, {last.tripped} tripped"]
 }
 
 fn is_on_doorstep(shrew: Shrew) -> Bool {

@@ -35,6 +35,19 @@ pub fn skip(tab: BrowserTab, time: Duration) {
   wait(100ms)
 }
 
+// Runs a paused page and its twin for the very same ticks, and has the panels catch up.
+pub fn run_together(tab: BrowserTab, edit world: World, time: Duration) {
+  tab.set_gpu_drawing(false)
+  tab.set_frame_rate(10)
+  wait(200ms)
+  tab.press("p")
+  wait(time)
+  tab.press("p")
+  wait(400ms)
+  tab.set_frame_rate(60)
+  for _ in 0..time.ms() / 100 { world.advance(0.1) }
+}
+
 // The software GPU is slow, so it only draws when there's something to look at.
 pub fn show(tab: BrowserTab) {
   tab.set_gpu_drawing(true)

@@ -1,19 +1,57 @@
-// The words around the picture: what the wood is doing, how the last scare went, and the life of
+// The words around the picture: what the wood is doing, how the scares have gone, and the life of
 // the shrew that's being watched.
 import icons { Icon }
+import extra/data_table
 import ./portrait { Portrait }
 import ./report { Report }
 import ./shrew { Temper }
+import ./standing { Standing }
 import ./tally { Score, Tally }
 
 pub view Summary(report: Report) {
+  var shows_all = false
+
   <section class="panel summary" aria-label="The wood">
     <h1>"Keeping the Runways Clear"</h1>
     <p class="census">
       "{report.shrews.with_commas()} elephant shrews · {report.sweeping} sweeping · {report.eating} eating"
     </p>
-    if report.tally.total().runs() > 0 { <Scare tally={report.tally}/> }
+    <div class="segmented switch" role="group" aria-label="Scares">
+      <button aria-pressed={not @shows_all} on.click={@shows_all = false}>"Last scare"</button>
+      <button aria-pressed={@shows_all} on.click={@shows_all = true}>"All scares"</button>
+    </div>
+    if @shows_all {
+      <AllScares standings={report.standings}/>
+    } else if report.tally.total().runs() > 0 {
+      <Scare tally={report.tally}/>
+    } else {
+      <p class="no-runs">"No runs to count yet."</p>
+    }
   </section>
+}
+
+view AllScares(standings: List<Standing>) {
+  live columns = [
+    data_table.column("temper", "Temper", sortable: false),
+    data_table.column("clean", "Ran clean", sortable: false),
+    data_table.column("sweeping", "Sweeping", sortable: false, numeric: true),
+    data_table.column("belly", "Belly", sortable: false, numeric: true),
+  ]
+
+  live table = data_table.table(standings, standing => standing.temper.name, @columns)
+
+  <data_table.Table table={@table} label="All scares, by temper" cards={false} class="standings">
+    view cell(standing, field) {
+      match field {
+        "temper" => <span class="temper">{standing.temper.name}</span>
+        "clean" => <Runs
+          score={Score { clean: standing.clean, tripped: standing.runs - standing.clean }}
+        />
+        "sweeping" => "{standing.sweeping}%"
+        else => "{standing.belly}%"
+      }
+    }
+  </data_table.Table>
 }
 
 view Scare(tally: Tally) {
@@ -25,20 +63,21 @@ view Scare(tally: Tally) {
       <span class="tripped">"{tally.total().tripped} tripped"</span>
     </h2>
     <ul>
-      for temper in Temper.all.reversed() { <ScoreBar temper={temper} score={tally.of(temper)}/> }
+      for temper in Temper.all.reversed() {
+        <li><span class="temper">{temper.name}</span><Runs score={tally.of(temper)}/></li>
+      }
     </ul>
   </div>
 }
 
-view ScoreBar(temper: Temper, score: Score) {
-  <li>
-    <span class="temper">{temper.name}</span>
+view Runs(score: Score) {
+  <span class="runs">
     <span class="bar">
       <span class="clean" style.flex-grow="{score.clean}"></span>
       <span class="tripped" style.flex-grow="{score.tripped}"></span>
     </span>
     <span class="figure">"{score.clean} of {score.runs()}"</span>
-  </li>
+  </span>
 }
 
 pub view Card(portrait: Portrait, on.close) {

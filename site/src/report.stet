@@ -1,5 +1,7 @@
 // The figures that the page shows. The page gets a copy, so that its views never read the wood.
 import ./portrait { Portrait }
+import ./shrew { Temper }
+import ./standing { Standing }
 import ./tally { Tally }
 import ./world { World }
 
@@ -8,6 +10,7 @@ pub data Report {
   sweeping: Int,
   eating: Int,
   tally: Tally,
+  standings: List<Standing>,
   watched: Portrait?,
   can_zoom_in: Bool,
   can_zoom_out: Bool,
@@ -20,6 +23,7 @@ pub fn Report.new(world: World) -> Report {
     sweeping: wood.shrews.count(shrew => shrew.is_sweeping()),
     eating: wood.shrews.count(shrew => shrew.activity is :eating),
     tally: wood.tally,
+    standings: Temper.all.reversed().map(temper => Standing(wood.shrews, temper)),
     watched: world.watched.map(k => Portrait(wood.shrews[k], k, wood.now)),
     can_zoom_in: world.camera.can_zoom_in(),
     can_zoom_out: world.camera.can_zoom_out(),

@@ -32,6 +32,19 @@ pub fn first_seen(is_wanted: fn(Shrew) -> Bool) -> Shrew {
 
 pub fn with_belly(shrew: Shrew, belly: Belly) -> Shrew { Shrew { ..shrew, belly } }
 
+pub fn specimen(temper: Temper, belly: Belly, books: Books) -> Shrew {
+  Shrew { ..Scene(1, temper, 0).shrew, belly, books }
+}
+
+// The same shrew, eating on the far side of its loop, or else just setting out from its den.
+pub fn caught_out(shrew: Shrew, is_on_doorstep: Bool) -> Shrew {
+  if not is_on_doorstep { return Shrew { ..shrew, junction: 4, activity: :eating } }
+  var leaving = Shrew { ..shrew, junction: den, activity: :resting(0) }
+  leg = shrew.network.legs.first_where(leg => leg.from == den) else panic("it keeps its loop")
+  leaving.begin(leg, :passing, 0)
+  leaving
+}
+
 // How many steps of its loop have a heap in the way.
 fn Scene.clutter(self) -> Int {
   var heaps = 0

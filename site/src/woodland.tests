@@ -1,7 +1,8 @@
 import shading { vec2 }
 import ./books { Heading }
-import ./helpers { passes_under_cover }
-import ./shrew { full_belly }
+import ./helpers { drop_leaf, passes_under_cover }
+import ./shrew { caught_out, full_belly }
+import ./standing { Standing }
 import ./tally { Score }
 import ./trip
 import ./world { World }
@@ -369,4 +370,41 @@ test "after five minutes of shakes and hawks, the books balance, and have every 
   expect meals > 1000 and tallied.clean > 10 and tallied.tripped > 10
   expect books.sum(one => one.score.clean) == tallied.clean
   expect books.sum(one => one.score.tripped) == tallied.tripped
+}
+
+type Fate = runs_clean | trips | ducks_back
+
+// Clears the ground, sets each shrew up for its fate, and has these many hawks scare them together.
+fn stage_scare(edit wood: Woodland, fates: [Fate], hawks: Int) {
+  (width, height) = (wood.litter.width, wood.litter.height)
+  wood.litter = Litter(width, height, List.filled(width * height, 0), 100)
+  for k, fate in fates {
+    wood.shrews[k] = caught_out(wood.shrews[k], fate == :ducks_back)
+    if fate == :trips {
+      drop_leaf(edit wood.litter, wood.shrews[k].planned_escape().spans[0].at(9))
+    }
+  }
+
+  var hawk = Hawk(wood.size / 2, vec2(1, 0), 6, 100)
+  for _ in 0..40 { hawk.step() }
+  for _ in 0..hawks {
+    wood.release(hawk)
+    wood.run(1)
+  }
+
+  while wood.is_scare_on() { wood.step() }
+}
+
+test "the last scare has only its own runs, and all scares have each run once" {
+  var wood = Woodland(1, 4, 1)
+  for edit shrew in wood.shrews { shrew = Shrew(shrew.territory, :fussy, edit wood.rng) }
+  stage_scare(edit wood, [:runs_clean, :runs_clean, :trips, :runs_clean], 1)
+  expect wood.tally.of(:fussy) == Score { clean: 3, tripped: 1 }
+
+  before = copy wood.shrews[3].books
+  stage_scare(edit wood, [:trips, :runs_clean, :trips, :ducks_back], 2)
+  (standing, after) = (Standing(wood.shrews, :fussy), wood.shrews[3].books)
+  expect wood.tally.of(:fussy) == Score { clean: 1, tripped: 2 }
+  expect (standing.clean, standing.runs) == (4, 7)
+  expect after.under(:scared) > before.under(:scared) and after.score == before.score
 }

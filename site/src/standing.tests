@@ -1,0 +1,18 @@
+import ./books { books_of }
+import ./shrew { specimen }
+import ./tally { Score }
+
+test "a temper's standing adds up its own shrews' books and bellies, and no others" {
+  shrews = [
+    specimen(:fussy, 3000, books_of([10, 30, 60, 0, 0], Score { clean: 2, tripped: 1 })),
+    specimen(:easygoing, 6000, books_of([50, 2, 28, 10, 10], Score { tripped: 4 })),
+    specimen(:fussy, 1000, books_of([10, 7, 60, 3, 20], Score { clean: 3, tripped: 2 })),
+  ]
+
+  expect Standing(shrews, :fussy)
+    == Standing { temper: :fussy, clean: 5, runs: 8, sweeping: 19, belly: 33 }
+  expect Standing(shrews, :easygoing)
+    == Standing { temper: :easygoing, clean: 0, runs: 4, sweeping: 2, belly: 100 }
+  expect Standing(shrews, :steady)
+    == Standing { temper: :steady, clean: 0, runs: 0, sweeping: 0, belly: 0 }
+}
