@@ -24,7 +24,12 @@ canvas.look { cursor: grab; }
 .hint { margin: 0; padding: 0.15rem 0.8rem; border-radius: 1rem; font-size: 0.85rem; color: #f6e9d6; background: rgb(32 17 10 / 72%); }
 
 /* Apart from its buttons the summary only tells, so a press on it goes through to the wood. */
-.summary { position: fixed; top: 1rem; left: 1rem; width: 21.5rem; pointer-events: none; }
+.panels { position: fixed; inset: 1rem; display: flex; justify-content: space-between; align-items: start; pointer-events: none; }
+.panels > .panel { min-width: 0; max-width: 100%; }
+.panels button, .watched { pointer-events: auto; }
+.summary { width: 21.5rem; }
+.summary header { display: flex; justify-content: space-between; align-items: center; margin: 0.5rem 0 0.3rem; }
+.fold { display: none; }
 .panel h1 { margin: 0; font-size: 1.25rem; font-weight: 500; line-height: 1.3; }
 .panel h2 { margin: 0; font: 600 0.9rem/1.5 var(--font-sans); }
 .panel p { margin: 0; }
@@ -34,7 +39,7 @@ canvas.look { cursor: grab; }
 .clean { color: #55d0ff; }
 .tripped { color: #ff6482; }
 
-.switch { margin: 0.5rem 0 0.3rem; pointer-events: auto; }
+.switch { flex: none; }
 .switch button { min-height: 1.75rem; padding: 0 0.6rem; font-size: 0.8rem; }
 .no-runs { font-size: 0.8rem; color: #d8bf9e; }
 
@@ -54,12 +59,22 @@ canvas.look { cursor: grab; }
 .bar { display: flex; height: 0.45rem; overflow: hidden; border-radius: 1rem; background: rgb(246 233 214 / 14%); }
 .bar > span { background: currentColor; transition: flex-grow 0.3s; }
 
-.watched { position: fixed; top: 1rem; right: 1rem; width: 17.5rem; font-size: 0.8rem; }
+.watched { width: 19rem; font-size: 0.8rem; }
 .watched header { display: flex; justify-content: space-between; align-items: center; margin: -0.2rem -0.5rem 0 0; }
-.watched h2 { font: 500 1.1rem/1.3 var(--font-heading); }
+.watched .switch { display: none; }
+.watched .switch button { padding: 0 0.45rem; }
+.watched h2 { flex: 1; font: 500 1.1rem/1.3 var(--font-heading); }
 .watched .doing { margin-bottom: 0.3rem; font-size: 0.9rem; color: #ffc878; }
-.watched .paths { margin-top: 0.4rem; }
-.watched .key { color: #d8bf9e; }
+.watched .key { margin-top: 0.4rem; color: #d8bf9e; }
+.part + .part { margin-top: 0.5rem; padding-top: 0.45rem; border-top: 1px solid rgb(246 233 214 / 16%); }
+.part :is(dl, dt, dd) { margin: 0; font-size: inherit; font-weight: inherit; }
+.part dt { color: #d8bf9e; }
+.part dd { font-variant-numeric: tabular-nums; }
+.shares { display: flex; justify-content: space-between; gap: 0; }
+.shares > div { display: block; }
+.shares dd { font-size: 1rem; }
+.verdicts { display: grid; grid-template-columns: 1fr 1fr; gap: 0 1.2rem; }
+.verdicts > div { display: flex; justify-content: space-between; }
 .gauge { display: grid; grid-template-columns: 4.6rem 1fr; align-items: center; }
 .gauge .bar { color: #ffc878; }
 
@@ -70,20 +85,41 @@ canvas.look { cursor: grab; }
 .help h2 { font: 500 1.25rem var(--font-heading); }
 .help p { color: inherit; }
 
-@media (max-width: 760px) {
-  .summary { inset: 0.5rem 0.5rem auto; width: auto; max-width: 21.5rem; padding: 0.5rem 0.75rem; }
+/* In a small window the card shows one part at a time, and the summary folds to make room. */
+@media (max-width: 760px), (max-height: 480px) {
+  .panels { inset: 0.5rem 0.5rem 4rem; gap: 0.4rem; }
+  .summary { padding: 0.4rem 0.75rem; }
   .summary h1 { font-size: 1.05rem; }
   .census { font-size: 0.75rem; }
-  .watched { inset: auto auto 7rem 0.5rem; padding-block: 0.5rem; }
-  .watched .key, .zoom { display: none; }
+  .toolbar { bottom: 0.5rem; }
+
+  .watched { width: 23.5rem; min-height: 6.9rem; padding: 0.25rem 0.75rem; line-height: 1.3; }
+  .watched header { margin-top: 0; }
+  .watched h2 { font-size: 0.95rem; line-height: 1.1; }
+  .watched .switch, .part.shown { display: flex; }
+  .part, .watched .key { display: none; }
+  .part { flex-direction: column; gap: 0.15rem; }
+  .part + .part { margin: 0; padding: 0; border: 0; }
+  .watched .doing { margin: 0; }
+
+  main:has(.watched) :is(h1, .census, .hint, .summary:not(.open) .scores) { display: none; }
+  main:has(.watched) .summary { padding-block: 0.25rem; }
+  main:has(.watched) .summary header { margin: 0 -0.5rem; }
+  main:has(.watched) .scores { margin-top: 0.2rem; }
+  main:has(.watched) .fold { display: inline-flex; }
+  .open .fold { rotate: 180deg; }
+}
+
+@media (max-width: 760px) {
+  .zoom { display: none; }
   .hint { font-size: 0.75rem; }
 
   /* The tools' names stay for screen readers, and the hint says what the chosen one does. */
-  .segmented span { position: absolute; width: 1px; height: 1px; overflow: hidden; clip-path: inset(50%); }
+  .toolbar .segmented span { position: absolute; width: 1px; height: 1px; overflow: hidden; clip-path: inset(50%); }
 }
 
-/* A phone on its side has no room for the card under the summary, so it goes beside it. */
-@media (max-width: 760px) and (max-height: 460px) {
-  .summary { right: calc(48% + 0.25rem); }
-  .watched { inset: 0.5rem 0.5rem auto auto; max-width: calc(48% - 0.75rem); }
+/* On an upright phone the watched territory is between the two panels, or else below both. */
+@media (max-width: 760px) and (min-height: 461px) {
+  .panels { flex-direction: column; }
+  .panels.keep-high { justify-content: start; }
 }

@@ -4,11 +4,12 @@ import gpu
 import graphics
 import extra/zoomable/buttons
 import widgets/tooltips
+import ./card { Card }
 import ./commands
 import ./controls
 import ./help { Help }
-import ./panels { Card, Summary }
 import ./report { Report }
+import ./summary { Summary }
 import ./toolbar { Toolbar }
 import ./woodland { Woodland }
 import ./world { World }
@@ -75,7 +76,12 @@ view Page() {
       on.contextmenu.prevent={}
     ></canvas>
     if @report is some(report) {
-      <Summary report={report}/>
+      <div class="panels" class.keep-high={report.is_watched_low}>
+        <Summary report={report}/>
+        if report.watched is some(portrait) {
+          <Card portrait={portrait} on.close={controls.send(:stop_watching)}/>
+        }
+      </div>
       <div class="zoom">
         <buttons.Buttons
           can_zoom_in={report.can_zoom_in}
@@ -83,9 +89,6 @@ view Page() {
           on.zoom={controls.send(:zoom(value))}
         />
       </div>
-      if report.watched is some(portrait) {
-        <Card portrait={portrait} on.close={controls.send(:stop_watching)}/>
-      }
     }
     <Toolbar/>
     <tooltips.Tooltips/>

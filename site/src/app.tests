@@ -597,7 +597,10 @@ test "from a small phone up, either way round, the panels and tools fit and don'
       if max(width, height) < 480 { continue }
       tab.resize(width, height)
       boxes = tab.bounding_boxes(css(".panel, .hint"))
-      expect boxes.size == 4 and boxes.all(box => box.x >= 0 and box.x + box.width <= F64(width))
+
+      // A small window has no hint while there's a card.
+      expect boxes.size == if width <= 760 or height <= 480 { 3 } else { 4 }
+      expect boxes.all(box => box.x >= 0 and box.x + box.width <= F64(width))
       expect boxes.all(box => box.y >= 0 and box.y + box.height <= F64(height))
       for k, box in boxes { expect not boxes[..k].any(other => other.overlaps(box)) }
     }

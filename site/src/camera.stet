@@ -60,7 +60,14 @@ pub fn Camera.aim(edit self, at: Vec2, cell_pixels: F64) {
 }
 
 pub fn Camera.close_in_on(edit self, at: Vec2) {
-  @goal = Goal { at, cell_pixels: min(@width, @height) / close_up_cells }
+  @goal = Goal { at, cell_pixels: @close_up_pixels() }
+}
+
+fn Camera.close_up_pixels(self) -> F64 { min(@width, @height) / close_up_cells }
+
+// Whether the wood's bottom edge would keep a place below the middle of a close-up.
+pub fn Camera.stops_short_of(self, at: Vec2) -> Bool {
+  F64(@wood.y - at.y) * @close_up_pixels() < @height / 2
 }
 
 // A factor of 0 goes all the way out.

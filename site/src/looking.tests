@@ -20,6 +20,16 @@ pub fn open_wood() -> BrowserTab {
   tab
 }
 
+pub fn open_phone() -> BrowserTab {
+  tab = open_blank_tab()
+  tab.add_gpu()
+  tab.add_touch_screen()
+  tab.resize(390, 740)
+  tab.set_gpu_drawing(false)
+  tab.visit("/")
+  tab
+}
+
 pub fn twin() -> World { World(Woodland(1), width, height) }
 
 pub fn run(edit world: World, time: Duration) {

@@ -1,34 +1,46 @@
 // One shrew, put into words for the card that's shown while it's being watched.
+import ./books { Heading, percent }
 import ./shrew { Decision, Shrew, Temper }
+import ./tally { Score }
 import ./territory { Kind }
 import ./trip { Chore }
+import ./upkeep { Verdict }
 
 const names: List<Text> = [
   "Sefu", "Tatu", "Zuri", "Pili", "Kito", "Asha", "Juma", "Neema", "Baraka", "Imani", "Moyo",
   "Siti", "Tumaini",
 ]
 
-// `fullness` and `wariness` run from 0 to 100.
+// `fullness`, `wariness` and the `shares` of its time run from 0 to 100. `verdicts` has how many of
+// its stretches get each one.
 pub data Portrait {
   name: Text,
   temper: Temper,
   doing: Text,
   fullness: Int,
   wariness: Int,
+  shares: List<(Heading, Int)>,
+  score: Score,
   stretches: Int,
+  verdicts: List<(Verdict, Int)>,
   news: Text,
+  has_way_out: Bool,
 }
 
 pub fn Portrait.new(shrew: Shrew, number: Size, now: Int) -> Portrait {
-  mood = shrew.mood(now)
+  (mood, books, kept) = (shrew.mood(now), shrew.books, shrew.verdicts(now))
   Portrait {
     name: names[number % names.size],
     temper: shrew.temper,
     doing: doing(shrew),
     fullness: 100 - mood.hunger,
     wariness: min(mood.wariness, 100),
+    shares: Heading.all.map(heading => (heading, percent(books.under(heading), books.total()))),
+    score: books.score,
     stretches: shrew.network.legs.size / 2,
+    verdicts: Verdict.all.map(verdict => (verdict, kept.count(one => one.1 == verdict))),
     news: shrew.last_decision.map(news) else "",
+    has_way_out: shrew.way_out() is not none,
   }
 }
 

@@ -1,6 +1,8 @@
 import random
+import ./books { books_of }
 import ./helpers { drop_leaf, even_litter }
 import ./plots { Plot }
+import ./shrew { caught_out, first_seen, specimen }
 import ./territory { Territory }
 
 // Scares a shrew that has leaves at these steps of its way to cover. Returns what its card says
@@ -73,4 +75,46 @@ test "the card says that a shrew sweeps or looks for ants whenever it does" {
 
   expect sweeping == Set.of(["Sweeping as it goes", "Opening a new path"])
   expect eating == Set.of(["Looking for ants"])
+}
+
+test "the card gives the five shares of a shrew's time, and its runs" {
+  books = books_of([900, 450, 1200, 150, 300], Score { clean: 2, tripped: 1 })
+  portrait = Portrait(specimen(:steady, 3000, books), 0, 3000)
+  expect portrait.shares
+    == [(:eating, 30), (:sweeping, 15), (:walking, 40), (:resting, 5), (:scared, 10)]
+  expect (portrait.score.clean, portrait.score.runs()) == (2, 3)
+}
+
+test "the card's four counts are those of the verdicts, and add up to the stretches that are kept" {
+  var rng = random.new(each(0..3)), litter = even_litter(2), seen = Set<Verdict>()
+  var shrew = Shrew(Territory(Plot(0, 0), edit rng), :steady, edit rng)
+  for now in 1..6000 {
+    shrew.step(now, edit litter, edit rng)
+    litter.settle(edit rng)
+    if now % 50 != 0 { continue }
+    portrait = Portrait(shrew, 0, now)
+    expect portrait.verdicts.sum(one => one.1) == portrait.stretches
+    for (verdict, count) in portrait.verdicts {
+      expect 2 * count
+        == shrew.network.legs.count(leg => shrew.verdict(leg.stretch, now) == verdict)
+      if count > 0 { seen.add(verdict) }
+    }
+  }
+
+  expect seen.size >= 3
+}
+
+test "the card speaks of the blue line only while the shrew has a way that it would run" {
+  resting = first_seen(one => one.activity is :resting(_))
+  var shrew = caught_out(resting, false), rng = random.new(1), litter = even_litter(0)
+  expect Portrait(shrew, 0, 0).has_way_out
+  expect not Portrait(resting, 0, 0).has_way_out
+  expect not Portrait(caught_out(resting, true), 0, 0).has_way_out
+  shrew.startle(0)
+  for now in 1..150 {
+    expect not Portrait(shrew, 0, now).has_way_out
+    shrew.step(now, edit litter, edit rng)
+  }
+
+  expect shrew.activity is :hiding(_)
 }

@@ -496,6 +496,13 @@ pub fn Shrew.startle(edit self, now: Int) -> ignorable Bool {
 // The escape that it would make from where it's walking or standing.
 pub fn Shrew.planned_escape(self) -> Escape { @escape_by(@recall()) }
 
+// The same, unless it's under cover, already running, or has no steps to run.
+pub fn Shrew.way_out(self) -> Escape? {
+  if @activity is not :walking(_) | :eating { return none }
+  escape = @planned_escape()
+  if escape.is_run() { escape } else { none }
+}
+
 // Its paths as it knows them now, with what it has seen so far of the one that it's on.
 fn Shrew.recall(self) -> Network {
   claim promises.are_sound(result.legs, @territory)

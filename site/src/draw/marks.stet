@@ -52,7 +52,7 @@ pub fn Marks.single_out(edit self, shrew: Shrew, pose: Pose, sight: Sight) {
     color: (white * 1.6).with_alpha(0.8),
   })
 
-  if shrew.activity is :walking(_) | :eating { @add_run(shrew.planned_escape(), 1, sight) }
+  if shrew.way_out() is some(escape) { @add_run(escape, 1, sight) }
 }
 
 fn color_of(escape: Escape) -> Rgb {

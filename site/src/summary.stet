@@ -1,32 +1,46 @@
-// The words around the picture: what the wood is doing, how the scares have gone, and the life of
-// the shrew that's being watched.
+// The summary of the wood: what its shrews are doing, and how the scares have gone.
 import icons { Icon }
 import extra/data_table
-import ./portrait { Portrait }
 import ./report { Report }
 import ./shrew { Temper }
 import ./standing { Standing }
 import ./tally { Score, Tally }
 
+// In a small window it's folded while a shrew is being watched, until it's opened.
 pub view Summary(report: Report) {
   var shows_all = false
+  var is_open = false
 
-  <section class="panel summary" aria-label="The wood">
+  fn show(all: Bool) { (@shows_all, @is_open) = (all, report.watched is not none) }
+
+  <section class="panel summary" class.open={@is_open} aria-label="The wood">
     <h1>"Keeping the Runways Clear"</h1>
     <p class="census">
       "{report.shrews.with_commas()} elephant shrews · {report.sweeping} sweeping · {report.eating} eating"
     </p>
-    <div class="segmented switch" role="group" aria-label="Scares">
-      <button aria-pressed={not @shows_all} on.click={@shows_all = false}>"Last scare"</button>
-      <button aria-pressed={@shows_all} on.click={@shows_all = true}>"All scares"</button>
+    <header>
+      <div class="segmented switch" role="group" aria-label="Scares">
+        <button aria-pressed={not @shows_all} on.click={show(false)}>"Last scare"</button>
+        <button aria-pressed={@shows_all} on.click={show(true)}>"All scares"</button>
+      </div>
+      <button
+        class="ghost icon small fold"
+        aria-label="Summary"
+        aria-expanded={@is_open}
+        on.click={@is_open = not @is_open}
+      >
+        <Icon name={icons.chevron_down}/>
+      </button>
+    </header>
+    <div class="scores">
+      if @shows_all {
+        <AllScares standings={report.standings}/>
+      } else if report.tally.total().runs() > 0 {
+        <Scare tally={report.tally}/>
+      } else {
+        <p class="no-runs">"No runs to count yet."</p>
+      }
     </div>
-    if @shows_all {
-      <AllScares standings={report.standings}/>
-    } else if report.tally.total().runs() > 0 {
-      <Scare tally={report.tally}/>
-    } else {
-      <p class="no-runs">"No runs to count yet."</p>
-    }
   </section>
 }
 
@@ -78,33 +92,4 @@ view Runs(score: Score) {
     </span>
     <span class="figure">"{score.clean} of {score.runs()}"</span>
   </span>
-}
-
-pub view Card(portrait: Portrait, on.close) {
-  <section class="panel watched" aria-label="The watched shrew">
-    <header>
-      <h2>"{portrait.name}, the {portrait.temper.name} one"</h2>
-      <button class="ghost icon small" aria-label="Stop watching" on.click={on.close()}>
-        <Icon name={icons.x}/>
-      </button>
-    </header>
-    <p class="doing">{portrait.doing}</p>
-    <Gauge label="Belly" percent={portrait.fullness}/>
-    <Gauge label="Wariness" percent={portrait.wariness}/>
-    <p class="paths">
-      "It keeps {portrait.stretches.with_noun("stretch", "stretches")}. {portrait.news}"
-    </p>
-    <p class="key">
-      <span class="clean">"The blue line"</span>" is the way that it would run now."
-    </p>
-  </section>
-}
-
-view Gauge(label: Str, percent: Int) {
-  <div class="gauge">
-    <span>{label}</span>
-    <span class="bar" role="meter" aria-label={label} aria-valuenow={percent}>
-      <span style.flex-grow="{F64(percent) / 100}"></span>
-    </span>
-  </div>
 }

@@ -1,0 +1,107 @@
+// These tests read the card in the page, on a laptop and on a phone.
+import shading { Vec2 }
+import test_tabs { BrowserTab, css, wait }
+import ./books { Heading }
+import ./camera { Camera }
+import ./looking { open_phone, open_wood, run_together, skip, twin }
+import ./shrew { Shrew }
+import ./upkeep { Verdict }
+import ./woodland { Woodland }
+
+with test_tabs
+
+test "the card gives the watched shrew's shares, runs and verdicts, and its blue line while it has one" {
+  set_time_limit(240s)
+  tab = open_wood()
+  var world = twin()
+  for key in ["p", "h", "w"] { tab.press(key) }
+  world.obey(:press(:hawk, 400, 280))
+  world.obey(:lift)
+  world.obey(:watch(400, 280))
+  skip(tab, 2s)
+  for _ in 0..20 { world.advance(0.1, pace: 0) }
+  number = world.watched else panic("a shrew is being watched")
+  expect tab.has_text(css(".watched"), "The blue line is the way that it would run now.")
+
+  run_together(tab, edit world, 4s)
+  expect tab.has_text(css(".doing"), "Hiding") and not tab.has_text(css(".watched"), "blue line")
+
+  run_together(tab, edit world, 30s)
+  (shrew, now) = (world.wood.shrews[number], world.wood.now)
+  expect tab.texts(css(".shares dt")) == ["Eating", "Sweeping", "Walking", "Resting", "Scared"]
+  shares = Heading.all.map(heading => F64(100 * shrew.books.under(heading)) / F64(now))
+  expect tab.texts(css(".shares dd")) == shares.map(share => "{share.to_fixed(0)}%")
+  expect tab.texts(css(".record")) == ["Runs: {shrew.books.score.clean} clean of 1"]
+  expect tab.texts(css(".verdicts dt")) == ["On trial", "Needed", "Too costly", "Worth it"]
+  kept = shrew.verdicts(now)
+  expect tab.texts(css(".verdicts dd"))
+    == Verdict.all.map(verdict => "{kept.count(one => one.1 == verdict)}")
+}
+
+fn parts_shown(tab: BrowserTab) -> List<Text> {
+  classes: List<Text> = ["doing", "shares", "record", "verdicts", "scare", "standings"]
+  classes.filter(class => tab.is_visible(css(".{class}")))
+}
+
+test "on a phone, each part of the card and the folded summary can be reached by touch" {
+  set_time_limit(180s)
+  tab = open_phone()
+  tab.press("h")
+  tab.press("w")
+  skip(tab, 4s)
+  tab.press("p")
+  expect parts_shown(tab) == ["doing"]
+  tab.tap("Books")
+  expect parts_shown(tab) == ["shares", "record"]
+  tab.tap("Paths")
+  expect parts_shown(tab) == ["verdicts"]
+  tab.tap("Summary")
+  expect parts_shown(tab) == ["verdicts", "scare"]
+  tab.tap("Summary")
+  expect parts_shown(tab) == ["verdicts"]
+  tab.tap("All scares")
+  expect parts_shown(tab) == ["verdicts", "standings"]
+}
+
+// The top and bottom of a shrew's lines in a phone's window, once the camera has closed in on it.
+fn rows_covered(shrew: Shrew, wood_size: Vec2) -> (F64, F64) {
+  var camera = Camera(wood_size, 390, 740)
+  camera.close_in_on(shrew.territory.center)
+  for _ in 0..15 { camera.glide(0.1) }
+  view = camera.view()
+  var top: F32 = 740, bottom: F32 = 0
+  for line in shrew.territory.stretches {
+    for k in 0..=8 {
+      y = (line.curve.at(F32(k) / 8).y - view.top_left.y) / view.size.y * 740
+      (top, bottom) = (min(top, y), max(bottom, y))
+    }
+  }
+
+  (F64(top), F64(bottom))
+}
+
+test "on a phone, after a scare, no panel covers the watched territory, wherever in the wood it is" {
+  set_time_limit(180s)
+  (tab, wood, is_low) = (open_phone(), Woodland(1), each(false, true))
+  if is_low {
+    for _ in 0..70 { tab.press("down") }
+  }
+
+  tab.press("h")
+  skip(tab, 4s)
+  tab.tap("Watch one")
+  tab.finger_down(css("canvas"), 195, if is_low { 560 } else { 370 })
+  tab.finger_up()
+  wait(400ms)
+  camera = Camera(wood.size, 390, 740)
+  shrews = wood.shrews.filter(shrew => camera.stops_short_of(shrew.territory.center) == is_low)
+  extents = shrews.map(shrew => rows_covered(shrew, wood.size))
+  for part in ["Now", "Books", "Paths"] {
+    tab.tap(part)
+    boxes = tab.bounding_boxes(css(".panel, .hint"))
+    expect boxes.size == 3 and extents.size > 40
+    for box in boxes {
+      expect extents.count(((top, bottom)) => top < box.y + box.height and bottom > box.y) == 0
+    }
+  }
+}
