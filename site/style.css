@@ -73,8 +73,17 @@ canvas.look { cursor: grab; }
 .shares { display: flex; justify-content: space-between; gap: 0; }
 .shares > div { display: block; }
 .shares dd { font-size: 1rem; }
-.verdicts { display: grid; grid-template-columns: 1fr 1fr; gap: 0 1.2rem; }
+.part .verdicts { margin-top: 0.15rem; display: grid; grid-template-columns: 1fr 1fr; gap: 0 1.2rem; }
 .verdicts > div { display: flex; justify-content: space-between; }
+
+/* These match the signs in draw/verges.stet. */
+.sign { display: inline; width: 0.9rem; height: 0.9rem; margin-right: 0.35rem; vertical-align: -0.15rem; fill: none; stroke: currentColor; stroke-width: 3; }
+.sign polygon { fill: currentColor; }
+.sign.on_trial { color: #ffe84a; }
+.sign.needed { color: #ffffff; }
+.sign.too_costly { color: #ff5ad2; }
+.sign.worth_it { color: #6ee878; }
+
 .gauge { display: grid; grid-template-columns: 4.6rem 1fr; align-items: center; }
 .gauge .bar { color: #ffc878; }
 

@@ -1,6 +1,7 @@
 // The card that tells of the shrew that's being watched.
 import icons { Icon }
 import ./portrait { Portrait }
+import ./upkeep { Verdict }
 
 // A small window has room for only one of these at a time.
 table Part | label: Str {
@@ -43,7 +44,7 @@ pub view Card(portrait: Portrait, on.close) {
       </p>
       <dl class="verdicts" aria-label="Its verdicts on them">
         for (verdict, count) in portrait.verdicts key verdict {
-          <div><dt>{verdict.label}</dt><dd>"{count}"</dd></div>
+          <div><dt><Sign verdict={verdict}/>{verdict.label}</dt><dd>"{count}"</dd></div>
         }
       </dl>
     </div>
@@ -53,6 +54,18 @@ pub view Card(portrait: Portrait, on.close) {
       </p>
     }
   </section>
+}
+
+// The shapes are those of draw/verges.stet.
+view Sign(verdict: Verdict) {
+  <svg class="sign {verdict.name}" viewBox="-8 -8 16 16" aria-hidden="true">
+    match verdict {
+      :on_trial => <circle r="5.3"/>
+      :needed => <polygon points="0,-4.2 4.2,0 0,4.2 -4.2,0"/>
+      :too_costly => <path d="M-3.8-3.8L3.8 3.8M-3.8 3.8L3.8-3.8" stroke-linecap="round"/>
+      :worth_it => <path d="M-5.3 0H5.3" stroke-linecap="round"/>
+    }
+  </svg>
 }
 
 view Gauge(label: Str, percent: Int) {

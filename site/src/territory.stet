@@ -22,7 +22,7 @@ const elbow_room: F32 = 3.6
 const plant_room: F32 = 6
 
 // No plant's leaves spread farther than this.
-const plant_reach: F32 = 5
+pub const plant_reach: F32 = 5
 
 // A shrew that never swept could just live on nests whose food adds up to 20.
 const least_food = 28

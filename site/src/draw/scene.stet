@@ -13,6 +13,7 @@ import ./marks { Marks }
 import ./runways
 import ./sight { Sight, Tremor }
 import ./trees
+import ./verges { Signs }
 
 // How the wood is being looked at. `watched` is a position in its list of shrews.
 pub data Shot { camera: Camera2d, between: F32, tremor: Tremor, watched: Size? }
@@ -27,12 +28,15 @@ pub fn draw(canvas: HTMLCanvasElement, wood: Woodland, poses: [Pose], shot: Shot
     tremor: shot.tremor,
   }
 
-  var marks = Marks(wood.shrews, wood.now, sight)
-  if shot.watched is some(k) { marks.single_out(wood.shrews[k], poses[k], sight) }
+  var marks = Marks(wood.shrews, wood.now, sight), signs = Signs {}
+  if shot.watched is some(k) {
+    marks.single_out(wood.shrews[k], poses[k], sight)
+    signs = Signs(wood.shrews[k], wood.shrews, wood.now)
+  }
 
   earth = ground.earth_color(sight).opaque()
   things = frame.render_to_texture(frame.width, frame.height, earth, (edit pass) => {
-    draw_things(edit pass, wood, poses, marks, sight)
+    draw_things(edit pass, wood, poses, marks, signs, sight)
   })
 
   // Light changes gently, so it needs fewer pixels.
@@ -49,15 +53,24 @@ pub fn draw(canvas: HTMLCanvasElement, wood: Woodland, poses: [Pose], shot: Shot
   }))
 }
 
-fn draw_things(edit pass: RenderPass, wood: Woodland, poses: [Pose], marks: Marks, sight: Sight) {
+fn draw_things(
+  edit pass: RenderPass,
+  wood: Woodland,
+  poses: [Pose],
+  marks: Marks,
+  signs: Signs,
+  sight: Sight,
+) {
   pass.camera = sight.camera
   runways.draw(edit pass, wood.shrews, wood.now, sight)
   ground.draw_grit(edit pass, sight)
   landmarks.draw_nests(edit pass, wood.shrews, wood.now, sight)
+  verges.draw(edit pass, signs.on_paths, sight)
   ground.draw_litter(edit pass, Heaps(wood.litter, sight), sight)
   marks.draw(edit pass, sight)
   figures.draw(edit pass, wood.shrews, poses, sight)
   landmarks.draw_cover(edit pass, wood.shrews, sight)
+  verges.draw(edit pass, signs.on_banks, sight)
   airborne.draw(edit pass, wood.litter, sight)
   trees.draw(edit pass, wood.trees, wood.now, sight)
 }
