@@ -59,6 +59,15 @@ canvas.look { cursor: grab; }
 .bar { display: flex; height: 0.45rem; overflow: hidden; border-radius: 1rem; background: rgb(246 233 214 / 14%); }
 .bar > span { background: currentColor; transition: flex-grow 0.3s; }
 
+.legend { display: flex; gap: 0.7rem; margin: 0.35rem 0 0; padding: 0; font-size: 0.75rem; white-space: nowrap; }
+.legend li { display: flex; gap: 0.3rem; align-items: center; margin: 0; }
+
+/* These match the tints in draw/records.stet. */
+.tints span { width: 0.75rem; height: 0.75rem; border-radius: 3px; }
+.more-clean { background: #4a5cb0; }
+.more-tripped { background: #bc2c38; }
+.as-many { background: #bca4a0; }
+
 .watched { width: 19rem; font-size: 0.8rem; }
 .watched header { display: flex; justify-content: space-between; align-items: center; margin: -0.2rem -0.5rem 0 0; }
 .watched .switch { display: none; }
@@ -117,6 +126,11 @@ canvas.look { cursor: grab; }
   main:has(.watched) .scores { margin-top: 0.2rem; }
   main:has(.watched) .fold { display: inline-flex; }
   .open .fold { rotate: 180deg; }
+}
+
+@media (max-width: 900px) {
+  .toolbar .records { padding-inline: 0.5rem; }
+  .records span { position: absolute; width: 1px; height: 1px; overflow: hidden; clip-path: inset(50%); }
 }
 
 @media (max-width: 760px) {

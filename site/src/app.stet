@@ -54,7 +54,7 @@ task play {
     world.resize(F64(canvas.client_width), F64(canvas.client_height))
     for input in controls.take_input() { world.obey(input) }
     world.advance(seconds, pace: commands.pace)
-    world.draw(canvas)
+    world.draw(canvas, commands.shows_records)
     if now >= report_due {
       (@report, report_due) = (Report(world), now + between_reports)
     }
@@ -77,7 +77,7 @@ view Page() {
     ></canvas>
     if @report is some(report) {
       <div class="panels" class.keep-high={report.is_watched_low}>
-        <Summary report={report}/>
+        <Summary report={report} shows_records={commands.shows_records}/>
         if report.watched is some(portrait) {
           <Card portrait={portrait} on.close={controls.send(:stop_watching)}/>
         }

@@ -8,7 +8,7 @@ import ./litter { Cause, Flight, Litter }
 import ./looking {
   brightness_around, color_of, count_around, is_blue, is_bright, is_earth, is_fur, is_in_view,
   is_leaf, is_plant, is_red, loops_in_view, mostly, open_wood, pan_to, pixel_of, point_to, run,
-  run_together, show, skip, twin,
+  run_together, send_hawk, show, skip, twin,
 }
 import ./shrew { Shrew, Temper }
 import ./routes
@@ -145,16 +145,6 @@ test "a drag with the look tool carries the wood along" {
   show(tab)
   world.obey(:move(Motion { x: 390, y: 250, dx: 90, dy: 50 }))
   expect mostly(tab, world, loops_in_view(world).map(curve => curve.at(0.5)), is_earth)
-}
-
-// The page and its twin only stay alike if this comes in the same tick for both.
-fn send_hawk(tab: BrowserTab, edit world: World, x: F64, y: F64) {
-  tab.click("Fly the hawk")
-  tab.point_at(css("canvas"), x, y)
-  tab.pointer_down()
-  tab.pointer_up()
-  world.obey(:press(:hawk, x, y))
-  world.obey(:lift)
 }
 
 test "a hawk's wings darken the ground that they pass over" {

@@ -4,7 +4,7 @@ import widgets/shortcuts { Command }
 import ./controls
 import ./input { Tool }
 
-pub type Action = choose(Tool) | use_in_middle(Tool) | pause | hurry | help
+pub type Action = choose(Tool) | use_in_middle(Tool) | records | pause | hurry | help
 
 pub const all: List<Command<Action>> = [
   Command { id: Action.choose(:shake), label: "Choose leaves", keys: "1" },
@@ -13,11 +13,13 @@ pub const all: List<Command<Action>> = [
   Command { id: Action.use_in_middle(:shake), label: "Shake leaves in the middle", keys: "s" },
   Command { id: Action.use_in_middle(:hawk), label: "Send a hawk over the middle", keys: "h" },
   Command { id: Action.use_in_middle(:look), label: "Watch the shrew in the middle", keys: "w" },
+  Command { id: Action.records, label: "Show records", keys: "r" },
   Command { id: Action.pause, label: "Pause", keys: "p" },
   Command { id: Action.hurry, label: "Run four times as fast", keys: "f" },
   Command { id: Action.help, label: "Help", keys: "?" },
 ]
 
+pub var shows_records = false
 pub var is_paused = false
 pub var is_hurried = false
 pub var shows_help = false
@@ -66,6 +68,7 @@ pub fn run(action: Action) {
   match action {
     :choose(tool) => controls.choose(tool)
     :use_in_middle(tool) => use_in_middle(tool)
+    :records => @shows_records = not @shows_records
     :pause => @is_paused = not @is_paused
     :hurry => @is_hurried = not @is_hurried
     :help => @shows_help = not @shows_help

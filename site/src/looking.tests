@@ -58,6 +58,22 @@ pub fn run_together(tab: BrowserTab, edit world: World, time: Duration) {
   for _ in 0..time.ms() / 100 { world.advance(0.1) }
 }
 
+// The page and its twin only stay alike if this comes in the same tick for both.
+pub fn send_hawk(tab: BrowserTab, edit world: World, x: F64, y: F64) {
+  tab.click("Fly the hawk")
+  tab.point_at(css("canvas"), x, y)
+  tab.pointer_down()
+  tab.pointer_up()
+  world.obey(:press(:hawk, x, y))
+  world.obey(:lift)
+}
+
+// Lets the camera finish its glide, while the wood is paused.
+pub fn glide(tab: BrowserTab, edit world: World) {
+  skip(tab, 2s)
+  for _ in 0..20 { world.advance(0.1, pace: 0) }
+}
+
 // The software GPU is slow, so it only draws when there's something to look at.
 pub fn show(tab: BrowserTab) {
   tab.set_gpu_drawing(true)

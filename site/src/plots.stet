@@ -24,6 +24,25 @@ fn post(column: Int, row: Int) -> Vec2 {
   (in_rows + stray) * spacing + vec2(border, border)
 }
 
+// The plot that a place is in, and how much nearer it is to that one's post than to the next.
+pub data Site { column: Int, row: Int, margin: F32 }
+
+// A shader calls this too. A post strays so little that only the nine around a place can be
+// nearest.
+pub fn site_of(at: Vec2) -> Site {
+  in_rows = (at - vec2(border, border)) / spacing
+  var column = 0, row = 0, nearest: F32 = 1000, next: F32 = 1000
+  for k in 0..9 {
+    down = (in_rows.y + 2).to_int_clamped(0, 200) + k / 3 - 3
+    across = (in_rows.x - F32(down.floor_mod(2)) / 2 + 2).to_int_clamped(0, 200) + k % 3 - 3
+    distance = (post(across, down) - at).length()
+    next = min(next, max(nearest, distance))
+    if distance < nearest { (column, row, nearest) = (across, down, distance) }
+  }
+
+  Site { column, row, margin: next - nearest }
+}
+
 pub fn Plot.new(column: Int, row: Int) -> Plot {
   own = post(column, row)
   var fences = List<Fence>()

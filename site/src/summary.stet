@@ -7,7 +7,7 @@ import ./standing { Standing }
 import ./tally { Score, Tally }
 
 // In a small window it's folded while a shrew is being watched, until it's opened.
-pub view Summary(report: Report) {
+pub view Summary(report: Report, shows_records: Bool) {
   var shows_all = false
   var is_open = false
 
@@ -39,6 +39,13 @@ pub view Summary(report: Report) {
         <Scare tally={report.tally}/>
       } else {
         <p class="no-runs">"No runs to count yet."</p>
+      }
+      if shows_records {
+        <ul class="legend tints" aria-label="Records">
+          <li><span class="more-clean"></span>"More clean"</li>
+          <li><span class="as-many"></span>"As many"</li>
+          <li><span class="more-tripped"></span>"More tripped"</li>
+        </ul>
       }
     </div>
   </section>

@@ -120,3 +120,16 @@ test "a shrew could walk to every nest, and find a third more ants than it needs
     expect 3 * land.spots.sum(spot => Int(spot.food)) >= 4 * 20
   }
 }
+
+test "all of a territory's lines are in its own plot, as the map of records finds that" (
+  column: Place,
+  row: Place,
+  seed: u8,
+) {
+  var rng = random.new(seed)
+  land = Territory(Plot(column, row), edit rng)
+  for at in all_along(land) + [land.center] {
+    site = plots.site_of(at)
+    expect (site.column, site.row) == (column, row)
+  }
+}

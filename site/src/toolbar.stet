@@ -23,6 +23,14 @@ pub view Toolbar() {
           </button>
         }
       </div>
+      <button
+        class="ghost records"
+        data-tip="Show records"
+        aria-pressed={commands.shows_records}
+        on.click={commands.run(:records)}
+      >
+        <Icon name={icons.map}/><span>"Show records"</span>
+      </button>
       <Toggle
         label="Pause"
         icon={icons.pause}

@@ -159,7 +159,14 @@ fn World.send_wild_hawk(edit self) {
 // The tools cover more ground when the camera is far away, so that they can still be seen to work.
 fn World.reach(self) -> F32 { F32(6 / @camera.cell_pixels()).clamp(1, 3.5) }
 
-pub fn World.draw(self, canvas: HTMLCanvasElement) {
-  shot = Shot { camera: @camera.view(), between: F32(@unspent), tremor: @tremor, watched: @watched }
+pub fn World.draw(self, canvas: HTMLCanvasElement, shows_records: Bool) {
+  shot = Shot {
+    camera: @camera.view(),
+    between: F32(@unspent),
+    tremor: @tremor,
+    watched: @watched,
+    shows_records,
+  }
+
   scene.draw(canvas, @wood, @poses, shot)
 }

@@ -71,6 +71,9 @@ fn Heaps.around(self, at: Vec2) -> Vec2 {
   above.mix(below, share.y)
 }
 
+// This is 1.0 in the litter, and 0.0 on a clear path.
+pub fn Heaps.covering(self, at: Vec2) -> F32 { smoothstep(0.1, 0.6, @around(at).x) }
+
 fn Heaps.reading(self, at: Vec2) -> Vec2 {
   depth = @entry(at)
   vec2(min(depth, 1), depth)

@@ -10,13 +10,20 @@ import ./hawk_shadow
 import ./landmarks
 import ./light
 import ./marks { Marks }
+import ./records
 import ./runways
 import ./sight { Sight, Tremor }
 import ./trees
 import ./verges { Signs }
 
 // How the wood is being looked at. `watched` is a position in its list of shrews.
-pub data Shot { camera: Camera2d, between: F32, tremor: Tremor, watched: Size? }
+pub data Shot {
+  camera: Camera2d,
+  between: F32,
+  tremor: Tremor,
+  watched: Size?,
+  shows_records: Bool,
+}
 
 pub fn draw(canvas: HTMLCanvasElement, wood: Woodland, poses: [Pose], shot: Shot) {
   var frame = Frame(canvas)
@@ -36,7 +43,7 @@ pub fn draw(canvas: HTMLCanvasElement, wood: Woodland, poses: [Pose], shot: Shot
 
   earth = ground.earth_color(sight).opaque()
   things = frame.render_to_texture(frame.width, frame.height, earth, (edit pass) => {
-    draw_things(edit pass, wood, poses, marks, signs, sight)
+    draw_things(edit pass, wood, poses, marks, signs, shot.shows_records, sight)
   })
 
   // Light changes gently, so it needs fewer pixels.
@@ -59,6 +66,7 @@ fn draw_things(
   poses: [Pose],
   marks: Marks,
   signs: Signs,
+  shows_records: Bool,
   sight: Sight,
 ) {
   pass.camera = sight.camera
@@ -66,7 +74,9 @@ fn draw_things(
   ground.draw_grit(edit pass, sight)
   landmarks.draw_nests(edit pass, wood.shrews, wood.now, sight)
   verges.draw(edit pass, signs.on_paths, sight)
-  ground.draw_litter(edit pass, Heaps(wood.litter, sight), sight)
+  heaps = Heaps(wood.litter, sight)
+  ground.draw_litter(edit pass, heaps, sight)
+  if shows_records { records.draw(edit pass, wood.shrews, heaps, sight) }
   marks.draw(edit pass, sight)
   figures.draw(edit pass, wood.shrews, poses, sight)
   landmarks.draw_cover(edit pass, wood.shrews, sight)
