@@ -62,6 +62,9 @@ canvas.look { cursor: grab; }
 .legend { display: flex; gap: 0.7rem; margin: 0.35rem 0 0; padding: 0; font-size: 0.75rem; white-space: nowrap; }
 .legend li { display: flex; gap: 0.3rem; align-items: center; margin: 0; }
 
+/* A coat is shown on the cream of a path, or the darkest would be lost. */
+.coats span:first-child { width: 1.3rem; height: 0.85rem; border: 1.5px solid #f0dcb0; border-radius: 50%; }
+
 /* These match the tints in draw/records.stet. */
 .tints span { width: 0.75rem; height: 0.75rem; border-radius: 3px; }
 .more-clean { background: #4a5cb0; }

@@ -6,9 +6,9 @@ import ./draw/leaf { Leaf }
 import ./escape { Escape }
 import ./litter { Cause, Flight, Litter }
 import ./looking {
-  brightness_around, color_of, count_around, is_blue, is_bright, is_earth, is_fur, is_in_view,
-  is_leaf, is_plant, is_red, loops_in_view, mostly, open_wood, pan_to, pixel_of, point_to, run,
-  run_together, send_hawk, show, skip, twin,
+  brightness_around, color_of, count_around, is_blue, is_bright, is_earth, is_in_view, is_leaf,
+  is_plant, is_red, loops_in_view, mostly, open_wood, pan_to, pixel_of, point_to, run, run_together,
+  send_hawk, show, skip, twin, wearer_of,
 }
 import ./shrew { Shrew, Temper }
 import ./routes
@@ -43,7 +43,7 @@ test "shrews, their cover and their ants' nests are drawn where they are" {
   for k, shrew in world.wood.shrews {
     rump = world.poses[k].at - world.poses[k].facing * 1.5
     if is_in_view(world, rump) and is_in_open(shrew, rump) {
-      expect is_fur(color_of(tab, world, rump))
+      expect wearer_of(color_of(tab, world, rump)) == shrew.temper
       shrews += 1
     }
 
@@ -578,10 +578,15 @@ test "the wood carries on after the GPU has been lost" {
 test "from a small phone up, either way round, the panels and tools fit and don't overlap" {
   set_time_limit(180s)
   tab = open_wood()
+  is_watching = each(true, false)
   tab.press("h")
-  tab.press("w")
+  if is_watching { tab.press("w") }
   skip(tab, 4s)
   tab.press("p")
+
+  // This is the summary at its tallest.
+  tab.press("r")
+  tab.click("Last scare")
   for width in [320, 360, 480, 568, 667, 760, 761, 1024] {
     for height in [320, 340, 400, 480, 481, 568, 700] {
       if max(width, height) < 480 { continue }
@@ -589,7 +594,7 @@ test "from a small phone up, either way round, the panels and tools fit and don'
       boxes = tab.bounding_boxes(css(".panel, .hint"))
 
       // A small window has no hint while there's a card.
-      expect boxes.size == if width <= 760 or height <= 480 { 3 } else { 4 }
+      expect boxes.size == if is_watching and width > 760 and height > 480 { 4 } else { 3 }
       expect boxes.all(box => box.x >= 0 and box.x + box.width <= F64(width))
       expect boxes.all(box => box.y >= 0 and box.y + box.height <= F64(height))
       for k, box in boxes { expect not boxes[..k].any(other => other.overlaps(box)) }

@@ -3,6 +3,7 @@ import shading { Vec2, vec2 }
 import test_tabs { BrowserTab, TestColor, css, open_blank_tab, wait }
 import extra/gestures { Motion }
 import ./curve { Curve }
+import ./shrew { Temper }
 import ./woodland { Woodland }
 import ./world { World }
 
@@ -172,7 +173,12 @@ pub fn is_bright(color: TestColor) -> Bool { color.r > 185 and color.b < 110 }
 // A tussock in full sun is olive, with as much red as green.
 pub fn is_plant(color: TestColor) -> Bool { color.g > color.r - 10 }
 
-pub fn is_fur(color: TestColor) -> Bool { color.r < 120 and color.b >= color.r - 25 }
+// The temper whose coat this is, in sun or shade. It's none for any path, leaf or plant.
+pub fn wearer_of(color: TestColor) -> Temper? {
+  if color.r < 80 and color.g < 80 and color.b < 80 and color.b >= color.r - 15 { return :steady }
+  if color.b > color.g + 20 and color.g > color.r + 20 { return :fussy }
+  if color.r > color.g + 50 and color.b > color.g + 50 { :easygoing } else { none }
+}
 
 pub fn is_blue(color: TestColor) -> Bool { color.b > color.r + 40 }
 

@@ -1,6 +1,7 @@
 // The summary of the wood: what its shrews are doing, and how the scares have gone.
 import icons { Icon }
 import extra/data_table
+import ./draw/figures { coat_of }
 import ./report { Report }
 import ./shrew { Temper }
 import ./standing { Standing }
@@ -40,6 +41,9 @@ pub view Summary(report: Report, shows_records: Bool) {
       } else {
         <p class="no-runs">"No runs to count yet."</p>
       }
+      <ul class="legend coats" aria-label="Coats">
+        for temper in Temper.all.reversed() { <Coat temper={temper}/> }
+      </ul>
       if shows_records {
         <ul class="legend tints" aria-label="Records">
           <li><span class="more-clean"></span>"More clean"</li>
@@ -49,6 +53,15 @@ pub view Summary(report: Report, shows_records: Bool) {
       }
     </div>
   </section>
+}
+
+view Coat(temper: Temper) {
+  coat = coat_of(temper)
+
+  <li>
+    <span style.background-color="rgb({coat >> 16} {(coat >> 8) & 255} {coat & 255})"></span>
+    <span class="temper">{temper.name}</span>
+  </li>
 }
 
 view AllScares(standings: List<Standing>) {

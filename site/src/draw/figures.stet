@@ -2,16 +2,22 @@
 import gpu
 import graphics { RenderPass }
 import math { tau }
-import shading { Quad, Rgba, Vec2, black, cos, noise, saturate, sin, smoothstep, srgb, vec2 }
-import ../shrew { Shrew, full_belly }
+import shading { Quad, Rgb, Rgba, Vec2, black, cos, noise, saturate, sin, smoothstep, srgb, vec2 }
+import ../shrew { Shrew, Temper, full_belly }
 import ./shapes { blend, limb, paint, seen_facing }
 import ./sight { Sight, shadow_slant }
 
-const back = srgb(0x35303a)
-const flank = srgb(0x5e5048)
 const face = srgb(0x7a4a30)
 const skin = srgb(0xd99a8a)
 const cream = srgb(0xfff4de)
+
+// The summary's key shows these too. They differ in lightness as well as hue, and none is near the
+// cream of a path, the copper of the litter or the green of a plant.
+pub table coat_of(temper: Temper) -> u32 {
+  :fussy     => 0x5688d0
+  :steady    => 0x2c2830
+  :easygoing => 0x9c3498
+}
 
 // How a shrew is standing. It eases toward where the rules put it, so that it turns smoothly.
 // `stride` is the angle that its legs have reached in their cycle.
@@ -44,7 +50,16 @@ fn Pose.turn_toward(edit self, heading: Vec2) {
 }
 
 // `swish` swings the head and forepaws aside, and `probe` pushes the nose out.
-data Figure { at: Vec2, facing: Vec2, plump: F32, stride: F32, swish: F32, probe: F32, sniff: F32 }
+data Figure {
+  at: Vec2,
+  facing: Vec2,
+  coat: Rgb,
+  plump: F32,
+  stride: F32,
+  swish: F32,
+  probe: F32,
+  sniff: F32,
+}
 
 fn Figure.new(shrew: Shrew, pose: Pose, sight: Sight) -> Figure {
   // A shrew is never seen to sweep while it eats, or to eat while it sweeps.
@@ -58,6 +73,7 @@ fn Figure.new(shrew: Shrew, pose: Pose, sight: Sight) -> Figure {
     facing: pose.facing.rotate(
       shading.direction(if is_tumbling { sin(time * 19) * 0.9 } else { 0 })
     ),
+    coat: srgb(coat_of(shrew.temper)),
     plump: F32(shrew.belly) / full_belly,
     stride: pose.stride,
     swish: if shrew.is_sweeping() { sin(time * 19) } else { 0 },
@@ -94,13 +110,16 @@ fn Figure.color_at(self, at: Vec2, blur: F32) -> Rgba {
   outside = @body(at)
   var color = black.with_alpha(smoothstep(0.35, -0.25, @body(at - sun * 0.4)) * 0.55)
   color = paint(color, skin * 0.3, inside(@feet(at), blur))
-  color = paint(color, back.mix(skin, 0.07), inside(@tail(at), blur))
+  color = paint(color, (@coat * 0.6).mix(skin, 0.07), inside(@tail(at), blur))
 
   // The side that's toward the sun is the one that a small step that way leads out of.
   sunny = saturate((@body(at - sun * 0.3) - outside) / 0.6 + 0.5)
   grain = noise(at * vec2(3, 14)) * smoothstep(0.12, 0.04, blur)
-  coat = flank.mix(back, smoothstep(0, -0.5, outside)).mix(face, smoothstep(-0.7, 0.4, at.x))
-  fur = coat.mix(back, smoothstep(0.7, 1.3, at.x)) * (0.45 + sunny * 0.8 + grain * 0.3)
+  trunk = @coat * (0.45 + smoothstep(0, -0.35, outside) * 0.55)
+  fur = trunk
+      .mix(face, smoothstep(-0.2, 0.6, at.x) * 0.6)
+      .mix(@coat * 0.5, smoothstep(0.7, 1.3, at.x))
+    * (0.45 + sunny * 0.8 + grain * 0.3)
   @with_face(paint(color, fur, inside(outside, blur)), at - @head(), blur)
 }
 
@@ -135,8 +154,11 @@ fn Figure.with_face(self, under: Rgba, at: Vec2, blur: F32) -> Rgba {
   mirrored = vec2(at.x, at.y.abs())
   ear = (mirrored - vec2(-0.32, 0.56)).length()
   eye = (mirrored - vec2(0.24, 0.28)).length()
-  var color =
-    paint(under, back.mix(skin * 0.6, smoothstep(0.3, 0.08, ear)), inside(ear - 0.34, blur))
+  var color = paint(
+    under,
+    (@coat * 0.6).mix(skin * 0.6, smoothstep(0.3, 0.08, ear)),
+    inside(ear - 0.34, blur),
+  )
   color = paint(color, cream, inside(eye - 0.165, blur))
   paint(color, black, inside(eye - 0.12, blur))
 }

@@ -3,10 +3,10 @@ import shading { Vec2, direction }
 import test_tabs { BrowserTab, TestColor, css }
 import ../looking {
   color_of, glide, is_earth, is_in_view, open_wood, pan_to, run_together, send_hawk, show, skip,
-  twin,
+  twin, wearer_of,
 }
 import ../plots
-import ../shrew { Shrew }
+import ../shrew { Shrew, Temper }
 import ../upkeep { Verdict }
 import ../world { World }
 
@@ -156,4 +156,52 @@ test "a wood ends the same whether or not the map and all scares were shown" {
   set_time_limit(240s)
   shown = screen_after_a_minute(true)
   expect shown.contains("Ran clean") and shown == screen_after_a_minute(false)
+}
+
+// ## Coats
+
+fn rump_of(pose: Pose) -> Vec2 { pose.at - pose.facing * 1.5 }
+
+// The shrews that are out on their paths, and well inside the window when it's on this place.
+fn out_around(world: World, middle: Vec2) -> List<Int> {
+  List.filled_by(world.wood.shrews.size, k => k).filter(k => {
+    rump = rump_of(world.poses[k])
+    (rump - middle).x.abs() < 45
+      and (rump - middle).y.abs() < 30
+      and world.wood.shrews[k].territory.spots[..2].all(plant => (plant.at - rump).length() > 6)
+      and world.wood.trees.all(tree => (tree.at - rump).length() > 45)
+  })
+}
+
+test "at the opening zoom each temper has its own coat, which is the one in the summary's key" {
+  set_time_limit(240s)
+  tab = open_wood()
+  var world = twin()
+  tab.press("p")
+  places = List.filled_by(300, k => world.camera.center() + direction(F32(k) * 2.4) * F32(k))
+  middle = places.first_where(
+    at => Set.of(out_around(world, at).map(k => world.wood.shrews[k].temper)).size == 3
+  ) else panic("there are shrews of each temper")
+  pan_to(tab, edit world, middle)
+  show(tab)
+  for k in out_around(world, middle) {
+    expect wearer_of(color_of(tab, world, rump_of(world.poses[k]))) == world.wood.shrews[k].temper
+  }
+
+  ground = List.filled_by(200, k => middle + direction(F32(k) * 2.4) * (F32(k) / 6))
+  expect ground.count(at => wearer_of(color_of(tab, world, at)) is not none) <= 4
+
+  tab.set_gpu_drawing(false)
+  for k, temper in [Temper.fussy, :steady, :easygoing] {
+    row = ".coats li:nth-child({k + 1})"
+    expect tab.texts(css(row)) == [temper.name]
+    style = tab.attribute(css("{row} span:first-child"), "style") else ""
+    [r, g, b] = style.split_text("rgb(")[1]
+        .cut(')').0
+        .words()
+        .list()
+        .filter_map(n => n.replace(",", "").to_int())
+      else panic("it should have a color")
+    expect wearer_of(TestColor { r, g, b, a: 255 }) == temper
+  }
 }
