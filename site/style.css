@@ -102,6 +102,9 @@ canvas.look { cursor: grab; }
 .toolbar .ghost[aria-pressed="true"] { color: #2a1408; background: #ffc878; }
 .zoom { position: fixed; right: 0.5rem; bottom: 0.5rem; }
 
+/* A button that's off keeps a solid ground, or the litter would swallow it. */
+.zoom button:is(:disabled, [aria-disabled="true"]) { opacity: 1; color: #9c8872; background: #20110a; }
+
 .help { width: min(34rem, 92vw); font-size: 0.9rem; }
 .help h2 { font: 500 1.25rem var(--font-heading); }
 .help p { color: inherit; }

@@ -12,8 +12,11 @@ import ./sight { Sight, shadow_slant }
 const soil = srgb(0xb88c64)
 const humus = srgb(0x40200f)
 
-// Any leaves under these are hidden.
-const layers_drawn = 3
+// Any leaves under these are hidden. When leaves are small there are more of them to draw, and the
+// gaps between them can't be seen into.
+fn layers_drawn(sight: Sight) -> u32 {
+  if sight.pixel < 0.34 { 3 } else { 2 }
+}
 
 // From far away, only every second or third cell is sent to the GPU, to keep under this many.
 const most_cells_sent: F32 = 1_100_000
@@ -101,8 +104,11 @@ fn draw_mat(edit pass: RenderPass, heaps: Heaps, sight: Sight) {
   pass.fill_with_alpha(:alpha, pixel => {
     at = pixel.position_2d()
     near = heaps.around(at)
-    mottle = (noise(at * 0.8) - 0.5) * smoothstep(1.6, 0.4, sight.pixel)
-    from_afar = leaf.tint(at, mottle * 0.5) * (0.5 + near.y * 0.1)
+
+    // The flecks lie aslant in two ways, so that they don't line up in squares.
+    flecks = noise(at.rotate(vec2(0.8, 0.6)) * 0.9) + noise(at.rotate(vec2(0.38, 0.92)) * 0.7) - 1
+    mottle = flecks * smoothstep(1.6, 0.4, sight.pixel)
+    from_afar = leaf.tint(at, mottle * 0.4) * (0.61 + near.y * 0.05)
     covered = mix(smoothstep(0.1, 0.6, near.x), smoothstep(0.4, 1.5, near.y), sight.detail())
     from_afar.mix(humus, sight.detail() * sight.detail()).with_alpha(covered)
   })
@@ -115,15 +121,16 @@ fn draw_leaves(edit pass: RenderPass, heaps: Heaps, sight: Sight) {
   first = sight.camera.top_left.map(floor) - vec2(1.5, 1.5)
   columns = u32((sight.camera.size.x + 5).to_int_clamped(1, 4096))
   rows = u32((sight.camera.size.y + 5).to_int_clamped(1, 4096))
+  layers = layers_drawn(sight)
   pass.draw(
     :triangle_strip,
     4,
-    columns * rows * layers_drawn,
+    columns * rows * layers,
     :premultiplied,
     (corner, instance) => {
       number = u32.wrap(instance)
       cell = first + vec2(F32(number % columns), F32(number / columns % rows))
-      above = F32(layers_drawn - 1) - F32(number / columns / rows)
+      above = F32(layers) - 1 - F32(number / columns / rows)
       shape = try leaf_corner(cell, heaps.depth(cell), above, corner, sight)
       (sight.camera.project(shape.0), shape.1)
     },

@@ -9,6 +9,7 @@ import ../plots
 import ../shrew { Shrew, Temper }
 import ../upkeep { Verdict }
 import ../world { World }
+import ./leaf { Leaf }
 
 with test_tabs
 
@@ -204,4 +205,32 @@ test "at the opening zoom each temper has its own coat, which is the one in the 
       else panic("it should have a color")
     expect wearer_of(TestColor { r, g, b, a: 255 }) == temper
   }
+}
+
+// ## The litter
+
+test "one step out from the opening zoom, the litter is still made of its own leaves" {
+  set_time_limit(360s)
+  tab = open_wood()
+  var world = twin()
+  tab.press("p")
+  skip(tab, 100ms)
+  tab.click("Zoom out")
+  world.obey(:zoom(0.5))
+  glide(tab, edit world)
+  show(tab)
+
+  // The palest top leaves should look paler than the darkest, and by more than half as much again.
+  litter = world.wood.litter
+  cells = List.filled_by(
+    900,
+    k => litter.cell_at(world.camera.center() + direction(F32(k) * 2.4) * (F32(k) / 15)),
+  )
+  leaves = cells
+    .filter(cell => litter.depths[cell] > 0)
+    .map(cell => Leaf.lying(litter.center_of(cell), F32(litter.depths[cell]) - 1))
+    .sorted_by(leaf => (leaf.color.g * 1000).to_int_clamped())
+  dark = leaves[..50].sum(leaf => color_of(tab, world, leaf.at).g)
+  pale = leaves[leaves.size - 50..].sum(leaf => color_of(tab, world, leaf.at).g)
+  expect 2 * pale > 3 * dark
 }

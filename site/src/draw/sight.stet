@@ -25,7 +25,7 @@ pub fn Sight.shows(self, at: Vec2, margin: F32) -> Bool {
 pub fn Sight.coverage(self, outside: F32) -> F32 { saturate(0.5 - outside / @pixel) }
 
 // This is 1.0 where single leaves can be made out, and fades to 0.0 as the camera pulls back.
-pub fn Sight.detail(self) -> F32 { smoothstep(0.34, 0.22, @pixel) }
+pub fn Sight.detail(self) -> F32 { smoothstep(0.42, 0.35, @pixel) }
 
 // The same for the polish on the paths, which can be made out from much farther away.
 pub fn Sight.paths(self) -> F32 { smoothstep(750, 500, @camera.size.x) }
