@@ -106,12 +106,14 @@ canvas.look { cursor: grab; }
 .zoom button:is(:disabled, [aria-disabled="true"]) { opacity: 1; color: #9c8872; background: #20110a; }
 
 .help { width: min(34rem, 92vw); font-size: 0.9rem; }
-.help h2 { font: 500 1.25rem var(--font-heading); }
+.help h2 { font: 500 1.25rem var(--font-heading); outline: none; }
+.help h3 { font: 500 1.05rem var(--font-heading); }
 .help p { color: inherit; }
+.help ul { margin: 0; padding: 0; list-style: none; }
 
 /* In a small window the card shows one part at a time, and the summary folds to make room. */
 @media (max-width: 760px), (max-height: 480px) {
-  .panels { inset: 0.5rem 0.5rem 4rem; gap: 0.4rem; }
+  .panels { inset: 0.5rem 0.5rem 4.2rem; gap: 0.4rem; }
   .summary { padding: 0.4rem 0.75rem; }
   .summary h1 { font-size: 1.05rem; }
   .census { font-size: 0.75rem; }
@@ -145,6 +147,14 @@ canvas.look { cursor: grab; }
 
   /* The tools' names stay for screen readers, and the hint says what the chosen one does. */
   .toolbar .segmented span { position: absolute; width: 1px; height: 1px; overflow: hidden; clip-path: inset(50%); }
+}
+
+@media (max-width: 360px) {
+  .toolbar .panel { --gap: 0; }
+}
+
+@media (max-height: 360px) {
+  .summary:has(.tints) .census { display: none; }
 }
 
 /* On an upright phone the watched territory is between the two panels, or else below both. */

@@ -7,8 +7,8 @@ import ./escape { Escape }
 import ./litter { Cause, Flight, Litter }
 import ./looking {
   brightness_around, color_of, count_around, is_blue, is_bright, is_earth, is_in_view, is_leaf,
-  is_plant, is_red, loops_in_view, mostly, open_wood, pan_to, pixel_of, point_to, run, run_together,
-  send_hawk, show, skip, twin, wearer_of,
+  is_plant, is_red, loops_in_view, mostly, open_phone, open_wood, pan_to, pixel_of, point_to, run,
+  run_together, send_hawk, show, skip, twin, wearer_of,
 }
 import ./shrew { Shrew, Temper }
 import ./routes
@@ -462,6 +462,11 @@ test "the keys work the tools, and the help lists them" {
   expect tab.count(css(".scare")) == 1 and tab.count(css(".watched")) == 1
   tab.click("Help")
   expect tab.has_text(role(:dialog), "Send a hawk over the middle")
+  topics = [
+    "All scares", "Show records", "coats", "books", "On trial", "Needed", "Too costly", "Worth it",
+  ]
+  expect topics.all(topic => tab.has_text(role(:dialog), topic))
+  expect tab.bounding_box(css(".help h2")).y > 0
   tab.click("Back to the wood")
   expect tab.count(role(:dialog)) == 0
 }
@@ -577,7 +582,7 @@ test "the wood carries on after the GPU has been lost" {
 
 test "from a small phone up, either way round, the panels and tools fit and don't overlap" {
   set_time_limit(180s)
-  tab = open_wood()
+  tab = if each(false, true) { open_phone() } else { open_wood() }
   is_watching = each(true, false)
   tab.press("h")
   if is_watching { tab.press("w") }

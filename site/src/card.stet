@@ -57,7 +57,7 @@ pub view Card(portrait: Portrait, on.close) {
 }
 
 // The shapes are those of draw/verges.stet.
-view Sign(verdict: Verdict) {
+pub view Sign(verdict: Verdict) {
   <svg class="sign {verdict.name}" viewBox="-8 -8 16 16" aria-hidden="true">
     match verdict {
       :on_trial => <circle r="5.3"/>
