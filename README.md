@@ -3,12 +3,17 @@
 Two thousand elephant shrews keep private escape paths through the copper litter of a dry woodland.
 Sweeping costs them feeding time, so each one opens the stretches that are worth the upkeep and gives
 up those that aren't. Fussy shrews are lean and mostly run clean. Easygoing ones are plump, and trip.
+Fussy ones have blue coats, steady ones black, and easygoing ones plum.
 
 - **Shake leaves** down on a path, and see it swept, or given up and left to go dull.
 - **Fly the hawk** with a tap, or hold to steer it. A clean run to cover is traced in blue, and one
   that met a leaf in red. Shrews that are often scared sweep more, and open more shortcuts. If you
   send no hawk, a wild one comes by about once a minute.
-- **Watch one** shrew, with the route that it would take now and the last thing that it decided.
+- **Watch one** shrew, with the route that it would take now, its books, and signs beside each of its
+  stretches that say why it keeps that one.
+- **See whose housekeeping paid off.** The summary has each temper's runs in the last scare or in all
+  of them. **Show records**, or `R`, tints a territory blue if its shrew has had more clean runs than
+  tripped ones, red if fewer, pale if as many, and not at all if it has had none.
 - Scroll or pinch to zoom, from single leaves out to the whole wood. Press `?` for the keys.
   Hold `S` to shake or `H` to fly the hawk, and the arrow keys carry it along.
 
@@ -41,7 +46,7 @@ still opening, and stumbles aren't booked as upkeep. All of that is proved, and 
 under cover, it counts every heap that it has just tripped on along a stretch that it keeps.
 
 **A run of no steps isn't a run.** A shrew that's scared on its doorstep hides, and is frightened, as
-after a clean run. But it isn't in the tally, it gets no ring, and its card says "Ducked back under
+after a clean run. But it isn't in the tally or among its runs, it gets no ring, and its card says "Ducked back under
 cover". The tally, the ring and the card are only tested.
 
 **Sweeping clears the way, and has its limit.** It's proved that a sweeping shrew never steps onto a
@@ -80,19 +85,24 @@ only tested.
 
 **The books balance.** From the wood's first tick, a shrew puts each tick under Eating, Sweeping,
 Walking, Resting or Scared. That goes by what it was doing as the tick began, except that a tick in
-which it moves a leaf is Sweeping, and one in which it bolts is Scared. The five add up to the wood's
-age. It also counts its clean and tripped runs, and "All scares" counts each of them exactly once.
+which it moves a leaf is Sweeping, and one in which it bolts is Scared. That's proved, and so is that
+the five add up to the wood's age, that a shrew counts each run once as it ends, and that a temper's
+runs over all scares are the sum of its shrews'. The share of sweeping, the average belly, the tally of
+the last scare, and that the panels show these figures, are only tested.
 
 **A shrew only gives up a stretch that's "Too costly".** Each stretch that it keeps has the first of
 these verdicts that fits. It's "On trial" if it was opened under 30 seconds ago, "Needed" if the shrew
 couldn't give it up from either end whatever it cost, "Too costly" if the shrew would now give it up
-from one end or the other, and otherwise "Worth it".
+from one end or the other, and otherwise "Worth it". It's proved that no tick or scare takes a stretch
+from a shrew unless its verdict is then "Too costly", and that a trial lasts just 30 seconds. That the
+other three verdicts are the right ones is only tested, against what a shrew does at a stretch's ends.
 
 **The wood opens lived-in.** From the first frame on, in a wood that's left alone, the share of fussy
-shrews that would run clean is at least 20 points above that of easygoing ones.
+shrews that would run clean is at least 20 points above that of easygoing ones. That's only tested, in
+the page's wood, for its first ten minutes.
 
-**Showing something never changes what a shrew does.** That goes for the summary, the card, the marks
-on the ground and the map of records.
+**Showing something never changes what a shrew does.** The summary, the card, the signs and the map are
+only given the wood to read. A test also runs the page with the map and "All scares" on and off.
 
 **Every ants' nest has a line that leads to it.** It's proved that one of the territory's lines ends
 at each nest. That the line joins the loop is only tested, and so is that there's enough food: in the
@@ -109,7 +119,7 @@ that's drawn for an eating shrew is given no sweeping swing.
 
 Everything else is only tested: which stretches are opened and given up, that housekeeping pays off,
 that neighbors' paths don't touch, that a line leads to every plant, the hawk's flight, taps and keys,
-the camera, the card and the picture. The page tests look in the picture for each kind of thing in it,
+the camera, the panels and the picture. The page tests look in the picture for each kind of thing in it,
 including leaves that are falling, blown or swept. They draw in software, so the frame rate on a real
 GPU hasn't been measured. A shrew's swing and plumpness are measured by running its shader on the CPU.
 No function is proved to return, or never to panic.
@@ -127,6 +137,14 @@ No function is proved to return, or never to panic.
 - Taps that are made while the wood is paused all take effect when it runs again.
 - The bottom leaf of a deep heap may rot, and a tree then grows a new one. Otherwise the trees would
   soon be bare. Rot never clears a path.
+- When the wood is made, a shrew has already opened most of the stretches that it wants, and has left
+  stray leaves on its paths: the less fussy it is, the more. Its books still begin empty.
+- The average belly is a percentage of a full one. Each share is rounded by itself, so a card's five
+  may not add up to just 100.
+- A verdict's signs lie on the banks, so a buried stretch still has them. The rare stretch that's
+  hemmed in by others has them on its floor, under any leaves. From far away they aren't drawn.
+- In a small window the card shows one of its three parts at a time. While it's there the hint goes,
+  and the summary folds until it's opened.
 - The lines on which a shrew could keep a path are fixed when the wood is made. It's the same wood at
   each visit. Each territory has at least a third more ants than a shrew needs if it never sweeps.
 
@@ -139,12 +157,15 @@ It's in site/src. The rules run on the CPU, at 30 ticks a second, and nothing in
 | The leaves | litter.stet, then weather.stet |
 | The way to cover | routes.stet, network.stet and escape.stet |
 | A shrew's day | shrew.stet, then trip.stet, larder.stet and upkeep.stet |
+| The books, and how they add up | books.stet, then standing.stet |
 | What the claims about a shrew mean | promises.stet |
 | The whole wood | woodland.stet, then plots.stet and territory.stet |
 | The picture | draw/scene.stet. There are no images, since each shape is cut out by its shader |
-| The page | app.stet, which passes input to world.stet |
+| The page | app.stet, which passes input to world.stet. The panels are summary.stet and card.stet |
 
-The page uses Stet's look, icons, dialog, tooltips, shortcuts and gestures, and extra/zoomable's rules
-and buttons. It leaves out the `Zoomable` view, which takes every drag for itself and zooms markup,
-where here a drag works a tool and the canvas is drawn afresh at each scale. The three bars of the
-last scare are a small chart with nothing to sort or filter, so they aren't an extra/data_table.
+The page uses Stet's look, icons, dialog, tooltips, shortcuts and gestures, extra/data_table for "All
+scares", and extra/zoomable's rules and buttons. It leaves out the `Zoomable` view, which takes every
+drag for itself and zooms markup, where here a drag works a tool and the canvas is drawn afresh at each
+scale. It leaves out widgets/tabs, whose arrow keys here move the camera wherever the focus is, so the
+panels switch by the look's segmented buttons. The three bars of the last scare are a small chart with
+nothing to sort or filter, so they aren't an extra/data_table.
