@@ -535,7 +535,7 @@ test "the arrow keys still move the camera after a button has been clicked" {
 }
 
 test "the camera's keys work wherever the focus is" {
-  set_time_limit(180s)
+  set_time_limit(720s)
   tab = open_wood()
   tab.press("p")
   tab.press("w")

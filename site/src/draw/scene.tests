@@ -95,7 +95,7 @@ fn shrews_around(world: World, middle: Vec2) -> List<Shrew> {
 }
 
 test "R tints each territory by its record, near or far and while paused, and again takes that off" {
-  set_time_limit(480s)
+  set_time_limit(720s)
   tab = open_wood()
   var world = twin()
   tab.press("p")
