@@ -11,6 +11,7 @@ Fussy ones have blue coats, steady ones black, and easygoing ones plum.
   send no hawk, a wild one comes by about once a minute.
 - **Watch one** shrew, with the route that it would take now, its books, and signs beside each of its
   stretches that say why it keeps that one.
+- **Offer ants** on its card, or `A`, gives the watched shrew a handful of 300 mouthfuls.
 - **See whose housekeeping paid off.** The summary has each temper's runs in the last scare or in all
   of them. **Show records**, or `R`, tints a territory blue if its shrew has had more clean runs than
   tripped ones, red if fewer, pale if as many, and not at all if it has had none.
@@ -64,6 +65,14 @@ any ants, it moves no leaf and isn't on a walk. Its belly fills only by the ants
 empties twice as fast while it sweeps. That shrews do eat and sweep, how long a flick lasts, and how
 many ants there are, is only tested.
 
+**A shrew takes at most one mouthful in a tick, out of a nest or out of its own handful.** An offer
+tops the watched shrew's handful up to 300, and never beyond. From the next tick, a shrew that's in the
+open stands still and takes one mouthful from it in each tick. Those fill it as a nest's do, and it
+leaves any nest's ants until the handful is gone. Once it's too full for another mouthful, the rest
+crawl away. One that's fleeing or under cover keeps its handful for later.
+
+**A wood in which no ants are offered runs exactly as it did before they could be.**
+
 **Every hawk scares every shrew under it.** It's proved that a shrew that's walking or eating bolts
 in the tick in which any hawk alarms it, and at no other time, and that one under cover stays there.
 How far a hawk's alarm carries, and when hawks come, is only tested.
@@ -81,14 +90,15 @@ on the urge is only tested. One whose urge is high enough sweeps on every walk.
 quarter full, a shrew begins no new path to its refuge, or to a junction that its paths already reach,
 and that if it gives a stretch up, it can still walk to every nest that it had a path to. It may finish
 a path that it has begun. That, and that it still opens branches and gives up what it can spare, is
-only tested.
+only tested. It may also reopen a path to its den, if none of its paths leads there any more.
 
 **The books balance.** From the wood's first tick, a shrew puts each tick under Eating, Sweeping,
 Walking, Resting or Scared. That goes by what it was doing as the tick began, except that a tick in
-which it moves a leaf is Sweeping, and one in which it bolts is Scared. That's proved, and so is that
-the five add up to the wood's age, that a shrew counts each run once as it ends, and that a temper's
-runs over all scares are the sum of its shrews'. The share of sweeping, the average belly, the tally of
-the last scare, and that the panels show these figures, are only tested.
+which it moves a leaf is Sweeping, one in which it takes from its handful is Eating, and one in which
+it bolts is Scared. That's proved, and so is that the five add up to the wood's age, that a shrew
+counts each run once as it ends, and that a temper's runs over all scares are the sum of its shrews'.
+The share of sweeping, the average belly, the tally of the last scare, and that the panels show these
+figures, are only tested.
 
 **A shrew only gives up a stretch that's "Too costly".** Each stretch that it keeps has the first of
 these verdicts that fits. It's "On trial" if it was opened under 30 seconds ago, "Needed" if the shrew
@@ -135,6 +145,11 @@ No function is proved to return, or never to panic.
   it's opening it allows 2 more for each step, and it then knows that path, leaves and all.
 - No leaf is let go over a heap that's six deep, so a long shake in one place thins out.
 - Taps that are made while the wood is paused all take effect when it runs again.
+- A shrew that's offered ants on a walk stops where it is, since it can't sweep and eat at once. It
+  breaks off any flick, and takes up the same walk when the handful is gone. One that comes out of
+  cover with a handful eats it on its doorstep.
+- A shrew that's no longer watched keeps its handful, and goes on eating it in the open, since
+  watching never changes what a shrew does.
 - The bottom leaf of a deep heap may rot, and a tree then grows a new one. Otherwise the trees would
   soon be bare. Rot never clears a path.
 - When the wood is made, a shrew has already opened most of the stretches that it wants, and has left
