@@ -1,4 +1,5 @@
 import extra/gestures { Motion }
+import ./books { Heading }
 
 // A drag goes on outside the window, so these reach past its edges.
 type Pixel = Int where -500 <= it <= 1500
@@ -213,4 +214,35 @@ test "a shrew is drawn facing the way that it's going" {
   }
 
   expect checked > 100
+}
+
+// Each number counts by its place, so that one change isn't likely to hide another.
+fn checksum(numbers: [Int]) -> Int {
+  var sum = 0
+  for number in numbers { sum = (sum * 31 + number).floor_mod(1_000_000_007) }
+  sum
+}
+
+// Checksums of the shrews' bellies, books and paths, and of the litter.
+fn World.fingerprint(self) -> List<Int> {
+  shrews = @wood.shrews
+  [
+    checksum(shrews.map(shrew => Int(shrew.belly))),
+    checksum(shrews.flat_map(shrew => Heading.all.map(heading => shrew.books.under(heading)))),
+    checksum(shrews.flat_map(shrew => shrew.network.legs.map(leg => Int(leg.time)))),
+    checksum(@wood.litter.depths.map(depth => Int(depth))),
+  ]
+}
+
+// The figures were taken before there were handfuls. The wild hawks go by the camera, so these also
+// change if a close-up does.
+test "a wood in which no ants are offered runs as it did before they could be" {
+  set_time_limit(120s)
+  var world = World(Woodland(1, 6, 5), 1280, 800)
+  world.obey(:watch(640, 400))
+  world.obey(:press(:shake, 640, 400))
+  world.wait(100)
+  world.obey(:lift)
+  world.wait(1700)
+  expect world.fingerprint() == [687053625, 907692668, 920372860, 50465052]
 }
