@@ -8,7 +8,7 @@ import ./hawk { Hawk }
 import ./litter { Litter }
 import ./network { Route }
 import ./routes { Junction, Leg, leads_to_cover }
-import ./shrew { Activity, Shrew }
+import ./shrew { Activity, Shrew, full_belly }
 import ./territory { Territory, refuge }
 import ./trip { Trip, time_per_heap }
 
@@ -20,10 +20,47 @@ pub spec fn is_one_flick(before: Litter, after: Litter) -> Bool {
   flick.cause == :swept and after.flights == before.flights + [flick]
 }
 
-// Whether a shrew that took any ants was standing at a spot from the start of the tick to its end.
+// Whether a shrew that took a nest's ants was standing at a spot for the whole of the tick.
 pub spec fn eats_only_at_a_spot(before: Shrew, after: Shrew) -> Bool {
   identical(after.larder, before.larder)
     or (before.activity is :eating and after.activity is :eating)
+}
+
+// Whether a shrew is in the open with a handful, and has room for 6 more once it has burned 1.
+pub spec fn is_due_a_mouthful(shrew: Shrew) -> Bool {
+  shrew.handful > 0 and shrew.activity is :eating | :walking(_) and shrew.belly - 1 + 6 <= full_belly
+}
+
+pub spec fn has_eaten(before: Shrew, after: Shrew) -> Bool {
+  is_due_a_mouthful(before) or not identical(after.larder, before.larder)
+}
+
+// A shrew that's due a mouthful takes it, and stays where it is. If it's too full the rest crawl
+// away, and if it's fleeing or under cover it keeps them. Meanwhile it takes nothing from a nest.
+pub spec fn uses_its_handful(before: Shrew, after: Shrew) -> Bool {
+  if before.handful > 0 and not identical(after.larder, before.larder) { return false }
+  if before.activity is not :eating | :walking(_) { return after.handful == before.handful }
+  if not is_due_a_mouthful(before) { return after.handful == 0 }
+  after.handful == before.handful - 1 and stays_put(before, after)
+}
+
+spec fn stays_put(before: Shrew, after: Shrew) -> Bool {
+  after.junction == before.junction and match (before.activity, after.activity) {
+    (:eating, :eating) => true
+    (:walking(was), :walking(trip)) => identical(trip.span, was.span) and trip.step == was.step
+    else => false
+  }
+}
+
+// Whether a tick leaves a shrew no more ants than it had, and fills it by one mouthful at most. That
+// comes out of either a nest or its own handful, and the other is left as it was.
+pub spec fn gains_one_mouthful_at_most(before: Shrew, after: Shrew) -> Bool {
+  if after.handful > before.handful or after.belly > before.belly + 6 { return false }
+  after.belly <= before.belly or if identical(after.larder, before.larder) {
+    after.handful == before.handful - 1
+  } else {
+    after.handful == before.handful
+  }
 }
 
 // The most ticks that are left of a walk, whatever falls on it. A shrew spares 5 ticks each for 45
@@ -147,10 +184,11 @@ pub spec fn counts_toil(before: Shrew, after: Shrew) -> Bool {
 
 // ## The books
 
-// The heading for a tick that began with this activity, unless the shrew bolted in it.
-pub spec fn heading_of(activity: Activity, has_moved_leaf: Bool) -> Heading {
+// The heading for a tick that a shrew began like this, unless it bolted in it.
+pub spec fn heading_of(shrew: Shrew, has_moved_leaf: Bool) -> Heading {
   if has_moved_leaf { return :sweeping }
-  match activity {
+  if is_due_a_mouthful(shrew) { return :eating }
+  match shrew.activity {
     :eating => :eating
     :resting(_) => :resting
     :walking(trip) if trip.pause > 0 and trip.chore is :tidying | :opening => :sweeping
@@ -187,9 +225,10 @@ pub spec fn keeps_books(before: Shrew, after: Shrew) -> Bool {
   opaque
 
   has_bolted = before.activity is :eating | :walking(_) and route_of(after.activity) is not none
+  is_meal = after.belly > before.belly or not identical(after.larder, before.larder)
   books_run(before, after, has_bolted or before.activity is :fleeing(_))
     and (not has_bolted or books_tick(before.books, after.books, :scared))
-    and (identical(after.larder, before.larder) or books_tick(before.books, after.books, :eating))
+    and (not is_meal or books_tick(before.books, after.books, :eating))
 }
 
 // ## Giving up

@@ -18,6 +18,9 @@ pub const full_belly = 6000
 const mouthful = 6
 const starving_below = full_belly / 4
 
+// The viewer's handful of ants has this many mouthfuls.
+const full_handful = 300
+
 const hiding_ticks = 150
 
 // When the wood is made, a shrew has already opened this share of the stretches that it wants.
@@ -32,6 +35,7 @@ const tripped_fright = 40
 claim 0 < clean_fright < tripped_fright < most_fright
 
 pub type Belly = Int where 0 <= it <= full_belly
+pub type Handful = Int where 0 <= it <= full_handful
 
 // How much a shrew minds its paths by nature, from 0 to 100.
 pub table Temper | care: Int {
@@ -56,6 +60,7 @@ pub type Shrew {
   pub readonly temper: Temper,
   pub readonly larder: Larder = Larder(),
   pub readonly belly: Belly,
+  pub readonly handful: Handful = 0,
   pub readonly activity: Activity,
   pub readonly junction: Junction = den,
   pub readonly ledger: List<Entry>,
@@ -84,7 +89,7 @@ pub type Shrew {
 
 // A shrew begins in its den, knowing its loop and some of its other stretches.
 pub fn Shrew.new(take territory: Territory, temper: Temper, edit rng: Rng) -> Shrew {
-  claim result.books == Books()
+  claim result.books == Books() and result.handful == 0
 
   var network = Network()
   for stretch, line in territory.stretches {
@@ -109,7 +114,7 @@ pub fn Shrew.new(take territory: Territory, temper: Temper, edit rng: Rng) -> Sh
 // As if it had lived here for a while, it comes to know most of the stretches that it would find
 // worth opening through this litter. The rest are left for it to be seen opening.
 pub fn Shrew.settle_in(edit self, litter: Litter, edit rng: Rng) {
-  claim @books == old @books
+  claim @books == old @books and @handful == old @handful
 
   if @activity is not :resting(_) { return }
   var survey = Survey(@territory, @network, @mood(0), 0), network = copy @network
@@ -137,6 +142,14 @@ pub fn Shrew.at(self) -> Vec2 {
 
 pub fn Shrew.is_sweeping(self) -> Bool { @activity is :walking(trip) and trip.is_sweeping() }
 
+// Whether it has a handful, and is neither fleeing nor under cover.
+pub fn Shrew.is_at_handful(self) -> Bool { @handful > 0 and @activity is :eating | :walking(_) }
+
+// One that's offered ants in the middle of a flick is still sweeping until the next tick.
+pub fn Shrew.is_eating(self) -> Bool {
+  @activity is :eating or (@is_at_handful() and not @is_sweeping())
+}
+
 fn Shrew.is_starving(self) -> Bool { @belly < starving_below }
 
 pub fn Shrew.mood(self, now: Int) -> Mood {
@@ -148,18 +161,34 @@ pub fn Shrew.mood(self, now: Int) -> Mood {
   Mood { hunger: 100 - 100 * @belly / full_belly, wariness: @temper.care + fright }
 }
 
+// Tops its handful up, and changes nothing else.
+pub fn Shrew.offer_ants(edit self) {
+  claim identical(self, Shrew { ..old self, handful: 300 })
+
+  @handful = full_handful
+}
+
 // Lives through one tick.
 pub fn Shrew.step(edit self, now: Int, edit litter: Litter, edit rng: Rng) {
-  // A shrew can't sweep and eat in the same moment: if it has taken any ants, no leaf has moved.
-  claim identical(@larder, old @larder) or identical(litter, old litter)
+  spec is_hand_fed = promises.is_due_a_mouthful(old self)
 
-  // It only takes ants while it stands at a spot, and only moves a leaf while it's seen to sweep.
+  // A shrew can't sweep and eat in the same moment: if it has taken any ants, no leaf has moved.
+  claim if promises.has_eaten(old self, self) {
+    identical(litter, old litter) and not @is_sweeping()
+  }
+
+  // It takes from its handful whenever it can, and never gets more than one mouthful in a tick.
+  claim promises.uses_its_handful(old self, self)
+  claim promises.gains_one_mouthful_at_most(old self, self)
+
+  // It only takes a nest's ants while it stands there, and only moves a leaf while seen to sweep.
   claim promises.eats_only_at_a_spot(old self, self)
   claim identical(litter, old litter) or (old @activity is :walking(_) and @is_sweeping())
 
   // Its belly fills just when it takes ants, and empties twice as fast while it's sweeping.
-  spec after_work = max(old @belly - (if (old self).is_sweeping() { 2 } else { 1 }), 0)
-  claim @belly == after_work + (if identical(@larder, old @larder) { 0 } else { mouthful })
+  spec burned = if (old self).is_sweeping() and not is_hand_fed { 2 } else { 1 }
+  spec after_work = max(old @belly - burned, 0)
+  claim @belly == after_work + (if promises.has_eaten(old self, self) { mouthful } else { 0 })
   claim if @belly > old @belly { identical(litter, old litter) }
   claim if @is_sweeping() and old @belly > 0 { @belly < old @belly }
 
@@ -176,9 +205,13 @@ pub fn Shrew.step(edit self, now: Int, edit litter: Litter, edit rng: Rng) {
     }
   }
 
-  // However the leaves fall, no walk keeps it from its food for ever.
+  // However the leaves fall, no walk keeps it from its food for ever. Only a meal holds one up.
   claim if old @activity is :walking(before) and @activity is :walking(after) {
-    promises.draws_to_an_end(before, after)
+    if is_hand_fed {
+      promises.most_ticks_left(after) <= promises.most_ticks_left(before)
+    } else {
+      promises.draws_to_an_end(before, after)
+    }
   }
 
   // At the end of a walk, it counts that stretch as slower for each heap that it clambered over.
@@ -261,10 +294,11 @@ pub fn Shrew.step(edit self, now: Int, edit litter: Litter, edit rng: Rng) {
   claim promises.books_tick(
     old @books,
     @books,
-    promises.heading_of(old @activity, litter.flights.size > old litter.flights.size),
+    promises.heading_of(old self, litter.flights.size > old litter.flights.size),
   )
   claim promises.books_run(old self, self, old @activity is :fleeing(_))
 
+  if @eat_from_handful() { return @books.add_tick(:eating) }
   heading = @heading()
   @belly = max(@belly - (if @is_sweeping() { 2 } else { 1 }), 0)
   match @activity {
@@ -288,7 +322,22 @@ fn Shrew.heading(self) -> Heading {
   }
 }
 
-// Returns false if it's full, or the ants have run out.
+// Returns whether it has spent the tick on that. A walk waits meanwhile.
+fn Shrew.eat_from_handful(edit self) -> Bool {
+  if not @is_at_handful() { return false }
+  fed = max(@belly - 1, 0) + mouthful
+  if fed > full_belly {
+    // The rest crawl away.
+    @handful = 0
+    return false
+  }
+
+  (@belly, @handful) = (fed, @handful - 1)
+  if edit @activity is :walking(trip) { trip.stop_sweeping() }
+  true
+}
+
+// Returns false if it's full, or the nest's ants have run out.
 fn Shrew.eat(edit self, now: Int) -> Bool {
   if @belly > full_belly - mouthful { return false }
   if not @larder.take_mouthful(@junction, @territory.spots[@junction].food, now) { return false }
@@ -335,7 +384,7 @@ fn Shrew.learn(edit self, leg: Leg, now: Int) {
 fn Shrew.set_out(edit self, now: Int, litter: Litter, edit rng: Rng) {
   proved require @activity is not :walking(_)
   claim @belly == old @belly and identical(@larder, old @larder) and @calm_at == old @calm_at
-  claim @books == old @books
+  claim @books == old @books and @handful == old @handful
   claim promises.drops_only_too_costly(old self, @network.legs, now)
   claim every leg in @network.legs { (old @network).legs.has(leg) }
   claim identical(@activity, old @activity)
@@ -468,6 +517,7 @@ pub fn Shrew.startle(edit self, now: Int) -> ignorable Bool {
 
   // It eats nothing meanwhile, and a scare takes no time of its own.
   claim @belly == old @belly and identical(@larder, old @larder) and @books == old @books
+  claim @handful == old @handful
 
   // It gives up no stretch.
   claim every leg in (old @network).legs { @network.has(leg.stretch) }

@@ -1015,3 +1015,139 @@ test "each verdict agrees with what the shrew would really do at the stretch's e
 
   expect seen.size == 4
 }
+
+// ## A handful of ants
+
+// A shrew that stands at a nest, and has just been offered ants.
+fn Scene.offered(belly: Belly) -> Scene {
+  var scene = Scene.at_fork()
+  scene.shrew.belly = belly
+  scene.shrew.offer_ants()
+  scene
+}
+
+test "at a bare nest, a handful takes a shrew from a fifth full to 45% in 300 ticks of Eating" {
+  var scene = Scene.offered(full_belly / 5)
+  while scene.shrew.larder.take_mouthful(2, 4, 0) {}
+  (at, unvisited) = (scene.shrew.at(), copy scene.shrew.larder)
+  scene.run(100)
+  expect scene.shrew.handful == 200
+  scene.run(200)
+  expect scene.shrew.handful == 0 and scene.shrew.belly == full_belly * 45 / 100
+  expect scene.ticks() == [300, 0, 0, 0, 0] and scene.shrew.at() == at
+  expect scene.shrew.larder == unvisited and unvisited.mouthfuls(2, 4, scene.now) == 10
+
+  // Only now does it turn to the ants that have come up meanwhile.
+  scene.run(1)
+  expect scene.shrew.larder.mouthfuls(2, 4, scene.now) == 9
+}
+
+test "a shrew that's 90% full takes 120 mouthfuls, and in the next tick the other 180 crawl away" {
+  var scene = Scene.offered(full_belly * 90 / 100)
+  scene.run(120)
+  expect scene.shrew.handful == 180 and scene.shrew.belly == full_belly
+  scene.run(1)
+  expect scene.shrew.handful == 0 and scene.shrew.belly == full_belly - 1
+  expect scene.shrew.larder == Larder()
+}
+
+test "a second offer tops the handful up to 300, and no further" {
+  var scene = Scene.offered(full_belly / 5)
+  scene.run(100)
+  scene.shrew.offer_ants()
+  expect scene.shrew.handful == 300
+  while scene.shrew.handful > 0 { scene.run(1) }
+  expect scene.now == 400 and scene.shrew.belly == full_belly / 5 + 400 * 5
+  expect scene.shrew.larder == Larder()
+}
+
+test "a shrew that's alarmed keeps its handful through its run and its hiding, and then eats it" {
+  var scene = Scene.offered(full_belly / 2)
+  scene.run(100)
+  expect scene.shrew.startle(scene.now)
+  while scene.shrew.activity is :fleeing(_) | :hiding(_) {
+    belly = scene.shrew.belly
+    scene.run(1)
+    expect scene.shrew.handful == 200 and scene.shrew.belly == belly - 1
+  }
+
+  // The den is 50 steps away, and the refuge 60.
+  expect scene.shrew.junction == den
+  scene.run(1)
+  expect scene.shrew.handful == 199
+}
+
+test "a full shrew that's resting under cover keeps its handful until it comes out" {
+  var scene = Scene.offered(full_belly)
+  (scene.shrew.junction, scene.shrew.activity) = (den, :resting(3))
+  scene.run(3)
+  expect scene.shrew.handful == 300 and scene.shrew.activity is :walking(_)
+  scene.run(1)
+  expect scene.shrew.handful == 0 and scene.trip().step == 1
+}
+
+test "a shrew on a walk stops for its handful, even in a flick or a clamber, and then walks on" {
+  var scene = Scene.before_three_leaves(each(Chore.tidying, Chore.passing))
+  scene.run(each(0..16))
+  (before, trip, ticks) = (copy scene.shrew, scene.trip(), scene.ticks())
+  scene.shrew.offer_ants()
+  for tick in 1..=300 {
+    litter = copy scene.litter
+    scene.shrew.step(scene.now + tick, edit scene.litter, edit scene.rng)
+    expect scene.shrew.belly == before.belly + 5 * tick and scene.shrew.at() == before.at()
+    expect scene.litter == litter and not scene.shrew.is_sweeping()
+  }
+
+  expect scene.shrew.handful == 0 and scene.ticks() == [300] + ticks[1..]
+  expect scene.finish_walk(0) == trip.chore and scene.shrew.junction == den
+}
+
+test "a shrew that's offered ants in every tick still gets to the end of its walk" {
+  var scene = Scene.before_three_leaves(each(Chore.tidying, Chore.passing))
+  for _ in 0..800 {
+    if scene.shrew.activity is not :walking(_) { break }
+    scene.shrew.offer_ants()
+    scene.run(1)
+  }
+
+  expect scene.shrew.junction == den and scene.shrew.belly > full_belly - 2 * mouthful
+}
+
+type Visit = offer | alarm
+type Visits = List<(Visit, u8)> where it.size <= 12
+
+test "through any offers and alarms, each mouthful has one source, and none is taken in a sweep" (
+  seed: u8,
+  belly: Belly,
+  visits: Visits,
+) {
+  var scene = Scene(seed, :fussy, 1), left = 0
+  scene.shrew.belly = belly
+  for (visit, ticks) in visits {
+    match visit {
+      :offer => {
+        scene.shrew.offer_ants()
+        left = 300
+      }
+      :alarm => scene.shrew.startle(scene.now)
+    }
+
+    for _ in 0..Int(ticks) {
+      before = copy scene.shrew
+      scene.run(1)
+      is_out = before.activity is not :resting(_) | :fleeing(_) | :hiding(_)
+      from_handful = is_out and left > 0 and before.belly <= 5995
+      from_nest = scene.shrew.larder != before.larder
+      if is_out {
+        left = if from_handful { left - 1 } else { 0 }
+      }
+
+      expect scene.shrew.handful == left and not (from_handful and from_nest)
+      expect (scene.shrew.belly > before.belly) == (from_handful or from_nest)
+      if not from_handful and not from_nest { continue }
+      expect scene.shrew.belly == max(before.belly + 5, 6) and scene.shrew.at() == before.at()
+      expect scene.shrew.books.under(:eating) == before.books.under(:eating) + 1
+      expect not scene.litter.flights.any(flight => flight.cause == :swept and flight.age == 1)
+    }
+  }
+}

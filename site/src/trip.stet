@@ -108,6 +108,11 @@ pub fn Trip.advance(edit self, edit litter: Litter, edit rng: Rng) {
   }
 }
 
+// The leaf is in the air from a flick's first tick, so the rest of that can be left off.
+pub fn Trip.stop_sweeping(edit self) {
+  if @is_sweeping() { @pause = 0 }
+}
+
 // A heap, and the step that it's at. A shrew clears the place where it stands, and then the one
 // that it's about to step onto.
 fn Trip.next_to_sweep(self, litter: Litter) -> (Int, Cell)? {
