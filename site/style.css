@@ -78,6 +78,10 @@ canvas.look { cursor: grab; }
 .watched h2 { flex: 1; font: 500 1.1rem/1.3 var(--font-heading); }
 .watched .doing { margin-bottom: 0.3rem; font-size: 0.9rem; color: #ffc878; }
 .watched .key { margin-top: 0.4rem; color: #d8bf9e; }
+.pair { display: flex; gap: 0.6rem; align-items: center; }
+.pair > :first-child { flex: 1; }
+.pair:has(.doing) { align-items: baseline; }
+.ants { white-space: nowrap; font-variant-numeric: tabular-nums; }
 .part + .part { margin-top: 0.5rem; padding-top: 0.45rem; border-top: 1px solid rgb(246 233 214 / 16%); }
 .part :is(dl, dt, dd) { margin: 0; font-size: inherit; font-weight: inherit; }
 .part dt { color: #d8bf9e; }

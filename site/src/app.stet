@@ -52,7 +52,13 @@ task play {
 
     graphics.resize_to_display(canvas, most_pixels)
     world.resize(F64(canvas.client_width), F64(canvas.client_height))
-    for input in controls.take_input() { world.obey(input) }
+    for input in controls.take_input() {
+      world.obey(input)
+
+      // The card answers at once, or its count would be partway down before it was seen.
+      if input is :offer_ants { report_due = now }
+    }
+
     world.advance(seconds, pace: commands.pace)
     world.draw(canvas, commands.shows_records)
     if now >= report_due {
@@ -79,7 +85,11 @@ view Page() {
       <div class="panels" class.keep-high={report.is_watched_low}>
         <Summary report={report} shows_records={commands.shows_records}/>
         if report.watched is some(portrait) {
-          <Card portrait={portrait} on.close={controls.send(:stop_watching)}/>
+          <Card
+            portrait={portrait}
+            on.offer={commands.run(:offer_ants)}
+            on.close={controls.send(:stop_watching)}
+          />
         }
       </div>
       <div class="zoom">

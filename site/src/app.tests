@@ -464,6 +464,7 @@ test "the keys work the tools, and the help lists them" {
   expect tab.has_text(role(:dialog), "Send a hawk over the middle")
   topics = [
     "All scares", "Show records", "coats", "books", "On trial", "Needed", "Too costly", "Worth it",
+    "300 mouthfuls", "Offer ants to the watched shrew",
   ]
   expect topics.all(topic => tab.has_text(role(:dialog), topic))
   expect tab.bounding_box(css(".help h2")).y > 0

@@ -10,7 +10,7 @@ table Part | label: Str {
   paths    | "Paths"
 }
 
-pub view Card(portrait: Portrait, on.close) {
+pub view Card(portrait: Portrait, on.offer, on.close) {
   var shown = Part.now
 
   <section class="panel watched" aria-label="The watched shrew">
@@ -26,9 +26,17 @@ pub view Card(portrait: Portrait, on.close) {
       </button>
     </header>
     <div class="part" class.shown={@shown == :now}>
-      <p class="doing">{portrait.doing}</p>
-      <Gauge label="Belly" percent={portrait.fullness}/>
-      <Gauge label="Wariness" percent={portrait.wariness}/>
+      <div class="pair">
+        <p class="doing">{portrait.doing}</p>
+        if portrait.ants_left > 0 { <p class="ants">"Ants left: {portrait.ants_left}"</p> }
+      </div>
+      <div class="pair">
+        <div>
+          <Gauge label="Belly" percent={portrait.fullness}/>
+          <Gauge label="Wariness" percent={portrait.wariness}/>
+        </div>
+        <button class="primary small" on.click={on.offer()}>"Offer ants"</button>
+      </div>
     </div>
     <div class="part" class.shown={@shown == :books}>
       <dl class="shares" aria-label="How it has spent its time">

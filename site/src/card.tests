@@ -3,7 +3,7 @@ import shading { Vec2 }
 import test_tabs { BrowserTab, css, wait }
 import ./books { Heading }
 import ./camera { Camera }
-import ./looking { open_phone, open_wood, run_together, skip, twin }
+import ./looking { glide, open_phone, open_wood, run_together, skip, twin }
 import ./shrew { Shrew }
 import ./upkeep { Verdict }
 import ./woodland { Woodland }
@@ -93,6 +93,12 @@ test "on a phone, after a scare, no panel covers the watched territory, wherever
   tab.finger_down(css("canvas"), 195, if is_low { 560 } else { 370 })
   tab.finger_up()
   wait(400ms)
+  if each(false, true) {
+    tab.tap("Offer ants")
+    wait(100ms)
+    expect tab.is_visible(css(".ants"))
+  }
+
   camera = Camera(wood.size, 390, 740)
   shrews = wood.shrews.filter(shrew => camera.stops_short_of(shrew.territory.center) == is_low)
   extents = shrews.map(shrew => rows_covered(shrew, wood.size))
@@ -104,4 +110,71 @@ test "on a phone, after a scare, no panel covers the watched territory, wherever
       expect extents.count(((top, bottom)) => top < box.y + box.height and bottom > box.y) == 0
     }
   }
+}
+
+// ## Offering ants
+
+fn ants_left(tab: BrowserTab) -> List<Text> { tab.texts(css(".ants")) }
+
+fn belly_shown(tab: BrowserTab) -> Text? {
+  tab.attribute(css("[aria-label=Belly]"), "aria-valuenow")
+}
+
+test "A offers ants while the wood is paused, and once it runs the card counts them down to none" {
+  set_time_limit(240s)
+  tab = open_wood()
+  var world = twin()
+
+  // Nobody is being watched for this first offer.
+  for key in ["p", "a", "w"] { tab.press(key) }
+  world.obey(:watch(400, 280))
+  glide(tab, edit world)
+  number = world.watched else panic("a shrew is being watched")
+  while world.wood.shrews[number].activity is not :eating { run_together(tab, edit world, 200ms) }
+  belly = world.wood.shrews[number].belly
+  expect ants_left(tab) == [] and belly_shown(tab) == "{belly / 60}"
+
+  tab.press("a")
+  world.obey(:offer_ants)
+  wait(35ms)
+  expect ants_left(tab) == ["Ants left: 300"]
+  skip(tab, 2s)
+  expect ants_left(tab) == ["Ants left: 300"] and belly_shown(tab) == "{belly / 60}"
+
+  run_together(tab, edit world, 2s)
+  expect ants_left(tab) == ["Ants left: 240"] and belly_shown(tab) == "{(belly + 300) / 60}"
+  expect tab.texts(css(".doing")) == ["Eating your ants"]
+  tab.click("Offer ants")
+  world.obey(:offer_ants)
+  wait(35ms)
+  expect ants_left(tab) == ["Ants left: 300"]
+
+  while world.wood.shrews[number].handful > 0 {
+    expect ants_left(tab) == ["Ants left: {world.wood.shrews[number].handful}"]
+    run_together(tab, edit world, 3s)
+  }
+
+  expect not tab.has_text(css(".watched"), "Ants left")
+}
+
+test "a hiding shrew keeps its handful while another is watched, whose card has no ants" {
+  set_time_limit(180s)
+  tab = open_wood()
+  for key in ["h", "w"] { tab.press(key) }
+  skip(tab, 4s)
+  tab.press("p")
+  name = tab.texts(css(".watched h2"))
+  expect tab.has_text(css(".doing"), "Hiding")
+  tab.click("Offer ants")
+
+  for _ in 0..6 { tab.press("right") }
+  for key in ["w", "p"] { tab.press(key) }
+  skip(tab, 400ms)
+  expect tab.texts(css(".watched h2")) != name and ants_left(tab) == []
+
+  for _ in 0..6 { tab.press("left") }
+  tab.press("w")
+  skip(tab, 400ms)
+  expect tab.texts(css(".watched h2")) == name and tab.has_text(css(".doing"), "Hiding")
+  expect ants_left(tab) == ["Ants left: 300"]
 }

@@ -4,7 +4,7 @@ import widgets/shortcuts { Command }
 import ./controls
 import ./input { Tool }
 
-pub type Action = choose(Tool) | use_in_middle(Tool) | records | pause | hurry | help
+pub type Action = choose(Tool) | use_in_middle(Tool) | offer_ants | records | pause | hurry | help
 
 pub const all: List<Command<Action>> = [
   Command { id: Action.choose(:shake), label: "Choose leaves", keys: "1" },
@@ -13,6 +13,7 @@ pub const all: List<Command<Action>> = [
   Command { id: Action.use_in_middle(:shake), label: "Shake leaves in the middle", keys: "s" },
   Command { id: Action.use_in_middle(:hawk), label: "Send a hawk over the middle", keys: "h" },
   Command { id: Action.use_in_middle(:look), label: "Watch the shrew in the middle", keys: "w" },
+  Command { id: Action.offer_ants, label: "Offer ants to the watched shrew", keys: "a" },
   Command { id: Action.records, label: "Show records", keys: "r" },
   Command { id: Action.pause, label: "Pause", keys: "p" },
   Command { id: Action.hurry, label: "Run four times as fast", keys: "f" },
@@ -68,6 +69,7 @@ pub fn run(action: Action) {
   match action {
     :choose(tool) => controls.choose(tool)
     :use_in_middle(tool) => use_in_middle(tool)
+    :offer_ants => controls.send(:offer_ants)
     :records => @shows_records = not @shows_records
     :pause => @is_paused = not @is_paused
     :hurry => @is_hurried = not @is_hurried

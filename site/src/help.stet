@@ -42,6 +42,10 @@ pub view Help(on.close) {
         <li><Sign verdict={verdict}/><b>"{verdict.label}: "</b>{meaning(verdict)}</li>
       }
     </ul>
+    <h3>"Feeding it"</h3>
+    <p>
+      "\"Offer ants\" on its card, or A, gives the watched shrew a handful of 300 mouthfuls, and another press tops that up. In the open it stops to eat them, and needs no nest. Once it's full, the rest crawl away. If it's fleeing or under cover it keeps them for later, and they're still its own when you stop watching."
+    </p>
     <h3>"Getting around"</h3>
     <p>
       "Scroll or pinch to zoom. To move, use the arrow keys, the right button or two fingers. Hold S or H to keep the leaves or the hawk over the middle as you go."

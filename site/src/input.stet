@@ -17,3 +17,4 @@ pub type Input =
   | zoom(factor: F64)
   | watch(x: F64, y: F64)
   | stop_watching
+  | offer_ants

@@ -19,6 +19,7 @@ pub data Portrait {
   doing: Text,
   fullness: Int,
   wariness: Int,
+  ants_left: Int,
   shares: List<(Heading, Int)>,
   score: Score,
   stretches: Int,
@@ -35,6 +36,7 @@ pub fn Portrait.new(shrew: Shrew, number: Size, now: Int) -> Portrait {
     doing: doing(shrew),
     fullness: 100 - mood.hunger,
     wariness: min(mood.wariness, 100),
+    ants_left: shrew.handful,
     shares: Heading.all.map(heading => (heading, percent(books.under(heading), books.total()))),
     score: books.score,
     stretches: shrew.network.legs.size / 2,
@@ -45,6 +47,7 @@ pub fn Portrait.new(shrew: Shrew, number: Size, now: Int) -> Portrait {
 }
 
 fn doing(shrew: Shrew) -> Text {
+  if shrew.handful > 0 and shrew.is_eating() { return "Eating your ants" }
   match shrew.activity {
     :resting(_) => "Resting under cover"
     :eating => "Looking for ants"

@@ -2,7 +2,7 @@ import random
 import ./books { books_of }
 import ./helpers { drop_leaf, even_litter }
 import ./plots { Plot }
-import ./shrew { caught_out, first_seen, specimen }
+import ./shrew { caught_out, first_seen, specimen, with_belly }
 import ./territory { Territory }
 
 // Scares a shrew that has leaves at these steps of its way to cover. Returns what its card says
@@ -117,4 +117,20 @@ test "the card speaks of the blue line only while the shrew has a way that it wo
   }
 
   expect shrew.activity is :hiding(_)
+}
+
+test "the card says that a shrew is eating its handful, on a walk too, until the rest crawl away" {
+  var rng = random.new(1), litter = even_litter(0)
+  out = each(first_seen(one => one.activity is :eating), first_seen(one => one.is_sweeping()))
+  var shrew = with_belly(out, 5400)
+  shrew.offer_ants()
+  for now in 1..=120 {
+    shrew.step(now, edit litter, edit rng)
+    portrait = Portrait(shrew, 0, now)
+    expect (portrait.doing, portrait.ants_left) == ("Eating your ants", 300 - now)
+  }
+
+  shrew.step(121, edit litter, edit rng)
+  portrait = Portrait(shrew, 0, 121)
+  expect portrait.ants_left == 0 and portrait.doing != "Eating your ants"
 }

@@ -28,7 +28,9 @@ pub spec fn eats_only_at_a_spot(before: Shrew, after: Shrew) -> Bool {
 
 // Whether a shrew is in the open with a handful, and has room for 6 more once it has burned 1.
 pub spec fn is_due_a_mouthful(shrew: Shrew) -> Bool {
-  shrew.handful > 0 and shrew.activity is :eating | :walking(_) and shrew.belly - 1 + 6 <= full_belly
+  shrew.handful > 0
+    and shrew.activity is :eating | :walking(_)
+    and shrew.belly - 1 + 6 <= full_belly
 }
 
 pub spec fn has_eaten(before: Shrew, after: Shrew) -> Bool {
@@ -52,15 +54,16 @@ spec fn stays_put(before: Shrew, after: Shrew) -> Bool {
   }
 }
 
-// Whether a tick leaves a shrew no more ants than it had, and fills it by one mouthful at most. That
-// comes out of either a nest or its own handful, and the other is left as it was.
+// Whether a tick leaves a shrew no more ants than it had, and fills it by one mouthful at most.
+// That comes out of either a nest or its own handful, and the other is left as it was.
 pub spec fn gains_one_mouthful_at_most(before: Shrew, after: Shrew) -> Bool {
   if after.handful > before.handful or after.belly > before.belly + 6 { return false }
-  after.belly <= before.belly or if identical(after.larder, before.larder) {
-    after.handful == before.handful - 1
-  } else {
-    after.handful == before.handful
-  }
+  after.belly <= before.belly
+    or if identical(after.larder, before.larder) {
+      after.handful == before.handful - 1
+    } else {
+      after.handful == before.handful
+    }
 }
 
 // The most ticks that are left of a walk, whatever falls on it. A shrew spares 5 ticks each for 45

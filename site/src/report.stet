@@ -23,7 +23,7 @@ pub fn Report.new(world: World) -> Report {
   Report {
     shrews: wood.shrews.size,
     sweeping: wood.shrews.count(shrew => shrew.is_sweeping()),
-    eating: wood.shrews.count(shrew => shrew.activity is :eating),
+    eating: wood.shrews.count(shrew => shrew.is_eating()),
     tally: wood.tally,
     standings: Temper.all.reversed().map(temper => Standing(wood.shrews, temper)),
     watched: world.watched.map(k => Portrait(wood.shrews[k], k, wood.now)),

@@ -63,9 +63,10 @@ pub fn Woodland.new(seed: Int, columns: Int = 58, rows: Int = 38) -> Woodland {
 
 // Moves everything on by one tick.
 pub fn Woodland.step(edit self) {
-  // Each shrew heeds every hawk, and only eats if it spends the whole tick on that.
+  // Each shrew heeds every hawk, and only eats if it spends the whole tick on that, and then once.
   claim every k, before in old @shrews { promises.heeds_hawks(before, @shrews[k], @hawks) }
   claim every k, before in old @shrews { promises.eats_only_at_a_spot(before, @shrews[k]) }
+  claim every k, before in old @shrews { promises.gains_one_mouthful_at_most(before, @shrews[k]) }
   claim every k, before in old @shrews { promises.keeps_books(before, @shrews[k]) }
 
   @now += 1
@@ -87,6 +88,16 @@ pub fn Woodland.step(edit self) {
 // Shakes the branches over a place for one tick.
 pub fn Woodland.shake(edit self, at: Vec2, radius: F32) {
   weather.shake(edit @litter, at, radius, edit @rng)
+}
+
+// `number` is a position in the list of shrews.
+pub fn Woodland.offer_ants(edit self, number: Size) {
+  claim identical(self, Woodland { ..old self, shrews: @shrews })
+  claim every k, before in old @shrews {
+    if k == number { @shrews[k].handful == 300 } else { identical(@shrews[k], before) }
+  }
+
+  @shrews[number].offer_ants()
 }
 
 pub fn Woodland.release(edit self, take hawk: Hawk) {

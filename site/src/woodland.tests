@@ -1,7 +1,7 @@
 import shading { vec2 }
 import ./books { Heading }
 import ./helpers { drop_leaf, passes_under_cover }
-import ./shrew { caught_out, full_belly }
+import ./shrew { caught_out, full_belly, with_belly }
 import ./standing { Standing }
 import ./tally { Score }
 import ./trip
@@ -407,4 +407,26 @@ test "the last scare has only its own runs, and all scares have each run once" {
   expect wood.tally.of(:fussy) == Score { clean: 1, tripped: 2 }
   expect (standing.clean, standing.runs) == (4, 7)
   expect after.under(:scared) > before.under(:scared) and after.score == before.score
+}
+
+test "a shrew that's eating its handful bolts in the tick in which a hawk alarms it, and keeps the rest" {
+  var wood = Woodland(1, 1, 1)
+  wood.shrews[0] = with_belly(caught_out(wood.shrews[0], false), full_belly / 2)
+  wood.offer_ants(0)
+  for _ in 0..100 { wood.step() }
+  route = wood.shrews[0].planned_escape().route
+
+  var hawk = Hawk(wood.size / 2, vec2(1, 0), 4, 100)
+  for _ in 0..40 { hawk.step() }
+  wood.release(hawk)
+  wood.step()
+  expect wood.shrews[0].activity is :fleeing(escape) and escape.route == route and escape.step > 0
+  var belly = full_belly / 2 + 500
+  while not is_out(wood.shrews[0]) {
+    belly -= 1
+    expect wood.shrews[0].handful == 200 and wood.shrews[0].belly == belly
+    wood.step()
+  }
+
+  expect wood.shrews[0].books.under(:eating) == 100 and wood.shrews[0].books.score.runs() == 1
 }

@@ -60,6 +60,9 @@ pub fn World.new(take wood: Woodland, width: F64, height: F64) -> World {
 pub fn World.resize(edit self, width: F64, height: F64) { @camera.resize(width, height) }
 
 pub fn World.obey(edit self, input: Input) {
+  // Only an offer to a watched shrew touches the wood before its next tick.
+  claim identical(@wood, old @wood) or (input is :offer_ants and old @watched is not none)
+
   match input {
     :press(tool, x, y) => {
       @lift()
@@ -72,6 +75,7 @@ pub fn World.obey(edit self, input: Input) {
     :zoom(factor) => @camera.zoom_by(factor)
     :watch(x, y) => @watch(@camera.place_at(x, y))
     :stop_watching => @watched = none
+    :offer_ants => if @watched is some(number) { @wood.offer_ants(number) }
   }
 }
 

@@ -11,6 +11,7 @@ type Gesture =
   | watch(Pixel, Pixel)
   | pan(Pixel)
   | zoom_out
+  | offer_ants
 
 type Gestures = List<Gesture> where it.size <= 8
 
@@ -191,6 +192,7 @@ test "whatever the viewer does, no leaf is lost and every shrew stays in the woo
       :watch(x, y) => :watch(F64(x), F64(y))
       :pan(dx) => :move(Motion { x: 0, y: 0, dx: F64(dx) })
       :zoom_out => :zoom(0)
+      :offer_ants => :offer_ants
     })
 
     world.wait(10)
@@ -245,4 +247,35 @@ test "a wood in which no ants are offered runs as it did before they could be" {
   world.obey(:lift)
   world.wait(1700)
   expect world.fingerprint() == [687053625, 907692668, 920372860, 50465052]
+}
+
+test "an offer does nothing if no shrew is being watched, even if one was" {
+  var offered = small_world()
+  if each(false, true) {
+    offered.obey(:watch(400, 300))
+    offered.obey(:stop_watching)
+  }
+
+  var untouched = copy offered
+  offered.obey(:offer_ants)
+  offered.wait(600)
+  untouched.wait(600)
+  expect offered.wood.shrews == untouched.wood.shrews
+    and offered.wood.litter == untouched.wood.litter
+}
+
+test "only the watched shrew gets the ants, and it eats them whether or not it's still watched" {
+  var watching = small_world()
+  number = watching.wood.shrews.find_where(shrew => shrew.activity is :walking(_))
+    else panic("some are out")
+  expect watching.watch_at(watching.wood.shrews[number].at()) == number
+  watching.obey(:offer_ants)
+  watching.advance(0.1, pace: 0)
+  expect watching.wood.shrews.sum(shrew => Int(shrew.handful)) == 300
+
+  var away = copy watching
+  away.obey(:stop_watching)
+  watching.wait(10)
+  away.wait(10)
+  expect away.wood.shrews[number].handful == 270 and away.wood.shrews == watching.wood.shrews
 }
