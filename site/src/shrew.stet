@@ -147,6 +147,8 @@ pub fn Shrew.is_at_handful(self) -> Bool { @handful > 0 and @activity is :eating
 
 // One that's offered ants in the middle of a flick is still sweeping until the next tick.
 pub fn Shrew.is_eating(self) -> Bool {
+  claim if @activity is :eating { result }
+
   @activity is :eating or (@is_at_handful() and not @is_sweeping())
 }
 

@@ -5,7 +5,7 @@ import ./chance
 import ./curve { Span }
 import ./litter { Cell, Litter }
 import ./promises
-import ./routes { Leg }
+import ./routes { Leg, is_cover }
 
 // A leaf is on the path if its heap is this near the middle.
 pub const half_width: F32 = 1.4
@@ -54,6 +54,8 @@ pub fn Trip.new(leg: Leg, span: Span, chore: Chore) -> Trip {
 }
 
 pub fn Trip.is_over(self) -> Bool { @step >= @span.steps and @pause == 0 }
+
+pub fn Trip.is_on_doorstep(self) -> Bool { @step == 0 and is_cover(@leg.from) }
 
 pub fn Trip.is_sweeping(self) -> Bool { @pause > 0 and @chore.sweeps }
 

@@ -11,6 +11,9 @@ const face = srgb(0x7a4a30)
 const skin = srgb(0xd99a8a)
 const cream = srgb(0xfff4de)
 
+// A shrew that's this far from the middle of its cover has its nose out.
+const nose_out: F32 = 2.9
+
 // The summary's key shows these too. They differ in lightness as well as hue, and none is near the
 // cream of a path, the copper of the litter or the green of a plant.
 pub table coat_of(temper: Temper) -> u32 {
@@ -33,7 +36,11 @@ pub fn Pose.follow(edit self, shrew: Shrew) {
   if shrew.activity is :hiding(hiding) and hiding.escape.spans.last() is some(last) {
     // It turns round under its cover, and pokes its nose out.
     heading = -last.heading(last.steps)
-    goal += heading * 2.9
+    goal += heading * nose_out
+  } else if shrew.is_at_handful() and shrew.activity is :walking(trip) and trip.is_on_doorstep() {
+    // It leans out to eat, or its cover would hide it.
+    heading = trip.span.heading(0)
+    goal += heading * nose_out
   }
 
   @was_at = @at
@@ -63,7 +70,7 @@ data Figure {
 
 fn Figure.new(shrew: Shrew, pose: Pose, sight: Sight) -> Figure {
   // A shrew is never seen to sweep while it eats, or to eat while it sweeps.
-  claim if shrew.activity is :eating { result.swish == 0 }
+  claim if shrew.is_eating() { result.swish == 0 }
   claim if shrew.is_sweeping() { result.probe == 0 }
 
   time = sight.time + shrew.territory.center.x
@@ -77,10 +84,13 @@ fn Figure.new(shrew: Shrew, pose: Pose, sight: Sight) -> Figure {
     plump: F32(shrew.belly) / full_belly,
     stride: pose.stride,
     swish: if shrew.is_sweeping() { sin(time * 19) } else { 0 },
-    probe: if shrew.activity is :eating { sin(time * 24) } else { 0 },
+    probe: if shrew.is_eating() { sin(time * 24) } else { 0 },
     sniff: sin(time * 8) * sin(time * 2.3),
   }
 }
+
+// From far away they're drawn larger than life, or they'd be lost.
+pub fn size_in(sight: Sight) -> F32 { max(1.28, sight.pixel * 1.5) }
 
 pub fn draw(edit pass: RenderPass, shrews: [Shrew], poses: [Pose], sight: Sight) {
   var figures = List<Figure>()
@@ -88,8 +98,7 @@ pub fn draw(edit pass: RenderPass, shrews: [Shrew], poses: [Pose], sight: Sight)
     if sight.shows(pose.at, 8) { figures.push(Figure(shrews[k], pose, sight)) }
   }
 
-  // From far away they're drawn larger than life, or they'd be lost.
-  size = max(1.28, sight.pixel * 1.5)
+  size = size_in(sight)
   pass.draw_quads(
     gpu.Buffer.of(figures),
     :premultiplied,

@@ -1,5 +1,7 @@
 // These tests run a shrew's shader on the CPU, and measure what it draws.
+import random
 import shading { Camera2d, Rgb }
+import ../helpers { even_litter }
 import ../shrew { first_seen, with_belly }
 import ./sight { Tremor }
 
@@ -47,6 +49,13 @@ test "a shrew's head and forepaws don't swing while it eats, rests or clambers o
     first_seen(one => one.activity is :walking(trip) and trip.chore == :passing and trip.pause > 0),
   )
 
+  expect (head_swing(shrew) + paw_swing(shrew)).all(y => y.abs() < 0.02)
+}
+
+test "a shrew that has stopped sweeping to eat its handful doesn't swing" {
+  var shrew = first_seen(one => one.is_sweeping()), litter = even_litter(1), rng = random.new(1)
+  shrew.offer_ants()
+  shrew.step(0, edit litter, edit rng)
   expect (head_swing(shrew) + paw_swing(shrew)).all(y => y.abs() < 0.02)
 }
 

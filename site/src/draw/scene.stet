@@ -6,6 +6,7 @@ import ../woodland { Woodland, ticks_per_second }
 import ./airborne
 import ./figures { Pose }
 import ./ground { Heaps }
+import ./handfuls
 import ./hawk_shadow
 import ./landmarks
 import ./light
@@ -81,6 +82,7 @@ fn draw_things(
   figures.draw(edit pass, wood.shrews, poses, sight)
   landmarks.draw_cover(edit pass, wood.shrews, sight)
   verges.draw(edit pass, signs.on_banks, sight)
+  handfuls.draw(edit pass, wood.shrews, poses, sight)
   airborne.draw(edit pass, wood.litter, sight)
   trees.draw(edit pass, wood.trees, wood.now, sight)
 }
