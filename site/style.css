@@ -166,3 +166,12 @@ canvas.look { cursor: grab; }
   .panels { flex-direction: column; }
   .panels.keep-high { justify-content: start; }
 }
+
+/* A close-up fills a wide window from top to bottom, so the tools step aside into a corner. Moving
+   the camera instead would change where the wild hawks fly. */
+@media (min-width: 1024px) and (min-height: 481px) and (orientation: landscape) {
+  main:has(.watched) .toolbar { left: 1rem; justify-items: start; }
+  main:has(.watched) .toolbar .panel { display: grid; grid-template-columns: 1fr repeat(3, auto); }
+  main:has(.watched) .toolbar .segmented { grid-column: 1 / -1; }
+  main:has(.watched) .records { justify-self: start; }
+}

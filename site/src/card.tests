@@ -1,6 +1,6 @@
 // These tests read the card in the page, on a laptop and on a phone.
 import shading { Vec2 }
-import test_tabs { BrowserTab, css, wait }
+import test_tabs { BoundingBox, BrowserTab, css, wait }
 import ./books { Heading }
 import ./camera { Camera }
 import ./looking { glide, open_phone, open_wood, run_together, skip, twin }
@@ -177,4 +177,51 @@ test "a hiding shrew keeps its handful while another is watched, whose card has 
   skip(tab, 400ms)
   expect tab.texts(css(".watched h2")) == name and tab.has_text(css(".doing"), "Hiding")
   expect ants_left(tab) == ["Ants left: 300"]
+}
+
+// ## The middle shrew's territory
+
+// Whether all of a shrew's lines are in the window and clear of these boxes, once the camera has
+// closed in on it. Two cells are allowed for a path's width and for its nests.
+fn is_in_clear_view(
+  shrew: Shrew,
+  wood_size: Vec2,
+  width: F64,
+  height: F64,
+  boxes: [BoundingBox],
+) -> Bool {
+  var camera = Camera(wood_size, width, height)
+  camera.close_in_on(shrew.territory.center)
+  for _ in 0..15 { camera.glide(0.1) }
+  (corner, scale) = (camera.view().top_left, camera.cell_pixels())
+  places =
+    shrew.territory.stretches.flat_map(line => List.filled_by(17, k => line.curve.at(F32(k) / 16)))
+  places.all(at => {
+    (x, y) = (F64(at.x - corner.x - 2) * scale, F64(at.y - corner.y - 2) * scale)
+    room = BoundingBox { x, y, width: 4 * scale, height: 4 * scale }
+    0 <= x <= width - room.width
+      and 0 <= y <= height - room.height
+      and not boxes.any(box => box.overlaps(room))
+  })
+}
+
+test "after W, on a laptop or a phone, nothing covers the middle shrew's territory" {
+  set_time_limit(180s)
+  (width, height) = each((1280, 800), (390, 740))
+  tab = if width == 390 { open_phone() } else { open_wood() }
+  tab.resize(width, height)
+  var world = twin()
+  world.obey(:watch(400, 280))
+  shrew = world.wood.shrews[world.watched else panic("a shrew is being watched")]
+
+  // These are the panels at their largest, and the longest hint.
+  for key in ["h", "w", "r", "3"] { tab.press(key) }
+  skip(tab, 4s)
+  tab.tap("Offer ants")
+  wait(100ms)
+  expect tab.texts(css(".watched h2")) == ["Tatu, the {shrew.temper.name} one"]
+  expect tab.is_visible("Ants left: 300")
+  boxes = tab.bounding_boxes(css(".panel, .hint, .zoom button"))
+  expect boxes.size == if width == 390 { 3 } else { 7 }
+  expect is_in_clear_view(shrew, world.wood.size, F64(width), F64(height), boxes)
 }
