@@ -1,5 +1,6 @@
 import extra/gestures { Motion }
 import ./books { Heading }
+import ./report { Report }
 
 // A drag goes on outside the window, so these reach past its edges.
 type Pixel = Int where -500 <= it <= 1500
@@ -278,4 +279,13 @@ test "only the watched shrew gets the ants, and it eats them whether or not it's
   watching.wait(10)
   away.wait(10)
   expect away.wood.shrews[number].handful == 270 and away.wood.shrews == watching.wood.shrews
+}
+
+test "the census counts a shrew that has stopped sweeping for its handful as eating" {
+  var fed = World(Woodland(1, 1, 1), 800, 600)
+  while not fed.wood.shrews[0].is_sweeping() { fed.wood.step() }
+  fed.wood.offer_ants(0)
+  expect (Report(fed).sweeping, Report(fed).eating) == (1, 0)
+  fed.wood.step()
+  expect (Report(fed).sweeping, Report(fed).eating) == (0, 1)
 }
