@@ -51,9 +51,10 @@ after a clean run. But it isn't in the tally or among its runs, it gets no ring,
 cover". The tally, the ring and the card are only tested.
 
 **Sweeping clears the way, and has its limit.** It's proved that a sweeping shrew never steps onto a
-heap, and that every walk ends, whatever falls on it. The sweeping and clambering on a stretch that it
-keeps are booked against that stretch, even if a scare cuts the walk short. That it clears the sides of
-the path too, and doesn't lose heart too soon, is only tested.
+heap, and that every walk ends, whatever falls on it, though a handful of ants holds it up. The sweeping
+and clambering on a stretch that it keeps are booked against that stretch, even if a scare cuts the walk
+short. That it clears the sides of the path too, doesn't lose heart too soon, and finishes its walk
+even if it's offered ants in every tick, is only tested.
 
 **No leaf is made or destroyed.** It's proved that the leaves on the ground, in the air and on the
 trees always add up to the same number, whatever the viewer does. A shrew can only put them in the
@@ -61,17 +62,22 @@ air, one at a time, and neither the breeze nor rot ever bares any ground. Which 
 it lands, and that a long shake doesn't fill the air, is only tested.
 
 **A shrew can't sweep and eat in the same moment.** It's proved that in a tick in which a shrew takes
-any ants, it moves no leaf and isn't on a walk. Its belly fills only by the ants that it takes, and
-empties twice as fast while it sweeps. That shrews do eat and sweep, how long a flick lasts, and how
-many ants there are, is only tested.
+any ants, it moves no leaf, takes no step and is left with no flick under way. Its belly fills only by
+the ants that it takes, and empties twice as fast while it sweeps. That shrews do eat at nests and
+sweep, how long a flick lasts, and how many ants a nest has, is only tested.
 
 **A shrew takes at most one mouthful in a tick, out of a nest or out of its own handful.** An offer
 tops the watched shrew's handful up to 300, and never beyond. From the next tick, a shrew that's in the
 open stands still and takes one mouthful from it in each tick. Those fill it as a nest's do, and it
 leaves any nest's ants until the handful is gone. Once it's too full for another mouthful, the rest
-crawl away. One that's fleeing or under cover keeps its handful for later.
+crawl away. One that's fleeing or under cover keeps its handful for later. All of that is proved, and
+so is that an offer changes no other shrew, and nothing at all if none is being watched. That the
+button and the key offer to the shrew on the card, the card's count, and the ants that are drawn, are
+only tested.
 
-**A wood in which no ants are offered runs exactly as it did before they could be.**
+**A wood in which no ants are offered runs exactly as it did before they could be.** It's proved that
+a new shrew has no handful, and that no tick or scare gives it one. The rest is only tested, against
+figures that were taken beforehand from three minutes of a small wood.
 
 **Every hawk scares every shrew under it.** It's proved that a shrew that's walking or eating bolts
 in the tick in which any hawk alarms it, and at no other time, and that one under cover stays there.
@@ -144,7 +150,8 @@ No function is proved to return, or never to panic.
 - A shrew loses heart after sweeping 45 leaves on one walk, and clambers over the rest. On a path that
   it's opening it allows 2 more for each step, and it then knows that path, leaves and all.
 - No leaf is let go over a heap that's six deep, so a long shake in one place thins out.
-- Taps that are made while the wood is paused all take effect when it runs again.
+- Taps that are made while the wood is paused all take effect when it runs again. Ants are handed over
+  at once, and eaten when it runs again.
 - A shrew that's offered ants on a walk stops where it is, since it can't sweep and eat at once. It
   breaks off any flick, and takes up the same walk when the handful is gone. One that comes out of
   cover with a handful eats it on its doorstep.
@@ -159,7 +166,9 @@ No function is proved to return, or never to panic.
 - A verdict's signs lie on the banks, so a buried stretch still has them. The rare stretch that's
   hemmed in by others has them on its floor, under any leaves. From far away they aren't drawn.
 - In a small window the card shows one of its three parts at a time. While it's there the hint goes,
-  and the summary folds until it's opened.
+  and the summary folds until it's opened. "Offer ants" and the count are under Now.
+- In a wide window the toolbar and the hint move to the bottom left corner while there's a card, to
+  keep off the watched territory. Framing that differently would change where the wild hawks fly.
 - The lines on which a shrew could keep a path are fixed when the wood is made. It's the same wood at
   each visit. Each territory has at least a third more ants than a shrew needs if it never sweeps.
 
