@@ -62,6 +62,9 @@ pub fn World.resize(edit self, width: F64, height: F64) { @camera.resize(width, 
 pub fn World.obey(edit self, input: Input) {
   // Only an offer to a watched shrew touches the wood before its next tick.
   claim identical(@wood, old @wood) or (input is :offer_ants and old @watched is not none)
+  claim if input is :offer_ants and old @watched is some(number) {
+    @wood.shrews[number].handful == 300
+  }
 
   match input {
     :press(tool, x, y) => {
