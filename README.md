@@ -26,29 +26,34 @@ It needs a browser that has WebGPU.
 
 ## The rules
 
+A tick is a thirtieth of a second. A territory has fixed *lines* along which a path could run, from one
+*junction* to another, and a *stretch* is the path along one line. *Cover* is either of its two plants,
+the den and the refuge. A *heap* is one or more leaves on one cell of ground, and a *flick* sweeps one
+leaf aside.
+
 **A fleeing shrew takes the quickest route that it remembers, even into a leaf.** It's proved that
 the route is made of remembered stretches, that it ends in cover, and that no other such route is
-quicker, whether it turns back or runs on. That's the route that's worked out for a shrew that's being
-watched. It's also proved that the route is laid along those stretches' own curves, that the shrew
-keeps to it, whatever lies on it, and that it hides only at its end. Where a step falls on a curve,
-and which part of its curve is run on the stretch where the shrew was scared, is only tested.
+quicker, whether it turns back or runs on. A shrew that's still opening a path always turns back, even
+a step short of cover. It's also proved that the route follows those stretches' curves, that the shrew
+keeps to it, whatever lies on it, and that it hides only at its end. Just where on a curve each step
+falls, and that a watched shrew's blue line shows this route, is only tested.
 
 **It remembers the leaves that it has crossed.** It's proved that after a walk, a stretch counts as
-slower for each heap that the shrew clambered over, and as quick again if it met none. After a scare
-partway along, each heap that it knew of there still counts, and only once, except that it may drop
-one for each leaf that it swept. That it drops just the ones that it cleared is only tested. Whatever
-it remembers is a real line of its territory.
+slower for each heap that the shrew clambered over, and as quick again if it met none. If it's scared
+partway along, it still counts each heap that it knew of there, once, but may forget one for each leaf
+that it swept. It only ever remembers real lines of its territory. That it forgets just the heaps that
+it cleared is only tested.
 
 **It remembers the leaves that it trips on.** It learns them when it reaches cover, so its route
 never changes during a run. On a stretch that it ran from end to end, it then counts just the heaps
-that tripped it there. On one that it ran only part of, it counts the number that it did when it was
-scared, or the number that tripped it there if that's more. It learns nothing of a path that it was
-still opening, and stumbles aren't booked as upkeep. All of that is proved, and so is that once it's
-under cover, it counts every heap that it has just tripped on along a stretch that it keeps.
+that tripped it there. On one that it ran only part of, it keeps its earlier count, unless more heaps
+than that tripped it. So it overlooks no heap that it has just tripped on along a stretch that it
+keeps. It learns nothing of a path that it was still opening, and stumbles don't count as upkeep. All
+of that is proved.
 
 **A run of no steps isn't a run.** A shrew that's scared on its doorstep hides, and is frightened, as
-after a clean run. But it isn't in the tally or among its runs, it gets no ring, and its card says "Ducked back under
-cover". The tally, the ring and the card are only tested.
+after a clean run, but that isn't counted among its runs. That's proved. That it's left out of the
+last scare's tally, gets no ring, and has "Ducked back under cover" on its card, is only tested.
 
 **Sweeping clears the way, and has its limit.** It's proved that a sweeping shrew never steps onto a
 heap, and that every walk ends, whatever falls on it, though a handful of ants holds it up. The sweeping
@@ -70,10 +75,11 @@ sweep, how long a flick lasts, and how many ants a nest has, is only tested.
 tops the watched shrew's handful up to 300, and never beyond. From the next tick, a shrew that's in the
 open stands still and takes one mouthful from it in each tick. Those fill it as a nest's do, and it
 leaves any nest's ants until the handful is gone. Once it's too full for another mouthful, the rest
-crawl away. One that's fleeing or under cover keeps its handful for later. All of that is proved, and
-so is that an offer changes no other shrew, and nothing at all if none is being watched. That the
-button and the key offer to the shrew on the card, the card's count, and the ants that are drawn, are
-only tested.
+crawl away. One that's fleeing or under cover keeps its handful for later. All of that about the
+handful is proved. So is that no tick fills a belly by more than one mouthful, and that an offer does
+nothing if no shrew is being watched. That any other mouthful comes from a nest where the shrew stands,
+and costs that nest just one, is only tested. So are the card's count, the ants that are drawn, and
+that the button and the key feed the shrew on the card and no other.
 
 **A wood in which no ants are offered runs exactly as it did before they could be.** It's proved that
 a new shrew has no handful, and that no tick or scare gives it one. The rest is only tested, against
@@ -89,14 +95,14 @@ ran clean, and gets a worse fright, up to a limit. Which cell of litter a step f
 tested, and so are the tally of runs and how a fright wears off.
 
 **A hungry shrew sweeps less, and a frightened one more.** It's proved that the urge to sweep never
-rises with hunger or falls with fright, and that an empty belly more than halves it. That shrews act
-on the urge is only tested. One whose urge is high enough sweeps on every walk.
+rises with hunger or falls with fright, and that on an empty belly it's under half what it is on a full
+one. That shrews act on the urge is only tested. One whose urge is high enough sweeps on every walk.
 
 **A starving shrew doesn't work against its own food.** It's proved that while its belly is under a
 quarter full, a shrew begins no new path to its refuge, or to a junction that its paths already reach,
-and that if it gives a stretch up, it can still walk to every nest that it had a path to. It may finish
-a path that it has begun. That, and that it still opens branches and gives up what it can spare, is
-only tested. It may also reopen a path to its den, if none of its paths leads there any more.
+and that if it gives a stretch up, it can still walk to every nest that it had a path to. That it
+may finish a path that it has begun, still opens branches, and gives up what it can spare, is only
+tested. It may also reopen a path to its den, if none of its paths leads there any more.
 
 **The books balance.** From the wood's first tick, a shrew puts each tick under Eating, Sweeping,
 Walking, Resting or Scared. That goes by what it was doing as the tick began, except that a tick in
@@ -110,15 +116,16 @@ figures, are only tested.
 these verdicts that fits. It's "On trial" if it was opened under 30 seconds ago, "Needed" if the shrew
 couldn't give it up from either end whatever it cost, "Too costly" if the shrew would now give it up
 from one end or the other, and otherwise "Worth it". It's proved that no tick or scare takes a stretch
-from a shrew unless its verdict is then "Too costly", and that a trial lasts just 30 seconds. That the
-other three verdicts are the right ones is only tested, against what a shrew does at a stretch's ends.
+from a shrew unless its verdict is then "Too costly". That each verdict is the right one, "Too costly"
+included, is only tested, and so is that a new stretch gets its trial.
 
 **The wood opens lived-in.** From the first frame on, in a wood that's left alone, the share of fussy
 shrews that would run clean is at least 20 points above that of easygoing ones. That's only tested, in
 the page's wood, for its first ten minutes.
 
 **Showing something never changes what a shrew does.** The summary, the card, the signs and the map are
-only given the wood to read. A test also runs the page with the map and "All scares" on and off.
+only given the wood to read. A test also runs the page with the map and "All scares" on and off. Moving
+the camera does change things, since wild hawks fly across the window, and watching a shrew moves it.
 
 **Every ants' nest has a line that leads to it.** It's proved that one of the territory's lines ends
 at each nest. That the line joins the loop is only tested, and so is that there's enough food: in the
@@ -126,12 +133,12 @@ page's wood, with no hawk and no shake, at most 20 shrews stay under a tenth ful
 minute 30.
 
 **No shrew is cut off from cover.** It's proved that every stretch that a shrew remembers leads to
-cover, and so does the last junction that it was at. For that, each change to its paths is checked
-when it's made: it keeps a stretch that another depends on, and one that joined on to nothing would be
-a panic.
+cover, and so does the last junction that it was at. That holds because each change to its paths is
+checked as it's made. A shrew won't give up a stretch that another depends on, and the program would
+panic rather than add one that joins on to nothing.
 
-It's also proved that no shrew dies, that a territory's lines never change, and that the figure
-that's drawn for an eating shrew is given no sweeping swing.
+It's also proved that no shrew dies, that a territory's lines never change, and that an eating shrew
+is never posed as sweeping.
 
 Everything else is only tested: which stretches are opened and given up, that housekeeping pays off,
 that neighbors' paths don't touch, that a line leads to every plant, the hawk's flight, taps and keys,
