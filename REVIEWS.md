@@ -58,3 +58,47 @@ only call these rules tested.
 - An offer also goes to a second shrew.
 - A stretch that has just been opened gets no trial.
 - A stretch that's "Worth it" is called "Too costly".
+
+## 2027-01-09, of 83baea8
+
+I looked where the review above didn't: at what the panels tell a viewer over time, and at doing one
+thing before the last has ended. In Chromium I tried second hawks, zooming during a glide, letting go of
+a drag over the card, keys in Help and with Caps Lock, a hidden tab, losing the GPU with a key held, and
+dense and 4K screens. Outside the browser I ran the page's wood alone for eight hours, for hours after
+shakes, and through a 20-minute drag of the shake. The built page gave the same figures for the first
+30 minutes alone. Looking every ten minutes of the eight hours, fussy shrews kept their 20-point lead,
+and at most 19 were starving. Each territory has its own plot on the map of records, and as the wood
+opens, each fits a phone's close-up. I found no bug in the wood's rules, and one small one in the camera.
+
+### Bugs
+
+1. **"Zoom in" just after choosing a shrew closes in on its neighbors.**
+   - Input: open the page at 1280 by 800, press `P` at once, click "Show all", wait 2 seconds, and press
+     `3`. Tap (1100, 600), and click "Zoom in" 0.4 seconds later.
+   - Right: a closer view of the shrew that was chosen, as there is if the click comes 2 seconds later.
+     Both steps ask to see it more closely.
+   - Seen: the card is of "Tatu, the fussy one", and speaks of its blue line, but the view stops on other
+     shrews, with none of Tatu's territory in it. After 0.5 seconds, Tatu is half off the right edge.
+
+### For the owner to decide
+
+- **A hawk that makes no shrew run wipes the last scare.** On a touch screen of 390 by 740, choose the
+  hawk, tap the middle, and tap it again 4 seconds later, while the shrews still hide. "4 ran clean, 4
+  tripped" becomes "No runs to count yet.", and is still that 45 seconds later, though "All scares" has
+  the 8 runs. Should the figures stay until there's a new run?
+- **A shrew can trip when it's already under its plant, where the leaf and the burst are hidden.** At
+  1280 by 800, wait 16 seconds, pause, and watch the shrew at (1074, 420). Kito, a fussy one, is "Hiding
+  after 1 stumble", and its run is red along a path with no leaf on it. In 30 minutes zoomed all the way
+  out, 229 of 2,917 tripped runs were like that. Should a leaf under cover count?
+- **Sweeping costs little food once the wood has settled.** Left alone for 30 minutes, "All scares" has
+  fussy shrews sweeping 6% of the time and 92% full, and easygoing ones 5% and 98%. SPEC.md calls feeding
+  time precious, and README.md calls fussy shrews lean, but both tempers are nearly as plump as can be.
+- **Left alone, "All scares" has steady shrews running cleaner than fussy ones.** At 1280 by 800 it's 96
+  of 120 against 96 of 128 after 30 minutes, and 85% against 78% after eight hours. The runs are those of
+  the few shrews near the window, as the review above found, so waiting doesn't even it out.
+- **Ants make up for a shake for only two minutes.** Press `W`, wait 2 seconds, and hold `S` for 10. Five
+  minutes later, offer ants four times, 10 seconds apart. Tatu is 84% full at minute 6 and 24% at minute
+  8, and at each minute from then to minute 33 it's under 30%.
+- **Shrews often take back a decision.** In 30 minutes left alone, 8,102 stretches were given up, and
+  1,007 of them were open again within a minute, one after 6 seconds. Shrew 1191 gave up the same one
+  ten times.
