@@ -250,6 +250,22 @@ test "a wood in which no ants are offered runs as it did before they could be" {
   expect world.fingerprint() == [687053625, 907692668, 920372860, 50465052]
 }
 
+// These figures were taken beforehand too. Nothing that only shows the wood may change them.
+test "given the same hawks, shakes and ants, every shrew does what it has always done" {
+  set_time_limit(120s)
+  var world = World(Woodland(1, 6, 5), 1280, 800)
+  world.obey(:watch(640, 400))
+  for round in 0..12 {
+    world.obey(:press(if round % 3 == 2 { :shake } else { :hawk }, F64(round) * 100, 400))
+    world.wait(round * 3)
+    world.obey(:lift)
+    if round % 4 == 0 { world.obey(:offer_ants) }
+    world.wait(20 + round % 5 * 40)
+  }
+
+  expect world.fingerprint() == [476167745, 760943876, 552854972, 303962566]
+}
+
 test "an offer does nothing if no shrew is being watched, even if one was" {
   var offered = small_world()
   if each(false, true) {
