@@ -621,3 +621,41 @@ test "the wheel zooms in, and a pinch zooms out again" {
   skip(tab, 400ms)
   expect not tab.is_disabled("Zoom in")
 }
+
+// ## The last scare
+
+fn tap_middle_of_phone(tab: BrowserTab) {
+  tab.finger_down(css("canvas"), 195, 370)
+  tab.finger_up()
+}
+
+// A phone whose summary has the eight runs of a first hawk, which was sent this long ago.
+fn phone_after_a_hawk(time: Duration) -> BrowserTab {
+  tab = open_phone()
+  tab.tap("Fly the hawk")
+  wait(500ms)
+  tap_middle_of_phone(tab)
+  tab.set_frame_rate(10)
+  wait(time)
+  tab
+}
+
+fn runs_in_all_scares(tab: BrowserTab) -> Int {
+  tab.tap("All scares")
+  figures = tab.texts(css(".standings .figure"))
+  figures.sum(figure => figure.cut_last(' ').1?.to_int() else panic("it ends in a number"))
+}
+
+test "a hawk that finds every shrew still hiding leaves the last scare as it was" {
+  set_time_limit(240s)
+  tab = phone_after_a_hawk(4s)
+  expect tab.texts(css(".scare h2")) == ["Last scare: 4 ran clean, 4 tripped"]
+  before = tab.texts(css(".scores"))
+  tap_middle_of_phone(tab)
+  for time in [1s, 9s, 35s] {
+    wait(time)
+    expect tab.texts(css(".scores")) == before
+  }
+
+  expect runs_in_all_scares(tab) == 8
+}

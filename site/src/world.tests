@@ -1,6 +1,7 @@
 import extra/gestures { Motion }
 import ./books { Heading }
 import ./report { Report }
+import ./tally { Score }
 
 // A drag goes on outside the window, so these reach past its edges.
 type Pixel = Int where -500 <= it <= 1500
@@ -163,6 +164,43 @@ test "a hawk that the viewer sends puts off the wild one" {
   world.obey(:lift)
   arrivals = world.hawk_arrivals(70)
   expect arrivals.size == 2 and arrivals[0] == 0 and arrivals[1] >= 55
+}
+
+// The page's wood on a phone, as a second hawk is sent over the middle, this long after the first.
+fn phone_with_second_hawk(tenths: Int) -> World {
+  var world = World(Woodland(1), 390, 740)
+  for pause in [5, tenths] {
+    world.wait(pause)
+    world.obey(:press(:hawk, 195, 370))
+    world.obey(:lift)
+  }
+
+  world
+}
+
+fn World.all_runs(self) -> Int { @wood.shrews.sum(shrew => shrew.books.score.runs()) }
+
+test "the last scare's figures stay until a run ends in the next, and then have only the new runs" {
+  set_time_limit(120s)
+  var world = phone_with_second_hawk(200)
+  while world.all_runs() == 8 {
+    expect world.wood.tally.total() == Score { clean: 4, tripped: 4 }
+    world.tick()
+  }
+
+  while world.wood.is_scare_on() {
+    expect world.wood.tally.total().runs() == world.all_runs() - 8
+    world.tick()
+  }
+
+  expect world.all_runs() > 8 and world.wood.tally.total().runs() == world.all_runs() - 8
+}
+
+test "two hawks that are sent two seconds apart make one scare" {
+  set_time_limit(120s)
+  var world = phone_with_second_hawk(20)
+  world.wait(100)
+  expect world.wood.tally.total().runs() == 8 and world.all_runs() == 8
 }
 
 test "the same time gives the same wood at any frame rate, and a long frame is cut short" {
