@@ -10,13 +10,24 @@ pub fn Score.add(edit self, is_clean: Bool) {
 }
 
 pub type Tally { scores: List<Score> }
+  claim every score in @scores { score.clean >= 0 and score.tripped >= 0 }
 
 pub fn Tally.new() -> Tally { Tally { scores: List.filled(Temper.all.size, Score {}) } }
 
 pub fn Tally.of(self, temper: Temper) -> Score { @scores[Int(temper)] }
 
+pub spec fn Tally.has_a_run(self) -> Bool {
+  any score in @scores { score.clean + score.tripped > 0 }
+}
+
 pub fn Tally.total(self) -> Score {
+  claim if @has_a_run() { result.clean + result.tripped > 0 }
+
   Score { clean: @scores.sum(score => score.clean), tripped: @scores.sum(score => score.tripped) }
 }
 
-pub fn Tally.add(edit self, temper: Temper, is_clean: Bool) { @scores[Int(temper)].add(is_clean) }
+pub fn Tally.add(edit self, temper: Temper, is_clean: Bool) {
+  claim @has_a_run()
+
+  @scores[Int(temper)].add(is_clean)
+}

@@ -8,7 +8,7 @@ import ./litter { Litter }
 import ./plots { Plot }
 import ./promises
 import ./shrew { Shrew, Temper }
-import ./tally { Tally }
+import ./tally { Score, Tally }
 import ./territory { Territory }
 import ./weather { Tree }
 
@@ -36,6 +36,8 @@ pub type Woodland {
   }
   // The books balance: each shrew's five headings add up to the wood's age.
   claim every shrew in @shrews { shrew.books.total() == @now }
+  // Once any run has been counted, the last scare is never empty.
+  claim @tally.has_a_run() or every shrew in @shrews { shrew.books.score == Score {} }
 
 pub fn Woodland.new(seed: Int, columns: Int = 58, rows: Int = 38) -> Woodland {
   var rng = random.new(seed), shrews = List<Shrew>(), trees = List<Tree>()
@@ -75,8 +77,11 @@ pub fn Woodland.step(edit self) {
   @hawks.retain(hawk => not hawk.is_gone())
 
   for edit shrew in @shrews {
+    spec before = shrew
     if @hawks.any(hawk => hawk.alarms(shrew.at())) { shrew.startle(@now) }
     shrew.step(@now, edit @litter, edit @rng)
+    prove promises.heeds_hawks(before, shrew, @hawks)
+    prove promises.keeps_books(before, shrew)
     if shrew.activity is :hiding(hiding) and hiding.since == @now and hiding.escape.is_run() {
       @tally.add(shrew.temper, hiding.escape.is_clean())
     }

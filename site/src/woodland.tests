@@ -409,6 +409,47 @@ test "the last scare has only its own runs, and all scares have each run once" {
   expect after.under(:scared) > before.under(:scared) and after.score == before.score
 }
 
+// A hawk may pass over every shrew, over a few, or wide of them all.
+type Pass = over_all | along_edge | wide
+type Seconds = Int where 0 <= it <= 14
+type Passes = List<(Pass, Seconds)> where it.size <= 6
+
+// Each temper's runs in all scares, going by the shrews' own books.
+fn Woodland.booked(self) -> List<Score> {
+  Temper.all.map(temper => {
+    scores = @shrews.filter(shrew => shrew.temper == temper).map(shrew => shrew.books.score)
+    Score { clean: scores.sum(one => one.clean), tripped: scores.sum(one => one.tripped) }
+  })
+}
+
+test "whenever hawks come, the tally is of the latest scare in which a run has ended" (
+  passes: Passes,
+) {
+  set_time_limit(120s)
+  var wood = Woodland(1, 3, 2), at_start = wood.booked(), due = wood.booked()
+  for (pass, seconds) in passes {
+    if not wood.is_scare_on() { at_start = wood.booked() }
+    wood.release(match pass {
+      :over_all => Hawk(wood.size / 2, vec2(1, 0), 4, 100)
+      :along_edge => Hawk(vec2(60, 10), vec2(1, 0), 1, 100)
+      :wide => Hawk(vec2(0, -200), vec2(1, 0), 1, 10)
+    })
+
+    for _ in 0..seconds * ticks_per_second {
+      wood.step()
+      booked = wood.booked()
+      if booked != at_start {
+        due = List.filled_by(booked.size, k => Score {
+          clean: booked[k].clean - at_start[k].clean,
+          tripped: booked[k].tripped - at_start[k].tripped,
+        })
+      }
+
+      expect Temper.all.map(temper => wood.tally.of(temper)) == due
+    }
+  }
+}
+
 test "a shrew that's eating its handful bolts in the tick in which a hawk alarms it, and keeps the rest" {
   var wood = Woodland(1, 1, 1)
   wood.shrews[0] = with_belly(caught_out(wood.shrews[0], false), full_belly / 2)
