@@ -55,6 +55,11 @@ of that is proved.
 after a clean run, but that isn't counted among its runs. That's proved. That it's left out of the
 last scare's tally, gets no ring, and has "Ducked back under cover" on its card, is only tested.
 
+**Once any run has been counted, "Last scare" is never empty.** A scare lasts until the sky is empty and
+no shrew is running, and a hawk that joins one adds to its figures. They stay until a run ends in a
+later scare, and then start afresh from that run. It's proved that the wood's tally has a run in it
+whenever any shrew's books do. Which runs it has, and that the summary shows it, is only tested.
+
 **Sweeping clears the way, and has its limit.** It's proved that a sweeping shrew never steps onto a
 heap, and that every walk ends, whatever falls on it, though a handful of ants holds it up. The sweeping
 and clambering on a stretch that it keeps are booked against that stretch, even if a scare cuts the walk

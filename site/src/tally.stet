@@ -9,7 +9,8 @@ pub fn Score.add(edit self, is_clean: Bool) {
   if is_clean { @clean += 1 } else { @tripped += 1 }
 }
 
-pub type Tally { scores: List<Score> }
+// `is_stale` says that a later scare has begun, in which no run has ended yet.
+pub type Tally { scores: List<Score>, is_stale: Bool = false }
   claim every score in @scores { score.clean >= 0 and score.tripped >= 0 }
 
 pub fn Tally.new() -> Tally { Tally { scores: List.filled(Temper.all.size, Score {}) } }
@@ -26,8 +27,12 @@ pub fn Tally.total(self) -> Score {
   Score { clean: @scores.sum(score => score.clean), tripped: @scores.sum(score => score.tripped) }
 }
 
+// A scare may bring no run at all, so the figures stay until there's one to take their place.
+pub fn Tally.begin_scare(edit self) { @is_stale = true }
+
 pub fn Tally.add(edit self, temper: Temper, is_clean: Bool) {
   claim @has_a_run()
 
+  if @is_stale { self = Tally() }
   @scores[Int(temper)].add(is_clean)
 }

@@ -18,7 +18,8 @@ pub const ticks_per_second = 30
 const plots_per_tree = 15
 const crown_leaves_per_plot = 200
 
-// `tally` is for the latest scare, which lasts until the sky is empty and every shrew is in cover.
+// `tally` is for the latest scare in which a run has ended. A scare lasts until the sky is empty
+// and no shrew is running.
 pub type Woodland {
   pub readonly size: Vec2,
   pub readonly litter: Litter,
@@ -106,7 +107,7 @@ pub fn Woodland.offer_ants(edit self, number: Size) {
 }
 
 pub fn Woodland.release(edit self, take hawk: Hawk) {
-  if not @is_scare_on() { @tally = Tally() }
+  if not @is_scare_on() { @tally.begin_scare() }
   @hawks.push(hawk)
 }
 

@@ -346,16 +346,19 @@ test "a scare just after a shake trips most of them, and starts a new tally" {
 
 test "after five minutes of shakes and hawks, the books balance, and have every meal and run" {
   set_time_limit(120s)
-  var wood = Woodland(each(1, 2), 4, 3), meals = 0, tallied = Score {}
+  var wood = Woodland(each(1, 2), 4, 3), meals = 0, tallied = Score {}, is_new_scare = false
   for tick in 0..9000 {
     if tick % 1000 < 60 { wood.shake(wood.size / 2, 60) }
     if tick % 600 == 100 {
+      is_new_scare = is_new_scare or not wood.is_scare_on()
       wood.release(Hawk(vec2(0, F32(tick) / 50), vec2(1, 0), 2, 250))
     }
 
     before = wood.shrews.map(shrew => (shrew.belly, shrew.books.under(:eating)))
-    was = wood.tally.total()
+    var was = wood.tally.total()
+    booked = wood.booked()
     wood.step()
+    if is_new_scare and wood.booked() != booked { (was, is_new_scare) = (Score {}, false) }
     tallied.clean += wood.tally.total().clean - was.clean
     tallied.tripped += wood.tally.total().tripped - was.tripped
     for k, (belly, eating) in before {
