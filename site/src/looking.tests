@@ -12,24 +12,21 @@ const height = 560
 
 // ## The tab and its twin
 
-pub fn open_wood() -> BrowserTab {
+fn open_window(across: Int, down: Int, has_touch_screen: Bool) -> BrowserTab {
   tab = open_blank_tab()
   tab.add_gpu()
-  tab.resize(width, height)
+  if has_touch_screen { tab.add_touch_screen() }
+  tab.resize(across, down)
   tab.set_gpu_drawing(false)
   tab.visit("/")
   tab
 }
 
-pub fn open_phone() -> BrowserTab {
-  tab = open_blank_tab()
-  tab.add_gpu()
-  tab.add_touch_screen()
-  tab.resize(390, 740)
-  tab.set_gpu_drawing(false)
-  tab.visit("/")
-  tab
-}
+pub fn open_wood() -> BrowserTab { open_window(width, height, false) }
+
+pub fn open_laptop() -> BrowserTab { open_window(1280, 800, false) }
+
+pub fn open_phone() -> BrowserTab { open_window(390, 740, true) }
 
 pub fn twin() -> World { World(Woodland(1), width, height) }
 
@@ -84,14 +81,19 @@ pub fn show(tab: BrowserTab) {
 // ## Places
 
 pub fn pixel_of(world: World, at: Vec2) -> (F64, F64) {
-  view = world.camera.view()
-  on_screen = (at - view.top_left) / view.size
-  (F64(on_screen.x) * width, F64(on_screen.y) * height)
+  (cells, scale) = (at - world.camera.view().top_left, world.camera.cell_pixels())
+  (F64(cells.x) * scale, F64(cells.y) * scale)
 }
 
 pub fn is_in_view(world: World, at: Vec2) -> Bool {
   (x, y) = pixel_of(world, at)
   30 < x < width - 30 and 30 < y < height - 30
+}
+
+pub fn click_at(tab: BrowserTab, x: F64, y: F64) {
+  tab.point_at(css("canvas"), x, y)
+  tab.pointer_down()
+  tab.pointer_up()
 }
 
 pub fn point_to(tab: BrowserTab, world: World, at: Vec2) {
@@ -183,3 +185,6 @@ pub fn wearer_of(color: TestColor) -> Temper? {
 pub fn is_blue(color: TestColor) -> Bool { color.b > color.r + 40 }
 
 pub fn is_red(color: TestColor) -> Bool { color.r > color.g * 2 and color.b > color.g }
+
+// A burst has a white heart, in sun or shade. Even a path is yellower than that.
+pub fn is_white(color: TestColor) -> Bool { color.b > 150 and color.b > color.r - 30 and color.r > 150 }

@@ -2,12 +2,13 @@
 import shading { Vec2, direction }
 import test_tabs { BrowserTab, TestColor, css }
 import ../looking {
-  color_of, glide, is_earth, is_in_view, open_wood, pan_to, run_together, send_hawk, show, skip,
-  twin, wearer_of,
+  click_at, color_of, glide, is_earth, is_in_view, is_red, is_white, open_laptop, open_wood, pan_to,
+  run_together, send_hawk, show, skip, twin, wearer_of,
 }
 import ../plots
 import ../shrew { Shrew, Temper }
 import ../upkeep { Verdict }
+import ../woodland { Woodland }
 import ../world { World }
 import ./leaf { Leaf }
 
@@ -48,6 +49,36 @@ test "each stretch that the watched shrew keeps has its verdict's signs on the g
     expect 10 * places.count(at => is_color_for(verdict, color_of(tab, world, at)))
       >= 8 * places.size
   }
+}
+
+// ## Bursts
+
+fn watch_at(tab: BrowserTab, edit world: World, x: F64, y: F64) -> Shrew {
+  tab.set_gpu_drawing(false)
+  click_at(tab, x, y)
+  world.obey(:watch(x, y))
+  glide(tab, edit world)
+  world.wood.shrews[world.watched else panic("a shrew is being watched")]
+}
+
+test "a shrew that tripped under its plant has a burst on the plant" {
+  set_time_limit(360s)
+  tab = open_laptop()
+  var world = World(Woodland(1), 1280, 800)
+  for key in ["p", "3"] { tab.press(key) }
+  run_together(tab, edit world, 16s)
+  kito = watch_at(tab, edit world, 1074, 420)
+  expect tab.has_text(css(".watched h2"), "Kito")
+  expect tab.texts(css(".doing, .record")) == ["Hiding after 1 stumble", "Runs: 0 clean of 1"]
+
+  :hiding(hiding) = kito.activity else panic("it's hiding")
+  at = hiding.escape.stumbles[0].at
+  expect (at - kito.at()).length() < 3
+  show(tab)
+  expect is_white(color_of(tab, world, at))
+  expect List
+    .filled_by(8, k => at + direction(F32(k) * 0.785) * 0.8)
+    .all(near => is_red(color_of(tab, world, near)))
 }
 
 // ## The map of records
