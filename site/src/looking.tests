@@ -186,5 +186,7 @@ pub fn is_blue(color: TestColor) -> Bool { color.b > color.r + 40 }
 
 pub fn is_red(color: TestColor) -> Bool { color.r > color.g * 2 and color.b > color.g }
 
-// A burst has a white heart, in sun or shade. Even a path is yellower than that.
-pub fn is_white(color: TestColor) -> Bool { color.b > 150 and color.b > color.r - 30 and color.r > 150 }
+// A burst has a white heart, which shade or a hawk's shadow turns bluish. Even a path is yellower.
+pub fn is_white(color: TestColor) -> Bool {
+  color.g > 70 and 0 <= color.r - color.g < 25 and color.b > color.g - 15
+}

@@ -81,6 +81,61 @@ test "a shrew that tripped under its plant has a burst on the plant" {
     .all(near => is_red(color_of(tab, world, near)))
 }
 
+// Where the shrews that are hiding tripped, while their runs are still traced in full.
+fn fresh_stumbles(world: World) -> List<Vec2> {
+  world.wood.shrews.flat_map(shrew => {
+    :hiding(hiding) = shrew.activity else return []
+    if world.wood.now - hiding.since < 100 { hiding.escape.stumbles.map(one => one.at) } else { [] }
+  })
+}
+
+// Bursts that are only a few pixels apart run together, and the heart of one is then enough.
+fn expect_bursts(tab: BrowserTab, world: World) {
+  places = fresh_stumbles(world)
+  reach = F32(max(2, 6 / world.camera.cell_pixels()))
+  show(tab)
+  for at in places.filter(at => is_in_view(world, at)) {
+    expect places.any(near => (near - at).length() < reach and is_white(color_of(tab, world, near)))
+  }
+
+  tab.set_gpu_drawing(false)
+}
+
+fn gap_to(things: [Vec2], at: Vec2) -> F32 {
+  things.map(thing => (thing - at).length()).min() else panic("there are some")
+}
+
+test "near or far, each place where a hidden shrew tripped has a burst, whatever is over it" {
+  set_time_limit(720s)
+  tab = open_wood()
+  var world = twin()
+  tab.press("p")
+  skip(tab, 100ms)
+  tab.click("Show all")
+  world.obey(:zoom(0))
+  glide(tab, edit world)
+  for x in [100.0, 300.0, 500.0, 700.0] { send_hawk(tab, edit world, x, 420) }
+  run_together(tab, edit world, 4s)
+  expect fresh_stumbles(world).count(at => is_in_view(world, at)) > 50
+  expect_bursts(tab, world)
+
+  for _ in 0..4 {
+    tab.click("Zoom in")
+    world.obey(:zoom(2))
+  }
+
+  // Close up, it looks at the stumbles that are most squarely under a plant and under a shrew.
+  glide(tab, edit world)
+  plants = world.wood.shrews.flat_map(shrew => shrew.territory.spots[..2].map(spot => spot.at))
+  for things in [plants, world.poses.map(pose => pose.at)] {
+    at = fresh_stumbles(world).min_by(at => gap_to(things, at)) else panic("some tripped")
+    expect gap_to(things, at) < 0.6
+    pan_to(tab, edit world, at)
+    expect is_in_view(world, at)
+    expect_bursts(tab, world)
+  }
+}
+
 // ## The map of records
 
 type Tint = blue | red | pale | untinted
