@@ -99,6 +99,10 @@ steps onto, and on nothing else. One that tripped is then set to hide for twice 
 ran clean, and gets a worse fright, up to a limit. Which cell of litter a step falls in is only
 tested, and so are the tally of runs and how a fright wears off.
 
+**A red run shows why.** While a hidden shrew's red line shows, so does a burst at each place where it
+tripped, at any zoom, and over any plant, tree or shrew. While it's still running, its bursts lie on the
+ground, so that it's seen to tumble. That's only tested.
+
 **A hungry shrew sweeps less, and a frightened one more.** It's proved that the urge to sweep never
 rises with hunger or falls with fright, and that on an empty belly it's under half what it is on a full
 one. That shrews act on the urge is only tested. One whose urge is high enough sweeps on every walk.

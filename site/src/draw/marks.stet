@@ -19,17 +19,24 @@ const lasting_ticks: F32 = 145
 // A ring has no `spikes`, and a burst is filled in.
 data Badge { at: Vec2, radius: F32, spikes: F32, color: Rgba }
 
-pub type Marks { trails: List<Ribbon> = [], badges: List<Badge> = [] }
+// The `badges` lie on the ground, so that a shrew is seen to tumble over its burst. Once it has
+// hidden, its bursts go `on_top` of everything, since it may have tripped under its plant.
+pub type Marks { trails: List<Ribbon> = [], badges: List<Badge> = [], on_top: List<Badge> = [] }
 
 pub fn Marks.new(shrews: [Shrew], now: Int, sight: Sight) -> Marks {
   var marks = Marks {}
   for shrew in shrews {
     if not sight.shows(shrew.territory.center, 40) { continue }
-    if shrew.activity is :fleeing(escape) { marks.add_run(escape, 1, sight) }
+    if shrew.activity is :fleeing(escape) {
+      marks.add_run(escape, 1, sight)
+      marks.badges.append(bursts_of(escape, 1, sight))
+    }
+
     if shrew.activity is :hiding(hiding) and hiding.escape.is_run() {
       age = F32(now - hiding.since) + sight.between
       opacity = smoothstep(lasting_ticks, lasting_ticks - 45, age)
       marks.add_run(hiding.escape, opacity, sight)
+      marks.on_top.append(bursts_of(hiding.escape, opacity, sight))
       marks.badges.push(Badge {
         at: shrew.at(),
         radius: max(6, sight.pixel * 5) * smoothstep(-8, 8, age),
@@ -70,21 +77,30 @@ fn Marks.add_run(edit self, escape: Escape, opacity: F32, sight: Sight) {
     @trails.push(Ribbon.along(span.between(done, span.steps), half_width * 0.55, 0.4, color))
     steps_left -= span.steps
   }
-
-  for stumble in escape.stumbles {
-    @badges.push(Badge {
-      at: stumble.at,
-      radius: 1.8,
-      spikes: 7,
-      color: tripped.with_alpha(opacity),
-    })
-  }
 }
 
-pub fn Marks.draw(self, edit pass: RenderPass, sight: Sight) {
+// From far away they're drawn larger, as the trail is, or it would swallow them.
+fn bursts_of(escape: Escape, opacity: F32, sight: Sight) -> List<Badge> {
+  escape.stumbles.map(stumble => Badge {
+    at: stumble.at,
+    radius: max(1.8, sight.pixel * 5),
+    spikes: 7,
+    color: tripped.with_alpha(opacity),
+  })
+}
+
+pub fn Marks.draw_on_ground(self, edit pass: RenderPass, sight: Sight) {
   ribbons.draw(edit pass, @trails, sight)
+  draw_badges(edit pass, @badges, sight)
+}
+
+pub fn Marks.draw_on_top(self, edit pass: RenderPass, sight: Sight) {
+  draw_badges(edit pass, @on_top, sight)
+}
+
+fn draw_badges(edit pass: RenderPass, badges: [Badge], sight: Sight) {
   pass.draw_quads(
-    gpu.Buffer.of(@badges),
+    gpu.Buffer.of(badges),
     :alpha,
     badge => Quad.square(badge.at, badge.radius * 1.4),
     (pixel, badge) => badge.color_at(pixel.position_2d() - badge.at, sight),
@@ -100,6 +116,6 @@ fn Badge.color_at(self, at: Vec2, sight: Sight) -> Rgba {
   }
 
   notch = (cos(at.y.atan2(at.x + 0.0001) * @spikes / 2).abs()) * @radius * 0.5
-  heart = @color.rgb().mix(white, smoothstep(0.6, 0.3, at.length()))
+  heart = @color.rgb().mix(white, smoothstep(@radius / 3, @radius / 6, at.length()))
   heart.with_alpha(sight.coverage(outside + notch) * @color.a)
 }

@@ -78,11 +78,12 @@ fn draw_things(
   heaps = Heaps(wood.litter, sight)
   ground.draw_litter(edit pass, heaps, sight)
   if shows_records { records.draw(edit pass, wood.shrews, heaps, sight) }
-  marks.draw(edit pass, sight)
+  marks.draw_on_ground(edit pass, sight)
   figures.draw(edit pass, wood.shrews, poses, sight)
   landmarks.draw_cover(edit pass, wood.shrews, sight)
   verges.draw(edit pass, signs.on_banks, sight)
   handfuls.draw(edit pass, wood.shrews, poses, sight)
   airborne.draw(edit pass, wood.litter, sight)
   trees.draw(edit pass, wood.trees, wood.now, sight)
+  marks.draw_on_top(edit pass, sight)
 }
