@@ -3,7 +3,7 @@ import shading { Vec2 }
 import test_tabs { BoundingBox, BrowserTab, css, wait }
 import ./books { Heading }
 import ./camera { Camera }
-import ./looking { glide, open_phone, open_wood, run_together, skip, twin }
+import ./looking { click_at, glide, open_laptop, open_phone, open_wood, run_together, skip, twin }
 import ./shrew { Shrew }
 import ./upkeep { Verdict }
 import ./woodland { Woodland }
@@ -110,6 +110,23 @@ test "on a phone, after a scare, no panel covers the watched territory, wherever
       expect extents.count(((top, bottom)) => top < box.y + box.height and bottom > box.y) == 0
     }
   }
+}
+
+// ## Choosing a shrew
+
+test "as the page opens, Tatu's lowest nest is Tatu's, its neighbor is Pili, and W watches Tatu" {
+  set_time_limit(240s)
+  tab = open_laptop()
+  for key in ["p", "3"] { tab.press(key) }
+  (pixel, title) = each(
+    (some((676.0, 449.0)), "Tatu, the easygoing one"),
+    (some((728.0, 471.0)), "Pili, the steady one"),
+    (none, "Tatu, the easygoing one"),
+  )
+
+  if pixel is some((x, y)) { click_at(tab, x, y) } else { tab.press("w") }
+  skip(tab, 400ms)
+  expect tab.texts(css(".watched h2")) == [title]
 }
 
 // ## Offering ants
