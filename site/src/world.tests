@@ -1,7 +1,10 @@
 import extra/gestures { Motion }
 import ./books { Heading }
+import ./draw/sight { Sight }
+import ./looking { pixel_of }
 import ./report { Report }
 import ./tally { Score }
+import ./shrew { Shrew }
 
 // A drag goes on outside the window, so these reach past its edges.
 type Pixel = Int where -500 <= it <= 1500
@@ -119,9 +122,8 @@ test "a held hawk stays by the pointer, and leaves once it's let go" {
 }
 
 fn World.watch_at(edit self, at: Vec2) -> Size? {
-  view = @camera.view()
-  share = (at - view.top_left) / view.size
-  @obey(:watch(F64(share.x) * 800, F64(share.y) * 600))
+  (x, y) = pixel_of(self, at)
+  @obey(:watch(x, y))
   @watched
 }
 
@@ -133,6 +135,67 @@ test "a tap chooses the shrew that it's on, or else the one whose territory it's
       expect world.watch_at(shrew.at()) == k
       near_den = shrew.territory.center.mix(shrew.territory.spots[0].at, 0.6)
       expect world.watch_at(near_den) == k
+    }
+  }
+}
+
+// The shrews that are drawn at a place, in a window that's 1280 pixels wide.
+fn World.bodies_at(self, at: Vec2) -> List<Int> {
+  (camera, time) = (@camera.view(), (F32(@wood.now) + F32(@unspent)) / ticks_per_second)
+  sight = Sight {
+    camera,
+    pixel: camera.size.x / 1280,
+    time,
+    between: F32(@unspent),
+    tremor: @tremor,
+  }
+
+  var found = List<Int>()
+  for k, pose in @poses {
+    if (pose.at - at).length() < 25 and figures.is_painted(@wood.shrews[k], pose, sight, at) {
+      found.push(k)
+    }
+  }
+
+  found
+}
+
+// Places on the stretches that a shrew keeps: their ends and middles, and their two edges.
+fn places_on_paths(shrew: Shrew) -> List<Vec2> {
+  shrew.network.legs.flat_map(leg => {
+    span = shrew.territory.span(leg)
+    edge = span.at(span.steps / 4) + span.heading(span.steps / 4).perpendicular() * 1.3
+    [span.at(0), span.at(span.steps / 2), edge]
+  })
+}
+
+// Places on a shrew from its tail to its snout, and beside it, at each size that it's drawn.
+fn places_around(pose: Pose) -> List<Vec2> {
+  List.filled_by(30, k => {
+    pose.at + pose.facing * F32(k / 2 - 10) + pose.facing.perpendicular() * F32(k % 2)
+  })
+}
+
+test "in the page's wood, a tap chooses a shrew that's drawn there, or else the one whose path it's on" {
+  set_time_limit(240s)
+  var world = World(Woodland(1), 1280, 800)
+
+  // From far away the shrews are drawn larger, and by this time a wild hawk has scared some.
+  if each(false, true) {
+    world.obey(:zoom(0))
+    world.wait(160)
+  }
+
+  for k, shrew in copy world.wood.shrews {
+    on_paths = places_on_paths(shrew)
+    for at in on_paths + places_around(world.poses[k]) {
+      bodies = world.bodies_at(at)
+      chosen = world.watch_at(at) else panic("a tap always chooses one")
+      if not bodies.is_empty() {
+        expect bodies.has(chosen)
+      } else if on_paths.has(at) {
+        expect chosen == k
+      }
     }
   }
 }
