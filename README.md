@@ -132,6 +132,11 @@ included, is only tested, and so is that a new stretch gets its trial.
 shrews that would run clean is at least 20 points above that of easygoing ones. That's only tested, in
 the page's wood, for its first ten minutes.
 
+**A tap chooses the shrew that it's on.** That's the shrew as it's drawn, tail and all. Otherwise, a tap
+on a stretch that a shrew keeps, ends included, chooses that shrew. Anywhere else, it chooses whichever
+shrew is nearest, or keeps a stretch that's nearer still. `W` is a tap on the middle of the window. That's
+only tested, on every shrew and kept stretch of the page's wood, from near and far.
+
 **Showing something never changes what a shrew does.** The summary, the card, the signs and the map are
 only given the wood to read. A test also runs the page with the map and "All scares" on and off. Moving
 the camera does change things, since wild hawks fly across the window, and watching a shrew moves it.

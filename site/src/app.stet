@@ -51,7 +51,7 @@ task play {
     if @has_gpu != true { continue }
 
     graphics.resize_to_display(canvas, most_pixels)
-    world.resize(F64(canvas.client_width), F64(canvas.client_height))
+    world.resize(F64(canvas.client_width), F64(canvas.client_height), F64(canvas.width))
     for input in controls.take_input() {
       world.obey(input)
 

@@ -5,6 +5,9 @@ import shading { Vec2, direction, random, vec2 }
 
 const spacing = vec2(45, 39)
 
+// No plot reaches farther than this from its center.
+pub const longest_reach = spacing.x
+
 // A border of this much ground keeps the outermost plots inside the wood.
 const border: F32 = 26
 
@@ -68,7 +71,7 @@ pub fn Plot.new(column: Int, row: Int) -> Plot {
 
 // How far the plot goes from its center in this direction.
 pub fn Plot.reach(self, toward: Vec2) -> F32 {
-  var nearest = spacing.x
+  var nearest = longest_reach
   for fence in @fences {
     approach = toward.dot(fence.outward)
     if approach > 0 {

@@ -2,9 +2,10 @@
 import browser
 import shading { Vec2, direction }
 import ./camera { Camera }
+import ./choosing
 import ./draw/figures { Pose }
 import ./draw/scene { Shot }
-import ./draw/sight { Tremor }
+import ./draw/sight { Sight, Tremor }
 import ./hawk { Hawk }
 import ./input { Input, Tool }
 import ./woodland { Woodland, ticks_per_second }
@@ -32,12 +33,14 @@ data Hand { tool: Tool, x: F64, y: F64, wait: F64 = press_delay, age: Int = 0 }
 data Tap { tool: Tool, at: Vec2, age: Int }
 
 // `unspent` is the part of a tick that has passed since the last one, and `watched` is a
-// position in the wood's list of shrews.
+// position in the wood's list of shrews. `canvas_width` is in the canvas's own pixels, of which a
+// dense screen has more than the window does.
 pub type World {
   pub readonly wood: Woodland,
   pub readonly camera: Camera,
   pub readonly poses: List<Pose>,
   pub readonly watched: Size? = none,
+  canvas_width: F64,
   hand: Hand? = none,
   taps: List<Tap> = [],
   tremor: Tremor = Tremor {},
@@ -52,12 +55,15 @@ pub type World {
 pub fn World.new(take wood: Woodland, width: F64, height: F64) -> World {
   camera = Camera(wood.size, width, height)
   poses = wood.shrews.map(shrew => Pose(shrew))
-  var world = World { wood, camera, poses }
+  var world = World { wood, camera, poses, canvas_width: width }
   for _ in 0..head_start { world.tick() }
   world
 }
 
-pub fn World.resize(edit self, width: F64, height: F64) { @camera.resize(width, height) }
+pub fn World.resize(edit self, width: F64, height: F64, canvas_width: F64) {
+  @camera.resize(width, height)
+  @canvas_width = canvas_width
+}
 
 pub fn World.obey(edit self, input: Input) {
   // Only an offer to a watched shrew touches the wood before its next tick.
@@ -87,15 +93,10 @@ fn World.lift(edit self) {
   if age < shortest_press { @taps.push(Tap { tool, at: @camera.place_at(x, y), age }) }
 }
 
-// A tap chooses the shrew that it's on, or else the one whose territory it's in.
 fn World.watch(edit self, at: Vec2) {
-  distances = @wood.shrews.map(shrew => {
-    min((shrew.at() - at).length() * 4, (shrew.territory.center - at).length())
-  })
-
-  nearest = distances.find(distances.min() else return) else return
-  @watched = nearest
-  @camera.close_in_on(@wood.shrews[nearest].territory.center)
+  chosen = choosing.shrew_at(at, @wood.shrews, @poses, @sight()) else return
+  @watched = chosen
+  @camera.close_in_on(@wood.shrews[chosen].territory.center)
 }
 
 // `pace` is how many seconds pass in the wood for each real one.
@@ -166,14 +167,18 @@ fn World.send_wild_hawk(edit self) {
 // The tools cover more ground when the camera is far away, so that they can still be seen to work.
 fn World.reach(self) -> F32 { F32(6 / @camera.cell_pixels()).clamp(1, 3.5) }
 
-pub fn World.draw(self, canvas: HTMLCanvasElement, shows_records: Bool) {
-  shot = Shot {
-    camera: @camera.view(),
-    between: F32(@unspent),
+// Taps go by this too, since the size at which a shrew is drawn depends on it.
+fn World.sight(self) -> Sight {
+  (camera, between) = (@camera.view(), F32(@unspent))
+  Sight {
+    camera,
+    pixel: camera.size.x / F32(@canvas_width),
+    time: (F32(@wood.now) + between) / ticks_per_second,
+    between,
     tremor: @tremor,
-    watched: @watched,
-    shows_records,
   }
+}
 
-  scene.draw(canvas, @wood, @poses, shot)
+pub fn World.draw(self, canvas: HTMLCanvasElement, shows_records: Bool) {
+  scene.draw(canvas, @wood, @poses, Shot { sight: @sight(), watched: @watched, shows_records })
 }

@@ -1,3 +1,4 @@
+import shading { vec2 }
 import extra/gestures { Motion }
 import ./books { Heading }
 import ./draw/sight { Sight }
@@ -127,7 +128,7 @@ fn World.watch_at(edit self, at: Vec2) -> Size? {
   @watched
 }
 
-test "a tap chooses the shrew that it's on, or else the one whose territory it's in" {
+test "a tap chooses the shrew that it's on, or the one whose loop it's well inside" {
   var world = small_world()
   for _ in 0..10 {
     world.wait(10)
@@ -187,9 +188,12 @@ test "in the page's wood, a tap chooses a shrew that's drawn there, or else the 
   }
 
   for k, shrew in copy world.wood.shrews {
+    expect world.watch_at(shrew.at()) == k
     on_paths = places_on_paths(shrew)
     for at in on_paths + places_around(world.poses[k]) {
-      bodies = world.bodies_at(at)
+      // Rounding moves a tap a little, which matters on the very edge of a shrew.
+      (x, y) = pixel_of(world, at)
+      bodies = world.bodies_at(world.camera.place_at(x, y))
       chosen = world.watch_at(at) else panic("a tap always chooses one")
       if not bodies.is_empty() {
         expect bodies.has(chosen)
@@ -198,6 +202,46 @@ test "in the page's wood, a tap chooses a shrew that's drawn there, or else the 
       }
     }
   }
+}
+
+// How far a place is from a shrew, or from the nearest step of a stretch that it keeps.
+fn gap_to(shrew: Shrew, at: Vec2) -> F32 {
+  spans = shrew.network.legs.map(leg => shrew.territory.span(leg))
+  steps = spans.flat_map(span => List.filled_by(span.steps + 1, step => span.at(step)))
+  (steps + [shrew.at()]).map(step => (step - at).length()).min() else panic("it's somewhere")
+}
+
+test "anywhere else, even under a tree, a tap chooses the nearest shrew or kept stretch" {
+  set_time_limit(120s)
+  var world = World(Woodland(1, 8, 4), 1280, 800)
+  expect not world.wood.trees.is_empty()
+  for k in 0..600 {
+    at = world.wood.size * vec2(F32(k % 30) / 29, F32(k / 30) / 19)
+    if not world.bodies_at(at).is_empty() { continue }
+    gaps = world.wood.shrews.map(shrew => gap_to(shrew, at))
+    chosen = world.watch_at(at) else panic("a tap always chooses one")
+    expect gaps.all(gap => gaps[chosen] < gap + 0.1)
+  }
+}
+
+test "on a dense screen, where far shrews are drawn smaller, a tap goes by what's drawn" {
+  set_time_limit(120s)
+  var plain = World(Woodland(1), 1280, 800)
+  plain.obey(:zoom(0))
+  plain.wait(20)
+  var dense = copy plain, under_tails = 0
+  dense.resize(1280, 800, 3840)
+  for k, shrew in copy plain.wood.shrews {
+    for at in places_on_paths(shrew) {
+      // On the dense screen, no tail is seven cells long.
+      [other] = plain.bodies_at(at) else continue
+      if other == k or plain.poses.any(pose => (pose.at - at).length() < 7) { continue }
+      expect plain.watch_at(at) == other and dense.watch_at(at) == k
+      under_tails += 1
+    }
+  }
+
+  expect under_tails > 0
 }
 
 // The seconds at which a hawk appeared in an empty sky.

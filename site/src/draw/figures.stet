@@ -92,6 +92,14 @@ fn Figure.new(shrew: Shrew, pose: Pose, sight: Sight) -> Figure {
 // From far away they're drawn larger than life, or they'd be lost.
 pub fn size_in(sight: Sight) -> F32 { max(1.28, sight.pixel * 1.5) }
 
+// Whether any part of a shrew is drawn at a place, from its snout to the tip of its tail.
+pub fn covers(shrew: Shrew, pose: Pose, sight: Sight, at: Vec2) -> Bool {
+  figure = Figure(shrew, pose, sight)
+  seen = seen_facing(at - figure.at, figure.facing) / size_in(sight)
+  parts = [figure.body(seen), figure.feet(seen), figure.tail(seen), ears(seen - figure.head())]
+  parts.any(outside => outside < 0)
+}
+
 pub fn draw(edit pass: RenderPass, shrews: [Shrew], poses: [Pose], sight: Sight) {
   var figures = List<Figure>()
   for k, pose in poses {
@@ -158,16 +166,14 @@ fn Figure.tail(self, at: Vec2) -> F32 {
   max((at.y - wave).abs() - (0.15 - along * 0.03), max(-along, along - 3))
 }
 
-// Here `at` is measured from the middle of the head.
+// In these two, `at` is measured from the middle of the head.
+fn ears(at: Vec2) -> F32 { (vec2(at.x, at.y.abs()) - vec2(-0.32, 0.56)).length() - 0.34 }
+
 fn Figure.with_face(self, under: Rgba, at: Vec2, blur: F32) -> Rgba {
-  mirrored = vec2(at.x, at.y.abs())
-  ear = (mirrored - vec2(-0.32, 0.56)).length()
-  eye = (mirrored - vec2(0.24, 0.28)).length()
-  var color = paint(
-    under,
-    (@coat * 0.6).mix(skin * 0.6, smoothstep(0.3, 0.08, ear)),
-    inside(ear - 0.34, blur),
-  )
+  ear = ears(at)
+  eye = (vec2(at.x, at.y.abs()) - vec2(0.24, 0.28)).length()
+  var color =
+    paint(under, (@coat * 0.6).mix(skin * 0.6, smoothstep(-0.04, -0.26, ear)), inside(ear, blur))
   color = paint(color, cream, inside(eye - 0.165, blur))
   paint(color, black, inside(eye - 0.12, blur))
 }

@@ -75,5 +75,5 @@ test "the fuller a shrew's belly is, the wider it's drawn" {
 // Whether a shrew's shader paints a place in the wood. Its shadow is never as solid as that.
 pub fn is_painted(shrew: Shrew, pose: Pose, sight: Sight, at: Vec2) -> Bool {
   figure = Figure(shrew, pose, sight)
-  figure.color_at(seen_facing(at - figure.at, figure.facing) / size_in(sight), 0.00001).a > 0.6
+  figure.color_at(seen_facing(at - figure.at, figure.facing) / size_in(sight), 1e-9).a > 0.6
 }

@@ -1,8 +1,8 @@
 // Draws one frame, from the ground up.
 import browser
 import graphics { Frame, RenderPass }
-import shading { Camera2d, black, transparent }
-import ../woodland { Woodland, ticks_per_second }
+import shading { black, transparent }
+import ../woodland { Woodland }
 import ./airborne
 import ./figures { Pose }
 import ./ground { Heaps }
@@ -13,29 +13,16 @@ import ./light
 import ./marks { Marks }
 import ./records
 import ./runways
-import ./sight { Sight, Tremor }
+import ./sight { Sight }
 import ./trees
 import ./verges { Signs }
 
 // How the wood is being looked at. `watched` is a position in its list of shrews.
-pub data Shot {
-  camera: Camera2d,
-  between: F32,
-  tremor: Tremor,
-  watched: Size?,
-  shows_records: Bool,
-}
+pub data Shot { sight: Sight, watched: Size?, shows_records: Bool }
 
 pub fn draw(canvas: HTMLCanvasElement, wood: Woodland, poses: [Pose], shot: Shot) {
   var frame = Frame(canvas)
-  sight = Sight {
-    camera: shot.camera,
-    pixel: shot.camera.size.x / F32(frame.width),
-    time: (F32(wood.now) + shot.between) / ticks_per_second,
-    between: shot.between,
-    tremor: shot.tremor,
-  }
-
+  sight = shot.sight
   var marks = Marks(wood.shrews, wood.now, sight), signs = Signs {}
   if shot.watched is some(k) {
     marks.single_out(wood.shrews[k], poses[k], sight)
