@@ -7,8 +7,8 @@ import ./escape { Escape }
 import ./litter { Cause, Flight, Litter }
 import ./looking {
   brightness_around, color_of, count_around, is_blue, is_bright, is_earth, is_in_view, is_leaf,
-  is_plant, is_red, loops_in_view, mostly, open_phone, open_wood, pan_to, pixel_of, point_to, run,
-  run_together, send_hawk, show, skip, twin, wearer_of,
+  is_plant, is_red, loops_in_view, mostly, open_phone, open_window, open_wood, pan_to, pixel_of,
+  point_to, run, run_together, send_hawk, show, skip, twin, wearer_of,
 }
 import ./shrew { Shrew, Temper }
 import ./routes
@@ -605,6 +605,25 @@ test "from a small phone up, either way round, the panels and tools fit and don'
       expect boxes.all(box => box.y >= 0 and box.y + box.height <= F64(height))
       for k, box in boxes { expect not boxes[..k].any(other => other.overlaps(box)) }
     }
+  }
+}
+
+test "on a tablet or a sideways phone, the toolbar is clear of the zoom buttons, which take a tap" {
+  set_time_limit(360s)
+  tab = open_window(768, 1024, true)
+  tab.press("p")
+  if each(false, true) { tab.press("w") }
+  for (width, height) in [(768, 1024), (820, 1180), (844, 390), (901, 700), (915, 412)] {
+    tab.resize(width, height)
+    tab.press("0")
+    skip(tab, 400ms)
+    (zooms, toolbar) =
+      (tab.bounding_boxes(css(".zoom button")), tab.bounding_box(css(".toolbar .panel")))
+    expect zooms.size == 3 and not zooms.any(box => box.overlaps(toolbar))
+    expect tab.is_disabled("Zoom out")
+    tab.tap("Zoom in")
+    skip(tab, 400ms)
+    expect not tab.is_disabled("Zoom out") and tab.count(role(:dialog)) == 0
   }
 }
 

@@ -12,7 +12,7 @@ const height = 560
 
 // ## The tab and its twin
 
-fn open_window(across: Int, down: Int, has_touch_screen: Bool) -> BrowserTab {
+pub fn open_window(across: Int, down: Int, has_touch_screen: Bool) -> BrowserTab {
   tab = open_blank_tab()
   tab.add_gpu()
   if has_touch_screen { tab.add_touch_screen() }
