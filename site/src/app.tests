@@ -627,6 +627,44 @@ test "on a tablet or a sideways phone, the toolbar is clear of the zoom buttons,
   }
 }
 
+// Whether each button is in the window, and clear of every other and of each panel but its own.
+fn are_controls_clear(tab: BrowserTab, width: Int, height: Int) -> Bool {
+  buttons = tab.bounding_boxes(css("button"))
+  panels = tab.bounding_boxes(css(".panel, .hint"))
+  zooms = if width > 760 { tab.bounding_boxes(css(".zoom button")) } else { [] }
+  expect zooms.size == if width > 760 { 3 } else { 0 }
+  buttons.all(box => {
+    0 <= box.x <= F64(width) - box.width
+      and 0 <= box.y <= F64(height) - box.height
+      and buttons.count(other => other.overlaps(box)) == 1
+      and panels.count(panel => panel.overlaps(box)) == if zooms.has(box) { 0 } else { 1 }
+  })
+}
+
+// The layout changes after each of these widths, and is at its tightest on one side or the other.
+const last_widths = [360, 479, 760, 900, 1023]
+
+test "at any width, by touch or mouse and with or without a card, no control lies on another" {
+  set_time_limit(720s)
+  tab = open_window(1280, 800, each(false, true))
+  tab.press("h")
+  if each(false, true) { tab.press("w") }
+  skip(tab, 4s)
+
+  // This is the summary at its tallest.
+  for key in ["p", "r"] { tab.press(key) }
+  tab.click("Last scare")
+  var crowded = List<(Int, Int)>()
+  for width in [320, 420, 568, 820, 960, 1280] + last_widths.flat_map(last => [last, last + 1]) {
+    for height in [320, 460, 461, 481, 1100] {
+      tab.resize(width, height)
+      if not are_controls_clear(tab, width, height) { crowded.push((width, height)) }
+    }
+  }
+
+  expect crowded == []
+}
+
 test "the wheel zooms in, and a pinch zooms out again" {
   set_time_limit(180s)
   tab = open_wood()
