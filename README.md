@@ -188,6 +188,9 @@ No function is proved to return, or never to panic.
   hemmed in by others has them on its floor, under any leaves. From far away they aren't drawn.
 - In a small window the card shows one of its three parts at a time. While it's there the hint goes,
   and the summary folds until it's opened. "Offer ants" and the count are under Now.
+- No control lies on another, in any window from 320 by 320 up. One that's over 760 wide has zoom
+  buttons, and the toolbar moves left if they need the room. In one that's under 480 wide the card is
+  always below the summary, whose last lines are cut off if it's opened and there's no room for them.
 - In a wide window the toolbar and the hint move to the bottom left corner while there's a card, to
   keep off the watched territory. Framing that differently would change where the wild hawks fly.
 - The lines on which a shrew could keep a path are fixed when the wood is made. It's the same wood at

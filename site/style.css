@@ -18,14 +18,17 @@ canvas.look { cursor: grab; }
 
 .notice { position: fixed; top: 45%; left: 50%; translate: -50% -50%; }
 
-/* The gaps between the toolbar's parts belong to the wood. */
-.toolbar { position: fixed; inset: auto 0 1rem; display: grid; justify-items: center; gap: 0.4rem; pointer-events: none; }
+/* The gaps between the toolbar's parts belong to the wood. It's in the middle of the window, unless it
+   has to move left to leave the zoom buttons their corner. */
+.toolbar { position: fixed; inset: auto 0 1rem; display: grid; grid-template-columns: 1fr auto minmax(var(--zoom-room, 8rem), 1fr); justify-items: center; row-gap: 0.4rem; pointer-events: none; }
+.toolbar > * { grid-column: 2; }
 .toolbar .panel { padding: 0.4rem; flex-wrap: nowrap; --gap: 0.25rem; pointer-events: auto; }
 .hint { margin: 0; padding: 0.15rem 0.8rem; border-radius: 1rem; font-size: 0.85rem; color: #f6e9d6; background: rgb(32 17 10 / 72%); }
 
 /* Apart from its buttons the summary only tells, so a press on it goes through to the wood. */
 .panels { position: fixed; inset: 1rem; display: flex; justify-content: space-between; align-items: start; pointer-events: none; }
 .panels > .panel { min-width: 0; max-width: 100%; }
+.panels > .watched { min-width: min-content; }
 .panels button, .watched { pointer-events: auto; }
 .summary { width: 21.5rem; }
 .summary header { display: flex; justify-content: space-between; align-items: center; margin: 0.5rem 0 0.3rem; }
@@ -147,6 +150,7 @@ canvas.look { cursor: grab; }
 
 @media (max-width: 760px) {
   .zoom { display: none; }
+  .toolbar { --zoom-room: 0px; }
   .hint { font-size: 0.75rem; }
 
   /* The tools' names stay for screen readers, and the hint says what the chosen one does. */
@@ -161,16 +165,19 @@ canvas.look { cursor: grab; }
   .summary:has(.tints) .census { display: none; }
 }
 
-/* On an upright phone the watched territory is between the two panels, or else below both. */
-@media (max-width: 760px) and (min-height: 461px) {
+/* On an upright phone the watched territory is between the two panels, or else below both. No narrow
+   window has room for them side by side, so in a very short one the open summary is cut off. */
+@media (max-width: 760px) and (min-height: 461px), (max-width: 479px) {
   .panels { flex-direction: column; }
+  .summary { overflow: hidden; }
+  .watched { flex: none; }
   .panels.keep-high { justify-content: start; }
 }
 
 /* A close-up fills a wide window from top to bottom, so the tools step aside into a corner. Moving
    the camera instead would change where the wild hawks fly. */
 @media (min-width: 1024px) and (min-height: 481px) and (orientation: landscape) {
-  main:has(.watched) .toolbar { left: 1rem; justify-items: start; }
+  main:has(.watched) .toolbar { grid-template-columns: 1rem auto; justify-items: start; }
   main:has(.watched) .toolbar .panel { display: grid; grid-template-columns: 1fr repeat(3, auto); }
   main:has(.watched) .toolbar .segmented { grid-column: 1 / -1; }
   main:has(.watched) .records { justify-self: start; }
