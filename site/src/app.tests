@@ -7,8 +7,8 @@ import ./escape { Escape }
 import ./litter { Cause, Flight, Litter }
 import ./looking {
   brightness_around, color_of, count_around, is_blue, is_bright, is_earth, is_in_view, is_leaf,
-  is_plant, is_red, loops_in_view, mostly, open_phone, open_window, open_wood, pan_to, pixel_of,
-  point_to, run, run_together, send_hawk, show, skip, twin, wearer_of,
+  is_plant, is_red, loops_in_view, mostly, open_laptop, open_phone, open_window, open_wood, pan_to,
+  pixel_of, point_to, run, run_together, send_hawk, show, skip, twin, wearer_of,
 }
 import ./shrew { Shrew, Temper }
 import ./routes
@@ -517,6 +517,33 @@ test "holding the hawk's key keeps the hawk overhead, until the key is let go" {
 
   // The help takes the focus, but mustn't keep the key's release to itself.
   if each(false, true) { tab.click("Help") }
+  tab.key_up("h")
+  skip(tab, 8s)
+  expect not is_watched_shrew_hiding(tab)
+}
+
+// The second finger lands a few frames after the first, as a person's does.
+fn drag_two_fingers(tab: BrowserTab, dx: F64) {
+  tab.finger_down(css("canvas"), 450, 400)
+  wait(50ms)
+  tab.finger_down(css("canvas"), 550, 400, finger: 2)
+  tab.finger_move(css("canvas"), 450 + dx, 400)
+  tab.finger_move(css("canvas"), 550 + dx, 400, finger: 2)
+  wait(50ms)
+  tab.finger_up()
+  tab.finger_up(finger: 2)
+}
+
+test "a held hawk stays when two fingers move the view, or the right button is pressed" {
+  set_time_limit(240s)
+  tab = open_laptop()
+  tab.press("w")
+  skip(tab, 2s)
+  tab.key_down("h")
+  skip(tab, 3s)
+  if each(false, true) { tab.right_click(css("canvas")) } else { drag_two_fingers(tab, 20) }
+  skip(tab, 20s)
+  expect tab.has_text(css(".watched h2"), "Tatu") and is_watched_shrew_hiding(tab)
   tab.key_up("h")
   skip(tab, 8s)
   expect not is_watched_shrew_hiding(tab)
