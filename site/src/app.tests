@@ -6,9 +6,9 @@ import ./draw/leaf { Leaf }
 import ./escape { Escape }
 import ./litter { Cause, Flight, Litter }
 import ./looking {
-  brightness_around, color_of, count_around, is_blue, is_bright, is_earth, is_in_view, is_leaf,
-  is_plant, is_red, loops_in_view, mostly, open_laptop, open_phone, open_window, open_wood, pan_to,
-  pixel_of, point_to, run, run_together, send_hawk, show, skip, twin, wearer_of,
+  brightness_around, click_at, color_of, count_around, is_blue, is_bright, is_earth, is_in_view,
+  is_leaf, is_plant, is_red, loops_in_view, mostly, open_laptop, open_phone, open_window, open_wood,
+  pan_to, pixel_of, point_to, run, run_together, send_hawk, show, skip, twin, wearer_of,
 }
 import ./shrew { Shrew, Temper }
 import ./routes
@@ -547,6 +547,104 @@ test "a held hawk stays when two fingers move the view, or the right button is p
   tab.key_up("h")
   skip(tab, 8s)
   expect not is_watched_shrew_hiding(tab)
+}
+
+// All that can be done to the view, short of starting a shake or a hawk.
+type Move =
+  | two_fingers
+  | interrupted_touch
+  | right_button
+  | wheel
+  | buttons
+  | keys
+  | look_drag
+  | look_tap
+
+// Each leaves the middle of the window in the same territory.
+fn make(move: Move, tab: BrowserTab) {
+  match move {
+    :two_fingers => drag_two_fingers(tab, -20)
+    :interrupted_touch => {
+      tab.finger_down(css("canvas"), 400, 300)
+      tab.cancel_touch()
+    }
+    :right_button => {
+      tab.point_at(css("canvas"), 400, 280)
+      tab.right_click(css("canvas"))
+    }
+    :wheel => tab.scroll_by(css("canvas"), 0, -100)
+    :buttons => for label in ["Zoom in", "Zoom out", "Stop watching"] { tab.click(label) }
+    :keys => for key in ["left", "right", "+", "-", "w"] { tab.press(key) }
+    :look_drag => {
+      tab.press("3")
+      tab.point_at(css("canvas"), 400, 300)
+      tab.pointer_down()
+      tab.point_at(css("canvas"), 420, 300)
+      tab.pointer_up()
+    }
+    :look_tap => {
+      tab.click("Watch one")
+      click_at(tab, 400, 280)
+    }
+  }
+}
+
+// The page is hurried, and the middle shrew is being watched.
+fn open_close_up() -> BrowserTab {
+  tab = open_wood()
+  for key in ["w", "f"] { tab.press(key) }
+  skip(tab, 1s)
+  tab
+}
+
+// This waits until the shrew would be out again, if the hawk had gone.
+fn is_hawk_still_there(tab: BrowserTab) -> Bool {
+  skip(tab, 4s)
+  is_watched_shrew_hiding(tab)
+}
+
+test "whatever tool is chosen, no way of moving, zooming or choosing a shrew ends a held key" {
+  set_time_limit(360s)
+  tab = open_close_up()
+  tab.press(each("1", "2", "3"))
+  tab.key_down("h")
+  for move in Move.all {
+    wait(200ms)
+    make(move, tab)
+  }
+
+  expect is_hawk_still_there(tab)
+}
+
+test "a key and the pointer each take over from the other, and letting go of the first then does nothing" {
+  set_time_limit(360s)
+  tab = open_close_up()
+  tab.press("2")
+  tab.point_at(css("canvas"), 400, 280)
+  tab.pointer_down()
+  skip(tab, 500ms)
+  tab.key_down("h")
+  tab.point_at(css("canvas"), 500, 280)
+  expect is_hawk_still_there(tab)
+  tab.pointer_up()
+  expect is_hawk_still_there(tab)
+
+  tab.point_at(css("canvas"), 400, 280)
+  tab.pointer_down()
+  skip(tab, 500ms)
+  tab.key_up("h")
+  expect is_hawk_still_there(tab)
+  tab.pointer_up()
+  expect not is_hawk_still_there(tab)
+}
+
+test "a held hawk leaves when a shake is started, by a tap or by its key" {
+  set_time_limit(240s)
+  tab = open_close_up()
+  tab.key_down("h")
+  expect is_hawk_still_there(tab)
+  if each(false, true) { tab.press("s") } else { click_at(tab, 700, 400) }
+  expect not is_hawk_still_there(tab)
 }
 
 test "the arrow keys still move the camera after a button has been clicked" {
