@@ -137,6 +137,13 @@ on a stretch that a shrew keeps, ends included, chooses that shrew. Anywhere els
 shrew is nearest, or keeps a stretch that's nearer still. `W` is a tap on the middle of the window. That's
 only tested, on every shrew and kept stretch of the page's wood, from near and far.
 
+**A held `H` or `S` goes on working while you move, zoom or choose a shrew.** It ends when you let go of
+the key, leave the window, or start another shake or hawk. A finger on the wood starts one when it
+lifts, or once it has been down by itself for 0.3 seconds, so a second finger has that long to land.
+With no key held, it has 0.1. It's proved that no input to the world ends a key's hold at once, but its
+release, another key or a tap of a tool. That the page sends the right input, and that the tool goes on
+working from tick to tick, is only tested.
+
 **Showing something never changes what a shrew does.** The summary, the card, the signs and the map are
 only given the wood to read. A test also runs the page with the map and "All scares" on and off. Moving
 the camera does change things, since wild hawks fly across the window, and watching a shrew moves it.

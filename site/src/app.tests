@@ -638,12 +638,22 @@ test "a key and the pointer each take over from the other, and letting go of the
   expect not is_hawk_still_there(tab)
 }
 
-test "a held hawk leaves when a shake is started, by a tap or by its key" {
+type Ending = tap | other_key | leaving
+
+test "a held hawk leaves when a shake is started, by a tap or by its key, or the window is left" {
   set_time_limit(240s)
   tab = open_close_up()
   tab.key_down("h")
   expect is_hawk_still_there(tab)
-  if each(false, true) { tab.press("s") } else { click_at(tab, 700, 400) }
+  match each(Ending.all) {
+    :tap => click_at(tab, 700, 400)
+    :other_key => tab.press("s")
+    :leaving => {
+      tab.hide()
+      tab.show()
+    }
+  }
+
   expect not is_hawk_still_there(tab)
 }
 

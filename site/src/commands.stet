@@ -30,7 +30,7 @@ pub live pace: F64 = if @is_paused { 0 } else if @is_hurried { 4 } else { 1 }
 
 var listener = shortcuts.Listener()
 
-// The code of the key that's holding a tool down, as a finger would.
+// The code of the key that's holding a tool down.
 var held_key: Text? = none
 
 // A key that's let go in another window is never reported.
@@ -62,7 +62,7 @@ pub fn release(event: KeyEvent) {
 }
 
 fn let_go() {
-  if @held_key.take() is not none { controls.send(:lift) }
+  if @held_key.take() is not none { controls.send(:let_go) }
 }
 
 pub fn run(action: Action) {
@@ -80,5 +80,5 @@ pub fn run(action: Action) {
 fn use_in_middle(tool: Tool) {
   (width, height) = Window.size()
   (x, y) = (F64(width) / 2, F64(height) / 2)
-  controls.send(if tool == :look { :watch(x, y) } else { :press(tool, x, y) })
+  controls.send(if tool == :look { :watch(x, y) } else { :hold(tool) })
 }

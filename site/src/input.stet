@@ -13,6 +13,9 @@ pub type Input =
   | lift
   // The press turned out to be the start of a pinch.
   | cancel
+  // A key holds a tool over the middle of the window, and then lets it go.
+  | hold(Tool)
+  | let_go
   | move(Motion)
   | zoom(factor: F64)
   | watch(x: F64, y: F64)

@@ -19,6 +19,9 @@ const longest_frame = 0.1
 // A held press waits this many of the viewer's seconds, in case it's the start of a pinch.
 const press_delay = 0.1
 
+// It waits longer if it would end a key's hold, which a late second finger couldn't bring back.
+const takeover_delay = 0.3
+
 // A tool works for this many ticks, even if it was only tapped.
 const shortest_press = 10
 
@@ -26,22 +29,25 @@ const shortest_press = 10
 const first_wild_hawk = 14 * ticks_per_second
 const between_wild_hawks = 55 * ticks_per_second
 
-// A press that's still held, at a pixel of the window. `age` is how many ticks it has worked for.
-data Hand { tool: Tool, x: F64, y: F64, wait: F64 = press_delay, age: Int = 0 }
+// A press that's still held. `age` is how many ticks it has worked for.
+data Hold { tool: Tool, wait: F64 = press_delay, age: Int = 0 }
 
 // A press that was let go before it had done its work. It stays on its place in the wood.
 data Tap { tool: Tool, at: Vec2, age: Int }
 
 // `unspent` is the part of a tick that has passed since the last one, and `watched` is a
 // position in the wood's list of shrews. `canvas_width` is in the canvas's own pixels, of which a
-// dense screen has more than the window does.
+// dense screen has more than the window does. `hand` is held at the `pointer`, which is a pixel of
+// the window, and `key` over the middle. Only one of them works at a time.
 pub type World {
   pub readonly wood: Woodland,
   pub readonly camera: Camera,
   pub readonly poses: List<Pose>,
   pub readonly watched: Size? = none,
   canvas_width: F64,
-  hand: Hand? = none,
+  hand: Hold? = none,
+  pointer: (F64, F64) = (0, 0),
+  key: Hold? = none,
   taps: List<Tap> = [],
   tremor: Tremor = Tremor {},
   wild_hawk_due: Int = first_wild_hawk,
@@ -72,14 +78,26 @@ pub fn World.obey(edit self, input: Input) {
     @wood.shrews[number].handful == 300
   }
 
+  // No input ends a key's hold but its release, another key, or a tap of a tool.
+  claim identical(@key, old @key)
+    or input is :let_go | :hold(_)
+    or (input is :lift | :press(_, _, _) and old @hand is not none)
+
   match input {
     :press(tool, x, y) => {
       @lift()
-      @hand = Hand { tool, x, y }
+      @hand = Hold { tool, wait: if @key is none { press_delay } else { takeover_delay } }
+      @pointer = (x, y)
     }
-    :drag(x, y) => if edit @hand is some(hand) { (hand.x, hand.y) = (x, y) }
+    :drag(x, y) => @pointer = (x, y)
     :lift => @lift()
     :cancel => @hand = none
+    :hold(tool) => {
+      @lift()
+      @let_go()
+      @key = Hold { tool }
+    }
+    :let_go => @let_go()
     :move(motion) => @camera.move(motion)
     :zoom(factor) => @camera.zoom_by(factor)
     :watch(x, y) => @watch(@camera.place_at(x, y))
@@ -88,9 +106,20 @@ pub fn World.obey(edit self, input: Input) {
   }
 }
 
+fn World.under_pointer(self) -> Vec2 { @camera.place_at(@pointer.0, @pointer.1) }
+
 fn World.lift(edit self) {
-  Hand { tool, x, y, age, .. } = @hand.take() else return
-  if age < shortest_press { @taps.push(Tap { tool, at: @camera.place_at(x, y), age }) }
+  hand = @hand.take() else return
+  @let_go()
+  @leave_tap(hand, @under_pointer())
+}
+
+fn World.let_go(edit self) {
+  if @key.take() is some(key) { @leave_tap(key, @camera.center()) }
+}
+
+fn World.leave_tap(edit self, hold: Hold, at: Vec2) {
+  if hold.age < shortest_press { @taps.push(Tap { tool: hold.tool, at, age: hold.age }) }
 }
 
 fn World.watch(edit self, at: Vec2) {
@@ -109,12 +138,15 @@ pub fn World.advance(edit self, seconds: F64, pace: F64 = 1) {
   }
 
   if edit @hand is some(hand) { hand.wait -= seconds }
+  if edit @key is some(key) { key.wait -= seconds }
 }
 
 fn World.tick(edit self) {
   @tremor.strength *= 0.92
+  if @hand is some(hand) and hand.wait <= 0 { @let_go() }
   @finish_taps()
-  @use_hand()
+  if @hand is some(hand) { @hand = @work(hand, @under_pointer()) }
+  if @key is some(key) { @key = @work(key, @camera.center()) }
   if not @wood.hawks.is_empty() { @wild_hawk_due = @wood.now + between_wild_hawks }
   if @wood.now >= @wild_hawk_due { @send_wild_hawk() }
   @wood.step()
@@ -128,13 +160,12 @@ fn World.finish_taps(edit self) {
   }
 }
 
-fn World.use_hand(edit self) {
-  hand = @hand else return
-  if hand.wait > 0 { return }
-  at = @camera.place_at(hand.x, hand.y)
-  @use_tool(hand.tool, at, hand.age)
-  if hand.tool == :hawk and hand.age > 0 { @wood.steer_hawk(at) }
-  @hand = Hand { ..hand, age: hand.age + 1 }
+// Returns the hold as it is after this tick.
+fn World.work(edit self, hold: Hold, at: Vec2) -> Hold {
+  if hold.wait > 0 { return hold }
+  @use_tool(hold.tool, at, hold.age)
+  if hold.tool == :hawk and hold.age > 0 { @wood.steer_hawk(at) }
+  Hold { ..hold, age: hold.age + 1 }
 }
 
 fn World.use_tool(edit self, tool: Tool, at: Vec2, age: Int) {

@@ -14,6 +14,9 @@ type Gesture =
   | press(Tool, Pixel, Pixel)
   | drag(Pixel, Pixel)
   | lift
+  | cancel
+  | hold(Tool)
+  | let_go
   | watch(Pixel, Pixel)
   | pan(Pixel)
   | zoom_out
@@ -121,6 +124,115 @@ test "a held hawk stays by the pointer, and leaves once it's let go" {
   world.wait(30)
   expect world.wood.hawks.is_empty()
 }
+
+// ## Held keys
+
+// How many of the leaves that have just been let go will land within 25 cells of a place.
+fn World.falling_on(self, at: Vec2) -> Int {
+  litter = @wood.litter
+  litter.flights.count(flight => {
+    flight.cause == :falling
+      and flight.age < 15
+      and (litter.center_of(flight.to) - at).length() < 25
+  })
+}
+
+test "a held shake follows the middle through a drag with the right button, until it's let go" {
+  var world = World(Woodland(1, 8, 5), 800, 600)
+  old_middle = world.camera.center()
+  world.obey(:hold(:shake))
+  world.wait(10)
+  for input in [Input.cancel, :move(Motion { x: 600, y: 300, dx: 200 }), :lift] {
+    world.obey(input)
+  }
+
+  world.wait(20)
+  middle = world.camera.center()
+  expect (old_middle - middle).length() > 31
+  expect world.falling_on(middle) > 60
+    and world.falling_on(middle) > 2 * world.falling_on(old_middle)
+  world.obey(:let_go)
+  world.wait(10)
+  expect world.falling_on(middle) < 10
+}
+
+test "with no key held, a second finger stops the shake that the first began" {
+  var world = small_world()
+  world.obey(:press(:shake, 400, 300))
+  world.wait(10)
+  expect world.falling_on(world.camera.center()) > 60
+  world.obey(:cancel)
+  world.wait(10)
+  expect world.falling_on(world.camera.center()) < 10
+}
+
+// The first finger may be down for a quarter of a second before the second lands.
+type Lag = Int where 0 <= it <= 15
+type Look = two_fingers(Tool, Lag, Pixel) | right_button(Pixel) | zoom(Bool) | watch(Pixel, Pixel)
+type Looks = List<Look> where it.size <= 5
+
+test "however the view is moved, a held key does just what it would if only the camera had moved" (
+  tool: Tool,
+  pace: Pace,
+  looks: Looks,
+) {
+  set_time_limit(120s)
+  var touched = World(Woodland(1, 2, 1), 800, 600)
+  touched.obey(:hold(tool))
+  var untouched = copy touched
+  for look in looks {
+    if look is :two_fingers(chosen, lag, _) {
+      touched.obey(:press(chosen, 100, 100))
+      touched.obey(:drag(120, 100))
+      touched.show_frames(lag, pace)
+      untouched.show_frames(lag, pace)
+    }
+
+    input: Input = match look {
+      :two_fingers(_, _, dx) | :right_button(dx) => :move(Motion { x: 400, y: 300, dx: F64(dx) })
+      :zoom(is_in) => :zoom(if is_in { 2 } else { 0.5 })
+      :watch(x, y) => :watch(F64(x), F64(y))
+    }
+
+    for step in [Input.cancel, input, :lift] { touched.obey(step) }
+    untouched.obey(input)
+    touched.wait(2)
+    untouched.wait(2)
+  }
+
+  expect touched.key?.tool == tool
+  expect touched.wood.hawks == untouched.wood.hawks and touched.wood.litter == untouched.wood.litter
+}
+
+test "a key does just what a press in the middle does" {
+  (tool, tenths) = (each(Tool.shake, :hawk), each(0, 2, 30))
+  var by_key = small_world(), by_hand = small_world()
+  by_key.obey(:hold(tool))
+  by_hand.obey(:press(tool, 400, 300))
+  by_key.wait(tenths)
+  by_hand.wait(tenths)
+  by_key.obey(:let_go)
+  by_hand.obey(:lift)
+  by_key.wait(40)
+  by_hand.wait(40)
+  expect by_key.fingerprint() == by_hand.fingerprint() and by_key.wood.hawks == by_hand.wood.hawks
+}
+
+test "a held hawk goes within five seconds of its key's release, or of a shake by the pointer" {
+  var world = small_world()
+  world.obey(:hold(:hawk))
+  world.wait(200)
+  expect world.wood.hawks.size == 1
+  world.obey(each(Input.let_go, :press(:shake, 100, 100)))
+  world.wait(10)
+
+  // A second finger comes too late to bring the hold back.
+  world.obey(:cancel)
+  world.wait(40)
+  expect world.wood.hawks.is_empty()
+}
+
+// ## Choosing a shrew
 
 fn World.watch_at(edit self, at: Vec2) -> Size? {
   (x, y) = pixel_of(self, at)
@@ -244,6 +356,8 @@ test "on a dense screen, where far shrews are drawn smaller, a tap goes by what'
   expect under_tails > 0
 }
 
+// ## Time passing
+
 // The seconds at which a hawk appeared in an empty sky.
 fn World.hawk_arrivals(edit self, seconds: Int) -> List<Int> {
   var arrivals = List<Int>()
@@ -335,6 +449,9 @@ test "whatever the viewer does, no leaf is lost and every shrew stays in the woo
       :press(tool, x, y) => :press(tool, F64(x), F64(y))
       :drag(x, y) => :drag(F64(x), F64(y))
       :lift => :lift
+      :cancel => :cancel
+      :hold(tool) => :hold(tool)
+      :let_go => :let_go
       :watch(x, y) => :watch(F64(x), F64(y))
       :pan(dx) => :move(Motion { x: 0, y: 0, dx: F64(dx) })
       :zoom_out => :zoom(0)
