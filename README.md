@@ -14,8 +14,11 @@ Fussy ones have blue coats, steady ones black, and easygoing ones plum.
 - **Offer ants** on its card, or `A`, gives the watched shrew a handful of 300 mouthfuls.
 - **See whose housekeeping paid off.** The summary has each temper's runs in the last scare or in all
   of them. **Show records**, or `R`, tints a territory blue if its shrew has had more clean runs than
-  tripped ones, red if fewer, pale if as many, and not at all if it has had none.
-- Scroll or pinch to zoom, from single leaves out to the whole wood. Press `?` for the keys.
+  tripped ones, red if fewer, pale if as many, and not at all if it has had none. The runs in
+  "All scares", and the map, only tell of shrews that a hawk has passed over. Wild hawks cross only
+  the window, so those may be few. "Sweeping" and "Belly" there are averages over all of a temper's shrews.
+- Scroll or pinch to zoom, in as far as single leaves. Zooming out stops where the wood just fills the
+  window, so some of it may still be out of view. Press `?` for the keys.
   Hold `S` to shake or `H` to fly the hawk, and the arrow keys carry it along.
 
 It needs a browser that has WebGPU.
@@ -216,7 +219,7 @@ It's in site/src. The rules run on the CPU, at 30 ticks a second, and nothing in
 | What the claims about a shrew mean | promises.stet |
 | The whole wood | woodland.stet, then plots.stet and territory.stet |
 | The picture | draw/scene.stet. There are no images, since each shape is cut out by its shader |
-| The page | app.stet, which passes input to world.stet. The panels are summary.stet and card.stet |
+| The page | app.stet, which passes input to world.stet. A tap goes on to choosing.stet. The panels are summary.stet and card.stet |
 
 The page uses Stet's look, icons, dialog, tooltips, shortcuts and gestures, extra/data_table for "All
 scares", and extra/zoomable's rules and buttons. It leaves out the `Zoomable` view, which takes every
