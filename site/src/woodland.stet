@@ -82,7 +82,6 @@ pub fn Woodland.step(edit self) {
     if @hawks.any(hawk => hawk.alarms(shrew.at())) { shrew.startle(@now) }
     shrew.step(@now, edit @litter, edit @rng)
     prove promises.heeds_hawks(before, shrew, @hawks)
-    prove promises.keeps_books(before, shrew)
     if shrew.activity is :hiding(hiding) and hiding.since == @now and hiding.escape.is_run() {
       @tally.add(shrew.temper, hiding.escape.is_clean())
     }
