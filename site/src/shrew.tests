@@ -718,6 +718,13 @@ test "under a quarter full, a shrew begins no path to its refuge, though none le
   expect scene.decide(belly) == if belly < 1500 { none } else { some(1) }
 }
 
+test "however hungry it is, a frightened shrew begins a path to its den if none leads there" {
+  territory = sketch([(70, 20, 0), (20, 20, 0), (60, 20, 4)], [(refuge, 2), (2, den)])
+  var scene = Scene.sketched(territory, 1, 2)
+  scene.terrify()
+  expect scene.decide(each(0, full_belly / 5, full_belly / 2)) == 1
+}
+
 test "a shrew that begins to starve while it's opening a path to its refuge finishes that" {
   var scene = Scene.near_refuge()
   expect scene.decide(full_belly / 4) == 1
@@ -1100,6 +1107,16 @@ test "a shrew on a walk stops for its handful, even in a flick or a clamber, and
 
   expect scene.shrew.handful == 0 and scene.ticks() == [300] + ticks[1..]
   expect scene.finish_walk(0) == trip.chore and scene.shrew.junction == den
+}
+
+test "a meal takes nothing off a clamber, but breaks off a flick after its first tick" {
+  (chore, sweeping, walking) = each((Chore.passing, 0, 59), (Chore.tidying, 11, 50))
+  var scene = Scene.before_three_leaves(chore)
+  scene.shrew.belly = full_belly / 2
+  while scene.trip().seen + scene.trip().swept == 0 { scene.run(1) }
+  scene.shrew.offer_ants()
+  _ = scene.finish_walk(0)
+  expect scene.ticks() == [300, sweeping, walking, 0, 0]
 }
 
 test "a shrew that's offered ants in every tick still gets to the end of its walk" {

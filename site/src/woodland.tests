@@ -139,6 +139,15 @@ test "in the page's wood, left alone, at most 20 shrews starve from minute 20 to
   expect starving.size <= 20
 }
 
+test "left alone, the page's wood has these leaves on its trees and ants in its bellies" {
+  set_time_limit(360s)
+  var wood = Woodland(1)
+  for (tick, leaves, bellies) in [(5400, 378_328, 10_377_209), (54_000, 363_112, 11_778_448)] {
+    while wood.now < tick { wood.step() }
+    expect wood.litter.on_trees == leaves and wood.shrews.sum(shrew => Int(shrew.belly)) == bellies
+  }
+}
+
 // How many of 1,000 steps are clear, along the paths of the shrews of this temper.
 fn Woodland.clear_steps(self, temper: Temper) -> Int {
   var steps = 0, clear = 0

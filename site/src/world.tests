@@ -559,6 +559,16 @@ test "only the watched shrew gets the ants, and it eats them whether or not it's
   expect away.wood.shrews[number].handful == 270 and away.wood.shrews == watching.wood.shrews
 }
 
+test "in the page's wood, an offer to the middle shrew gives none of the other 2,056 any ants" {
+  set_time_limit(120s)
+  var world = World(Woodland(1), 1280, 800)
+  world.obey(:watch(640, 400))
+  world.obey(:offer_ants)
+  portrait = Report(world).watched else panic("a shrew is being watched")
+  expect (portrait.name, portrait.ants_left) == ("Tatu", 300)
+  expect world.wood.shrews.count(shrew => shrew.handful == 0) == 2056
+}
+
 test "the census counts a shrew that has stopped sweeping for its handful as eating" {
   var fed = World(Woodland(1, 1, 1), 800, 600)
   while not fed.wood.shrews[0].is_sweeping() { fed.wood.step() }
