@@ -451,6 +451,22 @@ test "hurrying brings the first wild hawk four times as soon" {
   expect tab.count(css(".scare")) == 1
 }
 
+test "hurrying does nothing while the wood is paused, and takes hold once it runs again" {
+  set_time_limit(240s)
+  tab = open_laptop()
+  for key in ["p", "f"] { tab.press(key) }
+  for _ in 0..5 {
+    skip(tab, 900ms)
+    expect census(tab) == "2,057 elephant shrews · 193 sweeping · 736 eating"
+  }
+
+  tab.press("p")
+  skip(tab, 2400ms)
+  expect tab.count(css(".scare")) == 0
+  skip(tab, 1900ms)
+  expect tab.count(css(".scare")) == 1
+}
+
 test "the keys work the tools, and the help lists them" {
   set_time_limit(180s)
   tab = open_wood()
@@ -850,4 +866,18 @@ test "a hawk that finds every shrew still hiding leaves the last scare as it was
   }
 
   expect runs_in_all_scares(tab) == 8
+}
+
+test "a hawk whose key is held and let go while the wood is paused flies once it runs again" {
+  set_time_limit(240s)
+  tab = open_laptop()
+  tab.press("p")
+  tab.key_down("h")
+  skip(tab, 3s)
+  tab.key_up("h")
+  skip(tab, 400ms)
+  expect tab.is_visible("No runs to count yet.")
+  tab.press("p")
+  skip(tab, 4900ms)
+  expect tab.texts(css(".scare h2")) == ["Last scare: 5 ran clean, 4 tripped"]
 }

@@ -1,12 +1,16 @@
 // These tests read the card in the page, on a laptop and on a phone.
 import shading { Vec2 }
 import test_tabs { BoundingBox, BrowserTab, css, wait }
+import extra/gestures { Motion }
 import ./books { Heading }
 import ./camera { Camera }
-import ./looking { click_at, glide, open_laptop, open_phone, open_wood, run_together, skip, twin }
+import ./looking {
+  click_at, glide, open_laptop, open_phone, open_wood, pixel_of, run_together, skip, twin,
+}
 import ./shrew { Shrew }
 import ./upkeep { Verdict }
 import ./woodland { Woodland }
+import ./world { World }
 
 with test_tabs
 
@@ -172,6 +176,27 @@ test "A offers ants while the wood is paused, and once it runs the card counts t
   }
 
   expect not tab.has_text(css(".watched"), "Ants left")
+}
+
+test "P, W and A give Tatu a handful of 300, and the wood's first shrew none" {
+  set_time_limit(240s)
+  tab = open_laptop()
+  for key in ["p", "w", "a"] { tab.press(key) }
+  skip(tab, 2s)
+  expect tab.has_text(css(".watched h2"), "Tatu") and ants_left(tab) == ["Ants left: 300"]
+
+  // The first shrew lives in the top left corner.
+  var world = World(Woodland(1), 1280, 800)
+  world.obey(:zoom(0))
+  tab.click("Show all")
+  glide(tab, edit world)
+  tab.press("left")
+  world.obey(:move(Motion { x: 0, y: 0, dx: 128 }))
+  (x, y) = pixel_of(world, world.wood.shrews[0].at())
+  tab.press("3")
+  click_at(tab, x, y)
+  skip(tab, 400ms)
+  expect tab.has_text(css(".watched h2"), "Sefu") and ants_left(tab) == []
 }
 
 test "a hiding shrew keeps its handful while another is watched, whose card has no ants" {

@@ -63,6 +63,15 @@ fn Plant.color_at(self, at: Vec2, sight: Sight) -> Rgba {
 
 pub fn draw_nests(edit pass: RenderPass, shrews: [Shrew], now: Int, sight: Sight) {
   if sight.detail() == 0 { return }
+  pass.draw_quads(
+    gpu.Buffer.of(nests_in_sight(shrews, now, sight)),
+    :premultiplied,
+    nest => Quad.square(nest.at, nest.radius * 1.5),
+    (pixel, nest) => nest.color_at(pixel.position_2d() - nest.at, sight) * sight.detail(),
+  )
+}
+
+fn nests_in_sight(shrews: [Shrew], now: Int, sight: Sight) -> List<Nest> {
   var nests = List<Nest>()
   for shrew in shrews {
     if not sight.shows(shrew.territory.center, 40) { continue }
@@ -74,12 +83,7 @@ pub fn draw_nests(edit pass: RenderPass, shrews: [Shrew], now: Int, sight: Sight
     }
   }
 
-  pass.draw_quads(
-    gpu.Buffer.of(nests),
-    :premultiplied,
-    nest => Quad.square(nest.at, nest.radius * 1.5),
-    (pixel, nest) => nest.color_at(pixel.position_2d() - nest.at, sight) * sight.detail(),
-  )
+  nests
 }
 
 // A nest is a low crater. The ants that mill around it are the food that's left there.

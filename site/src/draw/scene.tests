@@ -81,6 +81,33 @@ test "a shrew that tripped under its plant has a burst on the plant" {
     .all(near => is_red(color_of(tab, world, near)))
 }
 
+test "a run's line, ring and burst fade while its shrew still hides, but the white ring stays" {
+  set_time_limit(360s)
+  tab = open_laptop()
+  var world = World(Woodland(1), 1280, 800)
+  for key in ["p", "3"] { tab.press(key) }
+  run_together(tab, edit world, 16s)
+  kito = watch_at(tab, edit world, 1074, 420)
+  :hiding(hiding) = kito.activity else panic("it's hiding")
+  (run, burst) = (hiding.escape.spans, hiding.escape.stumbles[0].at)
+  line = run.flat_map(span => List.filled_by(4, k => span.at(span.steps * k / 4)))
+  red_ring = List.filled_by(8, k => kito.at() + direction(F32(k) * 0.785) * 6)
+  red_burst = List.filled_by(8, k => burst + direction(F32(k) * 0.785) * 0.8)
+  show(tab)
+  for mark in [line, red_ring, red_burst] {
+    expect 2 * mark.count(at => is_red(color_of(tab, world, at))) > mark.size
+  }
+
+  run_together(tab, edit world, 5s)
+  expect tab.texts(css(".doing")) == ["Hiding after 1 stumble"]
+  show(tab)
+  expect not (line + red_ring + red_burst).any(at => is_red(color_of(tab, world, at)))
+  expect not is_white(color_of(tab, world, burst))
+  pose = world.poses[world.watched else panic("a shrew is being watched")]
+  white_ring = List.filled_by(8, k => pose.at - pose.facing * 0.8 + direction(F32(k) * 0.785) * 4.4)
+  expect white_ring.count(at => color_of(tab, world, at).b > 150) >= 4
+}
+
 // Where the shrews that are hiding tripped, while their runs are still traced in full.
 fn fresh_stumbles(world: World) -> List<Vec2> {
   world.wood.shrews.flat_map(shrew => {
