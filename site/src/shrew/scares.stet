@@ -3,6 +3,13 @@ part of shrew
 
 const hiding_ticks = 150
 
+// A run adds to a shrew's wariness, and one that tripped adds more, up to a limit.
+const most_fright = 90
+const clean_fright = 15
+const tripped_fright = 40
+
+claim 0 < clean_fright < tripped_fright < most_fright
+
 // A shrew in the open bolts, and one under cover stays there. Returns whether it bolted.
 pub fn Shrew.startle(edit self, now: Int) -> ignorable Bool {
   claim result == (old @activity is :eating | :walking(_))
