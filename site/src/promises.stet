@@ -12,6 +12,8 @@ import ./shrew { Activity, Shrew, full_belly }
 import ./territory { Territory, refuge }
 import ./trip { Trip, time_per_heap }
 
+pub spec fn is_in_open(shrew: Shrew) -> Bool { shrew.activity is :eating | :walking(_) }
+
 // ## Sweeping and eating
 
 // Whether one more leaf is in the air, because it was swept, and no other has left it.
@@ -29,7 +31,7 @@ pub spec fn eats_only_at_a_spot(before: Shrew, after: Shrew) -> Bool {
 // Whether a shrew is in the open with a handful, and has room for 6 more once it has burned 1.
 pub spec fn is_due_a_mouthful(shrew: Shrew) -> Bool {
   shrew.handful > 0
-    and shrew.activity is :eating | :walking(_)
+    and is_in_open(shrew)
     and shrew.belly - 1 + 6 <= full_belly
 }
 
@@ -41,7 +43,7 @@ pub spec fn has_eaten(before: Shrew, after: Shrew) -> Bool {
 // away, and if it's fleeing or under cover it keeps them. Meanwhile it takes nothing from a nest.
 pub spec fn uses_its_handful(before: Shrew, after: Shrew) -> Bool {
   if before.handful > 0 and not identical(after.larder, before.larder) { return false }
-  if before.activity is not :eating | :walking(_) { return after.handful == before.handful }
+  if not is_in_open(before) { return after.handful == before.handful }
   if not is_due_a_mouthful(before) { return after.handful == 0 }
   after.handful == before.handful - 1 and stays_put(before, after)
 }
@@ -227,7 +229,7 @@ pub spec fn books_run(before: Shrew, after: Shrew, was_running: Bool) -> Bool {
 pub spec fn keeps_books(before: Shrew, after: Shrew) -> Bool {
   opaque
 
-  has_bolted = before.activity is :eating | :walking(_) and route_of(after.activity) is not none
+  has_bolted = is_in_open(before) and route_of(after.activity) is not none
   is_meal = after.belly > before.belly or not identical(after.larder, before.larder)
   books_run(before, after, has_bolted or before.activity is :fleeing(_))
     and (not has_bolted or books_tick(before.books, after.books, :scared))
@@ -287,7 +289,7 @@ pub spec fn begins_a_shortcut(before: Shrew, after: Shrew) -> Bool {
 
 // How long it takes a shrew that was last at `junction` to get to one end of what it's on, and
 // which junction that is. It can't run on along a stretch that it hasn't finished opening.
-pub spec fn way_out(activity: Activity, junction: Junction, turns_back: Bool) -> (Int, Junction)? {
+spec fn exit_of(activity: Activity, junction: Junction, turns_back: Bool) -> (Int, Junction)? {
   match activity {
     :walking(trip) if turns_back => (time_back(trip), trip.leg.from)
     :walking(trip) if trip.chore.is_new => none
@@ -306,12 +308,12 @@ pub spec fn is_quickest(
 ) -> Bool {
   opaque
 
-  (lead, start) = way_out(activity, junction, route.turns_back) else return false
+  (lead, start) = exit_of(activity, junction, route.turns_back) else return false
   time = lead + route.legs.sum(leg => leg.time)
   route.exit.junction == start
     and leads_to_cover(known, start, route.legs)
     and every turns_back: Bool {
-      if way_out(activity, junction, turns_back) is some((other_lead, other_start)) {
+      if exit_of(activity, junction, turns_back) is some((other_lead, other_start)) {
         every other: List<Leg> {
           if leads_to_cover(known, other_start, other) {
             time <= other_lead + other.sum(leg => leg.time)

@@ -111,8 +111,10 @@ pub fn Shrew.at(self) -> Vec2 {
 
 pub fn Shrew.is_sweeping(self) -> Bool { @activity is :walking(trip) and trip.is_sweeping() }
 
-// Whether it has a handful, and is neither fleeing nor under cover.
-pub fn Shrew.is_at_handful(self) -> Bool { @handful > 0 and @activity is :eating | :walking(_) }
+// Whether it's neither fleeing nor under cover.
+fn Shrew.is_in_open(self) -> Bool { @activity is :eating | :walking(_) }
+
+pub fn Shrew.is_at_handful(self) -> Bool { @handful > 0 and @is_in_open() }
 
 // One that's offered ants in the middle of a flick is still sweeping until the next tick.
 pub fn Shrew.is_eating(self) -> Bool {

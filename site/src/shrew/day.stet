@@ -134,12 +134,15 @@ pub fn Shrew.step(edit self, now: Int, edit litter: Litter, edit rng: Rng) {
   )
   claim promises.books_run(old self, self, old @activity is :fleeing(_))
 
-  if @eat_from_handful() { return @books.add_tick(:eating) }
+  // Once it has no room for another mouthful, the rest of a handful crawl away.
+  if @is_at_handful() and @belly - 1 + mouthful > full_belly { @handful = 0 }
+
   heading = @heading()
-  @belly = max(@belly - (if @is_sweeping() { 2 } else { 1 }), 0)
+  @belly = max(@belly - (if heading == :sweeping { 2 } else { 1 }), 0)
   match @activity {
+    _ if @is_at_handful() => @eat_from_handful()
     :resting(until) => if now >= until { @set_out(now, litter, edit rng) }
-    :eating => if not @eat(now) { @set_out(now, litter, edit rng) }
+    :eating => if not @eat_from_nest(now) { @set_out(now, litter, edit rng) }
     :walking(_) => @walk(now, edit litter, edit rng)
     :fleeing(_) => @flee(now, litter)
     :hiding(hiding) => if now >= hiding.until { @set_out(now, litter, edit rng) }
@@ -149,7 +152,9 @@ pub fn Shrew.step(edit self, now: Int, edit litter: Litter, edit rng: Rng) {
   @books.add_tick(if @is_sweeping() { :sweeping } else { heading })
 }
 
+// What it's doing as the tick begins.
 fn Shrew.heading(self) -> Heading {
+  if @is_at_handful() { return :eating }
   match @activity {
     :resting(_) => :resting
     :eating => :eating
@@ -158,23 +163,14 @@ fn Shrew.heading(self) -> Heading {
   }
 }
 
-// Returns whether it has spent the tick on that. A walk waits meanwhile.
-fn Shrew.eat_from_handful(edit self) -> Bool {
-  if not @is_at_handful() { return false }
-  fed = max(@belly - 1, 0) + mouthful
-  if fed > full_belly {
-    // The rest crawl away.
-    @handful = 0
-    return false
-  }
-
-  (@belly, @handful) = (fed, @handful - 1)
+// A walk waits meanwhile.
+fn Shrew.eat_from_handful(edit self) {
+  (@belly, @handful) = (@belly + mouthful, @handful - 1)
   if edit @activity is :walking(trip) { trip.stop_sweeping() }
-  true
 }
 
 // Returns false if it's full, or the nest's ants have run out.
-fn Shrew.eat(edit self, now: Int) -> Bool {
+fn Shrew.eat_from_nest(edit self, now: Int) -> Bool {
   if @belly > full_belly - mouthful { return false }
   if not @larder.take_mouthful(@junction, @territory.spots[@junction].food, now) { return false }
   @belly += mouthful

@@ -12,7 +12,7 @@ claim 0 < clean_fright < tripped_fright < most_fright
 
 // A shrew in the open bolts, and one under cover stays there. Returns whether it bolted.
 pub fn Shrew.startle(edit self, now: Int) -> ignorable Bool {
-  claim result == (old @activity is :eating | :walking(_))
+  claim result == promises.is_in_open(old self)
 
   // It takes the quickest route that it remembers. It isn't shown the litter, so a leaf that it
   // hasn't seen can't change that.
@@ -60,7 +60,7 @@ pub fn Shrew.startle(edit self, now: Int) -> ignorable Bool {
 
   claim if old @activity is :resting(_) { @activity is :resting(until) and until > now }
 
-  if @activity is :eating | :walking(_) {
+  if @is_in_open() {
     known = @recall()
     escape = @escape_by(known)
     if @activity is :walking(trip) { @book_toil(trip) }
@@ -78,7 +78,7 @@ pub fn Shrew.planned_escape(self) -> Escape { @escape_by(@recall()) }
 
 // The same, unless it's under cover, already running, or has no steps to run.
 pub fn Shrew.way_out(self) -> Escape? {
-  if @activity is not :walking(_) | :eating { return none }
+  if not @is_in_open() { return none }
   escape = @planned_escape()
   if escape.is_run() { escape } else { none }
 }
