@@ -8,7 +8,7 @@ import ./hawk { Hawk }
 import ./litter { Litter }
 import ./network { Route }
 import ./routes { Junction, Leg, leads_to_cover }
-import ./shrew { Activity, Shrew, full_belly }
+import ./shrew { Activity, Hiding, Shrew, full_belly }
 import ./territory { Territory, refuge }
 import ./trip { Trip, time_per_heap }
 
@@ -29,14 +29,18 @@ pub spec fn eats_only_at_a_spot(before: Shrew, after: Shrew) -> Bool {
 }
 
 // Whether a shrew is in the open with a handful, and has room for 6 more once it has burned 1.
-pub spec fn is_due_a_mouthful(shrew: Shrew) -> Bool {
-  shrew.handful > 0
-    and is_in_open(shrew)
-    and shrew.belly - 1 + 6 <= full_belly
+spec fn is_due_a_mouthful(shrew: Shrew) -> Bool {
+  shrew.handful > 0 and is_in_open(shrew) and shrew.belly - 1 + 6 <= full_belly
 }
 
 pub spec fn has_eaten(before: Shrew, after: Shrew) -> Bool {
   is_due_a_mouthful(before) or not identical(after.larder, before.larder)
+}
+
+// A belly fills just when its shrew takes ants, and empties twice as fast while that's sweeping.
+pub spec fn burns_and_fills(before: Shrew, after: Shrew) -> Bool {
+  burned = if before.is_sweeping() and not is_due_a_mouthful(before) { 2 } else { 1 }
+  after.belly == max(before.belly - burned, 0) + (if has_eaten(before, after) { 6 } else { 0 })
 }
 
 // A shrew that's due a mouthful takes it, and stays where it is. If it's too full the rest crawl
@@ -70,12 +74,22 @@ pub spec fn gains_one_mouthful_at_most(before: Shrew, after: Shrew) -> Bool {
 
 // The most ticks that are left of a walk, whatever falls on it. A shrew spares 5 ticks each for 45
 // leaves and for 2 more to a step, and no step takes more than 4.
-pub spec fn most_ticks_left(trip: Trip) -> Int {
+spec fn most_ticks_left(trip: Trip) -> Int {
   5 * (45 + 2 * trip.span.steps - trip.swept) + 4 * (trip.span.steps - trip.step) + trip.pause
 }
 
 pub spec fn draws_to_an_end(before: Trip, after: Trip) -> Bool {
   0 <= most_ticks_left(after) < most_ticks_left(before)
+}
+
+// However the leaves fall, no walk keeps a shrew from its food for ever. Only a meal holds one up.
+pub spec fn gets_on_with_its_walk(before: Shrew, after: Shrew) -> Bool {
+  (:walking(was), :walking(trip)) = (before.activity, after.activity) else return true
+  if is_due_a_mouthful(before) {
+    most_ticks_left(trip) <= most_ticks_left(was)
+  } else {
+    draws_to_an_end(was, trip)
+  }
 }
 
 // ## What a shrew remembers
@@ -109,7 +123,7 @@ pub spec fn differ_only_in(stretch: Size, before: [Leg], after: [Leg]) -> Bool {
 }
 
 // Whether this step of a span is on a heap, and in another cell than the step before.
-pub spec fn is_onto_heap(span: Span, step: Int, litter: Litter) -> Bool {
+spec fn is_onto_heap(span: Span, step: Int, litter: Litter) -> Bool {
   if step < 1 or step > span.steps { return false }
   (was_in, is_in) = (litter.cell_at(span.at(step - 1)), litter.cell_at(span.at(step)))
   is_in != was_in and litter.depths.get(is_in) is some(depth) and depth > 0
@@ -124,12 +138,36 @@ pub spec fn counts_heaps(before: Trip, after: Trip, litter: Litter) -> Bool {
   after.step == before.step + 1 and after.seen == before.seen + (if clambers { 1 } else { 0 })
 }
 
+// A shrew notices each heap that it clambers over, and starts each walk with none.
+pub spec fn notices_heaps(before: Shrew, after: Shrew, litter: Litter) -> Bool {
+  :walking(trip) = after.activity else return true
+  :walking(was) = before.activity else return trip.step == 0 and trip.seen == 0
+  trip.leg == was.leg and counts_heaps(was, trip, litter)
+}
+
+// At the end of a walk, a shrew counts that stretch as slower for each heap that it clambered over.
+// If it met none, or swept them away, the stretch is as quick as a clear one.
+pub spec fn learns_from_its_walk(before: Shrew, after: Shrew) -> Bool {
+  if before.activity is :walking(trip) and after.activity is not :walking(_) {
+    after.junction == trip.leg.to
+      and takes(after.network.legs, trip.leg.stretch, trip.span.steps + trip.seen * time_per_heap)
+      and differ_only_in(trip.leg.stretch, before.network.legs, after.network.legs)
+  }
+}
+
+// Except at the end of a walk or a run, its memory can only change by giving a stretch up.
+pub spec fn learns_at_no_other_time(before: Shrew, after: Shrew) -> Bool {
+  if before.activity is not :walking(_) | :fleeing(_) or after.activity is :walking(_) {
+    every leg in after.network.legs { before.network.legs.has(leg) }
+  }
+}
+
 // The part of a stretch that a shrew has just walked takes as long as it saw that it would.
-pub spec fn time_back(trip: Trip) -> Int { trip.step + trip.seen * time_per_heap }
+spec fn time_back(trip: Trip) -> Int { trip.step + trip.seen * time_per_heap }
 
 // The rest takes what's left of the remembered time, and at least as long as it would if it were
 // clear.
-pub spec fn time_onward(trip: Trip) -> Int {
+spec fn time_onward(trip: Trip) -> Int {
   if trip.step == trip.span.steps { return 0 }
   max(trip.leg.time - trip.cleared * time_per_heap - time_back(trip), trip.span.steps - trip.step)
 }
@@ -155,7 +193,7 @@ pub spec fn counts_known_heaps_once(trip: Trip, time: Int) -> Bool {
 }
 
 // How long a leg would take if its only heaps were those that tripped a shrew there on this run.
-pub spec fn time_as_run(leg: Leg, escape: Escape, territory: Territory) -> Int {
+spec fn time_as_run(leg: Leg, escape: Escape, territory: Territory) -> Int {
   heaps = escape.stumbles.count(stumble => stumble.stretch == leg.stretch)
   (territory.stretches.get(leg.stretch)?.steps else 0) + heaps * time_per_heap
 }
@@ -163,7 +201,7 @@ pub spec fn time_as_run(leg: Leg, escape: Escape, territory: Territory) -> Int {
 // After a run, a shrew has the same legs as before. One that it ran from end to end has just the
 // heaps that tripped it, one that it ran part of has no fewer than it had, and the rest are
 // unchanged.
-pub spec fn learns_from(escape: Escape, before: [Leg], after: [Leg], territory: Territory) -> Bool {
+spec fn learns_from(escape: Escape, before: [Leg], after: [Leg], territory: Territory) -> Bool {
   after.size == before.size and every k, leg in before {
     steps = territory.stretches.get(leg.stretch)?.steps
     (after[k].stretch, after[k].from, after[k].to) == (leg.stretch, leg.from, leg.to)
@@ -174,6 +212,23 @@ pub spec fn learns_from(escape: Escape, before: [Leg], after: [Leg], territory: 
       } else {
         after[k].time == max(leg.time, time_as_run(leg, escape, territory))
       }
+  }
+}
+
+// A shrew only takes note of what it tripped on once it's under cover, and books none as upkeep.
+pub spec fn learns_from_its_run(before: Shrew, after: Shrew) -> Bool {
+  if before.activity is not :fleeing(_) { return true }
+  identical(after.ledger, before.ledger) and match after.activity {
+    :hiding(hiding) =>
+      learns_from(hiding.escape, before.network.legs, after.network.legs, after.territory)
+    else => identical(after.network, before.network)
+  }
+}
+
+// It then overlooks no heap that it has just tripped on, along any stretch that it keeps.
+pub spec fn overlooks_no_stumble(before: Shrew, after: Shrew) -> Bool {
+  if before.activity is :fleeing(_) and after.activity is :hiding(hiding) {
+    every leg in after.network.legs { leg.time >= time_as_run(leg, hiding.escape, after.territory) }
   }
 }
 
@@ -323,7 +378,7 @@ pub spec fn is_quickest(
     }
 }
 
-pub spec fn end_of(route: Route) -> Junction {
+spec fn end_of(route: Route) -> Junction {
   if route.legs.is_empty() { route.exit.junction } else { route.legs[route.legs.size - 1].to }
 }
 
@@ -402,6 +457,44 @@ pub spec fn runs_for_a_tick(before: Escape, after: Escape, litter: Litter) -> Bo
 
 pub spec fn is_at_end(escape: Escape) -> Bool {
   escape.step >= escape.spans.sum(span => span.steps)
+}
+
+// Whatever lies in its way, a fleeing shrew keeps to its route until it's in the cover at the end.
+// It runs in every tick, is tripped by each heap that it meets, and hides only at the end.
+pub spec fn keeps_to_its_route(before: Shrew, after: Shrew, litter: Litter) -> Bool {
+  :fleeing(was) = before.activity else return true
+  match after.activity {
+    :fleeing(escape) => runs_for_a_tick(was, escape, litter) and not is_at_end(escape)
+    :hiding(hiding) => runs_for_a_tick(was, hiding.escape, litter)
+      and is_at_end(hiding.escape)
+      and after.junction == end_of(was.route)
+    else => false
+  }
+}
+
+// ## Under cover
+
+// A shrew that tripped hides for twice as long as one that ran clean.
+pub spec fn hides_after_its_run(before: Shrew, after: Shrew, now: Int) -> Bool {
+  if before.activity is :fleeing(_) and after.activity is :hiding(hiding) {
+    hiding.since == now
+      and hiding.until == now + (if hiding.escape.stumbles.size > 0 { 300 } else { 150 })
+  }
+}
+
+// It gets a worse fright, too.
+pub spec fn fright_of(escape: Escape) -> Int {
+  if escape.stumbles.size > 0 { 40 } else { 15 }
+}
+
+// Under cover, a shrew stays until its time is up, and then walks out. It never bolts by itself.
+pub spec fn stays_under_cover(before: Shrew, after: Shrew, now: Int) -> Bool {
+  match before.activity {
+    :resting(until) | :hiding(Hiding { until, .. }) =>
+      identical(after.activity, before.activity) or (now >= until and after.activity is :walking(_))
+    :eating | :walking(_) => after.activity is not :fleeing(_) | :hiding(_)
+    :fleeing(_) => true
+  }
 }
 
 // ## Who is scared

@@ -6,124 +6,45 @@ const mouthful = 6
 
 // Lives through one tick.
 pub fn Shrew.step(edit self, now: Int, edit litter: Litter, edit rng: Rng) {
-  spec is_hand_fed = promises.is_due_a_mouthful(old self)
+  // The brief's three rules come first. A fleeing shrew keeps to its route, even into a leaf.
+  claim promises.keeps_to_its_route(old self, self, litter)
+
+  // Sweeping moves leaves without destroying them, one at a time, from the ground into the air.
+  claim litter.total == old litter.total and litter.on_trees == old litter.on_trees
+  claim identical(litter, old litter) or promises.is_one_flick(old litter, litter)
+  claim identical(litter, old litter) or (old @activity is :walking(_) and @is_sweeping())
 
   // A shrew can't sweep and eat in the same moment: if it has taken any ants, no leaf has moved.
   claim if promises.has_eaten(old self, self) {
     identical(litter, old litter) and not @is_sweeping()
   }
 
-  // It takes from its handful whenever it can, and never gets more than one mouthful in a tick.
+  // The rest are spelled out in promises.stet. These are about its meals.
+  claim promises.burns_and_fills(old self, self)
   claim promises.uses_its_handful(old self, self)
   claim promises.gains_one_mouthful_at_most(old self, self)
-
-  // It only takes a nest's ants while it stands there, and only moves a leaf while seen to sweep.
   claim promises.eats_only_at_a_spot(old self, self)
-  claim identical(litter, old litter) or (old @activity is :walking(_) and @is_sweeping())
 
-  // Its belly fills just when it takes ants, and empties twice as fast while it's sweeping.
-  spec burned = if (old self).is_sweeping() and not is_hand_fed { 2 } else { 1 }
-  spec after_work = max(old @belly - burned, 0)
-  claim @belly == after_work + (if promises.has_eaten(old self, self) { mouthful } else { 0 })
-  claim if @belly > old @belly { identical(litter, old litter) }
-  claim if @is_sweeping() and old @belly > 0 { @belly < old @belly }
-
-  // Sweeping only moves leaves, one at a time, from the ground into the air.
-  claim litter.total == old litter.total and litter.on_trees == old litter.on_trees
-  claim identical(litter, old litter) or promises.is_one_flick(old litter, litter)
-
-  // It notices each heap that it clambers over, and starts each walk with none.
-  claim if @activity is :walking(after) {
-    if old @activity is :walking(before) {
-      after.leg == before.leg and promises.counts_heaps(before, after, old litter)
-    } else {
-      after.step == 0 and after.seen == 0
-    }
-  }
-
-  // However the leaves fall, no walk keeps it from its food for ever. Only a meal holds one up.
-  claim if old @activity is :walking(before) and @activity is :walking(after) {
-    if is_hand_fed {
-      promises.most_ticks_left(after) <= promises.most_ticks_left(before)
-    } else {
-      promises.draws_to_an_end(before, after)
-    }
-  }
-
-  // At the end of a walk, it counts that stretch as slower for each heap that it clambered over.
-  // If it met none, or swept them away, the stretch is as quick as a clear one.
-  claim if old @activity is :walking(before) and @activity is not :walking(_) {
-    @junction == before.leg.to
-      and promises.takes(
-        @network.legs,
-        before.leg.stretch,
-        before.span.steps + before.seen * time_per_heap,
-      )
-      and promises.differ_only_in(before.leg.stretch, old @network.legs, @network.legs)
-  }
-
-  // What the walk cost it counts against that stretch.
+  // These are about its walks, and the paths that it keeps. A verdict goes by its new belly.
+  claim promises.notices_heaps(old self, self, old litter)
+  claim promises.gets_on_with_its_walk(old self, self)
+  claim promises.learns_from_its_walk(old self, self)
   claim promises.counts_toil(old self, self)
-
-  // Except at the end of a walk or a run, its memory can only change by giving a stretch up.
-  claim if old @activity is not :walking(_) | :fleeing(_) or @activity is :walking(_) {
-    every leg in @network.legs { (old @network).legs.has(leg) }
-  }
-
-  // It only gives up a stretch that's too costly, going by its belly after this tick's hunger.
+  claim promises.learns_at_no_other_time(old self, self)
   claim promises.drops_only_too_costly(Shrew { ..old self, belly: @belly }, @network.legs, now)
-
-  // Under a quarter full, it doesn't work against its own food.
   claim if 4 * @belly < full_belly { promises.keeps_its_nests(old self, self) }
   claim if 4 * @belly < full_belly { not promises.begins_a_shortcut(old self, self) }
 
-  // Whatever lies in its way, a fleeing shrew keeps to its route until it's in the cover at the
-  // end. It runs in every tick, is tripped by each heap that it meets, and hides only at the end.
-  claim if old @activity is :fleeing(before) {
-    match @activity {
-      :fleeing(escape) =>
-        promises.runs_for_a_tick(before, escape, litter) and not promises.is_at_end(escape)
-      :hiding(hiding) => promises.runs_for_a_tick(before, hiding.escape, litter)
-        and promises.is_at_end(hiding.escape)
-        and @junction == promises.end_of(before.route)
-      else => false
-    }
-  }
-
-  // It only takes note of what it has tripped on once it's under cover, and books none as upkeep.
-  claim if old @activity is :fleeing(_) {
-    identical(@ledger, old @ledger) and match @activity {
-      :hiding(hiding) =>
-        promises.learns_from(hiding.escape, old @network.legs, @network.legs, @territory)
-      else => identical(@network, old @network)
-    }
-  }
-
-  // It then overlooks no heap that it has just tripped on, along any stretch that it keeps.
+  // These are about what follows a run, which is all that can frighten it.
+  claim promises.learns_from_its_run(old self, self)
+  claim promises.overlooks_no_stumble(old self, self)
+  claim promises.hides_after_its_run(old self, self, now)
+  claim promises.stays_under_cover(old self, self, now)
   claim if old @activity is :fleeing(_) and @activity is :hiding(hiding) {
-    every leg in @network.legs {
-      leg.time >= promises.time_as_run(leg, hiding.escape, @territory)
-    }
-  }
-
-  // One that tripped then hides for twice as long, and gets a worse fright, up to a limit.
-  claim if old @activity is :fleeing(_) and @activity is :hiding(hiding) {
-    has_tripped = hiding.escape.stumbles.size > 0
-    fright = if has_tripped { tripped_fright } else { clean_fright }
-    hiding.since == now
-      and hiding.until == now + (if has_tripped { 2 * hiding_ticks } else { hiding_ticks })
-      and @mood(now).wariness
-        == min((old self).mood(now).wariness + fright, @temper.care + most_fright)
+    frightened = (old self).mood(now).wariness + promises.fright_of(hiding.escape)
+    @mood(now).wariness == min(frightened, @temper.care + most_fright)
   } else {
     @calm_at == old @calm_at
-  }
-
-  // Under cover, it stays until its time is up, and then walks out. It never bolts by itself.
-  claim match old @activity {
-    :resting(until) | :hiding(Hiding { until, .. }) =>
-      identical(@activity, old @activity) or (now >= until and @activity is :walking(_))
-    :eating | :walking(_) => @activity is not :fleeing(_) | :hiding(_)
-    :fleeing(_) => true
   }
 
   // The tick goes in its books once, under the right heading, and so does any run that it ends.
