@@ -72,7 +72,7 @@ view Page() {
     <canvas
       role="img"
       aria-label="A woodland floor from above. Elephant shrews run along pale loops that they keep clear of copper leaves."
-      class={controls.tool.name}
+      class={controls.mode.name}
       on.mount={@screen = element}
       on.pointerdown={controls.press(event)}
       on.pointermove={controls.move(event)}

@@ -1,18 +1,18 @@
 // What the keys do. The toolbar's buttons run the same commands.
 import extra/gestures { Motion }
 import widgets/shortcuts { Command }
-import ./controls
+import ./controls { Mode }
 import ./input { Tool }
 
-pub type Action = choose(Tool) | use_in_middle(Tool) | offer_ants | records | pause | hurry | help
+pub type Action = choose(Mode) | hold(Tool) | watch | offer_ants | records | pause | hurry | help
 
 pub const all: List<Command<Action>> = [
   Command { id: Action.choose(:shake), label: "Choose leaves", keys: "1" },
   Command { id: Action.choose(:hawk), label: "Choose the hawk", keys: "2" },
   Command { id: Action.choose(:look), label: "Choose watching", keys: "3" },
-  Command { id: Action.use_in_middle(:shake), label: "Shake leaves in the middle", keys: "s" },
-  Command { id: Action.use_in_middle(:hawk), label: "Send a hawk over the middle", keys: "h" },
-  Command { id: Action.use_in_middle(:look), label: "Watch the shrew in the middle", keys: "w" },
+  Command { id: Action.hold(:shake), label: "Shake leaves in the middle", keys: "s" },
+  Command { id: Action.hold(:hawk), label: "Send a hawk over the middle", keys: "h" },
+  Command { id: Action.watch, label: "Watch the shrew in the middle", keys: "w" },
   Command { id: Action.offer_ants, label: "Offer ants to the watched shrew", keys: "a" },
   Command { id: Action.records, label: "Show records", keys: "r" },
   Command { id: Action.pause, label: "Pause", keys: "p" },
@@ -45,7 +45,7 @@ pub fn press(event: KeyEvent) {
   if @listener.press(event, all) is some(action) {
     if event.repeat { return }
     run(action)
-    if action is :use_in_middle(:shake | :hawk) { @held_key = event.code }
+    if action is :hold(_) { @held_key = event.code }
   } else if camera_motion(event) is some(motion) {
     controls.send(:move(motion))
   }
@@ -67,8 +67,9 @@ fn let_go() {
 
 pub fn run(action: Action) {
   match action {
-    :choose(tool) => controls.choose(tool)
-    :use_in_middle(tool) => use_in_middle(tool)
+    :choose(mode) => controls.choose(mode)
+    :hold(tool) => controls.send(:hold(tool))
+    :watch => watch_middle()
     :offer_ants => controls.send(:offer_ants)
     :records => @shows_records = not @shows_records
     :pause => @is_paused = not @is_paused
@@ -77,8 +78,7 @@ pub fn run(action: Action) {
   }
 }
 
-fn use_in_middle(tool: Tool) {
+fn watch_middle() {
   (width, height) = Window.size()
-  (x, y) = (F64(width) / 2, F64(height) / 2)
-  controls.send(if tool == :look { :watch(x, y) } else { :hold(tool) })
+  controls.send(:watch(F64(width) / 2, F64(height) / 2))
 }

@@ -2,7 +2,14 @@
 import extra/gestures
 import ./input { Input, Tool }
 
-pub var tool = Tool.shake
+// What a press on the wood does. With no tool, a drag moves the camera and a tap chooses a shrew.
+pub table Mode | tool: Tool? | label: Str     | hint: Str {
+  shake        | :shake      | "Shake leaves" | "Hold or drag to shake leaves down."
+  hawk         | :hawk       | "Fly the hawk" | "Tap to send a hawk over, or hold to steer it."
+  look         | none        | "Watch one"    | "Tap a shrew to watch it, or drag to look around."
+}
+
+pub var mode = Mode.shake
 
 var waiting: List<Input> = []
 var pointers = gestures.Pointers.new()
@@ -16,13 +23,14 @@ pub fn take_input() -> List<Input> {
   if @waiting.is_empty() { [] } else { replace(edit @waiting, []) }
 }
 
-pub fn choose(chosen: Tool) { @tool = chosen }
+pub fn choose(chosen: Mode) { @mode = chosen }
 
-// A second finger or any other button of a mouse moves the camera, whatever the tool is.
+// A second finger or any other button of a mouse moves the camera, whatever the mode is.
 pub fn press(event: PointerEvent) {
   @pointers.press(event)
-  @is_using_tool = @pointers.count() == 1 and event.button == 0 and @tool != :look
-  send(if @is_using_tool { :press(@tool, event.x, event.y) } else { :cancel })
+  tool = if @pointers.count() == 1 and event.button == 0 { @mode.tool } else { none }
+  @is_using_tool = tool is not none
+  send(if tool is some(used) { :press(used, event.x, event.y) } else { :cancel })
 }
 
 pub fn move(event: PointerEvent) {

@@ -1,11 +1,7 @@
 // What the viewer can do. Positions are in pixels from the window's top left corner.
 import extra/gestures { Motion }
 
-pub table Tool | label: Str     | hint: Str {
-  shake        | "Shake leaves" | "Hold or drag to shake leaves down."
-  hawk         | "Fly the hawk" | "Tap to send a hawk over, or hold to steer it."
-  look         | "Watch one"    | "Tap a shrew to watch it, or drag to look around."
-}
+pub type Tool = shake | hawk
 
 pub type Input =
   | press(tool: Tool, x: F64, y: F64)

@@ -1,11 +1,10 @@
 // The tools along the bottom of the window.
 import icons { Icon }
 import ./commands
-import ./controls
-import ./input { Tool }
+import ./controls { Mode }
 
-fn icon_of(tool: Tool) -> icons.Drawing {
-  match tool {
+fn icon_of(mode: Mode) -> icons.Drawing {
+  match mode {
     :shake => icons.leaf
     :hawk => icons.bird
     :look => icons.search
@@ -14,12 +13,12 @@ fn icon_of(tool: Tool) -> icons.Drawing {
 
 pub view Toolbar() {
   <footer class="toolbar">
-    <p class="hint">{controls.tool.hint}</p>
+    <p class="hint">{controls.mode.hint}</p>
     <div class="panel row">
       <div class="segmented" role="group" aria-label="Tool">
-        for tool in Tool.all {
-          <button aria-pressed={controls.tool == tool} on.click={controls.choose(tool)}>
-            <Icon name={icon_of(tool)}/><span>{tool.label}</span>
+        for mode in Mode.all {
+          <button aria-pressed={controls.mode == mode} on.click={controls.choose(mode)}>
+            <Icon name={icon_of(mode)}/><span>{mode.label}</span>
           </button>
         }
       </div>

@@ -172,7 +172,6 @@ fn World.use_tool(edit self, tool: Tool, at: Vec2, age: Int) {
   match tool {
     :shake => @shake(at)
     :hawk => if age == 0 { @send_hawk(at) }
-    :look => {}
   }
 }
 
