@@ -26,6 +26,9 @@ fn Camera.least_cell_pixels(self) -> F64 { max(@width / F64(@wood.x), @height / 
 
 pub fn Camera.cell_pixels(self) -> F64 { @least_cell_pixels() * @zoom.scale }
 
+// Shakes and hawks cover this many times as much ground from far away, so that they can be seen.
+pub fn Camera.reach(self) -> F32 { F32(6 / @cell_pixels()).clamp(1, 3.5) }
+
 pub fn Camera.center(self) -> Vec2 { @place_at(@width / 2, @height / 2) }
 
 fn Camera.across(self) -> Extent { Extent(@width, F64(@wood.x) * @least_cell_pixels()) }

@@ -2,6 +2,7 @@ import shading { vec2 }
 import extra/gestures { Motion }
 import ./books { Heading }
 import ./draw/sight { Sight }
+import ./input { Tool }
 import ./looking { pixel_of }
 import ./report { Report }
 import ./tally { Score }
@@ -200,7 +201,7 @@ test "however the view is moved, a held key does just what it would if only the 
     untouched.wait(2)
   }
 
-  expect touched.key?.tool == tool
+  expect touched.hand.presses.any(press => press.grip is :key and press.tool == tool)
   expect touched.wood.hawks == untouched.wood.hawks and touched.wood.litter == untouched.wood.litter
 }
 
@@ -260,7 +261,7 @@ fn World.bodies_at(self, at: Vec2) -> List<Int> {
     pixel: camera.size.x / 1280,
     time,
     between: F32(@unspent),
-    tremor: @tremor,
+    tremor: @hand.tremor,
   }
 
   var found = List<Int>()
