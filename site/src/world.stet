@@ -1,29 +1,23 @@
-// The wood as it's being watched: its clock, the camera that's on it, and the viewer's hand.
+// The wood as it's being watched. This joins it to its clock, the camera, the viewer's hand and the
+// wild hawks, each of which has a file of its own.
 import browser
-import shading { Vec2, direction }
+import shading { Vec2 }
 import ./camera { Camera }
 import ./choosing
 import ./draw/figures { Pose }
 import ./draw/scene { Shot }
 import ./draw/sight { Sight }
 import ./hand { Hand }
-import ./hawk { Hawk }
 import ./input { Input }
+import ./ticker { Ticker }
+import ./wild_hawks { WildHawks }
 import ./woodland { Woodland, ticks_per_second }
 
 // The wood runs for this many ticks before it's shown, so that the shrews are already out.
 const head_start = 70
 
-// A hidden tab gets no frames, and a slow one shouldn't fall further and further behind.
-const longest_frame = 0.1
-
-// If the viewer sends no hawk, a wild one crosses the window now and then.
-const first_wild_hawk = 14 * ticks_per_second
-const between_wild_hawks = 55 * ticks_per_second
-
-// `unspent` is the part of a tick that has passed since the last one, and `watched` is a
-// position in the wood's list of shrews. `canvas_width` is in the canvas's own pixels, of which a
-// dense screen has more than the window does.
+// `watched` is a position in the wood's list of shrews. `canvas_width` is in the canvas's own
+// pixels, of which a dense screen has more than the window does.
 pub type World {
   pub readonly wood: Woodland,
   pub readonly camera: Camera,
@@ -31,8 +25,8 @@ pub type World {
   pub readonly watched: Size? = none,
   canvas_width: F64,
   hand: Hand = Hand(),
-  wild_hawk_due: Int = first_wild_hawk,
-  unspent: F64 = 0,
+  wild_hawks: WildHawks = WildHawks(),
+  ticker: Ticker = Ticker(),
 }
   // Nothing that the viewer does makes or destroys a leaf, or a shrew.
   claim every method {
@@ -88,33 +82,21 @@ fn World.watch(edit self, at: Vec2) {
 // `pace` is how many seconds pass in the wood for each real one.
 pub fn World.advance(edit self, seconds: F64, pace: F64 = 1) {
   @camera.glide(seconds)
-  @unspent += min(seconds, longest_frame) * pace * ticks_per_second
-  while @unspent >= 1 {
-    @tick()
-    @unspent -= 1
-  }
-
+  @ticker.add_frame(seconds, pace)
+  while @ticker.take_tick() { @tick() }
   @hand.count_down(seconds)
 }
 
 fn World.tick(edit self) {
   @hand.work(edit @wood, @camera)
-  if not @wood.hawks.is_empty() { @wild_hawk_due = @wood.now + between_wild_hawks }
-  if @wood.now >= @wild_hawk_due { @send_wild_hawk() }
+  @wild_hawks.send_if_due(edit @wood, @camera)
   @wood.step()
   for k, shrew in @wood.shrews { @poses[k].follow(shrew) }
 }
 
-fn World.send_wild_hawk(edit self) {
-  heading = direction(F32(@wood.now) * 0.8)
-  half_way = (heading * @camera.view().size).length() / 2
-  over = @camera.center() - heading * (half_way * 0.8)
-  @wood.release(Hawk(over, heading, @camera.reach(), half_way * 2.3))
-}
-
 // Taps go by this too, since the size at which a shrew is drawn depends on it.
 fn World.sight(self) -> Sight {
-  (camera, between) = (@camera.view(), F32(@unspent))
+  (camera, between) = (@camera.view(), @ticker.between())
   Sight {
     camera,
     pixel: camera.size.x / F32(@canvas_width),

@@ -255,12 +255,12 @@ test "a tap chooses the shrew that it's on, or the one whose loop it's well insi
 
 // The shrews that are drawn at a place, in a window that's 1280 pixels wide.
 fn World.bodies_at(self, at: Vec2) -> List<Int> {
-  (camera, time) = (@camera.view(), (F32(@wood.now) + F32(@unspent)) / ticks_per_second)
+  (camera, time) = (@camera.view(), (F32(@wood.now) + @ticker.between()) / ticks_per_second)
   sight = Sight {
     camera,
     pixel: camera.size.x / 1280,
     time,
-    between: F32(@unspent),
+    between: @ticker.between(),
     tremor: @hand.tremor,
   }
 
