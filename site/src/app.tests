@@ -10,8 +10,8 @@ import ./looking {
   is_leaf, is_plant, is_red, loops_in_view, mostly, open_laptop, open_phone, open_window, open_wood,
   pan_to, pixel_of, point_to, run, run_together, send_hawk, show, skip, twin, wearer_of,
 }
-import ./shrew { Shrew, Temper }
 import ./routes
+import ./shrew { Shrew, Temper }
 
 with test_tabs
 

@@ -1,5 +1,5 @@
 // A shrew's books: how it has spent each of its ticks, and how its runs have gone.
-import ./tally { Score }
+import ./score { Score }
 
 pub table Heading | label: Str {
   eating          | "Eating"

@@ -15,8 +15,8 @@ const takeover_delay = 0.3
 // A press works for this many ticks, even if it was only a tap.
 const shortest_press = 10
 
-// What holds a press. The pointer holds it at a pixel of the window, and a key over the middle. Once
-// it's released it stays on its place in the wood, until it has worked for long enough.
+// What holds a press. The pointer holds it at a pixel of the window, and a key over the middle.
+// Once it's released it stays on its place in the wood, until it has worked for long enough.
 pub type Grip = pointer(x: F64, y: F64) | key | released(at: Vec2)
 
 // `wait` is how many seconds are left before it works, and `age` how many ticks it has worked for.

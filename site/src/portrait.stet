@@ -1,7 +1,7 @@
 // One shrew, put into words for the card that's shown while it's being watched.
 import ./books { Heading, percent }
+import ./score { Score }
 import ./shrew { Decision, Shrew, Temper }
-import ./tally { Score }
 import ./territory { Kind }
 import ./trip { Chore }
 import ./upkeep { Verdict }

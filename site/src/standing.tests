@@ -1,6 +1,5 @@
 import ./books { books_of }
 import ./shrew { specimen }
-import ./tally { Score }
 
 test "a temper's standing adds up its own shrews' books and bellies, and no others" {
   shrews = [
@@ -10,9 +9,9 @@ test "a temper's standing adds up its own shrews' books and bellies, and no othe
   ]
 
   expect Standing(shrews, :fussy)
-    == Standing { temper: :fussy, clean: 5, runs: 8, sweeping: 19, belly: 33 }
+    == Standing { temper: :fussy, score: Score { clean: 5, tripped: 3 }, sweeping: 19, belly: 33 }
   expect Standing(shrews, :easygoing)
-    == Standing { temper: :easygoing, clean: 0, runs: 4, sweeping: 2, belly: 100 }
+    == Standing { temper: :easygoing, score: Score { tripped: 4 }, sweeping: 2, belly: 100 }
   expect Standing(shrews, :steady)
-    == Standing { temper: :steady, clean: 0, runs: 0, sweeping: 0, belly: 0 }
+    == Standing { temper: :steady, score: Score {}, sweeping: 0, belly: 0 }
 }

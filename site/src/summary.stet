@@ -3,9 +3,10 @@ import icons { Icon }
 import extra/data_table
 import ./draw/figures { coat_of }
 import ./report { Report }
+import ./score { Score }
 import ./shrew { Temper }
 import ./standing { Standing }
-import ./tally { Score, Tally }
+import ./tally { Tally }
 
 // In a small window it's folded while a shrew is being watched, until it's opened.
 pub view Summary(report: Report, shows_records: Bool) {
@@ -67,7 +68,7 @@ view Coat(temper: Temper) {
 view AllScares(standings: List<Standing>) {
   live columns = [
     data_table.column("temper", "Temper", sortable: false),
-    data_table.column("clean", "Ran clean", sortable: false),
+    data_table.column("score.clean", "Ran clean", sortable: false),
     data_table.column("sweeping", "Sweeping", sortable: false, numeric: true),
     data_table.column("belly", "Belly", sortable: false, numeric: true),
   ]
@@ -78,9 +79,7 @@ view AllScares(standings: List<Standing>) {
     view cell(standing, field) {
       match field {
         "temper" => <span class="temper">{standing.temper.name}</span>
-        "clean" => <Runs
-          score={Score { clean: standing.clean, tripped: standing.runs - standing.clean }}
-        />
+        "score.clean" => <Runs score={standing.score}/>
         "sweeping" => "{standing.sweeping}%"
         else => "{standing.belly}%"
       }

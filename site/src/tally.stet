@@ -1,13 +1,6 @@
 // How the shrews of each temper got on in a scare.
+import ./score { Score }
 import ./shrew { Temper }
-
-pub data Score { clean: Int = 0, tripped: Int = 0 }
-
-pub fn Score.runs(self) -> Int { @clean + @tripped }
-
-pub fn Score.add(edit self, is_clean: Bool) {
-  if is_clean { @clean += 1 } else { @tripped += 1 }
-}
 
 // `is_stale` says that a later scare has begun, in which no run has ended yet.
 pub type Tally { scores: List<Score>, is_stale: Bool = false }

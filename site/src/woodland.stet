@@ -7,8 +7,9 @@ import ./hawk { Hawk }
 import ./litter { Litter }
 import ./plots { Plot }
 import ./promises
+import ./score { Score }
 import ./shrew { Shrew, Temper }
-import ./tally { Score, Tally }
+import ./tally { Tally }
 import ./territory { Territory }
 import ./weather { Tree }
 

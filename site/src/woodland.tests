@@ -1,9 +1,9 @@
 import shading { vec2 }
 import ./books { Heading }
 import ./helpers { drop_leaf, passes_under_cover }
+import ./score { Score }
 import ./shrew { caught_out, full_belly, with_belly }
 import ./standing { Standing }
-import ./tally { Score }
 import ./trip
 import ./world { World }
 
@@ -417,7 +417,7 @@ test "the last scare has only its own runs, and all scares have each run once" {
   stage_scare(edit wood, [:trips, :runs_clean, :trips, :ducks_back], 2)
   (standing, after) = (Standing(wood.shrews, :fussy), wood.shrews[3].books)
   expect wood.tally.of(:fussy) == Score { clean: 1, tripped: 2 }
-  expect (standing.clean, standing.runs) == (4, 7)
+  expect standing.score == Score { clean: 4, tripped: 3 }
   expect after.under(:scared) > before.under(:scared) and after.score == before.score
 }
 

@@ -5,7 +5,7 @@ import ./draw/sight { Sight }
 import ./input { Tool }
 import ./looking { pixel_of }
 import ./report { Report }
-import ./tally { Score }
+import ./score { Score }
 import ./shrew { Shrew }
 
 // A drag goes on outside the window, so these reach past its edges.

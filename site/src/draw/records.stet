@@ -3,8 +3,8 @@ import gpu
 import graphics { RenderPass }
 import shading { Rgba, mix, smoothstep, srgb, transparent }
 import ../plots
+import ../score { Score }
 import ../shrew { Shrew }
-import ../tally { Score }
 import ./ground { Heaps }
 import ./sight { Sight }
 

@@ -1,6 +1,6 @@
 import ../helpers { drop_leaf, even_litter }
 import ../routes { Time }
-import ../tally { Score }
+import ../score { Score }
 
 // ## The run
 
