@@ -24,8 +24,8 @@ pub fn shrew_at(at: Vec2, shrews: [Shrew], poses: [Pose], sight: Sight) -> Size?
 
 fn distance_to(shrew: Shrew, at: Vec2) -> F32 {
   var least = (shrew.at() - at).length()
-  for stretch, line in shrew.territory.stretches {
-    if shrew.network.has(stretch) { least = min(least, distance_to_curve(line.curve, at)) }
+  for leg in shrew.network.kept() {
+    least = min(least, distance_to_curve(shrew.territory.stretches[leg.stretch].curve, at))
   }
 
   least

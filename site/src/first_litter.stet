@@ -20,8 +20,7 @@ pub fn new(size: Vec2, shrews: [Shrew], on_trees: Size, edit rng: Rng) -> Litter
   depths = List.filled_by(width * height, cell => pattern[cell % pattern.size])
   var ground = Ground { width, depths }
   for shrew in shrews {
-    one_way = shrew.network.legs.filter(leg => leg.from < leg.to)
-    spans = one_way.map(leg => shrew.territory.span(leg))
+    spans = shrew.network.kept().map(leg => shrew.territory.span(leg))
     for span in spans { ground.bank(span) }
     for span in spans { ground.bare(span) }
     for span in spans { ground.strew(span, 100 - shrew.temper.care, edit rng) }

@@ -20,6 +20,10 @@ pub fn Network.of(take legs: List<Leg>) -> Network? {
 
 pub fn Network.has(self, stretch: Size) -> Bool { @legs.any(leg => leg.stretch == stretch) }
 
+// One leg for each stretch that's kept, from its lower junction, in the order that they were
+// learned.
+pub fn Network.kept(self) -> List<Leg> { @legs.filter(leg => leg.from < leg.to) }
+
 // Whether a path leads there. Cover that has no path to it doesn't count.
 pub fn Network.leads_to(self, junction: Junction) -> Bool { @legs.any(leg => leg.to == junction) }
 

@@ -51,3 +51,10 @@ test "paths that lead to different covers and don't meet aren't one whole" {
     loop_with_branch().learning(Leg { stretch: 9, from: 1, to: 8, time: 5 }) else panic("it joins")
   expect not split.is_whole_from(0) and not split.is_whole_from(8)
 }
+
+test "each kept stretch is listed once, from its lower junction, in the order that it was learned" {
+  slow = Leg { stretch: 0, from: 2, to: 0, time: 90 }
+  network = loop_with_branch().learning(slow) else panic("it joins")
+  expect network.kept().map(leg => (leg.stretch, leg.from, leg.to))
+    == [(1, 2, 3), (2, 3, 4), (3, 0, 4), (4, 3, 5), (0, 0, 2)]
+}

@@ -39,7 +39,7 @@ pub fn Portrait.new(shrew: Shrew, number: Size, now: Int) -> Portrait {
     ants_left: shrew.handful,
     shares: Heading.all.map(heading => (heading, percent(books.under(heading), books.total()))),
     score: books.score,
-    stretches: shrew.network.legs.size / 2,
+    stretches: kept.size,
     verdicts: Verdict.all.map(verdict => (verdict, kept.count(one => one.1 == verdict))),
     news: shrew.last_decision.map(news) else "",
     has_way_out: shrew.way_out() is not none,

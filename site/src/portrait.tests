@@ -94,6 +94,7 @@ test "the card's four counts are those of the verdicts, and add up to the stretc
     if now % 50 != 0 { continue }
     portrait = Portrait(shrew, 0, now)
     expect portrait.verdicts.sum(one => one.1) == portrait.stretches
+    expect 2 * portrait.stretches == shrew.network.legs.size
     for (verdict, count) in portrait.verdicts {
       expect 2 * count
         == shrew.network.legs.count(leg => shrew.verdict(leg.stretch, now) == verdict)

@@ -104,9 +104,10 @@ pub fn Shrew.verdict(self, stretch: Size, now: Int) -> Verdict {
   if survey.is_burden(stretch, entry) { :too_costly } else { :worth_it }
 }
 
-// Each stretch that it keeps, with its verdict.
+// Each stretch that it keeps, with its verdict. They're in the territory's order, so that the signs
+// of two stretches don't swap places on top of each other as the shrew learns.
 pub fn Shrew.verdicts(self, now: Int) -> List<(Size, Verdict)> {
-  kept = List.filled_by(@territory.stretches.size, k => k).filter(k => @network.has(k))
+  kept = @network.kept().map(leg => leg.stretch).sorted()
   kept.map(stretch => (stretch, @verdict(stretch, now)))
 }
 
