@@ -33,9 +33,6 @@ fn distance_to(shrew: Shrew, at: Vec2) -> F32 {
 
 fn distance_to_curve(curve: Curve, at: Vec2) -> F32 {
   var least = (curve.start - at).length()
-  for k in 0..pieces {
-    least = min(least, limb(at, curve.at(F32(k) / pieces), curve.at(F32(k + 1) / pieces), 0, 0))
-  }
-
+  for piece in curve.pieces(pieces) { least = min(least, limb(at, piece.from, piece.to, 0, 0)) }
   least
 }

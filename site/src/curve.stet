@@ -1,6 +1,9 @@
 // The smooth line that a stretch of path follows, which is a cubic Bézier curve.
 import shading { Vec2, mix, sign }
 
+// A rough measure cuts a curve into this many pieces. The layout of the wood depends on the number.
+const rough = 6
+
 pub data Curve { start: Vec2, start_pull: Vec2, end_pull: Vec2, end: Vec2 }
 
 // A curve that leaves `start` in one direction and arrives at `end` in another.
@@ -26,16 +29,27 @@ pub fn Curve.direction(self, t: F32) -> Vec2 {
   velocity.normalize_or_zero()
 }
 
+// A short, straight piece of a curve.
+pub data Piece { from: Vec2, to: Vec2 }
+
+// If it's cut into `count` straight pieces, this is where the first `k` of them end.
+fn Curve.joint(self, k: Int, count: Int) -> Vec2 { @at(F32(k) / F32(count)) }
+
+pub fn Curve.pieces(self, count: Size) -> List<Piece> {
+  List.filled_by(count, k => Piece { from: @joint(k, count), to: @joint(k + 1, count) })
+}
+
+// This and the next make no list of pieces, since laying out the wood calls them so often.
 pub fn Curve.length(self) -> F32 {
   var length: F32 = 0
-  for k in 0..6 { length += (@at(F32(k + 1) / 6) - @at(F32(k) / 6)).length() }
+  for k in 0..rough { length += (@joint(k + 1, rough) - @joint(k, rough)).length() }
   length
 }
 
-// This is rough, since it only looks at a few places along the curve.
-pub fn Curve.comes_within(self, distance: F32, point: Vec2) -> Bool {
-  for k in 1..6 {
-    if (@at(F32(k) / 6) - point).length() < distance { return true }
+// This only looks at the places where one piece meets the next, and so not at the curve's ends.
+pub fn Curve.comes_within(self, distance: F32, point: Vec2, pieces: Int = rough) -> Bool {
+  for k in 1..pieces {
+    if (@joint(k, pieces) - point).length() < distance { return true }
   }
 
   false

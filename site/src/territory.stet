@@ -65,11 +65,8 @@ fn Territory.has_line_to(self, junction: Junction) -> Bool {
 }
 
 fn Stretch.runs_under(self, plant: Vec2) -> Bool {
-  for k in 0..=16 {
-    if (@curve.at(F32(k) / 16) - plant).length() < plant_reach { return true }
-  }
-
-  false
+  to_ends = min((@curve.start - plant).length(), (@curve.end - plant).length())
+  to_ends < plant_reach or @curve.comes_within(plant_reach, plant, pieces: 16)
 }
 
 fn lay_out(plot: Plot, edit rng: Rng) -> Territory {

@@ -3,7 +3,7 @@
 import gpu
 import graphics { RenderPass }
 import shading { Quad, Rgb, Rgba, Vec2, srgb, transparent, vec2 }
-import ../curve { Curve }
+import ../curve { Curve, Piece }
 import ../routes { cover_count }
 import ../shrew { Shrew }
 import ../territory { plant_reach }
@@ -31,9 +31,6 @@ table color_of(verdict: Verdict) -> Rgb {
 
 pub data Sign { at: Vec2, along: Vec2, verdict: Verdict }
 
-// A short, straight piece of the middle of a path.
-data Piece { from: Vec2, to: Vec2 }
-
 // A stretch that's hemmed in by others has no banks. Its signs go on the path, under any leaves.
 pub data Signs { on_banks: List<Sign> = [], on_paths: List<Sign> = [] }
 
@@ -60,10 +57,7 @@ fn paths_around(center: Vec2, shrews: [Shrew]) -> List<Piece> {
     if (shrew.territory.center - center).length() > 80 { continue }
     for stretch, line in shrew.territory.stretches {
       is_on_it = shrew.activity is :walking(trip) and trip.leg.stretch == stretch
-      if not is_on_it and not shrew.network.has(stretch) { continue }
-      for k in 0..12 {
-        pieces.push(Piece { from: line.curve.at(F32(k) / 12), to: line.curve.at(F32(k + 1) / 12) })
-      }
+      if is_on_it or shrew.network.has(stretch) { pieces.append(line.curve.pieces(12)) }
     }
   }
 
