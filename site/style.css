@@ -143,11 +143,14 @@ canvas.look { cursor: grab; }
   .open .fold { rotate: 180deg; }
 }
 
+/* The toolbar is too long for a narrower window, so "Show records" keeps just its icon. Its name stays
+   for screen readers. */
 @media (max-width: 900px) {
   .toolbar .records { padding-inline: 0.5rem; }
   .records span { position: absolute; width: 1px; height: 1px; overflow: hidden; clip-path: inset(50%); }
 }
 
+/* A phone has no room for zoom buttons, and can pinch instead, so the toolbar gets the whole width. */
 @media (max-width: 760px) {
   .zoom { display: none; }
   .toolbar { --zoom-room: 0px; }
@@ -157,10 +160,13 @@ canvas.look { cursor: grab; }
   .toolbar .segmented span { position: absolute; width: 1px; height: 1px; overflow: hidden; clip-path: inset(50%); }
 }
 
+/* On the narrowest phones, the toolbar only fits with no gaps between its buttons. */
 @media (max-width: 360px) {
   .toolbar .panel { --gap: 0; }
 }
 
+/* In the shortest windows the census gives its line to the key of tints, or the summary would reach
+   the hint. */
 @media (max-height: 360px) {
   .summary:has(.tints) .census { display: none; }
 }

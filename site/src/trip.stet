@@ -1,6 +1,5 @@
 // A shrew's walk along one stretch. It either sweeps as it goes, or clambers over what's there.
 import random { Rng }
-import shading { Vec2 }
 import ./chance
 import ./curve { Span }
 import ./litter { Cell, Litter }

@@ -30,6 +30,9 @@ pub fn Pose.new(shrew: Shrew) -> Pose {
   Pose { was_at: shrew.at(), at: shrew.at(), facing: vec2(1, 0) }
 }
 
+// Frames come oftener than ticks, so it's drawn partway between its last two places.
+pub fn Pose.place_in(self, sight: Sight) -> Vec2 { @was_at.mix(@at, sight.between) }
+
 // Call this after each tick.
 pub fn Pose.follow(edit self, shrew: Shrew) {
   var goal = shrew.at(), heading = goal - @at
@@ -76,7 +79,7 @@ fn Figure.new(shrew: Shrew, pose: Pose, sight: Sight) -> Figure {
   time = sight.time + shrew.territory.center.x
   is_tumbling = shrew.activity is :fleeing(escape) and escape.is_stumbling()
   Figure {
-    at: pose.was_at.mix(pose.at, sight.between),
+    at: pose.place_in(sight),
     facing: pose.facing.rotate(
       shading.direction(if is_tumbling { sin(time * 19) * 0.9 } else { 0 })
     ),

@@ -21,7 +21,7 @@ data Ant { at: Vec2, facing: Vec2, size: F32 }
 fn ants_of(shrew: Shrew, pose: Pose, sight: Sight) -> List<Ant> {
   if not shrew.is_at_handful() { return [] }
   size = figures.size_in(sight)
-  snout = pose.was_at.mix(pose.at, sight.between) + pose.facing * (1.9 * size)
+  snout = pose.place_in(sight) + pose.facing * (1.9 * size)
   List.filled_by(ants_shown, k => {
     sway = sight.time * 2.5 + F32(k) * 2.4
     outward = pose.facing.rotate(direction(F32(k - ants_shown / 2) * tau / 5 + sin(sway) * 0.15))

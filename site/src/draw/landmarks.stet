@@ -24,7 +24,7 @@ data Nest { at: Vec2, radius: F32, ants: F32 }
 pub fn draw_cover(edit pass: RenderPass, shrews: [Shrew], sight: Sight) {
   var plants = List<Plant>()
   for shrew in shrews {
-    if not sight.shows(shrew.territory.center, 40) { continue }
+    if not sight.shows_territory(shrew.territory.center) { continue }
     for junction in 0..cover_count {
       at = shrew.territory.spots[junction].at
       (blades, color): (F32, Rgb) = if junction == den { (7, aloe) } else { (17, grass) }
@@ -74,7 +74,7 @@ pub fn draw_nests(edit pass: RenderPass, shrews: [Shrew], now: Int, sight: Sight
 fn nests_in_sight(shrews: [Shrew], now: Int, sight: Sight) -> List<Nest> {
   var nests = List<Nest>()
   for shrew in shrews {
-    if not sight.shows(shrew.territory.center, 40) { continue }
+    if not sight.shows_territory(shrew.territory.center) { continue }
     for junction in cover_count..junction_count {
       spot = shrew.territory.spots[junction]
       if spot.food == 0 { continue }

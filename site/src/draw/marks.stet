@@ -16,20 +16,24 @@ const tripped = srgb(0xff1848) * 1.6
 // A run is shown for this many ticks after it ends, which is less than a shrew hides for.
 const lasting_ticks: F32 = 145
 
-// A ring has no `spikes`, and a burst is filled in.
-data Badge { at: Vec2, radius: F32, spikes: F32, color: Rgba }
+type Shape = ring | burst
 
-// The `badges` lie on the ground, so that a shrew is seen to tumble over its burst. Once it has
-// hidden, its bursts go `on_top` of everything, since it may have tripped under its plant.
-pub type Marks { trails: List<Ribbon> = [], badges: List<Badge> = [], on_top: List<Badge> = [] }
+const spikes: F32 = 7
+
+// Both shapes share one list and one draw, so that where they overlap, the later is on top.
+data Badge { shape: Shape, at: Vec2, radius: F32, color: Rgba }
+
+// Rings lie `on_ground`, and so do a running shrew's bursts, so that it's seen to tumble over them.
+// Once it has hidden they go `on_top` of everything, since it may have tripped under its plant.
+pub type Marks { trails: List<Ribbon> = [], on_ground: List<Badge> = [], on_top: List<Badge> = [] }
 
 pub fn Marks.new(shrews: [Shrew], now: Int, sight: Sight) -> Marks {
   var marks = Marks {}
   for shrew in shrews {
-    if not sight.shows(shrew.territory.center, 40) { continue }
+    if not sight.shows_territory(shrew.territory.center) { continue }
     if shrew.activity is :fleeing(escape) {
       marks.add_run(escape, 1, sight)
-      marks.badges.append(bursts_of(escape, 1, sight))
+      marks.on_ground.append(bursts_of(escape, 1, sight))
     }
 
     if shrew.activity is :hiding(hiding) and hiding.escape.is_run() {
@@ -37,10 +41,10 @@ pub fn Marks.new(shrews: [Shrew], now: Int, sight: Sight) -> Marks {
       opacity = smoothstep(lasting_ticks, lasting_ticks - 45, age)
       marks.add_run(hiding.escape, opacity, sight)
       marks.on_top.append(bursts_of(hiding.escape, opacity, sight))
-      marks.badges.push(Badge {
+      marks.on_ground.push(Badge {
+        shape: :ring,
         at: shrew.at(),
         radius: max(6, sight.pixel * 5) * smoothstep(-8, 8, age),
-        spikes: 0,
         color: color_of(hiding.escape).with_alpha(opacity),
       })
     }
@@ -51,11 +55,10 @@ pub fn Marks.new(shrews: [Shrew], now: Int, sight: Sight) -> Marks {
 
 // Rings the shrew that's being watched, and traces the way that it would run if it were scared now.
 pub fn Marks.single_out(edit self, shrew: Shrew, pose: Pose, sight: Sight) {
-  at = pose.was_at.mix(pose.at, sight.between) - pose.facing * 0.8
-  @badges.push(Badge {
-    at,
+  @on_ground.push(Badge {
+    shape: :ring,
+    at: pose.place_in(sight) - pose.facing * 0.8,
     radius: max(4.4, sight.pixel * 6),
-    spikes: 0,
     color: (white * 1.6).with_alpha(0.8),
   })
 
@@ -82,16 +85,16 @@ fn Marks.add_run(edit self, escape: Escape, opacity: F32, sight: Sight) {
 // From far away they're drawn larger, as the trail is, or it would swallow them.
 fn bursts_of(escape: Escape, opacity: F32, sight: Sight) -> List<Badge> {
   escape.stumbles.map(stumble => Badge {
+    shape: :burst,
     at: stumble.at,
     radius: max(1.8, sight.pixel * 5),
-    spikes: 7,
     color: tripped.with_alpha(opacity),
   })
 }
 
 pub fn Marks.draw_on_ground(self, edit pass: RenderPass, sight: Sight) {
   ribbons.draw(edit pass, @trails, sight)
-  draw_badges(edit pass, @badges, sight)
+  draw_badges(edit pass, @on_ground, sight)
 }
 
 pub fn Marks.draw_on_top(self, edit pass: RenderPass, sight: Sight) {
@@ -109,13 +112,16 @@ fn draw_badges(edit pass: RenderPass, badges: [Badge], sight: Sight) {
 
 fn Badge.color_at(self, at: Vec2, sight: Sight) -> Rgba {
   outside = at.length() - @radius
-  if @spikes == 0 {
-    ring = sight.coverage(outside.abs() - max(0.3, sight.pixel * 0.9))
-    glow = smoothstep(@radius * 0.3, 0, outside.abs()) * 0.3
-    return @color.rgb().with_alpha(max(ring, glow) * @color.a)
+  match @shape {
+    :ring => {
+      line = sight.coverage(outside.abs() - max(0.3, sight.pixel * 0.9))
+      glow = smoothstep(@radius * 0.3, 0, outside.abs()) * 0.3
+      @color.rgb().with_alpha(max(line, glow) * @color.a)
+    }
+    :burst => {
+      notch = (cos(at.y.atan2(at.x + 0.0001) * spikes / 2).abs()) * @radius * 0.5
+      heart = @color.rgb().mix(white, smoothstep(@radius / 3, @radius / 6, at.length()))
+      heart.with_alpha(sight.coverage(outside + notch) * @color.a)
+    }
   }
-
-  notch = (cos(at.y.atan2(at.x + 0.0001) * @spikes / 2).abs()) * @radius * 0.5
-  heart = @color.rgb().mix(white, smoothstep(@radius / 3, @radius / 6, at.length()))
-  heart.with_alpha(sight.coverage(outside + notch) * @color.a)
 }

@@ -21,7 +21,7 @@ test "there's a burst for each stumble, on top once the shrew has hidden, and no
     }
 
     marks = Marks(wood.shrews, wood.now, sight)
-    expect marks.badges.filter(badge => badge.spikes > 0).map(burst => burst.at) == running
+    expect marks.on_ground.filter(badge => badge.shape == :burst).map(burst => burst.at) == running
     expect marks.on_top.map(burst => burst.at) == hidden
   }
 

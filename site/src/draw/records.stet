@@ -31,6 +31,7 @@ expect tint_of(Score { clean: 1, tripped: 1 }) == as_many and tint_of(Score {}).
 pub fn draw(edit pass: RenderPass, shrews: [Shrew], heaps: Heaps, sight: Sight) {
   var tints: List<Rgba> = [transparent]
   for shrew in shrews {
+    // A tint fills a whole plot, which reaches farther than the paths in it.
     if not sight.shows(shrew.territory.center, 60) { continue }
     site = plots.site_of(shrew.territory.center)
     number = site.row * row_length + site.column

@@ -15,7 +15,7 @@ pub fn draw(edit pass: RenderPass, shrews: [Shrew], now: Int, sight: Sight) {
   if sight.paths() == 0 { return }
   var bands = List<Ribbon>()
   for shrew in shrews {
-    if not sight.shows(shrew.territory.center, 40) { continue }
+    if not sight.shows_territory(shrew.territory.center) { continue }
     for stretch, line in shrew.territory.stretches {
       age = F32(now - shrew.ledger[stretch].changed_at)
       polish = if shrew.network.has(stretch) {

@@ -4,6 +4,10 @@ import shading { Camera2d, Vec2, saturate, smoothstep, vec2 }
 // Shadows fall this way, for each cell of height.
 pub const shadow_slant = vec2(0.6, 0.8)
 
+// A territory's paths, plants and nests are drawn if its center is this near the picture. In the
+// page's wood, none of them reaches farther from there.
+const territory_margin: F32 = 40
+
 // Where the branches are being shaken, and how hard, from 0.0 to 1.0.
 pub data Tremor { at: Vec2 = Vec2.zero(), strength: F32 = 0 }
 
@@ -20,6 +24,8 @@ pub fn Sight.shows(self, at: Vec2, margin: F32) -> Bool {
   (at.x - @camera.top_left.x - @camera.size.x / 2).abs() < @camera.size.x / 2 + margin
     and (at.y - @camera.top_left.y - @camera.size.y / 2).abs() < @camera.size.y / 2 + margin
 }
+
+pub fn Sight.shows_territory(self, center: Vec2) -> Bool { @shows(center, territory_margin) }
 
 // How much of a pixel a shape covers, if the pixel's middle is this far outside it.
 pub fn Sight.coverage(self, outside: F32) -> F32 { saturate(0.5 - outside / @pixel) }
