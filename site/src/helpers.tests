@@ -1,9 +1,16 @@
 // What the tests of several modules share.
-import random
+import random { Rng }
 import shading { Vec2, vec2 }
+import ./books { Books, Heading }
 import ./curve { Curve, Span }
 import ./litter { Depth, Litter }
+import ./plots { Plot }
+import ./score { Score }
+import ./shrew { Belly, Shrew, Temper, altered }
 import ./territory { Territory, den, refuge }
+import ./trip { Trip }
+
+// ## The ground
 
 // Ground that's big enough for one territory, and evenly covered.
 pub fn even_litter(depth: Depth) -> Litter { Litter(112, 88, List.filled(112 * 88, depth), 1000) }
@@ -35,4 +42,55 @@ pub fn passes_under_cover(land: Territory) -> Bool {
   }
 
   false
+}
+
+// ## One shrew
+
+// A shrew with its ground to itself.
+pub data Scene { shrew: Shrew, litter: Litter, rng: Rng, now: Int = 0 }
+
+pub fn Scene.new(seed: Int, temper: Temper, depth: Depth) -> Scene {
+  var rng = random.new(seed)
+  shrew = Shrew(Territory(Plot(0, 0), edit rng), temper, edit rng)
+  Scene { shrew, litter: even_litter(depth), rng }
+}
+
+// A shrew that was made elsewhere, on clear ground.
+pub fn Scene.of(take shrew: Shrew) -> Scene {
+  Scene { shrew, litter: even_litter(0), rng: random.new(1) }
+}
+
+pub fn Scene.run(edit self, ticks: Int) {
+  for _ in 0..ticks {
+    @now += 1
+    @shrew.step(@now, edit @litter, edit @rng)
+    @litter.settle(edit @rng)
+  }
+}
+
+// A shrew at the first moment of its day that's of this kind.
+pub fn first_seen(is_wanted: fn(Shrew) -> Bool) -> Shrew {
+  var scene = Scene(1, :steady, 1)
+  while not is_wanted(scene.shrew) { scene.run(1) }
+  scene.shrew
+}
+
+pub fn with_belly(shrew: Shrew, belly: Belly) -> Shrew { altered(shrew, belly: belly) }
+
+// A shrew whose books have these ticks of Eating, Sweeping, Walking, Resting and Scared.
+pub fn specimen(temper: Temper, belly: Belly, ticks: [Int; 5], score: Score) -> Shrew {
+  var books = Books()
+  for k, heading in Heading.all {
+    for _ in 0..ticks[k] { books.add_tick(heading) }
+  }
+
+  for run in 0..score.runs() { books.add_run(run < score.clean) }
+  altered(Scene(1, temper, 0).shrew, belly: belly, books: books)
+}
+
+// The same shrew, eating on the far side of its loop, or else just setting out from its den.
+pub fn caught_out(shrew: Shrew, is_on_doorstep: Bool) -> Shrew {
+  if not is_on_doorstep { return altered(shrew, junction: 4, activity: :eating) }
+  leg = shrew.network.legs.first_where(leg => leg.from == den) else panic("it keeps its loop")
+  altered(shrew, junction: den, activity: :walking(Trip(leg, shrew.territory.span(leg), :passing)))
 }

@@ -1,34 +1,24 @@
-import random
-import ./books { books_of }
-import ./helpers { drop_leaf, even_litter }
-import ./plots { Plot }
-import ./shrew { caught_out, first_seen, specimen, with_belly }
-import ./territory { Territory }
+import ./helpers { Scene, caught_out, drop_leaf, first_seen, specimen, with_belly }
+
+fn Scene.portrait(self) -> Portrait { Portrait(@shrew, 0, @now) }
 
 // Scares a shrew that has leaves at these steps of its way to cover. Returns what its card says
 // from then until it comes out, and its wariness at that time.
 fn story_of_a_scare(leaves: [Int]) -> (List<Text>, Int) {
-  var rng = random.new(1), litter = even_litter(0), now = 0
-  var shrew = Shrew(Territory(Plot(0, 0), edit rng), :steady, edit rng)
-  while (shrew.planned_escape().spans.first()?.steps else 0) < 20 {
-    now += 1
-    shrew.step(now, edit litter, edit rng)
-  }
-
+  var scene = Scene(1, :steady, 0), story = List<Text>()
+  while (scene.shrew.planned_escape().spans.first()?.steps else 0) < 20 { scene.run(1) }
   for step in leaves {
-    drop_leaf(edit litter, shrew.planned_escape().spans[0].at(step))
+    drop_leaf(edit scene.litter, scene.shrew.planned_escape().spans[0].at(step))
   }
 
-  var story = List<Text>()
-  shrew.startle(now)
-  while shrew.activity is :fleeing(_) | :hiding(_) {
-    words = Portrait(shrew, 0, now).doing
+  scene.shrew.startle(scene.now)
+  while scene.shrew.activity is :fleeing(_) | :hiding(_) {
+    words = scene.portrait().doing
     if not story.has(words) { story.push(words) }
-    now += 1
-    shrew.step(now, edit litter, edit rng)
+    scene.run(1)
   }
 
-  (story, Portrait(shrew, 0, now).wariness)
+  (story, scene.portrait().wariness)
 }
 
 // A steady shrew's wariness is 45, and a fright wears off by 1 in every 90 ticks of hiding.
@@ -43,34 +33,30 @@ test "the card tells of a run through leaves, and of the worse fright" {
 
 test "a shrew that's scared before its first step ducks back, but one step out makes a clean run" {
   (steps, words) = each((0, "Ducked back under cover"), (1, "Hiding after a clean run"))
-  var rng = random.new(1), litter = even_litter(0), now = 0, ticks_hidden = 0
-  var shrew = Shrew(Territory(Plot(0, 0), edit rng), :steady, edit rng)
-  while not (shrew.activity is :walking(trip) and trip.step == steps) {
-    now += 1
-    shrew.step(now, edit litter, edit rng)
-  }
-
-  shrew.startle(now)
-  shrew.step(now, edit litter, edit rng)
-  expect Portrait(shrew, 0, now).wariness == 45 + 15
-  while Portrait(shrew, 0, now).doing == words {
+  var scene = Scene(1, :steady, 0), ticks_hidden = 0
+  while not (scene.shrew.activity is :walking(trip) and trip.step == steps) { scene.run(1) }
+  scene.shrew.startle(scene.now)
+  scene.run(1)
+  expect scene.portrait().wariness == 45 + 15
+  while scene.portrait().doing == words {
     ticks_hidden += 1
-    now += 1
-    shrew.step(now, edit litter, edit rng)
+    scene.run(1)
   }
 
-  expect ticks_hidden == 5 * 30 and shrew.activity is :walking(_)
+  expect ticks_hidden == 5 * 30 and scene.shrew.activity is :walking(_)
 }
 
 test "the card says that a shrew sweeps or looks for ants whenever it does" {
-  var rng = random.new(1), litter = even_litter(1), sweeping = Set<Text>(), eating = Set<Text>()
-  var shrew = Shrew(Territory(Plot(0, 0), edit rng), :steady, edit rng)
-  for now in 1..6000 {
-    (belly, flights) = (shrew.belly, litter.flights.size)
-    shrew.step(now, edit litter, edit rng)
-    words = Portrait(shrew, 0, now).doing
-    if litter.flights.size > flights { sweeping.add(words) }
-    if shrew.belly > belly { eating.add(words) }
+  var scene = Scene(1, :steady, 1), sweeping = Set<Text>(), eating = Set<Text>()
+  for _ in 1..6000 {
+    belly = scene.shrew.belly
+    scene.run(1)
+    words = scene.portrait().doing
+    if scene.litter.flights.any(flight => flight.cause == :swept and flight.age == 1) {
+      sweeping.add(words)
+    }
+
+    if scene.shrew.belly > belly { eating.add(words) }
   }
 
   expect sweeping == Set.of(["Sweeping as it goes", "Opening a new path"])
@@ -78,26 +64,23 @@ test "the card says that a shrew sweeps or looks for ants whenever it does" {
 }
 
 test "the card gives the five shares of a shrew's time, and its runs" {
-  books = books_of([900, 450, 1200, 150, 300], Score { clean: 2, tripped: 1 })
-  portrait = Portrait(specimen(:steady, 3000, books), 0, 3000)
+  shrew = specimen(:steady, 3000, [900, 450, 1200, 150, 300], Score { clean: 2, tripped: 1 })
+  portrait = Portrait(shrew, 0, 3000)
   expect portrait.shares
     == [(:eating, 30), (:sweeping, 15), (:walking, 40), (:resting, 5), (:scared, 10)]
   expect (portrait.score.clean, portrait.score.runs()) == (2, 3)
 }
 
 test "the card's four counts are those of the verdicts, and add up to the stretches that are kept" {
-  var rng = random.new(each(0..3)), litter = even_litter(2), seen = Set<Verdict>()
-  var shrew = Shrew(Territory(Plot(0, 0), edit rng), :steady, edit rng)
-  for now in 1..6000 {
-    shrew.step(now, edit litter, edit rng)
-    litter.settle(edit rng)
-    if now % 50 != 0 { continue }
-    portrait = Portrait(shrew, 0, now)
+  var scene = Scene(each(0..3), :steady, 2), seen = Set<Verdict>()
+  for _ in 1..120 {
+    scene.run(50)
+    (shrew, portrait) = (scene.shrew, scene.portrait())
     expect portrait.verdicts.sum(one => one.1) == portrait.stretches
     expect 2 * portrait.stretches == shrew.network.legs.size
     for (verdict, count) in portrait.verdicts {
       expect 2 * count
-        == shrew.network.legs.count(leg => shrew.verdict(leg.stretch, now) == verdict)
+        == shrew.network.legs.count(leg => shrew.verdict(leg.stretch, scene.now) == verdict)
       if count > 0 { seen.add(verdict) }
     }
   }
@@ -107,31 +90,29 @@ test "the card's four counts are those of the verdicts, and add up to the stretc
 
 test "the card speaks of the blue line only while the shrew has a way that it would run" {
   resting = first_seen(one => one.activity is :resting(_))
-  var shrew = caught_out(resting, false), rng = random.new(1), litter = even_litter(0)
-  expect Portrait(shrew, 0, 0).has_way_out
+  var scene = Scene.of(caught_out(resting, false))
+  expect scene.portrait().has_way_out
   expect not Portrait(resting, 0, 0).has_way_out
   expect not Portrait(caught_out(resting, true), 0, 0).has_way_out
-  shrew.startle(0)
-  for now in 1..150 {
-    expect not Portrait(shrew, 0, now).has_way_out
-    shrew.step(now, edit litter, edit rng)
+  scene.shrew.startle(0)
+  for _ in 1..150 {
+    expect not scene.portrait().has_way_out
+    scene.run(1)
   }
 
-  expect shrew.activity is :hiding(_)
+  expect scene.shrew.activity is :hiding(_)
 }
 
 test "the card says that a shrew is eating its handful, on a walk too, until the rest crawl away" {
-  var rng = random.new(1), litter = even_litter(0)
   out = each(first_seen(one => one.activity is :eating), first_seen(one => one.is_sweeping()))
-  var shrew = with_belly(out, 5400)
-  shrew.offer_ants()
-  for now in 1..=120 {
-    shrew.step(now, edit litter, edit rng)
-    portrait = Portrait(shrew, 0, now)
-    expect (portrait.doing, portrait.ants_left) == ("Eating your ants", 300 - now)
+  var scene = Scene.of(with_belly(out, 5400))
+  scene.shrew.offer_ants()
+  for _ in 0..120 {
+    scene.run(1)
+    portrait = scene.portrait()
+    expect (portrait.doing, portrait.ants_left) == ("Eating your ants", 300 - scene.now)
   }
 
-  shrew.step(121, edit litter, edit rng)
-  portrait = Portrait(shrew, 0, 121)
-  expect portrait.ants_left == 0 and portrait.doing != "Eating your ants"
+  scene.run(1)
+  expect scene.portrait().ants_left == 0 and scene.portrait().doing != "Eating your ants"
 }

@@ -1,44 +1,31 @@
-import ./helpers { drop_leaf, even_litter }
-import ./plots { Plot }
+// Most of a shrew's tests are in shrew/, beside their code. What they share is here.
+import ./helpers { Scene, drop_leaf }
 import ./territory { sketch }
 
-// One shrew with its ground to itself.
-data Scene { shrew: Shrew, litter: Litter, rng: Rng, now: Int = 0 }
-
-fn Scene.new(seed: Int, temper: Temper, depth: litter.Depth) -> Scene {
-  var rng = random.new(seed)
-  shrew = Shrew(Territory(Plot(0, 0), edit rng), temper, edit rng)
-  Scene { shrew, litter: even_litter(depth), rng }
+test "hunger grows steadily as the belly empties" {
+  var scene = Scene(1, :steady, 0)
+  percent = each(0, 25, 50, 99, 100)
+  scene.shrew.belly = full_belly * percent / 100
+  expect scene.shrew.mood(0).hunger == 100 - percent
 }
 
-fn Scene.run(edit self, ticks: Int) {
-  for _ in 0..ticks {
-    @now += 1
-    @shrew.step(@now, edit @litter, edit @rng)
-    @litter.settle(edit @rng)
+// ## Fixtures
+
+// Only this module may set a shrew's fields, so the shrews in helpers.tests are made with this.
+pub fn altered(
+  shrew: Shrew,
+  belly: Belly? = none,
+  books: Books? = none,
+  junction: Junction? = none,
+  activity: Activity? = none,
+) -> Shrew {
+  Shrew {
+    ..shrew,
+    belly: belly else shrew.belly,
+    books: books else shrew.books,
+    junction: junction else shrew.junction,
+    activity: activity else shrew.activity,
   }
-}
-
-// For the tests of the picture: a shrew at the first moment of its day that's of this kind.
-pub fn first_seen(is_wanted: fn(Shrew) -> Bool) -> Shrew {
-  var scene = Scene(1, :steady, 1)
-  while not is_wanted(scene.shrew) { scene.run(1) }
-  scene.shrew
-}
-
-pub fn with_belly(shrew: Shrew, belly: Belly) -> Shrew { Shrew { ..shrew, belly } }
-
-pub fn specimen(temper: Temper, belly: Belly, books: Books) -> Shrew {
-  Shrew { ..Scene(1, temper, 0).shrew, belly, books }
-}
-
-// The same shrew, eating on the far side of its loop, or else just setting out from its den.
-pub fn caught_out(shrew: Shrew, is_on_doorstep: Bool) -> Shrew {
-  if not is_on_doorstep { return Shrew { ..shrew, junction: 4, activity: :eating } }
-  var leaving = Shrew { ..shrew, junction: den, activity: :resting(0) }
-  leg = shrew.network.legs.first_where(leg => leg.from == den) else panic("it keeps its loop")
-  leaving.begin(leg, :passing, 0)
-  leaving
 }
 
 // Runs until the shrew is walking, and at least this many steps from cover.
@@ -94,7 +81,7 @@ fn Scene.sketched(take territory: Territory, kept: Size, junction: Junction) -> 
     ledger,
   }
 
-  Scene { shrew, litter: even_litter(0), rng: random.new(1) }
+  Scene.of(shrew)
 }
 
 // A shrew at junction 2 of a straight path along row 20. Stretch 0 goes from there to its den in 50
@@ -115,10 +102,3 @@ fn Scene.strew(edit self, stretch: Size, steps: [Int]) {
 }
 
 fn Scene.terrify(edit self) { @shrew.calm_at = @now + most_fright * ticks_per_fright }
-
-test "hunger grows steadily as the belly empties" {
-  var scene = Scene(1, :steady, 0)
-  percent = each(0, 25, 50, 99, 100)
-  scene.shrew.belly = full_belly * percent / 100
-  expect scene.shrew.mood(0).hunger == 100 - percent
-}

@@ -1,11 +1,10 @@
-import ./books { books_of }
-import ./shrew { specimen }
+import ./helpers { specimen }
 
 test "a temper's standing adds up its own shrews' books and bellies, and no others" {
   shrews = [
-    specimen(:fussy, 3000, books_of([10, 30, 60, 0, 0], Score { clean: 2, tripped: 1 })),
-    specimen(:easygoing, 6000, books_of([50, 2, 28, 10, 10], Score { tripped: 4 })),
-    specimen(:fussy, 1000, books_of([10, 7, 60, 3, 20], Score { clean: 3, tripped: 2 })),
+    specimen(:fussy, 3000, [10, 30, 60, 0, 0], Score { clean: 2, tripped: 1 }),
+    specimen(:easygoing, 6000, [50, 2, 28, 10, 10], Score { tripped: 4 }),
+    specimen(:fussy, 1000, [10, 7, 60, 3, 20], Score { clean: 3, tripped: 2 }),
   ]
 
   expect Standing(shrews, :fussy)

@@ -1,8 +1,8 @@
 import shading { vec2 }
 import ./books { Heading }
-import ./helpers { drop_leaf, passes_under_cover }
+import ./helpers { caught_out, drop_leaf, passes_under_cover, with_belly }
 import ./score { Score }
-import ./shrew { caught_out, full_belly, with_belly }
+import ./shrew { full_belly }
 import ./standing { Standing }
 import ./trip
 import ./world { World }

@@ -1,8 +1,6 @@
 // These tests run a shrew's shader on the CPU, and measure what it draws.
-import random
 import shading { Camera2d, Rgb }
-import ../helpers { even_litter }
-import ../shrew { first_seen, with_belly }
+import ../helpers { Scene, first_seen, with_belly }
 import ./sight { Tremor }
 
 // A grid of places around a shrew that's facing along x, and the color at each.
@@ -53,10 +51,11 @@ test "a shrew's head and forepaws don't swing while it eats, rests or clambers o
 }
 
 test "a shrew that has stopped sweeping to eat its handful doesn't swing" {
-  var shrew = first_seen(one => one.is_sweeping()), litter = even_litter(1), rng = random.new(1)
-  shrew.offer_ants()
-  shrew.step(0, edit litter, edit rng)
-  expect (head_swing(shrew) + paw_swing(shrew)).all(y => y.abs() < 0.02)
+  var scene = Scene(1, :steady, 1)
+  while not scene.shrew.is_sweeping() { scene.run(1) }
+  scene.shrew.offer_ants()
+  scene.run(1)
+  expect (head_swing(scene.shrew) + paw_swing(scene.shrew)).all(y => y.abs() < 0.02)
 }
 
 // How many places of the grid its body covers, on a line across its rump, behind its feet.

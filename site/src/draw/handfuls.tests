@@ -1,7 +1,7 @@
 import shading { Camera2d }
 import test_tabs { BrowserTab }
+import ../helpers { caught_out, first_seen }
 import ../looking { color_of, glide, open_wood, run_together, show, twin }
-import ../shrew { caught_out, first_seen }
 import ../world { World }
 import ./sight { Tremor }
 

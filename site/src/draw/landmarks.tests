@@ -1,6 +1,6 @@
 // This test runs a nest's shader on the CPU.
 import shading { Camera2d, vec2 }
-import ../shrew { first_seen }
+import ../helpers { first_seen }
 import ./sight { Tremor }
 
 // How many places of a grid have an ant on them, over the nest at which a shrew is standing.

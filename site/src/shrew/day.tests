@@ -1,4 +1,4 @@
-import ../helpers { drop_leaf }
+import ../helpers { Scene, drop_leaf }
 
 // ## Walking, sweeping and eating
 

@@ -1,6 +1,6 @@
 import shading { vec2 }
 import ../first_litter
-import ../helpers { drop_leaf, even_litter }
+import ../helpers { Scene, drop_leaf, even_litter }
 import ../territory { sketch }
 
 // ## Sweeping

@@ -1,4 +1,4 @@
-import ../helpers { drop_leaf, even_litter }
+import ../helpers { Scene, drop_leaf, even_litter }
 import ../routes { Time }
 import ../score { Score }
 
