@@ -4,6 +4,7 @@ import test_tabs { BrowserTab, css, open_tab, role, wait }
 import extra/gestures { Motion }
 import ./draw/leaf { Leaf }
 import ./escape { Escape }
+import ./helpers { cover_of, loop_of }
 import ./litter { Cause, Flight, Litter }
 import ./looking {
   brightness_around, click_at, color_of, count_around, is_blue, is_bright, is_earth, is_in_view,
@@ -32,7 +33,7 @@ test "without a GPU, the page says what it needs" {
 }
 
 fn is_in_open(shrew: Shrew, at: Vec2) -> Bool {
-  shrew.territory.spots[..2].all(cover => (cover.at - at).length() > 6)
+  cover_of(shrew).all(cover => (cover - at).length() > 6)
 }
 
 test "shrews, their cover and their ants' nests are drawn where they are" {
@@ -47,13 +48,14 @@ test "shrews, their cover and their ants' nests are drawn where they are" {
       shrews += 1
     }
 
-    for cover in shrew.territory.spots[..2].filter(spot => is_in_view(world, spot.at)) {
-      if is_under_falling_leaf(world, cover.at) { continue }
-      expect is_plant(color_of(tab, world, cover.at + vec2(-0.5, -0.5)))
+    for cover in cover_of(shrew).filter(at => is_in_view(world, at)) {
+      if is_under_falling_leaf(world, cover) { continue }
+      expect is_plant(color_of(tab, world, cover + vec2(-0.5, -0.5)))
       plants += 1
     }
 
-    for spot in shrew.territory.spots[2..8].filter(spot => is_in_view(world, spot.at)) {
+    on_loop = loop_of(shrew).map(line => shrew.territory.spots[line.to])
+    for spot in on_loop.filter(spot => is_in_view(world, spot.at)) {
       if (spot.at - rump).length() < 6 or not is_in_open(shrew, spot.at) { continue }
       if spot.food > 0 {
         expect color_of(tab, world, spot.at).r < 110
@@ -178,9 +180,7 @@ fn fresh_runs(world: World) -> List<(Vec2, Escape)> {
 // A plant hides whatever is near its middle, and so may a falling leaf.
 fn is_in_sight(world: World, at: Vec2) -> Bool {
   is_in_view(world, at)
-    and world.wood.shrews.all(shrew => {
-      shrew.territory.spots[..2].all(plant => (plant.at - at).length() >= 5.5)
-    })
+    and world.wood.shrews.all(shrew => cover_of(shrew).all(plant => (plant - at).length() >= 5.5))
     and not is_under_falling_leaf(world, at)
 }
 

@@ -1,14 +1,17 @@
 // What the tests of several modules share.
 import random { Rng }
-import shading { Vec2, vec2 }
+import shading { Camera2d, Vec2, vec2 }
 import ./books { Books, Heading }
 import ./curve { Curve, Span }
+import ./draw/sight { Sight, Tremor }
+import ./hawk { Hawk }
 import ./litter { Depth, Litter }
 import ./plots { Plot }
 import ./score { Score }
 import ./shrew { Belly, Shrew, Temper, altered }
-import ./territory { Territory, den, refuge }
+import ./territory { Stretch, Territory, den, refuge }
 import ./trip { Trip }
+import ./woodland { Woodland }
 
 // ## The ground
 
@@ -29,6 +32,18 @@ pub fn land_all(edit litter: Litter) {
 pub fn drop_leaf(edit litter: Litter, at: Vec2) {
   litter.shed(litter.cell_at(at), litter.cell_at(at))
   land_all(edit litter)
+}
+
+// ## A territory
+
+// Where a shrew's den and refuge are.
+pub fn cover_of(shrew: Shrew) -> List<Vec2> {
+  [den, refuge].map(cover => shrew.territory.spots[cover].at)
+}
+
+// The lines of its loop, whether or not it still keeps them.
+pub fn loop_of(shrew: Shrew) -> List<Stretch> {
+  shrew.territory.stretches.filter(line => line.kind == :circuit)
 }
 
 // Whether a shrew could be seen to run in under a plant's leaves, where it has no way to stop.
@@ -93,4 +108,19 @@ pub fn caught_out(shrew: Shrew, is_on_doorstep: Bool) -> Shrew {
   if not is_on_doorstep { return altered(shrew, junction: 4, activity: :eating) }
   leg = shrew.network.legs.first_where(leg => leg.from == den) else panic("it keeps its loop")
   altered(shrew, junction: den, activity: :walking(Trip(leg, shrew.territory.span(leg), :passing)))
+}
+
+// ## A small wood
+
+// A hawk that has already come down over the middle, and so alarms shrews in the next tick.
+pub fn hawk_overhead(wood: Woodland, size: F32) -> Hawk {
+  var hawk = Hawk(wood.size / 2, vec2(1, 0), size, 100)
+  for _ in 0..40 { hawk.step() }
+  hawk
+}
+
+// For running a shader on the CPU. The whole of a small wood is in it.
+pub fn plain_sight(pixel: F32, time: F32 = 0) -> Sight {
+  camera = Camera2d { top_left: Vec2.zero(), size: vec2(300, 300) }
+  Sight { camera, pixel, time, between: 0, tremor: Tremor {} }
 }

@@ -3,6 +3,7 @@ import shading { Vec2, vec2 }
 import test_tabs { BrowserTab, TestColor, css, open_blank_tab, wait }
 import extra/gestures { Motion }
 import ./curve { Curve }
+import ./helpers { loop_of }
 import ./shrew { Temper }
 import ./woodland { Woodland }
 import ./world { World }
@@ -123,8 +124,7 @@ pub fn pan_to(tab: BrowserTab, edit world: World, at: Vec2) {
 
 // The stretches of loops whose middles are well inside the window.
 pub fn loops_in_view(world: World) -> List<Curve> {
-  lines =
-    world.wood.shrews.flat_map(shrew => shrew.territory.stretches[..7].map(line => line.curve))
+  lines = world.wood.shrews.flat_map(shrew => loop_of(shrew).map(line => line.curve))
   lines.filter(curve => is_in_view(world, curve.at(0.5)))
 }
 

@@ -5,6 +5,7 @@ type Place = Int where 0 <= it < 60
 
 // A territory that's drawn by hand. Each place is a junction's column, row and food, and each line
 // runs straight from one junction to another.
+// Only this module may make a territory, so this can't be in helpers.tests.
 pub fn sketch(places: [(F32, F32, Food)], lines: [(Junction, Junction)]) -> Territory {
   spots = List.filled_by(junction_count, junction => {
     (x, y, food) = places.get(junction) else (0, 0, 0)

@@ -1,6 +1,6 @@
 import shading { vec2 }
 import ./books { Heading }
-import ./helpers { caught_out, drop_leaf, passes_under_cover, with_belly }
+import ./helpers { caught_out, drop_leaf, hawk_overhead, passes_under_cover, with_belly }
 import ./score { Score }
 import ./shrew { full_belly }
 import ./standing { Standing }
@@ -233,11 +233,7 @@ test "a shrew that's scared before its first step isn't in the tally, but one st
   steps = each(0, 1)
   var wood = Woodland(1, 1, 1)
   while not (wood.shrews[0].activity is :walking(trip) and trip.step == steps) { wood.step() }
-
-  // This hawk has already come down, so it alarms the shrew in the next tick.
-  var hawk = Hawk(wood.size / 2, vec2(1, 0), 4, 100)
-  for _ in 0..40 { hawk.step() }
-  wood.release(hawk)
+  wood.release(hawk_overhead(wood, 4))
   wood.step()
   expect wood.shrews[0].activity is :hiding(hiding) and hiding.escape.step == steps
   while wood.is_scare_on() { wood.step() }
@@ -397,10 +393,8 @@ fn stage_scare(edit wood: Woodland, fates: [Fate], hawks: Int) {
     }
   }
 
-  var hawk = Hawk(wood.size / 2, vec2(1, 0), 6, 100)
-  for _ in 0..40 { hawk.step() }
   for _ in 0..hawks {
-    wood.release(hawk)
+    wood.release(hawk_overhead(wood, 6))
     wood.run(1)
   }
 
@@ -469,9 +463,7 @@ test "a shrew that's eating its handful bolts in the tick in which a hawk alarms
   for _ in 0..100 { wood.step() }
   route = wood.shrews[0].planned_escape().route
 
-  var hawk = Hawk(wood.size / 2, vec2(1, 0), 4, 100)
-  for _ in 0..40 { hawk.step() }
-  wood.release(hawk)
+  wood.release(hawk_overhead(wood, 4))
   wood.step()
   expect wood.shrews[0].activity is :fleeing(escape) and escape.route == route and escape.step > 0
   var belly = full_belly / 2 + 500

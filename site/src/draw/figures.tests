@@ -1,12 +1,10 @@
 // These tests run a shrew's shader on the CPU, and measure what it draws.
-import shading { Camera2d, Rgb }
-import ../helpers { Scene, first_seen, with_belly }
-import ./sight { Tremor }
+import shading { Rgb }
+import ../helpers { Scene, first_seen, plain_sight, with_belly }
 
 // A grid of places around a shrew that's facing along x, and the color at each.
 fn picture_of(shrew: Shrew, frame: Int) -> List<(Vec2, Rgba)> {
-  camera = Camera2d { top_left: Vec2.zero(), size: vec2(100, 100) }
-  sight = Sight { camera, pixel: 0.01, time: F32(frame) / 60, between: 0, tremor: Tremor {} }
+  sight = plain_sight(0.01, time: F32(frame) / 60)
   figure = Figure(shrew, Pose(shrew), sight)
   List.filled_by(100 * 80, k => {
     at = vec2(F32(k % 100 - 60), F32(k / 100 - 40)) * 0.04

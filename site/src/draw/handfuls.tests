@@ -1,14 +1,9 @@
-import shading { Camera2d }
 import test_tabs { BrowserTab }
-import ../helpers { caught_out, first_seen }
+import ../helpers { caught_out, first_seen, plain_sight }
 import ../looking { color_of, glide, open_wood, run_together, show, twin }
 import ../world { World }
-import ./sight { Tremor }
 
-fn sight_at(ticks: Int) -> Sight {
-  camera = Camera2d { top_left: Vec2.zero(), size: vec2(100, 100) }
-  Sight { camera, pixel: 0.1, time: F32(ticks) / 30, between: 0, tremor: Tremor {} }
-}
+fn sight_at(ticks: Int) -> Sight { plain_sight(0.1, time: F32(ticks) / 30) }
 
 fn ants_by(shrew: Shrew) -> Int { ants_of(shrew, Pose(shrew), sight_at(0)).size }
 

@@ -1,12 +1,10 @@
 // This test runs a nest's shader on the CPU.
-import shading { Camera2d, vec2 }
-import ../helpers { first_seen }
-import ./sight { Tremor }
+import shading { vec2 }
+import ../helpers { first_seen, plain_sight }
 
 // How many places of a grid have an ant on them, over the nest at which a shrew is standing.
 fn ant_cover(shrew: Shrew, now: Int) -> Int {
-  camera = Camera2d { top_left: Vec2.zero(), size: vec2(100, 100) }
-  sight = Sight { camera, pixel: 0.01, time: 0, between: 0, tremor: Tremor {} }
+  sight = plain_sight(0.01)
   nest = nests_in_sight([shrew], now, sight).first_where(nest => nest.at == shrew.at())
     else panic("it should be at a nest")
   places = List.filled_by(61 * 61, k => vec2(F32(k % 61 - 30), F32(k / 61 - 30)) * 0.05)

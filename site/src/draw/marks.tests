@@ -1,14 +1,13 @@
-import shading { Camera2d, vec2 }
+import shading { vec2 }
 import ../hawk { Hawk }
+import ../helpers { plain_sight }
 import ../woodland { Woodland }
-import ./sight { Tremor }
 
 test "there's a burst for each stumble, on top once the shrew has hidden, and none for a clean run" {
   var wood = Woodland(1, 4, 4)
   for _ in 0..90 { wood.step() }
   wood.release(Hawk(wood.size / 2, vec2(1, 0), 4, 100))
-  camera = Camera2d { top_left: Vec2.zero(), size: wood.size }
-  sight = Sight { camera, pixel: 0.1, time: 0, between: 0, tremor: Tremor {} }
+  sight = plain_sight(0.1)
   while wood.is_scare_on() {
     wood.step()
     var running = List<Vec2>(), hidden = List<Vec2>()

@@ -1,6 +1,7 @@
 // These tests look in the page's picture for what's drawn to explain the wood.
 import shading { Vec2, direction }
 import test_tabs { BrowserTab, TestColor, css }
+import ../helpers { cover_of, loop_of }
 import ../looking {
   click_at, color_of, glide, is_earth, is_in_view, is_red, is_white, open_laptop, open_wood, pan_to,
   run_together, send_hawk, show, skip, twin, wearer_of,
@@ -153,7 +154,7 @@ test "near or far, each place where a hidden shrew tripped has a burst, whatever
 
   // Close up, it looks at the stumbles that are most squarely under a plant and under a shrew.
   glide(tab, edit world)
-  plants = world.wood.shrews.flat_map(shrew => shrew.territory.spots[..2].map(spot => spot.at))
+  plants = world.wood.shrews.flat_map(cover_of)
   for things in [plants, world.poses.map(pose => pose.at)] {
     at = fresh_stumbles(world).min_by(at => gap_to(things, at)) else panic("some tripped")
     expect gap_to(things, at) < 0.6
@@ -191,7 +192,7 @@ fn tint_seen(tab: BrowserTab, world: World, shrew: Shrew) -> Tint {
 fn is_its_litter(world: World, shrew: Shrew, at: Vec2) -> Bool {
   (site, own) = (plots.site_of(at), plots.site_of(shrew.territory.center))
   (site.column, site.row) == (own.column, own.row)
-    and shrew.territory.spots[..2].all(plant => (plant.at - at).length() > 6)
+    and cover_of(shrew).all(plant => (plant - at).length() > 6)
     and List
       .filled_by(8, k => at + direction(F32(k) * 0.785) * 1.5)
       .all(near => world.wood.litter.depth_at(near) > 0)
@@ -229,7 +230,7 @@ test "R tints each territory by its record, near or far and while paused, and ag
   expect shrews.map(shrew => tint_seen(tab, world, shrew)) == shrews.map(tint_due)
   expect tab.texts(css(".tints li")) == ["More clean", "As many", "More tripped"]
   paths = shrews
-    .flat_map(shrew => shrew.territory.stretches[..7].map(line => line.curve.at(0.5)))
+    .flat_map(shrew => loop_of(shrew).map(line => line.curve.at(0.5)))
     .filter(at => is_in_view(world, at))
   expect 10 * paths.count(at => is_earth(color_of(tab, world, at))) >= 6 * paths.size > 100
 
@@ -282,7 +283,7 @@ fn out_around(world: World, middle: Vec2) -> List<Int> {
     rump = rump_of(world.poses[k])
     (rump - middle).x.abs() < 45
       and (rump - middle).y.abs() < 30
-      and world.wood.shrews[k].territory.spots[..2].all(plant => (plant.at - rump).length() > 6)
+      and cover_of(world.wood.shrews[k]).all(plant => (plant - rump).length() > 6)
       and world.wood.trees.all(tree => (tree.at - rump).length() > 45)
   })
 }

@@ -1,6 +1,5 @@
-import shading { Camera2d }
+import ../helpers { plain_sight }
 import ../woodland { Woodland }
-import ./sight { Tremor }
 
 fn distance_to(curve: Curve, at: Vec2) -> F32 {
   var least: F32 = 1000
@@ -33,8 +32,7 @@ test "in the page's wood, every kept stretch has its verdict's sign, and none co
 
 // Which places of a grid around a sign have its color. It runs the shader on the CPU.
 fn shape_of(verdict: Verdict) -> List<Bool> {
-  camera = Camera2d { top_left: Vec2.zero(), size: vec2(100, 100) }
-  sight = Sight { camera, pixel: 0.001, time: 0, between: 0, tremor: Tremor {} }
+  sight = plain_sight(0.001)
   sign = Sign { at: Vec2.zero(), along: vec2(1, 0), verdict }
   List.filled_by(41 * 41, k => {
     at = vec2(F32(k % 41 - 20), F32(k / 41 - 20)) * 0.05

@@ -5,7 +5,8 @@ import ../helpers { Scene, drop_leaf }
 // How many steps of its loop have a heap in the way.
 fn Scene.clutter(self) -> Int {
   var heaps = 0
-  for stretch, line in @shrew.territory.stretches[..7] {
+  for stretch, line in @shrew.territory.stretches {
+    if line.kind != :circuit { continue }
     span = @shrew.territory.span(@shrew.territory.leg(stretch, line.from))
     for step in 1..=span.steps {
       if trip.meets_leaf(span, step, @litter) { heaps += 1 }

@@ -1,4 +1,4 @@
-import ../helpers { Scene, drop_leaf, even_litter }
+import ../helpers { Scene, cover_of, drop_leaf, even_litter, loop_of }
 import ../routes { Time }
 import ../score { Score }
 
@@ -9,7 +9,7 @@ test "a shrew that's scared at any moment runs to cover without a jump" (seed: u
   scene.run(Int(delay) * 5)
   trail = scene.scare()
   for k in 1..trail.size { expect (trail[k] - trail[k - 1]).length() < 0.8 }
-  expect scene.shrew.territory.spots[..2].any(cover => cover.at == scene.shrew.at())
+  expect cover_of(scene.shrew).has(scene.shrew.at())
 }
 
 // Every step of the stretches that the shrew knows, and of any that it's opening.
@@ -43,7 +43,7 @@ test "in any litter, a shrew that's scared again and again gets to cover along i
       expect paths.any(point => (point - trail[k]).length() < 0.01)
     }
 
-    expect scene.shrew.territory.spots[..2].any(cover => cover.at == scene.shrew.at())
+    expect cover_of(scene.shrew).has(scene.shrew.at())
   }
 }
 
@@ -104,10 +104,11 @@ test "on clear ground, a scared shrew is in cover as soon as it could be by any 
 
 test "from anywhere on a clear loop, cover is at most half of the way round" {
   var scene = Scene(each(0..5), :steady, 0)
-  circuit = scene.shrew.territory.stretches[..7].sum(line => line.steps)
+  circuit = loop_of(scene.shrew).sum(line => line.steps)
   for _ in 0..600 {
     scene.run(1)
-    if scene.shrew.activity is :walking(trip) and trip.leg.stretch < 7 {
+    :walking(trip) = scene.shrew.activity else continue
+    if scene.shrew.territory.stretches[trip.leg.stretch].kind == :circuit {
       expect scene.steps_to_cover() <= circuit / 2
     }
   }
