@@ -4,12 +4,12 @@ import test_tabs { BrowserTab, css, open_tab, role, wait }
 import extra/gestures { Motion }
 import ./draw/leaf { Leaf }
 import ./escape { Escape }
-import ./helpers { cover_of, loop_of }
+import ./helpers { cover_of, loop_of, pixel_of }
 import ./litter { Cause, Flight, Litter }
 import ./looking {
   brightness_around, click_at, color_of, count_around, is_blue, is_bright, is_earth, is_in_view,
   is_leaf, is_plant, is_red, loops_in_view, mostly, open_laptop, open_phone, open_window, open_wood,
-  pan_to, pixel_of, point_to, run, run_together, send_hawk, show, skip, twin, wearer_of,
+  pan_to, point_to, run, run_together, send_hawk, show, skip, twin, wearer_of,
 }
 import ./routes
 import ./shrew { Shrew, Temper }

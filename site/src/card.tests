@@ -4,9 +4,8 @@ import test_tabs { BoundingBox, BrowserTab, css, wait }
 import extra/gestures { Motion }
 import ./books { Heading }
 import ./camera { Camera }
-import ./looking {
-  click_at, glide, open_laptop, open_phone, open_wood, pixel_of, run_together, skip, twin,
-}
+import ./helpers { pixel_of }
+import ./looking { click_at, glide, open_laptop, open_phone, open_wood, run_together, skip, twin }
 import ./shrew { Shrew }
 import ./upkeep { Verdict }
 import ./woodland { Woodland }

@@ -17,10 +17,10 @@ const shortest_press = 10
 
 // What holds a press. The pointer holds it at a pixel of the window, and a key over the middle.
 // Once it's released it stays on its place in the wood, until it has worked for long enough.
-pub type Grip = pointer(x: F64, y: F64) | key | released(at: Vec2)
+type Grip = pointer(x: F64, y: F64) | key | released(at: Vec2)
 
 // `wait` is how many seconds are left before it works, and `age` how many ticks it has worked for.
-pub data Press { tool: Tool, grip: Grip, wait: F64 = press_delay, age: Int = 0 }
+data Press { tool: Tool, grip: Grip, wait: F64 = press_delay, age: Int = 0 }
 
 // The `presses` are in the order that they began. Only one that's held works at a time, since a new
 // key releases all the others at once, and the pointer does when it lifts or its wait is over.

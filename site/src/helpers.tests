@@ -12,6 +12,7 @@ import ./shrew { Belly, Shrew, Temper, altered }
 import ./territory { Stretch, Territory, den, refuge }
 import ./trip { Trip }
 import ./woodland { Woodland }
+import ./world { World }
 
 // ## The ground
 
@@ -123,4 +124,46 @@ pub fn hawk_overhead(wood: Woodland, size: F32) -> Hawk {
 pub fn plain_sight(pixel: F32, time: F32 = 0) -> Sight {
   camera = Camera2d { top_left: Vec2.zero(), size: vec2(300, 300) }
   Sight { camera, pixel, time, between: 0, tremor: Tremor {} }
+}
+
+// ## A wood that's being watched
+
+// A drag goes on outside the window, so these reach past its edges.
+pub type Pixel = Int where -500 <= it <= 1500
+
+pub fn small_world() -> World { World(Woodland(1, 4, 3), 800, 600) }
+
+// Lets time pass, in frames that each last a tenth of a second.
+pub fn wait_tenths(edit world: World, tenths: Int) {
+  for _ in 0..tenths { world.advance(0.1) }
+}
+
+pub fn pixel_of(world: World, at: Vec2) -> (F64, F64) {
+  (cells, scale) = (at - world.camera.view().top_left, world.camera.cell_pixels())
+  (F64(cells.x) * scale, F64(cells.y) * scale)
+}
+
+// Taps a place in the wood, and returns the shrew that's then being watched.
+pub fn watch_at(edit world: World, at: Vec2) -> Size? {
+  (x, y) = pixel_of(world, at)
+  world.obey(:watch(x, y))
+  world.watched
+}
+
+// Checksums of the shrews' bellies, books and paths, and of the litter.
+pub fn fingerprint(world: World) -> List<Int> {
+  shrews = world.wood.shrews
+  [
+    checksum(shrews.map(shrew => Int(shrew.belly))),
+    checksum(shrews.flat_map(shrew => Heading.all.map(heading => shrew.books.under(heading)))),
+    checksum(shrews.flat_map(shrew => shrew.network.legs.map(leg => Int(leg.time)))),
+    checksum(world.wood.litter.depths.map(depth => Int(depth))),
+  ]
+}
+
+// Each number counts by its place, so that one change isn't likely to hide another.
+fn checksum(numbers: [Int]) -> Int {
+  var sum = 0
+  for number in numbers { sum = (sum * 31 + number).floor_mod(1_000_000_007) }
+  sum
 }

@@ -3,7 +3,7 @@ import shading { Vec2, vec2 }
 import test_tabs { BrowserTab, TestColor, css, open_blank_tab, wait }
 import extra/gestures { Motion }
 import ./curve { Curve }
-import ./helpers { loop_of }
+import ./helpers { loop_of, pixel_of }
 import ./shrew { Temper }
 import ./woodland { Woodland }
 import ./world { World }
@@ -80,11 +80,6 @@ pub fn show(tab: BrowserTab) {
 }
 
 // ## Places
-
-pub fn pixel_of(world: World, at: Vec2) -> (F64, F64) {
-  (cells, scale) = (at - world.camera.view().top_left, world.camera.cell_pixels())
-  (F64(cells.x) * scale, F64(cells.y) * scale)
-}
 
 pub fn is_in_view(world: World, at: Vec2) -> Bool {
   (x, y) = pixel_of(world, at)
