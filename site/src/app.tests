@@ -1,5 +1,5 @@
 // These tests open the page in a tab that has a GPU, and look at the picture.
-import shading { Vec2, direction, vec2 }
+import shading { Vec2, vec2 }
 import test_tabs { BrowserTab, css, open_tab, role, wait }
 import extra/gestures { Motion }
 import ./draw/leaf { Leaf }
@@ -7,9 +7,10 @@ import ./escape { Escape }
 import ./helpers { cover_of, loop_of, pixel_of }
 import ./litter { Cause, Flight, Litter }
 import ./looking {
-  brightness_around, click_at, color_of, count_around, is_blue, is_bright, is_earth, is_in_view,
-  is_leaf, is_plant, is_red, loops_in_view, mostly, open_laptop, open_phone, open_window, open_wood,
-  pan_to, point_to, run, run_together, send_hawk, show, skip, twin, wearer_of,
+  brightness_around, click_at, click_on, color_of, count_around, glide, is_blue, is_bright,
+  is_earth, is_in_view, is_leaf, is_plant, is_red, loops_in_view, mostly, open_laptop, open_phone,
+  open_window, open_wood, pan_to, ring_around, run, run_together, send_hawk, show, skip,
+  spiral_from, twin, wearer_of,
 }
 import ./routes
 import ./shrew { Shrew, Temper }
@@ -81,7 +82,8 @@ test "shaken leaves are seen in the air, and then bury the path below" {
   bright = count_around(tab, world, spot, is_bright)
 
   // No leaf lands in less than two seconds.
-  point_to(tab, world, spot)
+  (x, y) = pixel_of(world, spot)
+  tab.point_at(css("canvas"), x, y)
   tab.pointer_down()
   skip(tab, 1700ms)
   show(tab)
@@ -95,7 +97,7 @@ test "shaken leaves are seen in the air, and then bury the path below" {
   expect count_around(tab, world, spot, is_earth) <= 1
 }
 
-// Where a leaf that has left the ground should be, between its old place and its new one.
+// Where a leaf in the air should be, apart from any sway, between its old place and its new one.
 fn place_in_air(flight: Flight, litter: Litter) -> Vec2 {
   from = Leaf.lying(litter.center_of(flight.from), F32(flight.layer)).at
   to = Leaf.lying(litter.center_of(flight.to), F32(litter.depths[flight.to])).at
@@ -122,8 +124,7 @@ test "a leaf that's been flicked off a path, or blown, is seen partway through i
     world.obey(:zoom(2))
   }
 
-  skip(tab, 2s)
-  for _ in 0..20 { world.advance(0.1, pace: 0) }
+  glide(tab, edit world)
   for cause in [Cause.swept, :blown] {
     for at in leaves_in_air(world, cause)[..2] {
       pan_to(tab, edit world, at)
@@ -188,23 +189,13 @@ fn is_in_sight(world: World, at: Vec2) -> Bool {
 fn is_under_falling_leaf(world: World, at: Vec2) -> Bool {
   litter = world.wood.litter
   litter.flights.any(flight => {
-    flight.cause == :falling and (place_of(flight, litter) - at).length() <= 4
+    flight.cause == :falling and (place_in_air(flight, litter) - at).length() <= 4
   })
-}
-
-// The middle of a leaf's flight path, as far along as the leaf has come.
-fn place_of(flight: Flight, litter: Litter) -> Vec2 {
-  progress = F32(flight.age) / F32(flight.cause.ticks)
-  litter.center_of(flight.from).mix(litter.center_of(flight.to), progress)
-}
-
-fn ring_around(cover: Vec2) -> List<Vec2> {
-  List.filled_by(8, k => cover + direction(F32(k) * 0.785) * 6)
 }
 
 // A burst hides whatever is under it.
 fn expect_marks(tab: BrowserTab, world: World, cover: Vec2, escape: Escape) {
-  ring = ring_around(cover)
+  ring = ring_around(cover, 6)
   expect ring.any(at => is_in_sight(world, at))
   trail = escape.spans.map(span => span.at(span.steps / 2))
   bursts = escape.stumbles.map(stumble => stumble.at)
@@ -317,14 +308,12 @@ test "a shrew that's scared on its doorstep gets no ring, and its card says that
   skip(tab, 1800ms)
   show(tab)
   run(edit world, 2s)
-  ring = ring_around(cover).filter(at => is_in_sight(world, at))
+  ring = ring_around(cover, 6).filter(at => is_in_sight(world, at))
   colors = ring.map(at => color_of(tab, world, at))
   expect colors.size >= 4 and not colors.any(color => is_blue(color) or is_red(color))
 
   tab.click("Watch one")
-  point_to(tab, world, cover)
-  tab.pointer_down()
-  tab.pointer_up()
+  click_on(tab, world, cover)
   skip(tab, 400ms)
   expect tab.texts(css(".doing")) == ["Ducked back under cover"]
 }
@@ -344,9 +333,7 @@ fn disused_places(world: World) -> List<Vec2> {
 }
 
 fn is_bare_around(world: World, at: Vec2) -> Bool {
-  List
-    .filled_by(8, k => at + direction(F32(k) * 0.785) * 0.8)
-    .all(near => world.wood.litter.depth_at(near) == 0)
+  ring_around(at, 0.8).all(near => world.wood.litter.depth_at(near) == 0)
 }
 
 test "a path that has been given up goes dull, while the loop stays bright" {
@@ -373,7 +360,7 @@ test "a tall tree has a golden crown" {
     else panic("there are trees")
   pan_to(tab, edit world, tree.at)
   show(tab)
-  under = List.filled_by(60, k => tree.at + direction(F32(k) * 2.4) * (F32(k) / 4) - vec2(0, 6))
+  under = spiral_from(tree.at - vec2(0, 6), 15, 60)
   colors = under.filter(at => is_in_view(world, at)).map(at => color_of(tab, world, at))
   expect colors.size == 60
   expect colors.count(color => is_bright(color) and color.g > 140) * 4 > colors.size
@@ -395,9 +382,7 @@ test "a tap on a shrew closes in on it, rings it, shows its way out and tells of
   pan_to(tab, edit world, tapped.at())
   (x, y) = pixel_of(world, tapped.at())
   tab.click("Watch one")
-  point_to(tab, world, tapped.at())
-  tab.pointer_down()
-  tab.pointer_up()
+  click_on(tab, world, tapped.at())
   world.obey(:watch(x, y))
   skip(tab, 1800ms)
   show(tab)
@@ -406,7 +391,7 @@ test "a tap on a shrew closes in on it, rings it, shows its way out and tells of
   number = world.watched else panic("a shrew is being watched")
   (shrew, pose) = (world.wood.shrews[number], world.poses[number])
   expect shrew.territory.center == tapped.territory.center
-  ring = List.filled_by(12, k => pose.at - pose.facing * 0.8 + direction(F32(k) * 0.52) * 4.4)
+  ring = ring_around(pose.at - pose.facing * 0.8, 4.4, count: 12)
   expect ring.count(at => color_of(tab, world, at).b > 150) >= 6
   way_out = shrew.planned_escape().spans
     .flat_map(span => List.filled_by(4, k => span.at(span.steps * k / 4)))
@@ -714,8 +699,7 @@ test "from far away, the paths are still where they belong" {
     world.obey(:zoom(0.5))
   }
 
-  skip(tab, 2s)
-  for _ in 0..20 { world.advance(0.1, pace: 0) }
+  glide(tab, edit world)
   show(tab)
   loops = loops_in_view(world)
   sample = List.filled_by(25, k => loops[k * loops.size / 25].at(0.5))

@@ -1,15 +1,15 @@
 // These tests read the card in the page, on a laptop and on a phone.
 import shading { Vec2 }
 import test_tabs { BoundingBox, BrowserTab, css, wait }
-import extra/gestures { Motion }
 import ./books { Heading }
 import ./camera { Camera }
-import ./helpers { pixel_of }
-import ./looking { click_at, glide, open_laptop, open_phone, open_wood, run_together, skip, twin }
+import ./looking {
+  click_at, click_on, glide, laptop_twin, open_laptop, open_phone, open_wood, pan_to, run_together,
+  skip, twin,
+}
 import ./shrew { Shrew }
 import ./upkeep { Verdict }
 import ./woodland { Woodland }
-import ./world { World }
 
 with test_tabs
 
@@ -21,8 +21,7 @@ test "the card gives the watched shrew's shares, runs and verdicts, and its blue
   world.obey(:press(:hawk, 400, 280))
   world.obey(:lift)
   world.obey(:watch(400, 280))
-  skip(tab, 2s)
-  for _ in 0..20 { world.advance(0.1, pace: 0) }
+  glide(tab, edit world)
   number = world.watched else panic("a shrew is being watched")
   expect tab.has_text(css(".watched"), "The blue line is the way that it would run now.")
 
@@ -66,21 +65,29 @@ test "on a phone, each part of the card and the folded summary can be reached by
   expect parts_shown(tab) == ["verdicts", "standings"]
 }
 
-// The top and bottom of a shrew's lines in a phone's window, once the camera has closed in on it.
-fn rows_covered(shrew: Shrew, wood_size: Vec2) -> (F64, F64) {
-  var camera = Camera(wood_size, 390, 740)
+// The boxes that a shrew's lines take up in a window, once the camera has closed in on it. There's
+// one around each of many places along them, which reaches `margin` cells each way.
+fn boxes_in_close_up(
+  shrew: Shrew,
+  wood_size: Vec2,
+  width: F64,
+  height: F64,
+  margin: F32,
+) -> List<BoundingBox> {
+  var camera = Camera(wood_size, width, height)
   camera.close_in_on(shrew.territory.center)
   for _ in 0..15 { camera.glide(0.1) }
-  view = camera.view()
-  var top: F32 = 740, bottom: F32 = 0
-  for line in shrew.territory.stretches {
-    for k in 0..=8 {
-      y = (line.curve.at(F32(k) / 8).y - view.top_left.y) / view.size.y * 740
-      (top, bottom) = (min(top, y), max(bottom, y))
+  (corner, scale) = (camera.view().top_left, camera.cell_pixels())
+  side = F64(2 * margin) * scale
+  shrew.territory.stretches.flat_map(line => List.filled_by(17, k => {
+    at = line.curve.at(F32(k) / 16) - corner
+    BoundingBox {
+      x: F64(at.x - margin) * scale,
+      y: F64(at.y - margin) * scale,
+      width: side,
+      height: side,
     }
-  }
-
-  (F64(top), F64(bottom))
+  }))
 }
 
 test "on a phone, after a scare, no panel covers the watched territory, wherever in the wood it is" {
@@ -104,7 +111,11 @@ test "on a phone, after a scare, no panel covers the watched territory, wherever
 
   camera = Camera(wood.size, 390, 740)
   shrews = wood.shrews.filter(shrew => camera.stops_short_of(shrew.territory.center) == is_low)
-  extents = shrews.map(shrew => rows_covered(shrew, wood.size))
+  extents = shrews.map(shrew => {
+    rows = boxes_in_close_up(shrew, wood.size, 390, 740, 0).map(box => box.y)
+    (rows.min() else panic("it has lines"), rows.max() else panic("it has lines"))
+  })
+
   for part in ["Now", "Books", "Paths"] {
     tab.tap(part)
     boxes = tab.bounding_boxes(css(".panel, .hint"))
@@ -185,15 +196,14 @@ test "P, W and A give Tatu a handful of 300, and the wood's first shrew none" {
   expect tab.has_text(css(".watched h2"), "Tatu") and ants_left(tab) == ["Ants left: 300"]
 
   // The first shrew lives in the top left corner.
-  var world = World(Woodland(1), 1280, 800)
+  var world = laptop_twin()
   world.obey(:zoom(0))
   tab.click("Show all")
   glide(tab, edit world)
-  tab.press("left")
-  world.obey(:move(Motion { x: 0, y: 0, dx: 128 }))
-  (x, y) = pixel_of(world, world.wood.shrews[0].at())
+  first = world.wood.shrews[0].at()
+  pan_to(tab, edit world, first)
   tab.press("3")
-  click_at(tab, x, y)
+  click_on(tab, world, first)
   skip(tab, 400ms)
   expect tab.has_text(css(".watched h2"), "Sefu") and ants_left(tab) == []
 }
@@ -222,30 +232,6 @@ test "a hiding shrew keeps its handful while another is watched, whose card has 
 
 // ## The middle shrew's territory
 
-// Whether all of a shrew's lines are in the window and clear of these boxes, once the camera has
-// closed in on it. Two cells are allowed for a path's width and for its nests.
-fn is_in_clear_view(
-  shrew: Shrew,
-  wood_size: Vec2,
-  width: F64,
-  height: F64,
-  boxes: [BoundingBox],
-) -> Bool {
-  var camera = Camera(wood_size, width, height)
-  camera.close_in_on(shrew.territory.center)
-  for _ in 0..15 { camera.glide(0.1) }
-  (corner, scale) = (camera.view().top_left, camera.cell_pixels())
-  places =
-    shrew.territory.stretches.flat_map(line => List.filled_by(17, k => line.curve.at(F32(k) / 16)))
-  places.all(at => {
-    (x, y) = (F64(at.x - corner.x - 2) * scale, F64(at.y - corner.y - 2) * scale)
-    room = BoundingBox { x, y, width: 4 * scale, height: 4 * scale }
-    0 <= x <= width - room.width
-      and 0 <= y <= height - room.height
-      and not boxes.any(box => box.overlaps(room))
-  })
-}
-
 test "after W, on a laptop or a phone, nothing covers the middle shrew's territory" {
   set_time_limit(180s)
   (width, height) = each((1280, 800), (390, 740))
@@ -264,5 +250,10 @@ test "after W, on a laptop or a phone, nothing covers the middle shrew's territo
   expect tab.is_visible("Ants left: 300")
   boxes = tab.bounding_boxes(css(".panel, .hint, .zoom button"))
   expect boxes.size == if width == 390 { 3 } else { 7 }
-  expect is_in_clear_view(shrew, world.wood.size, F64(width), F64(height), boxes)
+
+  // Two cells are allowed for a path's width and for its nests.
+  for room in boxes_in_close_up(shrew, world.wood.size, F64(width), F64(height), 2) {
+    expect 0 <= room.x <= F64(width) - room.width and 0 <= room.y <= F64(height) - room.height
+    expect not boxes.any(box => box.overlaps(room))
+  }
 }

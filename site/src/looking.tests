@@ -1,5 +1,6 @@
 // Helpers for the page tests. The wood is the same every time, so a twin of it says where to look.
-import shading { Vec2, vec2 }
+import math { tau }
+import shading { Vec2, direction, vec2 }
 import test_tabs { BrowserTab, TestColor, css, open_blank_tab, wait }
 import extra/gestures { Motion }
 import ./curve { Curve }
@@ -7,9 +8,6 @@ import ./helpers { loop_of, pixel_of }
 import ./shrew { Temper }
 import ./woodland { Woodland }
 import ./world { World }
-
-const width = 800
-const height = 560
 
 // ## The tab and its twin
 
@@ -23,13 +21,16 @@ pub fn open_window(across: Int, down: Int, has_touch_screen: Bool) -> BrowserTab
   tab
 }
 
-pub fn open_wood() -> BrowserTab { open_window(width, height, false) }
+// The software GPU draws a small window sooner, so most tests use this one.
+pub fn open_wood() -> BrowserTab { open_window(800, 560, false) }
 
 pub fn open_laptop() -> BrowserTab { open_window(1280, 800, false) }
 
 pub fn open_phone() -> BrowserTab { open_window(390, 740, true) }
 
-pub fn twin() -> World { World(Woodland(1), width, height) }
+pub fn twin() -> World { World(Woodland(1), 800, 560) }
+
+pub fn laptop_twin() -> World { World(Woodland(1), 1280, 800) }
 
 pub fn run(edit world: World, time: Duration) {
   for _ in 0..time.ms() / 50 { world.advance(0.05) }
@@ -60,9 +61,7 @@ pub fn run_together(tab: BrowserTab, edit world: World, time: Duration) {
 // The page and its twin only stay alike if this comes in the same tick for both.
 pub fn send_hawk(tab: BrowserTab, edit world: World, x: F64, y: F64) {
   tab.click("Fly the hawk")
-  tab.point_at(css("canvas"), x, y)
-  tab.pointer_down()
-  tab.pointer_up()
+  click_at(tab, x, y)
   world.obey(:press(:hawk, x, y))
   world.obey(:lift)
 }
@@ -81,9 +80,26 @@ pub fn show(tab: BrowserTab) {
 
 // ## Places
 
+// The width and height, in pixels, of the window that a twin stands for.
+fn window_of(world: World) -> (F64, F64) {
+  (cells, scale) = (world.camera.view().size, world.camera.cell_pixels())
+  ((F64(cells.x) * scale).round(), (F64(cells.y) * scale).round())
+}
+
+// Whether a place is well inside the window.
 pub fn is_in_view(world: World, at: Vec2) -> Bool {
-  (x, y) = pixel_of(world, at)
+  ((x, y), (width, height)) = (pixel_of(world, at), window_of(world))
   30 < x < width - 30 and 30 < y < height - 30
+}
+
+// Places that are evenly spaced on a circle.
+pub fn ring_around(center: Vec2, radius: F32, count: Size = 8) -> List<Vec2> {
+  List.filled_by(count, k => center + direction(F32(k) * tau / F32(count)) * radius)
+}
+
+// Places that are spread over a disc, from its center outward.
+pub fn spiral_from(center: Vec2, radius: F32, count: Size) -> List<Vec2> {
+  List.filled_by(count, k => center + direction(F32(k) * 2.4) * (F32(k) * radius / F32(count)))
 }
 
 pub fn click_at(tab: BrowserTab, x: F64, y: F64) {
@@ -92,14 +108,14 @@ pub fn click_at(tab: BrowserTab, x: F64, y: F64) {
   tab.pointer_up()
 }
 
-pub fn point_to(tab: BrowserTab, world: World, at: Vec2) {
+pub fn click_on(tab: BrowserTab, world: World, at: Vec2) {
   (x, y) = pixel_of(world, at)
-  tab.point_at(css("canvas"), x, y)
+  click_at(tab, x, y)
 }
 
 // Brings a place near the middle with the arrow keys, each of which moves by a tenth of the window.
 pub fn pan_to(tab: BrowserTab, edit world: World, at: Vec2) {
-  (x, y) = pixel_of(world, at)
+  ((x, y), (width, height)) = (pixel_of(world, at), window_of(world))
   (across, down) = ((x * 10 / width - 5).to_int_clamped(), (y * 10 / height - 5).to_int_clamped())
   for _ in 0..across.abs() {
     tab.press(if across < 0 { "left" } else { "right" })
@@ -112,8 +128,8 @@ pub fn pan_to(tab: BrowserTab, edit world: World, at: Vec2) {
   world.obey(:move(Motion {
     x: 0,
     y: 0,
-    dx: F64(-across * width) / 10,
-    dy: F64(-down * height) / 10,
+    dx: F64(-across) * width / 10,
+    dy: F64(-down) * height / 10,
   }))
 }
 

@@ -1,15 +1,14 @@
 // These tests look in the page's picture for what's drawn to explain the wood.
-import shading { Vec2, direction }
+import shading { Vec2 }
 import test_tabs { BrowserTab, TestColor, css }
 import ../helpers { cover_of, loop_of }
 import ../looking {
-  click_at, color_of, glide, is_earth, is_in_view, is_red, is_white, open_laptop, open_wood, pan_to,
-  run_together, send_hawk, show, skip, twin, wearer_of,
+  click_at, color_of, glide, is_earth, is_in_view, is_red, is_white, laptop_twin, open_laptop,
+  open_wood, pan_to, ring_around, run_together, send_hawk, show, skip, spiral_from, twin, wearer_of,
 }
 import ../plots
 import ../shrew { Shrew, Temper }
 import ../upkeep { Verdict }
-import ../woodland { Woodland }
 import ../world { World }
 import ./leaf { Leaf }
 
@@ -65,7 +64,7 @@ fn watch_at(tab: BrowserTab, edit world: World, x: F64, y: F64) -> Shrew {
 test "a shrew that tripped under its plant has a burst on the plant" {
   set_time_limit(360s)
   tab = open_laptop()
-  var world = World(Woodland(1), 1280, 800)
+  var world = laptop_twin()
   for key in ["p", "3"] { tab.press(key) }
   run_together(tab, edit world, 16s)
   kito = watch_at(tab, edit world, 1074, 420)
@@ -77,23 +76,21 @@ test "a shrew that tripped under its plant has a burst on the plant" {
   expect (at - kito.at()).length() < 3
   show(tab)
   expect is_white(color_of(tab, world, at))
-  expect List
-    .filled_by(8, k => at + direction(F32(k) * 0.785) * 0.8)
-    .all(near => is_red(color_of(tab, world, near)))
+  expect ring_around(at, 0.8).all(near => is_red(color_of(tab, world, near)))
 }
 
 test "a run's line, ring and burst fade while its shrew still hides, but the white ring stays" {
   set_time_limit(360s)
   tab = open_laptop()
-  var world = World(Woodland(1), 1280, 800)
+  var world = laptop_twin()
   for key in ["p", "3"] { tab.press(key) }
   run_together(tab, edit world, 16s)
   kito = watch_at(tab, edit world, 1074, 420)
   :hiding(hiding) = kito.activity else panic("it's hiding")
   (run, burst) = (hiding.escape.spans, hiding.escape.stumbles[0].at)
   line = run.flat_map(span => List.filled_by(4, k => span.at(span.steps * k / 4)))
-  red_ring = List.filled_by(8, k => kito.at() + direction(F32(k) * 0.785) * 6)
-  red_burst = List.filled_by(8, k => burst + direction(F32(k) * 0.785) * 0.8)
+  red_ring = ring_around(kito.at(), 6)
+  red_burst = ring_around(burst, 0.8)
   show(tab)
   for mark in [line, red_ring, red_burst] {
     expect 2 * mark.count(at => is_red(color_of(tab, world, at))) > mark.size
@@ -105,7 +102,7 @@ test "a run's line, ring and burst fade while its shrew still hides, but the whi
   expect not (line + red_ring + red_burst).any(at => is_red(color_of(tab, world, at)))
   expect not is_white(color_of(tab, world, burst))
   pose = world.poses[world.watched else panic("a shrew is being watched")]
-  white_ring = List.filled_by(8, k => pose.at - pose.facing * 0.8 + direction(F32(k) * 0.785) * 4.4)
+  white_ring = ring_around(pose.at - pose.facing * 0.8, 4.4)
   expect white_ring.count(at => color_of(tab, world, at).b > 150) >= 4
 }
 
@@ -178,7 +175,7 @@ fn tint_due(shrew: Shrew) -> Tint {
 
 // What the litter of a territory looks like, on average.
 fn tint_seen(tab: BrowserTab, world: World, shrew: Shrew) -> Tint {
-  around = List.filled_by(80, k => shrew.territory.center + direction(F32(k) * 2.4) * (F32(k) / 4))
+  around = spiral_from(shrew.territory.center, 20, 80)
   colors = around
     .filter(at => is_in_view(world, at) and is_its_litter(world, shrew, at))
     .map(at => color_of(tab, world, at))
@@ -193,9 +190,7 @@ fn is_its_litter(world: World, shrew: Shrew, at: Vec2) -> Bool {
   (site, own) = (plots.site_of(at), plots.site_of(shrew.territory.center))
   (site.column, site.row) == (own.column, own.row)
     and cover_of(shrew).all(plant => (plant - at).length() > 6)
-    and List
-      .filled_by(8, k => at + direction(F32(k) * 0.785) * 1.5)
-      .all(near => world.wood.litter.depth_at(near) > 0)
+    and ring_around(at, 1.5).all(near => world.wood.litter.depth_at(near) > 0)
 }
 
 // The shrews that are well inside the window when it's on this place, and not under a tree.
@@ -218,7 +213,7 @@ test "R tints each territory by its record, near or far and while paused, and ag
     run_together(tab, edit world, 15s)
   }
 
-  places = List.filled_by(900, k => world.camera.center() + direction(F32(k) * 2.4) * (F32(k) / 6))
+  places = spiral_from(world.camera.center(), 150, 900)
   middle = places.first_where(at => Set.of(shrews_around(world, at).map(tint_due)).size == 4)
     else panic("the hawks should have left records of every kind")
   shrews = shrews_around(world, middle)
@@ -293,7 +288,7 @@ test "at the opening zoom each temper has its own coat, which is the one in the 
   tab = open_wood()
   var world = twin()
   tab.press("p")
-  places = List.filled_by(300, k => world.camera.center() + direction(F32(k) * 2.4) * F32(k))
+  places = spiral_from(world.camera.center(), 300, 300)
   middle = places.first_where(
     at => Set.of(out_around(world, at).map(k => world.wood.shrews[k].temper)).size == 3
   ) else panic("there are shrews of each temper")
@@ -303,7 +298,7 @@ test "at the opening zoom each temper has its own coat, which is the one in the 
     expect wearer_of(color_of(tab, world, rump_of(world.poses[k]))) == world.wood.shrews[k].temper
   }
 
-  ground = List.filled_by(200, k => middle + direction(F32(k) * 2.4) * (F32(k) / 6))
+  ground = spiral_from(middle, 100.0 / 3, 200)
   expect ground.count(at => wearer_of(color_of(tab, world, at)) is not none) <= 4
 
   tab.set_gpu_drawing(false)
@@ -336,10 +331,7 @@ test "one step out from the opening zoom, the litter is still made of its own le
 
   // The palest top leaves should look paler than the darkest, and by more than half as much again.
   litter = world.wood.litter
-  cells = List.filled_by(
-    900,
-    k => litter.cell_at(world.camera.center() + direction(F32(k) * 2.4) * (F32(k) / 15)),
-  )
+  cells = spiral_from(world.camera.center(), 60, 900).map(at => litter.cell_at(at))
   leaves = cells
     .filter(cell => litter.depths[cell] > 0)
     .map(cell => Leaf.lying(litter.center_of(cell), F32(litter.depths[cell]) - 1))
