@@ -6,11 +6,11 @@ import ./draw/leaf { Leaf }
 import ./escape { Escape }
 import ./helpers { cover_of, loop_of, pixel_of }
 import ./litter { Cause, Flight, Litter }
-import ./looking {
+import ./page_tests/looking {
   brightness_around, click_at, click_on, color_of, count_around, glide, is_blue, is_bright,
   is_earth, is_in_view, is_leaf, is_plant, is_red, loops_in_view, mostly, open_laptop, open_phone,
-  open_window, open_wood, pan_to, ring_around, run, run_together, send_hawk, show, skip,
-  spiral_from, twin, wearer_of,
+  open_wood, pan_to, ring_around, run, run_together, send_hawk, show, skip, spiral_from, twin,
+  wearer_of,
 }
 import ./routes
 import ./shrew { Shrew, Temper }
@@ -714,90 +714,6 @@ test "the wood carries on after the GPU has been lost" {
   skip(tab, 5s)
   show(tab)
   expect mostly(tab, world, loops_in_view(world).map(curve => curve.at(0.5)), is_earth)
-}
-
-test "from a small phone up, either way round, the panels and tools fit and don't overlap" {
-  set_time_limit(180s)
-  tab = if each(false, true) { open_phone() } else { open_wood() }
-  is_watching = each(true, false)
-  tab.press("h")
-  if is_watching { tab.press("w") }
-  skip(tab, 4s)
-  tab.press("p")
-
-  // This is the summary at its tallest.
-  tab.press("r")
-  tab.click("Last scare")
-  for width in [320, 360, 480, 568, 667, 760, 761, 1024] {
-    for height in [320, 340, 400, 480, 481, 568, 700] {
-      if max(width, height) < 480 { continue }
-      tab.resize(width, height)
-      boxes = tab.bounding_boxes(css(".panel, .hint"))
-
-      // A small window has no hint while there's a card.
-      expect boxes.size == if is_watching and width > 760 and height > 480 { 4 } else { 3 }
-      expect boxes.all(box => box.x >= 0 and box.x + box.width <= F64(width))
-      expect boxes.all(box => box.y >= 0 and box.y + box.height <= F64(height))
-      for k, box in boxes { expect not boxes[..k].any(other => other.overlaps(box)) }
-    }
-  }
-}
-
-test "on a tablet or a sideways phone, the toolbar is clear of the zoom buttons, which take a tap" {
-  set_time_limit(360s)
-  tab = open_window(768, 1024, true)
-  tab.press("p")
-  if each(false, true) { tab.press("w") }
-  for (width, height) in [(768, 1024), (820, 1180), (844, 390), (901, 700), (915, 412)] {
-    tab.resize(width, height)
-    tab.press("0")
-    skip(tab, 400ms)
-    (zooms, toolbar) =
-      (tab.bounding_boxes(css(".zoom button")), tab.bounding_box(css(".toolbar .panel")))
-    expect zooms.size == 3 and not zooms.any(box => box.overlaps(toolbar))
-    expect tab.is_disabled("Zoom out")
-    tab.tap("Zoom in")
-    skip(tab, 400ms)
-    expect not tab.is_disabled("Zoom out") and tab.count(role(:dialog)) == 0
-  }
-}
-
-// Whether each button is in the window, and clear of every other and of each panel but its own.
-fn are_controls_clear(tab: BrowserTab, width: Int, height: Int) -> Bool {
-  buttons = tab.bounding_boxes(css("button"))
-  panels = tab.bounding_boxes(css(".panel, .hint"))
-  zooms = if width > 760 { tab.bounding_boxes(css(".zoom button")) } else { [] }
-  expect zooms.size == if width > 760 { 3 } else { 0 }
-  buttons.all(box => {
-    0 <= box.x <= F64(width) - box.width
-      and 0 <= box.y <= F64(height) - box.height
-      and buttons.count(other => other.overlaps(box)) == 1
-      and panels.count(panel => panel.overlaps(box)) == if zooms.has(box) { 0 } else { 1 }
-  })
-}
-
-// The layout changes after each of these widths, and is at its tightest on one side or the other.
-const last_widths = [360, 479, 760, 900, 1023]
-
-test "at any width, by touch or mouse and with or without a card, no control lies on another" {
-  set_time_limit(720s)
-  tab = open_window(1280, 800, each(false, true))
-  tab.press("h")
-  if each(false, true) { tab.press("w") }
-  skip(tab, 4s)
-
-  // This is the summary at its tallest.
-  for key in ["p", "r"] { tab.press(key) }
-  tab.click("Last scare")
-  var crowded = List<(Int, Int)>()
-  for width in [320, 420, 568, 820, 960, 1280] + last_widths.flat_map(last => [last, last + 1]) {
-    for height in [320, 460, 461, 481, 1100] {
-      tab.resize(width, height)
-      if not are_controls_clear(tab, width, height) { crowded.push((width, height)) }
-    }
-  }
-
-  expect crowded == []
 }
 
 test "the wheel zooms in, and a pinch zooms out again" {

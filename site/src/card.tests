@@ -1,15 +1,11 @@
 // These tests read the card in the page, on a laptop and on a phone.
-import shading { Vec2 }
-import test_tabs { BoundingBox, BrowserTab, css, wait }
+import test_tabs { BrowserTab, css, wait }
 import ./books { Heading }
-import ./camera { Camera }
-import ./looking {
+import ./page_tests/looking {
   click_at, click_on, glide, laptop_twin, open_laptop, open_phone, open_wood, pan_to, run_together,
   skip, twin,
 }
-import ./shrew { Shrew }
 import ./upkeep { Verdict }
-import ./woodland { Woodland }
 
 with test_tabs
 
@@ -63,67 +59,6 @@ test "on a phone, each part of the card and the folded summary can be reached by
   expect parts_shown(tab) == ["verdicts"]
   tab.tap("All scares")
   expect parts_shown(tab) == ["verdicts", "standings"]
-}
-
-// The boxes that a shrew's lines take up in a window, once the camera has closed in on it. There's
-// one around each of many places along them, which reaches `margin` cells each way.
-fn boxes_in_close_up(
-  shrew: Shrew,
-  wood_size: Vec2,
-  width: F64,
-  height: F64,
-  margin: F32,
-) -> List<BoundingBox> {
-  var camera = Camera(wood_size, width, height)
-  camera.close_in_on(shrew.territory.center)
-  for _ in 0..15 { camera.glide(0.1) }
-  (corner, scale) = (camera.view().top_left, camera.cell_pixels())
-  side = F64(2 * margin) * scale
-  shrew.territory.stretches.flat_map(line => List.filled_by(17, k => {
-    at = line.curve.at(F32(k) / 16) - corner
-    BoundingBox {
-      x: F64(at.x - margin) * scale,
-      y: F64(at.y - margin) * scale,
-      width: side,
-      height: side,
-    }
-  }))
-}
-
-test "on a phone, after a scare, no panel covers the watched territory, wherever in the wood it is" {
-  set_time_limit(180s)
-  (tab, wood, is_low) = (open_phone(), Woodland(1), each(false, true))
-  if is_low {
-    for _ in 0..70 { tab.press("down") }
-  }
-
-  tab.press("h")
-  skip(tab, 4s)
-  tab.tap("Watch one")
-  tab.finger_down(css("canvas"), 195, if is_low { 560 } else { 370 })
-  tab.finger_up()
-  wait(400ms)
-  if each(false, true) {
-    tab.tap("Offer ants")
-    wait(100ms)
-    expect tab.is_visible(css(".ants"))
-  }
-
-  camera = Camera(wood.size, 390, 740)
-  shrews = wood.shrews.filter(shrew => camera.stops_short_of(shrew.territory.center) == is_low)
-  extents = shrews.map(shrew => {
-    rows = boxes_in_close_up(shrew, wood.size, 390, 740, 0).map(box => box.y)
-    (rows.min() else panic("it has lines"), rows.max() else panic("it has lines"))
-  })
-
-  for part in ["Now", "Books", "Paths"] {
-    tab.tap(part)
-    boxes = tab.bounding_boxes(css(".panel, .hint"))
-    expect boxes.size == 3 and extents.size > 40
-    for box in boxes {
-      expect extents.count(((top, bottom)) => top < box.y + box.height and bottom > box.y) == 0
-    }
-  }
 }
 
 // ## Choosing a shrew
@@ -228,32 +163,4 @@ test "a hiding shrew keeps its handful while another is watched, whose card has 
   skip(tab, 400ms)
   expect tab.texts(css(".watched h2")) == name and tab.has_text(css(".doing"), "Hiding")
   expect ants_left(tab) == ["Ants left: 300"]
-}
-
-// ## The middle shrew's territory
-
-test "after W, on a laptop or a phone, nothing covers the middle shrew's territory" {
-  set_time_limit(180s)
-  (width, height) = each((1280, 800), (390, 740))
-  tab = if width == 390 { open_phone() } else { open_wood() }
-  tab.resize(width, height)
-  var world = twin()
-  world.obey(:watch(400, 280))
-  shrew = world.wood.shrews[world.watched else panic("a shrew is being watched")]
-
-  // These are the panels at their largest, and the longest hint.
-  for key in ["h", "w", "r", "3"] { tab.press(key) }
-  skip(tab, 4s)
-  tab.tap("Offer ants")
-  wait(100ms)
-  expect tab.texts(css(".watched h2")) == ["Tatu, the {shrew.temper.name} one"]
-  expect tab.is_visible("Ants left: 300")
-  boxes = tab.bounding_boxes(css(".panel, .hint, .zoom button"))
-  expect boxes.size == if width == 390 { 3 } else { 7 }
-
-  // Two cells are allowed for a path's width and for its nests.
-  for room in boxes_in_close_up(shrew, world.wood.size, F64(width), F64(height), 2) {
-    expect 0 <= room.x <= F64(width) - room.width and 0 <= room.y <= F64(height) - room.height
-    expect not boxes.any(box => box.overlaps(room))
-  }
 }

@@ -1,6 +1,6 @@
 import test_tabs { BrowserTab }
 import ../helpers { caught_out, first_seen, plain_sight }
-import ../looking { color_of, glide, open_wood, run_together, show, twin }
+import ../page_tests/looking { color_of, glide, open_wood, run_together, show, twin }
 import ../world { World }
 
 fn sight_at(ticks: Int) -> Sight { plain_sight(0.1, time: F32(ticks) / 30) }

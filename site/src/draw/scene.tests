@@ -2,7 +2,7 @@
 import shading { Vec2 }
 import test_tabs { BrowserTab, TestColor, css }
 import ../helpers { cover_of, loop_of }
-import ../looking {
+import ../page_tests/looking {
   click_at, color_of, glide, is_earth, is_in_view, is_red, is_white, laptop_twin, open_laptop,
   open_wood, pan_to, ring_around, run_together, send_hawk, show, skip, spiral_from, twin, wearer_of,
 }

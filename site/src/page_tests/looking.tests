@@ -3,11 +3,11 @@ import math { tau }
 import shading { Vec2, direction, vec2 }
 import test_tabs { BrowserTab, TestColor, css, open_blank_tab, wait }
 import extra/gestures { Motion }
-import ./curve { Curve }
-import ./helpers { loop_of, pixel_of }
-import ./shrew { Temper }
-import ./woodland { Woodland }
-import ./world { World }
+import ../curve { Curve }
+import ../helpers { loop_of, pixel_of }
+import ../shrew { Temper }
+import ../woodland { Woodland }
+import ../world { World }
 
 // ## The tab and its twin
 
