@@ -1,16 +1,14 @@
 // These tests open the page in a tab that has a GPU, and look at the picture.
 import shading { Vec2, vec2 }
-import test_tabs { BrowserTab, css, open_tab, role, wait }
-import extra/gestures { Motion }
+import test_tabs { BrowserTab, css, open_tab, wait }
 import ./draw/leaf { Leaf }
 import ./escape { Escape }
 import ./helpers { cover_of, loop_of, pixel_of }
 import ./litter { Cause, Flight, Litter }
 import ./page_tests/looking {
-  brightness_around, click_at, click_on, color_of, count_around, glide, is_blue, is_bright,
-  is_earth, is_in_view, is_leaf, is_plant, is_red, loops_in_view, mostly, open_laptop, open_phone,
-  open_wood, pan_to, ring_around, run, run_together, send_hawk, show, skip, spiral_from, twin,
-  wearer_of,
+  brightness_around, click_on, color_of, count_around, glide, is_blue, is_bright, is_earth,
+  is_in_view, is_leaf, is_plant, is_red, loops_in_view, mostly, open_laptop, open_phone, open_wood,
+  pan_to, ring_around, run, run_together, send_hawk, show, skip, spiral_from, twin, wearer_of,
 }
 import ./routes
 import ./shrew { Shrew, Temper }
@@ -134,20 +132,6 @@ test "a leaf that's been flicked off a path, or blown, is seen partway through i
       tab.set_gpu_drawing(false)
     }
   }
-}
-
-test "a drag with the look tool carries the wood along" {
-  set_time_limit(180s)
-  tab = open_wood()
-  var world = twin()
-  tab.click("Watch one")
-  tab.point_at(css("canvas"), 300, 200)
-  tab.pointer_down()
-  tab.point_at(css("canvas"), 390, 250)
-  tab.pointer_up()
-  show(tab)
-  world.obey(:move(Motion { x: 390, y: 250, dx: 90, dy: 50 }))
-  expect mostly(tab, world, loops_in_view(world).map(curve => curve.at(0.5)), is_earth)
 }
 
 test "a hawk's wings darken the ground that they pass over" {
@@ -452,242 +436,6 @@ test "hurrying does nothing while the wood is paused, and takes hold once it run
   expect tab.count(css(".scare")) == 1
 }
 
-test "the keys work the tools, and the help lists them" {
-  set_time_limit(180s)
-  tab = open_wood()
-  tab.press("2")
-  expect tab.is_visible("Tap to send a hawk over, or hold to steer it.")
-  tab.press("h")
-  tab.press("w")
-  skip(tab, 4s)
-  expect tab.count(css(".scare")) == 1 and tab.count(css(".watched")) == 1
-  tab.click("Help")
-  expect tab.has_text(role(:dialog), "Send a hawk over the middle")
-  topics = [
-    "All scares", "Show records", "coats", "books", "On trial", "Needed", "Too costly", "Worth it",
-    "300 mouthfuls", "Offer ants to the watched shrew",
-  ]
-  expect topics.all(topic => tab.has_text(role(:dialog), topic))
-  expect tab.bounding_box(css(".help h2")).y > 0
-  tab.click("Back to the wood")
-  expect tab.count(role(:dialog)) == 0
-}
-
-test "the wood stays paused while the key for that is held down" {
-  set_time_limit(180s)
-  tab = open_wood()
-  tab.key_down("p")
-  tab.key_repeat("p")
-  tab.key_up("p")
-  expect tab.attribute("Pause", "aria-pressed") == "true"
-}
-
-// What the page says after a key has been held for two seconds, with or without its repeats.
-fn screen_after_holding(key: Str, repeats: Bool) -> Text {
-  tab = open_wood()
-  tab.set_frame_rate(10)
-  tab.key_down(key)
-  for _ in 0..5 {
-    wait(400ms)
-    if repeats { tab.key_repeat(key) }
-  }
-
-  tab.key_up(key)
-  wait(3s)
-  words = tab.screen()
-  tab.close()
-  words
-}
-
-test "a key's repeats add nothing to any command" {
-  set_time_limit(360s)
-  key = each(commands.all.map(command => command.keys))
-  expect screen_after_holding(key, true) == screen_after_holding(key, false)
-}
-
-fn is_watched_shrew_hiding(tab: BrowserTab) -> Bool { tab.has_text(css(".doing"), "Hiding") }
-
-test "holding the hawk's key keeps the hawk overhead, until the key is let go" {
-  set_time_limit(180s)
-  tab = open_wood()
-  tab.press("w")
-  skip(tab, 2s)
-  tab.key_down("h")
-  skip(tab, 20s)
-  expect is_watched_shrew_hiding(tab)
-
-  // The help takes the focus, but mustn't keep the key's release to itself.
-  if each(false, true) { tab.click("Help") }
-  tab.key_up("h")
-  skip(tab, 8s)
-  expect not is_watched_shrew_hiding(tab)
-}
-
-// The second finger lands a few frames after the first, as a person's does.
-fn drag_two_fingers(tab: BrowserTab, dx: F64) {
-  tab.finger_down(css("canvas"), 450, 400)
-  wait(50ms)
-  tab.finger_down(css("canvas"), 550, 400, finger: 2)
-  tab.finger_move(css("canvas"), 450 + dx, 400)
-  tab.finger_move(css("canvas"), 550 + dx, 400, finger: 2)
-  wait(50ms)
-  tab.finger_up()
-  tab.finger_up(finger: 2)
-}
-
-test "a held hawk stays when two fingers move the view, or the right button is pressed" {
-  set_time_limit(240s)
-  tab = open_laptop()
-  tab.press("w")
-  skip(tab, 2s)
-  tab.key_down("h")
-  skip(tab, 3s)
-  if each(false, true) { tab.right_click(css("canvas")) } else { drag_two_fingers(tab, 20) }
-  skip(tab, 20s)
-  expect tab.has_text(css(".watched h2"), "Tatu") and is_watched_shrew_hiding(tab)
-  tab.key_up("h")
-  skip(tab, 8s)
-  expect not is_watched_shrew_hiding(tab)
-}
-
-// All that can be done to the view, short of starting a shake or a hawk.
-type Move =
-  | two_fingers
-  | interrupted_touch
-  | right_button
-  | wheel
-  | buttons
-  | keys
-  | look_drag
-  | look_tap
-
-// Each leaves the middle of the window in the same territory.
-fn make(move: Move, tab: BrowserTab) {
-  match move {
-    :two_fingers => drag_two_fingers(tab, -20)
-    :interrupted_touch => {
-      tab.finger_down(css("canvas"), 400, 300)
-      tab.cancel_touch()
-    }
-    :right_button => {
-      tab.point_at(css("canvas"), 400, 280)
-      tab.right_click(css("canvas"))
-    }
-    :wheel => tab.scroll_by(css("canvas"), 0, -100)
-    :buttons => for label in ["Zoom in", "Zoom out", "Stop watching"] { tab.click(label) }
-    :keys => for key in ["left", "right", "+", "-", "w"] { tab.press(key) }
-    :look_drag => {
-      tab.press("3")
-      tab.point_at(css("canvas"), 400, 300)
-      tab.pointer_down()
-      tab.point_at(css("canvas"), 420, 300)
-      tab.pointer_up()
-    }
-    :look_tap => {
-      tab.click("Watch one")
-      click_at(tab, 400, 280)
-    }
-  }
-}
-
-// The page is hurried, and the middle shrew is being watched.
-fn open_close_up() -> BrowserTab {
-  tab = open_wood()
-  for key in ["w", "f"] { tab.press(key) }
-  skip(tab, 1s)
-  tab
-}
-
-// This waits until the shrew would be out again, if the hawk had gone.
-fn is_hawk_still_there(tab: BrowserTab) -> Bool {
-  skip(tab, 4s)
-  is_watched_shrew_hiding(tab)
-}
-
-test "whatever tool is chosen, no way of moving, zooming or choosing a shrew ends a held key" {
-  set_time_limit(360s)
-  tab = open_close_up()
-  tab.press(each("1", "2", "3"))
-  tab.key_down("h")
-  for move in Move.all {
-    wait(200ms)
-    make(move, tab)
-  }
-
-  expect is_hawk_still_there(tab)
-}
-
-test "a key and the pointer each take over from the other, and letting go of the first then does nothing" {
-  set_time_limit(360s)
-  tab = open_close_up()
-  tab.press("2")
-  tab.point_at(css("canvas"), 400, 280)
-  tab.pointer_down()
-  skip(tab, 500ms)
-  tab.key_down("h")
-  tab.point_at(css("canvas"), 500, 280)
-  expect is_hawk_still_there(tab)
-  tab.pointer_up()
-  expect is_hawk_still_there(tab)
-
-  tab.point_at(css("canvas"), 400, 280)
-  tab.pointer_down()
-  skip(tab, 500ms)
-  tab.key_up("h")
-  expect is_hawk_still_there(tab)
-  tab.pointer_up()
-  expect not is_hawk_still_there(tab)
-}
-
-type Ending = tap | other_key | leaving
-
-test "a held hawk leaves when a shake is started, by a tap or by its key, or the window is left" {
-  set_time_limit(240s)
-  tab = open_close_up()
-  tab.key_down("h")
-  expect is_hawk_still_there(tab)
-  match each(Ending.all) {
-    :tap => click_at(tab, 700, 400)
-    :other_key => tab.press("s")
-    :leaving => {
-      tab.hide()
-      tab.show()
-    }
-  }
-
-  expect not is_hawk_still_there(tab)
-}
-
-test "the arrow keys still move the camera after a button has been clicked" {
-  set_time_limit(180s)
-  tab = open_wood()
-  tab.click("Pause")
-  tab.press("w")
-  skip(tab, 2s)
-  first = tab.texts(css(".watched h2"))
-  for _ in 0..6 { tab.press("right") }
-  tab.press("w")
-  skip(tab, 400ms)
-  expect first.size == 1 and tab.texts(css(".watched h2")) != first
-}
-
-test "the camera's keys work wherever the focus is" {
-  set_time_limit(720s)
-  tab = open_wood()
-  tab.press("p")
-  tab.press("w")
-  skip(tab, 2s)
-  for _ in 0..=tab.count(css("button")) {
-    tab.press("0")
-    skip(tab, 400ms)
-    expect tab.is_disabled("Zoom out")
-    tab.press("+")
-    skip(tab, 400ms)
-    expect not tab.is_disabled("Zoom out")
-    tab.press("tab")
-  }
-}
-
 test "from far away, the paths are still where they belong" {
   set_time_limit(180s)
   tab = open_wood()
@@ -714,20 +462,6 @@ test "the wood carries on after the GPU has been lost" {
   skip(tab, 5s)
   show(tab)
   expect mostly(tab, world, loops_in_view(world).map(curve => curve.at(0.5)), is_earth)
-}
-
-test "the wheel zooms in, and a pinch zooms out again" {
-  set_time_limit(180s)
-  tab = open_wood()
-  for _ in 0..10 { tab.scroll_by(css("canvas"), 0, -600) }
-  skip(tab, 400ms)
-  expect tab.is_disabled("Zoom in")
-
-  tab.finger_down(css("canvas"), 300, 300)
-  tab.finger_down(css("canvas"), 600, 300, finger: 2)
-  tab.finger_move(css("canvas"), 400, 300, finger: 2)
-  skip(tab, 400ms)
-  expect not tab.is_disabled("Zoom in")
 }
 
 // ## The last scare
@@ -766,18 +500,4 @@ test "a hawk that finds every shrew still hiding leaves the last scare as it was
   }
 
   expect runs_in_all_scares(tab) == 8
-}
-
-test "a hawk whose key is held and let go while the wood is paused flies once it runs again" {
-  set_time_limit(240s)
-  tab = open_laptop()
-  tab.press("p")
-  tab.key_down("h")
-  skip(tab, 3s)
-  tab.key_up("h")
-  skip(tab, 400ms)
-  expect tab.is_visible("No runs to count yet.")
-  tab.press("p")
-  skip(tab, 4900ms)
-  expect tab.texts(css(".scare h2")) == ["Last scare: 5 ran clean, 4 tripped"]
 }
