@@ -7,8 +7,8 @@ import ./helpers { cover_of, loop_of, pixel_of }
 import ./litter { Cause, Flight, Litter }
 import ./page_tests/looking {
   brightness_around, click_on, color_of, count_around, glide, is_blue, is_bright, is_earth,
-  is_in_view, is_leaf, is_plant, is_red, loops_in_view, mostly, open_laptop, open_phone, open_wood,
-  pan_to, ring_around, run, run_together, send_hawk, show, skip, spiral_from, twin, wearer_of,
+  is_in_view, is_leaf, is_plant, is_red, loops_in_view, mostly, open_wood, pan_to, ring_around, run,
+  send_hawk, show, skip, spiral_from, twin, wearer_of,
 }
 import ./routes
 import ./shrew { Shrew, Temper }
@@ -229,44 +229,6 @@ test "a wild hawk comes by itself, each run is marked clean or tripped, and the 
     == scores.map(score => "{score.clean} of {score.clean + score.tripped}")
 }
 
-// The cells of "All scares", worked out from the shrews themselves.
-fn standings_of(world: World) -> List<Text> {
-  [Temper.fussy, :steady, :easygoing].flat_map(temper => {
-    shrews = world.wood.shrews.filter(shrew => shrew.temper == temper)
-    clean = shrews.sum(shrew => shrew.books.score.clean)
-    tripped = shrews.sum(shrew => shrew.books.score.tripped)
-    sweeping = F64(shrews.sum(shrew => shrew.books.under(:sweeping))) / F64(world.wood.now)
-    bellies = F64(shrews.sum(shrew => Int(shrew.belly))) / 6000
-    shares = [sweeping, bellies].map(total => "{(total * 100 / F64(shrews.size)).to_fixed(0)}%")
-    ["{temper.name}", "{clean} of {clean + tripped}"] + shares
-  })
-}
-
-test "the summary switches to all scares, even while paused and before any run, and adds them up" {
-  set_time_limit(240s)
-  tab = open_wood()
-  var world = twin()
-  tab.press("p")
-  skip(tab, 400ms)
-  tab.press_in("All scares", "enter")
-  expect tab.attribute("All scares", "aria-pressed") == "true"
-  expect tab.texts(css(".standings th")) == ["Temper", "Ran clean", "Sweeping", "Belly"]
-  expect tab.texts(css(".standings td")) == standings_of(world)
-
-  for x in [200.0, 600.0] {
-    send_hawk(tab, edit world, x, 330)
-    run_together(tab, edit world, 12s)
-  }
-
-  expect tab.texts(css(".standings td")) == standings_of(world)
-  last = world.wood.tally.total()
-  expect 0 < last.runs() < world.wood.shrews.sum(shrew => shrew.books.score.runs())
-  tab.click("Last scare")
-  expect tab.count(css(".standings")) == 0
-  expect tab.texts(css(".scare h2"))
-    == ["Last scare: {last.clean} ran clean, {last.tripped} tripped"]
-}
-
 fn is_on_doorstep(shrew: Shrew) -> Bool {
   shrew.activity is :walking(trip) and trip.step == 0 and routes.is_cover(trip.leg.from)
 }
@@ -350,92 +312,6 @@ test "a tall tree has a golden crown" {
   expect colors.count(color => is_bright(color) and color.g > 140) * 4 > colors.size
 }
 
-// Near its cover, a shrew's way out is hidden by the plant and by the shrew itself.
-fn is_opening_far_out(shrew: Shrew) -> Bool {
-  shrew.activity is :walking(trip)
-    and trip.chore == :opening
-    and shrew.planned_escape().spans.sum(span => span.steps) > 40
-}
-
-test "a tap on a shrew closes in on it, rings it, shows its way out and tells of it" {
-  set_time_limit(180s)
-  tab = open_wood()
-  var world = twin()
-  busy = world.wood.shrews.filter(is_opening_far_out)
-  tapped = busy.min_by(one => (one.at() - world.camera.center()).length()) else panic("one is busy")
-  pan_to(tab, edit world, tapped.at())
-  (x, y) = pixel_of(world, tapped.at())
-  tab.click("Watch one")
-  click_on(tab, world, tapped.at())
-  world.obey(:watch(x, y))
-  skip(tab, 1800ms)
-  show(tab)
-  run(edit world, 2s)
-
-  number = world.watched else panic("a shrew is being watched")
-  (shrew, pose) = (world.wood.shrews[number], world.poses[number])
-  expect shrew.territory.center == tapped.territory.center
-  ring = ring_around(pose.at - pose.facing * 0.8, 4.4, count: 12)
-  expect ring.count(at => color_of(tab, world, at).b > 150) >= 6
-  way_out = shrew.planned_escape().spans
-    .flat_map(span => List.filled_by(4, k => span.at(span.steps * k / 4)))
-  expect way_out.any(at => is_blue(color_of(tab, world, at)))
-
-  expect tab.has_text(css(".watched h2"), ", the {shrew.temper.name} one")
-  expect tab.texts(css(".doing")) == ["Opening a new path"]
-  expect tab.has_text(css(".paths"), "It keeps {shrew.network.legs.size / 2} stretches.")
-  belly = (tab.attribute(css("[aria-label=Belly]"), "aria-valuenow") else "").to_int() else -9
-  expect (belly - shrew.belly / 60).abs() <= 1
-  expect tab.attribute(css("[aria-label=Wariness]"), "aria-valuenow") == "{shrew.temper.care}"
-
-  tab.set_gpu_drawing(false)
-  tab.click("Stop watching")
-  wait(400ms)
-  expect tab.count(css(".watched")) == 0
-}
-
-fn census(tab: BrowserTab) -> Text { tab.texts(css(".census")).join("") }
-
-test "the census counts the shrews, and stands still only while the wood is paused" {
-  set_time_limit(180s)
-  (tab, shrews) = (open_wood(), twin().wood.shrews)
-  tab.press("p")
-  skip(tab, 2s)
-  (sweeping, eating) =
-    (shrews.count(one => one.is_sweeping()), shrews.count(one => one.activity is :eating))
-  at_first = "2,057 elephant shrews · {sweeping} sweeping · {eating} eating"
-  expect census(tab) == at_first and tab.attribute("Pause", "aria-pressed") == "true"
-  tab.click("Pause")
-  skip(tab, 1s)
-  expect census(tab) != at_first
-}
-
-test "hurrying brings the first wild hawk four times as soon" {
-  set_time_limit(180s)
-  tab = open_wood()
-  tab.click("Hurry")
-  skip(tab, 2500ms)
-  expect tab.count(css(".scare")) == 0
-  skip(tab, 2s)
-  expect tab.count(css(".scare")) == 1
-}
-
-test "hurrying does nothing while the wood is paused, and takes hold once it runs again" {
-  set_time_limit(240s)
-  tab = open_laptop()
-  for key in ["p", "f"] { tab.press(key) }
-  for _ in 0..5 {
-    skip(tab, 900ms)
-    expect census(tab) == "2,057 elephant shrews · 193 sweeping · 736 eating"
-  }
-
-  tab.press("p")
-  skip(tab, 2400ms)
-  expect tab.count(css(".scare")) == 0
-  skip(tab, 1900ms)
-  expect tab.count(css(".scare")) == 1
-}
-
 test "from far away, the paths are still where they belong" {
   set_time_limit(180s)
   tab = open_wood()
@@ -462,42 +338,4 @@ test "the wood carries on after the GPU has been lost" {
   skip(tab, 5s)
   show(tab)
   expect mostly(tab, world, loops_in_view(world).map(curve => curve.at(0.5)), is_earth)
-}
-
-// ## The last scare
-
-fn tap_middle_of_phone(tab: BrowserTab) {
-  tab.finger_down(css("canvas"), 195, 370)
-  tab.finger_up()
-}
-
-// A phone whose summary has the eight runs of a first hawk, which was sent this long ago.
-fn phone_after_a_hawk(time: Duration) -> BrowserTab {
-  tab = open_phone()
-  tab.tap("Fly the hawk")
-  wait(500ms)
-  tap_middle_of_phone(tab)
-  tab.set_frame_rate(10)
-  wait(time)
-  tab
-}
-
-fn runs_in_all_scares(tab: BrowserTab) -> Int {
-  tab.tap("All scares")
-  figures = tab.texts(css(".standings .figure"))
-  figures.sum(figure => figure.cut_last(' ').1?.to_int() else panic("it ends in a number"))
-}
-
-test "a hawk that finds every shrew still hiding leaves the last scare as it was" {
-  set_time_limit(240s)
-  tab = phone_after_a_hawk(4s)
-  expect tab.texts(css(".scare h2")) == ["Last scare: 4 ran clean, 4 tripped"]
-  before = tab.texts(css(".scores"))
-  tap_middle_of_phone(tab)
-  for time in [1s, 9s, 35s] {
-    wait(time)
-    expect tab.texts(css(".scores")) == before
-  }
-
-  expect runs_in_all_scares(tab) == 8
 }

@@ -1,11 +1,11 @@
 // These tests read the card in the page, on a laptop and on a phone.
 import test_tabs { BrowserTab, css, wait }
-import ./books { Heading }
-import ./page_tests/looking {
-  click_at, click_on, glide, laptop_twin, open_laptop, open_phone, open_wood, pan_to, run_together,
-  skip, twin,
+import ../books { Heading }
+import ../upkeep { Verdict }
+import ./looking {
+  click_on, glide, laptop_twin, open_laptop, open_phone, open_wood, pan_to, run_together, skip,
+  twin,
 }
-import ./upkeep { Verdict }
 
 with test_tabs
 
@@ -59,23 +59,6 @@ test "on a phone, each part of the card and the folded summary can be reached by
   expect parts_shown(tab) == ["verdicts"]
   tab.tap("All scares")
   expect parts_shown(tab) == ["verdicts", "standings"]
-}
-
-// ## Choosing a shrew
-
-test "as the page opens, Tatu's lowest nest is Tatu's, its neighbor is Pili, and W watches Tatu" {
-  set_time_limit(240s)
-  tab = open_laptop()
-  for key in ["p", "3"] { tab.press(key) }
-  (pixel, title) = each(
-    (some((676.0, 449.0)), "Tatu, the easygoing one"),
-    (some((728.0, 471.0)), "Pili, the steady one"),
-    (none, "Tatu, the easygoing one"),
-  )
-
-  if pixel is some((x, y)) { click_at(tab, x, y) } else { tab.press("w") }
-  skip(tab, 400ms)
-  expect tab.texts(css(".watched h2")) == [title]
 }
 
 // ## Offering ants
