@@ -4,7 +4,9 @@ import shading { Vec2, direction, vec2 }
 import test_tabs { BrowserTab, TestColor, css, open_blank_tab, wait }
 import extra/gestures { Motion }
 import ../curve { Curve }
+import ../draw/leaf { Leaf }
 import ../helpers { loop_of, pixel_of }
+import ../litter { Flight, Litter }
 import ../shrew { Temper }
 import ../woodland { Woodland }
 import ../world { World }
@@ -137,6 +139,21 @@ pub fn pan_to(tab: BrowserTab, edit world: World, at: Vec2) {
 pub fn loops_in_view(world: World) -> List<Curve> {
   lines = world.wood.shrews.flat_map(shrew => loop_of(shrew).map(line => line.curve))
   lines.filter(curve => is_in_view(world, curve.at(0.5)))
+}
+
+// Where a leaf in the air should be, apart from any sway, between its old place and its new one.
+pub fn place_in_air(flight: Flight, litter: Litter) -> Vec2 {
+  from = Leaf.lying(litter.center_of(flight.from), F32(flight.layer)).at
+  to = Leaf.lying(litter.center_of(flight.to), F32(litter.depths[flight.to])).at
+  from.mix(to, F32(flight.age) / F32(flight.cause.ticks))
+}
+
+// A leaf sways as it falls, so this allows it some room.
+pub fn is_under_falling_leaf(world: World, at: Vec2) -> Bool {
+  litter = world.wood.litter
+  litter.flights.any(flight => {
+    flight.cause == :falling and (place_in_air(flight, litter) - at).length() <= 4
+  })
 }
 
 // ## Colors
