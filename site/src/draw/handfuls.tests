@@ -35,6 +35,7 @@ fn count_dark(tab: BrowserTab, world: World, ants: [Ant]) -> Int {
   count
 }
 
+// This page test is here, and not in page_tests/, since only this module knows where the ants are.
 test "ants that are offered while the wood is paused are seen at once, by the shrew's snout"
     with test_tabs {
   set_time_limit(360s)
