@@ -36,7 +36,14 @@ pub data Piece { from: Vec2, to: Vec2 }
 fn Curve.joint(self, k: Int, count: Int) -> Vec2 { @at(F32(k) / F32(count)) }
 
 pub fn Curve.pieces(self, count: Size) -> List<Piece> {
-  List.filled_by(count, k => Piece { from: @joint(k, count), to: @joint(k + 1, count) })
+  var pieces = List<Piece>(), from = @start
+  for k in 1..=count {
+    to = @joint(k, count)
+    pieces.push(Piece { from, to })
+    from = to
+  }
+
+  pieces
 }
 
 // This and the next make no list of pieces, since laying out the wood calls them so often.
