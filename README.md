@@ -1,229 +1,193 @@
 # Keeping the Runways Clear
 
-Two thousand elephant shrews keep private escape paths through the copper litter of a dry woodland.
-Sweeping costs them feeding time, so each one opens the stretches that are worth the upkeep and gives
-up those that aren't. Fussy shrews are lean and mostly run clean. Easygoing ones are plump, and trip.
-Fussy ones have blue coats, steady ones black, and easygoing ones plum.
+Elephant shrews escape danger by racing along tiny paths that they know by heart and keep free of
+leaves. But time spent sweeping isn't spent eating, so each shrew has to decide which stretches of path
+are worth the upkeep. This wood lets you watch two thousand of them decide. You shake down leaves and
+send a hawk's shadow over, and each scare shows whose housekeeping paid off.
 
-- **Shake leaves** down on a path, and see it swept, or given up and left to go dull.
-- **Fly the hawk** with a tap, or hold to steer it. A clean run to cover is traced in blue, and one
-  that met a leaf in red. Shrews that are often scared sweep more, and open more shortcuts. If you
-  send no hawk, a wild one comes by about once a minute.
-- **Watch one** shrew, with the route that it would take now, its books, and signs beside each of its
-  stretches that say why it keeps that one.
-- **Offer ants** on its card, or `A`, gives the watched shrew a handful of 300 mouthfuls.
-- **See whose housekeeping paid off.** The summary has each temper's runs in the last scare or in all
-  of them. **Show records**, or `R`, tints a territory blue if its shrew has had more clean runs than
-  tripped ones, red if fewer, pale if as many, and not at all if it has had none. The runs in
-  "All scares", and the map, only tell of shrews that a hawk has passed over. Wild hawks cross only
-  the window, so those may be few. "Sweeping" and "Belly" there are averages over all of a temper's shrews.
-- Scroll or pinch to zoom, in as far as single leaves. Zooming out stops where the wood just fills the
-  window, so some of it may still be out of view. Press `?` for the keys.
-  Hold `S` to shake or `H` to fly the hawk, and the arrow keys carry it along.
+Fussy shrews have blue coats, sweep the most, and mostly run clean. Easygoing ones are plum, and often
+trip. Steady ones are black, and in between. Fussiness costs only a little food in the end: after half
+an hour alone, fussy shrews are 92% full, and easygoing ones 98%.
 
-It needs a browser that has WebGPU.
+## Running it
 
-    stet run      # serves it at http://127.0.0.1:8080
+    stet run      # serves the wood at http://127.0.0.1:8080
     stet prove    # proves the claims
-    stet test     # runs the tests, some of them in Chromium
+    stet test     # runs the tests, some of them in Chromium, in about a quarter of an hour
+
+Open that address in a browser that has WebGPU. It's the same wood at each visit, so reload the page,
+and try this straight away:
+
+1. **Watch a shrew.** Press `W`. The view closes in on Tatu, the easygoing one, and a card tells you
+   what it's doing. The blue line is the way that it would run now.
+2. **Bury its path.** Hold `S` for three seconds, and wait three more for the leaves to land.
+3. **Send the hawk.** Press `H`. Tatu bolts along its blue line, leaves or no leaves.
+4. **Read what happened.** The line turns red, with a burst at each heap that tripped Tatu. Within 15
+   seconds the card says "Hiding after" so many stumbles, and "Runs: 0 clean of 1". The summary's
+   "Last scare" counts the shrews that ran clean and those that tripped.
+
+A wild hawk comes about 12 seconds after the page opens, and about once a minute if you send none. If it
+gets there first, wait until Tatu is out and its blue line is long, and then press `H`. The card will
+count both runs.
+
+You can also tap or drag with the toolbar's tools, scroll or pinch to zoom, offer the watched shrew ants
+with `A`, and show a map of every shrew's record with `R`. Press `?` for the rest.
 
 ## The rules
 
-A tick is a thirtieth of a second. A territory has fixed *lines* along which a path could run, from one
-*junction* to another, and a *stretch* is the path along one line. *Cover* is either of its two plants,
-the den and the refuge. A *heap* is one or more leaves on one cell of ground, and a *flick* sweeps one
-leaf aside.
+A *tick* is a thirtieth of a second. Each shrew's territory has fixed *lines* between its *junctions*,
+and a *stretch* is a path that it keeps along one line. *Cover* is either of its two plants, the den and
+the refuge. A *heap* is the leaves on one cell of ground, and a *flick* sweeps one leaf aside.
 
-**A fleeing shrew takes the quickest route that it remembers, even into a leaf.** It's proved that
-the route is made of remembered stretches, that it ends in cover, and that no other such route is
-quicker, whether it turns back or runs on. A shrew that's still opening a path always turns back, even
-a step short of cover. It's also proved that the route follows those stretches' curves, that the shrew
-keeps to it, whatever lies on it, and that it hides only at its end. Just where on a curve each step
-falls, and that a watched shrew's blue line shows this route, is only tested.
+What's proved holds for every input, but no function is proved to return, or never to panic. Whatever
+isn't called proved here is only tested.
 
-**It remembers the leaves that it has crossed.** It's proved that after a walk, a stretch counts as
-slower for each heap that the shrew clambered over, and as quick again if it met none. If it's scared
-partway along, it still counts each heap that it knew of there, once, but may forget one for each leaf
-that it swept. It only ever remembers real lines of its territory. That it forgets just the heaps that
-it cleared is only tested.
+### The brief's three
 
-**It remembers the leaves that it trips on.** It learns them when it reaches cover, so its route
-never changes during a run. On a stretch that it ran from end to end, it then counts just the heaps
-that tripped it there. On one that it ran only part of, it keeps its earlier count, unless more heaps
-than that tripped it. So it overlooks no heap that it has just tripped on along a stretch that it
-keeps. It learns nothing of a path that it was still opening, and stumbles don't count as upkeep. All
-of that is proved.
+**1. A fleeing shrew takes the quickest route to cover that it remembers, even into a leaf.** It's
+proved that the route follows remembered stretches to cover, that no other such route is quicker, and
+that the shrew keeps to it, and hides only at its end. One that's still opening a path always turns
+back, even a step short of cover. It's also proved that each heap that it steps onto trips it, and that
+nothing else does. Just where each step falls, and that the blue line shows this route, is only tested.
 
-**A run of no steps isn't a run.** A shrew that's scared on its doorstep hides, and is frightened, as
-after a clean run, but that isn't counted among its runs. That's proved. That it's left out of the
-last scare's tally, gets no ring, and has "Ducked back under cover" on its card, is only tested.
+**2. Sweeping moves leaves without destroying them.** It's proved that the leaves on the ground, in the
+air and on the trees always add up to the same number, whatever you do. It's also proved that a shrew
+moves one leaf at a time, and that neither the breeze nor rot bares any ground. Which leaf is swept and
+where it lands is only tested. So is that the trees regrow the leaves that rot under deep heaps, and
+that no leaf is let go over a heap that's six deep.
 
-**Once any run has been counted, "Last scare" is never empty.** A scare lasts until the sky is empty and
-no shrew is running, and a hawk that joins one adds to its figures. They stay until a run ends in a
-later scare, and then start afresh from that run. It's proved that the wood's tally has a run in it
-whenever any shrew's books do. Which runs it has, and that the summary shows it, is only tested.
+**3. A shrew can't sweep and eat in the same moment.** It's proved that in a tick in which it takes any
+ants, it moves no leaf, takes no step and is left with no flick under way, and that an eating shrew is
+never posed as sweeping. It's also proved that its belly fills only by ants, one mouthful in a tick at
+most, and empties twice as fast while it sweeps. That shrews do eat and sweep, how long a flick lasts,
+and that a nest's mouthful comes from the nest where the shrew stands and costs it just one, is only
+tested.
 
-**Sweeping clears the way, and has its limit.** It's proved that a sweeping shrew never steps onto a
-heap, and that every walk ends, whatever falls on it, though a handful of ants holds it up. The sweeping
-and clambering on a stretch that it keeps are booked against that stretch, even if a scare cuts the walk
-short. That it clears the sides of the path too, doesn't lose heart too soon, and finishes its walk
-even if it's offered ants in every tick, is only tested.
+### Scares
 
-**No leaf is made or destroyed.** It's proved that the leaves on the ground, in the air and on the
-trees always add up to the same number, whatever the viewer does. A shrew can only put them in the
-air, one at a time, and neither the breeze nor rot ever bares any ground. Which leaf is swept, where
-it lands, and that a long shake doesn't fill the air, is only tested.
+**4. Every hawk scares every shrew under it, and kills none.** It's proved that a shrew in the open
+bolts just when a hawk alarms it, that one under cover stays there, and that no shrew dies. It's also
+proved that one that tripped is set to hide for twice as long, and gets a worse fright, up to a limit.
+How hawks fly, how far their alarm carries, and how a fright wears off, is only tested.
 
-**A shrew can't sweep and eat in the same moment.** It's proved that in a tick in which a shrew takes
-any ants, it moves no leaf, takes no step and is left with no flick under way. Its belly fills only by
-the ants that it takes, and empties twice as fast while it sweeps. That shrews do eat at nests and
-sweep, how long a flick lasts, and how many ants a nest has, is only tested.
+**5. A shrew remembers how many heaps it met on a stretch, and counts it as slower for each.** A walk or
+a run from end to end replaces the count. A run along part of a stretch can only raise it. A walk that's
+cut short counts each known heap once, but may forget one for each leaf that was swept. Stumbles are
+only learned under cover, and not on a path that was still being opened. All of that is proved. That it
+forgets just the heaps that it cleared is only tested.
 
-**A shrew takes at most one mouthful in a tick, out of a nest or out of its own handful.** An offer
-tops the watched shrew's handful up to 300, and never beyond. From the next tick, a shrew that's in the
-open stands still and takes one mouthful from it in each tick. Those fill it as a nest's do, and it
-leaves any nest's ants until the handful is gone. Once it's too full for another mouthful, the rest
-crawl away. One that's fleeing or under cover keeps its handful for later. All of that about the
-handful is proved. So is that no tick fills a belly by more than one mouthful, and that an offer does
-nothing if no shrew is being watched. That any other mouthful comes from a nest where the shrew stands,
-and costs that nest just one, is only tested. So are the card's count, the ants that are drawn, and
-that the button and the key feed the shrew on the card and no other.
+**6. No shrew is cut off from cover.** It's proved that every stretch that it remembers is a real line
+of its territory and leads to cover, as does the last junction that it was at. That holds because each
+change to its paths is checked as it's made, and the program would panic rather than add a loose
+stretch.
 
-**A wood in which no ants are offered runs exactly as it did before they could be.** It's proved that
-a new shrew has no handful, and that no tick or scare gives it one. The rest is only tested, against
-figures that were taken beforehand from three minutes of a small wood.
+### Upkeep and food
 
-**Every hawk scares every shrew under it.** It's proved that a shrew that's walking or eating bolts
-in the tick in which any hawk alarms it, and at no other time, and that one under cover stays there.
-How far a hawk's alarm carries, and when hawks come, is only tested.
+**7. Sweeping clears the way, and has its limit.** It's proved that a sweeping shrew never steps onto a
+heap, and that every walk ends, whatever falls on it, though a handful of ants holds it up. It's also
+proved that a walk's sweeping and clambering count against the kept stretch that it was on, and that
+stumbles don't. It's only tested that a shrew clears the path's sides too, and that it loses heart and
+clambers on after 45 leaves, with 2 more for each step of a new path.
 
-**Every heap in the way trips a fleeing shrew.** It's proved that it stumbles on each heap that it
-steps onto, and on nothing else. One that tripped is then set to hide for twice as long as one that
-ran clean, and gets a worse fright, up to a limit. Which cell of litter a step falls in is only
-tested, and so are the tally of runs and how a fright wears off.
+**8. A hungry shrew sweeps less, and a frightened one more.** It's proved that the urge to sweep never
+rises with hunger or falls with fright, and that an empty belly more than halves it. It's only tested
+that shrews act on the urge, that hungry ones open more paths to food, and frightened ones more
+shortcuts.
 
-**A red run shows why.** While a hidden shrew's red line shows, so does a burst at each place where it
-tripped, at any zoom, and over any plant, tree or shrew. While it's still running, its bursts lie on the
-ground, so that it's seen to tumble. That's only tested.
+**9. A shrew only gives up a stretch that's "Too costly".** That's proved. A stretch is "On trial" for
+its first 30 seconds, and then "Needed" if the shrew couldn't give it up at any cost. Otherwise it's
+"Too costly" if the shrew would now give it up from one of its ends, and "Worth it" if not. That each
+stretch gets its trial and the right verdict is only tested.
 
-**A hungry shrew sweeps less, and a frightened one more.** It's proved that the urge to sweep never
-rises with hunger or falls with fright, and that on an empty belly it's under half what it is on a full
-one. That shrews act on the urge is only tested. One whose urge is high enough sweeps on every walk.
+**10. A starving shrew doesn't work against its own food.** It's proved that under a quarter full, it
+begins no path to its refuge or to a junction that its paths already reach, and gives up no stretch that
+it needs to reach a nest. It's only tested that it still finishes a path, opens branches, gives up what
+it can spare, and reopens a way to its den if it has none.
 
-**A starving shrew doesn't work against its own food.** It's proved that while its belly is under a
-quarter full, a shrew begins no new path to its refuge, or to a junction that its paths already reach,
-and that if it gives a stretch up, it can still walk to every nest that it had a path to. That it
-may finish a path that it has begun, still opens branches, and gives up what it can spare, is only
-tested. It may also reopen a path to its den, if none of its paths leads there any more.
+**11. There's enough food.** It's proved that a territory's lines never change, and that one ends at
+each nest. It's only tested that a shrew could reach every nest and plant, that neighbors' paths don't
+touch, and that each territory has at least a third more ants than a shrew that never swept would need.
+With no hawk or shake, at most 20 shrews stay under a tenth full from minute 20 to minute 30, which is
+also only tested.
 
-**The books balance.** From the wood's first tick, a shrew puts each tick under Eating, Sweeping,
-Walking, Resting or Scared. That goes by what it was doing as the tick began, except that a tick in
-which it moves a leaf is Sweeping, one in which it takes from its handful is Eating, and one in which
-it bolts is Scared. That's proved, and so is that the five add up to the wood's age, that a shrew
-counts each run once as it ends, and that a temper's runs over all scares are the sum of its shrews'.
-The share of sweeping, the average belly, the tally of the last scare, and that the panels show these
-figures, are only tested.
+**12. An offer tops the watched shrew's handful of ants up to 300 mouthfuls.** In the open, the shrew
+then stands still and takes one in each tick, before any nest's. Once it's full, the rest crawl away,
+and while it's fleeing or under cover it keeps them. All of that is proved, and so is that an offer does
+nothing if no shrew is being watched. It's only tested that no other shrew is fed, that the shrew then
+takes up the same walk, and that it keeps its handful when you stop watching. During a pause the ants
+are handed over at once, and eaten afterward.
 
-**A shrew only gives up a stretch that's "Too costly".** Each stretch that it keeps has the first of
-these verdicts that fits. It's "On trial" if it was opened under 30 seconds ago, "Needed" if the shrew
-couldn't give it up from either end whatever it cost, "Too costly" if the shrew would now give it up
-from one end or the other, and otherwise "Worth it". It's proved that no tick or scare takes a stretch
-from a shrew unless its verdict is then "Too costly". That each verdict is the right one, "Too costly"
-included, is only tested, and so is that a new stretch gets its trial.
+**13. The wood opens lived-in.** Shrews begin with most of the stretches that they want, and the less
+fussy ones with more stray leaves on them. Left alone, the share of fussy shrews that would run clean
+stays at least 20 points above that of easygoing ones. That's only tested, for the first ten minutes.
 
-**The wood opens lived-in.** From the first frame on, in a wood that's left alone, the share of fussy
-shrews that would run clean is at least 20 points above that of easygoing ones. That's only tested, in
-the page's wood, for its first ten minutes.
+### What you see and do
 
-**A tap chooses the shrew that it's on.** That's the shrew as it's drawn, tail and all. Otherwise, a tap
-on a stretch that a shrew keeps, ends included, chooses that shrew. Anywhere else, it chooses whichever
-shrew is nearest, or keeps a stretch that's nearer still. `W` is a tap on the middle of the window. That's
-only tested, on every shrew and kept stretch of the page's wood, from near and far.
+**14. The books balance.** Each of a shrew's ticks goes under Eating, Sweeping, Walking, Resting or
+Scared, by what it was doing as the tick began, unless it moved a leaf, ate from its handful or bolted
+in it. Each run is counted once, as it ends. A shrew that's scared on its doorstep hides and takes
+fright, but has had no run. All of that is proved, as is that the ticks add up to the wood's age, and a
+temper's runs to the sum of its shrews'. The averages, and what the panels show, are only tested. Each
+share is rounded by itself, so a card's five may not make 100.
 
-**A held `H` or `S` goes on working while you move, zoom or choose a shrew.** It ends when you let go of
-the key, leave the window, or start another shake or hawk. A finger on the wood starts one when it
-lifts, or once it has been down by itself for 0.3 seconds, so a second finger has that long to land.
-With no key held, it has 0.1. It's proved that no input to the world ends a key's hold at once, but its
-release, another key or a tap of a tool. That the page sends the right input, and that the tool goes on
-working from tick to tick, is only tested.
+**15. "Last scare" tells of the latest scare in which a run has ended.** A scare lasts until the sky is
+empty and no shrew is running, so a second hawk may add to it. It's proved that the wood's tally is
+never empty once a run has been counted. Which runs it has, and that the summary shows them, is only
+tested.
 
-**Showing something never changes what a shrew does.** The summary, the card, the signs and the map are
-only given the wood to read. A test also runs the page with the map and "All scares" on and off. Moving
-the camera does change things, since wild hawks fly across the window, and watching a shrew moves it.
+**16. The picture shows how each run went.** A clean run is traced and ringed in blue, and a tripped one
+in red, for about five seconds after it ends. A shrew that only ducked back under cover gets no ring.
+Each stumble has a burst, which lies under a running shrew, and over everything once that has hidden.
+The map tints a territory blue if most of its runs were clean, red if most tripped, and pale for a tie.
+Signs on the banks of the watched shrew's stretches give its verdicts, except from far away. A stretch
+with no banks has them on its floor. All of that is only tested.
 
-**Every ants' nest has a line that leads to it.** It's proved that one of the territory's lines ends
-at each nest. That the line joins the loop is only tested, and so is that there's enough food: in the
-page's wood, with no hawk and no shake, at most 20 shrews stay under a tenth full from minute 20 to
-minute 30.
+**17. Only the tools, the ants and the camera affect the shrews.** The panels, the signs and the map
+only read the wood. But wild hawks cross just the window, so moving the camera changes whom they scare,
+and so does watching a shrew, since that moves the camera. For the same reason, the runs in "All scares"
+and the map may be those of only a few shrews. This is only tested.
 
-**No shrew is cut off from cover.** It's proved that every stretch that a shrew remembers leads to
-cover, and so does the last junction that it was at. That holds because each change to its paths is
-checked as it's made. A shrew won't give up a stretch that another depends on, and the program would
-panic rather than add one that joins on to nothing.
+**18. A tap chooses the shrew that's drawn there,** or else whichever is nearest, itself or by a stretch
+that it keeps. `W` is such a tap on the middle of the window. This is only tested.
 
-It's also proved that no shrew dies, that a territory's lines never change, and that an eating shrew
-is never posed as sweeping.
+**19. A held `H` or `S` goes on working while you move, zoom or choose a shrew.** It ends when you let
+go, leave the window, or start another shake or hawk. A finger starts one when it lifts, or once it has
+been down alone for 0.3 seconds, or 0.1 with no key held. It's proved that no input to the world ends a
+key's hold at once, but its release, another key or a tap of a tool. The rest is only tested, as is that
+taps that are made during a pause all take effect when the wood runs again.
 
-Everything else is only tested: which stretches are opened and given up, that housekeeping pays off,
-that neighbors' paths don't touch, that a line leads to every plant, the hawk's flight, taps and keys,
-the camera, the panels and the picture. The page tests look in the picture for each kind of thing in it,
-including leaves that are falling, blown or swept. They draw in software, so the frame rate on a real
-GPU hasn't been measured. A shrew's swing and plumpness are measured by running its shader on the CPU.
-No function is proved to return, or never to panic.
+**20. No control lies on another, in any window from 320 by 320 up.** In a small window the card shows
+one part at a time, and the summary folds, or is cut off if there's no room to open it. One that's over
+760 wide has zoom buttons, and the toolbar steps aside for them, or for a watched territory. This is
+only tested.
 
-## Where the brief was silent
+## Known limits
 
-- The hawk is only a shadow, and no shrew dies. One that trips hides for twice as long, and is warier
-  afterward. One whose belly is empty sweeps less, and values food more.
-- A shrew remembers how many heaps it clambered over on a stretch, but not where, and counts that
-  stretch as slower. If it's scared partway along, it goes by what it has just seen of the part behind
-  it, and takes any that it hasn't yet met to be ahead.
-- A shrew loses heart after sweeping 45 leaves on one walk, and clambers over the rest. On a path that
-  it's opening it allows 2 more for each step, and it then knows that path, leaves and all.
-- No leaf is let go over a heap that's six deep, so a long shake in one place thins out.
-- Taps that are made while the wood is paused all take effect when it runs again. Ants are handed over
-  at once, and eaten when it runs again.
-- A shrew that's offered ants on a walk stops where it is, since it can't sweep and eat at once. It
-  breaks off any flick, and takes up the same walk when the handful is gone. One that comes out of
-  cover with a handful eats it on its doorstep.
-- A shrew that's no longer watched keeps its handful, and goes on eating it in the open, since
-  watching never changes what a shrew does.
-- The bottom leaf of a deep heap may rot, and a tree then grows a new one. Otherwise the trees would
-  soon be bare. Rot never clears a path.
-- When the wood is made, a shrew has already opened most of the stretches that it wants, and has left
-  stray leaves on its paths: the less fussy it is, the more. Its books still begin empty.
-- The average belly is a percentage of a full one. Each share is rounded by itself, so a card's five
-  may not add up to just 100.
-- A verdict's signs lie on the banks, so a buried stretch still has them. The rare stretch that's
-  hemmed in by others has them on its floor, under any leaves. From far away they aren't drawn.
-- In a small window the card shows one of its three parts at a time. While it's there the hint goes,
-  and the summary folds until it's opened. "Offer ants" and the count are under Now.
-- No control lies on another, in any window from 320 by 320 up. One that's over 760 wide has zoom
-  buttons, and the toolbar moves left if they need the room. In one that's under 480 wide the card is
-  always below the summary, whose last lines are cut off if it's opened and there's no room for them.
-- In a wide window the toolbar and the hint move to the bottom left corner while there's a card, to
-  keep off the watched territory. Framing that differently would change where the wild hawks fly.
-- The lines on which a shrew could keep a path are fixed when the wood is made. It's the same wood at
-  each visit. Each territory has at least a third more ants than a shrew needs if it never sweeps.
+- "Zoom in" during the glide to a chosen shrew may close in on its neighbors.
+- Panels cover part of the watched territory in some windows, such as 768 by 1024.
+- At 480 by 320 with a card, the opened summary's legends spill out of it.
+- Zooming out stops where the wood just fills the window, so some of it may still be out of view.
+- The tests draw in software, so the frame rate on a real GPU hasn't been measured.
 
 ## The code
 
-It's in site/src. The rules run on the CPU, at 30 ticks a second, and nothing in them draws.
+It's in site/src. The wood's rules run on the CPU, and nothing in them draws.
 
 | To read about | Start with |
 |-|-|
 | The leaves | litter.stet, then weather.stet |
 | The way to cover | routes.stet, network.stet and escape.stet |
-| A shrew's day | shrew.stet, then trip.stet, larder.stet and upkeep.stet |
-| The books, and how they add up | books.stet, then standing.stet |
+| A shrew | shrew.stet, then its parts in shrew/: day.stet, decisions.stet and scares.stet |
 | What the claims about a shrew mean | promises.stet |
+| The books, and how they add up | books.stet, then standing.stet and tally.stet |
 | The whole wood | woodland.stet, then plots.stet and territory.stet |
+| The viewer | world.stet, then hand.stet, choosing.stet and wild_hawks.stet |
 | The picture | draw/scene.stet. There are no images, since each shape is cut out by its shader |
-| The page | app.stet, which passes input to world.stet. A tap goes on to choosing.stet. The panels are summary.stet and card.stet |
+| The page | app.stet, and its panels summary.stet and card.stet |
+| The tests | helpers.tests, and the .tests file beside each module. The page's are in page_tests/ |
 
 The page uses Stet's look, icons, dialog, tooltips, shortcuts and gestures, extra/data_table for "All
 scares", and extra/zoomable's rules and buttons. It leaves out the `Zoomable` view, which takes every
-drag for itself and zooms markup, where here a drag works a tool and the canvas is drawn afresh at each
-scale. It leaves out widgets/tabs, whose arrow keys here move the camera wherever the focus is, so the
-panels switch by the look's segmented buttons. The three bars of the last scare are a small chart with
-nothing to sort or filter, so they aren't an extra/data_table.
+drag for itself and zooms markup, where here a drag works a tool on a canvas. It leaves out
+widgets/tabs, since the arrow keys here move the camera wherever the focus is. The last scare's three
+bars have nothing to sort or filter, so they aren't an extra/data_table.
